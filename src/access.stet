@@ -1,0 +1,86 @@
+// Who is calling, and which tables they may write. Everyone at the studio may read the designs, but
+// a statement can only write a table that it gets here, in return for a caller of the right role.
+
+import error
+import json { Json }
+import keys
+import sql { Row }
+import server/auth
+import server/http { SignedIn, Staff }
+import server/row_ids
+import server/tables
+import server/verbs
+
+// ## Callers
+
+// The library knows a role by its number, and takes the last for its Staff. The other three aren't
+// ranks: a lead can't do a designer's job.
+pub type Role = designer | buyer | lead | admin
+pub Role is Json
+pub Role is Row
+
+// The first migration adds this account, which is an admin.
+const admin_id: Str = "1"
+
+data TokenOwner is Row { id: Int, role: Role }
+
+// The admin's token is a setting. Every other is stored, as its hash.
+pub fn sign_in(request: http.SignInRequest, admin_token: keys.Key) -> auth.SignIn<Text> {
+  proof = auth.verify_key("ADMIN_TOKEN", request.bearer(), admin_token) catch e {
+    return auth.key_unavailable(e)
+  }
+
+  if proof is not none {
+    return auth.by_proof_lookup(proof, _ => :found(copy admin_id, Int(Role.admin)))
+  }
+
+  auth.by_hash(request.bearer(), hash => {
+    owner = Accounts.whole().find_by_token<TokenOwner>("token_hash", hash) else return :unknown
+    :found("{owner.id}", Int(owner.role))
+  })
+}
+
+fn other_roles(role: Role) -> List<Str> {
+  Role.all.filter(other => other != role).map(other => other.name)
+}
+
+// Returns the id of the caller's account, if they have this role.
+fn account_in_role(caller: SignedIn<Text>, role: Role) -> Int {
+  if caller.role != Int(role) { fail error.forbidden("only a {role} may do that") }
+  caller.id.to_int() else panic("sign_in only returns the ids of accounts")
+}
+
+pub check Designer { pub account: Int }
+
+pub Designer is verbs.Caller<Text> {
+  checks = other_roles(:designer)
+  fn admit(take by: SignedIn<Text>, _given: (), edit _tx: verbs.NoDatabase) -> Designer {
+    Designer { account: account_in_role(by, :designer) }
+  }
+}
+
+// ## Tables
+
+pub type Accounts {}
+
+Accounts is tables.OfMember {
+  name = "account"
+  member_column = "id"
+}
+
+pub fn accounts_for_staff(staff: Staff<Text>) -> sql.Writable<Accounts, sql.Everyone> {
+  Accounts.whole().for_staff(staff)
+}
+
+pub type Parts {}
+
+Parts is tables.Shared {
+  name = "part"
+  fixed = ["code", "kind"]
+}
+
+pub Parts is row_ids.Table {
+  fn column() -> row_ids.Column { Parts.whole().ids_in("code") }
+}
+
+pub fn parts_for(_: Designer) -> sql.Writable<Parts, sql.Everyone> { Parts.rows() }
