@@ -83,4 +83,13 @@ pub Parts is row_ids.Table {
   fn column() -> row_ids.Column { Parts.whole().ids_in("code") }
 }
 
+pub fn parts() -> sql.Rows<Parts> { Parts.rows().read_only() }
+
 pub fn parts_for(_: Designer) -> sql.Writable<Parts, sql.Everyone> { Parts.rows() }
+
+pub type Positions {}
+Positions is tables.Shared { name = "recipe_position" }
+
+pub fn positions() -> sql.Rows<Positions> { Positions.rows().read_only() }
+
+pub fn positions_for(_: Designer) -> sql.Writable<Positions, sql.Everyone> { Positions.rows() }

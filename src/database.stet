@@ -32,5 +32,17 @@ pub Migrations is db.Schema {
           kind text not null check (kind in ('bought', 'assembly', 'toy')))
         """,
     ),
+    db.step(
+      "create_recipe_position",
+      """
+        create table recipe_position (
+          id bigserial primary key,
+          assembly text not null references part,
+          name text not null,
+          part text not null references part,
+          quantity bigint not null check (quantity > 0),
+          unique (assembly, name))
+        """,
+    ),
   ]
 }

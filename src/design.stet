@@ -1,6 +1,8 @@
 // What each toy and assembly is made of, on any day. This is plain data, with no database behind
 // it.
 
+import sql { Row }
+
 // A day's number, counted from 1970.
 pub type Day = Int
 
@@ -10,7 +12,7 @@ pub const end_of_time: Day = 3_000_000
 pub type Quantity = Int where 1 <= it <= 1_000_000
 
 // So many of one part, which is named by its code.
-pub data Line { part: Text, quantity: Quantity }
+pub data Line is Row { part: Text, quantity: Quantity }
 
 // A place in a recipe, such as a motor's "spring". It holds its original line until it's revised.
 pub data Position { id: Int, name: Text, original: Line }

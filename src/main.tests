@@ -2,7 +2,7 @@
 import server/db { Schema }
 import server/scenarios { anonymous }
 import server/test_db
-import ./studio { admin, hire }
+import ./studio { admin, hire, outcome }
 
 with scenarios
 with Keys, KeyChecks = studio.fake_keys()
@@ -28,5 +28,34 @@ test "a designer adds a part, under a code that's well formed and free" {
     expect designer.post("/parts", spring).body == spring
     expect designer.post("/parts", spring).text_at("code") == "code_taken"
     expect designer.post("/parts", spring.replace("SPRING", "spring")).status() == 400
+  })
+}
+
+test "a part shows its recipe, and parts are listed by kind" {
+  with_server(() => {
+    team = studio.open()
+    duck = team.buyer.get("/parts/DUCK")
+    expect duck.text_at("on") == "2027-03-01"
+    expect duck.json_at("recipe.0") == `{"position":"motor","part":"MOTOR","quantity":1}`
+    expect team.buyer.get("/parts?kind=toy").int_at("items.size") == 3
+    expect team.buyer.get("/parts/GOOSE").status() == 404
+  })
+}
+
+test "a bad recipe is refused, and leaves nothing behind" {
+  with_server(() => {
+    team = studio.open()
+    expect outcome(team.add("toy", "HEN")) == "400 bad_recipe"
+    expect outcome(team.add("bought", "HEN", [("a", "SCREW", 1)])) == "400 bad_recipe"
+    expect outcome(team.add("toy", "HEN", [("a", "SCREW", 1), ("a", "MOTOR", 1)]))
+      == "400 bad_recipe"
+    expect outcome(team.add("assembly", "HEN", [("a", "HEN", 1)])) == "400 unknown_part"
+    expect outcome(team.add("toy", "HEN", [("a", "DUCK", 1)])) == "400 toy_as_part"
+    expect team.add("toy", "HEN", [("a", "SCREW", 0)]).status() == 400
+
+    expect team.add("assembly", "BAG", [("a", "SCREW", 1_000_000)]).status() == 201
+    expect team.add("toy", "HEN", [("a", "BAG", 1_001)]).body
+      == `{"error":"HEN would have too many parts on 2027-03-01","code":"too_large","details":{"assembly":"HEN","on":"2027-03-01"}}`
+    expect team.lead.get("/parts/HEN").status() == 404
   })
 }

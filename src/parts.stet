@@ -2,37 +2,90 @@
 import error
 import json { Json }
 import sql { Row }
-import server/db { Tx }
-import server/http { Created }
-import server/row_ids { Id }
+import server/db { Page, Tx }
+import server/http { Created, SignedIn }
+import server/owned
 import server/verbs { Verbs }
-import ./access { Designer, Parts }
+import ./access { Designer }
+import ./calendar { Date }
+import ./catalog { Code, Kind, Name, Part, PositionName }
+import ./design { Quantity }
+import ./expansion
+import ./refusals
 
-pub fn add_routes(edit router: http.Router<Text>) { router.change("POST /parts", add_part) }
-
-// A code goes in paths. It has no lower case, so that one part can't be entered under two
-// spellings.
-type Code = Text where is_code(it), "must be 1 to 40 capital letters, digits and hyphens"
-
-fn is_code(text: Str) -> Bool {
-  1 <= text.size <= 40 and text.bytes.all(byte => byte is 'A'..='Z' | '0'..='9' | '-')
+pub fn add_routes(edit router: http.Router<Text>) {
+  router.change("POST /parts", add_part)
+  router.read("GET /parts", list_parts)
+  router.query("GET /parts/:code", show_part)
 }
 
-type Name = Text where 1 <= it.char_count() <= 200
-type Kind = bought | assembly | toy
-Kind is Json
-Kind is Row
-
-data NewPart is Json { code: Code, name: Name, kind: Kind }
-data Part is Json, Row { code: Id<Parts>, name: Text, kind: Kind }
+data RecipeLine is Json { position: PositionName, part: Code, quantity: Quantity }
+data NewPart is Json { code: Code, name: Name, kind: Kind, recipe: List<RecipeLine> = [] }
+data NewPosition is Row { assembly: Text, name: Text, part: Text, quantity: Int }
 
 fn add_part(designer: Designer, edit tx: Tx, new: NewPart) -> Created<Part> {
-  Created(
-    tx.execute_one<Part>("""
-      insert into {access.parts_for(designer)} (code, name, kind)
-      values ({new.code}, {new.name}, {new.kind})
-      on conflict (code) do nothing returning *
-      """)
-      else fail error.conflict("another part has that code", code: "code_taken")
+  error.check(
+    new.recipe.is_empty() == (new.kind is :bought),
+    "a toy or an assembly needs a recipe, and a bought part can't have one",
+    code: "bad_recipe",
   )
+  error.check(
+    Set.of(new.recipe.map(line => line.position)).size == new.recipe.size,
+    "a recipe can't name a position twice",
+    code: "bad_recipe",
+  )
+
+  before = catalog.load(edit tx)
+  for line in new.recipe { before.check_component(line.part) }
+
+  part = tx.execute_one<Part>("""
+    insert into {access.parts_for(designer)} (code, name, kind)
+    values ({new.code}, {new.name}, {new.kind})
+    on conflict (code) do nothing returning *
+    """)
+    else fail error.conflict("another part has that code", code: "code_taken")
+
+  _ = tx.insert_all(
+    access.positions_for(designer),
+    new.recipe.map(line => NewPosition {
+      assembly: new.code,
+      name: line.position,
+      part: line.part,
+      quantity: line.quantity,
+    }),
+  )
+
+  today = calendar.today()
+  _ = expansion.expand(
+    catalog.load(edit tx).design,
+    today.day_number(),
+    new.code,
+  ) catch expansion.Unlistable(why) {
+    fail refusals.unlistable(new.code, today, why)
+  }
+
+  Created(part)
+}
+
+data OfKind is http.Query { kind: Kind? = none }
+
+fn list_parts(_: SignedIn<Text>, filter: OfKind, paging: owned.Wanted<100>) -> Page<Part> {
+  var rows = access.parts()
+  if filter.kind is some(kind) { rows = rows.where("kind = {kind}") }
+  db.page<Part>(rows, "code", paging.page())
+}
+
+data OnDay is http.Query { on: Date? = none }
+data PartOnDay is Json { code: Text, name: Text, kind: Kind, on: Date, recipe: List<RecipeLine> }
+
+fn show_part(_: SignedIn<Text>, edit tx: Tx, code: Str, wanted: OnDay) -> PartOnDay {
+  known = catalog.load(edit tx)
+  part = known.parts.get(code) else fail error.not_found()
+  on = wanted.on else calendar.today()
+  recipe = known.design.recipe(code).map(position => {
+    line = known.design.line_on(position, on.day_number())
+    RecipeLine { position: position.name, part: line.part, quantity: line.quantity }
+  })
+
+  PartOnDay { code, name: part.name, kind: part.kind, on, recipe }
 }

@@ -1,7 +1,7 @@
 // Helpers for the scenes, which run the real server beside an empty database.
 import json
 import keys { FakeKeys }
-import server/scenarios { TestClient, as_user }
+import server/scenarios { Reply, TestClient, as_user }
 
 const admin_token: Str = "the admin's token for tests"
 
@@ -20,4 +20,44 @@ pub fn hire(role: Str) -> TestClient {
   body = json.object().text("name", role).text("role", role).finish()
   id = admin().post("/accounts", body).int_at("id")
   with_token(role, admin().post("/accounts/{id}/token", "").text_at("token"))
+}
+
+pub data Studio { designer: TestClient, buyer: TestClient, lead: TestClient }
+
+// Each line of a recipe is a position, a part and a quantity.
+pub fn Studio.add(self, kind: Str, code: Str, recipe: [(Str, Str, Int)] = []) -> Reply {
+  lines = recipe.map(((position, part, quantity)) => {
+    json.object().text("position", position).text("part", part).int("quantity", quantity).finish()
+  })
+
+  @designer.post(
+    "/parts",
+    "\{\"code\":\"{code}\",\"name\":\"A {kind}\",\"kind\":\"{kind}\",\"recipe\":[{lines.join(",")}]}",
+  )
+}
+
+// A duck and a crab share a motor, and a top has none. Today is 2027-03-01.
+pub fn open() -> Studio {
+  studio = Studio { designer: hire("designer"), buyer: hire("buyer"), lead: hire("lead") }
+  for code in ["SPRING-1", "SPRING-2", "GEAR-1", "GEAR-2", "SHELL-1", "SHELL-2", "SCREW"] {
+    expect studio.add("bought", code).status() == 201
+  }
+
+  added = [
+    studio.add("assembly", "MOTOR", [
+      ("spring", "SPRING-1", 1),
+      ("gear", "GEAR-1", 3),
+      ("screws", "SCREW", 2),
+    ]),
+    studio.add("toy", "DUCK", [("motor", "MOTOR", 1), ("shell", "SHELL-1", 1)]),
+    studio.add("toy", "CRAB", [("motor", "MOTOR", 2), ("screws", "SCREW", 5)]),
+    studio.add("toy", "TOP", [("shell", "SHELL-1", 1)]),
+  ]
+  expect added.all(reply => reply.status() == 201)
+  studio
+}
+
+// Returns a reply's status, followed by its code if it's an error.
+pub fn outcome(reply: Reply) -> Text {
+  if reply.status() < 400 { "{reply.status()}" } else { "{reply.status()} {reply.text_at("code")}" }
 }

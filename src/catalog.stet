@@ -1,0 +1,55 @@
+// Loads the parts, and the design that they make up.
+import json { Json }
+import sql { Row }
+import server/db { Tx }
+import server/row_ids { Id }
+import ./access { Parts }
+import ./design { Design, Line, Position }
+import ./refusals
+
+// A code goes in paths. It has no lower case, so one part can't be entered under two spellings.
+pub type Code = Text where is_code(it), "must be 1 to 40 capital letters, digits and hyphens"
+
+fn is_code(text: Str) -> Bool {
+  1 <= text.size <= 40 and text.bytes.all(byte => byte is 'A'..='Z' | '0'..='9' | '-')
+}
+
+pub type Name = Text where 1 <= it.char_count() <= 200
+pub type PositionName = Text where 1 <= it.char_count() <= 40
+
+pub type Kind = bought | assembly | toy
+pub Kind is Json
+pub Kind is Row
+
+pub data Part is Json, Row { code: Id<Parts>, name: Text, kind: Kind }
+
+pub data Catalog { parts: Map<Text, Part>, design: Design }
+
+data PositionRow is Row { id: Int, assembly: Text, name: Text, original: Line }
+
+pub fn load(edit tx: Tx) -> Catalog {
+  var parts = Map<Text, Part>(), loaded = Design {}
+  for part in tx.all<Part>("select * from {access.parts()} order by code") {
+    parts[part.code.value] = part
+  }
+
+  for row in tx.all<PositionRow>("select * from {access.positions()} order by id") {
+    position = Position { id: row.id, name: row.name, original: row.original }
+    loaded.recipes.get_or_insert(row.assembly, []).push(position)
+  }
+
+  Catalog { parts, design: loaded }
+}
+
+// Finds a part that a request's body names.
+pub fn Catalog.named(self, code: Str) -> read Part {
+  @parts.get(code)
+    else fail refusals.invalid("unknown_part", `there's no part {part}`, [("part", code)])
+}
+
+// Parts that can't work together may be in two toys, so a toy is never part of anything else.
+pub fn Catalog.check_component(self, code: Str) {
+  if @named(code).kind is :toy {
+    fail refusals.invalid("toy_as_part", `{part} is a toy, so it can't be a part`, [("part", code)])
+  }
+}
