@@ -53,6 +53,8 @@ pub fn expand(design: Design, day: Day, whole: Str) -> Expansion {
 
 // Adds `count` of `item`, which is `top` or is somewhere inside it, and all that those are made of.
 fn Expansion.add(edit self, design: Design, day: Day, top: Str, item: Str, count: Count) {
+  claim terminates
+  decreases max(max_lines - @lines, 0)
   claim if succeeds { old @lines < @lines <= max_lines and @until <= old @until }
   claim if succeeds and day < old @until <= end_of_time { day < @until }
   claim every on: Day, part: Text, levels: Int {

@@ -1,8 +1,8 @@
 // These tests run the real server beside an empty database, on a simulated network and clock.
 import server/db { Schema }
-import server/scenarios { anonymous }
+import server/scenarios { anonymous, wait }
 import server/test_db
-import ./studio { admin, hire, outcome }
+import ./studio { admin, counts, hire, outcome }
 
 with scenarios
 with Keys, KeyChecks = studio.fake_keys()
@@ -57,5 +57,29 @@ test "a bad recipe is refused, and leaves nothing behind" {
     expect team.add("toy", "HEN", [("a", "BAG", 1_001)]).body
       == `{"error":"HEN would have too many parts on 2027-03-01","code":"too_large","details":{"assembly":"HEN","on":"2027-03-01"}}`
     expect team.lead.get("/parts/HEN").status() == 404
+  })
+}
+
+test "a parts list multiplies through subassemblies, and by the number of units" {
+  with_server(() => {
+    lead = studio.open().lead
+    expect counts(lead.get("/parts/CRAB/list")) == "GEAR-1 x6, MOTOR x2, SCREW x9, SPRING-1 x2"
+    expect counts(lead.get("/parts/MOTOR/list?on=9999-12-31&units=500"))
+      == "GEAR-1 x1500, SCREW x1000, SPRING-1 x500"
+    expect lead.get("/parts/SCREW/list").status() == 404
+    for query in ["units=0", "units=1000001", "on=2027-02-30", "on=0000-01-01"] {
+      expect lead.get("/parts/CRAB/list?{query}").status() == 400
+    }
+  })
+}
+
+// A scene begins just after 09:00 UTC, which is 17:00 in Shenzhen.
+test "the day turns at midnight in Shenzhen" {
+  with_server(() => {
+    lead = studio.open().lead
+    wait(6h + 55m)
+    expect lead.get("/parts/DUCK/list").text_at("on") == "2027-03-01"
+    wait(5m)
+    expect lead.get("/parts/DUCK/list").text_at("on") == "2027-03-02"
   })
 }

@@ -61,3 +61,12 @@ pub fn open() -> Studio {
 pub fn outcome(reply: Reply) -> Text {
   if reply.status() < 400 { "{reply.status()}" } else { "{reply.status()} {reply.text_at("code")}" }
 }
+
+// Writes the parts at this path as "GEAR-1 x3, MOTOR x1".
+pub fn counts(reply: Reply, path: Str = "parts") -> Text {
+  List
+    .filled_by(reply.int_at("{path}.size"), at => {
+      "{reply.text_at("{path}.{at}.code")} x{reply.int_at("{path}.{at}.count")}"
+    })
+    .join(", ")
+}
