@@ -20,12 +20,29 @@ pub data Position { id: Int, name: Text, original: Line }
 // The lines that replace a position's original, each under the day on which it starts.
 pub type Revisions = Map<Day, Line>
 
+// Two parts that can't work together. Each pair is kept one way round.
+pub data Pair is Row { first: Text, second: Text }
+
 pub data Design {
   recipes: Map<Text, List<Position>> = Map(),  // A bought part has none.
   revisions: Map<Int, Revisions> = Map(),      // These are under their position's id.
+  toys: Set<Text> = Set(),
+  incompatible: Map<Text, Set<Text>> = Map(),  // Each pair's second part is under its first.
 }
 
 pub fn Design.recipe(self, part: Str) -> [Position] { @recipes.get(part) else return [] }
+
+pub spec fn Design.is_incompatible(self, pair: Pair) -> Bool {
+  @incompatible.get(pair.first) is some(seconds) and seconds.has(pair.second)
+}
+
+pub fn Design.forbid(edit self, pair: Pair) {
+  claim every other: Pair {
+    @is_incompatible(other) == (other == pair or (old self).is_incompatible(other))
+  }
+
+  @incompatible.get_or_insert(pair.first, Set()).add(pair.second)
+}
 
 pub spec fn Design.is_revised(self, position: Int, day: Day) -> Bool {
   @revisions.get(position) is some(revisions) and revisions.has(day)

@@ -20,5 +20,6 @@ pub fn duck() -> Design {
   var design = Design {}
   define(edit design, "MOTOR", [("SPRING-1", 1), ("GEAR-1", 3), ("SCREW", 2)])
   define(edit design, "DUCK", [("MOTOR", 2), ("SHELL-1", 1), ("SCREW", 5)])
+  design.toys.add("DUCK")
   design
 }

@@ -1,0 +1,161 @@
+// Finds the first day on which each toy can't be built, by looking at every day that differs.
+import ./design { Day, Design, Pair, end_of_time }
+import ./expansion { Expansion, Unlistable, expand, held, max_lines }
+
+pub type Flaw = clash(Pair) | unlistable(Unlistable)
+pub data Fault { day: Day, whole: Text, flaw: Flaw }
+
+// The pair can't work together, and the toy holds both of them on that day, at whatever depth.
+pub spec fn has_clash(design: Design, day: Day, toy: Str, pair: Pair) -> Bool {
+  design.toys.has(toy)
+    and design.is_incompatible(pair)
+    and held(design, day, toy, pair.first, max_lines) > 0
+    and held(design, day, toy, pair.second, max_lines) > 0
+}
+
+pub spec fn adds_clash(before: Design, after: Design, day: Day, toy: Str, pair: Pair) -> Bool {
+  has_clash(after, day, toy, pair) and not has_clash(before, day, toy, pair)
+}
+
+spec fn is_earliest_first(faults: [Fault]) -> Bool {
+  every fault in faults { faults[0].day <= fault.day }
+}
+
+// Returns the incompatible pairs in a toy's expansion. An assembly on its own has none.
+pub fn clashes(design: Design, whole: Str, parts: Expansion) -> List<Pair> {
+  claim every pair: Pair {
+    result.has(pair)
+      == (design.toys.has(whole)
+        and design.is_incompatible(pair)
+        and parts.count(pair.first) > 0
+        and parts.count(pair.second) > 0)
+  }
+
+  if not design.toys.has(whole) { return [] }
+  var pairs = List<Pair>()
+  for first, count in parts.counts {
+    invariant every pair: Pair {
+      pairs.has(pair)
+        == (not _rest.has(pair.first)
+          and design.is_incompatible(pair)
+          and parts.count(pair.first) > 0
+          and parts.count(pair.second) > 0)
+    }
+
+    if count > 0 { pairs.append(clashes_with(design, first, parts)) }
+  }
+
+  pairs
+}
+
+fn clashes_with(design: Design, first: Str, parts: Expansion) -> List<Pair> {
+  claim every pair: Pair {
+    result.has(pair)
+      == (pair.first == first and design.is_incompatible(pair) and parts.count(pair.second) > 0)
+  }
+
+  seconds = design.incompatible.get(first) else return []
+  seconds
+    .filter(second => (parts.counts.get(second) else 0) > 0)
+    .map(second => Pair { first, second })
+}
+
+// Returns the first fault of `whole` in `after`, leaving out any clash that `before` has that day.
+fn first_added(before: Design, after: Design, whole: Str, from: Day) -> Fault? {
+  claim every day: Day, pair: Pair {
+    if from <= day < end_of_time and adds_clash(before, after, day, whole, pair) {
+      result is some(fault) and fault.day <= day
+    }
+  }
+
+  claim if result is some(fault) {
+    fault.whole == whole
+      and from <= fault.day < end_of_time
+      and if fault.flaw is :clash(pair) { adds_clash(before, after, fault.day, whole, pair) }
+  }
+
+  var day = from
+  while day < end_of_time {
+    invariant from <= day
+    invariant every earlier: Day, pair: Pair {
+      if from <= earlier < day { not adds_clash(before, after, earlier, whole, pair) }
+    }
+
+    parts = expand(after, day, whole) catch why {
+      return Fault { day, whole, flaw: :unlistable(why) }
+    }
+
+    found = clashes(after, whole, parts)
+    if found.is_empty() {
+      day = parts.until
+      continue
+    }
+
+    // A clash that's excused today stops being so on the day that `before` would have mended it.
+    old_parts = expand(before, day, whole) catch _ { panic("a saved design can always be listed") }
+    excused = Set.of(clashes(before, whole, old_parts))
+    if found.first_where(pair => not excused.has(pair)) is some(pair) {
+      return Fault { day, whole, flaw: :clash(pair) }
+    }
+
+    day = min(parts.until, old_parts.until)
+  }
+
+  none
+}
+
+// Returns, earliest first, the first fault that going from `before` to `after` would add to each
+// toy and assembly, on or after the day `from`.
+pub fn added(before: Design, after: Design, from: Day) -> List<Fault> {
+  claim is_earliest_first(result)
+
+  // No clash is missed, however far off it is, and none comes before its toy's fault.
+  claim every day: Day, toy: Text, pair: Pair {
+    if from <= day < end_of_time
+        and after.recipes.has(toy)
+        and adds_clash(before, after, day, toy, pair) {
+      any fault in result { fault.whole == toy and fault.day <= day }
+    }
+  }
+
+  // Each clash that's reported is real.
+  claim every fault in result {
+    from <= fault.day < end_of_time
+      and if fault.flaw is :clash(pair) { adds_clash(before, after, fault.day, fault.whole, pair) }
+  }
+
+  var faults = List<Fault>()
+  for whole, _ in after.recipes {
+    invariant every day: Day, toy: Text, pair: Pair {
+      if from <= day < end_of_time
+          and after.recipes.has(toy)
+          and not _rest.has(toy)
+          and adds_clash(before, after, day, toy, pair) {
+        any fault in faults { fault.whole == toy and fault.day <= day }
+      }
+    }
+
+    if first_added(before, after, whole, from) is some(fault) { faults.push(fault) }
+  }
+
+  // An assembly that contains itself makes whatever holds it too large, so name the cause first.
+  faults.sort_by(fault => (fault.day, fault.flaw is not :unlistable(:contains_itself)))
+  faults
+}
+
+// Returns, earliest first, the first fault of each toy and assembly, on or after the day `from`.
+pub fn all(design: Design, from: Day) -> List<Fault> {
+  claim is_earliest_first(result)
+  claim every day: Day, toy: Text, pair: Pair {
+    if from <= day < end_of_time and design.recipes.has(toy) and has_clash(design, day, toy, pair) {
+      any fault in result { fault.whole == toy and fault.day <= day }
+    }
+  }
+
+  claim every fault in result {
+    from <= fault.day
+      and if fault.flaw is :clash(pair) { has_clash(design, fault.day, fault.whole, pair) }
+  }
+
+  added(Design {}, design, from)
+}

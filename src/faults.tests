@@ -1,0 +1,58 @@
+import ./design { Line }
+import ./sample { define, duck_shell, motor_gear, motor_spring }
+
+fn revised(take design: Design, position: Int, day: Day, part: Str) -> Design {
+  design.revisions.get_or_insert(position, Map()).put(day, Line { part, quantity: 1 })
+  design
+}
+
+fn duck_without(first: Str, second: Str) -> Design {
+  var duck = sample.duck()
+  duck.forbid(Pair { first, second })
+  duck
+}
+
+fn duck_clash(day: Day, first: Str, second: Str) -> Fault {
+  Fault { day, whole: "DUCK", flaw: :clash(Pair { first, second }) }
+}
+
+test "a change that's fine at first is at fault from the day that it meets a later one" {
+  before = revised(duck_without("SHELL-2", "SPRING-2"), duck_shell, 2_000_000, "SHELL-2")
+  after = revised(before, motor_spring, 10, "SPRING-2")
+  expect all(before, 0).is_empty()
+  expect added(before, after, 0) == [duck_clash(2_000_000, "SHELL-2", "SPRING-2")]
+}
+
+test "a clash of one day is found, but a part may arrive on the day that the other leaves" {
+  before = revised(duck_without("GEAR-1", "SPRING-2"), motor_gear, 11, "GEAR-2")
+  expect added(before, revised(before, motor_spring, 10, "SPRING-2"), 0)
+    == [duck_clash(10, "GEAR-1", "SPRING-2")]
+  expect added(before, revised(before, motor_spring, 11, "SPRING-2"), 0).is_empty()
+}
+
+test "a clash that's there already is excused, but only for as long as it would have lasted" {
+  broken = duck_without("GEAR-1", "SPRING-1")
+  expect all(broken, 5) == [duck_clash(5, "GEAR-1", "SPRING-1")]
+  expect added(broken, revised(broken, duck_shell, 10, "SHELL-2"), 5).is_empty()
+
+  mended = revised(broken, motor_gear, 20, "GEAR-2")
+  expect added(broken, mended, 5).is_empty() and all(mended, 20).is_empty()
+  expect added(mended, broken, 5) == [duck_clash(20, "GEAR-1", "SPRING-1")]
+}
+
+test "parts clash only in one toy, and a subassembly counts as a part" {
+  var apart = duck_without("SHELL-2", "SPRING-1")
+  define(edit apart, "TOP", [("SHELL-2", 1)])
+  apart.toys.add("TOP")
+  define(edit apart, "SPARES", [("SHELL-2", 1), ("SPRING-1", 1)])
+  expect all(apart, 0).is_empty()
+  expect all(duck_without("MOTOR", "SHELL-1"), 0) == [duck_clash(0, "MOTOR", "SHELL-1")]
+}
+
+test "an assembly that would contain itself is named before what holds it" {
+  var before = sample.duck()
+  define(edit before, "GEARBOX", [("GEAR-2", 1)])
+  after = revised(revised(before, 6, 10, "GEARBOX"), motor_gear, 10, "GEARBOX")
+  expect added(before, after, 0).first()
+    == Fault { day: 10, whole: "GEARBOX", flaw: :unlistable(:contains_itself) }
+}
