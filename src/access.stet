@@ -93,3 +93,17 @@ Positions is tables.Shared { name = "recipe_position" }
 pub fn positions() -> sql.Rows<Positions> { Positions.rows().read_only() }
 
 pub fn positions_for(_: Designer) -> sql.Writable<Positions, sql.Everyone> { Positions.rows() }
+
+pub type Incompatibilities {}
+Incompatibilities is tables.Shared { name = "incompatibility" }
+
+pub Incompatibilities is row_ids.Table {
+  Key = Int
+  fn column() -> row_ids.Column { Incompatibilities.whole().ids_in("id") }
+}
+
+pub fn incompatibilities() -> sql.Rows<Incompatibilities> { Incompatibilities.rows().read_only() }
+
+pub fn incompatibilities_for(_: Designer) -> sql.Writable<Incompatibilities, sql.Everyone> {
+  Incompatibilities.rows()
+}

@@ -4,7 +4,7 @@ import sql { Row }
 import server/db { Tx }
 import server/row_ids { Id }
 import ./access { Parts }
-import ./design { Design, Line, Position }
+import ./design { Design, Line, Pair, Position }
 import ./refusals
 
 // A code goes in paths. It has no lower case, so one part can't be entered under two spellings.
@@ -15,6 +15,7 @@ fn is_code(text: Str) -> Bool {
 }
 
 pub type Name = Text where 1 <= it.char_count() <= 200
+pub type Remark = Text where 1 <= it.char_count() <= 2_000
 pub type PositionName = Text where 1 <= it.char_count() <= 40
 
 pub type Kind = bought | assembly | toy
@@ -30,12 +31,17 @@ data PositionRow is Row { id: Int, assembly: Text, name: Text, original: Line }
 pub fn load(edit tx: Tx) -> Catalog {
   var parts = Map<Text, Part>(), loaded = Design {}
   for part in tx.all<Part>("select * from {access.parts()} order by code") {
+    if part.kind is :toy { loaded.toys.add(part.code.value) }
     parts[part.code.value] = part
   }
 
   for row in tx.all<PositionRow>("select * from {access.positions()} order by id") {
     position = Position { id: row.id, name: row.name, original: row.original }
     loaded.recipes.get_or_insert(row.assembly, []).push(position)
+  }
+
+  for pair in tx.all<Pair>("select first, second from {access.incompatibilities()} order by id") {
+    loaded.forbid(pair)
   }
 
   Catalog { parts, design: loaded }

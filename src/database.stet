@@ -44,5 +44,18 @@ pub Migrations is db.Schema {
           unique (assembly, name))
         """,
     ),
+    db.step(
+      "create_incompatibility",
+      """
+        create table incompatibility (
+          id bigserial primary key,
+          first text not null references part,
+          second text not null references part,
+          reason text not null,
+          recorded_by bigint not null references account,
+          check (first < second collate "C"),
+          unique (first, second))
+        """,
+    ),
   ]
 }

@@ -22,7 +22,7 @@ spec fn is_earliest_first(faults: [Fault]) -> Bool {
 }
 
 // Returns the incompatible pairs in a toy's expansion. An assembly on its own has none.
-pub fn clashes(design: Design, whole: Str, parts: Expansion) -> List<Pair> {
+fn clashes(design: Design, whole: Str, parts: Expansion) -> List<Pair> {
   claim every pair: Pair {
     result.has(pair)
       == (design.toys.has(whole)
@@ -58,6 +58,14 @@ fn clashes_with(design: Design, first: Str, parts: Expansion) -> List<Pair> {
   seconds
     .filter(second => (parts.counts.get(second) else 0) > 0)
     .map(second => Pair { first, second })
+}
+
+pub fn clashes_on(design: Design, day: Day, whole: Str) -> List<Pair> {
+  claim every pair: Pair {
+    if succeeds and day < end_of_time { result.has(pair) == has_clash(design, day, whole, pair) }
+  }
+
+  clashes(design, whole, expand(design, day, whole))
 }
 
 // Returns the first fault of `whole` in `after`, leaving out any clash that `before` has that day.

@@ -6,8 +6,9 @@ import server/http { SignedIn }
 import server/verbs { Verbs }
 import ./calendar { Date }
 import ./catalog { Catalog, Kind }
-import ./design { Day, Design, Quantity, end_of_time }
+import ./design { Day, Design, Pair, Quantity, end_of_time }
 import ./expansion { Unlistable, held, max_lines }
+import ./faults
 import ./refusals
 
 pub fn add_routes(edit router: http.Router<Text>) {
@@ -32,11 +33,23 @@ pub fn needs(design: Design, day: Day, whole: Str, units: Quantity) -> Map<Text,
 }
 
 pub data ListedPart { code: Text, name: Text, kind: Kind, count: Int }
-pub data PartsList { assembly: Text, on: Date, units: Quantity, parts: List<ListedPart> }
+
+pub data PartsList {
+  assembly: Text,
+  on: Date,
+  units: Quantity,
+  parts: List<ListedPart>,
+  clashes: List<Pair>,
+}
+
 pub PartsList is Json { writes_null = true }
 
 pub fn make(known: Catalog, whole: Str, on: Date, units: Quantity) -> PartsList {
-  totals = needs(known.design, on.day_number(), whole, units) catch why {
+  day = on.day_number()
+  (totals, clashes) = (
+    needs(known.design, day, whole, units),
+    faults.clashes_on(known.design, day, whole),
+  ) catch why {
     fail refusals.unlistable(whole, on, why)
   }
 
@@ -45,7 +58,7 @@ pub fn make(known: Catalog, whole: Str, on: Date, units: Quantity) -> PartsList 
     ListedPart { code, name: part.name, kind: part.kind, count: totals[code] }
   })
 
-  PartsList { assembly: whole, on, units, parts }
+  PartsList { assembly: whole, on, units, parts, clashes }
 }
 
 data Wanted is http.Query { on: Date? = none, units: Quantity = 1 }

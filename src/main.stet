@@ -11,6 +11,7 @@ import server/http
 import ./access { Role }
 import ./accounts
 import ./database
+import ./incompatibilities
 import ./lists
 import ./parts
 import ./refusals
@@ -19,6 +20,7 @@ fn add_routes(edit router: http.Router<Text>) {
   accounts.add_routes(edit router)
   parts.add_routes(edit router)
   lists.add_routes(edit router)
+  incompatibilities.add_routes(edit router)
   router.health("/healthz", () => true)
 }
 

@@ -83,3 +83,46 @@ test "the day turns at midnight in Shenzhen" {
     expect lead.get("/parts/DUCK/list").text_at("on") == "2027-03-02"
   })
 }
+
+test "an incompatibility is recorded once, whichever way round it's given" {
+  with_server(() => {
+    team = studio.open()
+    expect team.forbid("SPRING-2", "GEAR-1").text_at("first") == "GEAR-1"
+    expect outcome(team.forbid("GEAR-1", "SPRING-2")) == "409 already_recorded"
+    expect outcome(team.forbid("GEAR-1", "GEAR-1")) == "400 same_part"
+    expect outcome(team.forbid("GEAR-1", "GEAR-9")) == "400 unknown_part"
+    expect outcome(team.forbid("DUCK", "GEAR-2")) == "400 toy_as_part"
+    expect team.buyer.get("/incompatibilities").int_at("items.size") == 1
+  })
+}
+
+test "a finding about today's design makes a toy unbuildable, until it's retracted" {
+  with_server(() => {
+    team = studio.open()
+    clear = `{"first_unbuildable_on":null,"unbuildable":[]}`
+    expect team.lead.get("/outlook").body == clear
+
+    id = team.forbid("SPRING-1", "SHELL-1").int_at("id")
+    outlook = team.lead.get("/outlook")
+    expect outlook.text_at("first_unbuildable_on") == "2027-03-01"
+    expect outlook.json_at("unbuildable")
+      == `[{"toy":"DUCK","on":"2027-03-01","first":"SHELL-1","second":"SPRING-1"}]`
+    expect team.lead.get("/parts/DUCK/list").json_at("clashes")
+      == `[{"first":"SHELL-1","second":"SPRING-1"}]`
+    expect team.lead.get("/parts/CRAB/list").json_at("clashes") == "[]"
+
+    expect team.designer.delete("/incompatibilities/{id}").status() == 204
+    expect team.lead.get("/outlook").body == clear
+  })
+}
+
+test "a new toy can't hold incompatible parts" {
+  with_server(() => {
+    team = studio.open()
+    _ = team.forbid("SPRING-1", "SHELL-2")
+    refused = team.add("toy", "HEN", [("motor", "MOTOR", 1), ("shell", "SHELL-2", 1)])
+    expect outcome(refused) == "409 incompatible"
+    expect refused.text_at("error") == "HEN would hold both SHELL-2 and SPRING-1 on 2027-03-01"
+    expect team.lead.get("/parts/HEN").status() == 404
+  })
+}

@@ -9,9 +9,8 @@ import server/verbs { Verbs }
 import ./access { Designer }
 import ./calendar { Date }
 import ./catalog { Code, Kind, Name, Part, PositionName }
+import ./checks
 import ./design { Quantity }
-import ./expansion
-import ./refusals
 
 pub fn add_routes(edit router: http.Router<Text>) {
   router.change("POST /parts", add_part)
@@ -55,13 +54,9 @@ fn add_part(designer: Designer, edit tx: Tx, new: NewPart) -> Created<Part> {
     }),
   )
 
-  today = calendar.today()
-  _ = expansion.expand(
-    catalog.load(edit tx).design,
-    today.day_number(),
-    new.code,
-  ) catch expansion.Unlistable(why) {
-    fail refusals.unlistable(new.code, today, why)
+  // A failure here undoes the inserts.
+  if new.kind is not :bought {
+    checks.refuse_faults(before.design, catalog.load(edit tx).design, calendar.today().day_number())
   }
 
   Created(part)

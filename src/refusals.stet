@@ -3,6 +3,7 @@ import error
 import json
 import time { Date }
 import server/http
+import ./design { Pair }
 import ./expansion { Unlistable }
 
 // Each `{name}` in a sentence is filled in from the details.
@@ -16,6 +17,15 @@ pub fn invalid(code: error.Sentence, sentence: Literal, details: Details) -> err
 // The request doesn't fit what's been saved.
 pub fn conflict(code: error.Sentence, sentence: Literal, details: Details) -> error.Error {
   error.with_sentence(error.conflict(code: code), sentence, details)
+}
+
+pub fn clash(toy: Str, date: Date, pair: Pair) -> error.Error {
+  conflict("incompatible", `{toy} would hold both {first} and {second} on {on}`, [
+    ("toy", toy),
+    ("on", "{date}"),
+    ("first", pair.first),
+    ("second", pair.second),
+  ])
 }
 
 pub fn unlistable(whole: Str, date: Date, why: Unlistable) -> error.Error {

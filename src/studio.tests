@@ -70,3 +70,8 @@ pub fn counts(reply: Reply, path: Str = "parts") -> Text {
     })
     .join(", ")
 }
+
+pub fn Studio.forbid(self, first: Str, second: Str) -> Reply {
+  body = json.object().text("first", first).text("second", second).text("reason", "It jams.")
+  @designer.post("/incompatibilities", body.finish())
+}

@@ -1,0 +1,85 @@
+// The routes for parts that can't work together, and for the toys that those make unbuildable.
+import error
+import json { Json }
+import sql { Row }
+import time { Date }
+import server/db { Page, Tx }
+import server/http { Created, SignedIn }
+import server/owned
+import server/row_ids { Id }
+import server/verbs { Verbs }
+import ./access { Designer, Incompatibilities }
+import ./calendar
+import ./catalog { Code, Remark }
+import ./design { Design }
+import ./faults
+
+pub fn add_routes(edit router: http.Router<Text>) {
+  router.change("POST /incompatibilities", record)
+  router.read("GET /incompatibilities", list)
+  router.change("DELETE /incompatibilities/:id", retract)
+  router.query("GET /outlook", show_outlook)
+}
+
+data NewIncompatibility is Json { first: Code, second: Code, reason: Remark }
+
+data Incompatibility is Json, Row {
+  id: Id<Incompatibilities>,
+  first: Text,
+  second: Text,
+  reason: Text,
+  recorded_by: Int,
+}
+
+// This is a finding and not a choice, so it's recorded even if it makes a toy unbuildable.
+fn record(designer: Designer, edit tx: Tx, new: NewIncompatibility) -> Created<Incompatibility> {
+  error.check(new.first != new.second, "name two different parts", code: "same_part")
+  known = catalog.load(edit tx)
+  known.check_component(new.first)
+  known.check_component(new.second)
+
+  (first, second) = if new.first < new.second {
+    (new.first, new.second)
+  } else {
+    (new.second, new.first)
+  }
+
+  Created(
+    tx.execute_one<Incompatibility>("""
+      insert into {access.incompatibilities_for(designer)} (first, second, reason, recorded_by)
+      values ({first}, {second}, {new.reason}, {designer.account})
+      on conflict (first, second) do nothing returning *
+      """)
+      else fail error.conflict("that pair is recorded already", code: "already_recorded")
+  )
+}
+
+fn list(_: SignedIn<Text>, paging: owned.Wanted<100>) -> Page<Incompatibility> {
+  db.page<Incompatibility>(access.incompatibilities(), "id", paging.page())
+}
+
+fn retract(designer: Designer, edit tx: Tx, id: Int) {
+  tx.must_change("delete from {access.incompatibilities_for(designer)} where id = {id}")
+}
+
+// The first day on which a toy can't be built, and one pair of parts that's to blame.
+pub data Unbuildable { toy: Text, on: Date, first: Text, second: Text }
+pub data Outlook { first_unbuildable_on: Date?, unbuildable: List<Unbuildable> }
+pub Outlook is Json { writes_null = true }
+
+// Returns none if something in the design has no parts list, which a saved design always has.
+pub fn outlook_of(design: Design, today: Date) -> Outlook? {
+  var unbuildable = List<Unbuildable>()
+  for fault in faults.all(design, today.day_number()) {
+    :clash(pair) = fault.flaw else return none
+    on = calendar.date_of(fault.day)
+    unbuildable.push(Unbuildable { toy: fault.whole, on, first: pair.first, second: pair.second })
+  }
+
+  Outlook { first_unbuildable_on: unbuildable.first()?.on, unbuildable }
+}
+
+fn show_outlook(_: SignedIn<Text>, edit tx: Tx) -> Outlook {
+  outlook_of(catalog.load(edit tx).design, calendar.today())
+    else panic("a saved design can always be listed")
+}
