@@ -59,6 +59,15 @@ pub Designer is verbs.Caller<Text> {
   }
 }
 
+pub check Lead { pub account: Int }
+
+pub Lead is verbs.Caller<Text> {
+  checks = other_roles(:lead)
+  fn admit(take by: SignedIn<Text>, _given: (), edit _tx: verbs.NoDatabase) -> Lead {
+    Lead { account: account_in_role(by, :lead) }
+  }
+}
+
 // ## Tables
 
 pub type Accounts {}
@@ -106,4 +115,29 @@ pub fn incompatibilities() -> sql.Rows<Incompatibilities> { Incompatibilities.ro
 
 pub fn incompatibilities_for(_: Designer) -> sql.Writable<Incompatibilities, sql.Everyone> {
   Incompatibilities.rows()
+}
+
+pub type Changes {}
+Changes is tables.Shared { name = "change" }
+
+pub Changes is row_ids.Table {
+  Key = Int
+  fn column() -> row_ids.Column { Changes.whole().ids_in("id") }
+}
+
+pub fn changes() -> sql.Rows<Changes> { Changes.rows().read_only() }
+
+pub fn changes_to_propose(_: Designer) -> sql.Writable<Changes, sql.Everyone> {
+  Changes.rows().restrict_to("status = 'proposed'")
+}
+
+pub fn changes_to_decide(_: Lead) -> sql.Writable<Changes, sql.Everyone> { Changes.rows() }
+
+pub type Substitutions {}
+Substitutions is tables.Shared { name = "substitution" }
+
+pub fn substitutions() -> sql.Rows<Substitutions> { Substitutions.rows().read_only() }
+
+pub fn substitutions_for(_: Designer) -> sql.Writable<Substitutions, sql.Everyone> {
+  Substitutions.rows()
 }

@@ -1,5 +1,6 @@
 // The tables, and the rules that the database keeps for them.
 import server/db
+import server/db_rules
 import server/idempotency_sql
 
 pub type Migrations {}
@@ -57,5 +58,35 @@ pub Migrations is db.Schema {
           unique (first, second))
         """,
     ),
+    db.step(
+      "create_change",
+      """
+        create table change (
+          id bigserial primary key,
+          title text not null,
+          starts_on date not null,
+          status text not null default 'proposed'
+            check (status in ('proposed', 'approved', 'rejected', 'canceled')),
+          proposed_by bigint not null references account,
+          approved_by bigint references account,
+          closed_by bigint references account);
+        create table substitution (
+          change_id bigint not null references change,
+          position_id bigint not null references recipe_position,
+          part text not null references part,
+          quantity bigint not null check (quantity > 0),
+          primary key (change_id, position_id))
+        """,
+    ),
+
+    // What a lead approves is what was proposed, whole, and it stays that way.
+    db_rules.on_update("change_keeps_its_date", "change", "new.starts_on = old.starts_on"),
+    db_rules.on_insert(
+      "substitution_is_proposed",
+      "substitution",
+      "(select status from change where id = new.change_id) = 'proposed'",
+    ),
+    db_rules.on_update("substitution_is_fixed", "substitution", "false"),
+    db_rules.on_delete("substitution_is_kept", "substitution", "false"),
   ]
 }

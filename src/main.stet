@@ -11,6 +11,7 @@ import server/http
 import ./access { Role }
 import ./accounts
 import ./database
+import ./changes
 import ./incompatibilities
 import ./lists
 import ./parts
@@ -21,6 +22,7 @@ fn add_routes(edit router: http.Router<Text>) {
   parts.add_routes(edit router)
   lists.add_routes(edit router)
   incompatibilities.add_routes(edit router)
+  changes.add_routes(edit router)
   router.health("/healthz", () => true)
 }
 

@@ -2,7 +2,7 @@
 import server/db { Schema }
 import server/scenarios { anonymous, wait }
 import server/test_db
-import ./studio { admin, counts, hire, outcome }
+import ./studio { admin, counts, hire, new_gear, new_spring, outcome }
 
 with scenarios
 with Keys, KeyChecks = studio.fake_keys()
@@ -124,5 +124,43 @@ test "a new toy can't hold incompatible parts" {
     expect outcome(refused) == "409 incompatible"
     expect refused.text_at("error") == "HEN would hold both SHELL-2 and SPRING-1 on 2027-03-01"
     expect team.lead.get("/parts/HEN").status() == 404
+  })
+}
+
+test "a proposal is kept whole and alters no list, and a lead can reject it" {
+  with_server(() => {
+    team = studio.open()
+    id = team.proposed("2027-04-01", [new_spring, new_gear])
+    change = team.buyer.get("/changes/{id}")
+    expect change.text_at("status") == "proposed" and change.int_at("substitutions.size") == 2
+    expect change.json_at("substitutions.1")
+      == `{"assembly":"MOTOR","position":"gear","part":"GEAR-2","quantity":4}`
+    expect counts(team.lead.get("/parts/MOTOR/list?on=2027-04-01"))
+      == "GEAR-1 x3, SCREW x2, SPRING-1 x1"
+
+    expect team.decide(id, "reject").text_at("status") == "rejected"
+    expect outcome(team.decide(id, "reject")) == "409 wrong_status"
+    expect team.decide(id + 1, "reject").status() == 404
+    expect team.lead.get("/changes?status=proposed").int_at("items.size") == 0
+    expect team.lead.get("/changes?status=rejected").int_at("items.size") == 1
+  })
+}
+
+test "a proposal with anything wrong in it is refused whole" {
+  with_server(() => {
+    team = studio.open()
+    expect outcome(team.propose("2027-03-01", [new_spring])) == "409 too_late"
+    expect outcome(team.propose("2027-03-02", [])) == "400 bad_change"
+    for (swap, refusal) in [
+      (new_spring, "400 bad_change"),
+      (("MOTOR", "key", "SCREW", 1), "400 unknown_position"),
+      (("SCREW", "gear", "GEAR-2", 1), "400 unknown_position"),
+      (("MOTOR", "gear", "GEAR-9", 1), "400 unknown_part"),
+      (("MOTOR", "gear", "TOP", 1), "400 toy_as_part"),
+    ] {
+      expect outcome(team.propose("2027-03-02", [new_spring, swap])) == refusal
+    }
+
+    expect team.lead.get("/changes").int_at("items.size") == 0
   })
 }

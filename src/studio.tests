@@ -75,3 +75,35 @@ pub fn Studio.forbid(self, first: Str, second: Str) -> Reply {
   body = json.object().text("first", first).text("second", second).text("reason", "It jams.")
   @designer.post("/incompatibilities", body.finish())
 }
+
+// An assembly, one of its positions, and the part and quantity to put there.
+pub type Swap = (Str, Str, Str, Int)
+
+pub const new_spring: Swap = ("MOTOR", "spring", "SPRING-2", 1)
+pub const new_gear: Swap = ("MOTOR", "gear", "GEAR-2", 4)
+pub const new_shell: Swap = ("DUCK", "shell", "SHELL-2", 1)
+
+pub fn Studio.propose(self, starts_on: Str, swaps: [Swap]) -> Reply {
+  items = swaps.map(((assembly, position, part, quantity)) => {
+    json.object()
+      .text("assembly", assembly)
+      .text("position", position)
+      .text("part", part)
+      .int("quantity", quantity)
+      .finish()
+  })
+
+  @designer.post(
+    "/changes",
+    "\{\"title\":\"Longer walk\",\"starts_on\":\"{starts_on}\",\"substitutions\":[{items.join(",")}]}",
+  )
+}
+
+pub fn Studio.proposed(self, starts_on: Str, swaps: [Swap]) -> Int {
+  @propose(starts_on, swaps).int_at("id")
+}
+
+// The verdict is "approve", "reject" or "cancel".
+pub fn Studio.decide(self, id: Int, verdict: Str) -> Reply {
+  @lead.post("/changes/{id}/{verdict}", "")
+}

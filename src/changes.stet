@@ -1,0 +1,144 @@
+// The routes for changes. A change's substitutions are linked: they have no date or status of their
+// own, so they can only be approved, started and canceled together.
+import error
+import format
+import json { Json }
+import sql { Row }
+import server/db { Page, Tx }
+import server/http { Created, SignedIn }
+import server/owned
+import server/row
+import server/row_ids { Id }
+import server/verbs { Verbs }
+import ./access { Changes, Designer, Lead }
+import ./calendar { Date }
+import ./catalog { Catalog, Code, Name, PositionName }
+import ./design { Quantity }
+import ./refusals
+
+pub fn add_routes(edit router: http.Router<Text>) {
+  router.change("POST /changes", propose)
+  router.read("GET /changes", list)
+  router.query("GET /changes/:id", show)
+  router.change("POST /changes/:id/reject", reject)
+}
+
+pub type Status = proposed | approved | rejected | canceled
+pub Status is Json
+pub Status is Row
+
+pub data Summary is Row {
+  id: Id<Changes>,
+  title: Text,
+  starts_on: Date,
+  status: Status,
+  proposed_by: Int,
+  approved_by: Int?,
+  closed_by: Int?,  // This is whoever rejected or canceled it.
+}
+
+pub Summary is Json { writes_null = true }
+
+// From the change's first day, this position of the assembly holds this many of the part.
+data Substitution is Json, Row {
+  assembly: Code,
+  position: PositionName,
+  part: Code,
+  quantity: Quantity,
+}
+
+data Proposal is Json { title: Name, starts_on: Date, substitutions: List<Substitution> }
+data NewSubstitution is Row { change_id: Int, position_id: Int, part: Text, quantity: Int }
+
+// A proposal isn't checked for clashes. It changes nothing yet, and what it would meet may differ
+// by the time that it's approved.
+fn propose(designer: Designer, edit tx: Tx, new: Proposal) -> Created<Summary> {
+  error.check(not new.substitutions.is_empty(), "a change needs a substitution", code: "bad_change")
+  check_not_started(new.starts_on)
+  known = catalog.load(edit tx)
+
+  change = row.required(tx.execute_one<Summary>("""
+    insert into {access.changes_to_propose(designer)} (title, starts_on, proposed_by)
+    values ({new.title}, {new.starts_on}, {designer.account}) returning *
+    """))
+
+  rows = new.substitutions.map(each => {
+    known.check_component(each.part)
+    position_id = find_position(known, each)
+    NewSubstitution {
+      change_id: change.id.value,
+      position_id,
+      part: each.part,
+      quantity: each.quantity,
+    }
+  })
+
+  error.check(
+    Set.of(rows.map(each => each.position_id)).size == rows.size,
+    "a change can't fill a position twice",
+    code: "bad_change",
+  )
+
+  _ = tx.insert_all(access.substitutions_for(designer), rows)
+  Created(change)
+}
+
+fn find_position(known: Catalog, wanted: Substitution) -> Int {
+  position = known.design.recipe(wanted.assembly).first_where(each => each.name == wanted.position)
+    else fail refusals.invalid("unknown_position", `{assembly} has no position named {position}`, [
+      ("assembly", wanted.assembly),
+      ("position", wanted.position),
+    ])
+  position.id
+}
+
+// Once a day has begun, batches may be under way from its lists.
+fn check_not_started(starts_on: Date) {
+  if starts_on <= calendar.today() {
+    fail refusals.conflict("too_late", `{starts_on} has already begun`, [
+      ("starts_on", "{starts_on}"),
+    ])
+  }
+}
+
+data WithStatus is http.Query { status: Status? = none }
+
+fn list(_: SignedIn<Text>, filter: WithStatus, paging: owned.Wanted<100>) -> Page<Summary> {
+  var rows = access.changes()
+  if filter.status is some(status) { rows = rows.where("status = {status}") }
+  db.page<Summary>(rows, "id", paging.page())
+}
+
+pub fn find(edit tx: Tx, id: Int) -> Summary { error.found(tx.find<Summary>(access.changes(), id)) }
+
+data Details is Json { summary: format.Flat<Summary>, substitutions: List<Substitution> }
+
+fn show(_: SignedIn<Text>, edit tx: Tx, id: Int) -> Details {
+  summary = find(edit tx, id)
+  substitutions = tx.all<Substitution>("""
+    select recipe_position.assembly, recipe_position.name as position,
+      substitution.part, substitution.quantity
+    from {access.substitutions()} join {access.positions()} on recipe_position.id = position_id
+    where change_id = {id} order by position_id
+    """)
+
+  Details { summary: format.Flat(summary), substitutions }
+}
+
+fn Summary.check_status(self, needed: Status) {
+  if @status != needed {
+    fail error.conflict("that change is {@status}", code: "wrong_status")
+  }
+}
+
+fn reject(lead: Lead, edit tx: Tx, id: Int) -> Summary {
+  find(edit tx, id).check_status(:proposed)
+  close(lead, edit tx, id, :rejected)
+}
+
+fn close(lead: Lead, edit tx: Tx, id: Int, status: Status) -> Summary {
+  row.required(tx.execute_one<Summary>("""
+    update {access.changes_to_decide(lead)} set status = {status}, closed_by = {lead.account}
+    where id = {id} returning *
+    """))
+}
