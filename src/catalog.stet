@@ -1,10 +1,11 @@
 // Loads the parts, and the design that they make up.
 import json { Json }
 import sql { Row }
+import time { Date }
 import server/db { Tx }
 import server/row_ids { Id }
 import ./access { Parts }
-import ./design { Design, Line, Pair, Position }
+import ./design { Change, Design, Line, Pair, Position }
 import ./refusals
 
 // A code goes in paths. It has no lower case, so one part can't be entered under two spellings.
@@ -28,7 +29,10 @@ pub data Catalog { parts: Map<Text, Part>, design: Design }
 
 data PositionRow is Row { id: Int, assembly: Text, name: Text, original: Line }
 
-pub fn load(edit tx: Tx) -> Catalog {
+data ApprovedRow is Row { change_id: Int, starts_on: Date, position_id: Int, line: Line }
+
+// The design has every approved change in it, but for the one that's named.
+pub fn load(edit tx: Tx, without_change: Int? = none) -> Catalog {
   var parts = Map<Text, Part>(), loaded = Design {}
   for part in tx.all<Part>("select * from {access.parts()} order by code") {
     if part.kind is :toy { loaded.toys.add(part.code.value) }
@@ -44,7 +48,29 @@ pub fn load(edit tx: Tx) -> Catalog {
     loaded.forbid(pair)
   }
 
+  for id, change in approved_changes(edit tx) {
+    if id == without_change { continue }
+    loaded.schedule(change) catch _ { panic("no two approved changes fill a position on one day") }
+  }
+
   Catalog { parts, design: loaded }
+}
+
+fn approved_changes(edit tx: Tx) -> Map<Int, Change> {
+  rows = tx.all<ApprovedRow>("""
+    select change_id, starts_on, position_id, part, quantity
+    from {access.changes()} join {access.substitutions()} on change_id = change.id
+    where status = 'approved'
+    """)
+
+  var changes = Map<Int, Change>()
+  for row in rows {
+    edit change =
+      changes.get_or_insert(row.change_id, Change { starts: row.starts_on.day_number() })
+    change.lines[row.position_id] = row.line
+  }
+
+  changes
 }
 
 // Finds a part that a request's body names.

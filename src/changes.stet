@@ -13,14 +13,17 @@ import server/verbs { Verbs }
 import ./access { Changes, Designer, Lead }
 import ./calendar { Date }
 import ./catalog { Catalog, Code, Name, PositionName }
-import ./design { Quantity }
+import ./checks
+import ./design { Change, Line, Quantity }
 import ./refusals
 
 pub fn add_routes(edit router: http.Router<Text>) {
   router.change("POST /changes", propose)
   router.read("GET /changes", list)
   router.query("GET /changes/:id", show)
+  router.change("POST /changes/:id/approve", approve)
   router.change("POST /changes/:id/reject", reject)
+  router.change("POST /changes/:id/cancel", cancel)
 }
 
 pub type Status = proposed | approved | rejected | canceled
@@ -54,7 +57,7 @@ data NewSubstitution is Row { change_id: Int, position_id: Int, part: Text, quan
 // by the time that it's approved.
 fn propose(designer: Designer, edit tx: Tx, new: Proposal) -> Created<Summary> {
   error.check(not new.substitutions.is_empty(), "a change needs a substitution", code: "bad_change")
-  check_not_started(new.starts_on)
+  checks.refuse_begun(new.starts_on.day_number(), calendar.today())
   known = catalog.load(edit tx)
 
   change = row.required(tx.execute_one<Summary>("""
@@ -92,15 +95,6 @@ fn find_position(known: Catalog, wanted: Substitution) -> Int {
   position.id
 }
 
-// Once a day has begun, batches may be under way from its lists.
-fn check_not_started(starts_on: Date) {
-  if starts_on <= calendar.today() {
-    fail refusals.conflict("too_late", `{starts_on} has already begun`, [
-      ("starts_on", "{starts_on}"),
-    ])
-  }
-}
-
 data WithStatus is http.Query { status: Status? = none }
 
 fn list(_: SignedIn<Text>, filter: WithStatus, paging: owned.Wanted<100>) -> Page<Summary> {
@@ -129,6 +123,44 @@ fn Summary.check_status(self, needed: Status) {
   if @status != needed {
     fail error.conflict("that change is {@status}", code: "wrong_status")
   }
+}
+
+data Filled is Row { position_id: Int, line: Line }
+
+pub fn Summary.load(self, edit tx: Tx) -> Change {
+  rows = tx.all<Filled>(
+    "select * from {access.substitutions()} where change_id = {@id} order by position_id"
+  )
+  Change {
+    starts: @starts_on.day_number(),
+    lines: Map.of(rows, each => (each.position_id, each.line)),
+  }
+}
+
+// Transactions are serializable, so of two approvals at once, the second is checked with the first.
+fn approve(lead: Lead, edit tx: Tx, id: Int) -> Summary {
+  summary = find(edit tx, id)
+  summary.check_status(:proposed)
+  change = summary.load(edit tx)
+  _ = checks.with_change(catalog.load(edit tx).design, change, calendar.today())
+
+  row.required(tx.execute_one<Summary>("""
+    update {access.changes_to_decide(lead)} set status = 'approved', approved_by = {lead.account}
+    where id = {id} returning *
+    """))
+}
+
+// Taking a change back is checked as well, since a later one may rely on it.
+fn cancel(lead: Lead, edit tx: Tx, id: Int) -> Summary {
+  summary = find(edit tx, id)
+  summary.check_status(:approved)
+  today = calendar.today()
+  checks.refuse_begun(summary.starts_on.day_number(), today)
+
+  before = catalog.load(edit tx).design
+  after = catalog.load(edit tx, without_change: id).design
+  checks.refuse_faults(before, after, today.day_number())
+  close(lead, edit tx, id, :canceled)
 }
 
 fn reject(lead: Lead, edit tx: Tx, id: Int) -> Summary {

@@ -1,9 +1,56 @@
 // Decides whether one design may replace another.
 import error
+import time { Date }
 import ./calendar
-import ./design { Day, Design, Pair, end_of_time }
+import ./design { Change, Day, Design, Pair, Position, Taken, end_of_time }
 import ./faults { Fault, adds_clash }
 import ./refusals
+
+// Returns the design with the change in it, or fails if the change may not be approved today.
+pub fn with_change(before: Design, change: Change, today: Date) -> Design {
+  // No toy gains a clash, on any day from today on.
+  claim every day: Day, toy: Text, pair: Pair {
+    if succeeds and today.day_number() <= day < end_of_time and before.recipes.has(toy) {
+      not adds_clash(before, result, day, toy, pair)
+    }
+  }
+
+  // Every substitution is in force on the change's first day.
+  claim every position: Position {
+    if succeeds and change.lines.get(position.id) is some(line) {
+      result.line_on(position, change.starts) == line
+    }
+  }
+
+  // None is in force before that, and today and the past stay as they were.
+  claim every position: Position, day: Day {
+    if succeeds and (day < change.starts or day <= today.day_number()) {
+      result.line_on(position, day) == before.line_on(position, day)
+    }
+  }
+
+  // No other change loses one of its substitutions on its own first day.
+  claim every position: Position, day: Day {
+    if succeeds and before.is_revised(position.id, day) {
+      result.line_on(position, day) == before.line_on(position, day)
+    }
+  }
+
+  refuse_begun(change.starts, today)
+  var after = copy before
+  after.schedule(change) catch taken { fail refusal_for_taken(before, change, taken) }
+  refuse_faults(before, after, today.day_number())
+  after
+}
+
+// Once a day has begun, batches may be under way from its lists.
+pub fn refuse_begun(starts: Day, today: Date) {
+  if starts <= today.day_number() {
+    fail refusals.conflict("too_late", `{on} has already begun`, [
+      ("on", "{calendar.date_of(starts)}"),
+    ])
+  }
+}
 
 // Fails if `after` would add a fault on or after the day `from`, and names the first.
 pub fn refuse_faults(before: Design, after: Design, from: Day) {
@@ -22,4 +69,21 @@ fn refusal_for(fault: Fault) -> error.Error {
     :clash(pair) => refusals.clash(fault.whole, on, pair)
     :unlistable(why) => refusals.unlistable(fault.whole, on, why)
   }
+}
+
+fn refusal_for_taken(design: Design, change: Change, taken: Taken) -> error.Error {
+  for assembly, recipe in design.recipes {
+    position = recipe.first_where(each => each.id == taken.position) else continue
+    return refusals.conflict(
+      "position_taken",
+      `on {on}, another change fills {assembly}'s position {position}`,
+      [
+        ("on", "{calendar.date_of(change.starts)}"),
+        ("assembly", assembly),
+        ("position", position.name),
+      ],
+    )
+  }
+
+  panic("a change only names positions that exist")
 }

@@ -44,8 +44,12 @@ pub fn Design.forbid(edit self, pair: Pair) {
   @incompatible.get_or_insert(pair.first, Set()).add(pair.second)
 }
 
+pub spec fn Design.revision(self, position: Int, day: Day) -> Line? {
+  (try @revisions.get(position)).get(day)
+}
+
 pub spec fn Design.is_revised(self, position: Int, day: Day) -> Bool {
-  @revisions.get(position) is some(revisions) and revisions.has(day)
+  @revision(position, day) is not none
 }
 
 // Returns the last day, up to and including this one, on which the position was revised.
@@ -81,6 +85,49 @@ pub fn Design.next_revised(self, position: Int, day: Day) -> Day {
 pub fn Design.line_on(self, position: Position, day: Day) -> read Line {
   starts = @last_revised(position.id, day) else return position.original
   @revisions[position.id][starts]
+}
+
+// Linked substitutions: a new line for each of some positions, under the position's id.
+pub data Change { starts: Day, lines: Map<Int, Line> = Map() }
+
+// Another change fills this position on the same day.
+pub data Taken { position: Int }
+
+// Adds all of a change's lines, or none. If two changes could fill one position on one day, the
+// loser's other lines would start without that one.
+pub fn Design.schedule(edit self, change: Change) {
+  claim fails == any position, _ in change.lines { (old self).is_revised(position, change.starts) }
+  claim if fails { identical(self, old self) }
+  claim identical(self, Design { ..old self, revisions: @revisions })
+  claim every position: Int, day: Day {
+    if succeeds {
+      @revision(position, day)
+        == if day == change.starts and change.lines.has(position) {
+          change.lines.get(position)
+        } else {
+          (old self).revision(position, day)
+        }
+    }
+  }
+
+  for position, _ in change.lines {
+    if @revisions.get(position) is some(revisions) and revisions.has(change.starts) {
+      fail Taken { position }
+    }
+  }
+
+  for position, line in change.lines {
+    invariant every id: Int, day: Day {
+      @revision(id, day)
+        == if day == change.starts and change.lines.has(id) and not _rest.has(id) {
+          change.lines.get(id)
+        } else {
+          (old self).revision(id, day)
+        }
+    }
+
+    @revisions.get_or_insert(position, Map()).put(change.starts, line)
+  }
 }
 
 pub proof fn original_holds_until_revised(design: Design, position: Position, day: Day) {

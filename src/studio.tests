@@ -107,3 +107,12 @@ pub fn Studio.proposed(self, starts_on: Str, swaps: [Swap]) -> Int {
 pub fn Studio.decide(self, id: Int, verdict: Str) -> Reply {
   @lead.post("/changes/{id}/{verdict}", "")
 }
+
+// Proposes a change, and returns how its approval went.
+pub fn Studio.enact(self, starts_on: Str, swaps: [Swap]) -> Reply {
+  @decide(@proposed(starts_on, swaps), "approve")
+}
+
+pub fn Studio.list(self, whole: Str, on: Str) -> Text {
+  counts(@lead.get("/parts/{whole}/list?on={on}"))
+}
