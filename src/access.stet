@@ -59,6 +59,15 @@ pub Designer is verbs.Caller<Text> {
   }
 }
 
+pub check Buyer { pub account: Int }
+
+pub Buyer is verbs.Caller<Text> {
+  checks = other_roles(:buyer)
+  fn admit(take by: SignedIn<Text>, _given: (), edit _tx: verbs.NoDatabase) -> Buyer {
+    Buyer { account: account_in_role(by, :buyer) }
+  }
+}
+
 pub check Lead { pub account: Int }
 
 pub Lead is verbs.Caller<Text> {
@@ -141,3 +150,10 @@ pub fn substitutions() -> sql.Rows<Substitutions> { Substitutions.rows().read_on
 pub fn substitutions_for(_: Designer) -> sql.Writable<Substitutions, sql.Everyone> {
   Substitutions.rows()
 }
+
+pub type Costs {}
+Costs is tables.Shared { name = "cost" }
+
+pub fn costs() -> sql.Rows<Costs> { Costs.rows().read_only() }
+
+pub fn costs_for(_: Buyer) -> sql.Writable<Costs, sql.Everyone> { Costs.rows() }

@@ -23,7 +23,8 @@ pub type Kind = bought | assembly | toy
 pub Kind is Json
 pub Kind is Row
 
-pub data Part is Json, Row { code: Id<Parts>, name: Text, kind: Kind }
+pub data Part is Json { code: Id<Parts>, name: Text, kind: Kind }
+pub Part is Row { keyed_by = ["code"] }
 
 pub data Catalog { parts: Map<Text, Part>, design: Design }
 

@@ -88,5 +88,16 @@ pub Migrations is db.Schema {
     ),
     db_rules.on_update("substitution_is_fixed", "substitution", "false"),
     db_rules.on_delete("substitution_is_kept", "substitution", "false"),
+    db.step(
+      "create_cost",
+      """
+        create table cost (
+          part text not null references part,
+          starts_on date not null,
+          unit_cost numeric(11, 4) not null check (unit_cost >= 0),
+          entered_by bigint not null references account,
+          primary key (part, starts_on))
+        """,
+    ),
   ]
 }

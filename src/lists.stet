@@ -6,6 +6,7 @@ import server/http { SignedIn }
 import server/verbs { Verbs }
 import ./calendar { Date }
 import ./catalog { Catalog, Kind }
+import ./costs { UnitCost }
 import ./design { Day, Design, Pair, Quantity, end_of_time }
 import ./expansion { Unlistable, held, max_lines }
 import ./faults
@@ -32,33 +33,60 @@ pub fn needs(design: Design, day: Day, whole: Str, units: Quantity) -> Map<Text,
   totals
 }
 
-pub data ListedPart { code: Text, name: Text, kind: Kind, count: Int }
+// A subassembly has no cost of its own, since its parts are listed too.
+pub data ListedPart {
+  code: Text,
+  name: Text,
+  kind: Kind,
+  count: Int,
+  unit_cost: UnitCost?,
+  cost: Text?,
+}
+
+ListedPart is Json { writes_null = true }
 
 pub data PartsList {
   assembly: Text,
   on: Date,
   units: Quantity,
   parts: List<ListedPart>,
+  total_cost: Text?,  // There's no total while any part is unpriced.
+  unpriced: List<Text>,
   clashes: List<Pair>,
 }
 
 pub PartsList is Json { writes_null = true }
 
-pub fn make(known: Catalog, whole: Str, on: Date, units: Quantity) -> PartsList {
+pub fn make(edit tx: Tx, known: Catalog, whole: Str, on: Date, units: Quantity) -> PartsList {
   day = on.day_number()
-  (totals, clashes) = (
+  (counts, clashes) = (
     needs(known.design, day, whole, units),
     faults.clashes_on(known.design, day, whole),
   ) catch why {
     fail refusals.unlistable(whole, on, why)
   }
 
-  parts = totals.keys().sorted().map(code => {
-    part = known.parts.get(code) else panic("a recipe only names parts that exist")
-    ListedPart { code, name: part.name, kind: part.kind, count: totals[code] }
-  })
+  codes = counts.keys().sorted()
+  unit_costs = costs.on_day(edit tx, codes, on)
 
-  PartsList { assembly: whole, on, units, parts, clashes }
+  var parts = List<ListedPart>(), unpriced = List<Text>(), total: costs.Total = 0
+  for code in codes {
+    part = known.parts.get(code) else panic("a recipe only names parts that exist")
+    (count, unit_cost) = (counts[code], unit_costs.get(code))
+    cost = unit_cost.map(each => costs.times(each, count))
+    if cost is some(amount) { total += amount } else if part.kind is :bought { unpriced.push(code) }
+    parts.push(ListedPart {
+      code,
+      name: part.name,
+      kind: part.kind,
+      count,
+      unit_cost,
+      cost: cost.map(costs.text_of),
+    })
+  }
+
+  total_cost: Text? = if unpriced.is_empty() { costs.text_of(total) } else { none }
+  PartsList { assembly: whole, on, units, parts, total_cost, unpriced, clashes }
 }
 
 data Wanted is http.Query { on: Date? = none, units: Quantity = 1 }
@@ -69,5 +97,5 @@ fn show_list(_: SignedIn<Text>, edit tx: Tx, code: Str, wanted: Wanted) -> Parts
     fail error.not_found("no toy or assembly has that code")
   }
 
-  make(known, code, wanted.on else calendar.today(), wanted.units)
+  make(edit tx, known, code, wanted.on else calendar.today(), wanted.units)
 }

@@ -11,6 +11,7 @@ import server/http
 import ./access { Role }
 import ./accounts
 import ./database
+import ./costs
 import ./changes
 import ./incompatibilities
 import ./lists
@@ -23,6 +24,7 @@ fn add_routes(edit router: http.Router<Text>) {
   lists.add_routes(edit router)
   incompatibilities.add_routes(edit router)
   changes.add_routes(edit router)
+  costs.add_routes(edit router)
   router.health("/healthz", () => true)
 }
 

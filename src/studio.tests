@@ -116,3 +116,14 @@ pub fn Studio.enact(self, starts_on: Str, swaps: [Swap]) -> Reply {
 pub fn Studio.list(self, whole: Str, on: Str) -> Text {
   counts(@lead.get("/parts/{whole}/list?on={on}"))
 }
+
+pub fn Studio.price(self, part: Str, starts_on: Str, unit_cost: Str) -> Reply {
+  @buyer.put("/parts/{part}/costs/{starts_on}", "\{\"unit_cost\":{unit_cost}}")
+}
+
+// With these, a motor costs 0.8070.
+pub fn Studio.price_motor(self) {
+  for (part, unit_cost) in [("SPRING-1", "0.5"), ("GEAR-1", "0.1"), ("SCREW", "0.0035")] {
+    expect @price(part, "2027-01-01", unit_cost).status() == 204
+  }
+}
