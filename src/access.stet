@@ -157,3 +157,22 @@ Costs is tables.Shared { name = "cost" }
 pub fn costs() -> sql.Rows<Costs> { Costs.rows().read_only() }
 
 pub fn costs_for(_: Buyer) -> sql.Writable<Costs, sql.Everyone> { Costs.rows() }
+
+pub type Batches {}
+Batches is tables.Shared { name = "batch" }
+
+pub Batches is row_ids.Table {
+  Key = Int
+  fn column() -> row_ids.Column { Batches.whole().ids_in("id") }
+}
+
+pub fn batches() -> sql.Rows<Batches> { Batches.rows().read_only() }
+
+pub fn batches_for(_: Lead) -> sql.Writable<Batches, sql.Everyone> { Batches.rows() }
+
+pub type BuiltLists {}
+BuiltLists is tables.Shared { name = "built_list" }
+
+pub fn built_lists() -> sql.Rows<BuiltLists> { BuiltLists.rows().read_only() }
+
+pub fn built_lists_for(_: Lead) -> sql.Writable<BuiltLists, sql.Everyone> { BuiltLists.rows() }

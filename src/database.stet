@@ -99,5 +99,34 @@ pub Migrations is db.Schema {
           primary key (part, starts_on))
         """,
     ),
+    db.step(
+      "create_batch",
+      """
+        create table batch (
+          id bigserial primary key,
+          toy text not null references part,
+          units bigint not null check (units > 0),
+          status text not null default 'planned'
+            check (status in ('planned', 'finished', 'canceled')),
+          entered_on date not null,
+          planned_for date not null,
+          built_on date,
+          check ((status = 'finished') = (built_on is not null)));
+        create index batch_by_status on batch (status, id);
+        create table built_list (
+          batch_id bigint primary key references batch,
+          list jsonb not null)
+        """,
+    ),
+
+    // A finished batch keeps the list that it was built from.
+    db_rules.always(
+      "finished_batch_has_its_list",
+      "batch",
+      "(status = 'finished') = exists (select 1 from built_list where batch_id = batch.id)",
+    ),
+    db_rules.on_update("only_planned_batch_changes", "batch", "old.status = 'planned'"),
+    db_rules.on_update("built_list_is_fixed", "built_list", "false"),
+    db_rules.on_delete("built_list_is_kept", "built_list", "false"),
   ]
 }

@@ -55,7 +55,11 @@ pub data PartsList {
   clashes: List<Pair>,
 }
 
-pub PartsList is Json { writes_null = true }
+// A finished batch's is stored as JSON.
+pub PartsList is Json {
+  writes_null = true
+  is_saved = true
+}
 
 pub fn make(edit tx: Tx, known: Catalog, whole: Str, on: Date, units: Quantity) -> PartsList {
   day = on.day_number()

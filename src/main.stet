@@ -11,6 +11,7 @@ import server/http
 import ./access { Role }
 import ./accounts
 import ./database
+import ./batches
 import ./costs
 import ./changes
 import ./incompatibilities
@@ -25,6 +26,7 @@ fn add_routes(edit router: http.Router<Text>) {
   incompatibilities.add_routes(edit router)
   changes.add_routes(edit router)
   costs.add_routes(edit router)
+  batches.add_routes(edit router)
   router.health("/healthz", () => true)
 }
 

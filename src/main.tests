@@ -1,7 +1,7 @@
 // These tests run the real server beside an empty database, on a simulated network and clock.
 import tasks
 import server/db { Schema }
-import server/scenarios { anonymous, wait }
+import server/scenarios { anonymous, day, kill, start, wait }
 import server/test_db
 import ./studio { admin, counts, hire, new_gear, new_shell, new_spring, outcome }
 
@@ -329,5 +329,81 @@ test "the largest count at the largest cost is exact" {
     list = team.lead.get("/parts/RATTLE/list?units=1000000")
     expect counts(list) == "BAG x1000000000, SCREW x1000000000000000"
     expect list.text_at("total_cost") == "1000000000000000000000.0000"
+  })
+}
+
+// Time passes quickest while the server is off.
+fn skip_days(count: Int) {
+  kill()
+  wait(day * count)
+  start([])
+}
+
+test "a planned batch follows the design, and a finished one keeps its list" {
+  with_server(() => {
+    team = studio.open()
+    team.price_motor()
+    id = team.plan("CRAB", 100, "2027-03-03").int_at("id")
+    path = "/batches/{id}/list"
+    expect counts(team.buyer.get(path)) == "GEAR-1 x600, MOTOR x200, SCREW x900, SPRING-1 x200"
+    _ = team.enact("2027-03-03", [new_spring])
+    expect counts(team.buyer.get(path)) == "GEAR-1 x600, MOTOR x200, SCREW x900, SPRING-2 x200"
+
+    // It's built a day early, and that's only recorded after the change has started.
+    skip_days(3)
+    expect team.finish(id, "2027-03-02").text_at("status") == "finished"
+    built = team.buyer.get(path)
+    expect counts(built) == "GEAR-1 x600, MOTOR x200, SCREW x900, SPRING-1 x200"
+    expect built.text_at("total_cost") == "163.1500"
+
+    expect team.price("GEAR-1", "2027-01-01", "7").status() == 204
+    expect team.enact("2027-03-05", [new_gear]).status() == 200
+    expect team.forbid("GEAR-1", "SCREW").status() == 201
+    expect outcome(team.finish(id, "2027-03-03")) == "409 wrong_status"
+    expect outcome(team.lead.post("/batches/{id}/cancel", "")) == "409 wrong_status"
+    skip_days(2)
+    expect team.buyer.get(path).body == built.body
+  })
+}
+
+test "a batch is planned for a day when its toy can be built, and finished once it has been" {
+  with_server(() => {
+    team = studio.open()
+    expect outcome(team.plan("MOTOR", 1, "2027-03-01")) == "400 not_a_toy"
+    expect outcome(team.plan("DUCK", 1, "2027-02-28")) == "409 too_late"
+    id = team.plan("DUCK", 1, "2027-03-01").int_at("id")
+    expect outcome(team.finish(id, "2027-03-02")) == "409 bad_date"
+    expect outcome(team.finish(id, "2027-02-28")) == "409 bad_date"
+
+    _ = team.forbid("GEAR-1", "SHELL-1")
+    expect outcome(team.plan("DUCK", 1, "2027-03-01")) == "409 incompatible"
+    expect team.finish(id, "2027-03-01").status() == 200
+    expect team.lead.get("/batches/{id}/list").text_at("clashes.0.first") == "GEAR-1"
+
+    other = team.plan("TOP", 1, "2027-03-01").int_at("id")
+    expect team.lead.post("/batches/{other}/cancel", "").text_at("status") == "canceled"
+    expect outcome(team.finish(other, "2027-03-01")) == "409 wrong_status"
+    expect outcome(team.lead.get("/batches/{other}/list")) == "409 wrong_status"
+    expect team.lead.get("/batches?status=finished").int_at("items.size") == 1
+  })
+}
+
+test "a batch that's finished twice and canceled at once ends just one way" {
+  with_server(() => {
+    team = studio.open()
+    id = team.plan("DUCK", 1, "2027-03-01").int_at("id")
+    outcomes = tasks.map_index(3, at => {
+      outcome(
+        if at == 1 {
+          team.lead.post("/batches/{id}/cancel", "")
+        } else {
+          team.finish(id, "2027-03-01")
+        }
+      )
+    })
+
+    expect outcomes.sorted() == ["200", "409 wrong_status", "409 wrong_status"]
+    expect team.lead.get("/batches/{id}/list").status()
+      == if outcomes[1] == "200" { 409 } else { 200 }
   })
 }

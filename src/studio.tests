@@ -127,3 +127,12 @@ pub fn Studio.price_motor(self) {
     expect @price(part, "2027-01-01", unit_cost).status() == 204
   }
 }
+
+pub fn Studio.plan(self, toy: Str, units: Int, planned_for: Str) -> Reply {
+  body = json.object().text("toy", toy).int("units", units).text("planned_for", planned_for)
+  @lead.post("/batches", body.finish())
+}
+
+pub fn Studio.finish(self, batch: Int, built_on: Str) -> Reply {
+  @lead.post("/batches/{batch}/finish", json.object().text("built_on", built_on).finish())
+}

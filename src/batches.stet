@@ -1,0 +1,130 @@
+// The routes for batches. A planned batch's list follows the design, and a finished one's is
+// stored.
+import error
+import json { Json }
+import sql { Row }
+import server/db { Page, Tx }
+import server/http { Created, SignedIn }
+import server/owned
+import server/row
+import server/row_ids { Id }
+import server/verbs { Verbs }
+import ./access { Batches, Lead }
+import ./calendar { Date }
+import ./catalog { Code }
+import ./design { Quantity }
+import ./lists { PartsList }
+import ./refusals
+
+pub fn add_routes(edit router: http.Router<Text>) {
+  router.change("POST /batches", plan)
+  router.read("GET /batches", list)
+  router.query("GET /batches/:id", show)
+  router.query("GET /batches/:id/list", show_list)
+  router.change("POST /batches/:id/finish", finish)
+  router.change("POST /batches/:id/cancel", cancel)
+}
+
+type Status = planned | finished | canceled
+Status is Json
+Status is Row
+
+pub data Batch is Row {
+  id: Id<Batches>,
+  toy: Text,
+  units: Quantity,
+  status: Status,
+  entered_on: Date,
+  planned_for: Date,
+  built_on: Date?,
+}
+
+pub Batch is Json { writes_null = true }
+
+data NewBatch is Json { toy: Code, units: Quantity, planned_for: Date }
+
+fn plan(lead: Lead, edit tx: Tx, new: NewBatch) -> Created<Batch> {
+  known = catalog.load(edit tx)
+  error.check(
+    known.named(new.toy).kind is :toy,
+    "only a toy is built in batches",
+    code: "not_a_toy",
+  )
+  today = calendar.today()
+  if new.planned_for < today { fail error.conflict("that day is over", code: "too_late") }
+  if lists.make(edit tx, known, new.toy, new.planned_for, new.units).clashes.first() is some(pair) {
+    fail refusals.clash(new.toy, new.planned_for, pair)
+  }
+
+  Created(row.required(tx.execute_one<Batch>("""
+    insert into {access.batches_for(lead)} (toy, units, entered_on, planned_for)
+    values ({new.toy}, {new.units}, {today}, {new.planned_for}) returning *
+    """)))
+}
+
+data WithStatus is http.Query { status: Status? = none }
+
+fn list(_: SignedIn<Text>, filter: WithStatus, paging: owned.Wanted<100>) -> Page<Batch> {
+  var rows = access.batches()
+  if filter.status is some(status) { rows = rows.where("status = {status}") }
+  db.page<Batch>(rows, "id", paging.page())
+}
+
+fn find(edit tx: Tx, id: Int) -> Batch { error.found(tx.find<Batch>(access.batches(), id)) }
+
+fn find_planned(edit tx: Tx, id: Int) -> Batch {
+  batch = find(edit tx, id)
+  if batch.status is not :planned {
+    fail error.conflict("that batch is {batch.status}", code: "wrong_status")
+  }
+
+  batch
+}
+
+fn show(_: SignedIn<Text>, edit tx: Tx, id: Int) -> Batch { find(edit tx, id) }
+
+fn show_list(_: SignedIn<Text>, edit tx: Tx, id: Int) -> PartsList {
+  if find(edit tx, id).status is :finished {
+    return row.required(
+      tx.one<json.AsText<PartsList>>(
+        "select list from {access.built_lists()} where batch_id = {id}"
+      )
+    ).value
+  }
+
+  batch = find_planned(edit tx, id)
+  lists.make(edit tx, catalog.load(edit tx), batch.toy, batch.planned_for, batch.units)
+}
+
+data Built is Json { built_on: Date }
+
+// A batch may be built early or late, so the lead says when it was. This records what has already
+// happened, so a clash doesn't stop it, and is kept with the list.
+fn finish(lead: Lead, edit tx: Tx, id: Int, built: Built) -> Batch {
+  batch = find_planned(edit tx, id)
+  if not (batch.entered_on <= built.built_on <= calendar.today()) {
+    fail error.conflict(
+      "built_on has to be from the day the batch was entered until today",
+      code: "bad_date",
+    )
+  }
+
+  used = lists.make(edit tx, catalog.load(edit tx), batch.toy, built.built_on, batch.units)
+  tx.execute(
+    "insert into {access.built_lists_for(lead)} (batch_id, list) values ({id}, {json.AsText(used)})"
+  )
+
+  row.required(tx.execute_one<Batch>("""
+    update {access.batches_for(lead)} set status = 'finished', built_on = {built.built_on}
+    where id = {id} returning *
+    """))
+}
+
+fn cancel(lead: Lead, edit tx: Tx, id: Int) -> Batch {
+  _ = find_planned(edit tx, id)
+  row.required(
+    tx.execute_one<Batch>(
+      "update {access.batches_for(lead)} set status = 'canceled' where id = {id} returning *"
+    )
+  )
+}
