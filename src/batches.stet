@@ -70,6 +70,13 @@ fn list(_: SignedIn<Text>, filter: WithStatus, paging: owned.Wanted<100>) -> Pag
   db.page<Batch>(rows, "id", paging.page())
 }
 
+pub fn planned_from(edit tx: Tx, from: Date) -> List<Batch> {
+  tx.all<Batch>("""
+    select * from {access.batches()}
+    where status = 'planned' and planned_for >= {from} order by planned_for, id
+    """)
+}
+
 fn find(edit tx: Tx, id: Int) -> Batch { error.found(tx.find<Batch>(access.batches(), id)) }
 
 fn find_planned(edit tx: Tx, id: Int) -> Batch {

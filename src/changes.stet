@@ -119,7 +119,7 @@ fn show(_: SignedIn<Text>, edit tx: Tx, id: Int) -> Details {
   Details { summary: format.Flat(summary), substitutions }
 }
 
-fn Summary.check_status(self, needed: Status) {
+pub fn Summary.check_status(self, needed: Status) {
   if @status != needed {
     fail error.conflict("that change is {@status}", code: "wrong_status")
   }

@@ -11,6 +11,7 @@ import server/http
 import ./access { Role }
 import ./accounts
 import ./database
+import ./impact
 import ./batches
 import ./costs
 import ./changes
@@ -27,6 +28,7 @@ fn add_routes(edit router: http.Router<Text>) {
   changes.add_routes(edit router)
   costs.add_routes(edit router)
   batches.add_routes(edit router)
+  impact.add_routes(edit router)
   router.health("/healthz", () => true)
 }
 

@@ -1,7 +1,7 @@
 // These tests run the real server beside an empty database, on a simulated network and clock.
 import tasks
 import server/db { Schema }
-import server/scenarios { anonymous, day, kill, start, wait }
+import server/scenarios { Reply, anonymous, day, kill, start, wait }
 import server/test_db
 import ./studio { admin, counts, hire, new_gear, new_shell, new_spring, outcome }
 
@@ -405,5 +405,75 @@ test "a batch that's finished twice and canceled at once ends just one way" {
     expect outcomes.sorted() == ["200", "409 wrong_status", "409 wrong_status"]
     expect team.lead.get("/batches/{id}/list").status()
       == if outcomes[1] == "200" { 409 } else { 200 }
+  })
+}
+
+fn touched_batches(impact: Reply) -> List<Int> {
+  List.filled_by(impact.int_at("batches.size"), at => impact.int_at("batches.{at}.id"))
+}
+
+test "a change touches just the planned batches whose parts it alters" {
+  with_server(() => {
+    team = studio.open()
+    _ = team.enact("2027-06-01", [("MOTOR", "gear", "GEAR-1", 2)])
+    ids = [
+      team.plan("CRAB", 100, "2027-04-01"),
+      team.plan("DUCK", 10, "2027-05-31"),
+      team.plan("DUCK", 10, "2027-03-31"),  // This is before the change.
+      team.plan("DUCK", 10, "2027-06-01"),  // By now, the gear has been replaced again.
+      team.plan("TOP", 10, "2027-04-01"),   // This has no motor.
+      team.plan("DUCK", 10, "2027-04-01"),  // This is canceled.
+    ].map(reply => reply.int_at("id"))
+    _ = team.lead.post("/batches/{ids[5]}/cancel", "")
+
+    id = team.proposed("2027-04-01", [new_gear])
+    impact = team.buyer.get("/changes/{id}/impact")
+    expect touched_batches(impact) == [ids[0], ids[1]]
+    expect impact.json_at("batches.0.differences")
+      == `[{"part":"GEAR-1","before":600,"after":0},{"part":"GEAR-2","before":0,"after":800}]`
+    expect impact.json_at("refusal") == "null" and impact.json_at("first_unbuildable_on") == "null"
+
+    expect team.decide(id, "approve").status() == 200
+    expect team.buyer.get("/changes/{id}/impact").body == impact.body
+    expect team.decide(id, "cancel").status() == 200
+    expect outcome(team.buyer.get("/changes/{id}/impact")) == "409 wrong_status"
+  })
+}
+
+test "an impact shows the first date when any toy would be unbuildable, and the refusal to come" {
+  with_server(() => {
+    team = studio.open()
+    _ = team.enact("2027-09-01", [new_shell])
+    _ = team.enact("2027-07-01", [("CRAB", "screws", "SHELL-2", 1)])
+    _ = team.forbid("SPRING-2", "SHELL-2")
+    id = team.proposed("2027-04-01", [new_spring])
+    impact = team.buyer.get("/changes/{id}/impact")
+    expect impact.text_at("first_unbuildable_on") == "2027-07-01"
+    expect impact.text_at("unbuildable.0.toy") == "CRAB"
+    expect impact.text_at("unbuildable.1.toy") == "DUCK"
+      and impact.text_at("unbuildable.1.on") == "2027-09-01"
+    expect impact.json_at("refusal") == team.decide(id, "approve").body
+
+    for (swap, refusal) in [
+      (new_shell, "409 position_taken"),
+      (("MOTOR", "gear", "MOTOR", 1), "409 contains_itself"),
+    ] {
+      expect outcome(team.buyer.get("/changes/{team.proposed("2027-09-01", [swap])}/impact"))
+        == refusal
+    }
+  })
+}
+
+test "a batch that would have no list without a change is touched by it" {
+  with_server(() => {
+    team = studio.open()
+    _ = team.add("assembly", "DRIVE", [("core", "MOTOR", 1)])
+    id = team.enact("2027-04-01", [("DRIVE", "core", "GEAR-2", 1)]).int_at("id")
+    expect team.enact("2027-05-01", [("MOTOR", "gear", "DRIVE", 1)]).status() == 200
+    batch = team.plan("DUCK", 1, "2027-05-01").int_at("id")
+
+    impact = team.buyer.get("/changes/{id}/impact")
+    expect touched_batches(impact) == [batch] and impact.json_at("batches.0.differences") == "null"
+    expect outcome(team.decide(id, "cancel")) == "409 contains_itself"
   })
 }

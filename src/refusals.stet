@@ -1,6 +1,6 @@
 // Errors that name the parts and dates at fault, both in words and as fields.
 import error
-import json
+import json { Json }
 import time { Date }
 import server/http
 import ./design { Pair }
@@ -37,17 +37,17 @@ pub fn unlistable(whole: Str, date: Date, why: Unlistable) -> error.Error {
   }
 }
 
-pub fn respond(request: http.Request, failure: error.Error) -> http.Response {
-  (sentence, details) = failure.sentence() else return http.json_errors(request, failure)
-  var message = copy sentence, fields = json.object()
-  for (name, value) in details {
-    message = message.replace("\{{name}}", value)
-    fields = fields.text(name, value)
-  }
+pub data Refusal is Json { error: Text, code: Text, details: Map<Text, Text> }
 
-  body = json.object()
-    .text("error", message)
-    .text("code", failure.client_code())
-    .object("details", fields)
-  http.json(failure.status, body.finish())
+// Returns none for an error that wasn't made here.
+pub fn Refusal.of(failure: error.Error) -> Refusal? {
+  (sentence, details) = try failure.sentence()
+  var message = copy sentence
+  for (name, value) in details { message = message.replace("\{{name}}", value) }
+  Refusal { error: message, code: failure.client_code(), details: Map.of_pairs(details) }
+}
+
+pub fn respond(request: http.Request, failure: error.Error) -> http.Response {
+  refusal = Refusal.of(failure) else return http.json_errors(request, failure)
+  http.json(failure.status, json.encode(refusal))
 }

@@ -1,0 +1,117 @@
+// Shows what a change does: which planned batches it touches, and when toys become unbuildable.
+import error
+import format
+import json { Json }
+import time { Date }
+import server/db { Tx }
+import server/http { SignedIn }
+import server/verbs { Verbs }
+import ./batches { Batch }
+import ./calendar
+import ./catalog
+import ./changes
+import ./checks
+import ./design { Change, Day, Design, Quantity, end_of_time }
+import ./expansion { held, max_lines }
+import ./incompatibilities { Outlook, outlook_of }
+import ./lists
+import ./refusals { Refusal }
+
+pub fn add_routes(edit router: http.Router<Text>) { router.query("GET /changes/:id/impact", show) }
+
+// How many of a part a batch needs without the change, and with it.
+data Difference { part: Text, before: Int, after: Int }
+
+fn differences(
+  before: Design,
+  after: Design,
+  day: Day,
+  toy: Str,
+  units: Quantity,
+) -> List<Difference> {
+  proved require day < end_of_time
+  claim every part: Text {
+    if succeeds and part != toy {
+      result.any(each => each.part == part)
+        == (held(before, day, toy, part, max_lines) != held(after, day, toy, part, max_lines))
+    }
+  }
+
+  compare(lists.needs(before, day, toy, units), lists.needs(after, day, toy, units))
+}
+
+fn compare(before: Map<Text, Int>, after: Map<Text, Int>) -> List<Difference> {
+  claim every part: Text {
+    result.any(each => each.part == part) == ((before.get(part) else 0) != (after.get(part) else 0))
+  }
+
+  parts = Set.of(before.keys()).union(Set.of(after.keys())).keys().sorted()
+  prove every part: Text { parts.has(part) == (before.has(part) or after.has(part)) }
+  parts
+    .filter(part => (before.get(part) else 0) != (after.get(part) else 0))
+    .map(part => Difference {
+      part,
+      before: before.get(part) else 0,
+      after: after.get(part) else 0,
+    })
+}
+
+// There are no differences to show if the toy would have no list at all without the change.
+data Touched { batch: format.Flat<Batch>, differences: List<Difference>? }
+Touched is Json { writes_null = true }
+
+fn touched(edit tx: Tx, before: Design, after: Design, from: Date) -> List<Touched> {
+  batches.planned_from(edit tx, from).filter_map(batch => {
+    found = differences(
+      before,
+      after,
+      batch.planned_for.day_number(),
+      batch.toy,
+      batch.units,
+    ) catch _ {
+      return Touched { batch: format.Flat(batch), differences: none }
+    }
+
+    if found.is_empty() { return none }
+    Touched { batch: format.Flat(batch), differences: found }
+  })
+}
+
+data Impact {
+  refusal: Refusal?,  // This is what approving the change would be refused with now.
+  outlook: format.Flat<Outlook>,
+  batches: List<Touched>,
+}
+
+Impact is Json { writes_null = true }
+
+fn show(_: SignedIn<Text>, edit tx: Tx, id: Int) -> Impact {
+  summary = changes.find(edit tx, id)
+  if summary.status is not :approved { summary.check_status(:proposed) }
+  today = calendar.today()
+  change = summary.load(edit tx)
+  before = catalog.load(edit tx, without_change: id).design
+  refusal = if summary.status is :proposed { refusal_of(before, change, today) } else { none }
+
+  // If the change leaves no design whose parts can be listed, the refusal is all there is to show.
+  var after = copy before
+  after.schedule(change) catch _ {
+    fail refusal else panic("an approved change has its positions")
+  }
+
+  outlook =
+    outlook_of(after, today) else fail refusal else panic("a saved design can always be listed")
+
+  Impact {
+    refusal: refusal.map(
+      failure => Refusal.of(failure) else panic("a check's failure has details")
+    ),
+    outlook: format.Flat(outlook),
+    batches: touched(edit tx, before, after, summary.starts_on),
+  }
+}
+
+fn refusal_of(design: Design, change: Change, today: Date) -> error.Error? {
+  _ = checks.with_change(design, change, today) catch failure { return failure }
+  none
+}
