@@ -1,6 +1,7 @@
 // These tests run the real server beside an empty database, on a simulated network and clock.
 import json
 import random
+import sql
 import tasks
 import server/db { Schema }
 import server/scenarios { Reply, anonymous, day, kill, start, wait }
@@ -561,5 +562,101 @@ test "the server agrees with a plain model, through findings, approvals and canc
       (toy, on) = batch_plans()[rng.below(batch_plans().size)]
       expect team.list(toy, march(on)) == expected.list(toy, on)
     }
+  })
+}
+
+test "each write is open to one role, and every route needs a token" {
+  with_server(() => {
+    team = studio.open()
+    people = [team.designer, team.buyer, team.lead, admin()]
+    for (method, path, allowed) in [
+      ("POST", "/accounts", "admin"),
+      ("POST", "/accounts/9/token", "admin"),
+      ("POST", "/parts", "designer"),
+      ("POST", "/incompatibilities", "designer"),
+      ("DELETE", "/incompatibilities/1", "designer"),
+      ("POST", "/changes", "designer"),
+      ("PUT", "/parts/SCREW/costs/2027-01-01", "buyer"),
+      ("POST", "/changes/1/approve", "lead"),
+      ("POST", "/changes/1/reject", "lead"),
+      ("POST", "/changes/1/cancel", "lead"),
+      ("POST", "/batches", "lead"),
+      ("POST", "/batches/1/finish", "lead"),
+      ("POST", "/batches/1/cancel", "lead"),
+    ] {
+      expect anonymous().call(method, path, "").status() == 401
+      for person in people {
+        expect (person.call(method, path, "").status() == 403) == (person.name != allowed)
+      }
+    }
+
+    _ = (team.proposed("2027-04-01", [new_gear]), team.plan("DUCK", 1, "2027-04-01"))
+    for path in [
+      "/parts", "/parts/DUCK", "/parts/DUCK/list", "/parts/SCREW/costs", "/incompatibilities",
+      "/outlook", "/changes", "/changes/1", "/changes/1/impact", "/batches", "/batches/1",
+      "/batches/1/list",
+    ] {
+      expect anonymous().get(path).status() == 401
+      expect people.all(person => person.get(path).status() == 200)
+    }
+  })
+}
+
+test "whatever fails, a change is saved once and whole, and starts whole or not at all" {
+  set_time_limit(120s)
+  with_server(() => {
+    var team = studio.open()
+    team.designer = team.designer.with_header("idempotency-key", "proposal")
+    team.lead = team.lead.with_header("idempotency-key", "approval")
+    swaps = [new_spring, new_gear, new_shell]
+    simulate(() => {
+      if team.propose("2027-04-01", swaps).end is :status(201) { _ = team.decide(1, "approve") }
+    })
+
+    duck = team.list("DUCK", "2027-04-01")
+    expect duck == old_duck or duck == new_duck
+    expect team.enact("2027-04-01", swaps).status() == 200
+    expect team.lead.get("/changes").int_at("items.size") == 1
+    expect team.list("DUCK", "2027-04-01") == new_duck
+  })
+}
+
+fn breaks_rule(rule: Str, statement: sql.Statement) -> Bool {
+  with db.Pool = db.new_pool(), Db = test_db.of_scene() {
+    db.transaction(tx => tx.execute(statement)) catch failure { return "{failure}".contains(rule) }
+  }
+
+  false
+}
+
+test "the database refuses to split a change, or to alter a finished batch" {
+  with_server(() => {
+    team = studio.open()
+    _ = team.enact("2027-04-01", [new_spring, new_gear])
+    expect team.finish(team.plan("DUCK", 1, "2027-03-01").int_at("id"), "2027-03-01").status()
+      == 200
+    _ = team.plan("DUCK", 1, "2027-03-01")
+
+    expect breaks_rule("change_keeps_its_date", "update change set starts_on = '2027-05-01'")
+    expect breaks_rule(
+      "substitution_is_proposed",
+      "insert into substitution values (1, 3, 'SCREW', 1)",
+    )
+    expect breaks_rule("substitution_is_fixed", "update substitution set quantity = 9")
+    expect breaks_rule("substitution_is_kept", "delete from substitution where part = 'GEAR-2'")
+    expect breaks_rule("only_planned_batch_changes", "update batch set units = 2 where id = 1")
+    expect breaks_rule("built_list_is_fixed", "update built_list set list = '[]'")
+    expect breaks_rule("finished_batch_has_its_list", "delete from built_list")
+    expect breaks_rule(
+      "built_list_is_kept",
+      """
+        with gone as (delete from built_list returning batch_id)
+        insert into built_list select batch_id, '[]' from gone
+        """,
+    )
+    expect breaks_rule(
+      "finished_batch_has_its_list",
+      "update batch set status = 'finished', built_on = planned_for where id = 2",
+    )
   })
 }
