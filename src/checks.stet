@@ -3,7 +3,7 @@ import error
 import time { Date }
 import ./calendar
 import ./design { Change, Day, Design, Pair, Position, Taken, end_of_time }
-import ./faults { Fault, adds_clash }
+import ./faults { Fault, adds_clash, has_clash }
 import ./refusals
 
 // Returns the design with the change in it, or fails if the change may not be approved today.
@@ -61,6 +61,15 @@ pub fn refuse_faults(before: Design, after: Design, from: Day) {
   }
 
   if faults.added(before, after, from).first() is some(fault) { fail refusal_for(fault) }
+}
+
+// Nothing holds a new toy or assembly yet, so it's the only one that needs checking.
+pub fn refuse_faults_of_new(design: Design, whole: Str, from: Day) {
+  claim every day: Day, pair: Pair {
+    if succeeds and from <= day < end_of_time { not has_clash(design, day, whole, pair) }
+  }
+
+  if faults.first_added(Design {}, design, whole, from) is some(fault) { fail refusal_for(fault) }
 }
 
 fn refusal_for(fault: Fault) -> error.Error {

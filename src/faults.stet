@@ -69,7 +69,7 @@ pub fn clashes_on(design: Design, day: Day, whole: Str) -> List<Pair> {
 }
 
 // Returns the first fault of `whole` in `after`, leaving out any clash that `before` has that day.
-fn first_added(before: Design, after: Design, whole: Str, from: Day) -> Fault? {
+pub fn first_added(before: Design, after: Design, whole: Str, from: Day) -> Fault? {
   claim every day: Day, pair: Pair {
     if from <= day < end_of_time and adds_clash(before, after, day, whole, pair) {
       result is some(fault) and fault.day <= day

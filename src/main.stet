@@ -20,6 +20,10 @@ import ./lists
 import ./parts
 import ./refusals
 
+// A check expands every toy for each date on which it changes, inside a transaction. In a large
+// studio, that takes longer than the library's usual limits on CPU time and on an idle transaction.
+const longest_check = 20s
+
 fn add_routes(edit router: http.Router<Text>) {
   accounts.add_routes(edit router)
   parts.add_routes(edit router)
@@ -42,7 +46,7 @@ fn main() {
     fail config.invalid("ADMIN_TOKEN", "it's under 16 bytes, so it could be guessed")
   }
 
-  http_config = http.Config { max_body: 256 << 10, staff_role: Int(Role.admin) }
+  http_config = http.Config { max_body: 1 << 20, cpu: longest_check, staff_role: Int(Role.admin) }
 
   // Check the settings first, since a migration can't be undone.
   http_config.validate(host)
@@ -50,6 +54,7 @@ fn main() {
   // Transactions behave as if they ran one at a time, across all copies of the server. So what a
   // handler has checked is still true when it commits.
   var opened = db.open_from_settings(db.all_serializable())
+  opened.idle_transaction_timeout = longest_check
   opened.migrate<database.Migrations>()
 
   // Up to four cores serve requests. They share what's created above, and the database's

@@ -129,6 +129,11 @@ test "a new toy can't hold incompatible parts" {
     expect outcome(refused) == "409 incompatible"
     expect refused.text_at("error") == "HEN would hold both SHELL-2 and SPRING-1 on 2027-03-01"
     expect team.lead.get("/parts/HEN").status() == 404
+
+    // Nor can it hold a part that an approved change would bring a clash to.
+    _ = (team.forbid("GEAR-2", "SPRING-2"), team.enact("2027-04-01", [new_gear]))
+    later = team.add("toy", "HEN", [("motor", "MOTOR", 1), ("beak", "SPRING-2", 1)])
+    expect later.text_at("details.on") == "2027-04-01"
   })
 }
 

@@ -34,8 +34,8 @@ fn add_part(designer: Designer, edit tx: Tx, new: NewPart) -> Created<Part> {
     code: "bad_recipe",
   )
 
-  before = catalog.load(edit tx)
-  for line in new.recipe { before.check_component(line.part) }
+  known = catalog.load(edit tx)
+  for line in new.recipe { known.check_component(line.part) }
 
   part = tx.execute_one<Part>("""
     insert into {access.parts_for(designer)} (code, name, kind)
@@ -56,7 +56,11 @@ fn add_part(designer: Designer, edit tx: Tx, new: NewPart) -> Created<Part> {
 
   // A failure here undoes the inserts.
   if new.kind is not :bought {
-    checks.refuse_faults(before.design, catalog.load(edit tx).design, calendar.today().day_number())
+    checks.refuse_faults_of_new(
+      catalog.load(edit tx).design,
+      new.code,
+      calendar.today().day_number(),
+    )
   }
 
   Created(part)
