@@ -8,6 +8,11 @@ import ./refusals
 
 // Returns the design with the change in it, or fails if the change may not be approved today.
 pub fn with_change(before: Design, change: Change, today: Date) -> Design {
+  // The result has the same toys, recipes and incompatibilities, so it's judged by the same rules.
+  claim if succeeds {
+    identical(result, Design { ..before, revisions: result.revisions })
+  }
+
   // No toy gains a clash, on any day from today on.
   claim every day: Day, toy: Text, pair: Pair {
     if succeeds and today.day_number() <= day < end_of_time and before.recipes.has(toy) {
