@@ -17,3 +17,19 @@
 
 ## Other rules that a user would notice
 - "Today" is the date in Shenzhen (UTC+8).
+- A substitution lasts until the next approved one for the same position. Changes may be approved in any order, but two can't fill one position on the same day.
+- A substitution only refills a position. It can't add or remove one, and a recipe can't be edited in any other way. Parts are never deleted.
+- Linking holds within a change. If a part must never be used without its partner, record it as incompatible with the part that the partner replaces, or another change could bring it in alone.
+- A proposal that would clash is saved, so that its impact can be read. It's the approval that's refused.
+- An approved change can be canceled, whole, until the day before it starts, unless that would add a clash or a loop. A rejected or canceled change is final, and to move a change's date you propose it again.
+- An impact is refused with 409 if the change is rejected or canceled, or if it leaves no design to show: its position is taken that day, or an assembly would contain itself or be too large.
+- A change touches a planned batch if it alters the count of some part on that batch's day. A touched batch's `differences` is null if the toy would have no list at all without the change.
+- An incompatibility has no dates. It applies to bought parts and subassemblies at any depth, and only inside a toy. A toy is never a part of anything else.
+- A new toy is refused if it would hold incompatible parts today or on any later day.
+- A list can be asked for any date. For days before a part was entered, it shows the recipe that it was entered with.
+- A cost lasts until the part's next one, and can be backdated or corrected. Only bought parts have costs. A list has no total while one of them is unpriced, and totals are sent as text.
+- A batch is planned for today or later, on a day when its toy can be built. To move it, cancel it and plan another.
+- A batch is finished with the day that it was really built, from the day it was entered up to today. A clash doesn't stop that. Its list keeps the costs and clashes that were known when it was finished.
+- A code is 1 to 40 capital letters, digits and hyphens. A name or a title has up to 200 characters, a position's name 40, and a reason 2,000.
+- A quantity, a batch's units and a unit cost are each at most 1,000,000. One toy or assembly holds at most 1,000,000,000 of a part, and has at most 1,000 lines with every subassembly written out, counting its own.
+- An admin manages accounts and can read, but can't do the other three roles' work.

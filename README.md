@@ -1,3 +1,93 @@
 # Windup toy design changes
 
-An HTTP service, on Postgres, that keeps a toy studio's parts lists and the dated changes to them.
+An HTTP service, on Postgres, that keeps a toy studio's parts lists and the dated changes to them. It gives any toy's parts and costs for any day, refuses a change that would put incompatible parts in one toy on any date, and shows which planned batches a change touches.
+
+A toy or an assembly has a *recipe* of named *positions*, each holding so many of one part. A *substitution* puts another part or quantity in a position. A *change* is a set of linked substitutions with one start date. NOTES.md has the finer rules, and the open questions.
+
+## Running it
+Postgres 14 or later has to be installed. This serves a development database at http://127.0.0.1:8080:
+
+    export ADMIN_TOKEN=$(openssl rand -hex 16)
+    stet run
+
+`stet release` builds it into out/. That needs `ADMIN_TOKEN` and `DATABASE_URL`, and also reads `HOST`, `PORT` and `HOSTS`. Several copies can share a database.
+
+In another shell with the same `ADMIN_TOKEN`, try a spring that's too strong for the old gear:
+
+```sh
+api() { token=$1 path=$2; shift 2; curl -s "127.0.0.1:8080$path" -H "Authorization: Bearer $token" "$@"; echo; }
+hire() {
+  id=$(api $ADMIN_TOKEN /accounts --json "{\"name\":\"$1\",\"role\":\"$2\"}" | tr -dc 0-9)
+  api $ADMIN_TOKEN /accounts/$id/token -X POST | cut -d'"' -f4
+}
+designer=$(hire Mei designer) buyer=$(hire Jun buyer) lead=$(hire Wen lead)
+
+for code in SPRING-1 SPRING-2 GEAR-1 GEAR-2; do
+  api $designer /parts --json "{\"code\":\"$code\",\"name\":\"$code\",\"kind\":\"bought\"}"
+  api $buyer /parts/$code/costs/2027-01-01 -X PUT --json '{"unit_cost":0.035}'
+done
+api $designer /parts --json '{"code":"MOTOR","name":"Motor","kind":"assembly","recipe":[
+  {"position":"spring","part":"SPRING-1","quantity":1},{"position":"gear","part":"GEAR-1","quantity":3}]}'
+api $designer /parts --json '{"code":"CRAB","name":"Crab","kind":"toy","recipe":[
+  {"position":"motor","part":"MOTOR","quantity":2}]}'
+api $designer /incompatibilities --json '{"first":"SPRING-2","second":"GEAR-1","reason":"Strips the teeth"}'
+api $lead /batches --json '{"toy":"CRAB","units":500,"planned_for":"2040-06-01"}'
+
+spring='{"assembly":"MOTOR","position":"spring","part":"SPRING-2","quantity":1}'
+gear='{"assembly":"MOTOR","position":"gear","part":"GEAR-2","quantity":3}'
+api $designer /changes --json '{"title":"Spring alone","starts_on":"2040-05-01","substitutions":['$spring']}'
+api $lead /changes/1/impact            # touches batch 1, and the crab is unbuildable on 2040-05-01
+api $lead /changes/1/approve -X POST   # refused: CRAB would hold both GEAR-1 and SPRING-2
+api $designer /changes --json '{"title":"Both","starts_on":"2040-05-01","substitutions":['$spring,$gear']}'
+api $lead /changes/2/approve -X POST   # approved
+api $lead /batches/1/list              # 3000 of GEAR-2 and 1000 of SPRING-2, for 140 yuan
+```
+
+## Routes
+Every route but `/healthz` needs a bearer token. Anyone who has one may read everything.
+
+| Role | Write | Body |
+|-|-|-|
+| admin | `POST /accounts` | `name`, `role` |
+| admin | `POST /accounts/:id/token` | None. The account's last token stops working |
+| designer | `POST /parts` | `code`, `name`, `kind` (`bought`, `assembly` or `toy`), `recipe` |
+| designer | `POST /incompatibilities` | `first`, `second`, `reason` |
+| designer | `DELETE /incompatibilities/:id` | |
+| designer | `POST /changes` | `title`, `starts_on`, `substitutions` |
+| buyer | `PUT /parts/:code/costs/:starts_on` | `unit_cost`, in yuan, to four places |
+| lead | `POST /changes/:id/approve`, `/reject` or `/cancel` | |
+| lead | `POST /batches` | `toy`, `units`, `planned_for` |
+| lead | `POST /batches/:id/finish` | `built_on` |
+| lead | `POST /batches/:id/cancel` | |
+
+| Read | Shows |
+|-|-|
+| `GET /parts/:code/list?on=&units=` | All of a toy's or an assembly's parts, with counts, costs and clashes. The default is one unit, today |
+| `GET /parts/:code?on=` | A part, and its own recipe on that day |
+| `GET /changes/:id/impact` | The batches that a change touches and how, the first unbuildable date with the change in, and what its approval would be refused with |
+| `GET /outlook` | The first date on which each toy is unbuildable, under the approved changes |
+| `GET /batches/:id/list` | A planned batch's list as it now stands, or a finished one's as it was built |
+| `GET /changes/:id`, `/batches/:id` | One of them |
+| `GET /parts?kind=`, `/changes?status=`, `/batches?status=`, `/incompatibilities`, `/parts/:code/costs` | A page of up to 100. Pass its `next` as `after` |
+
+An error is JSON with an `error` in words. A refusal has a `code` too, and `details` if it names parts or dates. A write that's repeated with the same `Idempotency-Key` header is done once.
+
+## What's proved
+These are about the functions that decide, for any design that they're given.
+- A list's counts are exactly the quantities multiplied down through the subassemblies and added up, times the number of units. Each position holds its latest substitution that has started, or else its original.
+- A change that passes its check gives no toy a pair of incompatible parts that it wouldn't have had that day anyway, on any day from today on. The same goes for the check of a cancellation, and of a new toy.
+- A change that passes has all of its substitutions in force on its first day, and none before. It displaces no other change's substitution on that one's first day, and alters nothing today or in the past.
+- Every clash that the search reports is real, and no toy has one before the date that's reported for it, from today on.
+- A part is among a batch's differences exactly when the change alters its count.
+
+## What's checked by the database, on every write
+- A change's date and substitutions never change, and none is added once it's approved.
+- A finished batch has a stored list, and neither is ever altered.
+
+## What's only tested
+- That the routes load the saved design rightly, call those checks, and reply with their answers; that a harmless change is accepted; and that the right batches are compared. Random runs of the server are compared with a plain model for these.
+- That a finished batch stores the list of the day it was built. Also costs, roles, Shenzhen's midnight, and the refusal of loops and oversized lists.
+- That approvals at the same moment can't clash, even on two servers, and that a crash or a retry never leaves half a change.
+
+## Size
+A check expands every toy for each future date on which it changes. With 1,000 toys of 100 lines, all sharing a motor that changes on 250 future dates, an approval took 1.5 s, an impact 3 s and a parts list 20 ms. A request that needs over 20 s of CPU time fails, and saves nothing.
