@@ -128,5 +128,34 @@ pub Migrations is db.Schema {
     db_rules.on_update("only_planned_batch_changes", "batch", "old.status = 'planned'"),
     db_rules.on_update("built_list_is_fixed", "built_list", "false"),
     db_rules.on_delete("built_list_is_kept", "built_list", "false"),
+
+    // A change is decided once, and only an approval can be taken back.
+    db_rules.on_insert("change_begins_proposed", "change", "new.status = 'proposed'"),
+    db_rules.on_update(
+      "change_moves_forward",
+      "change",
+      """
+        (old.status = 'proposed' and new.status in ('approved', 'rejected'))
+          or (old.status = 'approved' and new.status = 'canceled')
+        """,
+    ),
+
+    // A design in which two changes filled one position on one day couldn't be loaded.
+    db.step(
+      "index_substitution_by_position",
+      "create index concurrently if not exists substitution_by_position on substitution (position_id)",
+    ),
+    db_rules.on_update(
+      "position_is_filled_once_a_day",
+      "change",
+      """
+        new.status <> 'approved' or not exists (
+          select 1 from change other
+          join substitution theirs on theirs.change_id = other.id
+          join substitution ours on ours.position_id = theirs.position_id
+          where ours.change_id = new.id and other.id <> new.id
+            and other.starts_on = new.starts_on and other.status = 'approved')
+        """,
+    ),
   ]
 }

@@ -665,3 +665,48 @@ test "the database refuses to split a change, or to alter a finished batch" {
     )
   })
 }
+
+test "the database only lets a change's status go forward" {
+  with_server(() => {
+    team = studio.open()
+    for (from, verdicts, allowed) in [
+      ("proposed", List<Str>(), ["approved", "rejected"][..]),
+      ("approved", ["approve"], ["canceled"]),
+      ("rejected", ["reject"], []),
+      ("canceled", ["approve", "cancel"], []),
+    ] {
+      id = team.proposed("2027-04-0{1 + verdicts.size}", [new_spring])
+      for verdict in verdicts { expect team.decide(id, verdict).status() == 200 }
+      expect team.lead.get("/changes/{id}").text_at("status") == from
+      for to in changes.Status.all.filter(status => not allowed.has(status.name)) {
+        expect breaks_rule(
+          "change_moves_forward",
+          "update change set status = {to} where id = {id}",
+        )
+      }
+    }
+
+    expect breaks_rule(
+      "change_begins_proposed",
+      "insert into change values (9, 'Unchecked', '2027-05-01', 'approved', 2, 4)",
+    )
+  })
+}
+
+fn approval_of(ids: [Int]) -> sql.Statement {
+  "update change set status = 'approved', approved_by = 4 where id = any({ids})"
+}
+
+test "the database refuses two approved changes for one position and day, even if they race" {
+  with_server(() => {
+    team = studio.open()
+    rule = "position_is_filled_once_a_day"
+    ids = [new_gear, new_shell].map(swap => team.proposed("2027-04-01", [new_spring, swap]))
+    expect breaks_rule(rule, approval_of(ids))
+
+    refused = tasks.map_index(2, at => breaks_rule(rule, approval_of([ids[at]])))
+    expect refused.sorted() == [false, true]
+    expect team.lead.get("/changes?status=approved").int_at("items.size") == 1
+    expect team.lead.get("/outlook").status() == 200
+  })
+}
