@@ -157,5 +157,32 @@ pub Migrations is db.Schema {
             and other.starts_on = new.starts_on and other.status = 'approved')
         """,
     ),
+
+    // Every past day's list is worked out from the recipes as they were entered. A row's xmin is
+    // the transaction that wrote it.
+    db_rules.on_update("part_is_fixed", "part", "false"),
+    db_rules.on_delete("part_is_kept", "part", "false"),
+    db_rules.on_insert(
+      "position_is_entered_with_its_assembly",
+      "recipe_position",
+      """
+        (select part.xmin from part where code = new.assembly)
+          = (select added.xmin from recipe_position added where id = new.id)
+        """,
+    ),
+    db_rules.on_update("position_is_fixed", "recipe_position", "false"),
+    db_rules.on_delete("position_is_kept", "recipe_position", "false"),
+
+    // A stored list can't be mended later, so it has to be its own batch's.
+    db_rules.on_insert(
+      "built_list_is_for_its_batch",
+      "built_list",
+      """
+        exists (
+          select 1 from batch
+          where id = new.batch_id and toy = new.list ->> 'assembly'
+            and built_on = (new.list ->> 'on')::date and units = (new.list ->> 'units')::bigint)
+        """,
+    ),
   ]
 }

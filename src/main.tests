@@ -710,3 +710,41 @@ test "the database refuses two approved changes for one position and day, even i
     expect team.lead.get("/outlook").status() == 200
   })
 }
+
+test "the database refuses to rewrite a part or its recipe" {
+  with_server(() => {
+    team = studio.open()
+    expect breaks_rule("part_is_fixed", "update part set kind = 'assembly' where code = 'DUCK'")
+    expect breaks_rule("part_is_kept", "delete from part where code = 'GEAR-2'")
+    expect breaks_rule("position_is_fixed", "update recipe_position set part = 'GEAR-2'")
+    expect breaks_rule("position_is_fixed", "update recipe_position set quantity = 9")
+    expect breaks_rule("position_is_kept", "delete from recipe_position where name = 'gear'")
+    expect breaks_rule(
+      "position_is_entered_with_its_assembly",
+      "insert into recipe_position values (99, 'MOTOR', 'key', 'SCREW', 1)",
+    )
+    expect team.list("DUCK", "2027-03-01") == old_duck
+  })
+}
+
+test "the database refuses to finish a batch with a list for another toy, day or number" {
+  with_server(() => {
+    team = studio.open()
+    _ = team.plan("DUCK", 5, "2027-03-01")
+    for (wanted, is_refused) in [
+      ("CRAB/list?units=5", true),
+      ("DUCK/list?units=4", true),
+      ("DUCK/list?units=5&on=2027-03-02", true),
+      ("DUCK/list?units=5", false),
+    ] {
+      list = team.lead.get("/parts/{wanted}").body
+      expect is_refused == breaks_rule(
+        "built_list_is_for_its_batch",
+        """
+          with done as (update batch set status = 'finished', built_on = planned_for returning id)
+          insert into built_list select id, {list}::text::jsonb from done
+          """,
+      )
+    }
+  })
+}
