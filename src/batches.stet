@@ -3,6 +3,7 @@
 import error
 import json { Json }
 import sql { Row }
+import time
 import server/db { Page, Tx }
 import server/http { Created, SignedIn }
 import server/owned
@@ -14,14 +15,15 @@ import ./calendar { Date }
 import ./catalog { Code }
 import ./design { Quantity }
 import ./lists { PartsList }
+import ./midnight
 import ./refusals
 
 pub fn add_routes(edit router: http.Router<Text>) {
   router.change("POST /batches", plan)
   router.read("GET /batches", list)
   router.query("GET /batches/:id", show)
-  router.query("GET /batches/:id/list", show_list)
-  router.change("POST /batches/:id/finish", finish)
+  router.read("GET /batches/:id/list", show_list)
+  router.change_after("POST /batches/:id/finish", prepare_finish, finish)
   router.change("POST /batches/:id/cancel", cancel)
 }
 
@@ -90,7 +92,12 @@ fn find_planned(edit tx: Tx, id: Int) -> Batch {
 
 fn show(_: SignedIn<Text>, edit tx: Tx, id: Int) -> Batch { find(edit tx, id) }
 
-fn show_list(_: SignedIn<Text>, edit tx: Tx, id: Int) -> PartsList {
+fn show_list(_: SignedIn<Text>, id: Int) -> PartsList {
+  _ = midnight.settled_today()
+  db.snapshot(tx => list_of(edit tx, id))
+}
+
+fn list_of(edit tx: Tx, id: Int) -> PartsList {
   if find(edit tx, id).status is :finished {
     return row.required(
       tx.one<json.AsText<PartsList>>(
@@ -104,25 +111,31 @@ fn show_list(_: SignedIn<Text>, edit tx: Tx, id: Int) -> PartsList {
 }
 
 data Built is Json { built_on: Date }
+data Finishing { id: Int, built_on: Date, today: time.Date }
+
+fn prepare_finish(_: Lead, take _key: http.CallKey, id: Int, built: Built) -> Finishing {
+  Finishing { id, built_on: built.built_on, today: midnight.settled_today() }
+}
 
 // A batch may be built early or late, so the lead says when it was. This records what has already
 // happened, so a clash doesn't stop it, and is kept with the list.
-fn finish(lead: Lead, edit tx: Tx, id: Int, built: Built) -> Batch {
+fn finish(lead: Lead, edit tx: Tx, finishing: Finishing) -> Batch {
+  Finishing { id, built_on, today } = finishing
   batch = find_planned(edit tx, id)
-  if not (batch.entered_on <= built.built_on <= calendar.today()) {
+  if not (batch.entered_on <= built_on <= today) {
     fail error.conflict(
       "built_on has to be from the day the batch was entered until today",
       code: "bad_date",
     )
   }
 
-  used = lists.make(edit tx, catalog.load(edit tx), batch.toy, built.built_on, batch.units)
+  used = lists.make(edit tx, catalog.load(edit tx), batch.toy, built_on, batch.units)
   tx.execute(
     "insert into {access.built_lists_for(lead)} (batch_id, list) values ({id}, {json.AsText(used)})"
   )
 
   row.required(tx.execute_one<Batch>("""
-    update {access.batches_for(lead)} set status = 'finished', built_on = {built.built_on}
+    update {access.batches_for(lead)} set status = 'finished', built_on = {built_on}
     where id = {id} returning *
     """))
 }

@@ -15,6 +15,7 @@ import ./calendar { Date }
 import ./catalog { Catalog, Code, Name, PositionName }
 import ./checks
 import ./design { Change, Line, Quantity }
+import ./midnight
 import ./refusals
 
 pub fn add_routes(edit router: http.Router<Text>) {
@@ -143,6 +144,7 @@ fn approve(lead: Lead, edit tx: Tx, id: Int) -> Summary {
   summary.check_status(:proposed)
   change = summary.load(edit tx)
   _ = checks.with_change(catalog.load(edit tx).design, change, calendar.today())
+  hold_before_start(edit tx, summary)
 
   row.required(tx.execute_one<Summary>("""
     update {access.changes_to_decide(lead)} set status = 'approved', approved_by = {lead.account}
@@ -160,7 +162,13 @@ fn cancel(lead: Lead, edit tx: Tx, id: Int) -> Summary {
   before = catalog.load(edit tx).design
   after = catalog.load(edit tx, without_change: id).design
   checks.refuse_faults(before, after, today.day_number())
+  hold_before_start(edit tx, summary)
   close(lead, edit tx, id, :canceled)
+}
+
+// A check may take many seconds, and the change's first day may have begun meanwhile.
+fn hold_before_start(edit tx: Tx, summary: Summary) {
+  checks.refuse_begun(summary.starts_on.day_number(), midnight.held_today(edit tx))
 }
 
 fn reject(lead: Lead, edit tx: Tx, id: Int) -> Summary {

@@ -10,10 +10,11 @@ import ./costs { UnitCost }
 import ./design { Day, Design, Pair, Quantity, end_of_time }
 import ./expansion { Unlistable, held, max_lines }
 import ./faults
+import ./midnight
 import ./refusals
 
 pub fn add_routes(edit router: http.Router<Text>) {
-  router.query("GET /parts/:code/list", show_list)
+  router.read("GET /parts/:code/list", show_list)
 }
 
 // Returns how many of each part, at any depth, it takes to build `units` of `whole`.
@@ -95,11 +96,14 @@ pub fn make(edit tx: Tx, known: Catalog, whole: Str, on: Date, units: Quantity) 
 
 data Wanted is http.Query { on: Date? = none, units: Quantity = 1 }
 
-fn show_list(_: SignedIn<Text>, edit tx: Tx, code: Str, wanted: Wanted) -> PartsList {
-  known = catalog.load(edit tx)
-  if known.design.recipe(code).is_empty() {
-    fail error.not_found("no toy or assembly has that code")
-  }
+fn show_list(_: SignedIn<Text>, code: Str, wanted: Wanted) -> PartsList {
+  today = midnight.settled_today()
+  db.snapshot(tx => {
+    known = catalog.load(edit tx)
+    if known.design.recipe(code).is_empty() {
+      fail error.not_found("no toy or assembly has that code")
+    }
 
-  make(edit tx, known, code, wanted.on else calendar.today(), wanted.units)
+    make(edit tx, known, code, wanted.on else today, wanted.units)
+  })
 }

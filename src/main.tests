@@ -4,7 +4,7 @@ import random
 import sql
 import tasks
 import server/db { Schema }
-import server/scenarios { Reply, anonymous, day, kill, start, wait }
+import server/scenarios { Reply, anonymous, day, kill, move_clock, set_peer, start, wait }
 import server/test_db
 import ./model { Approved, Model }
 import ./studio { Studio, Swap, admin, counts, hire, new_gear, new_shell, new_spring, outcome }
@@ -239,6 +239,60 @@ test "a change can't be approved or canceled once its first day has begun" {
     expect outcome(team.decide(waiting, "approve")) == "409 too_late"
     expect outcome(team.decide(started, "cancel")) == "409 too_late"
     expect team.list("MOTOR", "2027-03-02") == "GEAR-1 x3, SCREW x2, SPRING-2 x1"
+  })
+}
+
+// The ways in which someone can learn today's parts.
+type Look = list | recipe | planned_batch | finished_batch
+
+fn Look.path(self, batch: Int) -> Text {
+  match self {
+    :list => "/parts/DUCK/list"
+    :recipe => "/parts/MOTOR"
+    :planned_batch | :finished_batch => "/batches/{batch}/list"
+  }
+}
+
+fn springs_today(team: Studio) -> Int { team.lead.get("/parts/MOTOR").int_at("recipe.0.quantity") }
+
+// The database takes a second to answer, and each night midnight comes a second further into the
+// decision, until it has come at every point, including the commit.
+test "a decision that's under way at midnight never alters parts that the new day has shown" {
+  set_time_limit(120s)
+  (verdict, look) = (each("approve", "cancel"), each(Look.all))
+  with_server(() => {
+    team = studio.open()
+    var outcomes = List<Text>()
+    for night in 0..30 {
+      (tomorrow, old_springs, new_springs) = (march(night + 2), springs_today(team), night + 2)
+      batch = team.plan("DUCK", 1, tomorrow).int_at("id")
+      id = team.proposed(tomorrow, [("MOTOR", "spring", "SPRING-1", new_springs)])
+      if verdict == "cancel" { expect team.decide(id, "approve").status() == 200 }
+
+      set_peer("sql", :slow(1s))
+      ((decided, decided_at), (shown, midnight)) = tasks.all(
+        () => (outcome(team.decide(id, verdict)), Clock.monotonic()),
+        () => {
+          wait(1s * night + 500ms)
+          set_peer("sql", :ok)
+          move_clock(day)
+          turned = Clock.monotonic()
+          if look is :finished_batch { expect team.finish(batch, tomorrow).status() == 200 }
+          (team.lead.get(look.path(batch)), turned)
+        },
+      )
+
+      expect shown.text_at("on") == tomorrow
+      expect shown.body
+        == team.lead.get(if look is :recipe { "/parts/MOTOR" } else { "/parts/DUCK/list" }).body
+      is_in_force = (verdict == "approve") == (decided == "200")
+      expect springs_today(team) == if is_in_force { new_springs } else { old_springs }
+
+      outcomes.push_unique(if decided_at < midnight { "{decided} in time" } else { decided })
+      if decided_at < midnight { break }
+    }
+
+    expect outcomes == ["409 too_late", "200", "200 in time"]
   })
 }
 

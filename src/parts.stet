@@ -11,11 +11,12 @@ import ./calendar { Date }
 import ./catalog { Code, Kind, Name, Part, PositionName }
 import ./checks
 import ./design { Quantity }
+import ./midnight
 
 pub fn add_routes(edit router: http.Router<Text>) {
   router.change("POST /parts", add_part)
   router.read("GET /parts", list_parts)
-  router.query("GET /parts/:code", show_part)
+  router.read("GET /parts/:code", show_part)
 }
 
 data RecipeLine is Json { position: PositionName, part: Code, quantity: Quantity }
@@ -77,10 +78,11 @@ fn list_parts(_: SignedIn<Text>, filter: OfKind, paging: owned.Wanted<100>) -> P
 data OnDay is http.Query { on: Date? = none }
 data PartOnDay is Json { code: Text, name: Text, kind: Kind, on: Date, recipe: List<RecipeLine> }
 
-fn show_part(_: SignedIn<Text>, edit tx: Tx, code: Str, wanted: OnDay) -> PartOnDay {
-  known = catalog.load(edit tx)
+fn show_part(_: SignedIn<Text>, code: Str, wanted: OnDay) -> PartOnDay {
+  today = midnight.settled_today()
+  known = db.snapshot(tx => catalog.load(edit tx))
   part = known.parts.get(code) else fail error.not_found()
-  on = wanted.on else calendar.today()
+  on = wanted.on else today
   recipe = known.design.recipe(code).map(position => {
     line = known.design.line_on(position, on.day_number())
     RecipeLine { position: position.name, part: line.part, quantity: line.quantity }

@@ -1,0 +1,23 @@
+// Keeps a decision that's under way at midnight from altering the day that then begins.
+//
+// A decision takes a lock, reads the date, and holds the lock until it commits. A reader reads the
+// date, and then waits for the lock. So if the reader saw the new day, the decision either saw it
+// too and was refused, or was saved before the reader loaded anything.
+import time { Date }
+import server/db { Tx }
+import ./calendar
+
+// Returns today's date to a decision that's about to commit. Readers wait from here on, so do any
+// slow work first.
+pub fn held_today(edit tx: Tx) -> Date {
+  _ = tx.one<Text>("select pg_advisory_xact_lock(hashtext(current_schema() || ' midnight'))")
+  calendar.today()
+}
+
+// Returns today's date, once no decision can alter its parts any more. Call it before the snapshot
+// or the transaction begins, since one that had begun wouldn't see what was saved during the wait.
+pub fn settled_today() -> Date {
+  today = calendar.today()
+  _ = db.one<Text>("select pg_advisory_xact_lock_shared(hashtext(current_schema() || ' midnight'))")
+  today
+}
