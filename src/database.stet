@@ -184,5 +184,17 @@ pub Migrations is db.Schema {
             and built_on = (new.list ->> 'on')::date and units = (new.list ->> 'units')::bigint)
         """,
     ),
+
+    // This goes by when the transaction began. src/midnight.stet covers one that runs past
+    // midnight.
+    db_rules.on_update(
+      "begun_change_is_final",
+      "change",
+      """
+        new.status = 'rejected'
+          or new.starts_on > (now() at time zone 'UTC' + interval '8 hours')::date
+        """,
+      message: "that change's first day has already begun",
+    ),
   ]
 }

@@ -680,6 +680,20 @@ test "whatever fails, a change is saved once and whole, and starts whole or not 
   })
 }
 
+test "whatever fails, a batch is finished once, and with its list" {
+  set_time_limit(120s)
+  with_server(() => {
+    var team = studio.open()
+    _ = team.plan("DUCK", 1, "2027-03-01")
+    team.lead = team.lead.with_header("idempotency-key", "finish")
+    simulate(() => { _ = team.finish(1, "2027-03-01") })
+
+    expect counts(team.buyer.get("/batches/1/list")) == old_duck
+    expect team.finish(1, "2027-03-01").text_at("status") == "finished"
+    expect counts(team.buyer.get("/batches/1/list")) == old_duck
+  })
+}
+
 fn breaks_rule(rule: Str, statement: sql.Statement) -> Bool {
   with db.Pool = db.new_pool(), Db = test_db.of_scene() {
     db.transaction(tx => tx.execute(statement)) catch failure { return "{failure}".contains(rule) }
@@ -800,5 +814,22 @@ test "the database refuses to finish a batch with a list for another toy, day or
           """,
       )
     }
+  })
+}
+
+test "the database refuses to approve or cancel a change from midnight in Shenzhen on its first day" {
+  with_server(() => {
+    team = studio.open()
+    ids = [new_spring, new_gear].map(swap => team.proposed("2027-03-02", [swap]))
+    move_clock(6h + 55m)
+    expect team.decide(ids[0], "approve").status() == 200
+
+    move_clock(5m)
+    expect breaks_rule("has already begun", approval_of([ids[1]]))
+    expect breaks_rule(
+      "has already begun",
+      "update change set status = 'canceled', closed_by = 4 where id = {ids[0]}",
+    )
+    expect team.decide(ids[1], "reject").status() == 200
   })
 }
