@@ -152,16 +152,11 @@ fn approve(lead: Lead, edit tx: Tx, id: Int) -> Summary {
     """))
 }
 
-// Taking a change back is checked as well, since a later one may rely on it.
 fn cancel(lead: Lead, edit tx: Tx, id: Int) -> Summary {
   summary = find(edit tx, id)
   summary.check_status(:approved)
-  today = calendar.today()
-  checks.refuse_begun(summary.starts_on.day_number(), today)
-
-  before = catalog.load(edit tx).design
-  after = catalog.load(edit tx, without_change: id).design
-  checks.refuse_faults(before, after, today.day_number())
+  change = summary.load(edit tx)
+  _ = checks.without_change(catalog.load(edit tx).design, change, calendar.today())
   hold_before_start(edit tx, summary)
   close(lead, edit tx, id, :canceled)
 }

@@ -3,6 +3,7 @@ import error
 import time { Date }
 import ./calendar
 import ./design { Change, Day, Design, Pair, Position, Taken, end_of_time }
+import ./expansion { held, max_lines, same_lines_hold_the_same }
 import ./faults { Fault, adds_clash, has_clash }
 import ./refusals
 
@@ -46,6 +47,76 @@ pub fn with_change(before: Design, change: Change, today: Date) -> Design {
   after.schedule(change) catch taken { fail refusal_for_taken(before, change, taken) }
   refuse_faults(before, after, today.day_number())
   after
+}
+
+// Returns the design without an approved change, or fails if that may not be canceled today. It's
+// checked as an approval is, since a later change may rely on it.
+pub fn without_change(before: Design, change: Change, today: Date) -> Design {
+  claim if succeeds {
+    identical(result, Design { ..before, revisions: result.revisions })
+  }
+
+  // No toy gains a clash, on any day from today on.
+  claim every day: Day, toy: Text, pair: Pair {
+    if succeeds and today.day_number() <= day < end_of_time and before.recipes.has(toy) {
+      not adds_clash(before, result, day, toy, pair)
+    }
+  }
+
+  // None of its substitutions starts: each position goes on holding what it did the day before.
+  claim every position: Position {
+    if succeeds and change.lines.has(position.id) {
+      not result.is_revised(position.id, change.starts)
+        and result.line_on(position, change.starts) == before.line_on(position, change.starts - 1)
+    }
+  }
+
+  // Every other substitution stays, and none is added.
+  claim every position: Int, day: Day {
+    if succeeds and not change.fills(position, day) {
+      result.revision(position, day) == before.revision(position, day)
+    }
+  }
+
+  // The days before its first stay as they were, and so do today and the past.
+  claim every position: Position, day: Day {
+    if succeeds and (day < change.starts or day <= today.day_number()) {
+      result.line_on(position, day) == before.line_on(position, day)
+    }
+  }
+
+  refuse_begun(change.starts, today)
+  var after = copy before
+  after.unschedule(change)
+  refuse_faults(before, after, today.day_number())
+  after
+}
+
+// Neither decision alters the count of any part in any toy, on a day that has begun.
+pub proof fn begun_days_keep_their_parts(
+  before: Design,
+  change: Change,
+  today: Date,
+  day: Day,
+  toy: Str,
+  part: Str,
+) {
+  require day <= today.day_number()
+  claim if with_change(before, change, today) returns after {
+    held(after, day, toy, part, max_lines) == held(before, day, toy, part, max_lines)
+  }
+
+  claim if without_change(before, change, today) returns after {
+    held(after, day, toy, part, max_lines) == held(before, day, toy, part, max_lines)
+  }
+
+  if with_change(before, change, today) returns after {
+    same_lines_hold_the_same(before, after, day, toy, part, max_lines)
+  }
+
+  if without_change(before, change, today) returns after {
+    same_lines_hold_the_same(before, after, day, toy, part, max_lines)
+  }
 }
 
 // Once a day has begun, batches may be under way from its lists.

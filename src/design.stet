@@ -90,6 +90,10 @@ pub fn Design.line_on(self, position: Position, day: Day) -> read Line {
 // Linked substitutions: a new line for each of some positions, under the position's id.
 pub data Change { starts: Day, lines: Map<Int, Line> = Map() }
 
+pub spec fn Change.fills(self, position: Int, day: Day) -> Bool {
+  day == @starts and @lines.has(position)
+}
+
 // Another change fills this position on the same day.
 pub data Taken { position: Int }
 
@@ -127,6 +131,30 @@ pub fn Design.schedule(edit self, change: Change) {
     }
 
     @revisions.get_or_insert(position, Map()).put(change.starts, line)
+  }
+}
+
+// Takes out all of a change's lines, and no others.
+pub fn Design.unschedule(edit self, change: Change) {
+  claim identical(self, Design { ..old self, revisions: @revisions })
+  claim every position: Int, day: Day {
+    @revision(position, day)
+      == if change.fills(position, day) { none } else { (old self).revision(position, day) }
+  }
+
+  for position, _ in change.lines {
+    invariant every id: Int, day: Day {
+      @revision(id, day)
+        == if change.fills(id, day) and not _rest.has(id) {
+          none
+        } else {
+          (old self).revision(id, day)
+        }
+    }
+
+    edit revisions = @revisions.get(position) else continue
+    _ = revisions.swap_remove(change.starts)
+    if revisions.is_empty() { _ = @revisions.swap_remove(position) }
   }
 }
 

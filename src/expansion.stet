@@ -34,6 +34,28 @@ spec fn held_in(design: Design, day: Day, positions: [Position], part: Str, leve
   })
 }
 
+pub proof fn same_lines_hold_the_same(
+  one: Design,
+  other: Design,
+  day: Day,
+  whole: Str,
+  part: Str,
+  levels: Int,
+) {
+  require identical(one.recipes, other.recipes)
+  require every position: Position { one.line_on(position, day) == other.line_on(position, day) }
+  claim held(one, day, whole, part, levels) == held(other, day, whole, part, levels)
+  decreases max(levels, 0)
+
+  if levels <= 0 { return }
+  prove every position in one.recipe(whole) {
+    held(one, day, one.line_on(position, day).part, part, levels - 1)
+      == held(other, day, one.line_on(position, day).part, part, levels - 1)
+  } by {
+    same_lines_hold_the_same(one, other, day, one.line_on(position, day).part, part, levels - 1)
+  }
+}
+
 pub spec fn Expansion.count(self, part: Str) -> Int { @counts.get(part) else 0 }
 
 pub fn expand(design: Design, day: Day, whole: Str) -> Expansion {
