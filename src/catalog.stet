@@ -5,7 +5,8 @@ import time { Date }
 import server/db { Tx }
 import server/row_ids { Id }
 import ./access { Parts }
-import ./design { Change, Design, Line, Pair, Position }
+import ./checks
+import ./design { Change, Day, Design, Line, Pair, Position }
 import ./refusals
 
 // A code goes in paths. It has no lower case, so one part can't be entered under two spellings.
@@ -30,48 +31,129 @@ pub data Catalog { parts: Map<Text, Part>, design: Design }
 
 data PositionRow is Row { id: Int, assembly: Text, name: Text, original: Line }
 
-data ApprovedRow is Row { change_id: Int, starts_on: Date, position_id: Int, line: Line }
+fn PositionRow.position(self) -> Position { Position { id: @id, name: @name, original: @original } }
+
+// One substitution of an approved change.
+data ApprovedRow is Row { starts_on: Date, position_id: Int, line: Line }
+
+spec fn fills(rows: [ApprovedRow], position: Int, day: Day, line: Line) -> Bool {
+  any row in rows {
+    row.position_id == position and row.starts_on.day_number() == day and row.line == line
+  }
+}
+
+// The design's revisions are exactly these rows.
+spec fn is_revised_by(design: Design, rows: [ApprovedRow]) -> Bool {
+  every position: Int, day: Day, line: Line {
+    (design.revision(position, day) == line) == fills(rows, position, day, line)
+  }
+}
 
 // The design has every approved change in it, but for the one that's named.
 pub fn load(edit tx: Tx, without_change: Int? = none) -> Catalog {
-  var parts = Map<Text, Part>(), loaded = Design {}
-  for part in tx.all<Part>("select * from {access.parts()} order by code") {
+  parts = tx.all<Part>("select * from {access.parts()} order by code")
+  positions = tx.all<PositionRow>("select * from {access.positions()} order by id")
+  pairs = tx.all<Pair>("select first, second from {access.incompatibilities()} order by id")
+  loaded = design_of(parts, positions, pairs, approved_rows(edit tx, without_change))
+  Catalog { parts: Map.of(parts, part => (part.code.value, part)), design: loaded }
+}
+
+fn approved_rows(edit tx: Tx, without_change: Int?) -> List<ApprovedRow> {
+  tx.all<ApprovedRow>("""
+    select starts_on, position_id, part, quantity
+    from {access.changes()} join {access.substitutions()} on change_id = change.id
+    where status = 'approved' and change_id is distinct from {without_change}
+    """)
+}
+
+// The design has all that's in these rows, and nothing else.
+fn design_of(
+  parts: [Part],
+  positions: [PositionRow],
+  pairs: [Pair],
+  approved: [ApprovedRow],
+) -> Design {
+  claim every code: Text {
+    result.toys.has(code) == any part in parts { part.code.value == code and part.kind is :toy }
+  }
+
+  claim every code: Text {
+    result.recipe(code) == positions.filter(row => row.assembly == code).map(row => row.position())
+  }
+
+  claim every pair: Pair { result.is_incompatible(pair) == pairs.has(pair) }
+  claim is_revised_by(result, approved)
+
+  var loaded = revised_by(approved)
+  for part in parts {
     if part.kind is :toy { loaded.toys.add(part.code.value) }
-    parts[part.code.value] = part
   }
 
-  for row in tx.all<PositionRow>("select * from {access.positions()} order by id") {
-    position = Position { id: row.id, name: row.name, original: row.original }
-    loaded.recipes.get_or_insert(row.assembly, []).push(position)
+  for at, row in positions {
+    invariant every code: Text {
+      loaded.recipe(code)
+        == positions[..at].filter(each => each.assembly == code).map(each => each.position())
+    }
+
+    loaded.recipes.get_or_insert(row.assembly, []).push(row.position())
   }
 
-  for pair in tx.all<Pair>("select first, second from {access.incompatibilities()} order by id") {
+  for at, pair in pairs {
+    invariant every other: Pair { loaded.is_incompatible(other) == pairs[..at].has(other) }
+
     loaded.forbid(pair)
   }
 
-  for id, change in approved_changes(edit tx) {
-    if id == without_change { continue }
-    loaded.schedule(change) catch _ { panic("no two approved changes fill a position on one day") }
-  }
-
-  Catalog { parts, design: loaded }
+  loaded
 }
 
-fn approved_changes(edit tx: Tx) -> Map<Int, Change> {
-  rows = tx.all<ApprovedRow>("""
-    select change_id, starts_on, position_id, part, quantity
-    from {access.changes()} join {access.substitutions()} on change_id = change.id
-    where status = 'approved'
-    """)
+// Returns a design that has only revisions.
+fn revised_by(rows: [ApprovedRow]) -> Design {
+  claim identical(result, Design { revisions: result.revisions })
+  claim is_revised_by(result, rows)
 
-  var changes = Map<Int, Change>()
-  for row in rows {
-    edit change =
-      changes.get_or_insert(row.change_id, Change { starts: row.starts_on.day_number() })
-    change.lines[row.position_id] = row.line
+  var revised = Design {}
+  for at, row in rows {
+    invariant every position: Int, day: Day, line: Line {
+      (revised.revision(position, day) == line) == fills(rows[..at], position, day, line)
+    }
+
+    edit revisions = revised.revisions.get_or_insert(row.position_id, Map())
+    starts = row.starts_on.day_number()
+    if revisions.has(starts) { panic("no two approved changes fill a position on one day") }
+    revisions.put(starts, row.line)
   }
 
-  changes
+  revised
+}
+
+// A decision saves only a status, which adds a change's rows to the approved ones or takes them
+// away. In whatever order the rows are then loaded, they give the design that its check passed.
+pub proof fn what_is_loaded_is_what_was_checked(
+  before: Design,
+  change: Change,
+  today: Date,
+  others: [ApprovedRow],
+  all: [ApprovedRow],
+) {
+  require every position: Int, day: Day, line: Line {
+    fills(all, position, day, line)
+      == (fills(others, position, day, line)
+        or (day == change.starts and change.lines.get(position) == line))
+  }
+
+  // This is the database's rule position_is_filled_once_a_day.
+  require every position: Int, day: Day, line: Line {
+    not (change.fills(position, day) and fills(others, position, day, line))
+  }
+
+  claim if checks.with_change(before, change, today) returns after {
+    if is_revised_by(before, others) { is_revised_by(after, all) }
+  }
+
+  claim if checks.without_change(before, change, today) returns after {
+    if is_revised_by(before, all) { is_revised_by(after, others) }
+  }
 }
 
 // Finds a part that a request's body names.

@@ -35,6 +35,18 @@ pub fn with_change(before: Design, change: Change, today: Date) -> Design {
     }
   }
 
+  // Its substitutions are all that's added.
+  claim every position: Int, day: Day {
+    if succeeds {
+      result.revision(position, day)
+        == if change.fills(position, day) {
+          change.lines.get(position)
+        } else {
+          before.revision(position, day)
+        }
+    }
+  }
+
   // No other change loses one of its substitutions on its own first day.
   claim every position: Position, day: Day {
     if succeeds and before.is_revised(position.id, day) {

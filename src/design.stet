@@ -37,6 +37,7 @@ pub spec fn Design.is_incompatible(self, pair: Pair) -> Bool {
 }
 
 pub fn Design.forbid(edit self, pair: Pair) {
+  claim identical(self, Design { ..old self, incompatible: @incompatible })
   claim every other: Pair {
     @is_incompatible(other) == (other == pair or (old self).is_incompatible(other))
   }
