@@ -55,6 +55,8 @@ pub check Designer { pub account: Int }
 pub Designer is verbs.Caller<Text> {
   checks = other_roles(:designer)
   fn admit(take by: SignedIn<Text>, _given: (), edit _tx: verbs.NoDatabase) -> Designer {
+    claim succeeds == (old by.role == Int(Role.designer))
+
     Designer { account: account_in_role(by, :designer) }
   }
 }
@@ -64,6 +66,8 @@ pub check Buyer { pub account: Int }
 pub Buyer is verbs.Caller<Text> {
   checks = other_roles(:buyer)
   fn admit(take by: SignedIn<Text>, _given: (), edit _tx: verbs.NoDatabase) -> Buyer {
+    claim succeeds == (old by.role == Int(Role.buyer))
+
     Buyer { account: account_in_role(by, :buyer) }
   }
 }
@@ -73,6 +77,8 @@ pub check Lead { pub account: Int }
 pub Lead is verbs.Caller<Text> {
   checks = other_roles(:lead)
   fn admit(take by: SignedIn<Text>, _given: (), edit _tx: verbs.NoDatabase) -> Lead {
+    claim succeeds == (old by.role == Int(Role.lead))
+
     Lead { account: account_in_role(by, :lead) }
   }
 }

@@ -58,6 +58,14 @@ pub fn load(edit tx: Tx, without_change: Int? = none) -> Catalog {
   Catalog { parts: Map.of(parts, part => (part.code.value, part)), design: loaded }
 }
 
+// Reads the approved changes back, since no proof sees what a statement does. A panic here undoes
+// the decision.
+pub fn confirm_saved(edit tx: Tx, checked: Design) {
+  if revised_by(approved_rows(edit tx, none)).revisions != checked.revisions {
+    panic("a decision saves the design that it checked")
+  }
+}
+
 fn approved_rows(edit tx: Tx, without_change: Int?) -> List<ApprovedRow> {
   tx.all<ApprovedRow>("""
     select starts_on, position_id, part, quantity

@@ -14,7 +14,7 @@ import ./access { Changes, Designer, Lead }
 import ./calendar { Date }
 import ./catalog { Catalog, Code, Name, PositionName }
 import ./checks
-import ./design { Change, Line, Quantity }
+import ./design { Change, Design, Line, Quantity }
 import ./midnight
 import ./refusals
 
@@ -143,37 +143,50 @@ fn approve(lead: Lead, edit tx: Tx, id: Int) -> Summary {
   summary = find(edit tx, id)
   summary.check_status(:proposed)
   change = summary.load(edit tx)
-  _ = checks.with_change(catalog.load(edit tx).design, change, calendar.today())
-  hold_before_start(edit tx, summary)
-
-  row.required(tx.execute_one<Summary>("""
-    update {access.changes_to_decide(lead)} set status = 'approved', approved_by = {lead.account}
-    where id = {id} returning *
-    """))
+  checked = checks.with_change(catalog.load(edit tx).design, change, calendar.today())
+  save_checked(lead, edit tx, summary, :approved, checked)
 }
 
 fn cancel(lead: Lead, edit tx: Tx, id: Int) -> Summary {
   summary = find(edit tx, id)
   summary.check_status(:approved)
   change = summary.load(edit tx)
-  _ = checks.without_change(catalog.load(edit tx).design, change, calendar.today())
-  hold_before_start(edit tx, summary)
-  close(lead, edit tx, id, :canceled)
-}
-
-// A check may take many seconds, and the change's first day may have begun meanwhile.
-fn hold_before_start(edit tx: Tx, summary: Summary) {
-  checks.refuse_begun(summary.starts_on.day_number(), midnight.held_today(edit tx))
+  checked = checks.without_change(catalog.load(edit tx).design, change, calendar.today())
+  save_checked(lead, edit tx, summary, :canceled, checked)
 }
 
 fn reject(lead: Lead, edit tx: Tx, id: Int) -> Summary {
-  find(edit tx, id).check_status(:proposed)
-  close(lead, edit tx, id, :rejected)
+  summary = find(edit tx, id)
+  summary.check_status(:proposed)
+  set_status(lead, edit tx, summary, :rejected)
 }
 
-fn close(lead: Lead, edit tx: Tx, id: Int, status: Status) -> Summary {
-  row.required(tx.execute_one<Summary>("""
-    update {access.changes_to_decide(lead)} set status = {status}, closed_by = {lead.account}
-    where id = {id} returning *
-    """))
+fn save_checked(
+  lead: Lead,
+  edit tx: Tx,
+  summary: Summary,
+  status: Status,
+  checked: Design,
+) -> Summary {
+  // A check may take many seconds, and the change's first day may have begun meanwhile.
+  checks.refuse_begun(summary.starts_on.day_number(), midnight.held_today(edit tx))
+  saved = set_status(lead, edit tx, summary, status)
+  catalog.confirm_saved(edit tx, checked)
+  saved
+}
+
+// src/main.stet has the rules for calling this.
+fn set_status(lead: Lead, edit tx: Tx, summary: Summary, status: Status) -> Summary {
+  var columns: sql.Assign<Changes, sql.Everyone> = "status = {status}"
+  if status is :approved {
+    columns.add("approved_by = {lead.account}")
+  } else {
+    columns.add("closed_by = {lead.account}")
+  }
+
+  row.required(
+    tx.execute_one<Summary>(
+      "update {access.changes_to_decide(lead)} set {columns} where id = {summary.id} returning *"
+    )
+  )
 }

@@ -14,15 +14,53 @@ import ./database
 import ./impact
 import ./batches
 import ./costs
-import ./changes
+import ./catalog
+import ./changes { Summary }
+import ./checks
+import ./design { Change, Design }
 import ./incompatibilities
 import ./lists
+import ./midnight
 import ./parts
 import ./refusals
 
 // A check expands every toy for each date on which it changes, inside a transaction. In a large
 // studio, that takes longer than the library's usual limits on CPU time and on an idle transaction.
 const longest_check = 20s
+
+// These rules cover every route, including any that's added later.
+claim never uses access.changes_to_decide except [changes.set_status]
+
+// A change is approved only once its own substitutions have passed their check, against the whole
+// design as that transaction loaded it.
+claim before changes.set_status(_, _, summary, status) inside db.change {
+  if status is :approved {
+    any checks.with_change(design, change, _) returned _ { were_loaded(summary, design, change) }
+  }
+}
+
+// The same goes for a cancellation.
+claim before changes.set_status(_, _, summary, status) inside db.change {
+  if status is :canceled {
+    any checks.without_change(design, change, _) returned _ { were_loaded(summary, design, change) }
+  }
+}
+
+// Neither is saved unless the change's first day is still to come, by the date under the lock.
+claim before changes.set_status(_, _, summary, status) inside db.change {
+  status is :rejected or any midnight.held_today(_) returned today {
+    today.day_number() < summary.starts_on.day_number()
+  }
+}
+
+spec fn were_loaded(summary: Summary, design: Design, change: Change) -> Bool {
+  (any catalog.load(_, without) returned known {
+    without is none and identical(known.design, design)
+  })
+    and any changes.Summary.load(of, _) returned loaded {
+      of == summary and identical(loaded, change)
+    }
+}
 
 fn add_routes(edit router: http.Router<Text>) {
   accounts.add_routes(edit router)

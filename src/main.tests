@@ -207,6 +207,16 @@ test "a spring, a gear and a shell that need each other only start together" {
   })
 }
 
+test "a change records who approved it, and who canceled it" {
+  with_server(() => {
+    team = studio.open()
+    approved = team.enact("2027-04-01", [new_spring])
+    expect approved.int_at("approved_by") == 4 and approved.json_at("closed_by") == "null"
+    canceled = hire("lead").post("/changes/1/cancel", "")
+    expect canceled.int_at("approved_by") == 4 and canceled.int_at("closed_by") == 5
+  })
+}
+
 test "a change is refused for a clash on the last date there is" {
   with_server(() => {
     team = studio.open()
@@ -628,6 +638,7 @@ test "each write is open to one role, and every route needs a token" {
   with_server(() => {
     team = studio.open()
     people = [team.designer, team.buyer, team.lead, admin()]
+    var tried: List<(Text, Text)> = [("GET", "/healthz")]
     for (method, path, allowed) in [
       ("POST", "/accounts", "admin"),
       ("POST", "/accounts/9/token", "admin"),
@@ -643,6 +654,7 @@ test "each write is open to one role, and every route needs a token" {
       ("POST", "/batches/1/finish", "lead"),
       ("POST", "/batches/1/cancel", "lead"),
     ] {
+      tried.push((method, path))
       expect anonymous().call(method, path, "").status() == 401
       for person in people {
         expect (person.call(method, path, "").status() == 403) == (person.name != allowed)
@@ -655,9 +667,13 @@ test "each write is open to one role, and every route needs a token" {
       "/outlook", "/changes", "/changes/1", "/changes/1/impact", "/batches", "/batches/1",
       "/batches/1/list",
     ] {
+      tried.push(("GET", path))
       expect anonymous().get(path).status() == 401
       expect people.all(person => person.get(path).status() == 200)
     }
+
+    // A new route has to be added to one of those lists.
+    expect scenarios.served_routes().size == Set.of(tried).size
   })
 }
 
