@@ -120,6 +120,23 @@ fn prepare_finish(_: Lead, take _key: http.CallKey, id: Int, built: Built) -> Fi
 // A batch may be built early or late, so the lead says when it was. This records what has already
 // happened, so a clash doesn't stop it, and is kept with the list.
 fn finish(lead: Lead, edit tx: Tx, finishing: Finishing) -> Batch {
+  // What's stored is the exact list for the batch's toy and units, on a day that has begun.
+  claim if succeeds { store_list called }
+  claim before store_list(_, _, batch_id, stored) {
+    batch_id == finishing.id
+      and stored.on == finishing.built_on
+      and stored.on <= finishing.today
+      and any find_planned(_, found_id) returned found {
+        found_id == batch_id and stored.assembly == found.toy and stored.units == found.units
+      }
+  }
+
+  claim before store_list(_, _, _, stored) {
+    any catalog.load(_, without) returned known {
+      without is none and stored.has_exact_parts(known.design)
+    }
+  }
+
   Finishing { id, built_on, today } = finishing
   batch = find_planned(edit tx, id)
   if not (batch.entered_on <= built_on <= today) {
@@ -130,14 +147,18 @@ fn finish(lead: Lead, edit tx: Tx, finishing: Finishing) -> Batch {
   }
 
   used = lists.make(edit tx, catalog.load(edit tx), batch.toy, built_on, batch.units)
-  tx.execute(
-    "insert into {access.built_lists_for(lead)} (batch_id, list) values ({id}, {json.AsText(used)})"
-  )
+  store_list(lead, edit tx, id, used)
 
   row.required(tx.execute_one<Batch>("""
     update {access.batches_for(lead)} set status = 'finished', built_on = {built_on}
     where id = {id} returning *
     """))
+}
+
+fn store_list(lead: Lead, edit tx: Tx, id: Int, used: PartsList) {
+  tx.execute(
+    "insert into {access.built_lists_for(lead)} (batch_id, list) values ({id}, {json.AsText(used)})"
+  )
 }
 
 fn cancel(lead: Lead, edit tx: Tx, id: Int) -> Batch {

@@ -58,6 +58,10 @@ pub proof fn same_lines_hold_the_same(
 
 pub spec fn Expansion.count(self, part: Str) -> Int { @counts.get(part) else 0 }
 
+pub spec fn Expansion.has_no_zeros(self) -> Bool {
+  every _, count in @counts { count > 0 }
+}
+
 pub fn expand(design: Design, day: Day, whole: Str) -> Expansion {
   // No list is deeper than it's long, so looking any deeper finds nothing more.
   claim every on: Day, part: Text, levels: Int {
@@ -67,6 +71,7 @@ pub fn expand(design: Design, day: Day, whole: Str) -> Expansion {
   }
 
   claim if succeeds and day < end_of_time { day < result.until <= end_of_time }
+  claim if succeeds { result.has_no_zeros() }
 
   var expansion = Expansion {}
   expansion.add(design, day, whole, whole, 1)
@@ -75,6 +80,8 @@ pub fn expand(design: Design, day: Day, whole: Str) -> Expansion {
 
 // Adds `count` of `item`, which is `top` or is somewhere inside it, and all that those are made of.
 fn Expansion.add(edit self, design: Design, day: Day, top: Str, item: Str, count: Count) {
+  proved require count > 0
+  claim if succeeds and (old self).has_no_zeros() { @has_no_zeros() }
   claim terminates
   decreases max(max_lines - @lines, 0)
   claim if succeeds { old @lines < @lines <= max_lines and @until <= old @until }
@@ -93,6 +100,7 @@ fn Expansion.add(edit self, design: Design, day: Day, top: Str, item: Str, count
   recipe = design.recipe(item)
   for at, position in recipe {
     invariant old @lines < @lines <= max_lines and @until <= old @until
+    invariant if (old self).has_no_zeros() { @has_no_zeros() }
     invariant if day < old @until <= end_of_time { day < @until }
     invariant every on: Day, part: Text, levels: Int {
       if day <= on < @until and levels >= max_lines - old @lines {

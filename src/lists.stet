@@ -9,7 +9,7 @@ import ./catalog { Catalog, Kind }
 import ./costs { UnitCost }
 import ./design { Day, Design, Pair, Quantity, end_of_time }
 import ./expansion { Unlistable, held, max_lines }
-import ./faults
+import ./faults { has_clash }
 import ./midnight
 import ./refusals
 
@@ -23,6 +23,12 @@ pub fn needs(design: Design, day: Day, whole: Str, units: Quantity) -> Map<Text,
   claim every part: Text, levels: Int {
     if succeeds and part != whole and levels >= max_lines {
       (result.get(part) else 0) == units * held(design, day, whole, part, levels)
+    }
+  }
+
+  claim every part: Text {
+    if succeeds {
+      result.has(part) == (part != whole and held(design, day, whole, part, max_lines) > 0)
     }
   }
 
@@ -62,7 +68,34 @@ pub PartsList is Json {
   is_saved = true
 }
 
+// The list has each part that's held on its day just once, with its exact count, and no others.
+pub spec fn PartsList.has_exact_parts(self, design: Design) -> Bool {
+  day = @on.day_number()
+  (every listed in @parts {
+    listed.count == @units * held(design, day, @assembly, listed.code, max_lines)
+  })
+    and every code: Text {
+      @parts.count(listed => listed.code == code)
+        == if code != @assembly and held(design, day, @assembly, code, max_lines) > 0 {
+          1
+        } else {
+          0
+        }
+    }
+}
+
 pub fn make(edit tx: Tx, known: Catalog, whole: Str, on: Date, units: Quantity) -> PartsList {
+  claim if succeeds {
+    result.assembly == whole and result.on == on and result.units == units
+  }
+
+  claim if succeeds { result.has_exact_parts(known.design) }
+  claim every pair: Pair {
+    if succeeds {
+      result.clashes.has(pair) == has_clash(known.design, on.day_number(), whole, pair)
+    }
+  }
+
   day = on.day_number()
   (counts, clashes) = (
     needs(known.design, day, whole, units),
@@ -71,32 +104,67 @@ pub fn make(edit tx: Tx, known: Catalog, whole: Str, on: Date, units: Quantity) 
     fail refusals.unlistable(whole, on, why)
   }
 
-  codes = counts.keys().sorted()
-  unit_costs = costs.on_day(edit tx, codes, on)
-
-  var parts = List<ListedPart>(), unpriced = List<Text>(), total: costs.Total = 0
-  for code in codes {
-    part = known.parts.get(code) else panic("a recipe only names parts that exist")
-    (count, unit_cost) = (counts[code], unit_costs.get(code))
-    cost = unit_cost.map(each => costs.times(each, count))
-    if cost is some(amount) { total += amount } else if part.kind is :bought { unpriced.push(code) }
-    parts.push(ListedPart {
-      code,
-      name: part.name,
-      kind: part.kind,
-      count,
-      unit_cost,
-      cost: cost.map(costs.text_of),
-    })
+  parts = listed_parts(known, counts, costs.on_day(edit tx, counts.keys(), on))
+  var unpriced = List<Text>(), total: costs.Total = 0
+  for part in parts {
+    if part.unit_cost is some(each) {
+      total += costs.times(each, part.count)
+    } else if part.kind is :bought {
+      unpriced.push(part.code)
+    }
   }
 
   total_cost: Text? = if unpriced.is_empty() { costs.text_of(total) } else { none }
   PartsList { assembly: whole, on, units, parts, total_cost, unpriced, clashes }
 }
 
+fn listed_parts(
+  known: Catalog,
+  counts: Map<Text, Int>,
+  unit_costs: Map<Text, UnitCost>,
+) -> List<ListedPart> {
+  claim every listed in result { counts.get(listed.code) == listed.count }
+  claim every code: Text {
+    result.count(listed => listed.code == code) == if counts.has(code) { 1 } else { 0 }
+  }
+
+  prove every code: Text {
+    counts.keys().count_of(code) == if counts.has(code) { 1 } else { 0 }
+  }
+
+  codes = counts.keys().sorted()
+  prove every code: Text { codes.count_of(code) == counts.keys().count_of(code) }
+
+  var parts = List<ListedPart>()
+  for at, code in codes {
+    invariant every other: Text {
+      parts.count(listed => listed.code == other) == codes[..at].count_of(other)
+    }
+
+    part = known.parts.get(code) else panic("a recipe only names parts that exist")
+    (count, unit_cost) = (counts[code], unit_costs.get(code))
+    cost = unit_cost.map(each => costs.text_of(costs.times(each, count)))
+    parts.push(ListedPart { code, name: part.name, kind: part.kind, count, unit_cost, cost })
+  }
+
+  parts
+}
+
 data Wanted is http.Query { on: Date? = none, units: Quantity = 1 }
 
 fn show_list(_: SignedIn<Text>, code: Str, wanted: Wanted) -> PartsList {
+  claim if succeeds {
+    result.assembly == code
+      and result.units == wanted.units
+      and if wanted.on is some(on) { result.on == on }
+  }
+
+  claim if succeeds {
+    any catalog.load(_, without) returned known {
+      without is none and result.has_exact_parts(known.design)
+    }
+  }
+
   today = midnight.settled_today()
   db.snapshot(tx => {
     known = catalog.load(edit tx)
