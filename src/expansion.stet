@@ -19,6 +19,7 @@ pub data Expansion {
 // How many of `part` there are in one `whole`, looking no more than `levels` deep.
 pub spec fn held(design: Design, day: Day, whole: Str, part: Str, levels: Int) -> Int {
   decreases (max(levels, 0), 0)
+  claim result >= 0
 
   if levels <= 0 { return 0 }
   itself = if whole == part { 1 } else { 0 }
@@ -27,11 +28,42 @@ pub spec fn held(design: Design, day: Day, whole: Str, part: Str, levels: Int) -
 
 spec fn held_in(design: Design, day: Day, positions: [Position], part: Str, levels: Int) -> Int {
   decreases (max(levels, 0), 1)
+  claim result >= 0
 
   positions.sum(position => {
     line = design.line_on(position, day)
     line.quantity * held(design, day, line.part, part, levels)
   })
+}
+
+// How many lines `whole` has with every subassembly written out, down to `levels` deep.
+spec fn lines_of(design: Design, day: Day, whole: Str, levels: Int) -> Int {
+  decreases (max(levels, 0), 0)
+  claim result >= 0
+
+  if levels <= 0 { 0 } else { 1 + lines_in(design, day, design.recipe(whole), levels - 1) }
+}
+
+spec fn lines_in(design: Design, day: Day, positions: [Position], levels: Int) -> Int {
+  decreases (max(levels, 0), 1)
+  claim result >= 0
+
+  positions.sum(position => lines_of(design, day, design.line_on(position, day).part, levels))
+}
+
+// Whether this is true of `whole` on that day. It looks one level further than any list may go.
+pub spec fn Unlistable.applies(self, design: Design, day: Day, whole: Str) -> Bool {
+  levels = max_lines + 1
+  match self {
+    :contains_itself => held(design, day, whole, whole, levels) > 1
+    :too_large => lines_of(design, day, whole, levels) > max_lines
+      or any part: Text { held(design, day, whole, part, levels) > max_count }
+  }
+}
+
+pub spec fn is_listable(design: Design, day: Day, whole: Str) -> Bool {
+  not Unlistable.contains_itself.applies(design, day, whole)
+    and not Unlistable.too_large.applies(design, day, whole)
 }
 
 pub proof fn same_lines_hold_the_same(
@@ -73,14 +105,40 @@ pub fn expand(design: Design, day: Day, whole: Str) -> Expansion {
   claim if succeeds and day < end_of_time { day < result.until <= end_of_time }
   claim if succeeds { result.has_no_zeros() }
 
+  // It fails just when there's no list, and gives a true reason.
+  claim if fails Unlistable.contains_itself {
+    Unlistable.contains_itself.applies(design, day, whole)
+  }
+
+  claim if fails Unlistable.too_large and day < end_of_time {
+    Unlistable.too_large.applies(design, day, whole)
+  }
+
+  claim every on: Day {
+    if succeeds and day <= on < result.until { is_listable(design, on, whole) }
+  }
+
   var expansion = Expansion {}
   expansion.add(design, day, whole, whole, 1)
   expansion
 }
 
+spec fn Expansion.has_room(
+  self,
+  design: Design,
+  day: Day,
+  item: Str,
+  count: Int,
+  levels: Int,
+) -> Bool {
+  @lines + lines_of(design, day, item, levels) <= max_lines and every part: Text {
+    @count(part) + count * held(design, day, item, part, levels) <= max_count
+  }
+}
+
 // Adds `count` of `item`, which is `top` or is somewhere inside it, and all that those are made of.
 fn Expansion.add(edit self, design: Design, day: Day, top: Str, item: Str, count: Count) {
-  proved require count > 0
+  proved require count > 0 and @lines <= max_lines
   claim if succeeds and (old self).has_no_zeros() { @has_no_zeros() }
   claim terminates
   decreases max(max_lines - @lines, 0)
@@ -89,6 +147,30 @@ fn Expansion.add(edit self, design: Design, day: Day, top: Str, item: Str, count
   claim every on: Day, part: Text, levels: Int {
     if succeeds and day <= on < @until and levels >= max_lines - old @lines {
       @count(part) == (old self).count(part) + count * held(design, on, item, part, levels)
+    }
+  }
+
+  claim every on: Day, levels: Int {
+    if succeeds and day <= on < @until and levels >= max_lines - old @lines {
+      @lines == old @lines + lines_of(design, on, item, levels)
+    }
+  }
+
+  claim if succeeds {
+    @count(top) == (old self).count(top) + if item == top { count } else { 0 }
+  }
+
+  claim every levels: Int {
+    if fails Unlistable.contains_itself and levels > max_lines - old @lines {
+      held_in(design, day, design.recipe(item), top, levels - 1) > 0
+    }
+  }
+
+  claim every levels: Int {
+    if fails Unlistable.too_large
+        and levels > max_lines - old @lines
+        and day < old @until <= end_of_time {
+      not (old self).has_room(design, day, item, count, levels)
     }
   }
 
@@ -110,10 +192,54 @@ fn Expansion.add(edit self, design: Design, day: Day, top: Str, item: Str, count
       }
     }
 
+    invariant every on: Day, levels: Int {
+      if day <= on < @until and levels >= max_lines - old @lines {
+        @lines == old @lines + 1 + lines_in(design, on, recipe[..at], levels - 1)
+      }
+    }
+
+    invariant @count(top) == (old self).count(top) + if item == top { count } else { 0 }
+
+    proof recipe_has_at_least_its_start(design, day, recipe, at, count)
     line = design.line_on(position, day)
     if line.part == top { fail Unlistable.contains_itself }
     needed = Count.of(count * line.quantity) else fail Unlistable.too_large
     @until = min(@until, design.next_revised(position.id, day))
     @add(design, day, top, line.part, needed)
+  }
+}
+
+// A recipe has at least the parts and the lines of its positions up to and including `at`.
+proof fn recipe_has_at_least_its_start(
+  design: Design,
+  day: Day,
+  recipe: [Position],
+  at: Int,
+  count: Int,
+) {
+  require 0 <= at < recipe.size and count > 0
+
+  spec line = design.line_on(recipe[at], day)
+  claim every part: Text, levels: Int {
+    count * held_in(design, day, recipe, part, levels)
+      >= count * held_in(design, day, recipe[..at], part, levels)
+        + count * line.quantity * held(design, day, line.part, part, levels)
+  }
+
+  claim every levels: Int {
+    if levels > 0 {
+      count * held_in(design, day, recipe, line.part, levels) >= count * line.quantity
+    }
+  }
+
+  claim every part: Text, levels: Int {
+    if levels > 0 and held_in(design, day, design.recipe(line.part), part, levels - 1) > 0 {
+      held_in(design, day, recipe, part, levels) > 0
+    }
+  }
+
+  claim every levels: Int {
+    lines_in(design, day, recipe, levels)
+      >= lines_in(design, day, recipe[..at], levels) + lines_of(design, day, line.part, levels)
   }
 }
