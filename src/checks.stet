@@ -3,8 +3,8 @@ import error
 import time { Date }
 import ./calendar
 import ./design { Change, Day, Design, Pair, Position, Taken, end_of_time }
-import ./expansion { held, max_lines, same_lines_hold_the_same }
-import ./faults { Fault, adds_clash, has_clash }
+import ./expansion { held, is_listable, max_lines, same_lines_hold_the_same }
+import ./faults { Fault, adds_clash, has_clash, is_harmless }
 import ./refusals
 
 // Returns the design with the change in it, or fails if the change may not be approved today.
@@ -54,9 +54,14 @@ pub fn with_change(before: Design, change: Change, today: Date) -> Design {
     }
   }
 
+  // A change that's in time, and whose positions are free that day, passes just if it's harmless.
+  claim if before.plus(change) returns changed {
+    succeeds
+      == (today.day_number() < change.starts and is_harmless(before, changed, today.day_number()))
+  }
+
   refuse_begun(change.starts, today)
-  var after = copy before
-  after.schedule(change) catch taken { fail refusal_for_taken(before, change, taken) }
+  after = before.plus(change) catch taken { fail refusal_for_taken(before, change, taken) }
   refuse_faults(before, after, today.day_number())
   after
 }
@@ -97,9 +102,13 @@ pub fn without_change(before: Design, change: Change, today: Date) -> Design {
     }
   }
 
+  // A cancellation that's in time passes just if it's harmless.
+  claim succeeds
+    == (today.day_number() < change.starts
+      and is_harmless(before, before.minus(change), today.day_number()))
+
   refuse_begun(change.starts, today)
-  var after = copy before
-  after.unschedule(change)
+  after = before.minus(change)
   refuse_faults(before, after, today.day_number())
   after
 }
@@ -148,6 +157,8 @@ pub fn refuse_faults(before: Design, after: Design, from: Day) {
     }
   }
 
+  claim succeeds == is_harmless(before, after, from)
+
   if faults.added(before, after, from).first() is some(fault) { fail refusal_for(fault) }
 }
 
@@ -155,6 +166,13 @@ pub fn refuse_faults(before: Design, after: Design, from: Day) {
 pub fn refuse_faults_of_new(design: Design, whole: Str, from: Day) {
   claim every day: Day, pair: Pair {
     if succeeds and from <= day < end_of_time { not has_clash(design, day, whole, pair) }
+  }
+
+  claim succeeds == every day: Day {
+    if from <= day < end_of_time {
+      is_listable(design, day, whole)
+        and every pair: Pair { not has_clash(design, day, whole, pair) }
+    }
   }
 
   if faults.first_added(Design {}, design, whole, from) is some(fault) { fail refusal_for(fault) }

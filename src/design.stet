@@ -100,7 +100,7 @@ pub data Taken { position: Int }
 
 // Adds all of a change's lines, or none. If two changes could fill one position on one day, the
 // loser's other lines would start without that one.
-pub fn Design.schedule(edit self, change: Change) {
+fn Design.schedule(edit self, change: Change) {
   claim fails == any position, _ in change.lines { (old self).is_revised(position, change.starts) }
   claim if fails { identical(self, old self) }
   claim identical(self, Design { ..old self, revisions: @revisions })
@@ -136,7 +136,7 @@ pub fn Design.schedule(edit self, change: Change) {
 }
 
 // Takes out all of a change's lines, and no others.
-pub fn Design.unschedule(edit self, change: Change) {
+fn Design.unschedule(edit self, change: Change) {
   claim identical(self, Design { ..old self, revisions: @revisions })
   claim every position: Int, day: Day {
     @revision(position, day)
@@ -157,6 +157,18 @@ pub fn Design.unschedule(edit self, change: Change) {
     _ = revisions.swap_remove(change.starts)
     if revisions.is_empty() { _ = @revisions.swap_remove(position) }
   }
+}
+
+pub fn Design.plus(self, change: Change) -> Design {
+  var after = copy self
+  after.schedule(change)
+  after
+}
+
+pub fn Design.minus(self, change: Change) -> Design {
+  var after = copy self
+  after.unschedule(change)
+  after
 }
 
 pub proof fn original_holds_until_revised(design: Design, position: Position, day: Day) {

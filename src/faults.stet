@@ -1,6 +1,6 @@
 // Finds the first day on which each toy can't be built, by looking at every day that differs.
 import ./design { Day, Design, Pair, end_of_time }
-import ./expansion { Expansion, Unlistable, expand, held, max_lines }
+import ./expansion { Expansion, Unlistable, expand, held, is_listable, max_lines }
 
 pub type Flaw = clash(Pair) | unlistable(Unlistable)
 pub data Fault { day: Day, whole: Text, flaw: Flaw }
@@ -15,6 +15,16 @@ pub spec fn has_clash(design: Design, day: Day, toy: Str, pair: Pair) -> Bool {
 
 pub spec fn adds_clash(before: Design, after: Design, day: Day, toy: Str, pair: Pair) -> Bool {
   has_clash(after, day, toy, pair) and not has_clash(before, day, toy, pair)
+}
+
+// From that day on, everything in `after` has a list, and no toy has a clash that it didn't have.
+pub spec fn is_harmless(before: Design, after: Design, from: Day) -> Bool {
+  every day: Day, whole: Text {
+    if from <= day < end_of_time and after.recipes.has(whole) {
+      is_listable(after, day, whole)
+        and every pair: Pair { not adds_clash(before, after, day, whole, pair) }
+    }
+  }
 }
 
 spec fn is_earliest_first(faults: [Fault]) -> Bool {
@@ -82,8 +92,23 @@ pub fn first_added(before: Design, after: Design, whole: Str, from: Day) -> Faul
       and if fault.flaw is :clash(pair) { adds_clash(before, after, fault.day, whole, pair) }
   }
 
+  // The same goes for a day on which it has no list.
+  claim every day: Day {
+    if from <= day < end_of_time and not is_listable(after, day, whole) {
+      result is some(fault) and fault.day <= day
+    }
+  }
+
+  claim if result is some(fault) and fault.flaw is :unlistable(why) {
+    why.applies(after, fault.day, whole)
+  }
+
   var day = from
   while day < end_of_time {
+    invariant every earlier: Day {
+      if from <= earlier < day { is_listable(after, earlier, whole) }
+    }
+
     invariant every earlier: Day, pair: Pair {
       if from <= earlier < day { not adds_clash(before, after, earlier, whole, pair) }
     }
@@ -131,8 +156,31 @@ pub fn added(before: Design, after: Design, from: Day) -> List<Fault> {
       and if fault.flaw is :clash(pair) { adds_clash(before, after, fault.day, fault.whole, pair) }
   }
 
+  // The same goes for a day on which something has no list.
+  claim every day: Day, whole: Text {
+    if from <= day < end_of_time
+        and after.recipes.has(whole)
+        and not is_listable(after, day, whole) {
+      any fault in result { fault.whole == whole and fault.day <= day }
+    }
+  }
+
+  claim every fault in result {
+    after.recipes.has(fault.whole)
+      and if fault.flaw is :unlistable(why) { why.applies(after, fault.day, fault.whole) }
+  }
+
   var faults = List<Fault>()
   for whole, _ in after.recipes {
+    invariant every day: Day, done: Text {
+      if from <= day < end_of_time
+          and after.recipes.has(done)
+          and not _rest.has(done)
+          and not is_listable(after, day, done) {
+        any fault in faults { fault.whole == done and fault.day <= day }
+      }
+    }
+
     invariant every day: Day, toy: Text, pair: Pair {
       if from <= day < end_of_time
           and after.recipes.has(toy)

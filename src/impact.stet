@@ -94,8 +94,7 @@ fn show(_: SignedIn<Text>, edit tx: Tx, id: Int) -> Impact {
   refusal = if summary.status is :proposed { refusal_of(before, change, today) } else { none }
 
   // If the change leaves no design whose parts can be listed, the refusal is all there is to show.
-  var after = copy before
-  after.schedule(change) catch _ {
+  after = before.plus(change) catch _ {
     fail refusal else panic("an approved change has its positions")
   }
 
