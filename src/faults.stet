@@ -212,5 +212,13 @@ pub fn all(design: Design, from: Day) -> List<Fault> {
       and if fault.flaw is :clash(pair) { has_clash(design, fault.day, fault.whole, pair) }
   }
 
+  claim every fault in result {
+    if fault.flaw is :unlistable(why) {
+      fault.day < end_of_time
+        and design.recipes.has(fault.whole)
+        and why.applies(design, fault.day, fault.whole)
+    }
+  }
+
   added(Design {}, design, from)
 }

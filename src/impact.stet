@@ -12,7 +12,7 @@ import ./catalog
 import ./changes
 import ./checks
 import ./design { Change, Day, Design, Quantity, end_of_time }
-import ./expansion { held, max_lines }
+import ./expansion { held, is_listable, max_lines }
 import ./incompatibilities { Outlook, outlook_of }
 import ./lists
 import ./refusals { Refusal }
@@ -37,12 +37,28 @@ fn differences(
     }
   }
 
+  claim if succeeds {
+    every each in result {
+      each.part != toy
+        and each.before == units * held(before, day, toy, each.part, max_lines)
+        and each.after == units * held(after, day, toy, each.part, max_lines)
+    }
+  }
+
+  claim succeeds == (is_listable(before, day, toy) and is_listable(after, day, toy))
+
   compare(lists.needs(before, day, toy, units), lists.needs(after, day, toy, units))
 }
 
 fn compare(before: Map<Text, Int>, after: Map<Text, Int>) -> List<Difference> {
   claim every part: Text {
     result.any(each => each.part == part) == ((before.get(part) else 0) != (after.get(part) else 0))
+  }
+
+  claim every each in result {
+    each.before == (before.get(each.part) else 0)
+      and each.after == (after.get(each.part) else 0)
+      and each.before != each.after
   }
 
   parts = Set.of(before.keys()).union(Set.of(after.keys())).keys().sorted()
@@ -60,21 +76,32 @@ fn compare(before: Map<Text, Int>, after: Map<Text, Int>) -> List<Difference> {
 data Touched { batch: format.Flat<Batch>, differences: List<Difference>? }
 Touched is Json { writes_null = true }
 
-fn touched(edit tx: Tx, before: Design, after: Design, from: Date) -> List<Touched> {
-  batches.planned_from(edit tx, from).filter_map(batch => {
-    found = differences(
-      before,
-      after,
-      batch.planned_for.day_number(),
-      batch.toy,
-      batch.units,
-    ) catch _ {
-      return Touched { batch: format.Flat(batch), differences: none }
-    }
+// Returns none if the change leaves the batch's parts as they were.
+fn effect_on(batch: Batch, before: Design, after: Design) -> Touched? {
+  spec on = batch.planned_for.day_number()
+  spec has_lists = is_listable(before, on, batch.toy) and is_listable(after, on, batch.toy)
+  claim (result is none)
+    == (has_lists and every part: Text {
+      part == batch.toy
+        or held(before, on, batch.toy, part, max_lines)
+          == held(after, on, batch.toy, part, max_lines)
+    })
 
-    if found.is_empty() { return none }
-    Touched { batch: format.Flat(batch), differences: found }
-  })
+  claim if result is some(touched) {
+    if has_lists {
+      touched.differences == differences(before, after, on, batch.toy, batch.units)
+    } else {
+      touched.differences is none
+    }
+  }
+
+  day = batch.planned_for.day_number()
+  found = differences(before, after, day, batch.toy, batch.units) catch _ {
+    return Touched { batch: format.Flat(batch), differences: none }
+  }
+
+  if found.is_empty() { return none }
+  Touched { batch: format.Flat(batch), differences: found }
 }
 
 data Impact {
@@ -101,12 +128,13 @@ fn show(_: SignedIn<Text>, edit tx: Tx, id: Int) -> Impact {
   outlook =
     outlook_of(after, today) else fail refusal else panic("a saved design can always be listed")
 
+  planned = batches.planned_from(edit tx, summary.starts_on)
   Impact {
     refusal: refusal.map(
       failure => Refusal.of(failure) else panic("a check's failure has details")
     ),
     outlook: format.Flat(outlook),
-    batches: touched(edit tx, before, after, summary.starts_on),
+    batches: planned.filter_map(batch => effect_on(batch, before, after)),
   }
 }
 

@@ -11,8 +11,9 @@ import server/verbs { Verbs }
 import ./access { Designer, Incompatibilities }
 import ./calendar
 import ./catalog { Code, Remark }
-import ./design { Design }
-import ./faults
+import ./design { Day, Design, Pair, end_of_time }
+import ./expansion { is_listable }
+import ./faults { has_clash }
 
 pub fn add_routes(edit router: http.Router<Text>) {
   router.change("POST /incompatibilities", record)
@@ -69,8 +70,52 @@ pub Outlook is Json { writes_null = true }
 
 // Returns none if something in the design has no parts list, which a saved design always has.
 pub fn outlook_of(design: Design, today: Date) -> Outlook? {
+  claim if result is none {
+    any day: Day, whole: Text {
+      today.day_number() <= day < end_of_time
+        and design.recipes.has(whole)
+        and not is_listable(design, day, whole)
+    }
+  }
+
+  // Each toy that's shown holds that pair on that date.
+  claim if result is some(outlook) {
+    every shown in outlook.unbuildable {
+      today.day_number() <= shown.on.day_number()
+        and has_clash(design, shown.on.day_number(), shown.toy, Pair {
+          first: shown.first,
+          second: shown.second,
+        })
+    }
+  }
+
+  // The first date is one of those.
+  claim if result is some(outlook) and outlook.first_unbuildable_on is some(first) {
+    any shown in outlook.unbuildable { shown.on == first }
+  }
+
+  // No clash comes before the first date, or before its own toy's.
+  claim every day: Day, toy: Text, pair: Pair {
+    if result is some(outlook)
+        and today.day_number() <= day < end_of_time
+        and design.recipes.has(toy)
+        and has_clash(design, day, toy, pair) {
+      outlook.first_unbuildable_on is some(first)
+        and first.day_number() <= day
+        and any shown in outlook.unbuildable { shown.toy == toy and shown.on.day_number() <= day }
+    }
+  }
+
+  found = faults.all(design, today.day_number())
   var unbuildable = List<Unbuildable>()
-  for fault in faults.all(design, today.day_number()) {
+  for at, fault in found {
+    invariant unbuildable.size == at
+    invariant every i, shown in unbuildable {
+      shown.toy == found[i].whole
+        and shown.on.day_number() == found[i].day
+        and found[i].flaw == :clash(Pair { first: shown.first, second: shown.second })
+    }
+
     :clash(pair) = fault.flaw else return none
     on = calendar.date_of(fault.day)
     unbuildable.push(Unbuildable { toy: fault.whole, on, first: pair.first, second: pair.second })

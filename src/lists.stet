@@ -8,7 +8,7 @@ import ./calendar { Date }
 import ./catalog { Catalog, Kind }
 import ./costs { UnitCost }
 import ./design { Day, Design, Pair, Quantity, end_of_time }
-import ./expansion { Unlistable, held, max_lines }
+import ./expansion { Unlistable, held, is_listable, max_lines }
 import ./faults { has_clash }
 import ./midnight
 import ./refusals
@@ -31,6 +31,8 @@ pub fn needs(design: Design, day: Day, whole: Str, units: Quantity) -> Map<Text,
       result.has(part) == (part != whole and held(design, day, whole, part, max_lines) > 0)
     }
   }
+
+  claim succeeds == is_listable(design, day, whole)
 
   var totals = Map<Text, Int>()
   for part, count in expansion.expand(design, day, whole).counts {
