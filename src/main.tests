@@ -1,13 +1,11 @@
 // These tests run the real server beside an empty database, on a simulated network and clock.
-import json
-import random
 import sql
 import tasks
 import server/db { Schema }
 import server/scenarios { Reply, anonymous, day, kill, move_clock, set_peer, start, wait }
 import server/test_db
-import ./model { Approved, Model }
-import ./studio { Studio, Swap, admin, counts, hire, new_gear, new_shell, new_spring, outcome }
+import ./comparison
+import ./studio { Studio, admin, counts, hire, march, new_gear, new_shell, new_spring, outcome }
 
 with scenarios
 with Keys, KeyChecks = studio.fake_keys()
@@ -551,86 +549,12 @@ test "a batch that would have no list without a change is touched by it" {
   })
 }
 
-fn march(day_of_month: Int) -> Text { "2027-03-{day_of_month.zero_pad(2)}" }
-
-const components: [Str] = [
-  "SPRING-1", "SPRING-2", "GEAR-1", "GEAR-2", "SHELL-1", "SHELL-2", "MOTOR",
-]
-
-// The motor is last among the components, and is never put inside itself.
-fn random_swaps(edit rng: random.Rng) -> List<Swap> {
-  var places = copy model.originals
-  rng.shuffle(edit places)
-  places[..1 + rng.below(3)].map(place => {
-    part = components[rng.below(if place.0 == "MOTOR" { 6 } else { 7 })]
-    (place.0, place.1, part, 1 + rng.below(3))
-  })
-}
-
-// Expects the reply that the model calls for, and moves the model on if that's a success.
-fn expect_verdict(reply: Reply, edit expected: Model, after: Model) {
-  if expected.first_added_clash(after) is some(first) {
-    expect outcome(reply) == "409 incompatible" and reply.text_at("details.on") == march(first)
-  } else {
-    expect reply.status() == 200
-    expected = after
-  }
-}
-
-fn expect_outlook(reply: Reply, expected: Model) {
-  first = expected.clashes().first().map(clash => json.quote(march(clash.0)))
-  expect reply.json_at("first_unbuildable_on") == (first else "null")
-}
-
-// There's a batch for each toy and day, numbered from 1 in this order.
-fn batch_plans() -> List<(Str, Int)> {
-  List.filled_by(3 * model.last_day, at => (model.toys[at % 3], 1 + at / 3))
-}
-
-fn try_change(team: Studio, edit expected: Model, starts: Int, swaps: [Swap]) {
-  id = team.proposed(march(starts), swaps)
-  change = Approved { id, starts, entries: swaps.map(model.entry_of) }
-  if expected.is_taken(change) {
-    expect outcome(team.decide(id, "approve")) == "409 position_taken"
-    return
-  }
-
-  after = Model { ..copy expected, approved: expected.approved + [change] }
-  var touched = List<Int>()
-  for at, (toy, on) in batch_plans() {
-    if expected.list(toy, on) != after.list(toy, on) { touched.push(at + 1) }
-  }
-
-  impact = team.lead.get("/changes/{id}/impact")
-  expect touched_batches(impact) == touched
-  expect_outlook(impact, after)
-  expect_verdict(team.decide(id, "approve"), edit expected, after)
-}
-
-test "the server agrees with a plain model, through findings, approvals and cancellations" {
+test "the server agrees with a plain model" {
   set_time_limit(120s)
-  var rng = random.new(each(1, 2, 3, 4))
+  seed = each(1, 2, 3, 4)
   with_server(() => {
-    team = studio.open()
-    for (toy, on) in batch_plans() { expect team.plan(toy, 1, march(on)).status() == 201 }
-
-    var expected = Model {}
-    for step in 0..50 {
-      if step % 10 == 0 {
-        (first, second) = (components[rng.below(7)], components[rng.below(7)])
-        if team.forbid(first, second).status() == 201 { expected.forbidden.push((first, second)) }
-      } else if rng.below(3) == 0 and not expected.approved.is_empty() {
-        var after = copy expected
-        id = after.approved.remove(rng.below(after.approved.size)).id
-        expect_verdict(team.decide(id, "cancel"), edit expected, after)
-      } else {
-        try_change(team, edit expected, 2 + rng.below(7), random_swaps(edit rng))
-      }
-
-      expect_outlook(team.lead.get("/outlook"), expected)
-      (toy, on) = batch_plans()[rng.below(batch_plans().size)]
-      expect team.list(toy, march(on)) == expected.list(toy, on)
-    }
+    var run = comparison.Run.new(seed)
+    for _ in 0..60 { run.step() }
   })
 }
 

@@ -1,15 +1,26 @@
 // A slow, plain model of the studio that `studio.open` sets up, written from the spec's words. It
-// calls none of the program's code. Days are days of March 2027, and nothing starts after the 8th.
+// calls none of the program's code. Days are days of March 2027.
 import ./studio { Swap }
 
-pub const last_day = 9
-pub const toys: [Str] = ["CRAB", "DUCK", "TOP"]
+// No change starts more than this many days from today.
+pub const notice = 7
+
+pub const assemblies: [Str] = ["MOTOR", "GEARBOX", "LEG", "DRIVE"]
 
 pub data Entry { assembly: Text, position: Text, part: Text, quantity: Int }
-pub data Approved { id: Int, starts: Int, entries: List<Entry> }
-pub data Model { approved: List<Approved> = [], forbidden: List<(Text, Text)> = [] }
+pub data Change { id: Int, starts: Int, entries: List<Entry> }
+pub data Batch { id: Int, toy: Text, units: Int, on: Int }
+pub data Clash { on: Int, toy: Text, first: Text, second: Text }
 
-pub const originals: [Swap] = [
+pub data Model {
+  toys: List<Text> = ["CRAB", "DUCK", "TOP"],
+  originals: List<Entry> = opening_recipes.map(entry_of),
+  approved: List<Change> = [],
+  forbidden: List<(Text, Text)> = [],
+  planned: List<Batch> = [],
+}
+
+const opening_recipes: [Swap] = [
   ("MOTOR", "spring", "SPRING-1", 1),
   ("MOTOR", "gear", "GEAR-1", 3),
   ("MOTOR", "screws", "SCREW", 2),
@@ -30,7 +41,7 @@ fn Entry.shares_place(self, other: Entry) -> Bool {
 
 // Lives through each day in turn, making that day's substitutions.
 fn Model.entries_on(self, day: Int) -> List<Entry> {
-  var entries = originals.map(entry_of)
+  var entries = copy @originals
   for passed in 1..=day {
     for new in @approved
         .filter(change => change.starts == passed)
@@ -46,26 +57,39 @@ fn Model.entries_on(self, day: Int) -> List<Entry> {
 fn pieces(entries: [Entry], whole: Str) -> List<Text> {
   var bench = List<Text>()
   for entry in entries.filter(each => each.assembly == whole) {
-    // allow(may-not-terminate): a model in which the motor holds itself is never taken apart
+    // allow(may-not-terminate): an assembly that holds itself is never taken apart
     for _ in 0..entry.quantity { bench += [entry.part] + pieces(entries, entry.part) }
   }
 
   bench
 }
 
-pub fn Model.list(self, toy: Str, day: Int) -> Text {
-  bench = pieces(@entries_on(day), toy).sorted()
-  Set.of(bench).keys().map(part => "{part} x{bench.count(each => each == part)}").join(", ")
+// The parts are in order of their codes.
+pub fn Model.counts(self, whole: Str, day: Int) -> Map<Text, Int> {
+  var counts = Map<Text, Int>()
+  for piece in pieces(@entries_on(day), whole).sorted() { counts.increment(piece) }
+  counts
 }
 
-// Returns each day, toy and pair of parts that clash, earliest first.
-pub fn Model.clashes(self) -> List<(Int, Text, (Text, Text))> {
-  var found = List<(Int, Text, (Text, Text))>()
-  for day in 1..=last_day {
-    for toy in toys {
-      bench = pieces(@entries_on(day), toy)
-      for pair in @forbidden {
-        if bench.has(pair.0) and bench.has(pair.1) { found.push((day, toy, pair)) }
+pub fn Model.differences(self, after: Model, batch: Batch) -> List<Text> {
+  (had, has) = (@counts(batch.toy, batch.on), after.counts(batch.toy, batch.on))
+  Set.of(had.keys() + has.keys())
+    .keys()
+    .sorted()
+    .filter(part => had.get(part) != has.get(part))
+    .map(
+      part => "{part} {batch.units * (had.get(part) else 0)} {batch.units * (has.get(part) else 0)}"
+    )
+}
+
+// Returns each kind of part that's somewhere inside `whole`, even if there's a loop.
+fn inside(entries: [Entry], whole: Str) -> Set<Text> {
+  var found = Set<Text>(), unopened: List<Text> = [whole]
+  while unopened.pop() is some(opened) {
+    for entry in entries {
+      if entry.assembly == opened and not found.has(entry.part) {
+        found.add(entry.part)
+        unopened.push(entry.part)
       }
     }
   }
@@ -73,12 +97,44 @@ pub fn Model.clashes(self) -> List<(Int, Text, (Text, Text))> {
   found
 }
 
-pub fn Model.first_added_clash(self, after: Model) -> Int? {
-  known = @clashes()
-  after.clashes().first_where(clash => not known.has(clash))?.0
+// Every later day is like the last of these.
+pub fn Model.days_ahead(self) -> List<Int> { List.filled_by(notice + 2, ahead => 1 + ahead) }
+
+fn Model.has_loop_on(self, day: Int) -> Bool {
+  entries = @entries_on(day)
+  assemblies.any(assembly => inside(entries, assembly).has(assembly))
 }
 
-pub fn Model.is_taken(self, change: Approved) -> Bool {
+pub fn Model.has_loop(self) -> Bool { @days_ahead().any(day => @has_loop_on(day)) }
+
+pub fn Model.clashes_on(self, on: Int) -> List<Clash> {
+  entries = @entries_on(on)
+  var found = List<Clash>()
+  for toy in @toys {
+    parts = inside(entries, toy)
+    for (first, second) in @forbidden {
+      if parts.has(first) and parts.has(second) { found.push(Clash { on, toy, first, second }) }
+    }
+  }
+
+  found
+}
+
+// Returns each clash from today on, earliest first.
+pub fn Model.clashes(self) -> List<Clash> { @days_ahead().flat_map(day => @clashes_on(day)) }
+
+// Returns why the studio may not go from this model to that one, and the first day at fault.
+pub fn Model.refusal_of(self, after: Model) -> (Text, Int)? {
+  for day in @days_ahead() {
+    if after.has_loop_on(day) { return ("contains_itself", day) }
+    known = @clashes_on(day)
+    if after.clashes_on(day).any(clash => not known.has(clash)) { return ("incompatible", day) }
+  }
+
+  none
+}
+
+pub fn Model.is_taken(self, change: Change) -> Bool {
   @approved.any(
     other => other.starts == change.starts
       and other.entries.any(entry => change.entries.any(new => new.shares_place(entry)))

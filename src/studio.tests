@@ -71,6 +71,17 @@ pub fn counts(reply: Reply, path: Str = "parts") -> Text {
     .join(", ")
 }
 
+// Writes these fields of each item at this path, as in "GEAR-1 3". A null is written as "null".
+pub fn rows(reply: Reply, path: Str, fields: [Str]) -> List<Text> {
+  items = json.decode<List<Map<Text, json.RawJson>>>(reply.json_at(path)) catch _ {
+    panic("it's a list of objects")
+  }
+
+  items.map(item => fields.map(field => item[field].text().replace("\"", "")).join(" "))
+}
+
+pub fn march(day_of_month: Int) -> Text { "2027-03-{day_of_month.zero_pad(2)}" }
+
 pub fn Studio.forbid(self, first: Str, second: Str) -> Reply {
   body = json.object().text("first", first).text("second", second).text("reason", "It jams.")
   @designer.post("/incompatibilities", body.finish())

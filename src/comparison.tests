@@ -1,0 +1,164 @@
+// Takes random steps on both the server and the plain model, and expects them to agree.
+import json
+import random
+import server/scenarios { Reply }
+import ./model { Batch, Change, Model }
+import ./studio { Studio, Swap, march, outcome, rows }
+
+const bought: [Str] = ["SPRING-1", "SPRING-2", "GEAR-1", "GEAR-2", "SHELL-1", "SHELL-2", "SCREW"]
+
+pub type Run {
+  team: Studio,
+  rng: random.Rng,
+  expected: Model = Model {},
+  pub readonly seen: Set<Text> = Set(),  // Each kind of step that was taken, with how it ended.
+}
+
+// The hen is three subassemblies deep, and holds gearboxes at two depths.
+pub fn Run.new(seed: Int) -> Run {
+  var run = Run { team: studio.open(), rng: random.new(seed) }
+  run.add("assembly", "GEARBOX", [("gear", "GEAR-2", 2), ("screws", "SCREW", 1)])
+  run.add("assembly", "LEG", [("knee", "GEARBOX", 2), ("spring", "SPRING-1", 1)])
+  run.add("assembly", "DRIVE", [("motor", "MOTOR", 1), ("legs", "LEG", 2)])
+  run.add("toy", "HEN", [("drive", "DRIVE", 2), ("neck", "GEARBOX", 1)])
+  for toy in copy run.expected.toys {
+    for on in run.expected.days_ahead() { run.plan(toy, on) }
+  }
+
+  run.seen.clear()
+  run
+}
+
+pub fn Run.step(edit self) {
+  match @rng.below(20) {
+    0..=1 => @forbid()
+    2 => @add_toy()
+    3..=8 => @cancel()
+    else => @approve(@propose())
+  }
+
+  expect_outlook(@team.lead.get("/outlook"), @expected)
+  @expect_some_list()
+}
+
+fn Run.pick<T: Copy>(edit self, items: [T]) -> T { items[@rng.below(items.size)] }
+
+fn Run.component(edit self) -> Str {
+  if @rng.below(4) == 0 { @pick(model.assemblies) } else { @pick(bought) }
+}
+
+fn Run.expect_outcome(edit self, step: Str, reply: Reply, wanted: Str) {
+  expect outcome(reply) == wanted
+  @seen.add("{step}: {wanted}")
+}
+
+// Expects the reply that the model calls for, and moves the model on if that's a success.
+fn Run.expect_verdict(edit self, step: Str, reply: Reply, after: Model, success: Str = "200") {
+  if @expected.refusal_of(after) is some((code, on)) {
+    @expect_outcome(step, reply, "409 {code}")
+    expect reply.text_at("details.on") == march(on)
+  } else {
+    @expect_outcome(step, reply, success)
+    @expected = after
+  }
+}
+
+fn expect_outlook(reply: Reply, expected: Model) {
+  clashes = expected.clashes()
+  first = clashes.first().map(clash => json.quote(march(clash.on)))
+  expect reply.json_at("first_unbuildable_on") == (first else "null")
+
+  // Each toy is shown on its first bad day, with any pair that it then holds.
+  firsts = expected.toys.filter_map(
+    toy => clashes.first_where(clash => clash.toy == toy).map(clash => "{march(clash.on)} {toy}")
+  )
+  expect rows(reply, "unbuildable", ["on", "toy"]).sorted() == firsts.sorted()
+  real = clashes.map(clash => "{march(clash.on)} {clash.toy} {clash.first} {clash.second}")
+  expect rows(reply, "unbuildable", ["on", "toy", "first", "second"]).all(shown => real.has(shown))
+}
+
+fn Run.expect_some_list(edit self) {
+  whole = @pick(@expected.originals.map(entry => entry.assembly))
+  on = @pick(@expected.days_ahead())
+  reply = @team.lead.get("/parts/{whole}/list?on={march(on)}")
+  expect rows(reply, "parts", ["code", "count"])
+    == @expected.counts(whole, on).map((part, count) => "{part} {count}")
+}
+
+fn Run.add(edit self, kind: Str, code: Str, recipe: [(Str, Str, Int)]) {
+  var after = copy @expected
+  after.originals += recipe.map(
+    ((position, part, quantity)) => model.entry_of((code, position, part, quantity))
+  )
+  if kind == "toy" { after.toys.push(code) }
+  @expect_verdict("add", @team.add(kind, code, recipe), after, "201")
+}
+
+fn Run.add_toy(edit self) {
+  recipe = [("head", @component(), 1), ("tail", @pick(model.assemblies), 2)]
+  @add("toy", "TOY-{@expected.toys.size}", recipe)
+}
+
+fn Run.forbid(edit self) {
+  (one, other) = (@component(), @component())
+  pair = [one, other].sorted()
+  if @team.forbid(one, other).status() == 201 { @expected.forbidden.push((pair[0], pair[1])) }
+}
+
+fn Run.plan(edit self, toy: Str, on: Int) {
+  units = 1 + @rng.below(500)
+  id = @team.plan(toy, units, march(on)).int_at("id")
+  @expected.planned.push(Batch { id, toy, units, on })
+}
+
+fn Run.propose(edit self) -> Change {
+  var places = copy @expected.originals, swaps = List<Swap>()
+  @rng.shuffle(edit places)
+  for place in places[..1 + @rng.below(3)] {
+    swaps.push((place.assembly, place.position, @component(), 1 + @rng.below(3)))
+  }
+
+  starts = 2 + @rng.below(model.notice)
+  Change { id: @team.proposed(march(starts), swaps), starts, entries: swaps.map(model.entry_of) }
+}
+
+fn Run.approve(edit self, change: Change) {
+  impact = @team.lead.get("/changes/{change.id}/impact")
+  reply = @team.decide(change.id, "approve")
+  if @expected.is_taken(change) {
+    return @expect_outcome("approve", reply, "409 position_taken")
+  }
+
+  after = Model { ..copy @expected, approved: @expected.approved + [change] }
+  if after.has_loop() {
+    expect impact.body == reply.body
+  } else {
+    expect impact.json_at("refusal") == if reply.status() == 200 { "null" } else { reply.body }
+    expect_outlook(impact, after)
+    expect_touched(impact, @expected, after)
+  }
+
+  @expect_verdict("approve", reply, after)
+}
+
+fn expect_touched(impact: Reply, before: Model, after: Model) {
+  shown = List.filled_by(impact.int_at("batches.size"), at => {
+    (
+      impact.int_at("batches.{at}.id"),
+      rows(impact, "batches.{at}.differences", ["part", "before", "after"]),
+    )
+  })
+
+  expect shown
+    == before.planned
+      .sorted_by(batch => batch.on)
+      .map(batch => (batch.id, before.differences(after, batch)))
+      .filter(((_, differences)) => not differences.is_empty())
+}
+
+fn Run.cancel(edit self) {
+  if @expected.approved.is_empty() { return }
+  var after = copy @expected
+  change = after.approved.remove(@rng.below(after.approved.size))
+  @expect_verdict("cancel", @team.decide(change.id, "cancel"), after)
+}
