@@ -1,8 +1,8 @@
 // Takes random steps on both the server and the plain model, and expects them to agree.
 import json
 import random
-import server/scenarios { Reply }
-import ./model { Batch, Change, Model }
+import server/scenarios { Reply, day, move_clock }
+import ./model { Batch, Change, Cost, Listing, Model }
 import ./studio { Studio, Swap, march, outcome, rows }
 
 const bought: [Str] = ["SPRING-1", "SPRING-2", "GEAR-1", "GEAR-2", "SHELL-1", "SHELL-2", "SCREW"]
@@ -25,15 +25,23 @@ pub fn Run.new(seed: Int) -> Run {
     for on in run.expected.days_ahead() { run.plan(toy, on) }
   }
 
+  for part in bought[1..] { run.price(part, 1) }
   run.seen.clear()
   run
 }
 
 pub fn Run.step(edit self) {
-  match @rng.below(20) {
-    0..=1 => @forbid()
-    2 => @add_toy()
-    3..=8 => @cancel()
+  match @rng.below(30) {
+    0..=2 => @forbid()
+    3 => @retract()
+    4 => @add_toy()
+    5..=6 => @price(@pick(bought), @any_day())
+    7..=8 => @plan(@pick(@expected.toys), @pick(@expected.days_ahead()))
+    9..=11 => @finish()
+    12..=13 => @pass_a_day()
+    14..=15 => @expected.waiting.push(@propose())
+    16..=17 => @approve_oldest()
+    18..=22 => @cancel()
     else => @approve(@propose())
   }
 
@@ -41,11 +49,27 @@ pub fn Run.step(edit self) {
   @expect_some_list()
 }
 
+pub fn Run.expect_batch_lists(self) {
+  for id, built in @expected.finished {
+    expect_listing(@team.buyer.get("/batches/{id}/list"), built)
+  }
+
+  for batch in @expected.planned {
+    expect_listing(
+      @team.buyer.get("/batches/{batch.id}/list"),
+      @expected.listing(batch.toy, batch.on, batch.units),
+    )
+  }
+}
+
 fn Run.pick<T: Copy>(edit self, items: [T]) -> T { items[@rng.below(items.size)] }
 
 fn Run.component(edit self) -> Str {
   if @rng.below(4) == 0 { @pick(model.assemblies) } else { @pick(bought) }
 }
+
+// This may be in the past.
+fn Run.any_day(edit self) -> Int { 1 + @rng.below(@expected.today + model.notice + 1) }
 
 fn Run.expect_outcome(edit self, step: Str, reply: Reply, wanted: Str) {
   expect outcome(reply) == wanted
@@ -79,10 +103,21 @@ fn expect_outlook(reply: Reply, expected: Model) {
 
 fn Run.expect_some_list(edit self) {
   whole = @pick(@expected.originals.map(entry => entry.assembly))
-  on = @pick(@expected.days_ahead())
-  reply = @team.lead.get("/parts/{whole}/list?on={march(on)}")
-  expect rows(reply, "parts", ["code", "count"])
-    == @expected.counts(whole, on).map((part, count) => "{part} {count}")
+  (on, units) = (@any_day(), 1 + @rng.below(500))
+  reply = @team.lead.get("/parts/{whole}/list?on={march(on)}&units={units}")
+  expect_listing(reply, @expected.listing(whole, on, units))
+}
+
+fn expect_listing(reply: Reply, expected: Listing) {
+  expect reply.text_at("on") == march(expected.on)
+  expect rows(reply, "parts", ["code", "count", "cost"]) == expected.parts
+  expect reply.json_at("total_cost") == (expected.total.map(total => json.quote(total)) else "null")
+  expect rows(reply, "clashes", ["first", "second"]).sorted() == expected.clashes
+}
+
+fn Run.pass_a_day(edit self) {
+  move_clock(day)
+  @expected.today += 1
 }
 
 fn Run.add(edit self, kind: Str, code: Str, recipe: [(Str, Str, Int)]) {
@@ -102,13 +137,51 @@ fn Run.add_toy(edit self) {
 fn Run.forbid(edit self) {
   (one, other) = (@component(), @component())
   pair = [one, other].sorted()
-  if @team.forbid(one, other).status() == 201 { @expected.forbidden.push((pair[0], pair[1])) }
+  reply = @team.forbid(one, other)
+  if one == other { return @expect_outcome("forbid", reply, "400 same_part") }
+  if @expected.forbidden.values().has((pair[0], pair[1])) {
+    return @expect_outcome("forbid", reply, "409 already_recorded")
+  }
+
+  @expect_outcome("forbid", reply, "201")
+  @expected.forbidden[reply.int_at("id")] = (pair[0], pair[1])
+}
+
+fn Run.retract(edit self) {
+  if @expected.forbidden.is_empty() { return }
+  id = @pick(@expected.forbidden.keys())
+  @expect_outcome("retract", @team.designer.delete("/incompatibilities/{id}"), "204")
+  _ = @expected.forbidden.swap_remove(id)
+}
+
+fn Run.price(edit self, part: Str, starts: Int) {
+  amount = @rng.below(30_000)
+  @expect_outcome("price", @team.price(part, march(starts), model.yuan(amount)), "204")
+  @expected.costs.push(Cost { part, starts, amount })
 }
 
 fn Run.plan(edit self, toy: Str, on: Int) {
   units = 1 + @rng.below(500)
-  id = @team.plan(toy, units, march(on)).int_at("id")
-  @expected.planned.push(Batch { id, toy, units, on })
+  reply = @team.plan(toy, units, march(on))
+  if @expected.clashes_on(on).any(clash => clash.toy == toy) {
+    return @expect_outcome("plan", reply, "409 incompatible")
+  }
+
+  @expect_outcome("plan", reply, "201")
+  @expected.planned.push(Batch { id: reply.int_at("id"), toy, units, entered: @expected.today, on })
+}
+
+fn Run.finish(edit self) {
+  batch = @pick(@expected.planned)
+  built_on = 1 + @rng.below(@expected.today + 1)
+  reply = @team.finish(batch.id, march(built_on))
+  if built_on < batch.entered or built_on > @expected.today {
+    return @expect_outcome("finish", reply, "409 bad_date")
+  }
+
+  @expect_outcome("finish", reply, "200")
+  @expected.planned.retain(other => other.id != batch.id)
+  @expected.finished[batch.id] = @expected.listing(batch.toy, built_on, batch.units)
 }
 
 fn Run.propose(edit self) -> Change {
@@ -118,13 +191,18 @@ fn Run.propose(edit self) -> Change {
     swaps.push((place.assembly, place.position, @component(), 1 + @rng.below(3)))
   }
 
-  starts = 2 + @rng.below(model.notice)
+  starts = @expected.today + 1 + @rng.below(model.notice)
   Change { id: @team.proposed(march(starts), swaps), starts, entries: swaps.map(model.entry_of) }
+}
+
+fn Run.approve_oldest(edit self) {
+  if not @expected.waiting.is_empty() { @approve(@expected.waiting.remove(0)) }
 }
 
 fn Run.approve(edit self, change: Change) {
   impact = @team.lead.get("/changes/{change.id}/impact")
   reply = @team.decide(change.id, "approve")
+  if change.starts <= @expected.today { return @expect_outcome("approve", reply, "409 too_late") }
   if @expected.is_taken(change) {
     return @expect_outcome("approve", reply, "409 position_taken")
   }
@@ -160,5 +238,7 @@ fn Run.cancel(edit self) {
   if @expected.approved.is_empty() { return }
   var after = copy @expected
   change = after.approved.remove(@rng.below(after.approved.size))
-  @expect_verdict("cancel", @team.decide(change.id, "cancel"), after)
+  reply = @team.decide(change.id, "cancel")
+  if change.starts <= @expected.today { return @expect_outcome("cancel", reply, "409 too_late") }
+  @expect_verdict("cancel", reply, after)
 }

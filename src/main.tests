@@ -554,7 +554,24 @@ test "the server agrees with a plain model" {
   seed = each(1, 2, 3, 4)
   with_server(() => {
     var run = comparison.Run.new(seed)
-    for _ in 0..60 { run.step() }
+    for _ in 0..150 { run.step() }
+    run.expect_batch_lists()
+
+    // A run that never met these would agree with the model all too easily.
+    for wanted in [
+      "approve: 200",
+      "approve: 409 incompatible",
+      "approve: 409 position_taken",
+      "cancel: 200",
+      "cancel: 409 incompatible",
+      "cancel: 409 too_late",
+      "add: 409 incompatible",
+      "finish: 200",
+      "price: 204",
+      "retract: 204",
+    ] {
+      expect run.seen.has(wanted)
+    }
   })
 }
 

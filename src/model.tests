@@ -9,15 +9,25 @@ pub const assemblies: [Str] = ["MOTOR", "GEARBOX", "LEG", "DRIVE"]
 
 pub data Entry { assembly: Text, position: Text, part: Text, quantity: Int }
 pub data Change { id: Int, starts: Int, entries: List<Entry> }
-pub data Batch { id: Int, toy: Text, units: Int, on: Int }
+pub data Batch { id: Int, toy: Text, units: Int, entered: Int, on: Int }
 pub data Clash { on: Int, toy: Text, first: Text, second: Text }
 
+// An amount is in ten-thousandths of a yuan.
+pub data Cost { part: Text, starts: Int, amount: Int }
+
+// What a parts list says, as `studio.rows` writes it.
+pub data Listing { on: Int, parts: List<Text>, total: Text?, clashes: List<Text> }
+
 pub data Model {
+  today: Int = 1,
   toys: List<Text> = ["CRAB", "DUCK", "TOP"],
   originals: List<Entry> = opening_recipes.map(entry_of),
   approved: List<Change> = [],
-  forbidden: List<(Text, Text)> = [],
+  waiting: List<Change> = [],
+  forbidden: Map<Int, (Text, Text)> = Map(),
+  costs: List<Cost> = [],
   planned: List<Batch> = [],
+  finished: Map<Int, Listing> = Map(),
 }
 
 const opening_recipes: [Swap] = [
@@ -98,7 +108,7 @@ fn inside(entries: [Entry], whole: Str) -> Set<Text> {
 }
 
 // Every later day is like the last of these.
-pub fn Model.days_ahead(self) -> List<Int> { List.filled_by(notice + 2, ahead => 1 + ahead) }
+pub fn Model.days_ahead(self) -> List<Int> { List.filled_by(notice + 2, ahead => @today + ahead) }
 
 fn Model.has_loop_on(self, day: Int) -> Bool {
   entries = @entries_on(day)
@@ -112,7 +122,7 @@ pub fn Model.clashes_on(self, on: Int) -> List<Clash> {
   var found = List<Clash>()
   for toy in @toys {
     parts = inside(entries, toy)
-    for (first, second) in @forbidden {
+    for _, (first, second) in @forbidden {
       if parts.has(first) and parts.has(second) { found.push(Clash { on, toy, first, second }) }
     }
   }
@@ -139,4 +149,32 @@ pub fn Model.is_taken(self, change: Change) -> Bool {
     other => other.starts == change.starts
       and other.entries.any(entry => change.entries.any(new => new.shares_place(entry)))
   )
+}
+
+pub fn yuan(amount: Int) -> Text { "{amount / 10_000}.{(amount % 10_000).zero_pad(4)}" }
+
+// The sort is stable, so of two costs for one day, this is the one that was entered last.
+fn Model.cost(self, part: Str, day: Int) -> Int? {
+  @costs
+    .filter(cost => cost.part == part and cost.starts <= day)
+    .sorted_by(cost => cost.starts)
+    .last()?.amount
+}
+
+pub fn Model.listing(self, whole: Str, on: Int, units: Int) -> Listing {
+  var parts = List<Text>(), total = 0, is_priced = true
+  for part, count in @counts(whole, on) {
+    cost = @cost(part, on).map(amount => amount * count * units)
+    parts.push("{part} {count * units} {cost.map(yuan) else "null"}")
+    total += cost else 0
+    if cost is none and not assemblies.has(part) { is_priced = false }
+  }
+
+  clashes = @clashes_on(on).filter(clash => clash.toy == whole)
+  Listing {
+    on,
+    parts,
+    total: if is_priced { yuan(total) } else { none },
+    clashes: clashes.map(clash => "{clash.first} {clash.second}").sorted(),
+  }
 }
