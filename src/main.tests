@@ -1,8 +1,11 @@
 // These tests run the real server beside an empty database, on a simulated network and clock.
+import sim
 import sql
 import tasks
 import server/db { Schema }
-import server/scenarios { Reply, anonymous, day, kill, move_clock, set_peer, start, wait }
+import server/scenarios {
+  Reply, anonymous, checkpoint, day, kill, move_clock, set_peer, start, wait,
+}
 import server/test_db
 import ./comparison
 import ./studio { Studio, admin, counts, hire, march, new_gear, new_shell, new_spring, outcome }
@@ -317,6 +320,57 @@ test "a change can't be canceled while a later one relies on it" {
       and team.decide(gear, "cancel").status() == 200
     expect team.list("DUCK", "2027-05-01") == old_duck
     expect outcome(team.decide(gear, "approve")) == "409 wrong_status"
+  })
+}
+
+test "only an approved change can be canceled, and that leaves its neighbors whole" {
+  with_server(() => {
+    team = studio.open()
+    waiting = team.proposed("2027-04-01", [new_spring])
+    rejected = team.proposed("2027-04-01", [new_spring])
+    canceled = team.proposed("2027-04-01", [new_spring])
+    expect team.enact("2027-04-01", [new_gear, new_shell]).status() == 200
+    for (id, verdict) in [(rejected, "reject"), (canceled, "approve"), (canceled, "cancel")] {
+      expect team.decide(id, verdict).status() == 200
+    }
+
+    expect team.enact("2027-04-01", [new_spring]).status() == 200
+    for id in [waiting, rejected, canceled] {
+      expect outcome(team.decide(id, "cancel")) == "409 wrong_status"
+    }
+
+    expect team.list("DUCK", "2027-04-01") == new_duck
+  })
+}
+
+test "a change isn't canceled at the same moment as one that relies on it is approved" {
+  with_server(() => {
+    team = studio.open()
+    _ = team.forbid("SPRING-2", "GEAR-1")
+    gear = team.enact("2027-04-01", [new_gear]).int_at("id")
+    steps = [(gear, "cancel"), (team.proposed("2027-05-01", [new_spring]), "approve")]
+    outcomes = simulate(
+      only: [],
+      () => tasks.map_index(2, at => outcome(team.decide(steps[at].0, steps[at].1))),
+    )
+    expect outcomes.sorted() == ["200", "409 incompatible"]
+    expect team.lead.get("/outlook").json_at("first_unbuildable_on") == "null"
+  })
+}
+
+test "a change may bring a count up to its limit, and a list past that is refused and not cut" {
+  with_server(() => {
+    team = studio.open()
+    _ = team.add("assembly", "BAG", [("screws", "SCREW", 1_000_000)])
+    expect team.enact("2027-03-02", [("BAG", "screws", "SCREW", 1)]).status() == 200
+    move_clock(day)
+    expect team.add("toy", "RATTLE", [("bags", "BAG", 2_000)]).status() == 201
+    expect outcome(team.lead.get("/parts/RATTLE/list?on=2027-03-01")) == "409 too_large"
+
+    expect outcome(team.enact("2027-04-01", [("BAG", "screws", "SCREW", 500_001)]))
+      == "409 too_large"
+    expect team.enact("2027-04-01", [("BAG", "screws", "SCREW", 500_000)]).status() == 200
+    expect team.list("RATTLE", "2027-04-01") == "BAG x2000, SCREW x1000000000"
   })
 }
 
@@ -749,6 +803,10 @@ test "the database refuses to rewrite a part or its recipe" {
       "insert into recipe_position values (99, 'MOTOR', 'key', 'SCREW', 1)",
     )
     expect team.list("DUCK", "2027-03-01") == old_duck
+
+    // A request with a key also enters a part and its recipe as one.
+    keyed = Studio { ..team, designer: team.designer.with_header("idempotency-key", "hen") }
+    expect keyed.add("toy", "HEN", [("motor", "MOTOR", 1)]).status() == 201
   })
 }
 
@@ -788,5 +846,24 @@ test "the database refuses to approve or cancel a change from midnight in Shenzh
       "update change set status = 'canceled', closed_by = 4 where id = {ids[0]}",
     )
     expect team.decide(ids[1], "reject").status() == 200
+  })
+}
+
+// This stands in for a slip in the statement that saves an approval.
+const approves_the_next_too: Sql = """
+  create function approve_next() returns trigger language plpgsql as $$
+    begin update change set status = 'approved' where id = new.id + 1; return null; end $$;
+  create trigger slip after update on change for each row execute function approve_next()
+  """
+
+test "an approval is undone if it saves more than was checked" {
+  sim.allow_panics(1)
+  test_db.run(main, database.Migrations.steps, inserts: [approves_the_next_too], () => {
+    team = studio.open()
+    ids = [new_spring, new_gear].map(swap => team.proposed("2027-04-01", [swap]))
+    since = checkpoint()
+    expect team.decide(ids[0], "approve").status() == 500
+    expect since.was_logged("approve was stopped by a panic")
+    expect team.list("DUCK", "2027-04-01") == old_duck
   })
 }
