@@ -123,6 +123,7 @@ pub fn expand(design: Design, day: Day, whole: Str) -> Expansion {
   expansion
 }
 
+// Adding `count` of `item` would pass neither limit.
 spec fn Expansion.has_room(
   self,
   design: Design,
@@ -156,6 +157,7 @@ fn Expansion.add(edit self, design: Design, day: Day, top: Str, item: Str, count
     }
   }
 
+  // It fails if `top` turns up inside `item`, and otherwise only for want of room.
   claim if succeeds {
     @count(top) == (old self).count(top) + if item == top { count } else { 0 }
   }

@@ -105,10 +105,6 @@ pub fn first_added(before: Design, after: Design, whole: Str, from: Day) -> Faul
 
   var day = from
   while day < end_of_time {
-    invariant every earlier: Day {
-      if from <= earlier < day { is_listable(after, earlier, whole) }
-    }
-
     invariant every earlier: Day, pair: Pair {
       if from <= earlier < day { not adds_clash(before, after, earlier, whole, pair) }
     }

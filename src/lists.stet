@@ -34,8 +34,15 @@ pub fn needs(design: Design, day: Day, whole: Str, units: Quantity) -> Map<Text,
 
   claim succeeds == is_listable(design, day, whole)
 
+  one = expansion.expand(design, day, whole)
   var totals = Map<Text, Int>()
-  for part, count in expansion.expand(design, day, whole).counts {
+  for part, count in one.counts {
+    // Without this, the proof needs a long search.
+    invariant every done: Text {
+      totals.has(done) == (done != whole and one.counts.has(done) and not _rest.has(done))
+        and if totals.get(done) is some(total) { total == units * one.count(done) }
+    }
+
     if part != whole { totals[part] = units * count }
   }
 
@@ -135,7 +142,6 @@ fn listed_parts(
   }
 
   codes = counts.keys().sorted()
-  prove every code: Text { codes.count_of(code) == counts.keys().count_of(code) }
 
   var parts = List<ListedPart>()
   for at, code in codes {
