@@ -73,21 +73,35 @@ Every route but `/healthz` needs a bearer token. Anyone who has one may read eve
 An error is JSON with an `error` in words. A refusal has a `code` too, and `details` if it names parts or dates. A write that's repeated with the same `Idempotency-Key` header is done once.
 
 ## What's proved
-These are about the functions that decide, for any design that they're given.
-- A list's counts are exactly the quantities multiplied down through the subassemblies and added up, times the number of units. Each position holds its latest substitution that has started, or else its original.
-- A change that passes its check gives no toy a pair of incompatible parts that it wouldn't have had that day anyway, on any day from today on. The same goes for the check of a cancellation, and of a new toy.
-- A change that passes has all of its substitutions in force on its first day, and none before. It displaces no other change's substitution on that one's first day, and alters nothing today or in the past.
-- Every clash that the search reports is real, and no toy has one before the date that's reported for it, from today on.
-- A part is among a batch's differences exactly when the change alters its count.
+These hold for any rows that the database returns.
+- **Loading.** The design has exactly the toys, recipes, incompatibilities and approved substitutions in those rows. Each position holds its latest substitution that has started, or else its original.
+- **Lists.** A list has each part that its toy or assembly holds that day, once, and no others. The count is the quantities multiplied down through the subassemblies and added up, times the number of units. The clashes are exactly the incompatible pairs that the toy holds.
+- **Checks.** An approval, a cancellation or a new toy passes its check only if it adds no clash, no loop and no list that's too large, on any day from today on. One that does none of those passes, unless its first day has begun or its position is taken. What's called a loop or too large really is.
+- **Approval.** All of the change's substitutions are in force on its first day, and none before. It displaces no other change's substitution on that one's first day.
+- **Cancellation.** All of the change's substitutions are taken out, and every other stays. Neither this nor an approval alters any count today or in the past.
+- **Saving.** No route, even one that's added later, gets to the statement that approves or cancels a change unless that change has passed its check in the same transaction, and its first day is still to come by the date that's read under the midnight lock. Loading the rows with just that change's added or taken away gives the substitutions that were checked.
+- **Unbuildable dates.** Each toy that an outlook shows holds that pair on that date. From today on, no toy has a clash before the first date, and each toy that has one is shown with its earliest.
+- **Touched batches.** A batch that's compared is touched exactly when the change alters one of its counts, or it has no list with or without the change. Its differences are just the parts that alter, with their exact counts before and after.
+- **Finishing.** The list that a batch is given to store has the exact parts for its toy and units, on the day that it was built.
+- **Roles.** A caller counts as a designer, a buyer or a lead exactly when they signed in with that role. Each table that's written needs such a caller, or an admin.
 
-## What's checked by the database, on every write
-- A change's date and substitutions never change, and none is added once it's approved.
-- A finished batch has a stored list, and neither is ever altered.
+The proofs stop at SQL, at the clock and at JSON. They don't see which rows a statement returns or changes, that the lock works, or how a reply is written. They also say nothing of a request that panics or runs out of time, which gets a 5xx and saves nothing.
+
+## What's checked at run time
+The database refuses any write that would break one of these:
+- A change begins as proposed, and is approved or rejected once. Only an approved one can be canceled. Neither an approval nor a cancellation can begin once the change's first day has.
+- A change's date and substitutions never change, and none is added once it's decided.
+- No two approved changes fill one position on one day.
+- A part and its recipe stay as they were entered. No position is rewritten, removed or added later.
+- A finished batch has a stored list for its own toy, day and units, and neither is ever altered.
+
+Each approval and cancellation also reads the approved substitutions back before it commits, and is undone unless they're the ones that it checked.
 
 ## What's only tested
-- That the routes load the saved design rightly, call those checks, and reply with their answers; that a harmless change is accepted; and that the right batches are compared. Random runs of the server are compared with a plain model for these.
-- That a finished batch stores the list of the day it was built. Also costs, roles, Shenzhen's midnight, and the refusal of loops and oversized lists.
-- That approvals at the same moment can't clash, even on two servers, and that a crash or a retry never leaves half a change.
+- That the statements load and save the right rows; that a new toy is checked; that an outlook, an impact and a planned batch's list are made from the right design and date; that the right batches are compared; and which day a refusal names. Random runs of the server are compared with a plain model for these. They have three levels of subassemblies, loops, passing days, costs, retracted incompatibilities and finished batches.
+- That a decision which is under way at midnight never alters a list that has been read, or a batch that has been finished, for the new day. Midnight is tried at each round trip of an approval and of a cancellation. With several servers, this relies on their clocks agreeing.
+- That approvals at the same moment can't clash, even on two servers, or with a cancellation, and that a crash or a retry never leaves half a change or half a finished batch.
+- Costs, signing in, which role each route asks for, and the hour of Shenzhen's midnight.
 
 ## Size
 A check expands every toy for each future date on which it changes. With 1,000 toys of 100 lines, all sharing a motor that changes on 250 future dates, an approval took 1.5 s, an impact 3 s and a parts list 20 ms. A request that needs over 20 s of CPU time fails, and saves nothing.
