@@ -85,7 +85,7 @@ These hold for any rows that the database returns.
 - **Finishing.** The list that a batch is given to store has the exact parts for its toy and units, on the day that it was built.
 - **Roles.** A caller counts as a designer, a buyer or a lead exactly when they signed in with that role. Each table that's written needs such a caller, or an admin.
 
-The proofs stop at SQL, at the clock and at JSON. They don't see which rows a statement returns or changes, that the lock works, or how a reply is written. They also say nothing of a request that panics or runs out of time, which gets a 5xx and saves nothing.
+The proofs stop at SQL, at the clock and at JSON. They don't see which rows a statement returns or changes, that the lock works, or how a reply is written. They also say nothing of a request that panics or runs out of CPU time, which gets a 5xx and saves nothing.
 
 ## What's checked at run time
 The database refuses any write that would break one of these:

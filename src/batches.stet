@@ -114,6 +114,8 @@ data Built is Json { built_on: Date }
 data Finishing { id: Int, built_on: Date, today: time.Date }
 
 fn prepare_finish(_: Lead, take _key: http.CallKey, id: Int, built: Built) -> Finishing {
+  claim if succeeds { result.id == id and result.built_on == built.built_on }
+
   Finishing { id, built_on: built.built_on, today: midnight.settled_today() }
 }
 
