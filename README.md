@@ -82,7 +82,7 @@ These hold for any rows that the database returns.
 - **Saving.** No route, even one that's added later, gets to the statement that approves or cancels a change unless that change has passed its check in the same transaction, and its first day is still to come by the date that's read under the midnight lock. Loading the rows with just that change's added or taken away gives the substitutions that were checked.
 - **Unbuildable dates.** Each toy that an outlook shows holds that pair on that date. From today on, no toy has a clash before the first date, and each toy that has one is shown with its earliest.
 - **Touched batches.** A batch that's compared is touched exactly when the change alters one of its counts, or it has no list with or without the change. Its differences are just the parts that alter, with their exact counts before and after.
-- **Finishing.** The list that a batch is given to store has the exact parts for its toy and units, on the day that it was built.
+- **Finishing.** The list that a batch is given to store has the exact parts for its toy and units, on the day that it was built, which has begun.
 - **Roles.** A caller counts as a designer, a buyer or a lead exactly when they signed in with that role. Each table that's written needs such a caller, or an admin.
 
 The proofs stop at SQL, at the clock and at JSON. They don't see which rows a statement returns or changes, that the lock works, or how a reply is written. They also say nothing of a request that panics or runs out of CPU time, which gets a 5xx and saves nothing.

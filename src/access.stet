@@ -148,6 +148,13 @@ pub fn changes_to_propose(_: Designer) -> sql.Writable<Changes, sql.Everyone> {
 
 pub fn changes_to_decide(_: Lead) -> sql.Writable<Changes, sql.Everyone> { Changes.rows() }
 
+pub type DecisionCount {}
+DecisionCount is tables.Shared { name = "decision_count" }
+
+pub fn decision_count_for(_: Lead) -> sql.Writable<DecisionCount, sql.Everyone> {
+  DecisionCount.rows()
+}
+
 pub type Substitutions {}
 Substitutions is tables.Shared { name = "substitution" }
 

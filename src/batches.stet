@@ -3,7 +3,6 @@
 import error
 import json { Json }
 import sql { Row }
-import time
 import server/db { Page, Tx }
 import server/http { Created, SignedIn }
 import server/owned
@@ -23,7 +22,7 @@ pub fn add_routes(edit router: http.Router<Text>) {
   router.read("GET /batches", list)
   router.query("GET /batches/:id", show)
   router.read("GET /batches/:id/list", show_list)
-  router.change_after("POST /batches/:id/finish", prepare_finish, finish)
+  router.change("POST /batches/:id/finish", finish)
   router.change("POST /batches/:id/cancel", cancel)
 }
 
@@ -111,23 +110,16 @@ fn list_of(edit tx: Tx, id: Int) -> PartsList {
 }
 
 data Built is Json { built_on: Date }
-data Finishing { id: Int, built_on: Date, today: time.Date }
-
-fn prepare_finish(_: Lead, take _key: http.CallKey, id: Int, built: Built) -> Finishing {
-  claim if succeeds { result.id == id and result.built_on == built.built_on }
-
-  Finishing { id, built_on: built.built_on, today: midnight.settled_today() }
-}
 
 // A batch may be built early or late, so the lead says when it was. This records what has already
 // happened, so a clash doesn't stop it, and is kept with the list.
-fn finish(lead: Lead, edit tx: Tx, finishing: Finishing) -> Batch {
+fn finish(lead: Lead, edit tx: Tx, id: Int, built: Built) -> Batch {
   // What's stored is the exact list for the batch's toy and units, on a day that has begun.
   claim if succeeds { store_list called }
   claim before store_list(_, _, batch_id, stored) {
-    batch_id == finishing.id
-      and stored.on == finishing.built_on
-      and stored.on <= finishing.today
+    batch_id == id
+      and stored.on == built.built_on
+      and (any midnight.settled_today_in(_, _) returned settled { stored.on <= settled })
       and any find_planned(_, found_id) returned found {
         found_id == batch_id and stored.assembly == found.toy and stored.units == found.units
       }
@@ -139,7 +131,8 @@ fn finish(lead: Lead, edit tx: Tx, finishing: Finishing) -> Batch {
     }
   }
 
-  Finishing { id, built_on, today } = finishing
+  built_on = built.built_on
+  today = midnight.settled_today_in(lead, edit tx)
   batch = find_planned(edit tx, id)
   if not (batch.entered_on <= built_on <= today) {
     fail error.conflict(

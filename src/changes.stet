@@ -169,7 +169,7 @@ fn save_checked(
   checked: Design,
 ) -> Summary {
   // A check may take many seconds, and the change's first day may have begun meanwhile.
-  checks.refuse_begun(summary.starts_on.day_number(), midnight.held_today(edit tx))
+  checks.refuse_begun(summary.starts_on.day_number(), midnight.held_today(lead, edit tx))
   saved = set_status(lead, edit tx, summary, status)
   catalog.confirm_saved(edit tx, checked)
   saved

@@ -196,5 +196,14 @@ pub Migrations is db.Schema {
         """,
       message: "that change's first day has already begun",
     ),
+
+    // src/midnight.stet uses this table's one row as a lock.
+    db.step(
+      "create_decision_count",
+      """
+        create table decision_count (id bigint primary key check (id = 1), decisions bigint not null);
+        insert into decision_count values (1, 0)
+        """,
+    ),
   ]
 }

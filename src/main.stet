@@ -48,7 +48,7 @@ claim before changes.set_status(_, _, summary, status) inside db.change {
 
 // Neither is saved unless the change's first day is still to come, by the date under the lock.
 claim before changes.set_status(_, _, summary, status) inside db.change {
-  status is :rejected or any midnight.held_today(_) returned today {
+  status is :rejected or any midnight.held_today(_, _) returned today {
     today.day_number() < summary.starts_on.day_number()
   }
 }

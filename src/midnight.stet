@@ -5,19 +5,30 @@
 // too and was refused, or was saved before the reader loaded anything.
 import time { Date }
 import server/db { Tx }
+import server/row
+import ./access { Lead }
 import ./calendar
 
 // Returns today's date to a decision that's about to commit. Readers wait from here on, so do any
 // slow work first.
-pub fn held_today(edit tx: Tx) -> Date {
+pub fn held_today(lead: Lead, edit tx: Tx) -> Date {
+  tx.must_change("update {access.decision_count_for(lead)} set decisions = decisions + 1")
   _ = tx.one<Text>("select pg_advisory_xact_lock(hashtext(current_schema() || ' midnight'))")
   calendar.today()
 }
 
 // Returns today's date, once no decision can alter its parts any more. Call it before the snapshot
-// or the transaction begins, since one that had begun wouldn't see what was saved during the wait.
+// begins, since one that had begun wouldn't see what was saved during the wait.
 pub fn settled_today() -> Date {
   today = calendar.today()
   _ = db.one<Text>("select pg_advisory_xact_lock_shared(hashtext(current_schema() || ' midnight'))")
+  today
+}
+
+// The same, inside a transaction. It waits for the row that every decision updates, so Postgres has
+// the transaction run again if one has been saved since it began. A snapshot can't lock a row.
+pub fn settled_today_in(lead: Lead, edit tx: Tx) -> Date {
+  today = calendar.today()
+  _ = row.required(tx.one<Int>("select decisions from {access.decision_count_for(lead)} for share"))
   today
 }
