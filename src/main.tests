@@ -387,6 +387,28 @@ test "a toy that's already unbuildable blocks neither its repair nor other chang
   })
 }
 
+test "a change can't put an incompatible part in a toy that has that clash already" {
+  with_server(() => {
+    team = studio.open()
+    _ = team.add("assembly", "MOTOR-2", [("spring", "SPRING-1", 1)])
+    cause = team.enact("2027-04-01", [new_shell]).int_at("id")
+    _ = team.forbid("SHELL-2", "SPRING-1")
+    for swap in [
+      new_shell,
+      ("MOTOR", "screws", "SHELL-2", 1),
+      ("MOTOR", "spring", "SPRING-1", 2),
+      ("DUCK", "motor", "MOTOR-2", 1),
+    ] {
+      refused = team.enact("2027-05-01", [swap])
+      expect outcome(refused) == "409 incompatible"
+      expect refused.text_at("error") == "DUCK would hold both SHELL-2 and SPRING-1 on 2027-05-01"
+    }
+
+    expect team.decide(cause, "cancel").status() == 200
+    expect team.lead.get("/outlook").json_at("first_unbuildable_on") == "null"
+  })
+}
+
 test "when steps that would clash together are taken at once, only one is" {
   with_server(() => {
     team = studio.open()
