@@ -4,7 +4,7 @@ import time { Date }
 import ./calendar
 import ./design { Change, Day, Design, Pair, Position, Taken, end_of_time }
 import ./expansion { held, is_listable, max_lines, same_lines_hold_the_same }
-import ./faults { Fault, adds_clash, has_clash, is_harmless }
+import ./faults { Fault, adds_clash, feeds_clash, has_clash, is_harmless }
 import ./refusals
 
 // Returns the design with the change in it, or fails if the change may not be approved today.
@@ -18,6 +18,13 @@ pub fn with_change(before: Design, change: Change, today: Date) -> Design {
   claim every day: Day, toy: Text, pair: Pair {
     if succeeds and today.day_number() <= day < end_of_time and before.recipes.has(toy) {
       not adds_clash(before, result, day, toy, pair)
+    }
+  }
+
+  // Nothing that it puts in a toy clashes with anything there, for as long as it stays.
+  claim every day: Day, toy: Text, pair: Pair {
+    if succeeds and day < end_of_time and before.recipes.has(toy) {
+      not feeds_clash(change, result, day, toy, pair)
     }
   }
 

@@ -95,6 +95,13 @@ pub spec fn Change.fills(self, position: Int, day: Day) -> Bool {
   day == @starts and @lines.has(position)
 }
 
+// The change's line for this position has started by that day, and no other has replaced it.
+pub spec fn Design.follows(self, change: Change, position: Int, day: Day) -> Bool {
+  change.lines.has(position) and change.starts <= day and every other: Day {
+    if change.starts < other <= day { not @is_revised(position, other) }
+  }
+}
+
 // Another change fills this position on the same day.
 pub data Taken { position: Int }
 

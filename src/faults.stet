@@ -1,5 +1,5 @@
 // Finds the first day on which each toy can't be built, by looking at every day that differs.
-import ./design { Day, Design, Pair, end_of_time }
+import ./design { Change, Day, Design, Pair, end_of_time }
 import ./expansion { Expansion, Unlistable, expand, held, is_listable, max_lines }
 
 pub type Flaw = clash(Pair) | unlistable(Unlistable)
@@ -15,6 +15,23 @@ pub spec fn has_clash(design: Design, day: Day, toy: Str, pair: Pair) -> Bool {
 
 pub spec fn adds_clash(before: Design, after: Design, day: Day, toy: Str, pair: Pair) -> Bool {
   has_clash(after, day, toy, pair) and not has_clash(before, day, toy, pair)
+}
+
+// Somewhere in the toy, a position holds the change's line, which is `part` or has it inside.
+pub spec fn puts_in(change: Change, design: Design, day: Day, toy: Str, part: Str) -> Bool {
+  any assembly: Text {
+    held(design, day, toy, assembly, max_lines) > 0 and any position in design.recipe(assembly) {
+      design.follows(change, position.id, day)
+        and held(design, day, change.lines[position.id].part, part, max_lines) > 0
+    }
+  }
+}
+
+// The change supplies one of a clashing pair, whether or not the toy would have had it anyway.
+pub spec fn feeds_clash(change: Change, design: Design, day: Day, toy: Str, pair: Pair) -> Bool {
+  has_clash(design, day, toy, pair)
+    and (puts_in(change, design, day, toy, pair.first)
+      or puts_in(change, design, day, toy, pair.second))
 }
 
 // From that day on, everything in `after` has a list, and no toy has a clash that it didn't have.

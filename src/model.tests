@@ -7,7 +7,7 @@ pub const notice = 7
 
 pub const assemblies: [Str] = ["MOTOR", "GEARBOX", "LEG", "DRIVE"]
 
-pub data Entry { assembly: Text, position: Text, part: Text, quantity: Int }
+pub data Entry { assembly: Text, position: Text, part: Text, quantity: Int, change: Int? = none }
 pub data Change { id: Int, starts: Int, entries: List<Entry> }
 pub data Batch { id: Int, toy: Text, units: Int, entered: Int, on: Int }
 pub data Clash { on: Int, toy: Text, first: Text, second: Text }
@@ -55,7 +55,10 @@ fn Model.entries_on(self, day: Int) -> List<Entry> {
   for passed in 1..=day {
     for new in @approved
         .filter(change => change.starts == passed)
-        .flat_map(change => change.entries) {
+        .flat_map(change => change.entries.map(entry => Entry {
+          ..copy entry,
+          change: change.id,
+        })) {
       entries = entries.map(entry => if entry.shares_place(new) { new } else { entry })
     }
   }
@@ -133,12 +136,32 @@ pub fn Model.clashes_on(self, on: Int) -> List<Clash> {
 // Returns each clash from today on, earliest first.
 pub fn Model.clashes(self) -> List<Clash> { @days_ahead().flat_map(day => @clashes_on(day)) }
 
+// Returns each kind of part that the toy has that day from a change that `before` lacks.
+fn Model.newly_fitted(self, before: Model, toy: Str, day: Int) -> Set<Text> {
+  entries = @entries_on(day)
+  var found = Set<Text>()
+  for entry in entries {
+    if entry.change is none or before.approved.any(change => change.id == entry.change) { continue }
+    if entry.assembly == toy or inside(entries, toy).has(entry.assembly) {
+      found.add(entry.part)
+      found.add_all(inside(entries, entry.part))
+    }
+  }
+
+  found
+}
+
 // Returns why the studio may not go from this model to that one, and the first day at fault.
 pub fn Model.refusal_of(self, after: Model) -> (Text, Int)? {
   for day in @days_ahead() {
     if after.has_loop_on(day) { return ("contains_itself", day) }
     known = @clashes_on(day)
-    if after.clashes_on(day).any(clash => not known.has(clash)) { return ("incompatible", day) }
+    for clash in after.clashes_on(day) {
+      fitted = after.newly_fitted(self, clash.toy, day)
+      if not known.has(clash) or fitted.has(clash.first) or fitted.has(clash.second) {
+        return ("incompatible", day)
+      }
+    }
   }
 
   none
