@@ -2,7 +2,7 @@
 
 ## Open questions about the spec
 - **What makes a toy unbuildable?** We take it to mean that the toy holds two parts that are recorded as incompatible. A part with no cost doesn't stop a build, and stock isn't tracked.
-- **What if an incompatibility is found in a design that's already approved?** It's a fact, so it's recorded, and the toy shows as unbuildable. A change is then refused only for a clash that it adds: a toy, a pair of parts and a day that had no clash without it. Otherwise one bad toy would block every change, even those that mend it.
+- **What if an incompatibility is found in a design that's already approved?** It's a fact, so it's recorded, and the toy shows as unbuildable. A change is then refused if it puts either of those parts in that toy, even inside a subassembly or just in another quantity. One that leaves them alone isn't, or one bad toy would block every change. A cancellation is refused only for a clash that it adds: a toy, a pair and a day that had none.
 - **How are substitutions linked?** By being in one change, which has one start date and is approved whole. Two changes can't be linked afterward: propose one that has the substitutions of both.
 - **May a change start today, or be backdated?** No. It has to be approved by the day before it starts, so that the list doesn't move under a batch that's being built.
 

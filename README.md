@@ -76,7 +76,7 @@ An error is JSON with an `error` in words. A refusal has a `code` too, and `deta
 These hold for any rows that the database returns.
 - **Loading.** The design has exactly the toys, recipes, incompatibilities and approved substitutions in those rows. Each position holds its latest substitution that has started, or else its original.
 - **Lists.** A list has each part that its toy or assembly holds that day, once, and no others. The count is the quantities multiplied down through the subassemblies and added up, times the number of units. The clashes are exactly the incompatible pairs that the toy holds.
-- **Checks.** An approval, a cancellation or a new toy passes its check only if it adds no clash, no loop and no list that's too large, on any day from today on. One that does none of those passes, unless its first day has begun or its position is taken. What's called a loop or too large really is.
+- **Checks.** An approval, a cancellation or a new toy passes its check only if it adds no clash, no loop and no list that's too large, on any day from today on. Nor does an approval pass if one of its substitutions supplies either part of a clash that the toy already had. One that does none of those passes, unless its first day has begun or its position is taken. What's called a loop or too large really is.
 - **Approval.** All of the change's substitutions are in force on its first day, and none before. It displaces no other change's substitution on that one's first day.
 - **Cancellation.** All of the change's substitutions are taken out, and every other stays. Neither this nor an approval alters any count today or in the past.
 - **Saving.** No route, even one that's added later, gets to the statement that approves or cancels a change unless that change has passed its check in the same transaction, and its first day is still to come by the date that's read under the midnight lock. Loading the rows with just that change's added or taken away gives the substitutions that were checked.

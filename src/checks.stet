@@ -2,7 +2,7 @@
 import error
 import time { Date }
 import ./calendar
-import ./design { Change, Day, Design, Pair, Position, Taken, end_of_time }
+import ./design { Change, Day, Design, Pair, Position, Taken, end_of_time, no_change }
 import ./expansion { held, is_listable, max_lines, same_lines_hold_the_same }
 import ./faults { Fault, adds_clash, feeds_clash, has_clash, is_harmless }
 import ./refusals
@@ -64,12 +64,13 @@ pub fn with_change(before: Design, change: Change, today: Date) -> Design {
   // A change that's in time, and whose positions are free that day, passes just if it's harmless.
   claim if before.plus(change) returns changed {
     succeeds
-      == (today.day_number() < change.starts and is_harmless(before, changed, today.day_number()))
+      == (today.day_number() < change.starts
+        and is_harmless(before, changed, change, today.day_number()))
   }
 
   refuse_begun(change.starts, today)
   after = before.plus(change) catch taken { fail refusal_for_taken(before, change, taken) }
-  refuse_faults(before, after, today.day_number())
+  refuse_faults(before, after, change, today.day_number())
   after
 }
 
@@ -112,11 +113,11 @@ pub fn without_change(before: Design, change: Change, today: Date) -> Design {
   // A cancellation that's in time passes just if it's harmless.
   claim succeeds
     == (today.day_number() < change.starts
-      and is_harmless(before, before.minus(change), today.day_number()))
+      and is_harmless(before, before.minus(change), no_change, today.day_number()))
 
   refuse_begun(change.starts, today)
   after = before.minus(change)
-  refuse_faults(before, after, today.day_number())
+  refuse_faults(before, after, no_change, today.day_number())
   after
 }
 
@@ -157,16 +158,16 @@ pub fn refuse_begun(starts: Day, today: Date) {
 }
 
 // Fails if `after` would add a fault on or after the day `from`, and names the first.
-pub fn refuse_faults(before: Design, after: Design, from: Day) {
+fn refuse_faults(before: Design, after: Design, change: Change, from: Day) {
   claim every day: Day, toy: Text, pair: Pair {
     if succeeds and from <= day < end_of_time and after.recipes.has(toy) {
       not adds_clash(before, after, day, toy, pair)
     }
   }
 
-  claim succeeds == is_harmless(before, after, from)
+  claim succeeds == is_harmless(before, after, change, from)
 
-  if faults.added(before, after, from).first() is some(fault) { fail refusal_for(fault) }
+  if faults.added(before, after, change, from).first() is some(fault) { fail refusal_for(fault) }
 }
 
 // Nothing holds a new toy or assembly yet, so it's the only one that needs checking.
@@ -182,7 +183,9 @@ pub fn refuse_faults_of_new(design: Design, whole: Str, from: Day) {
     }
   }
 
-  if faults.first_added(Design {}, design, whole, from) is some(fault) { fail refusal_for(fault) }
+  if faults.first_added(Design {}, design, no_change, whole, from) is some(fault) {
+    fail refusal_for(fault)
+  }
 }
 
 fn refusal_for(fault: Fault) -> error.Error {

@@ -70,7 +70,8 @@ fn Design.last_revised(self, position: Int, day: Day) -> Day? {
 
 // Returns the first day after this one on which the position is revised, or else `end_of_time`.
 pub fn Design.next_revised(self, position: Int, day: Day) -> Day {
-  claim result <= end_of_time and (result > day or result == end_of_time)
+  claim result <= end_of_time
+  claim result == end_of_time or (result > day and @is_revised(position, result))
   claim every other: Day {
     if day < other < result { not @is_revised(position, other) }
   }
@@ -90,6 +91,8 @@ pub fn Design.line_on(self, position: Position, day: Day) -> read Line {
 
 // Linked substitutions: a new line for each of some positions, under the position's id.
 pub data Change { starts: Day, lines: Map<Int, Line> = Map() }
+
+pub const no_change = Change { starts: end_of_time }
 
 pub spec fn Change.fills(self, position: Int, day: Day) -> Bool {
   day == @starts and @lines.has(position)

@@ -1,5 +1,5 @@
 // Finds the first day on which each toy can't be built, by looking at every day that differs.
-import ./design { Change, Day, Design, Pair, end_of_time }
+import ./design { Change, Day, Design, Pair, Position, end_of_time, no_change }
 import ./expansion { Expansion, Unlistable, expand, held, is_listable, max_lines }
 
 pub type Flaw = clash(Pair) | unlistable(Unlistable)
@@ -17,13 +17,25 @@ pub spec fn adds_clash(before: Design, after: Design, day: Day, toy: Str, pair: 
   has_clash(after, day, toy, pair) and not has_clash(before, day, toy, pair)
 }
 
-// Somewhere in the toy, a position holds the change's line, which is `part` or has it inside.
+// One of these positions holds the change's line, which is `part` or has it inside.
+spec fn fills_with(
+  change: Change,
+  design: Design,
+  day: Day,
+  positions: [Position],
+  part: Str,
+) -> Bool {
+  any position in positions {
+    design.follows(change, position.id, day)
+      and held(design, day, change.lines[position.id].part, part, max_lines) > 0
+  }
+}
+
+// That's so of a position anywhere in the toy.
 pub spec fn puts_in(change: Change, design: Design, day: Day, toy: Str, part: Str) -> Bool {
   any assembly: Text {
-    held(design, day, toy, assembly, max_lines) > 0 and any position in design.recipe(assembly) {
-      design.follows(change, position.id, day)
-        and held(design, day, change.lines[position.id].part, part, max_lines) > 0
-    }
+    held(design, day, toy, assembly, max_lines) > 0
+      and fills_with(change, design, day, design.recipe(assembly), part)
   }
 }
 
@@ -34,12 +46,24 @@ pub spec fn feeds_clash(change: Change, design: Design, day: Day, toy: Str, pair
       or puts_in(change, design, day, toy, pair.second))
 }
 
-// From that day on, everything in `after` has a list, and no toy has a clash that it didn't have.
-pub spec fn is_harmless(before: Design, after: Design, from: Day) -> Bool {
+// `change` is the one that's being approved, if any.
+pub spec fn is_to_blame(
+  before: Design,
+  after: Design,
+  change: Change,
+  day: Day,
+  toy: Str,
+  pair: Pair,
+) -> Bool {
+  adds_clash(before, after, day, toy, pair) or feeds_clash(change, after, day, toy, pair)
+}
+
+// From that day on, everything in `after` has a list, and no clash is added or fed.
+pub spec fn is_harmless(before: Design, after: Design, change: Change, from: Day) -> Bool {
   every day: Day, whole: Text {
     if from <= day < end_of_time and after.recipes.has(whole) {
       is_listable(after, day, whole)
-        and every pair: Pair { not adds_clash(before, after, day, whole, pair) }
+        and every pair: Pair { not is_to_blame(before, after, change, day, whole, pair) }
     }
   }
 }
@@ -95,10 +119,76 @@ pub fn clashes_on(design: Design, day: Day, whole: Str) -> List<Pair> {
   clashes(design, whole, expand(design, day, whole))
 }
 
-// Returns the first fault of `whole` in `after`, leaving out any clash that `before` has that day.
-pub fn first_added(before: Design, after: Design, whole: Str, from: Day) -> Fault? {
+// The parts are the same on each day before `until`.
+data Supply { parts: Set<Text> = Set(), until: Day }
+
+// Returns the parts that a change supplies, on one day, to whatever has this expansion.
+fn supply_of(change: Change, design: Design, day: Day, whole: Expansion) -> Supply {
+  proved require day < whole.until <= end_of_time and whole.has_no_zeros()
+  claim day < result.until <= whole.until
+  claim every on: Day, part: Text {
+    if day <= on < result.until {
+      result.parts.has(part) == any assembly: Text {
+        whole.count(assembly) > 0 and fills_with(change, design, on, design.recipe(assembly), part)
+      }
+    }
+  }
+
+  if day < change.starts { return Supply { until: min(whole.until, change.starts) } }
+  var supply = Supply { until: whole.until }
+  for assembly, _ in whole.counts {
+    invariant day < supply.until <= whole.until
+    invariant every on: Day, part: Text {
+      if day <= on < supply.until {
+        supply.parts.has(part) == any done: Text {
+          whole.count(done) > 0
+            and not _rest.has(done)
+            and fills_with(change, design, on, design.recipe(done), part)
+        }
+      }
+    }
+
+    supply.add(change, design, day, design.recipe(assembly))
+  }
+
+  supply
+}
+
+fn Supply.add(edit self, change: Change, design: Design, day: Day, recipe: [Position]) {
+  proved require change.starts <= day < @until <= end_of_time
+  claim day < @until <= old @until
+  claim every on: Day, part: Text {
+    if day <= on < @until {
+      @parts.has(part) == ((old @parts).has(part) or fills_with(change, design, on, recipe, part))
+    }
+  }
+
+  for at, position in recipe {
+    invariant day < @until <= old @until
+    invariant every on: Day, part: Text {
+      if day <= on < @until {
+        @parts.has(part)
+          == ((old @parts).has(part) or fills_with(change, design, on, recipe[..at], part))
+      }
+    }
+
+    line = change.lines.get(position.id) else continue
+    replaced = design.next_revised(position.id, change.starts)
+    if replaced <= day { continue }
+    inside = expand(design, day, line.part) catch _ {
+      panic("what's inside a listed toy has a list")
+    }
+
+    @parts.extend(inside.counts.keys())
+    @until = min(@until, min(replaced, inside.until))
+  }
+}
+
+// Returns the first fault of `whole` in `after`. It leaves out a clash that `before` has that day,
+// unless the change supplies one of its two parts.
+pub fn first_added(before: Design, after: Design, change: Change, whole: Str, from: Day) -> Fault? {
   claim every day: Day, pair: Pair {
-    if from <= day < end_of_time and adds_clash(before, after, day, whole, pair) {
+    if from <= day < end_of_time and is_to_blame(before, after, change, day, whole, pair) {
       result is some(fault) and fault.day <= day
     }
   }
@@ -106,7 +196,9 @@ pub fn first_added(before: Design, after: Design, whole: Str, from: Day) -> Faul
   claim if result is some(fault) {
     fault.whole == whole
       and from <= fault.day < end_of_time
-      and if fault.flaw is :clash(pair) { adds_clash(before, after, fault.day, whole, pair) }
+      and if fault.flaw is :clash(pair) {
+        is_to_blame(before, after, change, fault.day, whole, pair)
+      }
   }
 
   // The same goes for a day on which it has no list.
@@ -123,7 +215,7 @@ pub fn first_added(before: Design, after: Design, whole: Str, from: Day) -> Faul
   var day = from
   while day < end_of_time {
     invariant every earlier: Day, pair: Pair {
-      if from <= earlier < day { not adds_clash(before, after, earlier, whole, pair) }
+      if from <= earlier < day { not is_to_blame(before, after, change, earlier, whole, pair) }
     }
 
     parts = expand(after, day, whole) catch why {
@@ -138,12 +230,14 @@ pub fn first_added(before: Design, after: Design, whole: Str, from: Day) -> Faul
 
     // A clash that's excused today stops being so on the day that `before` would have mended it.
     old_parts = expand(before, day, whole) catch _ { panic("a saved design can always be listed") }
-    excused = Set.of(clashes(before, whole, old_parts))
-    if found.first_where(pair => not excused.has(pair)) is some(pair) {
-      return Fault { day, whole, flaw: :clash(pair) }
-    }
+    known = Set.of(clashes(before, whole, old_parts))
+    supply = supply_of(change, after, day, parts)
+    blamed = found.first_where(
+      pair => not known.has(pair) or supply.parts.has(pair.first) or supply.parts.has(pair.second)
+    )
+    if blamed is some(pair) { return Fault { day, whole, flaw: :clash(pair) } }
 
-    day = min(parts.until, old_parts.until)
+    day = min(supply.until, old_parts.until)
   }
 
   none
@@ -151,14 +245,14 @@ pub fn first_added(before: Design, after: Design, whole: Str, from: Day) -> Faul
 
 // Returns, earliest first, the first fault that going from `before` to `after` would add to each
 // toy and assembly, on or after the day `from`.
-pub fn added(before: Design, after: Design, from: Day) -> List<Fault> {
+pub fn added(before: Design, after: Design, change: Change, from: Day) -> List<Fault> {
   claim is_earliest_first(result)
 
   // No clash is missed, however far off it is, and none comes before its toy's fault.
   claim every day: Day, toy: Text, pair: Pair {
     if from <= day < end_of_time
         and after.recipes.has(toy)
-        and adds_clash(before, after, day, toy, pair) {
+        and is_to_blame(before, after, change, day, toy, pair) {
       any fault in result { fault.whole == toy and fault.day <= day }
     }
   }
@@ -166,7 +260,9 @@ pub fn added(before: Design, after: Design, from: Day) -> List<Fault> {
   // Each clash that's reported is real.
   claim every fault in result {
     from <= fault.day < end_of_time
-      and if fault.flaw is :clash(pair) { adds_clash(before, after, fault.day, fault.whole, pair) }
+      and if fault.flaw is :clash(pair) {
+        is_to_blame(before, after, change, fault.day, fault.whole, pair)
+      }
   }
 
   // The same goes for a day on which something has no list.
@@ -198,12 +294,12 @@ pub fn added(before: Design, after: Design, from: Day) -> List<Fault> {
       if from <= day < end_of_time
           and after.recipes.has(toy)
           and not _rest.has(toy)
-          and adds_clash(before, after, day, toy, pair) {
+          and is_to_blame(before, after, change, day, toy, pair) {
         any fault in faults { fault.whole == toy and fault.day <= day }
       }
     }
 
-    if first_added(before, after, whole, from) is some(fault) { faults.push(fault) }
+    if first_added(before, after, change, whole, from) is some(fault) { faults.push(fault) }
   }
 
   // An assembly that contains itself makes whatever holds it too large, so name the cause first.
@@ -233,5 +329,5 @@ pub fn all(design: Design, from: Day) -> List<Fault> {
     }
   }
 
-  added(Design {}, design, from)
+  added(Design {}, design, no_change, from)
 }
