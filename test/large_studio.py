@@ -1,78 +1,11 @@
 #!/usr/bin/env python3
 """Runs two copies of the built server on one database, with a large studio and racing approvals."""
-import datetime, json, os, subprocess, time, urllib.error, urllib.request
+import os
 from concurrent.futures import ThreadPoolExecutor
+from studio import add, add_motor, call, day, forbid, lead, must_add, ok, open_studio, propose, timed
 
 TOYS = int(os.environ.get("TOYS", 400))
 DATES = int(os.environ.get("DATES", 250))
-ADMIN = "a token that is only for this script"
-PORTS = [int(os.environ["PORT"]), int(os.environ["PORT"]) + 1]
-FIRST_DAY = datetime.date.today() + datetime.timedelta(days=10)
-
-
-def day(number):
-    return str(FIRST_DAY + datetime.timedelta(days=number))
-
-
-def call(token, method, path, body=None, copy=0):
-    request = urllib.request.Request(
-        f"http://127.0.0.1:{PORTS[copy]}{path}",
-        method=method,
-        data=None if body is None else json.dumps(body).encode(),
-        headers={"authorization": f"Bearer {token}", "content-type": "application/json"},
-    )
-    try:
-        reply = urllib.request.urlopen(request, timeout=60)
-    except urllib.error.HTTPError as refusal:
-        reply = refusal
-    return reply.status, json.loads(reply.read() or "null")
-
-
-def ok(*request):
-    status, body = call(*request)
-    assert status < 300, (request[1:3], status, body)
-    return body
-
-
-def timed(*request):
-    began = time.monotonic()
-    body = ok(*request)
-    print(f"{time.monotonic() - began:6.3f} s  {request[1]} {request[2]}", flush=True)
-    return body
-
-
-def wait_until_up(port):
-    for _ in range(300):
-        try:
-            return urllib.request.urlopen(f"http://127.0.0.1:{port}/healthz", timeout=5)
-        except OSError:
-            time.sleep(0.1)
-    raise SystemExit("the server didn't start")
-
-
-def hire(role):
-    account = ok(ADMIN, "POST", "/accounts", {"name": role, "role": role})
-    return ok(ADMIN, "POST", f"/accounts/{account['id']}/token")["token"]
-
-
-def add(kind, code, lines=()):
-    recipe = [{"position": f"p{at}", "part": part, "quantity": n} for at, (part, n) in enumerate(lines)]
-    return call(designer, "POST", "/parts", {"code": code, "name": code, "kind": kind, "recipe": recipe})
-
-
-def must_add(*part):
-    status, body = add(*part)
-    assert status == 201, (part[:2], status, body)
-
-
-def forbid(first, second):
-    ok(designer, "POST", "/incompatibilities", {"first": first, "second": second, "reason": "It jams."})
-
-
-def propose(starts_on, swaps):
-    substitutions = [{"assembly": a, "position": p, "part": part, "quantity": n} for a, p, part, n in swaps]
-    body = {"title": "A change", "starts_on": starts_on, "substitutions": substitutions}
-    return ok(designer, "POST", "/changes", body)["id"]
 
 
 def approve_at_once(ids):
@@ -109,9 +42,7 @@ def longest_list():
 
 def shared_motor():
     """Every toy has 100 lines, and holds the one motor, which changes on each of the dates."""
-    must_add("assembly", "MOTOR", [(f"B{at}", 2) for at in range(60)])
-    for number in range(DATES):
-        ok(lead, "POST", f"/changes/{propose(day(number + 1), [('MOTOR', 'p0', 'B0', number + 3)])}/approve")
+    add_motor(DATES)
     for toy in range(TOYS):
         must_add("toy", f"TOY-{toy}", [("MOTOR", 2)] + [(f"B{60 + (toy + at) % 900}", 1) for at in range(38)])
     for number in range(TOYS):
@@ -132,19 +63,7 @@ def shared_motor():
     assert (parts[0]["code"], parts[0]["count"]) == ("B0", 2 * (DATES + 2))
 
 
-servers = []
-try:
-    for port in PORTS:
-        settings = {**os.environ, "PORT": str(port), "ADMIN_TOKEN": ADMIN}
-        servers.append(subprocess.Popen([os.environ["PROGRAM"]], env=settings))
-        wait_until_up(port)
-    designer, lead = hire("designer"), hire("lead")
-    for number in range(999):
-        must_add("bought", f"B{number}")
+with open_studio():
     race()
     longest_list()
     shared_motor()
-finally:
-    for server in servers:
-        server.terminate()
-        server.wait()

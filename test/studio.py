@@ -1,0 +1,101 @@
+"""Helpers for the scripts, which run two copies of the built server on one database."""
+import contextlib, datetime, json, os, subprocess, time, urllib.error, urllib.request
+
+ADMIN = "a token that is only for this script"
+PORTS = [int(os.environ["PORT"]), int(os.environ["PORT"]) + 1]
+FIRST_DAY = datetime.date.today() + datetime.timedelta(days=10)
+
+admin, designer, buyer, lead = "admin", "designer", "buyer", "lead"
+tokens = {admin: ADMIN}
+
+
+def day(number):
+    return str(FIRST_DAY + datetime.timedelta(days=number))
+
+
+def call(role, method, path, body=None, copy=0):
+    request = urllib.request.Request(
+        f"http://127.0.0.1:{PORTS[copy]}{path}",
+        method=method,
+        data=None if body is None else json.dumps(body).encode(),
+        headers={"authorization": f"Bearer {tokens[role]}", "content-type": "application/json"},
+    )
+    try:
+        reply = urllib.request.urlopen(request, timeout=60)
+    except urllib.error.HTTPError as refusal:
+        reply = refusal
+    return reply.status, json.loads(reply.read() or "null")
+
+
+def ok(*request):
+    status, body = call(*request)
+    assert status < 300, (request[1:3], status, body)
+    return body
+
+
+def timed(*request):
+    began = time.monotonic()
+    body = ok(*request)
+    print(f"{time.monotonic() - began:6.3f} s  {request[1]} {request[2]}", flush=True)
+    return body
+
+
+def wait_until_up(port):
+    for _ in range(300):
+        try:
+            return urllib.request.urlopen(f"http://127.0.0.1:{port}/healthz", timeout=5)
+        except OSError:
+            time.sleep(0.1)
+    raise SystemExit("the server didn't start")
+
+
+def hire(role):
+    account = ok(admin, "POST", "/accounts", {"name": role, "role": role})
+    tokens[role] = ok(admin, "POST", f"/accounts/{account['id']}/token")["token"]
+
+
+def add(kind, code, lines=()):
+    recipe = [{"position": f"p{at}", "part": part, "quantity": n} for at, (part, n) in enumerate(lines)]
+    return call(designer, "POST", "/parts", {"code": code, "name": code, "kind": kind, "recipe": recipe})
+
+
+def must_add(*part):
+    status, body = add(*part)
+    assert status == 201, (part[:2], status, body)
+
+
+def forbid(first, second):
+    ok(designer, "POST", "/incompatibilities", {"first": first, "second": second, "reason": "It jams."})
+
+
+def propose(starts_on, swaps):
+    substitutions = [{"assembly": a, "position": p, "part": part, "quantity": n} for a, p, part, n in swaps]
+    body = {"title": "A change", "starts_on": starts_on, "substitutions": substitutions}
+    return ok(designer, "POST", "/changes", body)["id"]
+
+
+def add_motor(dates):
+    """It has 60 parts, and changes on each of that many dates."""
+    must_add("assembly", "MOTOR", [(f"B{at}", 2) for at in range(60)])
+    for number in range(dates):
+        ok(lead, "POST", f"/changes/{propose(day(number + 1), [('MOTOR', 'p0', 'B0', number + 3)])}/approve")
+
+
+@contextlib.contextmanager
+def open_studio():
+    """Starts the servers, hires someone for each role, and enters the bought parts B0 to B998."""
+    servers = []
+    try:
+        for port in PORTS:
+            settings = {**os.environ, "PORT": str(port), "ADMIN_TOKEN": ADMIN}
+            servers.append(subprocess.Popen([os.environ["PROGRAM"]], env=settings))
+            wait_until_up(port)
+        for role in designer, buyer, lead:
+            hire(role)
+        for number in range(999):
+            must_add("bought", f"B{number}")
+        yield
+    finally:
+        for server in servers:
+            server.terminate()
+            server.wait()
