@@ -7,7 +7,7 @@ import itertools, pathlib, sys, time
 from concurrent.futures import ThreadPoolExecutor
 
 sys.path.append(str(pathlib.Path(__file__).resolve().parent.parent / "test"))
-from studio import add_motor, day, designer, lead, must_add, ok, open_studio, propose, timed
+from studio import add_motor, buyer, day, designer, forbid, lead, must_add, ok, open_studio, propose, timed
 
 DATES = 250
 numbers = itertools.count(1)
@@ -18,12 +18,20 @@ def new_change():
 
 
 def decision(change, verdict):
-    return lead, "POST", f"/changes/{change}/{verdict}", None
+    return lead, "POST", f"/changes/{change}/{verdict}"
 
 
-def proposal():
-    substitutions = [{"assembly": "MOTOR", "position": "p2", "part": "B2", "quantity": 1}]
-    return designer, "POST", "/changes", {"title": "Next", "starts_on": day(0), "substitutions": substitutions}
+def write_everything():
+    code = f"NEW-{next(numbers)}"
+    must_add("bought", code)
+    must_add("toy", f"{code}-TOY", [(code, 1)])
+    ok(buyer, "PUT", f"/parts/{code}/costs/{day(0)}", {"unit_cost": 1})
+    ok(designer, "DELETE", f"/incompatibilities/{forbid(code, 'B0')}")
+    ok(*decision(new_change(), "reject"))
+    for ending in "finish", "cancel":
+        batch = ok(lead, "POST", "/batches", {"toy": f"{code}-TOY", "units": 1, "planned_for": day(0)})
+        body = {"built_on": batch["entered_on"]} if ending == "finish" else None
+        ok(lead, "POST", f"/batches/{batch['id']}/{ending}", body)
 
 
 def make_checks_slow():
@@ -38,17 +46,20 @@ def make_checks_slow():
             return
 
 
-def meanwhile(slow_requests, next_request):
-    """Keeps sending other requests until the slow ones are answered. All of them have to succeed."""
+def meanwhile(slow_requests, other_work):
+    """Repeats other work until the slow requests are answered. All of it has to succeed."""
     with ThreadPoolExecutor(len(slow_requests)) as pool:
         replies = [pool.submit(timed, *request) for request in slow_requests]
         while not all(reply.done() for reply in replies):
             time.sleep(0.3)
-            ok(*next_request())
+            other_work()
         for reply in replies:
             reply.result()
 
 
 with open_studio():
     make_checks_slow()
-    meanwhile([decision(new_change(), "approve")], proposal)
+    for work in new_change, write_everything:
+        changes = [new_change() for _ in range(3)]
+        for verdict in "approve", "cancel":
+            meanwhile([decision(change, verdict) for change in changes], work)

@@ -65,7 +65,7 @@ def must_add(*part):
 
 
 def forbid(first, second):
-    ok(designer, "POST", "/incompatibilities", {"first": first, "second": second, "reason": "It jams."})
+    return ok(designer, "POST", "/incompatibilities", {"first": first, "second": second, "reason": "It jams."})["id"]
 
 
 def propose(starts_on, swaps):
