@@ -18,6 +18,7 @@
 ## Other rules that a user would notice
 - "Today" is the date in Shenzhen (UTC+8).
 - An approval or a cancellation is refused as too late if the change's first day begins while it's being checked.
+- Writes to parts, incompatibilities and changes take turns, so they wait while an approval is being checked.
 - A substitution lasts until the next approved one for the same position. Changes may be approved in any order, but two can't fill one position on the same day.
 - A substitution only refills a position. It can't add or remove one, and a recipe can't be edited in any other way. Parts are never deleted.
 - Linking holds within a change. If a part must never be used without its partner, record it as incompatible with the part that the partner replaces, or another change could bring it in alone.

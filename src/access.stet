@@ -6,6 +6,7 @@ import json { Json }
 import keys
 import sql { Row }
 import server/auth
+import server/db { Tx }
 import server/http { SignedIn, Staff }
 import server/row_ids
 import server/tables
@@ -83,6 +84,21 @@ pub Lead is verbs.Caller<Text> {
   }
 }
 
+// ## Turns
+
+// A transaction is run again if what it read has been changed, so a slow check would lose to every
+// quick write. Those that write the design take turns instead.
+pub check Turn {}
+
+type TurnCount {}
+TurnCount is tables.Shared { name = "turn_count" }
+
+// The turn lasts until the commit. Take it before any slow work.
+pub fn take_turn(edit tx: Tx) -> Turn {
+  tx.must_change("update {TurnCount.rows()} set turns = turns + 1")
+  Turn {}
+}
+
 // ## Tables
 
 pub type Accounts {}
@@ -109,14 +125,16 @@ pub Parts is row_ids.Table {
 
 pub fn parts() -> sql.Rows<Parts> { Parts.rows().read_only() }
 
-pub fn parts_for(_: Designer) -> sql.Writable<Parts, sql.Everyone> { Parts.rows() }
+pub fn parts_for(_: Designer, _: Turn) -> sql.Writable<Parts, sql.Everyone> { Parts.rows() }
 
 pub type Positions {}
 Positions is tables.Shared { name = "recipe_position" }
 
 pub fn positions() -> sql.Rows<Positions> { Positions.rows().read_only() }
 
-pub fn positions_for(_: Designer) -> sql.Writable<Positions, sql.Everyone> { Positions.rows() }
+pub fn positions_for(_: Designer, _: Turn) -> sql.Writable<Positions, sql.Everyone> {
+  Positions.rows()
+}
 
 pub type Incompatibilities {}
 Incompatibilities is tables.Shared { name = "incompatibility" }
@@ -128,7 +146,10 @@ pub Incompatibilities is row_ids.Table {
 
 pub fn incompatibilities() -> sql.Rows<Incompatibilities> { Incompatibilities.rows().read_only() }
 
-pub fn incompatibilities_for(_: Designer) -> sql.Writable<Incompatibilities, sql.Everyone> {
+pub fn incompatibilities_for(
+  _: Designer,
+  _: Turn,
+) -> sql.Writable<Incompatibilities, sql.Everyone> {
   Incompatibilities.rows()
 }
 
@@ -142,11 +163,11 @@ pub Changes is row_ids.Table {
 
 pub fn changes() -> sql.Rows<Changes> { Changes.rows().read_only() }
 
-pub fn changes_to_propose(_: Designer) -> sql.Writable<Changes, sql.Everyone> {
+pub fn changes_to_propose(_: Designer, _: Turn) -> sql.Writable<Changes, sql.Everyone> {
   Changes.rows().restrict_to("status = 'proposed'")
 }
 
-pub fn changes_to_decide(_: Lead) -> sql.Writable<Changes, sql.Everyone> { Changes.rows() }
+pub fn changes_to_decide(_: Lead, _: Turn) -> sql.Writable<Changes, sql.Everyone> { Changes.rows() }
 
 pub type DecisionCount {}
 DecisionCount is tables.Shared { name = "decision_count" }
@@ -160,7 +181,7 @@ Substitutions is tables.Shared { name = "substitution" }
 
 pub fn substitutions() -> sql.Rows<Substitutions> { Substitutions.rows().read_only() }
 
-pub fn substitutions_for(_: Designer) -> sql.Writable<Substitutions, sql.Everyone> {
+pub fn substitutions_for(_: Designer, _: Turn) -> sql.Writable<Substitutions, sql.Everyone> {
   Substitutions.rows()
 }
 

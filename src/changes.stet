@@ -10,7 +10,7 @@ import server/owned
 import server/row
 import server/row_ids { Id }
 import server/verbs { Verbs }
-import ./access { Changes, Designer, Lead }
+import ./access { Changes, Designer, Lead, Turn }
 import ./calendar { Date }
 import ./catalog { Catalog, Code, Name, PositionName }
 import ./checks
@@ -59,10 +59,11 @@ data NewSubstitution is Row { change_id: Int, position_id: Int, part: Text, quan
 fn propose(designer: Designer, edit tx: Tx, new: Proposal) -> Created<Summary> {
   error.check(not new.substitutions.is_empty(), "a change needs a substitution", code: "bad_change")
   checks.refuse_begun(new.starts_on.day_number(), calendar.today())
+  turn = access.take_turn(edit tx)
   known = catalog.load(edit tx)
 
   change = row.required(tx.execute_one<Summary>("""
-    insert into {access.changes_to_propose(designer)} (title, starts_on, proposed_by)
+    insert into {access.changes_to_propose(designer, turn)} (title, starts_on, proposed_by)
     values ({new.title}, {new.starts_on}, {designer.account}) returning *
     """))
 
@@ -83,7 +84,7 @@ fn propose(designer: Designer, edit tx: Tx, new: Proposal) -> Created<Summary> {
     code: "bad_change",
   )
 
-  _ = tx.insert_all(access.substitutions_for(designer), rows)
+  _ = tx.insert_all(access.substitutions_for(designer, turn), rows)
   Created(change)
 }
 
@@ -140,29 +141,33 @@ pub fn Summary.load(self, edit tx: Tx) -> Change {
 
 // Transactions are serializable, so of two approvals at once, the second is checked with the first.
 fn approve(lead: Lead, edit tx: Tx, id: Int) -> Summary {
+  turn = access.take_turn(edit tx)
   summary = find(edit tx, id)
   summary.check_status(:proposed)
   change = summary.load(edit tx)
   checked = checks.with_change(catalog.load(edit tx).design, change, calendar.today())
-  save_checked(lead, edit tx, summary, :approved, checked)
+  save_checked(lead, turn, edit tx, summary, :approved, checked)
 }
 
 fn cancel(lead: Lead, edit tx: Tx, id: Int) -> Summary {
+  turn = access.take_turn(edit tx)
   summary = find(edit tx, id)
   summary.check_status(:approved)
   change = summary.load(edit tx)
   checked = checks.without_change(catalog.load(edit tx).design, change, calendar.today())
-  save_checked(lead, edit tx, summary, :canceled, checked)
+  save_checked(lead, turn, edit tx, summary, :canceled, checked)
 }
 
 fn reject(lead: Lead, edit tx: Tx, id: Int) -> Summary {
+  turn = access.take_turn(edit tx)
   summary = find(edit tx, id)
   summary.check_status(:proposed)
-  set_status(lead, edit tx, summary, :rejected)
+  set_status(lead, turn, edit tx, summary, :rejected)
 }
 
 fn save_checked(
   lead: Lead,
+  turn: Turn,
   edit tx: Tx,
   summary: Summary,
   status: Status,
@@ -170,13 +175,13 @@ fn save_checked(
 ) -> Summary {
   // A check may take many seconds, and the change's first day may have begun meanwhile.
   checks.refuse_begun(summary.starts_on.day_number(), midnight.held_today(lead, edit tx))
-  saved = set_status(lead, edit tx, summary, status)
+  saved = set_status(lead, turn, edit tx, summary, status)
   catalog.confirm_saved(edit tx, checked)
   saved
 }
 
 // src/main.stet has the rules for calling this.
-fn set_status(lead: Lead, edit tx: Tx, summary: Summary, status: Status) -> Summary {
+fn set_status(lead: Lead, turn: Turn, edit tx: Tx, summary: Summary, status: Status) -> Summary {
   var columns: sql.Assign<Changes, sql.Everyone> = "status = {status}"
   if status is :approved {
     columns.add("approved_by = {lead.account}")
@@ -186,7 +191,7 @@ fn set_status(lead: Lead, edit tx: Tx, summary: Summary, status: Status) -> Summ
 
   row.required(
     tx.execute_one<Summary>(
-      "update {access.changes_to_decide(lead)} set {columns} where id = {summary.id} returning *"
+      "update {access.changes_to_decide(lead, turn)} set {columns} where id = {summary.id} returning *"
     )
   )
 }

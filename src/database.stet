@@ -205,5 +205,14 @@ pub Migrations is db.Schema {
         insert into decision_count values (1, 0)
         """,
     ),
+
+    // So does access.take_turn with this one's.
+    db.step(
+      "create_turn_count",
+      """
+        create table turn_count (id bigint primary key check (id = 1), turns bigint not null);
+        insert into turn_count values (1, 0)
+        """,
+    ),
   ]
 }

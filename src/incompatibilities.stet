@@ -35,6 +35,7 @@ data Incompatibility is Json, Row {
 // This is a finding and not a choice, so it's recorded even if it makes a toy unbuildable.
 fn record(designer: Designer, edit tx: Tx, new: NewIncompatibility) -> Created<Incompatibility> {
   error.check(new.first != new.second, "name two different parts", code: "same_part")
+  turn = access.take_turn(edit tx)
   known = catalog.load(edit tx)
   known.check_component(new.first)
   known.check_component(new.second)
@@ -47,7 +48,7 @@ fn record(designer: Designer, edit tx: Tx, new: NewIncompatibility) -> Created<I
 
   Created(
     tx.execute_one<Incompatibility>("""
-      insert into {access.incompatibilities_for(designer)} (first, second, reason, recorded_by)
+      insert into {access.incompatibilities_for(designer, turn)} (first, second, reason, recorded_by)
       values ({first}, {second}, {new.reason}, {designer.account})
       on conflict (first, second) do nothing returning *
       """)
@@ -60,7 +61,8 @@ fn list(_: SignedIn<Text>, paging: owned.Wanted<100>) -> Page<Incompatibility> {
 }
 
 fn retract(designer: Designer, edit tx: Tx, id: Int) {
-  tx.must_change("delete from {access.incompatibilities_for(designer)} where id = {id}")
+  turn = access.take_turn(edit tx)
+  tx.must_change("delete from {access.incompatibilities_for(designer, turn)} where id = {id}")
 }
 
 // The first day on which a toy can't be built, and one pair of parts that's to blame.

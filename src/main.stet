@@ -33,21 +33,21 @@ claim never uses access.changes_to_decide except [changes.set_status]
 
 // A change is approved only once its own substitutions have passed their check, against the whole
 // design as that transaction loaded it.
-claim before changes.set_status(_, _, summary, status) inside db.change {
+claim before changes.set_status(_, _, _, summary, status) inside db.change {
   if status is :approved {
     any checks.with_change(design, change, _) returned _ { were_loaded(summary, design, change) }
   }
 }
 
 // The same goes for a cancellation.
-claim before changes.set_status(_, _, summary, status) inside db.change {
+claim before changes.set_status(_, _, _, summary, status) inside db.change {
   if status is :canceled {
     any checks.without_change(design, change, _) returned _ { were_loaded(summary, design, change) }
   }
 }
 
 // Neither is saved unless the change's first day is still to come, by the date under the lock.
-claim before changes.set_status(_, _, summary, status) inside db.change {
+claim before changes.set_status(_, _, _, summary, status) inside db.change {
   status is :rejected or any midnight.held_today(_, _) returned today {
     today.day_number() < summary.starts_on.day_number()
   }

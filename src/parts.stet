@@ -35,18 +35,19 @@ fn add_part(designer: Designer, edit tx: Tx, new: NewPart) -> Created<Part> {
     code: "bad_recipe",
   )
 
+  turn = access.take_turn(edit tx)
   known = catalog.load(edit tx)
   for line in new.recipe { known.check_component(line.part) }
 
   part = tx.execute_one<Part>("""
-    insert into {access.parts_for(designer)} (code, name, kind)
+    insert into {access.parts_for(designer, turn)} (code, name, kind)
     values ({new.code}, {new.name}, {new.kind})
     on conflict (code) do nothing returning *
     """)
     else fail error.conflict("another part has that code", code: "code_taken")
 
   _ = tx.insert_all(
-    access.positions_for(designer),
+    access.positions_for(designer, turn),
     new.recipe.map(line => NewPosition {
       assembly: new.code,
       name: line.position,
