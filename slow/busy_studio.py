@@ -34,6 +34,12 @@ def write_everything():
         ok(lead, "POST", f"/batches/{batch['id']}/{ending}", body)
 
 
+def read_promptly(path):
+    began = time.monotonic()
+    ok(buyer, "GET", path)
+    assert time.monotonic() - began < 1, f"{path} was kept waiting"
+
+
 def make_checks_slow():
     """Adds toys until an approval takes over 2.5 s, however fast this machine is."""
     add_motor(DATES)
@@ -63,3 +69,6 @@ with open_studio():
         changes = [new_change() for _ in range(3)]
         for verdict in "approve", "cancel":
             meanwhile([decision(change, verdict) for change in changes], work)
+
+    impact = f"/changes/{new_change()}/impact"
+    meanwhile([(buyer, "GET", impact)] * 8, lambda: read_promptly("/parts/MOTOR/list"))
