@@ -70,5 +70,8 @@ with open_studio():
         for verdict in "approve", "cancel":
             meanwhile([decision(change, verdict) for change in changes], work)
 
+    # These are all the reads that load the design.
+    batch = ok(lead, "POST", "/batches", {"toy": "TOY-1", "units": 1, "planned_for": day(0)})["id"]
     impact = f"/changes/{new_change()}/impact"
-    meanwhile([(buyer, "GET", impact)] * 8, lambda: read_promptly("/parts/MOTOR/list"))
+    for path in "/outlook", impact, "/parts/TOY-1", "/parts/TOY-1/list", f"/batches/{batch}/list":
+        meanwhile([(buyer, "GET", path)] * 8, lambda: read_promptly("/parts/MOTOR/list"))
