@@ -17,7 +17,7 @@ import ./incompatibilities { Outlook, outlook_of }
 import ./lists
 import ./refusals { Refusal }
 
-pub fn add_routes(edit router: http.Router<Text>) { router.query("GET /changes/:id/impact", show) }
+pub fn add_routes(edit router: http.Router<Text>) { router.read("GET /changes/:id/impact", show) }
 
 // How many of a part a batch needs without the change, and with it.
 data Difference { part: Text, before: Int, after: Int }
@@ -112,13 +112,30 @@ data Impact {
 
 Impact is Json { writes_null = true }
 
-fn show(_: SignedIn<Text>, edit tx: Tx, id: Int) -> Impact {
+// A change, the design without it, and the batches that it could touch.
+data Subject { change: Change, is_proposed: Bool, before: Design, planned: List<Batch> }
+
+fn load(edit tx: Tx, id: Int) -> Subject {
   summary = changes.find(edit tx, id)
   if summary.status is not :approved { summary.check_status(:proposed) }
+  Subject {
+    change: summary.load(edit tx),
+    is_proposed: summary.status is :proposed,
+    before: catalog.load(edit tx, without_change: id).design,
+    planned: batches.planned_from(edit tx, summary.starts_on),
+  }
+}
+
+// In a large studio this takes seconds, so it's computed beside the other requests.
+fn show(_: SignedIn<Text>, request: http.Request, id: Int) -> Impact {
+  subject = db.snapshot(tx => load(edit tx, id))
   today = calendar.today()
-  change = summary.load(edit tx)
-  before = catalog.load(edit tx, without_change: id).design
-  refusal = if summary.status is :proposed { refusal_of(before, change, today) } else { none }
+  request.compute(() => impact_of(subject, today))
+}
+
+fn impact_of(subject: Subject, today: Date) -> Impact {
+  Subject { change, is_proposed, before, planned } = subject
+  refusal = if is_proposed { refusal_of(before, change, today) } else { none }
 
   // If the change leaves no design whose parts can be listed, the refusal is all there is to show.
   after = before.plus(change) catch _ {
@@ -128,7 +145,6 @@ fn show(_: SignedIn<Text>, edit tx: Tx, id: Int) -> Impact {
   outlook =
     outlook_of(after, today) else fail refusal else panic("a saved design can always be listed")
 
-  planned = batches.planned_from(edit tx, summary.starts_on)
   Impact {
     refusal: refusal.map(
       failure => Refusal.of(failure) else panic("a check's failure has details")

@@ -19,7 +19,7 @@ pub fn add_routes(edit router: http.Router<Text>) {
   router.change("POST /incompatibilities", record)
   router.read("GET /incompatibilities", list)
   router.change("DELETE /incompatibilities/:id", retract)
-  router.query("GET /outlook", show_outlook)
+  router.read("GET /outlook", show_outlook)
 }
 
 data NewIncompatibility is Json { first: Code, second: Code, reason: Remark }
@@ -126,7 +126,9 @@ pub fn outlook_of(design: Design, today: Date) -> Outlook? {
   Outlook { first_unbuildable_on: unbuildable.first()?.on, unbuildable }
 }
 
-fn show_outlook(_: SignedIn<Text>, edit tx: Tx) -> Outlook {
-  outlook_of(catalog.load(edit tx).design, calendar.today())
-    else panic("a saved design can always be listed")
+// In a large studio this takes seconds, so it's computed beside the other requests.
+fn show_outlook(_: SignedIn<Text>, request: http.Request) -> Outlook {
+  design = db.snapshot(tx => catalog.load(edit tx).design)
+  today = calendar.today()
+  request.compute(() => outlook_of(design, today)) else panic("a saved design can always be listed")
 }
