@@ -27,6 +27,12 @@ test "only an admin hands out tokens, and a new token ends the last one" {
   })
 }
 
+test "the first admin's token is a setting, so no route claims to replace it" {
+  with_server(() => {
+    expect outcome(admin().post("/accounts/1/token", "")) == "409 token_is_a_setting"
+  })
+}
+
 test "a designer adds a part, under a code that's well formed and free" {
   with_server(() => {
     designer = hire("designer")
