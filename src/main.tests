@@ -4,7 +4,7 @@ import sql
 import tasks
 import server/db { Schema }
 import server/scenarios {
-  Reply, anonymous, checkpoint, day, kill, move_clock, set_peer, start, wait,
+  Reply, TestClient, anonymous, checkpoint, day, kill, move_clock, set_peer, start, wait,
 }
 import server/test_db
 import ./comparison
@@ -30,6 +30,22 @@ test "only an admin hands out tokens, and a new token ends the last one" {
 test "the first admin's token is a setting, so no route claims to replace it" {
   with_server(() => {
     expect outcome(admin().post("/accounts/1/token", "")) == "409 token_is_a_setting"
+  })
+}
+
+test "however often its token is replaced, each account has just one that works" {
+  with_server(() => {
+    for at, person in [admin()] + Role.all.map(role => hire(role.name)) {
+      var holders: List<TestClient> = [person]
+      for _ in 0..2 {
+        reply = admin().post("/accounts/{at + 1}/token", "")
+        if reply.status() == 201 {
+          holders.push(studio.with_token(person.name, reply.text_at("token")))
+        }
+
+        expect holders.count(holder => holder.get("/outlook").status() == 200) == 1
+      }
+    }
   })
 }
 
