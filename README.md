@@ -49,7 +49,7 @@ Every route but `/healthz` needs a bearer token. Anyone who has one may read eve
 | Role | Write | Body |
 |-|-|-|
 | admin | `POST /accounts` | `name`, `role` |
-| admin | `POST /accounts/:id/token` | None. The account's last token stops working |
+| admin | `POST /accounts/:id/token` | None. The account's last token stops working. Account 1's is `ADMIN_TOKEN`, so it's refused |
 | designer | `POST /parts` | `code`, `name`, `kind` (`bought`, `assembly` or `toy`), `recipe` |
 | designer | `POST /incompatibilities` | `first`, `second`, `reason` |
 | designer | `DELETE /incompatibilities/:id` | |

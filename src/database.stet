@@ -214,5 +214,8 @@ pub Migrations is db.Schema {
         insert into turn_count values (1, 0)
         """,
     ),
+
+    // The first admin signs in with ADMIN_TOKEN alone.
+    db.step("clear_first_admins_token", "update account set token_hash = null where id = 1"),
   ]
 }

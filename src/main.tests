@@ -49,6 +49,16 @@ test "however often its token is replaced, each account has just one that works"
   })
 }
 
+test "an upgrade ends a second token that the first admin was given, and no other" {
+  old_tokens: Sql = """
+    update account set token_hash = 'first';
+    insert into account (name, role, token_hash) values ('Wen', 'admin', 'second')
+    """
+  test_db.run(main, database.Migrations.steps[..3], inserts: [old_tokens], () => {
+    expect test_db.rows("select name from account where token_hash is not null") == [[some("Wen")]]
+  })
+}
+
 test "a designer adds a part, under a code that's well formed and free" {
   with_server(() => {
     designer = hire("designer")
