@@ -921,3 +921,41 @@ test "an approval is undone if it saves more than was checked" {
     expect team.list("DUCK", "2027-04-01") == old_duck
   })
 }
+
+// These take the place of the database's own functions.
+const clock_runs_an_hour_behind: Sql = """
+  create function public.now() returns timestamptz language sql
+    return pg_catalog.now() - interval '1 hour';
+  create function public.clock_timestamp() returns timestamptz language sql
+    return pg_catalog.clock_timestamp() - interval '1 hour';
+  do $$ begin
+    execute format('alter database %I set search_path = public, pg_catalog', current_database());
+  end $$
+  """
+
+// The rules are added afterward, so that they read that clock too. It's 00:30 on the server.
+fn with_fast_server(scene: fn(Studio)) {
+  test_db.run(main, database.Migrations.steps[..3], inserts: [clock_runs_an_hour_behind], () => {
+    team = studio.open()
+    move_clock(7h + 30m)
+    scene(team)
+  })
+}
+
+test "a server whose clock is fast doesn't begin a day that can still be altered" {
+  with_fast_server(team => {
+    shown = team.lead.get("/parts/DUCK/list").body
+
+    // Another server, whose clock is right, saves a change for its tomorrow.
+    with db.Pool = db.new_pool(), Db = test_db.of_scene() {
+      db.transaction(tx => {
+        tx.execute("insert into change values (1, 'Longer walk', '2027-03-02', 'proposed', 2)")
+        tx.execute("insert into substitution values (1, 1, 'SPRING-2', 1)")
+      })
+
+      db.transaction(tx => tx.execute(approval_of([1])))
+    }
+
+    expect team.lead.get("/parts/DUCK/list").body == shown
+  })
+}
