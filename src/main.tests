@@ -959,3 +959,20 @@ test "a server whose clock is fast doesn't begin a day that can still be altered
     expect team.lead.get("/parts/DUCK/list").body == shown
   })
 }
+
+test "every route goes by the database's date" {
+  with_fast_server(team => {
+    expect team.lead.get("/parts/DUCK").text_at("on") == "2027-03-01"
+    expect team.enact("2027-03-02", [new_spring]).status() == 200
+    expect team.decide(1, "cancel").status() == 200
+    expect team.lead.get("/changes/{team.proposed("2027-03-02", [new_gear])}/impact")
+        .json_at("refusal")
+      == "null"
+    expect team.plan("DUCK", 1, "2027-03-01").text_at("entered_on") == "2027-03-01"
+    expect outcome(team.finish(1, "2027-03-02")) == "409 bad_date"
+
+    _ = team.forbid("SPRING-1", "GEAR-1")
+    expect team.lead.get("/outlook").text_at("first_unbuildable_on") == "2027-03-01"
+    expect team.add("toy", "HEN", [("motor", "MOTOR", 1)]).text_at("details.on") == "2027-03-01"
+  })
+}
