@@ -16,7 +16,7 @@
 7. Only a production lead approves a change, only a designer proposes one, and only a buyer enters a cost.
 
 ## Other rules that a user would notice
-- "Today" is the date in Shenzhen (UTC+8).
+- "Today" is the date in Shenzhen (UTC+8), by the database's clock.
 - An approval or a cancellation is refused as too late if the change's first day begins while it's being checked.
 - Writes to parts, incompatibilities and changes take turns, so they wait while an approval is being checked.
 - A substitution lasts until the next approved one for the same position. Changes may be approved in any order, but two can't fill one position on the same day.

@@ -99,7 +99,7 @@ Each approval and cancellation also reads the approved substitutions back before
 
 ## What's only tested
 - That the statements load and save the right rows; that a new toy is checked; that an outlook, an impact and a planned batch's list are made from the right design and date; that the right batches are compared; and which day a refusal names. Random runs of the server are compared with a plain model for these. They have three levels of subassemblies, loops, passing days, costs, retracted incompatibilities and finished batches.
-- That a decision which is under way at midnight never alters a list that has been read, or a batch that has been finished, for the new day. Midnight is tried at each round trip of an approval and of a cancellation. With several servers, this relies on their clocks agreeing.
+- That a decision which is under way at midnight never alters a list that has been read, or a batch that has been finished, for the new day. Midnight is tried at each round trip of an approval and of a cancellation. Every server takes the date from the database's clock.
 - That approvals at the same moment can't clash, even on two servers, or with a cancellation, and that a crash or a retry never leaves half a change or half a finished batch.
 - Costs, signing in, which role each route asks for, and the hour of Shenzhen's midnight.
 

@@ -51,7 +51,7 @@ fn plan(lead: Lead, edit tx: Tx, new: NewBatch) -> Created<Batch> {
     "only a toy is built in batches",
     code: "not_a_toy",
   )
-  today = calendar.today()
+  today = calendar.today(edit tx)
   if new.planned_for < today { fail error.conflict("that day is over", code: "too_late") }
   if lists.make(edit tx, known, new.toy, new.planned_for, new.units).clashes.first() is some(pair) {
     fail refusals.clash(new.toy, new.planned_for, pair)

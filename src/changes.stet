@@ -58,7 +58,7 @@ data NewSubstitution is Row { change_id: Int, position_id: Int, part: Text, quan
 // by the time that it's approved.
 fn propose(designer: Designer, edit tx: Tx, new: Proposal) -> Created<Summary> {
   error.check(not new.substitutions.is_empty(), "a change needs a substitution", code: "bad_change")
-  checks.refuse_begun(new.starts_on.day_number(), calendar.today())
+  checks.refuse_begun(new.starts_on.day_number(), calendar.today(edit tx))
   turn = access.take_turn(edit tx)
   known = catalog.load(edit tx)
 
@@ -145,7 +145,7 @@ fn approve(lead: Lead, edit tx: Tx, id: Int) -> Summary {
   summary = find(edit tx, id)
   summary.check_status(:proposed)
   change = summary.load(edit tx)
-  checked = checks.with_change(catalog.load(edit tx).design, change, calendar.today())
+  checked = checks.with_change(catalog.load(edit tx).design, change, calendar.today(edit tx))
   save_checked(lead, turn, edit tx, summary, :approved, checked)
 }
 
@@ -154,7 +154,7 @@ fn cancel(lead: Lead, edit tx: Tx, id: Int) -> Summary {
   summary = find(edit tx, id)
   summary.check_status(:approved)
   change = summary.load(edit tx)
-  checked = checks.without_change(catalog.load(edit tx).design, change, calendar.today())
+  checked = checks.without_change(catalog.load(edit tx).design, change, calendar.today(edit tx))
   save_checked(lead, turn, edit tx, summary, :canceled, checked)
 }
 

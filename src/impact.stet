@@ -128,8 +128,7 @@ fn load(edit tx: Tx, id: Int) -> Subject {
 
 // In a large studio this takes seconds, so it's computed beside the other requests.
 fn show(_: SignedIn<Text>, request: http.Request, id: Int) -> Impact {
-  subject = db.snapshot(tx => load(edit tx, id))
-  today = calendar.today()
+  (subject, today) = db.snapshot(tx => (load(edit tx, id), calendar.today(edit tx)))
   request.compute(() => impact_of(subject, today))
 }
 

@@ -128,7 +128,6 @@ pub fn outlook_of(design: Design, today: Date) -> Outlook? {
 
 // In a large studio this takes seconds, so it's computed beside the other requests.
 fn show_outlook(_: SignedIn<Text>, request: http.Request) -> Outlook {
-  design = db.snapshot(tx => catalog.load(edit tx).design)
-  today = calendar.today()
+  (design, today) = db.snapshot(tx => (catalog.load(edit tx).design, calendar.today(edit tx)))
   request.compute(() => outlook_of(design, today)) else panic("a saved design can always be listed")
 }

@@ -303,8 +303,15 @@ fn springs_today(team: Studio) -> Int { team.lead.get("/parts/MOTOR").int_at("re
 test "a decision that's under way at midnight never alters parts that the new day has shown" {
   set_time_limit(120s)
   (verdict, look) = (each("approve", "cancel"), each(Look.all))
-  with_server(() => {
+  test_db.run(main, database.Migrations.steps, settings: ["STET_CORES=1"], () => {
     team = studio.open()
+
+    // On one core, and after a warm-up, each night's decision takes the same round trips. Otherwise
+    // the nights would skip some points.
+    for _ in 0..2 {
+      _ = team.decide(team.enact("2027-04-01", [new_gear]).int_at("id"), "cancel")
+    }
+
     var outcomes = List<Text>()
     for night in 0..30 {
       (tomorrow, old_springs, new_springs) = (march(night + 2), springs_today(team), night + 2)
@@ -331,10 +338,11 @@ test "a decision that's under way at midnight never alters parts that the new da
       is_in_force = (verdict == "approve") == (decided == "200")
       expect springs_today(team) == if is_in_force { new_springs } else { old_springs }
 
-      outcomes.push_unique(if decided_at < midnight { "{decided} in time" } else { decided })
+      outcomes.push(if decided_at < midnight { "{decided} in time" } else { decided })
       if decided_at < midnight { break }
     }
 
+    outcomes.dedup()
     expect outcomes == ["409 too_late", "200", "200 in time"]
   })
 }

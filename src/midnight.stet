@@ -14,13 +14,13 @@ import ./calendar
 pub fn held_today(lead: Lead, edit tx: Tx) -> Date {
   tx.must_change("update {access.decision_count_for(lead)} set decisions = decisions + 1")
   _ = tx.one<Text>("select pg_advisory_xact_lock(hashtext(current_schema() || ' midnight'))")
-  calendar.today()
+  calendar.today(edit tx)
 }
 
 // Returns today's date, once no decision can alter its parts any more. Call it before the snapshot
 // begins, since one that had begun wouldn't see what was saved during the wait.
 pub fn settled_today() -> Date {
-  today = calendar.today()
+  today = db.snapshot(tx => calendar.today(edit tx))
   _ = db.one<Text>("select pg_advisory_xact_lock_shared(hashtext(current_schema() || ' midnight'))")
   today
 }
@@ -28,7 +28,7 @@ pub fn settled_today() -> Date {
 // The same, inside a transaction. It waits for the row that every decision updates, so Postgres has
 // the transaction run again if one has been saved since it began. A snapshot can't lock a row.
 pub fn settled_today_in(lead: Lead, edit tx: Tx) -> Date {
-  today = calendar.today()
+  today = calendar.today(edit tx)
   _ = row.required(tx.one<Int>("select decisions from {access.decision_count_for(lead)} for share"))
   today
 }

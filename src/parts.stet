@@ -61,7 +61,7 @@ fn add_part(designer: Designer, edit tx: Tx, new: NewPart) -> Created<Part> {
     checks.refuse_faults_of_new(
       catalog.load(edit tx).design,
       new.code,
-      calendar.today().day_number(),
+      calendar.today(edit tx).day_number(),
     )
   }
 
