@@ -76,10 +76,10 @@ An error is JSON with an `error` in words. A refusal has a `code` too, and `deta
 These hold for any rows that the database returns.
 - **Loading.** The design has exactly the toys, recipes, incompatibilities and approved substitutions in those rows. Each position holds its latest substitution that has started, or else its original.
 - **Lists.** A list has each part that its toy or assembly holds that day, once, and no others. The count is the quantities multiplied down through the subassemblies and added up, times the number of units. The clashes are exactly the incompatible pairs that the toy holds.
-- **Checks.** An approval, a cancellation or a new toy passes its check only if it adds no clash, no loop and no list that's too large, on any day from today on. Nor does an approval pass if one of its substitutions supplies either part of a clash that the toy already had. One that does none of those passes, unless its first day has begun or its position is taken. What's called a loop or too large really is.
+- **Checks.** An approval, a cancellation or a new toy passes its check only if it adds no clash, no loop and no list that's too large, on any day from today on. Nor does an approval pass if one of its substitutions supplies either part of a clash that the toy already had. One that does none of those passes, unless its first day has begun or its position is taken. A new toy or assembly is only accepted once it has passed.
 - **Approval.** All of the change's substitutions are in force on its first day, and none before. It displaces no other change's substitution on that one's first day.
 - **Cancellation.** All of the change's substitutions are taken out, and every other stays. Neither this nor an approval alters any count today or in the past.
-- **Saving.** No route, even one that's added later, gets to the statement that approves or cancels a change unless that change has passed its check in the same transaction, and its first day is still to come by the date that's read under the midnight lock. Loading the rows with just that change's added or taken away gives the substitutions that were checked.
+- **Saving.** No route, even one that's added later, gets to the statement that approves or cancels a change unless that change has passed its check in the same transaction, and its first day is still to come by the date that's read under the midnight lock. Loading the rows with just that change's added or taken away gives the substitutions that were checked. No route skips the read-back that's described below.
 - **Unbuildable dates.** Each toy that an outlook shows holds that pair on that date. From today on, no toy has a clash before the first date, and each toy that has one is shown with its earliest.
 - **Touched batches.** A batch that's compared is touched exactly when the change alters one of its counts, or it has no list with or without the change. Its differences are just the parts that alter, with their exact counts before and after.
 - **Finishing.** The list that a batch is given to store has the exact parts for its toy and units, on the day that it was built, which has begun.
@@ -98,7 +98,7 @@ The database refuses any write that would break one of these:
 Each approval and cancellation also reads the approved substitutions back before it commits, and is undone unless they're the ones that it checked.
 
 ## What's only tested
-- That the statements load and save the right rows; that a new toy is checked; that an outlook, an impact and a planned batch's list are made from the right design and date; that the right batches are compared; and which day a refusal names. Random runs of the server are compared with a plain model for these. They have three levels of subassemblies, loops, passing days, costs, retracted incompatibilities and finished batches.
+- That the statements load and save the right rows; that an outlook, an impact and a planned batch's list are made from the right design and date; that the right batches are compared; and the reason and the day that a refusal gives. Random runs of the server are compared with a plain model for these. They have three levels of subassemblies, loops, passing days, costs, retracted incompatibilities and finished batches.
 - That a decision which is under way at midnight never alters a list that has been read, or a batch that has been finished, for the new day. Midnight is tried at each round trip of an approval and of a cancellation. Every server takes the date from the database's clock.
 - That approvals at the same moment can't clash, even on two servers, or with a cancellation, and that a crash or a retry never leaves half a change or half a finished batch.
 - Costs, signing in, which role each route asks for, and the hour of Shenzhen's midnight.

@@ -130,6 +130,8 @@ pub fn Summary.check_status(self, needed: Status) {
 data Filled is Row { position_id: Int, line: Line }
 
 pub fn Summary.load(self, edit tx: Tx) -> Change {
+  claim if succeeds { result.starts == @starts_on.day_number() }
+
   rows = tx.all<Filled>(
     "select * from {access.substitutions()} where change_id = {@id} order by position_id"
   )
@@ -159,6 +161,8 @@ fn cancel(lead: Lead, edit tx: Tx, id: Int) -> Summary {
 }
 
 fn reject(lead: Lead, edit tx: Tx, id: Int) -> Summary {
+  claim before set_status(_, _, _, _, status) { status is :rejected }
+
   turn = access.take_turn(edit tx)
   summary = find(edit tx, id)
   summary.check_status(:proposed)
@@ -173,6 +177,8 @@ fn save_checked(
   status: Status,
   checked: Design,
 ) -> Summary {
+  claim after set_status(_, _, _, _, _) returned _ { catalog.confirm_saved called }
+
   // A check may take many seconds, and the change's first day may have begun meanwhile.
   checks.refuse_begun(summary.starts_on.day_number(), midnight.held_today(lead, edit tx))
   saved = set_status(lead, turn, edit tx, summary, status)

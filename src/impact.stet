@@ -87,6 +87,7 @@ fn effect_on(batch: Batch, before: Design, after: Design) -> Touched? {
           == held(after, on, batch.toy, part, max_lines)
     })
 
+  claim if result is some(touched) { identical(touched.batch.value, batch) }
   claim if result is some(touched) {
     if has_lists {
       touched.differences == differences(before, after, on, batch.toy, batch.units)

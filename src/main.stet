@@ -53,6 +53,15 @@ claim before changes.set_status(_, _, _, summary, status) inside db.change {
   }
 }
 
+// Each is then read back, and compared with a design that passed. Otherwise a route could save two
+// changes that had each been checked without the other.
+claim never uses changes.set_status except [changes.save_checked, changes.reject]
+
+claim before catalog.confirm_saved(_, expected) inside db.change {
+  (any checks.with_change(_, _, _) returned passed { identical(passed, expected) })
+    or any checks.without_change(_, _, _) returned passed { identical(passed, expected) }
+}
+
 spec fn were_loaded(summary: Summary, design: Design, change: Change) -> Bool {
   (any catalog.load(_, without) returned known {
     without is none and identical(known.design, design)

@@ -24,6 +24,10 @@ data NewPart is Json { code: Code, name: Name, kind: Kind, recipe: List<RecipeLi
 data NewPosition is Row { assembly: Text, name: Text, part: Text, quantity: Int }
 
 fn add_part(designer: Designer, edit tx: Tx, new: NewPart) -> Created<Part> {
+  claim if succeeds and new.kind is not :bought {
+    checks.refuse_faults_of_new(whole: new.code) returned _
+  }
+
   error.check(
     new.recipe.is_empty() == (new.kind is :bought),
     "a toy or an assembly needs a recipe, and a bought part can't have one",
