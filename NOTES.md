@@ -4,6 +4,9 @@
 - **What makes a toy unbuildable?** We take it to mean that the toy holds two parts that are recorded as incompatible. A part with no cost doesn't stop a build, and stock isn't tracked.
 - **What if an incompatibility is found in a design that's already approved?** It's a fact, so it's recorded, and the toy shows as unbuildable. A change is then refused if it puts either of those parts in that toy, even inside a subassembly or just in another quantity. One that leaves them alone isn't, or one bad toy would block every change. A cancellation is refused only for a clash that it adds: a toy, a pair and a day that had none.
 - **How are substitutions linked?** By being in one change, which has one start date and is approved whole. Two changes can't be linked afterward: propose one that has the substitutions of both.
+- **Should a link bind other changes too?** It doesn't. If a spring and a gear are linked for April, another change can still bring in that spring alone in March. To stop that, record it as incompatible with the old gear. The alternative is to refuse it without being told.
+- **Which day is an overdue batch for?** Its planned day, since it may have been built and not yet recorded. So no later change touches it, and its list stays as it was. If it's then finished with a later day, it stores that day's list, which may not be the one that it showed. The alternative is to treat it as planned for today.
+- **May one designer retract an incompatibility?** Yes, anyone's, and no record of it is kept. The changes that it blocked can then be approved. The alternative is to need a lead.
 - **May a change start today, or be backdated?** No. It has to be approved by the day before it starts, so that the list doesn't move under a batch that's being built.
 
 ## Rules that must always hold
@@ -21,7 +24,6 @@
 - Writes to parts, incompatibilities and changes take turns, so they wait while an approval is being checked.
 - A substitution lasts until the next approved one for the same position. Changes may be approved in any order, but two can't fill one position on the same day.
 - A substitution only refills a position. It can't add or remove one, and a recipe can't be edited in any other way. Parts are never deleted.
-- Linking holds within a change. If a part must never be used without its partner, record it as incompatible with the part that the partner replaces, or another change could bring it in alone.
 - A proposal that would clash is saved, so that its impact can be read. It's the approval that's refused.
 - An approved change can be canceled, whole, until the day before it starts, unless that would add a clash or a loop. A rejected or canceled change is final, and to move a change's date you propose it again.
 - An impact is refused with 409 if the change is rejected or canceled, or if it leaves no design to show: its position is taken that day, or an assembly would contain itself or be too large.
@@ -34,4 +36,4 @@
 - A batch is finished with the day that it was really built, from the day it was entered up to today. A clash doesn't stop that. Its list keeps the costs and clashes that were known when it was finished.
 - A code is 1 to 40 capital letters, digits and hyphens. A name or a title has up to 200 characters, a position's name 40, and a reason 2,000.
 - A quantity, a batch's units and a unit cost are each at most 1,000,000. One toy or assembly holds at most 1,000,000,000 of a part, and has at most 1,000 lines with every subassembly written out, counting its own.
-- An admin manages accounts and can read, but can't do the other three roles' work.
+- An admin manages accounts and can read, but can't do the other three roles' work as an admin. They can get a token for any account, though, and so act in its name.

@@ -70,7 +70,7 @@ Every route but `/healthz` needs a bearer token. Anyone who has one may read eve
 | `GET /changes/:id`, `/batches/:id` | One of them |
 | `GET /parts?kind=`, `/changes?status=`, `/batches?status=`, `/incompatibilities`, `/parts/:code/costs` | A page of up to 100. Pass its `next` as `after` |
 
-An error is JSON with an `error` in words. A refusal has a `code` too, and `details` if it names parts or dates. A write that's repeated with the same `Idempotency-Key` header is done once.
+An error is JSON with an `error` in words. A refusal has a `code` too, and `details` if it names parts or dates. A write that's repeated within a day, with the same `Idempotency-Key` header, is done once.
 
 ## What's proved
 These hold for any rows that the database returns.
@@ -83,7 +83,7 @@ These hold for any rows that the database returns.
 - **Unbuildable dates.** Each toy that an outlook shows holds that pair on that date. From today on, no toy has a clash before the first date, and each toy that has one is shown with its earliest.
 - **Touched batches.** A batch that's compared is touched exactly when the change alters one of its counts, or it has no list with or without the change. Its differences are just the parts that alter, with their exact counts before and after.
 - **Finishing.** The list that a batch is given to store has the exact parts for its toy and units, on the day that it was built, which has begun.
-- **Roles.** A caller counts as a designer, a buyer or a lead exactly when they signed in with that role. Each table that's written needs such a caller, or an admin.
+- **Roles.** A caller counts as a designer, a buyer or a lead exactly when they signed in with that role. Writing any of the studio's data needs such a caller, or an admin.
 
 The proofs stop at SQL, at the clock and at JSON. They don't see which rows a statement returns or changes, that the lock works, or how a reply is written. They also say nothing of a request that panics or runs out of CPU time, which gets a 5xx and saves nothing.
 
@@ -101,7 +101,10 @@ Each approval and cancellation also reads the approved substitutions back before
 - That the statements load and save the right rows; that an outlook, an impact and a planned batch's list are made from the right design and date; that the right batches are compared; and the reason and the day that a refusal gives. Random runs of the server are compared with a plain model for these. They have three levels of subassemblies, loops, passing days, costs, retracted incompatibilities and finished batches.
 - That a decision which is under way at midnight never alters a list that has been read, or a batch that has been finished, for the new day. Midnight is tried at each round trip of an approval and of a cancellation. Every server takes the date from the database's clock.
 - That approvals at the same moment can't clash, even on two servers, or with a cancellation, and that a crash or a retry never leaves half a change or half a finished batch.
+- That slow decisions get through among other writes, and that slow reads don't hold up parts lists. That's slow/busy_studio.py, which the gate doesn't run.
 - Costs, signing in, which role each route asks for, and the hour of Shenzhen's midnight.
 
 ## Size
-A check expands every toy for each future date on which it changes. With 1,000 toys of 100 lines, all sharing a motor that changes on 250 future dates, an approval took 1.5 s, an impact 3 s and a parts list 20 ms. A request that needs over 20 s of CPU time fails, and saves nothing.
+A check expands every toy for each future date on which it changes. With 1,000 toys of 100 lines, all sharing a motor that changes on 250 future dates, an approval took 1.5 s, an impact 3 s and a parts list 20 ms. An approval takes twice as long if every toy already has a clash. A decision whose check needs over 20 s fails, and saves nothing.
+
+Approvals and cancellations take turns, and one fails with 503 if it isn't done within 30 s. Its check holds one of its server's cores, so requests on that core wait, and `/healthz` answers 503 once that has lasted a second. Give a monitor 30 s before it acts on that. A server that freezes in the middle of a decision can hold up the others' lists, finishes and design writes for 20 s.

@@ -240,6 +240,16 @@ test "a spring, a gear and a shell that need each other only start together" {
   })
 }
 
+// NOTES.md asks the owner about this.
+test "a change may bring in one of another's linked parts early, if no incompatibility forbids it" {
+  with_server(() => {
+    team = studio.open()
+    expect team.enact("2027-04-01", [new_spring, new_gear]).status() == 200
+    expect team.enact("2027-03-15", [new_spring]).status() == 200
+    expect team.list("MOTOR", "2027-03-15") == "GEAR-1 x3, SCREW x2, SPRING-2 x1"
+  })
+}
+
 test "a change records who approved it, and who canceled it" {
   with_server(() => {
     team = studio.open()
@@ -624,6 +634,22 @@ test "a change touches just the planned batches whose parts it alters" {
     expect team.buyer.get("/changes/{id}/impact").body == impact.body
     expect team.decide(id, "cancel").status() == 200
     expect outcome(team.buyer.get("/changes/{id}/impact")) == "409 wrong_status"
+  })
+}
+
+// NOTES.md asks the owner about this.
+test "an overdue batch goes by its planned day until it's finished" {
+  with_server(() => {
+    team = studio.open()
+    batch = team.plan("DUCK", 1, "2027-03-01").int_at("id")
+    move_clock(day)
+    id = team.enact("2027-03-03", [new_spring, new_gear, new_shell]).int_at("id")
+    move_clock(day)
+    expect touched_batches(team.lead.get("/changes/{id}/impact")).is_empty()
+    expect counts(team.lead.get("/batches/{batch}/list")) == old_duck
+
+    expect team.finish(batch, "2027-03-03").status() == 200
+    expect counts(team.lead.get("/batches/{batch}/list")) == new_duck
   })
 }
 
