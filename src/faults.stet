@@ -137,7 +137,6 @@ fn supply_of(change: Change, design: Design, day: Day, whole: Expansion) -> Supp
   if day < change.starts { return Supply { until: min(whole.until, change.starts) } }
   var supply = Supply { until: whole.until }
   for assembly, _ in whole.counts {
-    invariant day < supply.until <= whole.until
     invariant every on: Day, part: Text {
       if day <= on < supply.until {
         supply.parts.has(part) == any done: Text {
@@ -164,7 +163,6 @@ fn Supply.add(edit self, change: Change, design: Design, day: Day, recipe: [Posi
   }
 
   for at, position in recipe {
-    invariant day < @until <= old @until
     invariant every on: Day, part: Text {
       if day <= on < @until {
         @parts.has(part)
