@@ -107,4 +107,4 @@ Each approval and cancellation also reads the approved substitutions back before
 ## Size
 A check expands every toy for each future date on which it changes. With 1,000 toys of 100 lines, all sharing a motor that changes on 250 future dates, an approval took 1.5 s, an impact 3 s and a parts list 20 ms. An approval takes twice as long if every toy already has a clash. A decision whose check needs over 20 s fails, and saves nothing.
 
-Approvals and cancellations take turns, and one fails with 503 if it isn't done within 30 s. Its check holds one of its server's cores, so requests on that core wait, and `/healthz` answers 503 once that has lasted a second. Give a monitor 30 s before it acts on that. A server that freezes in the middle of a decision can hold up the others' lists, finishes and design writes for 20 s.
+Approvals and cancellations take turns, and one fails with 503 if it isn't done within 30 s. Its check holds one of its server's cores, so requests on that core wait, and `/healthz` answers 503 once that has lasted a second. Give a monitor 30 s before it acts on that. Each write that's waiting for its turn holds one of its server's 16 database connections, so a burst of them can hold up reads too. A server that freezes in the middle of a decision can hold up the others' lists, finishes and design writes for 20 s.
