@@ -637,19 +637,70 @@ test "a change touches just the planned batches whose parts it alters" {
   })
 }
 
-// NOTES.md asks the owner about this.
-test "an overdue batch goes by its planned day until it's finished" {
+// Batch 1 is 100 ducks and batch 2 is 100 tops, both for 2 March. Change 1 gives the motor a new
+// spring and gear on the 3rd, and a shell costs more from the 4th.
+fn with_two_batches(scene: fn(Studio)) {
   with_server(() => {
     team = studio.open()
-    batch = team.plan("DUCK", 1, "2027-03-01").int_at("id")
-    move_clock(day)
-    id = team.enact("2027-03-03", [new_spring, new_gear, new_shell]).int_at("id")
-    move_clock(day)
-    expect touched_batches(team.lead.get("/changes/{id}/impact")).is_empty()
-    expect counts(team.lead.get("/batches/{batch}/list")) == old_duck
+    expect team.enact(march(3), [new_spring, new_gear]).status() == 200
+    for toy in ["DUCK", "TOP"] { expect team.plan(toy, 100, march(2)).status() == 201 }
+    expect team.price("SHELL-1", "2027-01-01", "0.20").status() == 204
+    expect team.price("SHELL-1", march(4), "0.25").status() == 204
+    scene(team)
+  })
+}
 
-    expect team.finish(batch, "2027-03-03").status() == 200
-    expect counts(team.lead.get("/batches/{batch}/list")) == new_duck
+const ducks_on_time: Str =
+  "2027-03-02: GEAR-1 x300, MOTOR x100, SCREW x200, SHELL-1 x100, SPRING-1 x100"
+
+const ducks_late: Str =
+  "2027-03-04: GEAR-2 x400, MOTOR x100, SCREW x200, SHELL-1 x100, SPRING-2 x100"
+
+fn batch_list(team: Studio, id: Int) -> Text {
+  list = team.buyer.get("/batches/{id}/list")
+  "{list.text_at("on")}: {counts(list)}"
+}
+
+test "an overdue batch's list has today's parts, costs and clashes" {
+  with_two_batches(team => {
+    _ = team.forbid("SPRING-2", "SCREW")
+    move_clock(day)
+    expect batch_list(team, 1) == ducks_on_time
+    expect team.buyer.get("/batches/1/list").json_at("clashes") == "[]"
+    expect team.buyer.get("/batches/2/list").text_at("total_cost") == "20.0000"
+
+    move_clock(day * 2)
+    expect batch_list(team, 1) == ducks_late
+    expect team.buyer.get("/batches/1/list").json_at("clashes")
+      == `[{"first":"SCREW","second":"SPRING-2"}]`
+    expect team.buyer.get("/batches/2/list").text_at("total_cost") == "25.0000"
+  })
+}
+
+test "an overdue batch is touched by a change that has begun, and not by one that's to come" {
+  with_two_batches(team => {
+    move_clock(day)
+    expect touched_batches(team.lead.get("/changes/1/impact")).is_empty()
+
+    move_clock(day * 2)
+    impact = team.lead.get("/changes/1/impact")
+    expect touched_batches(impact) == [1]
+    expect studio.rows(impact, "batches.0.differences", ["part", "before", "after"])
+      == ["GEAR-1 300 0", "GEAR-2 0 400", "SPRING-1 100 0", "SPRING-2 0 100"]
+
+    screws = team.proposed(march(5), [("MOTOR", "screws", "SCREW", 3)])
+    expect touched_batches(team.lead.get("/changes/{screws}/impact")).is_empty()
+  })
+}
+
+test "an overdue batch keeps the list of the day that it was built" {
+  (built_on, kept) = each((4, ducks_late), (2, ducks_on_time))
+  with_two_batches(team => {
+    move_clock(day * 3)
+    expect batch_list(team, 1) == ducks_late
+    expect team.finish(1, march(built_on)).status() == 200
+    move_clock(day * 6)
+    expect batch_list(team, 1) == kept
   })
 }
 
