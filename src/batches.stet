@@ -92,8 +92,27 @@ fn find_planned(edit tx: Tx, id: Int) -> Batch {
 fn show(_: SignedIn<Text>, edit tx: Tx, id: Int) -> Batch { find(edit tx, id) }
 
 fn show_list(_: SignedIn<Text>, id: Int) -> PartsList {
+  // Until a batch is finished, its list is exact, and is never for a day that's over.
+  claim if succeeds {
+    any find(_, found_id) returned batch {
+      found_id == id and (batch.status is :finished or is_list_to_build(result, batch))
+    }
+  }
+
   _ = midnight.settled_today()
   db.snapshot(tx => list_of(edit tx, id))
+}
+
+// The list is for the batch's toy and units, on its planned day or today, whichever is later.
+spec fn is_list_to_build(shown: PartsList, batch: Batch) -> Bool {
+  shown.assembly == batch.toy
+    and shown.units == batch.units
+    and (any midnight.settled_today() returned today {
+      shown.on.day_number() == max(batch.planned_for.day_number(), today.day_number())
+    })
+    and any catalog.load(_, without) returned known {
+      without is none and shown.has_exact_parts(known.design)
+    }
 }
 
 fn list_of(edit tx: Tx, id: Int) -> PartsList {

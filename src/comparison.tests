@@ -54,11 +54,25 @@ pub fn Run.expect_batch_lists(self) {
     expect_listing(@team.buyer.get("/batches/{id}/list"), built)
   }
 
-  for batch in @expected.planned {
-    expect_listing(
-      @team.buyer.get("/batches/{batch.id}/list"),
-      @expected.listing(batch.toy, batch.on, batch.units),
-    )
+  for batch in @expected.planned { @expect_planned_list(batch) }
+}
+
+fn Run.expect_planned_list(self, batch: Batch) {
+  expect_listing(
+    @team.buyer.get("/batches/{batch.id}/list"),
+    @expected.listing(batch.toy, @expected.day_of(batch), batch.units),
+  )
+}
+
+// Builds each batch that's due or overdue from its list, and expects the record to say the same.
+// This ends the run, since the model isn't told.
+pub fn Run.build_what_is_due(edit self) {
+  for batch in @expected.planned.filter(batch => batch.on <= @expected.today) {
+    path = "/batches/{batch.id}/list"
+    shown = @team.buyer.get(path)
+    step = if batch.on == @expected.today { "build on time" } else { "build late" }
+    @expect_outcome(step, @team.finish(batch.id, march(@expected.today)), "200")
+    expect @team.buyer.get(path).body == shown.body
   }
 }
 
@@ -173,6 +187,7 @@ fn Run.plan(edit self, toy: Str, on: Int) {
 
 fn Run.finish(edit self) {
   batch = @pick(@expected.planned)
+  @expect_planned_list(batch)
   built_on = 1 + @rng.below(@expected.today + 1)
   reply = @team.finish(batch.id, march(built_on))
   if built_on < batch.entered or built_on > @expected.today {
@@ -238,6 +253,10 @@ fn Run.cancel(edit self) {
   if @expected.approved.is_empty() { return }
   var after = copy @expected
   change = after.approved.remove(@rng.below(after.approved.size))
+  if not after.has_loop() {
+    expect_touched(@team.lead.get("/changes/{change.id}/impact"), after, @expected)
+  }
+
   reply = @team.decide(change.id, "cancel")
   if change.starts <= @expected.today { return @expect_outcome("cancel", reply, "409 too_late") }
   @expect_verdict("cancel", reply, after)

@@ -749,6 +749,7 @@ test "the server agrees with a plain model" {
     var run = comparison.Run.new(seed)
     for _ in 0..150 { run.step() }
     run.expect_batch_lists()
+    run.build_what_is_due()
 
     // A run that never met these would agree with the model all too easily.
     for wanted in [
@@ -760,6 +761,7 @@ test "the server agrees with a plain model" {
       "cancel: 409 too_late",
       "add: 409 incompatible",
       "finish: 200",
+      "build late: 200",
       "price: 204",
       "retract: 204",
     ] {

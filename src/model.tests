@@ -84,8 +84,12 @@ pub fn Model.counts(self, whole: Str, day: Int) -> Map<Text, Int> {
   counts
 }
 
+// A batch that's still planned once its day is over counts as planned for today.
+pub fn Model.day_of(self, batch: Batch) -> Int { max(batch.on, @today) }
+
 pub fn Model.differences(self, after: Model, batch: Batch) -> List<Text> {
-  (had, has) = (@counts(batch.toy, batch.on), after.counts(batch.toy, batch.on))
+  day = @day_of(batch)
+  (had, has) = (@counts(batch.toy, day), after.counts(batch.toy, day))
   Set.of(had.keys() + has.keys())
     .keys()
     .sorted()
