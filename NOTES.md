@@ -5,7 +5,6 @@
 - **What if an incompatibility is found in a design that's already approved?** It's a fact, so it's recorded, and the toy shows as unbuildable. A change is then refused if it puts either of those parts in that toy, even inside a subassembly or just in another quantity. One that leaves them alone isn't, or one bad toy would block every change. A cancellation is refused only for a clash that it adds: a toy, a pair and a day that had none.
 - **How are substitutions linked?** By being in one change, which has one start date and is approved whole. Two changes can't be linked afterward: propose one that has the substitutions of both.
 - **Should a link bind other changes too?** It doesn't. If a spring and a gear are linked for April, another change can still bring in that spring alone in March. To stop that, record it as incompatible with the old gear. The alternative is to refuse it without being told.
-- **Which day is an overdue batch for?** Its planned day, since it may have been built and not yet recorded. So no later change touches it, and its list stays as it was. If it's then finished with a later day, it stores that day's list, which may not be the one that it showed. The alternative is to treat it as planned for today.
 - **May one designer retract an incompatibility?** Yes, anyone's, and no record of it is kept. The changes that it blocked can then be approved. The alternative is to need a lead.
 - **May a change start today, or be backdated?** No. It has to be approved by the day before it starts, so that the list doesn't move under a batch that's being built.
 
@@ -17,6 +16,7 @@
 5. Once a day has begun, no change alters that day's parts.
 6. The first unbuildable date that we show is real, and there's no earlier one from today on.
 7. Only a production lead approves a change, only a designer proposes one, and only a buyer enters a cost.
+8. A batch that's due or overdue, and is finished as built today, keeps exactly the parts and counts that its list showed today.
 
 ## Other rules that a user would notice
 - "Today" is the date in Shenzhen (UTC+8), by the database's clock.
@@ -27,7 +27,7 @@
 - A proposal that would clash is saved, so that its impact can be read. It's the approval that's refused.
 - An approved change can be canceled, whole, until the day before it starts, unless that would add a clash or a loop. A rejected or canceled change is final, and to move a change's date you propose it again.
 - An impact is refused with 409 if the change is rejected or canceled, or if it leaves no design to show: its position is taken that day, or an assembly would contain itself or be too large.
-- A change touches a planned batch if it alters the count of some part on that batch's day. A touched batch's `differences` is null if the toy would have no list at all without the change.
+- A change touches a planned batch if it alters the count of some part on that batch's day, which is today if it's overdue. Touched batches are in order of `planned_for`, and then of id. A touched batch's `differences` is null if the toy would have no list at all without the change.
 - An incompatibility has no dates. It applies to bought parts and subassemblies at any depth, and only inside a toy. A toy is never a part of anything else.
 - A new toy is refused if it would hold incompatible parts today or on any later day.
 - A list can be asked for any date. For days before a part was entered, it shows the recipe that it was entered with.

@@ -4,6 +4,8 @@ An HTTP service, on Postgres, that keeps a toy studio's parts lists and the date
 
 A toy or an assembly has a *recipe* of named *positions*, each holding so many of one part. A *substitution* puts another part or quantity in a position. A *change* is a set of linked substitutions with one start date. NOTES.md has the finer rules, and the open questions.
 
+A batch is *overdue* while it's still planned and its `planned_for` is before today. It then counts as planned for today, in its list and in impacts. Finishing a batch stores the list for its `built_on`. We can't know which printout was used, so **read the list on the day of the build.**
+
 ## Running it
 Postgres 14 or later has to be installed. This serves a development database at http://127.0.0.1:8080:
 
@@ -81,7 +83,8 @@ These hold for any rows that the database returns.
 - **Cancellation.** All of the change's substitutions are taken out, and every other stays. Neither this nor an approval alters any count today or in the past.
 - **Saving.** No route, even one that's added later, gets to the statement that approves or cancels a change unless that change has passed its check in the same transaction, and its first day is still to come by the date that's read under the midnight lock. Loading the rows with just that change's added or taken away gives the substitutions that were checked. No route skips the read-back that's described below.
 - **Unbuildable dates.** Each toy that an outlook shows holds that pair on that date. From today on, no toy has a clash before the first date, and each toy that has one is shown with its earliest.
-- **Touched batches.** A batch that's compared is touched exactly when the change alters one of its counts, or it has no list with or without the change. Its differences are just the parts that alter, with their exact counts before and after.
+- **Planned batches.** A planned batch's list has the exact parts for its toy and units, on its planned day or today, whichever is later.
+- **Touched batches.** A batch that's compared is touched exactly when the change alters one of its counts on that same day, or it has no list with or without the change. Its differences are just the parts that alter, with their exact counts before and after.
 - **Finishing.** The list that a batch is given to store has the exact parts for its toy and units, on the day that it was built, which has begun.
 - **Roles.** A caller counts as a designer, a buyer or a lead exactly when they signed in with that role. Writing any of the studio's data needs such a caller, or an admin.
 
@@ -98,8 +101,8 @@ The database refuses any write that would break one of these:
 Each approval and cancellation also reads the approved substitutions back before it commits, and is undone unless they're the ones that it checked.
 
 ## What's only tested
-- That the statements load and save the right rows; that an outlook, an impact and a planned batch's list are made from the right design and date; that the right batches are compared; and the reason and the day that a refusal gives. Random runs of the server are compared with a plain model for these. They have three levels of subassemblies, loops, passing days, costs, retracted incompatibilities and finished batches.
-- That a decision which is under way at midnight never alters a list that has been read, or a batch that has been finished, for the new day. Midnight is tried at each round trip of an approval and of a cancellation. Every server takes the date from the database's clock.
+- That the statements load and save the right rows; that an outlook and an impact are made from the right design and date; that the right batches are compared; and the reason and the day that a refusal gives. Random runs of the server are compared with a plain model for these. They have three levels of subassemblies, loops, passing days, costs, retracted incompatibilities, and overdue and finished batches. Each ends by finishing every batch that's due or overdue, which has to keep the list that it showed.
+- That a decision which is under way at midnight never alters a list or an impact that has been read, or a batch that has been finished, for the new day. Midnight is tried at each round trip of an approval and of a cancellation. Every server takes the date from the database's clock.
 - That approvals at the same moment can't clash, even on two servers, or with a cancellation, and that a crash or a retry never leaves half a change or half a finished batch.
 - That slow decisions get through among other writes, and that slow reads don't hold up parts lists. That's slow/busy_studio.py, which the gate doesn't run.
 - Costs, signing in, which role each route asks for, and the hour of Shenzhen's midnight.
@@ -107,4 +110,4 @@ Each approval and cancellation also reads the approved substitutions back before
 ## Size
 A check expands every toy for each future date on which it changes. With 1,000 toys of 100 lines, all sharing a motor that changes on 250 future dates, an approval took 1.5 s, an impact 3 s and a parts list 20 ms. An approval takes twice as long if every toy already has a clash. A decision whose check needs over 20 s fails, and saves nothing.
 
-Approvals and cancellations take turns, and one fails with 503 if it isn't done within 30 s. Its check holds one of its server's cores, so requests on that core wait, and `/healthz` answers 503 once that has lasted a second. Give a monitor 30 s before it acts on that. Each write that's waiting for its turn holds one of its server's 16 database connections, so a burst of them can hold up reads too. A server that freezes in the middle of a decision can hold up the others' lists, finishes and design writes for 20 s.
+Approvals and cancellations take turns, and one fails with 503 if it isn't done within 30 s. Its check holds one of its server's cores, so requests on that core wait, and `/healthz` answers 503 once that has lasted a second. Give a monitor 30 s before it acts on that. Each write that's waiting for its turn holds one of its server's 16 database connections, so a burst of them can hold up reads too. A server that freezes in the middle of a decision can hold up the others' lists, impacts, finishes and design writes for 20 s.

@@ -42,6 +42,11 @@ pub data Batch is Row {
 
 pub Batch is Json { writes_null = true }
 
+// The day that a planned batch goes by. One that's overdue counts as planned for today.
+pub fn Batch.build_day(self, today: Date) -> Date {
+  if @planned_for < today { today } else { @planned_for }
+}
+
 data NewBatch is Json { toy: Code, units: Quantity, planned_for: Date }
 
 fn plan(lead: Lead, edit tx: Tx, new: NewBatch) -> Created<Batch> {
@@ -71,10 +76,11 @@ fn list(_: SignedIn<Text>, filter: WithStatus, paging: owned.Wanted<100>) -> Pag
   db.page<Batch>(rows, "id", paging.page())
 }
 
-pub fn planned_from(edit tx: Tx, from: Date) -> List<Batch> {
+// Returns the planned batches whose `build_day` is `from` or later.
+pub fn planned_from(edit tx: Tx, from: Date, today: Date) -> List<Batch> {
   tx.all<Batch>("""
     select * from {access.batches()}
-    where status = 'planned' and planned_for >= {from} order by planned_for, id
+    where status = 'planned' and greatest(planned_for, {today}) >= {from} order by planned_for, id
     """)
 }
 
@@ -99,8 +105,8 @@ fn show_list(_: SignedIn<Text>, id: Int) -> PartsList {
     }
   }
 
-  _ = midnight.settled_today()
-  db.snapshot(tx => list_of(edit tx, id))
+  today = midnight.settled_today()
+  db.snapshot(tx => list_of(edit tx, id, today))
 }
 
 // The list is for the batch's toy and units, on its planned day or today, whichever is later.
@@ -115,7 +121,7 @@ spec fn is_list_to_build(shown: PartsList, batch: Batch) -> Bool {
     }
 }
 
-fn list_of(edit tx: Tx, id: Int) -> PartsList {
+fn list_of(edit tx: Tx, id: Int, today: Date) -> PartsList {
   if find(edit tx, id).status is :finished {
     return row.required(
       tx.one<json.AsText<PartsList>>(
@@ -125,7 +131,7 @@ fn list_of(edit tx: Tx, id: Int) -> PartsList {
   }
 
   batch = find_planned(edit tx, id)
-  lists.make(edit tx, catalog.load(edit tx), batch.toy, batch.planned_for, batch.units)
+  lists.make(edit tx, catalog.load(edit tx), batch.toy, batch.build_day(today), batch.units)
 }
 
 data Built is Json { built_on: Date }

@@ -7,7 +7,6 @@ import server/db { Tx }
 import server/http { SignedIn }
 import server/verbs { Verbs }
 import ./batches { Batch }
-import ./calendar
 import ./catalog
 import ./changes
 import ./checks
@@ -15,6 +14,7 @@ import ./design { Change, Day, Design, Quantity, end_of_time }
 import ./expansion { held, is_listable, max_lines }
 import ./incompatibilities { Outlook, outlook_of }
 import ./lists
+import ./midnight
 import ./refusals { Refusal }
 
 pub fn add_routes(edit router: http.Router<Text>) { router.read("GET /changes/:id/impact", show) }
@@ -77,8 +77,8 @@ data Touched { batch: format.Flat<Batch>, differences: List<Difference>? }
 Touched is Json { writes_null = true }
 
 // Returns none if the change leaves the batch's parts as they were.
-fn effect_on(batch: Batch, before: Design, after: Design) -> Touched? {
-  spec on = batch.planned_for.day_number()
+fn effect_on(batch: Batch, today: Date, before: Design, after: Design) -> Touched? {
+  spec on = max(batch.planned_for.day_number(), today.day_number())
   spec has_lists = is_listable(before, on, batch.toy) and is_listable(after, on, batch.toy)
   claim (result is none)
     == (has_lists and every part: Text {
@@ -96,7 +96,7 @@ fn effect_on(batch: Batch, before: Design, after: Design) -> Touched? {
     }
   }
 
-  day = batch.planned_for.day_number()
+  day = batch.build_day(today).day_number()
   found = differences(before, after, day, batch.toy, batch.units) catch _ {
     return Touched { batch: format.Flat(batch), differences: none }
   }
@@ -116,20 +116,21 @@ Impact is Json { writes_null = true }
 // A change, the design without it, and the batches that it could touch.
 data Subject { change: Change, is_proposed: Bool, before: Design, planned: List<Batch> }
 
-fn load(edit tx: Tx, id: Int) -> Subject {
+fn load(edit tx: Tx, id: Int, today: Date) -> Subject {
   summary = changes.find(edit tx, id)
   if summary.status is not :approved { summary.check_status(:proposed) }
   Subject {
     change: summary.load(edit tx),
     is_proposed: summary.status is :proposed,
     before: catalog.load(edit tx, without_change: id).design,
-    planned: batches.planned_from(edit tx, summary.starts_on),
+    planned: batches.planned_from(edit tx, summary.starts_on, today),
   }
 }
 
 // In a large studio this takes seconds, so it's computed beside the other requests.
 fn show(_: SignedIn<Text>, request: http.Request, id: Int) -> Impact {
-  (subject, today) = db.snapshot(tx => (load(edit tx, id), calendar.today(edit tx)))
+  today = midnight.settled_today()
+  subject = db.snapshot(tx => load(edit tx, id, today))
   request.compute(() => impact_of(subject, today))
 }
 
@@ -150,7 +151,7 @@ fn impact_of(subject: Subject, today: Date) -> Impact {
       failure => Refusal.of(failure) else panic("a check's failure has details")
     ),
     outlook: format.Flat(outlook),
-    batches: planned.filter_map(batch => effect_on(batch, before, after)),
+    batches: planned.filter_map(batch => effect_on(batch, today, before, after)),
   }
 }
 

@@ -296,13 +296,14 @@ test "a change can't be approved or canceled once its first day has begun" {
 }
 
 // The ways in which someone can learn today's parts.
-type Look = list | recipe | planned_batch | finished_batch
+type Look = list | recipe | planned_batch | overdue_batch | finished_batch | impact
 
-fn Look.path(self, batch: Int) -> Text {
+fn Look.path(self, batch: Int, change: Int) -> Text {
   match self {
     :list => "/parts/DUCK/list"
     :recipe => "/parts/MOTOR"
-    :planned_batch | :finished_batch => "/batches/{batch}/list"
+    :planned_batch | :overdue_batch | :finished_batch => "/batches/{batch}/list"
+    :impact => "/changes/{change}/impact"
   }
 }
 
@@ -325,7 +326,8 @@ test "a decision that's under way at midnight never alters parts that the new da
     var outcomes = List<Text>()
     for night in 0..30 {
       (tomorrow, old_springs, new_springs) = (march(night + 2), springs_today(team), night + 2)
-      batch = team.plan("DUCK", 1, tomorrow).int_at("id")
+      planned_for = if look is :overdue_batch | :impact { march(night + 1) } else { tomorrow }
+      batch = team.plan("DUCK", 1, planned_for).int_at("id")
       id = team.proposed(tomorrow, [("MOTOR", "spring", "SPRING-1", new_springs)])
       if verdict == "cancel" { expect team.decide(id, "approve").status() == 200 }
 
@@ -338,13 +340,13 @@ test "a decision that's under way at midnight never alters parts that the new da
           move_clock(day)
           turned = Clock.monotonic()
           if look is :finished_batch { expect team.finish(batch, tomorrow).status() == 200 }
-          (team.lead.get(look.path(batch)), turned)
+          (team.lead.get(look.path(batch, id)), turned)
         },
       )
 
-      expect shown.text_at("on") == tomorrow
-      expect shown.body
-        == team.lead.get(if look is :recipe { "/parts/MOTOR" } else { "/parts/DUCK/list" }).body
+      if look is not :impact { expect shown.text_at("on") == tomorrow }
+      settled = if look is :recipe | :impact { look } else { Look.list }
+      expect shown.body == team.lead.get(settled.path(batch, id)).body
       is_in_force = (verdict == "approve") == (decided == "200")
       expect springs_today(team) == if is_in_force { new_springs } else { old_springs }
 
@@ -690,6 +692,17 @@ test "an overdue batch is touched by a change that has begun, and not by one tha
 
     screws = team.proposed(march(5), [("MOTOR", "screws", "SCREW", 3)])
     expect touched_batches(team.lead.get("/changes/{screws}/impact")).is_empty()
+  })
+}
+
+test "overdue batches are touched in order of their planned days, and not by a change that's spent" {
+  with_two_batches(team => {
+    for on in [5, 4, 3, 1, 2] { expect team.plan("DUCK", 1, march(on)).status() == 201 }
+    spent = team.enact(march(2), [new_shell]).int_at("id")
+    expect team.enact(march(4), [("DUCK", "shell", "SHELL-1", 1)]).status() == 200
+    move_clock(day * 3)
+    expect touched_batches(team.lead.get("/changes/1/impact")) == [6, 1, 7, 5, 4, 3]
+    expect touched_batches(team.lead.get("/changes/{spent}/impact")).is_empty()
   })
 }
 
