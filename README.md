@@ -4,7 +4,7 @@ An HTTP service, on Postgres, that keeps a toy studio's parts lists and the date
 
 A toy or an assembly has a *recipe* of named *positions*, each holding so many of one part. A *substitution* puts another part or quantity in a position. A *change* is a set of linked substitutions with one start date. NOTES.md has the finer rules, and the open questions.
 
-A batch is *overdue* while it's still planned and its `planned_for` is before today. It then counts as planned for today, in its list and in impacts. Finishing a batch stores the list for its `built_on`. We can't know which printout was used, so **read the list on the day of the build.**
+A batch is *overdue* while it's still planned and its `planned_for` is before today. It then counts as planned for today, in its list and in impacts, though `planned_for` stays as it was entered. Every batch is shown with `overdue`, true or false. Finishing a batch stores the list for its `built_on`. We can't know which printout was used, so **read the list on the day of the build.**
 
 ## Running it
 Postgres 14 or later has to be installed. This serves a development database at http://127.0.0.1:8080:
@@ -105,7 +105,7 @@ Each approval and cancellation also reads the approved substitutions back before
 - That a decision which is under way at midnight never alters a list or an impact that has been read, or a batch that has been finished, for the new day. Midnight is tried at each round trip of an approval and of a cancellation. Every server takes the date from the database's clock.
 - That approvals at the same moment can't clash, even on two servers, or with a cancellation, and that a crash or a retry never leaves half a change or half a finished batch.
 - That slow decisions get through among other writes, and that slow reads don't hold up parts lists. That's slow/busy_studio.py, which the gate doesn't run.
-- Costs, signing in, which role each route asks for, and the hour of Shenzhen's midnight.
+- Costs, a batch's `overdue`, signing in, which role each route asks for, and the hour of Shenzhen's midnight.
 
 ## Size
 A check expands every toy for each future date on which it changes. With 1,000 toys of 100 lines, all sharing a motor that changes on 250 future dates, an approval took 1.5 s, an impact 3 s and a parts list 20 ms. An approval takes twice as long if every toy already has a clash. A decision whose check needs over 20 s fails, and saves nothing.

@@ -1,6 +1,7 @@
 // The routes for batches. A planned batch's list follows the design, and a finished one's is
 // stored.
 import error
+import format
 import json { Json }
 import sql { Row }
 import server/db { Page, Tx }
@@ -19,7 +20,7 @@ import ./refusals
 
 pub fn add_routes(edit router: http.Router<Text>) {
   router.change("POST /batches", plan)
-  router.read("GET /batches", list)
+  router.query("GET /batches", list)
   router.query("GET /batches/:id", show)
   router.read("GET /batches/:id/list", show_list)
   router.change("POST /batches/:id/finish", finish)
@@ -47,9 +48,16 @@ pub fn Batch.build_day(self, today: Date) -> Date {
   if @planned_for < today { today } else { @planned_for }
 }
 
+// This is how every route shows a batch.
+pub data BatchView is Json { batch: format.Flat<Batch>, overdue: Bool }
+
+pub fn Batch.view(self, today: Date) -> BatchView {
+  BatchView { batch: format.Flat(self), overdue: @status is :planned and @planned_for < today }
+}
+
 data NewBatch is Json { toy: Code, units: Quantity, planned_for: Date }
 
-fn plan(lead: Lead, edit tx: Tx, new: NewBatch) -> Created<Batch> {
+fn plan(lead: Lead, edit tx: Tx, new: NewBatch) -> Created<BatchView> {
   known = catalog.load(edit tx)
   error.check(
     known.named(new.toy).kind is :toy,
@@ -62,18 +70,26 @@ fn plan(lead: Lead, edit tx: Tx, new: NewBatch) -> Created<Batch> {
     fail refusals.clash(new.toy, new.planned_for, pair)
   }
 
-  Created(row.required(tx.execute_one<Batch>("""
+  batch = row.required(tx.execute_one<Batch>("""
     insert into {access.batches_for(lead)} (toy, units, entered_on, planned_for)
     values ({new.toy}, {new.units}, {today}, {new.planned_for}) returning *
-    """)))
+    """))
+  Created(batch.view(today))
 }
 
 data WithStatus is http.Query { status: Status? = none }
 
-fn list(_: SignedIn<Text>, filter: WithStatus, paging: owned.Wanted<100>) -> Page<Batch> {
+fn list(
+  _: SignedIn<Text>,
+  edit tx: Tx,
+  filter: WithStatus,
+  paging: owned.Wanted<100>,
+) -> Page<BatchView> {
   var rows = access.batches()
   if filter.status is some(status) { rows = rows.where("status = {status}") }
-  db.page<Batch>(rows, "id", paging.page())
+  page = tx.page<Batch>(rows, "id", paging.page())
+  today = calendar.today(edit tx)
+  Page { items: page.items.map(batch => batch.view(today)), next: page.next }
 }
 
 // Returns the planned batches whose `build_day` is `from` or later.
@@ -95,7 +111,9 @@ fn find_planned(edit tx: Tx, id: Int) -> Batch {
   batch
 }
 
-fn show(_: SignedIn<Text>, edit tx: Tx, id: Int) -> Batch { find(edit tx, id) }
+fn show(_: SignedIn<Text>, edit tx: Tx, id: Int) -> BatchView {
+  find(edit tx, id).view(calendar.today(edit tx))
+}
 
 fn show_list(_: SignedIn<Text>, id: Int) -> PartsList {
   // Until a batch is finished, its list is exact, and is never for a day that's over.
@@ -138,7 +156,7 @@ data Built is Json { built_on: Date }
 
 // A batch may be built early or late, so the lead says when it was. This records what has already
 // happened, so a clash doesn't stop it, and is kept with the list.
-fn finish(lead: Lead, edit tx: Tx, id: Int, built: Built) -> Batch {
+fn finish(lead: Lead, edit tx: Tx, id: Int, built: Built) -> BatchView {
   // What's stored is the exact list for the batch's toy and units, on a day that has begun.
   claim if succeeds { store_list called }
   claim before store_list(_, _, batch_id, stored) {
@@ -169,10 +187,11 @@ fn finish(lead: Lead, edit tx: Tx, id: Int, built: Built) -> Batch {
   used = lists.make(edit tx, catalog.load(edit tx), batch.toy, built_on, batch.units)
   store_list(lead, edit tx, id, used)
 
-  row.required(tx.execute_one<Batch>("""
+  finished = row.required(tx.execute_one<Batch>("""
     update {access.batches_for(lead)} set status = 'finished', built_on = {built_on}
     where id = {id} returning *
     """))
+  finished.view(today)
 }
 
 fn store_list(lead: Lead, edit tx: Tx, id: Int, used: PartsList) {
@@ -181,11 +200,12 @@ fn store_list(lead: Lead, edit tx: Tx, id: Int, used: PartsList) {
   )
 }
 
-fn cancel(lead: Lead, edit tx: Tx, id: Int) -> Batch {
+fn cancel(lead: Lead, edit tx: Tx, id: Int) -> BatchView {
   _ = find_planned(edit tx, id)
-  row.required(
+  canceled = row.required(
     tx.execute_one<Batch>(
       "update {access.batches_for(lead)} set status = 'canceled' where id = {id} returning *"
     )
   )
+  canceled.view(calendar.today(edit tx))
 }

@@ -238,6 +238,7 @@ fn expect_touched(impact: Reply, before: Model, after: Model) {
   shown = List.filled_by(impact.int_at("batches.size"), at => {
     (
       impact.int_at("batches.{at}.id"),
+      impact.json_at("batches.{at}.overdue") == "true",
       rows(impact, "batches.{at}.differences", ["part", "before", "after"]),
     )
   })
@@ -245,8 +246,8 @@ fn expect_touched(impact: Reply, before: Model, after: Model) {
   expect shown
     == before.planned
       .sorted_by(batch => batch.on)
-      .map(batch => (batch.id, before.differences(after, batch)))
-      .filter(((_, differences)) => not differences.is_empty())
+      .map(batch => (batch.id, batch.on < before.today, before.differences(after, batch)))
+      .filter(((_, _, differences)) => not differences.is_empty())
 }
 
 fn Run.cancel(edit self) {

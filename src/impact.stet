@@ -6,7 +6,7 @@ import time { Date }
 import server/db { Tx }
 import server/http { SignedIn }
 import server/verbs { Verbs }
-import ./batches { Batch }
+import ./batches { Batch, BatchView }
 import ./catalog
 import ./changes
 import ./checks
@@ -73,7 +73,7 @@ fn compare(before: Map<Text, Int>, after: Map<Text, Int>) -> List<Difference> {
 }
 
 // There are no differences to show if the toy would have no list at all without the change.
-data Touched { batch: format.Flat<Batch>, differences: List<Difference>? }
+data Touched { batch: format.Flat<BatchView>, differences: List<Difference>? }
 Touched is Json { writes_null = true }
 
 // Returns none if the change leaves the batch's parts as they were.
@@ -87,7 +87,7 @@ fn effect_on(batch: Batch, today: Date, before: Design, after: Design) -> Touche
           == held(after, on, batch.toy, part, max_lines)
     })
 
-  claim if result is some(touched) { identical(touched.batch.value, batch) }
+  claim if result is some(touched) { identical(touched.batch.value, batch.view(today)) }
   claim if result is some(touched) {
     if has_lists {
       touched.differences == differences(before, after, on, batch.toy, batch.units)
@@ -98,11 +98,11 @@ fn effect_on(batch: Batch, today: Date, before: Design, after: Design) -> Touche
 
   day = batch.build_day(today).day_number()
   found = differences(before, after, day, batch.toy, batch.units) catch _ {
-    return Touched { batch: format.Flat(batch), differences: none }
+    return Touched { batch: format.Flat(batch.view(today)), differences: none }
   }
 
   if found.is_empty() { return none }
-  Touched { batch: format.Flat(batch), differences: found }
+  Touched { batch: format.Flat(batch.view(today)), differences: found }
 }
 
 data Impact {

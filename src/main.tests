@@ -663,6 +663,33 @@ fn batch_list(team: Studio, id: Int) -> Text {
   "{list.text_at("on")}: {counts(list)}"
 }
 
+test "a batch is shown as overdue from the day after its planned one, until it's closed" {
+  with_two_batches(team => {
+    fields = ["planned_for", "overdue"]
+    move_clock(day)
+    expect studio.rows(team.buyer.get("/batches"), "items", fields)
+      == ["2027-03-02 false", "2027-03-02 false"]
+    expect team.buyer.get("/batches/1").json_at("overdue") == "false"
+
+    move_clock(day * 2)
+    expect team.buyer.get("/batches/1").body
+      == `{"id":1,"toy":"DUCK","units":100,"status":"planned","entered_on":"2027-03-01","planned_for":"2027-03-02","built_on":null,"overdue":true}`
+    expect team.buyer.get("/batches/2").json_at("overdue") == "true"
+    expect studio.rows(team.buyer.get("/changes/1/impact"), "batches", fields)
+      == ["2027-03-02 true"]
+    expect team.plan("TOP", 1, march(4)).json_at("overdue") == "false"
+    page = team.buyer.get("/batches?limit=2")
+    expect studio.rows(page, "items", fields) == ["2027-03-02 true", "2027-03-02 true"]
+    expect studio.rows(team.buyer.get("/batches?after={page.text_at("next")}"), "items", fields)
+      == ["2027-03-04 false"]
+
+    expect team.finish(1, march(4)).json_at("overdue") == "false"
+    expect team.lead.post("/batches/2/cancel", "").json_at("overdue") == "false"
+    expect studio.rows(team.buyer.get("/batches"), "items", fields)
+      == ["2027-03-02 false", "2027-03-02 false", "2027-03-04 false"]
+  })
+}
+
 test "an overdue batch's list has today's parts, costs and clashes" {
   with_two_batches(team => {
     _ = team.forbid("SPRING-2", "SCREW")
@@ -1069,6 +1096,9 @@ test "every route goes by the database's date" {
         .json_at("refusal")
       == "null"
     expect team.plan("DUCK", 1, "2027-03-01").text_at("entered_on") == "2027-03-01"
+    expect team.lead.get("/batches/1").json_at("overdue") == "false"
+    expect team.lead.get("/batches").json_at("items.0.overdue") == "false"
+    expect team.lead.get("/batches/1/list").text_at("on") == "2027-03-01"
     expect outcome(team.finish(1, "2027-03-02")) == "409 bad_date"
 
     _ = team.forbid("SPRING-1", "GEAR-1")
