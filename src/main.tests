@@ -154,6 +154,57 @@ test "a finding about today's design makes a toy unbuildable, until it's retract
   })
 }
 
+fn findings(team: Studio, query: Str = "") -> List<Text> {
+  studio.rows(team.buyer.get("/incompatibilities{query}"), "items", [
+    "id", "first", "second", "reason", "recorded_by", "retracted_by", "retracted_on",
+  ])
+}
+
+fn unbuildable(team: Studio) -> List<Text> {
+  studio.rows(team.lead.get("/outlook"), "unbuildable", ["toy", "on"]).sorted()
+}
+
+// The first designer's account is 2, and their colleague's is 5.
+test "a retracted finding stays on record, and its pair can be recorded again" {
+  with_two_batches(team => {
+    colleague = hire("designer")
+    expect team.forbid("SCREW", "SPRING-2").int_at("id") == 1
+    expect unbuildable(team) == ["CRAB 2027-03-03", "DUCK 2027-03-03"]
+
+    move_clock(day)
+    expect colleague.delete("/incompatibilities/1").status() == 204
+    expect unbuildable(team).is_empty() and findings(team).is_empty()
+    first = "1 SCREW SPRING-2 It jams. 2 5 2027-03-02"
+    expect findings(team, "?status=retracted") == [first]
+
+    move_clock(day)
+    for id in [1, 9] {
+      expect team.designer.delete("/incompatibilities/{id}").status() == 404
+    }
+
+    expect findings(team, "?status=retracted") == [first]
+    for status in ["gone", "", "Retracted"] {
+      expect team.buyer.get("/incompatibilities?status={status}").status() == 400
+    }
+
+    again = team.forbid("SCREW", "SPRING-2")
+    expect again.status() == 201 and again.int_at("id") == 2
+    expect again.json_at("retracted_by") == "null" and again.json_at("retracted_on") == "null"
+    expect unbuildable(team) == ["CRAB 2027-03-03", "DUCK 2027-03-03"]
+    expect outcome(team.forbid("SCREW", "SPRING-2")) == "409 already_recorded"
+    for query in ["", "?status=standing"] {
+      expect findings(team, query) == ["2 SCREW SPRING-2 It jams. 2 null null"]
+    }
+
+    expect team.designer.delete("/incompatibilities/2").status() == 204
+    second = "2 SCREW SPRING-2 It jams. 2 2 2027-03-03"
+    expect findings(team, "?status=retracted") == [first, second]
+    expect findings(team, "?status=retracted&limit=1") == [first]
+    next = team.buyer.get("/incompatibilities?status=retracted&limit=1").text_at("next")
+    expect findings(team, "?status=retracted&after={next}") == [second]
+  })
+}
+
 test "a new toy can't hold incompatible parts" {
   with_server(() => {
     team = studio.open()
