@@ -2,7 +2,7 @@
 import json
 import random
 import server/scenarios { Reply, day, move_clock }
-import ./model { Batch, Change, Cost, Listing, Model }
+import ./model { Batch, Change, Cost, Listing, Model, Retracted }
 import ./studio { Studio, Swap, march, outcome, rows }
 
 const bought: [Str] = ["SPRING-1", "SPRING-2", "GEAR-1", "GEAR-2", "SHELL-1", "SHELL-2", "SCREW"]
@@ -165,7 +165,22 @@ fn Run.retract(edit self) {
   if @expected.forbidden.is_empty() { return }
   id = @pick(@expected.forbidden.keys())
   @expect_outcome("retract", @team.designer.delete("/incompatibilities/{id}"), "204")
-  _ = @expected.forbidden.swap_remove(id)
+  (first, second) = @expected.forbidden.swap_remove(id) else panic("it was picked from these")
+  @expected.retracted.push(Retracted { id, first, second, on: @expected.today })
+  @expect_findings()
+}
+
+// Every finding that was ever recorded is on one list or the other, in order of id.
+pub fn Run.expect_findings(self) {
+  fields = ["id", "first", "second", "retracted_on"]
+  expect rows(@team.buyer.get("/incompatibilities"), "items", fields)
+    == @expected.forbidden.entry_list()
+      .sorted_by(entry => entry.key)
+      .map(entry => "{entry.key} {entry.value.0} {entry.value.1} null")
+  expect rows(@team.buyer.get("/incompatibilities?status=retracted"), "items", fields)
+    == @expected.retracted
+      .sorted_by(finding => finding.id)
+      .map(finding => "{finding.id} {finding.first} {finding.second} {march(finding.on)}")
 }
 
 fn Run.price(edit self, part: Str, starts: Int) {

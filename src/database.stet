@@ -217,5 +217,16 @@ pub Migrations is db.Schema {
 
     // The first admin signs in with ADMIN_TOKEN alone.
     db.step("clear_first_admins_token", "update account set token_hash = null where id = 1"),
+
+    // A finding is never lost or rewritten.
+    db_rules.on_delete("finding_is_kept", "incompatibility", "false"),
+    db_rules.on_update(
+      "finding_is_fixed",
+      "incompatibility",
+      """
+        (new.id, new.first, new.second, new.reason, new.recorded_by)
+          = (old.id, old.first, old.second, old.reason, old.recorded_by)
+        """,
+    ),
   ]
 }

@@ -840,6 +840,7 @@ test "the server agrees with a plain model" {
     var run = comparison.Run.new(seed)
     for _ in 0..150 { run.step() }
     run.expect_batch_lists()
+    run.expect_findings()
     run.build_what_is_due()
 
     // A run that never met these would agree with the model all too easily.
@@ -1039,6 +1040,18 @@ test "the database refuses to rewrite a part or its recipe" {
     // A request with a key also enters a part and its recipe as one.
     keyed = Studio { ..team, designer: team.designer.with_header("idempotency-key", "hen") }
     expect keyed.add("toy", "HEN", [("motor", "MOTOR", 1)]).status() == 201
+  })
+}
+
+test "the database refuses to lose or rewrite a finding" {
+  with_server(() => {
+    _ = studio.open().forbid("SCREW", "SPRING-2")
+    expect breaks_rule("finding_is_kept", "delete from incompatibility")
+    expect breaks_rule("finding_is_fixed", "update incompatibility set id = 9")
+    expect breaks_rule("finding_is_fixed", "update incompatibility set first = 'GEAR-1'")
+    expect breaks_rule("finding_is_fixed", "update incompatibility set second = 'SPRING-1'")
+    expect breaks_rule("finding_is_fixed", "update incompatibility set reason = 'It works.'")
+    expect breaks_rule("finding_is_fixed", "update incompatibility set recorded_by = 1")
   })
 }
 

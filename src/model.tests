@@ -12,6 +12,8 @@ pub data Change { id: Int, starts: Int, entries: List<Entry> }
 pub data Batch { id: Int, toy: Text, units: Int, entered: Int, on: Int }
 pub data Clash { on: Int, toy: Text, first: Text, second: Text }
 
+pub data Retracted { id: Int, first: Text, second: Text, on: Int }
+
 // An amount is in ten-thousandths of a yuan.
 pub data Cost { part: Text, starts: Int, amount: Int }
 
@@ -25,6 +27,7 @@ pub data Model {
   approved: List<Change> = [],
   waiting: List<Change> = [],
   forbidden: Map<Int, (Text, Text)> = Map(),
+  retracted: List<Retracted> = [],
   costs: List<Cost> = [],
   planned: List<Batch> = [],
   finished: Map<Int, Listing> = Map(),
