@@ -5,7 +5,6 @@
 - **What if an incompatibility is found in a design that's already approved?** It's a fact, so it's recorded, and the toy shows as unbuildable. A change is then refused if it puts either of those parts in that toy, even inside a subassembly or just in another quantity. One that leaves them alone isn't, or one bad toy would block every change. A cancellation is refused only for a clash that it adds: a toy, a pair and a day that had none.
 - **How are substitutions linked?** By being in one change, which has one start date and is approved whole. Two changes can't be linked afterward: propose one that has the substitutions of both.
 - **Should a link bind other changes too?** It doesn't. If a spring and a gear are linked for April, another change can still bring in that spring alone in March. To stop that, record it as incompatible with the old gear. The alternative is to refuse it without being told.
-- **May one designer retract an incompatibility?** Yes, anyone's, and no record of it is kept. The changes that it blocked can then be approved. The alternative is to need a lead.
 - **May a change start today, or be backdated?** No. It has to be approved by the day before it starts, so that the list doesn't move under a batch that's being built.
 
 ## Rules that must always hold
@@ -17,6 +16,7 @@
 6. The first unbuildable date that we show is real, and there's no earlier one from today on.
 7. Only a production lead approves a change, only a designer proposes one, and only a buyer enters a cost.
 8. A batch that's due or overdue, and is finished as built today, keeps exactly the parts and counts that its list showed today.
+9. A finding is never lost or rewritten. It's retracted once at most, and a retracted one never blocks anything.
 
 ## Other rules that a user would notice
 - "Today" is the date in Shenzhen (UTC+8), by the database's clock.
@@ -33,7 +33,8 @@
 - A list can be asked for any date. For days before a part was entered, it shows the recipe that it was entered with.
 - A cost lasts until the part's next one, and can be backdated or corrected. Only bought parts have costs. A list has no total while one of them is unpriced, and totals are sent as text.
 - A batch is planned for today or later, on a day when its toy can be built. To move it, cancel it and plan another.
-- A batch is finished with the day that it was really built, from the day it was entered up to today. A clash doesn't stop that. Its list keeps the costs and clashes that were known when it was finished.
+- A batch is finished with the day that it was really built, from the day it was entered up to today. A clash doesn't stop that. Its list keeps the costs and clashes that were known when it was finished, even if a finding is later retracted.
+- A write that's repeated with its `Idempotency-Key` gets the first reply, even if the batch has since become overdue or the finding has been retracted.
 - A code is 1 to 40 capital letters, digits and hyphens. A name or a title has up to 200 characters, a position's name 40, and a reason 2,000.
 - A quantity, a batch's units and a unit cost are each at most 1,000,000. One toy or assembly holds at most 1,000,000,000 of a part, and has at most 1,000 lines with every subassembly written out, counting its own.
 - An admin manages accounts and can read, but can't do the other three roles' work as an admin. They can get a token for any account, though, and so act in its name.

@@ -6,13 +6,15 @@ A toy or an assembly has a *recipe* of named *positions*, each holding so many o
 
 A batch is *overdue* while it's still planned and its `planned_for` is before today. It then counts as planned for today, in its list and in impacts, though `planned_for` stays as it was entered. Every batch is shown with `overdue`, true or false. Finishing a batch stores the list for its `built_on`. We can't know which printout was used, so **read the list on the day of the build.**
 
+A recorded incompatibility is a *finding*. Any designer may retract any finding, and it then counts for nothing. It stays on record with `retracted_by` and `retracted_on`, which are null while it stands, and its pair can be recorded again as a new finding.
+
 ## Running it
 Postgres 14 or later has to be installed. This serves a development database at http://127.0.0.1:8080:
 
     export ADMIN_TOKEN=$(openssl rand -hex 16)
     stet run
 
-`stet release` builds it into out/. That needs `ADMIN_TOKEN` and `DATABASE_URL`, and also reads `HOST`, `PORT` and `HOSTS`. Several copies can share a database.
+`stet release` builds it into out/. That needs `ADMIN_TOKEN` and `DATABASE_URL`, and also reads `HOST`, `PORT` and `HOSTS`. Several copies can share a database. Stop any build from before retractions were kept before you upgrade, since it would take a retracted finding for a standing one. It won't start on an upgraded database.
 
 In another shell with the same `ADMIN_TOKEN`, try a spring that's too strong for the old gear:
 
@@ -54,7 +56,7 @@ Every route but `/healthz` needs a bearer token. Anyone who has one may read eve
 | admin | `POST /accounts/:id/token` | None. The account's last token stops working. Account 1's is `ADMIN_TOKEN`, so it's refused |
 | designer | `POST /parts` | `code`, `name`, `kind` (`bought`, `assembly` or `toy`), `recipe` |
 | designer | `POST /incompatibilities` | `first`, `second`, `reason` |
-| designer | `DELETE /incompatibilities/:id` | |
+| designer | `DELETE /incompatibilities/:id` | None. It retracts a standing finding |
 | designer | `POST /changes` | `title`, `starts_on`, `substitutions` |
 | buyer | `PUT /parts/:code/costs/:starts_on` | `unit_cost`, in yuan, to four places |
 | lead | `POST /changes/:id/approve`, `/reject` or `/cancel` | |
@@ -70,7 +72,7 @@ Every route but `/healthz` needs a bearer token. Anyone who has one may read eve
 | `GET /outlook` | The first date on which each toy is unbuildable, under the approved changes |
 | `GET /batches/:id/list` | A planned batch's list as it now stands, or a finished one's as it was built |
 | `GET /changes/:id`, `/batches/:id` | One of them |
-| `GET /parts?kind=`, `/changes?status=`, `/batches?status=`, `/incompatibilities`, `/parts/:code/costs` | A page of up to 100. Pass its `next` as `after` |
+| `GET /parts?kind=`, `/changes?status=`, `/batches?status=`, `/incompatibilities?status=`, `/parts/:code/costs` | A page of up to 100. Pass its `next` as `after`. A finding's status is `standing`, the default, or `retracted` |
 
 An error is JSON with an `error` in words. A refusal has a `code` too, and `details` if it names parts or dates. A write that's repeated within a day, with the same `Idempotency-Key` header, is done once.
 
@@ -97,11 +99,12 @@ The database refuses any write that would break one of these:
 - No two approved changes fill one position on one day.
 - A part and its recipe stay as they were entered. No position is rewritten, removed or added later.
 - A finished batch has a stored list for its own toy, day and units, and neither is ever altered.
+- A finding is never deleted or rewritten, and is retracted once at most. Just one for each pair stands.
 
 Each approval and cancellation also reads the approved substitutions back before it commits, and is undone unless they're the ones that it checked.
 
 ## What's only tested
-- That the statements load and save the right rows; that an outlook and an impact are made from the right design and date; that the right batches are compared; and the reason and the day that a refusal gives. Random runs of the server are compared with a plain model for these. They have three levels of subassemblies, loops, passing days, costs, retracted incompatibilities, and overdue and finished batches. Each ends by finishing every batch that's due or overdue, which has to keep the list that it showed.
+- That the statements load and save the right rows, which leaves retracted findings out of every check; that an outlook and an impact are made from the right design and date; that the right batches are compared; and the reason and the day that a refusal gives. Random runs of the server are compared with a plain model for these. They have three levels of subassemblies, loops, passing days, costs, retracted incompatibilities, and overdue and finished batches. Each ends by finishing every batch that's due or overdue, which has to keep the list that it showed.
 - That a decision which is under way at midnight never alters a list or an impact that has been read, or a batch that has been finished, for the new day. Midnight is tried at each round trip of an approval and of a cancellation. Every server takes the date from the database's clock.
 - That approvals at the same moment can't clash, even on two servers, or with a cancellation, and that a crash or a retry never leaves half a change or half a finished batch.
 - That slow decisions get through among other writes, and that slow reads don't hold up parts lists. That's slow/busy_studio.py, which the gate doesn't run.

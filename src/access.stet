@@ -144,13 +144,22 @@ pub Incompatibilities is row_ids.Table {
   fn column() -> row_ids.Column { Incompatibilities.whole().ids_in("id") }
 }
 
-pub fn incompatibilities() -> sql.Rows<Incompatibilities> { Incompatibilities.rows().read_only() }
+// A retracted one counts for nothing, so a statement only reaches those by asking for them.
+fn standing() -> sql.Writable<Incompatibilities, sql.Everyone> {
+  Incompatibilities.rows().where("retracted_by is null")
+}
+
+pub fn incompatibilities() -> sql.Rows<Incompatibilities> { standing().read_only() }
+
+pub fn retracted_incompatibilities() -> sql.Rows<Incompatibilities> {
+  Incompatibilities.rows().where("retracted_by is not null").read_only()
+}
 
 pub fn incompatibilities_for(
   _: Designer,
   _: Turn,
 ) -> sql.Writable<Incompatibilities, sql.Everyone> {
-  Incompatibilities.rows()
+  standing()
 }
 
 pub type Changes {}

@@ -228,5 +228,20 @@ pub Migrations is db.Schema {
           = (old.id, old.first, old.second, old.reason, old.recorded_by)
         """,
     ),
+
+    // An older build would take a retracted finding for a standing one, so it must not start.
+    db.step(
+      "add_retraction",
+      """
+        alter table incompatibility
+          add column retracted_by bigint references account,
+          add column retracted_on date,
+          add constraint retraction_is_whole check ((retracted_by is null) = (retracted_on is null)),
+          drop constraint incompatibility_first_second_key;
+        create unique index pair_stands_once on incompatibility (first, second)
+          where retracted_by is null
+        """,
+    ).block_rollback(),
+    db_rules.on_update("finding_is_retracted_once", "incompatibility", "old.retracted_by is null"),
   ]
 }

@@ -24,13 +24,17 @@ pub fn add_routes(edit router: http.Router<Text>) {
 
 data NewIncompatibility is Json { first: Code, second: Code, reason: Remark }
 
-data Incompatibility is Json, Row {
+data Incompatibility is Row {
   id: Id<Incompatibilities>,
   first: Text,
   second: Text,
   reason: Text,
   recorded_by: Int,
+  retracted_by: Int?,
+  retracted_on: Date?,
 }
+
+Incompatibility is Json { writes_null = true }
 
 // This is a finding and not a choice, so it's recorded even if it makes a toy unbuildable.
 fn record(designer: Designer, edit tx: Tx, new: NewIncompatibility) -> Created<Incompatibility> {
@@ -50,19 +54,31 @@ fn record(designer: Designer, edit tx: Tx, new: NewIncompatibility) -> Created<I
     tx.execute_one<Incompatibility>("""
       insert into {access.incompatibilities_for(designer, turn)} (first, second, reason, recorded_by)
       values ({first}, {second}, {new.reason}, {designer.account})
-      on conflict (first, second) do nothing returning *
+      on conflict (first, second) where retracted_by is null do nothing returning *
       """)
       else fail error.conflict("that pair is recorded already", code: "already_recorded")
   )
 }
 
-fn list(_: SignedIn<Text>, paging: owned.Wanted<100>) -> Page<Incompatibility> {
-  db.page<Incompatibility>(access.incompatibilities(), "id", paging.page())
+type Status = standing | retracted
+data WithStatus is http.Query { status: Status = :standing }
+
+fn list(_: SignedIn<Text>, filter: WithStatus, paging: owned.Wanted<100>) -> Page<Incompatibility> {
+  rows = match filter.status {
+    :standing => access.incompatibilities()
+    :retracted => access.retracted_incompatibilities()
+  }
+
+  db.page<Incompatibility>(rows, "id", paging.page())
 }
 
 fn retract(designer: Designer, edit tx: Tx, id: Int) {
   turn = access.take_turn(edit tx)
-  tx.must_change("delete from {access.incompatibilities_for(designer, turn)} where id = {id}")
+  today = calendar.today(edit tx)
+  tx.must_change("""
+    update {access.incompatibilities_for(designer, turn)}
+    set retracted_by = {designer.account}, retracted_on = {today} where id = {id}
+    """)
 }
 
 // The first day on which a toy can't be built, and one pair of parts that's to blame.

@@ -205,6 +205,83 @@ test "a retracted finding stays on record, and its pair can be recorded again" {
   })
 }
 
+test "a retracted finding blocks nothing, but a finished batch keeps the clash that it had" {
+  with_two_batches(team => {
+    _ = (team.forbid("SPRING-1", "SHELL-1"), team.forbid("SPRING-2", "SHELL-2"))
+    shell = team.proposed(march(5), [new_shell])
+    expect outcome(team.decide(shell, "approve")) == "409 incompatible"
+    expect team.finish(1, march(1)).status() == 200
+    built = team.lead.get("/batches/1/list")
+    expect built.int_at("clashes.size") == 1
+
+    for id in [1, 2] {
+      expect team.designer.delete("/incompatibilities/{id}").status() == 204
+    }
+
+    impact = team.lead.get("/changes/{shell}/impact")
+    expect impact.json_at("refusal") == "null" and impact.json_at("unbuildable") == "[]"
+    expect team.lead.get("/parts/DUCK/list").json_at("clashes") == "[]"
+    expect team.decide(shell, "approve").status() == 200
+    expect team.decide(1, "cancel").status() == 200
+    expect team.plan("DUCK", 1, march(1)).status() == 201
+    expect team.add("toy", "HEN", [("a", "SPRING-2", 1), ("b", "SHELL-2", 1)]).status() == 201
+    expect team.lead.get("/batches/1/list").body == built.body
+  })
+}
+
+test "a finding that's retracted twice and recorded again at once is retracted by just one" {
+  with_server(() => {
+    team = studio.open()
+    designers = [team.designer, hire("designer")]
+    _ = team.forbid("SCREW", "SPRING-2")
+    statuses = simulate(only: [], () => tasks.map_index(3, at => {
+      if at == 2 { return team.forbid("SCREW", "SPRING-2").status() }
+      designers[at].delete("/incompatibilities/1").status()
+    }))
+
+    expect statuses[..2].sorted() == [204, 404]
+    winner = if statuses[0] == 204 { 2 } else { 5 }
+    expect findings(team, "?status=retracted")
+      == ["1 SCREW SPRING-2 It jams. 2 {winner} 2027-03-01"]
+    expect (statuses[2], findings(team).size) is (201, 1) | (409, 0)
+  })
+}
+
+test "a repeated request doesn't bring back a finding that has since been retracted" {
+  with_server(() => {
+    team = studio.open()
+    keyed = Studio { ..copy team, designer: team.designer.with_header("idempotency-key", "jam") }
+    first = keyed.forbid("SCREW", "SPRING-2")
+    expect team.designer.delete("/incompatibilities/1").status() == 204
+    expect keyed.forbid("SCREW", "SPRING-2").body == first.body
+    expect findings(team).is_empty()
+  })
+}
+
+const studio_with_a_finding: Sql = """
+  with parts as (
+    insert into part values
+      ('SCREW', 'Screw', 'bought'), ('SPRING-1', 'Spring', 'bought'),
+      ('SPRING-2', 'Spring', 'bought'), ('DUCK', 'Duck', 'toy'))
+  insert into recipe_position values
+    (1, 'DUCK', 'spring', 'SPRING-1', 1), (2, 'DUCK', 'screws', 'SCREW', 2);
+  insert into incompatibility values (7, 'SCREW', 'SPRING-2', 'It jams.', 1);
+  insert into change values (1, 'Longer walk', '2027-04-01', 'proposed', 1);
+  insert into substitution values (1, 1, 'SPRING-2', 1)
+  """
+
+test "a finding from before retractions were kept still stands after the upgrade" {
+  test_db.run(main, database.Migrations.steps[..31], inserts: [studio_with_a_finding], () => {
+    team = Studio { designer: hire("designer"), buyer: hire("buyer"), lead: hire("lead") }
+    expect findings(team) == ["7 SCREW SPRING-2 It jams. 1 null null"]
+    expect outcome(team.decide(1, "approve")) == "409 incompatible"
+    expect outcome(team.forbid("SCREW", "SPRING-2")) == "409 already_recorded"
+
+    expect team.designer.delete("/incompatibilities/7").status() == 204
+    expect team.decide(1, "approve").status() == 200
+  })
+}
+
 test "a new toy can't hold incompatible parts" {
   with_server(() => {
     team = studio.open()
@@ -940,7 +1017,9 @@ test "whatever fails, a batch is finished once, and with its list" {
 
 fn breaks_rule(rule: Str, statement: sql.Statement) -> Bool {
   with db.Pool = db.new_pool(), Db = test_db.of_scene() {
-    db.transaction(tx => tx.execute(statement)) catch failure { return "{failure}".contains(rule) }
+    db.transaction(tx => tx.execute(statement)) catch failure {
+      return "{failure.detail()}".contains(rule)
+    }
   }
 
   false
@@ -1045,13 +1124,27 @@ test "the database refuses to rewrite a part or its recipe" {
 
 test "the database refuses to lose or rewrite a finding" {
   with_server(() => {
-    _ = studio.open().forbid("SCREW", "SPRING-2")
+    team = studio.open()
+    _ = team.forbid("SCREW", "SPRING-2")
     expect breaks_rule("finding_is_kept", "delete from incompatibility")
     expect breaks_rule("finding_is_fixed", "update incompatibility set id = 9")
     expect breaks_rule("finding_is_fixed", "update incompatibility set first = 'GEAR-1'")
     expect breaks_rule("finding_is_fixed", "update incompatibility set second = 'SPRING-1'")
     expect breaks_rule("finding_is_fixed", "update incompatibility set reason = 'It works.'")
     expect breaks_rule("finding_is_fixed", "update incompatibility set recorded_by = 1")
+    expect breaks_rule("retraction_is_whole", "update incompatibility set retracted_by = 2")
+    expect breaks_rule(
+      "pair_stands_once",
+      "insert into incompatibility values (9, 'SCREW', 'SPRING-2', 'Again', 2)",
+    )
+
+    expect team.designer.delete("/incompatibilities/1").status() == 204
+    expect breaks_rule("finding_is_kept", "delete from incompatibility")
+    expect breaks_rule("finding_is_retracted_once", "update incompatibility set retracted_by = 1")
+    expect breaks_rule(
+      "finding_is_retracted_once",
+      "update incompatibility set retracted_by = null, retracted_on = null",
+    )
   })
 }
 
@@ -1168,5 +1261,7 @@ test "every route goes by the database's date" {
     _ = team.forbid("SPRING-1", "GEAR-1")
     expect team.lead.get("/outlook").text_at("first_unbuildable_on") == "2027-03-01"
     expect team.add("toy", "HEN", [("motor", "MOTOR", 1)]).text_at("details.on") == "2027-03-01"
+    expect team.designer.delete("/incompatibilities/1").status() == 204
+    expect findings(team, "?status=retracted") == ["1 GEAR-1 SPRING-1 It jams. 2 2 2027-03-01"]
   })
 }
