@@ -1,11 +1,7 @@
 # Notes
 
 ## Open questions about the spec
-- **What makes a toy unbuildable?** We take it to mean that the toy holds two parts that are recorded as incompatible. A part with no cost doesn't stop a build, and stock isn't tracked.
-- **What if an incompatibility is found in a design that's already approved?** It's a fact, so it's recorded, and the toy shows as unbuildable. A change is then refused if it puts either of those parts in that toy, even inside a subassembly or just in another quantity. One that leaves them alone isn't, or one bad toy would block every change. A cancellation is refused only for a clash that it adds: a toy, a pair and a day that had none.
-- **How are substitutions linked?** By being in one change, which has one start date and is approved whole. Two changes can't be linked afterward: propose one that has the substitutions of both.
-- **Should a link bind other changes too?** It doesn't. If a spring and a gear are linked for April, another change can still bring in that spring alone in March. To stop that, record it as incompatible with the old gear. The alternative is to refuse it without being told.
-- **May a change start today, or be backdated?** No. It has to be approved by the day before it starts, so that the list doesn't move under a batch that's being built.
+There are none.
 
 ## Rules that must always hold
 1. No change puts incompatible parts in one toy, on its first day or on any later one.
@@ -20,6 +16,11 @@
 
 ## Other rules that a user would notice
 - "Today" is the date in Shenzhen (UTC+8), by the database's clock.
+- A toy is unbuildable if it holds two parts that a standing finding says are incompatible. A part with no cost doesn't stop a build, and stock isn't tracked.
+- A finding about a design that's already approved is recorded, and the toy shows as unbuildable. A change is then refused if it puts either of those parts in that toy, even inside a subassembly or just in another quantity. One that leaves them alone isn't. A cancellation is refused only for a clash that it adds: a toy, a pair and a day that had none.
+- Substitutions are linked by being in one change, which has one start date and is approved whole. Two changes can't be linked afterward: propose one that has the substitutions of both.
+- A link binds only its own change. Another change may bring in one of its parts alone, unless a finding forbids that.
+- A change can't start today or be backdated. It has to be approved by the day before it starts.
 - An approval or a cancellation is refused as too late if the change's first day begins while it's being checked.
 - Writes to parts, incompatibilities and changes take turns, so they wait while an approval is being checked.
 - A substitution lasts until the next approved one for the same position. Changes may be approved in any order, but two can't fill one position on the same day.
@@ -37,4 +38,5 @@
 - A write that's repeated with its `Idempotency-Key` gets the first reply, even if the batch has since become overdue or the finding has been retracted.
 - A code is 1 to 40 capital letters, digits and hyphens. A name or a title has up to 200 characters, a position's name 40, and a reason 2,000.
 - A quantity, a batch's units and a unit cost are each at most 1,000,000. One toy or assembly holds at most 1,000,000,000 of a part, and has at most 1,000 lines with every subassembly written out, counting its own.
-- An admin manages accounts and can read, but can't do the other three roles' work as an admin. They can get a token for any account, though, and so act in its name.
+- An admin manages accounts and can read, but can't do the other three roles' work as an admin. An admin is trusted, though, and may get any other account's token, and so act in its name.
+- The waits and limits under "Size" in README.md are acceptable.

@@ -2,7 +2,9 @@
 
 An HTTP service, on Postgres, that keeps a toy studio's parts lists and the dated changes to them. It gives any toy's parts and costs for any day, refuses a change that would put incompatible parts in one toy on any date, and shows which planned batches a change touches.
 
-A toy or an assembly has a *recipe* of named *positions*, each holding so many of one part. A *substitution* puts another part or quantity in a position. A *change* is a set of linked substitutions with one start date. NOTES.md has the finer rules, and the open questions.
+A toy or an assembly has a *recipe* of named *positions*, each holding so many of one part. A *substitution* puts another part or quantity in a position. A *change* is a set of linked substitutions with one start date. NOTES.md has the finer rules.
+
+A link binds only its own change. If a spring and a gear are linked for April, another change can still bring in that spring alone in March. **To keep two parts apart in every change, record them as incompatible.**
 
 A batch is *overdue* while it's still planned and its `planned_for` is before today. It then counts as planned for today, in its list and in impacts, though `planned_for` stays as it was entered. Every batch is shown with `overdue`, true or false. Finishing a batch stores the list for its `built_on`. We can't know which printout was used, so **read the list on the day of the build.**
 

@@ -368,7 +368,7 @@ test "a spring, a gear and a shell that need each other only start together" {
   })
 }
 
-// NOTES.md asks the owner about this.
+// A link binds only its own change.
 test "a change may bring in one of another's linked parts early, if no incompatibility forbids it" {
   with_server(() => {
     team = studio.open()
