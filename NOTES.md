@@ -8,26 +8,33 @@ There are none.
 2. Linked substitutions start on the same day, or none of them starts.
 3. Part counts multiply exactly through subassemblies. They're never rounded, wrapped or cut short.
 4. A finished batch keeps the list that it was built from.
-5. Once a day has begun, no change alters that day's parts.
+5. Once a day has begun, no change alters that day's parts, and it neither gains nor loses a position.
 6. The first unbuildable date that we show is real, and there's no earlier one from today on.
 7. Only a production lead approves a change, only a designer proposes one, and only a buyer enters a cost.
 8. A batch that's due or overdue, and is finished as built today, keeps exactly the parts and counts that its list showed today.
 9. A finding is never lost or rewritten. It's retracted once at most, and a retracted one never blocks anything.
+10. Every approved substitution fits: on the day before it starts, its position is absent for an `add`, and present for a `replace` or a `remove`. So a removed position returns only by an `add`.
+11. No toy or assembly is ever left without a position, whatever is approved or canceled, in any order or at once.
 
 ## Other rules that a user would notice
 - "Today" is the date in Shenzhen (UTC+8), by the database's clock.
 - A toy is unbuildable if it holds two parts that a standing finding says are incompatible. A part with no cost doesn't stop a build, and stock isn't tracked.
-- A finding about a design that's already approved is recorded, and the toy shows as unbuildable. A change is then refused if it puts either of those parts in that toy, even inside a subassembly or just in another quantity. One that leaves them alone isn't. A cancellation is refused only for a clash that it adds: a toy, a pair and a day that had none.
+- A finding about a design that's already approved is recorded, and the toy shows as unbuildable. A change is then refused if it puts either of those parts in that toy, even inside a subassembly or just in another quantity. An `add` supplies its part as a `replace` does, and a `remove` supplies nothing. A change that supplies neither part isn't refused. A cancellation is refused only for a clash that it adds: a toy, a pair and a day that had none.
 - Substitutions are linked by being in one change, which has one start date and is approved whole. Two changes can't be linked afterward: propose one that has the substitutions of both.
 - A link binds only its own change. Another change may bring in one of its parts alone, unless a finding forbids that.
 - A change can't start today or be backdated. It has to be approved by the day before it starts.
 - An approval or a cancellation is refused as too late if the change's first day begins while it's being checked.
 - Writes to parts, incompatibilities and changes take turns, so they wait while an approval is being checked.
-- A substitution lasts until the next approved one for the same position. Changes may be approved in any order, but two can't fill one position on the same day.
-- A substitution only refills a position. It can't add or remove one, and a recipe can't be edited in any other way. Parts are never deleted.
-- A proposal that would clash is saved, so that its impact can be read. It's the approval that's refused.
-- An approved change can be canceled, whole, until the day before it starts, unless that would add a clash or a loop. A rejected or canceled change is final, and to move a change's date you propose it again.
-- An impact is refused with 409 if the change is rejected or canceled, or if it leaves no design to show: its position is taken that day, or an assembly would contain itself or be too large.
+- A substitution lasts until the next approved one for the same position. Changes may be approved in any order, but two can't name one position on the same day, whatever their actions.
+- A recipe can only be edited by substitutions. Parts are never deleted.
+- A position is known by its assembly and its exact name, so two changes that add one name mean the same position. An absent position counts for nothing in parts, costs, clashes or the size limits, and an unapproved `add` shows only in its own change and impact.
+- A recipe gives its entered positions in their order, even if they were removed and added again, and then the others by name, in byte order.
+- A proposal gets 400 for an unknown or null action, for fields that don't suit its action, for a position that it names twice or an `add` to a bought part (`bad_change`), and for an `add` to an unknown assembly (`unknown_part`). A `replace` or a `remove` has to name a position that was entered, or that a saved change of any status adds (`unknown_position`).
+- A proposal that would clash, misfit or empty a recipe is saved. It's the approval that's refused.
+- A decision's refusals come in this order: `too_late`, `position_taken`, a misfit (`position_exists` or `position_absent`), `empty_recipe`, and then clashes, loops and size. Among several misfits, or several empty recipes, one of the earliest is named.
+- An approved change can be canceled, whole, until the day before it starts, unless that would add a clash or a loop, or leave a misfit, an empty recipe or a list that's too large. A rejected or canceled change is final, and to move a change's date you propose it again.
+- An impact is refused with 409 if the change is rejected or canceled, or if it leaves no design to show: its position is taken that day, a substitution wouldn't fit, or an assembly would be empty, contain itself or be too large. The 409 is then its approval's, which is `too_late` once its first day has begun.
+- An approved change's impact never fails for a misfit or an empty recipe. In the design without it, every other `add` or `replace` still fills its position, every other `remove` empties it, and an empty recipe has no parts.
 - A change touches a planned batch if it alters the count of some part on that batch's day, which is today if it's overdue. Touched batches are in order of `planned_for`, and then of id. A touched batch's `differences` is null if the toy would have no list at all without the change.
 - An incompatibility has no dates. It applies to bought parts and subassemblies at any depth, and only inside a toy. A toy is never a part of anything else.
 - A new toy is refused if it would hold incompatible parts today or on any later day.
