@@ -6,7 +6,7 @@ import server/db { Tx }
 import server/row_ids { Id }
 import ./access { Parts }
 import ./checks
-import ./design { Change, Day, Design, Line, Pair, Position }
+import ./design { Action, Change, Day, Design, Line, Pair, Position, Quantity, Revision }
 import ./refusals
 
 // A code goes in paths. It has no lower case, so one part can't be entered under two spellings.
@@ -29,23 +29,41 @@ pub Part is Row { keyed_by = ["code"] }
 
 pub data Catalog { parts: Map<Text, Part>, design: Design }
 
-data PositionRow is Row { id: Int, assembly: Text, name: Text, original: Line }
+// The database gives a row both of these, or neither.
+data LineColumns is Row { part: Text?, quantity: Quantity? }
 
-fn PositionRow.position(self) -> Position { Position { id: @id, name: @name, original: @original } }
+fn LineColumns.line(self) -> Line? { Line { part: try @part, quantity: try @quantity } }
+
+data PositionRow is Row { id: Int, assembly: Text, name: Text, original: LineColumns }
+
+fn PositionRow.position(self) -> Position {
+  Position { id: @id, name: @name, original: @original.line() }
+}
+
+pub type RevisionRow { change_id: Int, action: Action, columns: LineColumns }
+  where (action is :remove) == (columns.line() is none)
+
+pub RevisionRow is Row
+
+pub fn RevisionRow.revision(self) -> Revision {
+  Revision { change_id: @change_id, action: @action, line: @columns.line() }
+}
 
 // One substitution of an approved change.
-data ApprovedRow is Row { starts_on: Date, position_id: Int, line: Line }
+data ApprovedRow is Row { starts_on: Date, position_id: Int, stored: RevisionRow }
 
-spec fn fills(rows: [ApprovedRow], position: Int, day: Day, line: Line) -> Bool {
+spec fn revises(rows: [ApprovedRow], position: Int, day: Day, revision: Revision) -> Bool {
   any row in rows {
-    row.position_id == position and row.starts_on.day_number() == day and row.line == line
+    row.position_id == position
+      and row.starts_on.day_number() == day
+      and row.stored.revision() == revision
   }
 }
 
 // The design's revisions are exactly these rows.
 spec fn is_revised_by(design: Design, rows: [ApprovedRow]) -> Bool {
-  every position: Int, day: Day, line: Line {
-    (design.revision(position, day) == line) == fills(rows, position, day, line)
+  every position: Int, day: Day, revision: Revision {
+    (design.revision(position, day) == revision) == revises(rows, position, day, revision)
   }
 }
 
@@ -68,7 +86,7 @@ pub fn confirm_saved(edit tx: Tx, checked: Design) {
 
 fn approved_rows(edit tx: Tx, without_change: Int?) -> List<ApprovedRow> {
   tx.all<ApprovedRow>("""
-    select starts_on, position_id, part, quantity
+    select starts_on, position_id, change_id, action, part, quantity
     from {access.changes()} join {access.substitutions()} on change_id = change.id
     where status = 'approved' and change_id is distinct from {without_change}
     """)
@@ -122,14 +140,14 @@ fn revised_by(rows: [ApprovedRow]) -> Design {
 
   var revised = Design {}
   for at, row in rows {
-    invariant every position: Int, day: Day, line: Line {
-      (revised.revision(position, day) == line) == fills(rows[..at], position, day, line)
+    invariant every position: Int, day: Day, revision: Revision {
+      (revised.revision(position, day) == revision) == revises(rows[..at], position, day, revision)
     }
 
     edit revisions = revised.revisions.get_or_insert(row.position_id, Map())
     starts = row.starts_on.day_number()
     if revisions.has(starts) { panic("no two approved changes fill a position on one day") }
-    revisions.put(starts, row.line)
+    revisions.put(starts, row.stored.revision())
   }
 
   revised
@@ -144,15 +162,15 @@ pub proof fn what_is_loaded_is_what_was_checked(
   others: [ApprovedRow],
   all: [ApprovedRow],
 ) {
-  require every position: Int, day: Day, line: Line {
-    fills(all, position, day, line)
-      == (fills(others, position, day, line)
-        or (day == change.starts and change.lines.get(position) == line))
+  require every position: Int, day: Day, revision: Revision {
+    revises(all, position, day, revision)
+      == (revises(others, position, day, revision)
+        or (day == change.starts and change.revisions.get(position) == revision))
   }
 
   // This is the database's rule position_is_filled_once_a_day.
-  require every position: Int, day: Day, line: Line {
-    not (change.fills(position, day) and fills(others, position, day, line))
+  require every position: Int, day: Day, revision: Revision {
+    not (change.revises(position, day) and revises(others, position, day, revision))
   }
 
   claim if checks.with_change(before, change, today) returns after {

@@ -12,9 +12,9 @@ import server/row_ids { Id }
 import server/verbs { Verbs }
 import ./access { Changes, Designer, Lead, Turn }
 import ./calendar { Date }
-import ./catalog { Catalog, Code, Name, PositionName }
+import ./catalog { Catalog, Code, Name, PositionName, RevisionRow }
 import ./checks
-import ./design { Change, Design, Line, Quantity }
+import ./design { Action, Change, Design, Quantity }
 import ./midnight
 import ./refusals
 
@@ -44,14 +44,21 @@ pub data Summary is Row {
 pub Summary is Json { writes_null = true }
 
 // From the change's first day, this position of the assembly holds this many of the part.
-data Substitution is Json, Row {
+data Replacement is Json { assembly: Code, position: PositionName, part: Code, quantity: Quantity }
+
+// From the change's first day, this position of the assembly holds this many of the part. A
+// `remove` has neither, and takes the position out.
+data Substitution is Row {
+  action: Action = :replace,
   assembly: Code,
   position: PositionName,
-  part: Code,
-  quantity: Quantity,
+  part: Code?,
+  quantity: Quantity?,
 }
 
-data Proposal is Json { title: Name, starts_on: Date, substitutions: List<Substitution> }
+Substitution is Json { writes_null = true }
+
+data Proposal is Json { title: Name, starts_on: Date, substitutions: List<Replacement> }
 data NewSubstitution is Row { change_id: Int, position_id: Int, part: Text, quantity: Int }
 
 // A proposal isn't checked for clashes. It changes nothing yet, and what it would meet may differ
@@ -88,7 +95,7 @@ fn propose(designer: Designer, edit tx: Tx, new: Proposal) -> Created<Summary> {
   Created(change)
 }
 
-fn find_position(known: Catalog, wanted: Substitution) -> Int {
+fn find_position(known: Catalog, wanted: Replacement) -> Int {
   position = known.design.recipe(wanted.assembly).first_where(each => each.name == wanted.position)
     else fail refusals.invalid("unknown_position", `{assembly} has no position named {position}`, [
       ("assembly", wanted.assembly),
@@ -112,7 +119,7 @@ data Details is Json { summary: format.Flat<Summary>, substitutions: List<Substi
 fn show(_: SignedIn<Text>, edit tx: Tx, id: Int) -> Details {
   summary = find(edit tx, id)
   substitutions = tx.all<Substitution>("""
-    select recipe_position.assembly, recipe_position.name as position,
+    select action, recipe_position.assembly, recipe_position.name as position,
       substitution.part, substitution.quantity
     from {access.substitutions()} join {access.positions()} on recipe_position.id = position_id
     where change_id = {id} order by position_id
@@ -127,17 +134,17 @@ pub fn Summary.check_status(self, needed: Status) {
   }
 }
 
-data Filled is Row { position_id: Int, line: Line }
+data Revised is Row { position_id: Int, stored: RevisionRow }
 
 pub fn Summary.load(self, edit tx: Tx) -> Change {
   claim if succeeds { result.starts == @starts_on.day_number() }
 
-  rows = tx.all<Filled>(
+  rows = tx.all<Revised>(
     "select * from {access.substitutions()} where change_id = {@id} order by position_id"
   )
   Change {
     starts: @starts_on.day_number(),
-    lines: Map.of(rows, each => (each.position_id, each.line)),
+    revisions: Map.of(rows, each => (each.position_id, each.stored.revision())),
   }
 }
 

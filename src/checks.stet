@@ -30,8 +30,8 @@ pub fn with_change(before: Design, change: Change, today: Date) -> Design {
 
   // Every substitution is in force on the change's first day.
   claim every position: Position {
-    if succeeds and change.lines.get(position.id) is some(line) {
-      result.line_on(position, change.starts) == line
+    if succeeds and change.revisions.get(position.id) is some(revision) {
+      result.line_on(position, change.starts) == revision.line
     }
   }
 
@@ -46,8 +46,8 @@ pub fn with_change(before: Design, change: Change, today: Date) -> Design {
   claim every position: Int, day: Day {
     if succeeds {
       result.revision(position, day)
-        == if change.fills(position, day) {
-          change.lines.get(position)
+        == if change.revises(position, day) {
+          change.revisions.get(position)
         } else {
           before.revision(position, day)
         }
@@ -90,7 +90,7 @@ pub fn without_change(before: Design, change: Change, today: Date) -> Design {
 
   // None of its substitutions starts: each position goes on holding what it did the day before.
   claim every position: Position {
-    if succeeds and change.lines.has(position.id) {
+    if succeeds and change.revisions.has(position.id) {
       not result.is_revised(position.id, change.starts)
         and result.line_on(position, change.starts) == before.line_on(position, change.starts - 1)
     }
@@ -98,7 +98,7 @@ pub fn without_change(before: Design, change: Change, today: Date) -> Design {
 
   // Every other substitution stays, and none is added.
   claim every position: Int, day: Day {
-    if succeeds and not change.fills(position, day) {
+    if succeeds and not change.revises(position, day) {
       result.revision(position, day) == before.revision(position, day)
     }
   }

@@ -243,5 +243,19 @@ pub Migrations is db.Schema {
         """,
     ).block_rollback(),
     db_rules.on_update("finding_is_retracted_once", "incompatibility", "old.retracted_by is null"),
+
+    // An older build would take an `add` for a `replace`, so it must not start.
+    db.step(
+      "add_substitution_action",
+      """
+        alter table substitution
+          add column action text not null default 'replace'
+            check (action in ('replace', 'add', 'remove')),
+          alter column part drop not null,
+          alter column quantity drop not null,
+          add constraint line_suits_action
+            check ((action = 'remove') = (part is null) and (part is null) = (quantity is null))
+        """,
+    ).block_rollback(),
   ]
 }

@@ -1,6 +1,7 @@
 // What each toy and assembly is made of, on any day. This is plain data, with no database behind
 // it.
 
+import json { Json }
 import sql { Row }
 
 // A day's number, counted from 1970.
@@ -12,13 +13,22 @@ pub const end_of_time: Day = 3_000_000
 pub type Quantity = Int where 1 <= it <= 1_000_000
 
 // So many of one part, which is named by its code.
-pub data Line is Row { part: Text, quantity: Quantity }
+pub data Line { part: Text, quantity: Quantity }
 
 // A place in a recipe, such as a motor's "spring". It holds its original line until it's revised.
-pub data Position { id: Int, name: Text, original: Line }
+// One that wasn't entered with its assembly has no original, and is absent until it's added.
+pub data Position { id: Int, name: Text, original: Line? }
 
-// The lines that replace a position's original, each under the day on which it starts.
-pub type Revisions = Map<Day, Line>
+pub type Action = replace | add | remove
+pub Action is Json
+pub Action is Row
+
+// What one substitution does to its position, which then holds the line, or is absent.
+pub data Revision { change_id: Int, action: Action, line: Line? }
+  where (action is :remove) == (line is none)
+
+// A position's revisions, each under the day on which it starts.
+pub type Revisions = Map<Day, Revision>
 
 // Two parts that can't work together. Each pair is kept one way round.
 pub data Pair is Row { first: Text, second: Text }
@@ -45,7 +55,7 @@ pub fn Design.forbid(edit self, pair: Pair) {
   @incompatible.get_or_insert(pair.first, Set()).add(pair.second)
 }
 
-pub spec fn Design.revision(self, position: Int, day: Day) -> Line? {
+pub spec fn Design.revision(self, position: Int, day: Day) -> Revision? {
   (try @revisions.get(position)).get(day)
 }
 
@@ -84,79 +94,81 @@ pub fn Design.next_revised(self, position: Int, day: Day) -> Day {
   next
 }
 
-pub fn Design.line_on(self, position: Position, day: Day) -> read Line {
+// Returns none if the position is absent that day.
+pub fn Design.line_on(self, position: Position, day: Day) -> read Line? {
   starts = @last_revised(position.id, day) else return position.original
-  @revisions[position.id][starts]
+  @revisions[position.id][starts].line
 }
 
-// Linked substitutions: a new line for each of some positions, under the position's id.
-pub data Change { starts: Day, lines: Map<Int, Line> = Map() }
+// Linked substitutions: a revision for each of some positions, under the position's id.
+pub data Change { starts: Day, revisions: Map<Int, Revision> = Map() }
 
 pub const no_change = Change { starts: end_of_time }
 
-pub spec fn Change.fills(self, position: Int, day: Day) -> Bool {
-  day == @starts and @lines.has(position)
+pub spec fn Change.revises(self, position: Int, day: Day) -> Bool {
+  day == @starts and @revisions.has(position)
 }
 
-// The change's line for this position has started by that day, and no other has replaced it.
+// The change's revision of this position has started by that day, and no other has replaced it.
 pub spec fn Design.follows(self, change: Change, position: Int, day: Day) -> Bool {
-  change.lines.has(position) and change.starts <= day and every other: Day {
+  change.revisions.has(position) and change.starts <= day and every other: Day {
     if change.starts < other <= day { not @is_revised(position, other) }
   }
 }
 
-// Another change fills this position on the same day.
+// Another change revises this position on the same day.
 pub data Taken { position: Int }
 
-// Adds all of a change's lines, or none. If two changes could fill one position on one day, the
-// loser's other lines would start without that one.
+// Adds all of a change's revisions, or none. If two changes could revise one position on one day,
+// the loser's other revisions would start without that one.
 fn Design.schedule(edit self, change: Change) {
-  claim fails == any position, _ in change.lines { (old self).is_revised(position, change.starts) }
+  claim fails
+    == any position, _ in change.revisions { (old self).is_revised(position, change.starts) }
   claim if fails { identical(self, old self) }
   claim identical(self, Design { ..old self, revisions: @revisions })
   claim every position: Int, day: Day {
     if succeeds {
       @revision(position, day)
-        == if day == change.starts and change.lines.has(position) {
-          change.lines.get(position)
+        == if day == change.starts and change.revisions.has(position) {
+          change.revisions.get(position)
         } else {
           (old self).revision(position, day)
         }
     }
   }
 
-  for position, _ in change.lines {
+  for position, _ in change.revisions {
     if @revisions.get(position) is some(revisions) and revisions.has(change.starts) {
       fail Taken { position }
     }
   }
 
-  for position, line in change.lines {
+  for position, revision in change.revisions {
     invariant every id: Int, day: Day {
       @revision(id, day)
-        == if day == change.starts and change.lines.has(id) and not _rest.has(id) {
-          change.lines.get(id)
+        == if day == change.starts and change.revisions.has(id) and not _rest.has(id) {
+          change.revisions.get(id)
         } else {
           (old self).revision(id, day)
         }
     }
 
-    @revisions.get_or_insert(position, Map()).put(change.starts, line)
+    @revisions.get_or_insert(position, Map()).put(change.starts, revision)
   }
 }
 
-// Takes out all of a change's lines, and no others.
+// Takes out all of a change's revisions, and no others.
 fn Design.unschedule(edit self, change: Change) {
   claim identical(self, Design { ..old self, revisions: @revisions })
   claim every position: Int, day: Day {
     @revision(position, day)
-      == if change.fills(position, day) { none } else { (old self).revision(position, day) }
+      == if change.revises(position, day) { none } else { (old self).revision(position, day) }
   }
 
-  for position, _ in change.lines {
+  for position, _ in change.revisions {
     invariant every id: Int, day: Day {
       @revision(id, day)
-        == if change.fills(id, day) and not _rest.has(id) {
+        == if change.revises(id, day) and not _rest.has(id) {
           none
         } else {
           (old self).revision(id, day)
@@ -200,5 +212,5 @@ pub proof fn revision_holds_until_the_next(
     if starts < other <= day { not design.is_revised(position.id, other) }
   }
 
-  claim design.line_on(position, day) == design.revisions[position.id][starts]
+  claim design.line_on(position, day) == design.revisions[position.id][starts].line
 }

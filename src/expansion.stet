@@ -1,5 +1,5 @@
 // Expands a toy or an assembly into all of its parts, for one day.
-import ./design { Day, Design, Position, end_of_time }
+import ./design { Day, Design, Line, Position, end_of_time }
 
 // A list with every subassembly written out in full may have this many lines. A toy has dozens.
 pub const max_lines = 1_000
@@ -31,8 +31,11 @@ spec fn held_in(design: Design, day: Day, positions: [Position], part: Str, leve
   claim result >= 0
 
   positions.sum(position => {
-    line = design.line_on(position, day)
-    line.quantity * held(design, day, line.part, part, levels)
+    if design.line_on(position, day) is some(line) {
+      line.quantity * held(design, day, line.part, part, levels)
+    } else {
+      0
+    }
   })
 }
 
@@ -48,7 +51,13 @@ spec fn lines_in(design: Design, day: Day, positions: [Position], levels: Int) -
   decreases (max(levels, 0), 1)
   claim result >= 0
 
-  positions.sum(position => lines_of(design, day, design.line_on(position, day).part, levels))
+  positions.sum(position => {
+    if design.line_on(position, day) is some(line) {
+      lines_of(design, day, line.part, levels)
+    } else {
+      0
+    }
+  })
 }
 
 // Whether this is true of `whole` on that day. It looks one level further than any list may go.
@@ -81,10 +90,13 @@ pub proof fn same_lines_hold_the_same(
 
   if levels <= 0 { return }
   prove every position in one.recipe(whole) {
-    held(one, day, one.line_on(position, day).part, part, levels - 1)
-      == held(other, day, one.line_on(position, day).part, part, levels - 1)
+    if one.line_on(position, day) is some(line) {
+      held(one, day, line.part, part, levels - 1) == held(other, day, line.part, part, levels - 1)
+    }
   } by {
-    same_lines_hold_the_same(one, other, day, one.line_on(position, day).part, part, levels - 1)
+    if one.line_on(position, day) is some(line) {
+      same_lines_hold_the_same(one, other, day, line.part, part, levels - 1)
+    }
   }
 }
 
@@ -202,11 +214,12 @@ fn Expansion.add(edit self, design: Design, day: Day, top: Str, item: Str, count
 
     invariant @count(top) == (old self).count(top) + if item == top { count } else { 0 }
 
-    proof recipe_has_at_least_its_start(design, day, recipe, at, count)
-    line = design.line_on(position, day)
+    // A position that's absent today may be added later.
+    @until = min(@until, design.next_revised(position.id, day))
+    line = design.line_on(position, day) else continue
+    proof recipe_has_at_least_its_start(design, day, recipe, at, line, count)
     if line.part == top { fail Unlistable.contains_itself }
     needed = Count.of(count * line.quantity) else fail Unlistable.too_large
-    @until = min(@until, design.next_revised(position.id, day))
     @add(design, day, top, line.part, needed)
   }
 }
@@ -217,11 +230,11 @@ proof fn recipe_has_at_least_its_start(
   day: Day,
   recipe: [Position],
   at: Int,
+  line: Line,
   count: Int,
 ) {
   require 0 <= at < recipe.size and count > 0
-
-  spec line = design.line_on(recipe[at], day)
+  require design.line_on(recipe[at], day) == line
   claim every part: Text, levels: Int {
     count * held_in(design, day, recipe, part, levels)
       >= count * held_in(design, day, recipe[..at], part, levels)

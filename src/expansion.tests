@@ -1,5 +1,4 @@
-import ./design { Line }
-import ./sample { define, motor_gear }
+import ./sample { adding, define, motor_gear, removing, replacing }
 
 test "counts multiply through subassemblies, and add up across them" {
   counts = expand(sample.duck(), 0, "DUCK").counts
@@ -15,10 +14,8 @@ test "counts multiply through subassemblies, and add up across them" {
 
 test "a day has the latest revision that has started, in whatever order they were added" {
   var duck = sample.duck()
-  duck.revisions[motor_gear] = Map.of_pairs([
-    (20, Line { part: "GEAR-3", quantity: 5 }),
-    (10, Line { part: "GEAR-2", quantity: 4 }),
-  ])
+  duck.revisions[motor_gear] =
+    Map.of_pairs([(20, replacing("GEAR-3", 5)), (10, replacing("GEAR-2", 4))])
 
   for (day, gear, count, until) in [
     (9, "GEAR-1", 6, 10),
@@ -32,10 +29,21 @@ test "a day has the latest revision that has started, in whatever order they wer
   }
 }
 
+test "a position counts just while it's present, and an absent one still ends the day's counts" {
+  var duck = sample.duck()
+  washer = sample.reserve(edit duck, "MOTOR")
+  duck.revisions[washer] = Map.of_pairs([(10, adding("WASHER", 2)), (20, removing)])
+  for (day, count, until) in [(9, 0, 10), (10, 4, 20), (19, 4, 20), (20, 0, end_of_time)] {
+    expansion = expand(duck, day, "DUCK")
+    expect (expansion.counts.get("WASHER") else 0) == count and expansion.until == until
+    expect expansion.lines == if count == 0 { 7 } else { 8 }
+  }
+}
+
 test "an assembly that contains itself has no list, and nor has a toy that holds it" {
   var duck = sample.duck()
   define(edit duck, "GEARBOX", [("MOTOR", 1)])
-  duck.revisions[motor_gear] = Map.of_pairs([(10, Line { part: "GEARBOX", quantity: 1 })])
+  duck.revisions[motor_gear] = Map.of_pairs([(10, replacing("GEARBOX"))])
   expect expand(duck, 9, "GEARBOX").counts.get("GEAR-1") == 3
   expect expand(duck, 10, "MOTOR") fails Unlistable.contains_itself
   expect expand(duck, 10, "DUCK") fails Unlistable.too_large

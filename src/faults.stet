@@ -17,7 +17,8 @@ pub spec fn adds_clash(before: Design, after: Design, day: Day, toy: Str, pair: 
   has_clash(after, day, toy, pair) and not has_clash(before, day, toy, pair)
 }
 
-// One of these positions holds the change's line, which is `part` or has it inside.
+// One of these positions holds the change's line, which is `part` or has it inside. A `remove` has
+// no line, so it supplies nothing.
 spec fn fills_with(
   change: Change,
   design: Design,
@@ -27,7 +28,8 @@ spec fn fills_with(
 ) -> Bool {
   any position in positions {
     design.follows(change, position.id, day)
-      and held(design, day, change.lines[position.id].part, part, max_lines) > 0
+      and change.revisions[position.id].line is some(line)
+      and held(design, day, line.part, part, max_lines) > 0
   }
 }
 
@@ -170,7 +172,8 @@ fn Supply.add(edit self, change: Change, design: Design, day: Day, recipe: [Posi
       }
     }
 
-    line = change.lines.get(position.id) else continue
+    revision = change.revisions.get(position.id) else continue
+    line = revision.line else continue
     replaced = design.next_revised(position.id, change.starts)
     if replaced <= day { continue }
     inside = expand(design, day, line.part) catch _ {

@@ -1,8 +1,9 @@
-import ./design { Line }
-import ./sample { define, duck_shell, motor_gear, motor_spring }
+import ./sample {
+  adding, define, duck_screws, duck_shell, motor_gear, motor_spring, removing, replacing,
+}
 
 fn revised(take design: Design, position: Int, day: Day, part: Str) -> Design {
-  design.revisions.get_or_insert(position, Map()).put(day, Line { part, quantity: 1 })
+  design.revisions.get_or_insert(position, Map()).put(day, replacing(part))
   design
 }
 
@@ -47,13 +48,22 @@ test "a change answers for a clash only while its own line supplies one of the p
   before = revised(revised(before, 6, 30, "SCREW"), duck_shell, replaced, "SHELL-2")
 
   // The duck has the clash all along, and the beak only holds a screw from day 30.
-  change = Change {
-    starts: 10,
-    lines: Map.of_pairs([(duck_shell, Line { part: "BEAK", quantity: 1 })]),
-  }
+  change = Change { starts: 10, revisions: Map.of_pairs([(duck_shell, replacing("BEAK"))]) }
 
   expected: List<Fault> = if replaced == 30 { [] } else { [duck_clash(30, "GEAR-1", "SCREW")] }
   expect added(before, before.plus(change), change, 0) == expected
+}
+
+test "an add supplies a part of a standing clash, and a remove supplies nothing" {
+  var before = duck_without("GEAR-1", "SCREW")
+  spare = sample.reserve(edit before, "DUCK")
+  more = Change { starts: 10, revisions: Map.of_pairs([(spare, adding("SCREW"))]) }
+  expect added(before, before.plus(more), more, 0) == [duck_clash(10, "GEAR-1", "SCREW")]
+
+  // The motor's own screws keep the clash going.
+  fewer = Change { starts: 10, revisions: Map.of_pairs([(duck_screws, removing)]) }
+  expect added(before, before.plus(fewer), fewer, 0).is_empty()
+  expect all(before.plus(fewer), 10) == [duck_clash(10, "GEAR-1", "SCREW")]
 }
 
 test "parts clash only in one toy, and a subassembly counts as a part" {

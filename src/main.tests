@@ -305,7 +305,7 @@ test "a proposal is kept whole and alters no list, and a lead can reject it" {
     change = team.buyer.get("/changes/{id}")
     expect change.text_at("status") == "proposed" and change.int_at("substitutions.size") == 2
     expect change.json_at("substitutions.1")
-      == `{"assembly":"MOTOR","position":"gear","part":"GEAR-2","quantity":4}`
+      == `{"action":"replace","assembly":"MOTOR","position":"gear","part":"GEAR-2","quantity":4}`
     expect counts(team.lead.get("/parts/MOTOR/list?on=2027-04-01"))
       == "GEAR-1 x3, SCREW x2, SPRING-1 x1"
 
@@ -1054,6 +1054,17 @@ test "the database refuses to split a change, or to alter a finished batch" {
       "finished_batch_has_its_list",
       "update batch set status = 'finished', built_on = planned_for where id = 2",
     )
+  })
+}
+
+test "the database gives a part and a quantity to every substitution but a remove" {
+  with_server(() => {
+    _ = studio.open().proposed("2027-04-01", [new_spring])
+    rule = "line_suits_action"
+    expect breaks_rule(rule, "insert into substitution values (1, 2, 'SCREW', 1, 'remove')")
+    expect breaks_rule(rule, "insert into substitution values (1, 2, null, 1, 'remove')")
+    expect breaks_rule(rule, "insert into substitution values (1, 2, 'SCREW', null, 'add')")
+    expect breaks_rule(rule, "insert into substitution values (1, 2, null, null, 'replace')")
   })
 }
 

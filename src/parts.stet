@@ -88,8 +88,8 @@ fn show_part(_: SignedIn<Text>, code: Str, wanted: OnDay) -> PartOnDay {
   known = db.snapshot(tx => catalog.load(edit tx))
   part = known.parts.get(code) else fail error.not_found()
   on = wanted.on else today
-  recipe = known.design.recipe(code).map(position => {
-    line = known.design.line_on(position, on.day_number())
+  recipe = known.design.recipe(code).filter_map(position => {
+    line = try known.design.line_on(position, on.day_number())
     RecipeLine { position: position.name, part: line.part, quantity: line.quantity }
   })
 

@@ -1,5 +1,5 @@
 // Helpers that build small designs for tests.
-import ./design { Design, Line, Position, Quantity }
+import ./design { Design, Line, Position, Quantity, Revision }
 
 // Gives `whole` a recipe. Positions are numbered from 0, across the design, as they're added.
 pub fn define(edit design: Design, whole: Str, lines: [(Str, Quantity)]) {
@@ -12,9 +12,27 @@ pub fn define(edit design: Design, whole: Str, lines: [(Str, Quantity)]) {
   design.recipes[whole] = positions
 }
 
+// Gives `whole` a position that's absent until it's added, and returns its id.
+pub fn reserve(edit design: Design, whole: Str) -> Int {
+  id = design.recipes.values().sum(recipe => recipe.size)
+  design.recipes[whole].push(Position { id, name: "{id}", original: none })
+  id
+}
+
+pub fn replacing(part: Str, quantity: Quantity = 1) -> Revision {
+  Revision { change_id: 1, action: :replace, line: Line { part, quantity } }
+}
+
+pub fn adding(part: Str, quantity: Quantity = 1) -> Revision {
+  Revision { change_id: 1, action: :add, line: Line { part, quantity } }
+}
+
+pub const removing = Revision { change_id: 1, action: :remove, line: none }
+
 pub const motor_spring = 0
 pub const motor_gear = 1
 pub const duck_shell = 4
+pub const duck_screws = 5
 
 pub fn duck() -> Design {
   var design = Design {}
