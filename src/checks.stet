@@ -5,6 +5,7 @@ import ./calendar
 import ./design { Change, Day, Design, Pair, Position, Taken, end_of_time, no_change }
 import ./expansion { held, is_listable, max_lines, same_lines_hold_the_same }
 import ./faults { Fault, adds_clash, feeds_clash, has_clash, is_harmless }
+import ./presence { Misfit, all_fit, none_is_empty }
 import ./refusals
 
 // Returns the design with the change in it, or fails if the change may not be approved today.
@@ -61,15 +62,19 @@ pub fn with_change(before: Design, change: Change, today: Date) -> Design {
     }
   }
 
-  // A change that's in time, and whose positions are free that day, passes just if it's harmless.
+  // A change that's in time, and whose positions are free that day, passes just if every
+  // substitution then fits, no recipe is empty, and it's harmless.
   claim if before.plus(change) returns changed {
     succeeds
       == (today.day_number() < change.starts
+        and all_fit(changed, today.day_number())
+        and none_is_empty(changed, today.day_number())
         and is_harmless(before, changed, change, today.day_number()))
   }
 
   refuse_begun(change.starts, today)
   after = before.plus(change) catch taken { fail refusal_for_taken(before, change, taken) }
+  refuse_misfit_or_empty(after, today.day_number())
   refuse_faults(before, after, change, today.day_number())
   after
 }
@@ -110,13 +115,17 @@ pub fn without_change(before: Design, change: Change, today: Date) -> Design {
     }
   }
 
-  // A cancellation that's in time passes just if it's harmless.
+  // A cancellation that's in time passes just if every substitution that's left fits, no recipe is
+  // empty, and it's harmless.
   claim succeeds
     == (today.day_number() < change.starts
+      and all_fit(before.minus(change), today.day_number())
+      and none_is_empty(before.minus(change), today.day_number())
       and is_harmless(before, before.minus(change), no_change, today.day_number()))
 
   refuse_begun(change.starts, today)
   after = before.minus(change)
+  refuse_misfit_or_empty(after, today.day_number())
   refuse_faults(before, after, no_change, today.day_number())
   after
 }
@@ -157,6 +166,20 @@ pub fn refuse_begun(starts: Day, today: Date) {
   }
 }
 
+// Changes are approved in any order, so this looks at every substitution, and not just one
+// change's.
+pub fn refuse_misfit_or_empty(design: Design, from: Day) {
+  claim succeeds == (all_fit(design, from) and none_is_empty(design, from))
+
+  if presence.first_misfit(design, from) is some(misfit) { fail refusal_for_misfit(misfit) }
+  if presence.first_empty(design, from) is some(empty) {
+    fail refusals.conflict("empty_recipe", `{assembly} would have no position on {on}`, [
+      ("assembly", empty.assembly),
+      ("on", "{calendar.date_of(empty.day)}"),
+    ])
+  }
+}
+
 // Fails if `after` would add a fault on or after the day `from`, and names the first.
 fn refuse_faults(before: Design, after: Design, change: Change, from: Day) {
   claim every day: Day, toy: Text, pair: Pair {
@@ -193,6 +216,28 @@ fn refusal_for(fault: Fault) -> error.Error {
   match fault.flaw {
     :clash(pair) => refusals.clash(fault.whole, on, pair)
     :unlistable(why) => refusals.unlistable(fault.whole, on, why)
+  }
+}
+
+fn refusal_for_misfit(misfit: Misfit) -> error.Error {
+  // A position's name may have braces in it, so it's filled in last.
+  details: List<(Text, Text)> = [
+    ("assembly", misfit.assembly),
+    ("on", "{calendar.date_of(misfit.day)}"),
+    ("change", "{misfit.revision.change_id}"),
+    ("position", misfit.position.name),
+  ]
+  match misfit.revision.action {
+    :add => refusals.conflict(
+      "position_exists",
+      `on {on}, change {change} would add {assembly}'s position {position}, which would already be there`,
+      details,
+    )
+    :replace | :remove => refusals.conflict(
+      "position_absent",
+      `on {on}, change {change} needs {assembly}'s position {position}, which would be absent`,
+      details,
+    )
   }
 }
 

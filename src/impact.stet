@@ -143,6 +143,11 @@ fn impact_of(subject: Subject, today: Date) -> Impact {
     fail refusal else panic("an approved change has its positions")
   }
 
+  // A proposal may be too late, so this goes by its own first day and not by today.
+  if refusal is some(failure) {
+    checks.refuse_misfit_or_empty(after, change.starts - 1) catch _ { fail failure }
+  }
+
   outlook =
     outlook_of(after, today) else fail refusal else panic("a saved design can always be listed")
 
