@@ -67,10 +67,18 @@ spec fn is_revised_by(design: Design, rows: [ApprovedRow]) -> Bool {
   }
 }
 
-// The design has every approved change in it, but for the one that's named.
+// The design has every approved change in it, but for the one that's named. Its positions are those
+// that were entered, and those of these changes and of the named one. Any other is absent on every
+// day, and is left out so that proposals which go nowhere can't slow every list and check.
 pub fn load(edit tx: Tx, without_change: Int? = none) -> Catalog {
   parts = tx.all<Part>("select * from {access.parts()} order by code")
-  positions = tx.all<PositionRow>("select * from {access.positions()} order by id")
+  positions = tx.all<PositionRow>("""
+    select * from {access.positions()}
+    where part is not null or id in (
+      select position_id from {access.changes()} join {access.substitutions()} on change_id = change.id
+      where status = 'approved' or change_id = {without_change})
+    order by id
+    """)
   pairs = tx.all<Pair>("select first, second from {access.incompatibilities()} order by id")
   loaded = design_of(parts, positions, pairs, approved_rows(edit tx, without_change))
   Catalog { parts: Map.of(parts, part => (part.code.value, part)), design: loaded }

@@ -43,9 +43,6 @@ pub data Summary is Row {
 
 pub Summary is Json { writes_null = true }
 
-// From the change's first day, this position of the assembly holds this many of the part.
-data Replacement is Json { assembly: Code, position: PositionName, part: Code, quantity: Quantity }
-
 // From the change's first day, this position of the assembly holds this many of the part. A
 // `remove` has neither, and takes the position out.
 data Substitution is Row {
@@ -55,14 +52,23 @@ data Substitution is Row {
   part: Code?,
   quantity: Quantity?,
 }
+  where (action is :remove) == (part is none) and (part is none) == (quantity is none),
+    "must have a part and a quantity, or neither if it's a remove"
 
 Substitution is Json { writes_null = true }
 
-data Proposal is Json { title: Name, starts_on: Date, substitutions: List<Replacement> }
-data NewSubstitution is Row { change_id: Int, position_id: Int, part: Text, quantity: Int }
+data Proposal is Json { title: Name, starts_on: Date, substitutions: List<Substitution> }
 
-// A proposal isn't checked for clashes. It changes nothing yet, and what it would meet may differ
-// by the time that it's approved.
+data NewSubstitution is Row {
+  change_id: Int,
+  position_id: Int,
+  action: Action,
+  part: Text?,
+  quantity: Int?,
+}
+
+// A proposal isn't checked for fit or clashes. It changes nothing yet, and what it would meet may
+// differ by the time that it's approved.
 fn propose(designer: Designer, edit tx: Tx, new: Proposal) -> Created<Summary> {
   error.check(not new.substitutions.is_empty(), "a change needs a substitution", code: "bad_change")
   checks.refuse_begun(new.starts_on.day_number(), calendar.today(edit tx))
@@ -74,12 +80,20 @@ fn propose(designer: Designer, edit tx: Tx, new: Proposal) -> Created<Summary> {
     values ({new.title}, {new.starts_on}, {designer.account}) returning *
     """))
 
+  reserve_positions(designer, turn, edit tx, known, new.substitutions)
+  ids = position_ids(edit tx, new.substitutions.map(each => each.assembly))
   rows = new.substitutions.map(each => {
-    known.check_component(each.part)
-    position_id = find_position(known, each)
+    if each.part is some(part) { known.check_component(part) }
+    position_id = ids.get(Place { assembly: each.assembly, name: each.position })
+      else fail refusals.invalid(
+        "unknown_position",
+        `{assembly} has no position named {position}`,
+        [("assembly", each.assembly), ("position", each.position)],
+      )
     NewSubstitution {
       change_id: change.id.value,
       position_id,
+      action: each.action,
       part: each.part,
       quantity: each.quantity,
     }
@@ -87,7 +101,7 @@ fn propose(designer: Designer, edit tx: Tx, new: Proposal) -> Created<Summary> {
 
   error.check(
     Set.of(rows.map(each => each.position_id)).size == rows.size,
-    "a change can't fill a position twice",
+    "a change can't name a position twice",
     code: "bad_change",
   )
 
@@ -95,13 +109,39 @@ fn propose(designer: Designer, edit tx: Tx, new: Proposal) -> Created<Summary> {
   Created(change)
 }
 
-fn find_position(known: Catalog, wanted: Replacement) -> Int {
-  position = known.design.recipe(wanted.assembly).first_where(each => each.name == wanted.position)
-    else fail refusals.invalid("unknown_position", `{assembly} has no position named {position}`, [
-      ("assembly", wanted.assembly),
-      ("position", wanted.position),
-    ])
-  position.id
+// A position is known by these, whichever change adds it.
+data Place is Row { assembly: Text, name: Text }
+
+// Gives a row to each position that's added, unless it has one.
+fn reserve_positions(
+  designer: Designer,
+  turn: Turn,
+  edit tx: Tx,
+  known: Catalog,
+  all: [Substitution],
+) {
+  places = all.filter(each => each.action is :add).map(each => {
+    error.check(
+      known.named(each.assembly).kind is not :bought,
+      "a bought part can't be given a position",
+      code: "bad_change",
+    )
+    Place { assembly: each.assembly, name: each.position }
+  })
+
+  _ = tx.insert_all(
+    access.positions_for(designer, turn),
+    places,
+    on_conflict: "(assembly, name) do nothing",
+  )
+}
+
+data PlaceRow is Row { id: Int, place: Place }
+
+// Returns each of these assemblies' positions that was entered, or that any change adds.
+fn position_ids(edit tx: Tx, assemblies: [Code]) -> Map<Place, Int> {
+  rows = tx.all<PlaceRow>("select * from {access.positions()} where assembly = any({assemblies})")
+  Map.of(rows, each => (each.place, each.id))
 }
 
 data WithStatus is http.Query { status: Status? = none }
@@ -154,7 +194,8 @@ fn approve(lead: Lead, edit tx: Tx, id: Int) -> Summary {
   summary = find(edit tx, id)
   summary.check_status(:proposed)
   change = summary.load(edit tx)
-  checked = checks.with_change(catalog.load(edit tx).design, change, calendar.today(edit tx))
+  known = catalog.load(edit tx, without_change: summary.id.value)
+  checked = checks.with_change(known.design, change, calendar.today(edit tx))
   save_checked(lead, turn, edit tx, summary, :approved, checked)
 }
 

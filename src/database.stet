@@ -257,5 +257,36 @@ pub Migrations is db.Schema {
             check ((action = 'remove') = (part is null) and (part is null) = (quantity is null))
         """,
     ).block_rollback(),
+
+    // A position that a change adds has a row from its first proposal on. It has no part, so it's
+    // absent on every day until an approved `add` starts.
+    db.step(
+      "allow_absent_position",
+      """
+        alter table recipe_position
+          alter column part drop not null,
+          alter column quantity drop not null,
+          add constraint original_is_whole check ((part is null) = (quantity is null))
+        """,
+    ).block_rollback(),
+    db_rules.on_insert(
+      "original_is_entered_with_its_assembly",
+      "recipe_position",
+      """
+        new.part is null
+          or (select part.xmin from part where code = new.assembly)
+            = (select added.xmin from recipe_position added where id = new.id)
+        """,
+    ),
+    db_rules.on_insert(
+      "later_position_is_added_by_a_change",
+      "recipe_position",
+      """
+        new.part is not null or (
+          (select kind from part where code = new.assembly) <> 'bought'
+            and exists (select 1 from substitution where position_id = new.id and action = 'add'))
+        """,
+    ),
+    db_rules.drop("position_is_entered_with_its_assembly"),
   ]
 }

@@ -32,17 +32,21 @@ const longest_check = 20s
 claim never uses access.changes_to_decide except [changes.set_status]
 
 // A change is approved only once its own substitutions have passed their check, against the whole
-// design as that transaction loaded it.
+// design as that transaction loaded it. That has to name the change, to get the positions it adds.
 claim before changes.set_status(_, _, _, summary, status) inside db.change {
   if status is :approved {
-    any checks.with_change(design, change, _) returned _ { were_loaded(summary, design, change) }
+    summary.status is :proposed and any checks.with_change(design, change, _) returned _ {
+      were_loaded(summary, design, change, summary.id.value)
+    }
   }
 }
 
 // The same goes for a cancellation.
 claim before changes.set_status(_, _, _, summary, status) inside db.change {
   if status is :canceled {
-    any checks.without_change(design, change, _) returned _ { were_loaded(summary, design, change) }
+    any checks.without_change(design, change, _) returned _ {
+      were_loaded(summary, design, change, none)
+    }
   }
 }
 
@@ -62,9 +66,9 @@ claim before catalog.confirm_saved(_, expected) inside db.change {
     or any checks.without_change(_, _, _) returned passed { identical(passed, expected) }
 }
 
-spec fn were_loaded(summary: Summary, design: Design, change: Change) -> Bool {
+spec fn were_loaded(summary: Summary, design: Design, change: Change, named: Int?) -> Bool {
   (any catalog.load(_, without) returned known {
-    without is none and identical(known.design, design)
+    without == named and identical(known.design, design)
   })
     and any changes.Summary.load(of, _) returned loaded {
       of == summary and identical(loaded, change)

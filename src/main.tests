@@ -8,7 +8,10 @@ import server/scenarios {
 }
 import server/test_db
 import ./comparison
-import ./studio { Studio, admin, counts, hire, march, new_gear, new_shell, new_spring, outcome }
+import ./studio {
+  Studio, adding, admin, counts, hire, march, new_gear, new_shell, new_spring, outcome, removing,
+  replacing,
+}
 
 with scenarios
 with Keys, KeyChecks = studio.fake_keys()
@@ -910,6 +913,119 @@ test "a batch that would have no list without a change is touched by it" {
   })
 }
 
+const entered_motor: Str = "spring, gear, screws"
+
+fn washers_for_screws() -> List<Text> {
+  [
+    removing("MOTOR", "screws"),
+    adding(("MOTOR", "washer", "WASHER", 2)),
+    adding(("MOTOR", "clip", "CLIP", 1)),
+  ]
+}
+
+fn differences(impact: Reply, at: Int) -> List<Text> {
+  studio.rows(impact, "batches.{at}.differences", ["part", "before", "after"])
+}
+
+test "a change adds and removes positions, from its first day and once it's approved" {
+  with_server(() => {
+    team = studio.open()
+    for on in [9, 10] { expect team.plan("CRAB", 100, march(on)).status() == 201 }
+    expect team.propose_mixed(march(10), washers_for_screws()).status() == 201
+    expect team.positions("MOTOR", march(10)) == entered_motor
+    impact = team.lead.get("/changes/1/impact")
+    expect touched_batches(impact) == [2]
+    expect differences(impact, 0) == ["CLIP 0 200", "SCREW 900 500", "WASHER 0 400"]
+
+    expect team.decide(1, "approve").status() == 200
+    expect batch_list(team, 1) == "2027-03-09: GEAR-1 x600, MOTOR x200, SCREW x900, SPRING-1 x200"
+    expect batch_list(team, 2)
+      == "2027-03-10: CLIP x200, GEAR-1 x600, MOTOR x200, SCREW x500, SPRING-1 x200, WASHER x400"
+    expect not team.lead.get("/parts/DUCK/list?on={march(10)}").contains("SCREW")
+    expect team.positions("MOTOR", march(10)) == "spring, gear, clip, washer"
+
+    expect team.enact_mixed(march(20), [adding(("MOTOR", "screws", "SCREW", 2))]).status() == 200
+    expect team.positions("MOTOR", march(20)) == "spring, gear, screws, clip, washer"
+  })
+}
+
+test "added positions are in byte order, and each belongs to its own assembly" {
+  with_server(() => {
+    team = studio.open()
+    added =
+      ["垫圈", "b", "é", "a", "Z", "Shell", "gear"].map(name => adding(("TOP", name, "CLIP", 1)))
+    expect team.enact_mixed(march(2), added + [adding(("DUCK", "a", "CLIP", 1))]).status() == 200
+    expect team.positions("TOP", march(2)) == "shell, Shell, Z, a, b, gear, é, 垫圈"
+    expect team.positions("DUCK", march(2)) == "motor, shell, a"
+  })
+}
+
+test "a proposal is refused whole if a substitution doesn't suit its action or names no position" {
+  with_server(() => {
+    team = studio.open()
+    washer = adding(("MOTOR", "washer", "WASHER", 1))
+    for fields in [
+      `"action":"drop"`,
+      `"action":null,"part":"CLIP","quantity":1`,
+      `"action":"remove","part":"CLIP"`,
+      `"action":"remove","quantity":1`,
+      `"action":"remove","part":"CLIP","quantity":1`,
+      `"action":"add","part":"CLIP"`,
+      `"action":"add","quantity":1`,
+      `"action":"add","part":"CLIP","quantity":1000001`,
+      `"action":"replace","part":null,"quantity":null`,
+      `"part":"CLIP"`,
+    ] {
+      unsuited = "\{\"assembly\":\"MOTOR\",\"position\":\"gear\",{fields}}"
+      expect team.propose_mixed(march(10), [washer, unsuited]).status() == 400
+    }
+
+    for (item, refusal) in [
+      (adding(("SCREW", "head", "CLIP", 1)), "400 bad_change"),
+      (adding(("NOPE", "head", "CLIP", 1)), "400 unknown_part"),
+      (adding(("CRAB", "pet", "NOPE", 1)), "400 unknown_part"),
+      (adding(("CRAB", "pet", "DUCK", 1)), "400 toy_as_part"),
+      (washer, "400 bad_change"),
+      (removing("MOTOR", "washer"), "400 bad_change"),
+      (removing("MOTOR", "washr"), "400 unknown_position"),
+      (removing("DUCK", "washer"), "400 unknown_position"),
+      (removing("NOPE", "gear"), "400 unknown_position"),
+    ] {
+      expect outcome(team.propose_mixed(march(10), [item, washer])) == refusal
+    }
+
+    expect outcome(team.propose_mixed(march(10), [removing("MOTOR", "gear"), adding(new_gear)]))
+      == "400 bad_change"
+    expect outcome(team.propose_mixed(march(1), [washer])) == "409 too_late"
+    expect team.lead.get("/changes").int_at("items.size") == 0
+
+    // None of those was saved, but a change that's rejected was.
+    no_washer = removing("MOTOR", "washer")
+    expect outcome(team.propose_mixed(march(10), [no_washer])) == "400 unknown_position"
+    expect team.decide(team.propose_mixed(march(10), [washer]).int_at("id"), "reject").status()
+      == 200
+    expect outcome(team.enact_mixed(march(10), [no_washer])) == "409 position_absent"
+  })
+}
+
+test "a change shows each action, in a form that can be proposed again" {
+  with_server(() => {
+    team = studio.open()
+    _ = team.propose_mixed(march(10), washers_for_screws() + [replacing(new_gear)])
+    first = team.lead.get("/changes/1")
+    expect studio.rows(first, "substitutions", ["action", "position", "part", "quantity"]) == [
+      "replace gear GEAR-2 4",
+      "remove screws null null",
+      "add washer WASHER 2",
+      "add clip CLIP 1",
+    ]
+
+    shown = List.filled_by(4, at => first.json_at("substitutions.{at}"))
+    expect team.propose_mixed(march(10), shown).status() == 201
+    expect team.lead.get("/changes/2").json_at("substitutions") == first.json_at("substitutions")
+  })
+}
+
 test "the server agrees with a plain model" {
   set_time_limit(120s)
   seed = each(1, 2, 3, 4)
@@ -1122,9 +1238,29 @@ test "the database refuses to rewrite a part or its recipe" {
     expect breaks_rule("position_is_fixed", "update recipe_position set quantity = 9")
     expect breaks_rule("position_is_kept", "delete from recipe_position where name = 'gear'")
     expect breaks_rule(
-      "position_is_entered_with_its_assembly",
+      "original_is_entered_with_its_assembly",
       "insert into recipe_position values (99, 'MOTOR', 'key', 'SCREW', 1)",
     )
+    expect breaks_rule(
+      "original_is_whole",
+      "insert into recipe_position values (99, 'MOTOR', 'key', null, 1)",
+    )
+
+    _ = team.proposed("2027-04-01", [new_spring])
+    for (assembly, action, is_refused) in [
+      ("MOTOR", "replace", true),
+      ("SCREW", "add", true),
+      ("MOTOR", "add", false),
+    ] {
+      expect is_refused == breaks_rule(
+        "later_position_is_added_by_a_change",
+        """
+          with key as (insert into recipe_position values (99, {assembly}, 'key') returning id)
+          insert into substitution select 1, id, 'SCREW', 1, {action} from key
+          """,
+      )
+    }
+
     expect team.list("DUCK", "2027-03-01") == old_duck
 
     // A request with a key also enters a part and its recipe as one.

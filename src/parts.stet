@@ -88,7 +88,11 @@ fn show_part(_: SignedIn<Text>, code: Str, wanted: OnDay) -> PartOnDay {
   known = db.snapshot(tx => catalog.load(edit tx))
   part = known.parts.get(code) else fail error.not_found()
   on = wanted.on else today
-  recipe = known.design.recipe(code).filter_map(position => {
+
+  // The sort is stable, and no name is empty, so the entered positions stay first and in order.
+  positions = known.design.recipe(code)
+    .sorted_by(position => if position.original is none { position.name[..] } else { "" })
+  recipe = positions.filter_map(position => {
     line = try known.design.line_on(position, on.day_number())
     RecipeLine { position: position.name, part: line.part, quantity: line.quantity }
   })

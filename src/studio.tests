@@ -39,7 +39,9 @@ pub fn Studio.add(self, kind: Str, code: Str, recipe: [(Str, Str, Int)] = []) ->
 // A duck and a crab share a motor, and a top has none. Today is 2027-03-01.
 pub fn open() -> Studio {
   studio = Studio { designer: hire("designer"), buyer: hire("buyer"), lead: hire("lead") }
-  for code in ["SPRING-1", "SPRING-2", "GEAR-1", "GEAR-2", "SHELL-1", "SHELL-2", "SCREW"] {
+  for code in [
+    "SPRING-1", "SPRING-2", "GEAR-1", "GEAR-2", "SHELL-1", "SHELL-2", "SCREW", "WASHER", "CLIP",
+  ] {
     expect studio.add("bought", code).status() == 201
   }
 
@@ -94,16 +96,32 @@ pub const new_spring: Swap = ("MOTOR", "spring", "SPRING-2", 1)
 pub const new_gear: Swap = ("MOTOR", "gear", "GEAR-2", 4)
 pub const new_shell: Swap = ("DUCK", "shell", "SHELL-2", 1)
 
-pub fn Studio.propose(self, starts_on: Str, swaps: [Swap]) -> Reply {
-  items = swaps.map(((assembly, position, part, quantity)) => {
-    json.object()
-      .text("assembly", assembly)
-      .text("position", position)
-      .text("part", part)
-      .int("quantity", quantity)
-      .finish()
-  })
+// These three write a substitution as JSON. This one leaves its action to the default.
+pub fn replacing(swap: Swap) -> Text {
+  (assembly, position, part, quantity) = swap
+  json.object()
+    .text("assembly", assembly)
+    .text("position", position)
+    .text("part", part)
+    .int("quantity", quantity)
+    .finish()
+}
 
+pub fn adding(swap: Swap) -> Text { `{"action":"add",` + replacing(swap)[1..] }
+
+pub fn removing(assembly: Str, position: Str) -> Text {
+  json.object()
+    .text("action", "remove")
+    .text("assembly", assembly)
+    .text("position", position)
+    .finish()
+}
+
+pub fn Studio.propose(self, starts_on: Str, swaps: [Swap]) -> Reply {
+  @propose_mixed(starts_on, swaps.map(replacing))
+}
+
+pub fn Studio.propose_mixed(self, starts_on: Str, items: [Text]) -> Reply {
   @designer.post(
     "/changes",
     "\{\"title\":\"Longer walk\",\"starts_on\":\"{starts_on}\",\"substitutions\":[{items.join(",")}]}",
@@ -122,6 +140,15 @@ pub fn Studio.decide(self, id: Int, verdict: Str) -> Reply {
 // Proposes a change, and returns how its approval went.
 pub fn Studio.enact(self, starts_on: Str, swaps: [Swap]) -> Reply {
   @decide(@proposed(starts_on, swaps), "approve")
+}
+
+pub fn Studio.enact_mixed(self, starts_on: Str, items: [Text]) -> Reply {
+  @decide(@propose_mixed(starts_on, items).int_at("id"), "approve")
+}
+
+// Writes the names of a recipe's positions as "spring, gear".
+pub fn Studio.positions(self, whole: Str, on: Str) -> Text {
+  rows(@lead.get("/parts/{whole}?on={on}"), "recipe", ["position"]).join(", ")
 }
 
 pub fn Studio.list(self, whole: Str, on: Str) -> Text {
