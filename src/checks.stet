@@ -246,7 +246,11 @@ fn refusal_for_taken(design: Design, change: Change, taken: Taken) -> error.Erro
     position = recipe.first_where(each => each.id == taken.position) else continue
     return refusals.conflict(
       "position_taken",
-      `on {on}, another change fills {assembly}'s position {position}`,
+      if design.line_on(position, change.starts) is none {
+        `on {on}, another change removes {assembly}'s position {position}`
+      } else {
+        `on {on}, another change fills {assembly}'s position {position}`
+      },
       [
         ("on", "{calendar.date_of(change.starts)}"),
         ("assembly", assembly),

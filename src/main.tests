@@ -9,8 +9,8 @@ import server/scenarios {
 import server/test_db
 import ./comparison
 import ./studio {
-  Studio, adding, admin, counts, hire, march, new_gear, new_shell, new_spring, outcome, removing,
-  replacing,
+  Studio, Swap, adding, admin, counts, hire, march, new_gear, new_shell, new_spring, outcome,
+  removing, replacing,
 }
 
 with scenarios
@@ -1023,6 +1023,247 @@ test "a change shows each action, in a form that can be proposed again" {
     shown = List.filled_by(4, at => first.json_at("substitutions.{at}"))
     expect team.propose_mixed(march(10), shown).status() == 201
     expect team.lead.get("/changes/2").json_at("substitutions") == first.json_at("substitutions")
+  })
+}
+
+// Writes a refusal with these of its details, as in "409 empty_recipe TOP 2027-03-10".
+fn refusal(reply: Reply, details: [Str]) -> Text {
+  "{outcome(reply)} {details.map(name => reply.text_at("details.{name}")).join(" ")}"
+}
+
+fn clash(reply: Reply) -> Text { refusal(reply, ["toy", "on"]) }
+
+fn misfit(reply: Reply) -> Text { refusal(reply, ["assembly", "position", "on", "change"]) }
+
+fn emptied(reply: Reply) -> Text { refusal(reply, ["assembly", "on"]) }
+
+const one_washer: Swap = ("MOTOR", "washer", "WASHER", 1)
+
+test "an added part clashes from the day that it's added until the day that it's removed" {
+  with_server(() => {
+    team = studio.open()
+    _ = team.forbid("WASHER", "SHELL-2")
+    expect team.enact_mixed(march(10), [adding(one_washer)]).status() == 200
+    expect clash(team.enact(march(20), [new_shell])) == "409 incompatible DUCK 2027-03-20"
+    expect clash(team.add("toy", "HEN", [("motor", "MOTOR", 1), ("shell", "SHELL-2", 1)]))
+      == "409 incompatible HEN 2027-03-10"
+
+    expect team.enact_mixed(march(15), [removing("MOTOR", "washer")]).status() == 200
+    expect team.decide(2, "approve").status() == 200
+    expect clash(team.decide(3, "cancel")) == "409 incompatible DUCK 2027-03-20"
+  })
+}
+
+test "an add can't feed a standing clash, and a remove can end one" {
+  with_server(() => {
+    team = studio.open()
+    _ = team.forbid("SCREW", "SHELL-1")
+    expect unbuildable(team) == ["DUCK 2027-03-01"]
+    expect clash(team.enact_mixed(march(5), [adding(("DUCK", "spare", "SCREW", 1))]))
+      == "409 incompatible DUCK 2027-03-05"
+
+    expect team.enact_mixed(march(5), [removing("MOTOR", "screws")]).status() == 200
+    expect team.lead.get("/parts/DUCK/list?on={march(4)}").json_at("clashes")
+      == `[{"first":"SCREW","second":"SHELL-1"}]`
+    expect team.lead.get("/parts/DUCK/list?on={march(5)}").json_at("clashes") == "[]"
+    expect team.plan("DUCK", 1, march(5)).status() == 201
+  })
+}
+
+// Change 1 replaces the gear that change 2 has by then removed.
+fn propose_gear_and_its_removal(team: Studio) {
+  expect team.propose(march(20), [new_gear]).status() == 201
+  expect team.propose_mixed(march(10), [removing("MOTOR", "gear"), replacing(new_spring)]).status()
+    == 201
+}
+
+const gear_is_absent: Str = "409 position_absent MOTOR gear 2027-03-20 1"
+
+test "a decision is refused if it would spoil the fit of a later change" {
+  with_server(() => {
+    team = studio.open()
+    propose_gear_and_its_removal(team)
+    expect team.decide(1, "approve").status() == 200
+    expect misfit(team.lead.get("/changes/2/impact")) == gear_is_absent
+    refused = team.decide(2, "approve")
+    expect misfit(refused) == gear_is_absent and refused.json_at("details.change") == `"1"`
+    expect team.list("MOTOR", march(10)) == "GEAR-1 x3, SCREW x2, SPRING-1 x1"
+
+    expect team.decide(1, "cancel").status() == 200 and team.decide(2, "approve").status() == 200
+    expect team.enact_mixed(march(25), [adding(("MOTOR", "gear", "GEAR-2", 2))]).status() == 200
+    expect misfit(team.decide(2, "cancel")) == "409 position_exists MOTOR gear 2027-03-25 3"
+  })
+}
+
+test "of two approvals at once that don't fit together, just one passes" {
+  with_server(() => {
+    team = studio.open()
+    propose_gear_and_its_removal(team)
+    replies = simulate(only: [], () => tasks.map_index(2, at => team.decide(at + 1, "approve")))
+    expect replies.count(reply => reply.status() == 200) == 1
+    expect replies.filter(reply => reply.status() != 200).map(misfit) == [gear_is_absent]
+  })
+}
+
+test "changes that add one name mean one position" {
+  with_server(() => {
+    team = studio.open()
+    for on in [10, 5, 10] {
+      expect team.propose_mixed(march(on), [adding(one_washer)]).status() == 201
+    }
+
+    is_absent = "409 position_absent MOTOR washer 2027-03-20 4"
+    expect misfit(team.enact(march(20), [("MOTOR", "washer", "WASHER", 3)])) == is_absent
+    expect team.decide(1, "approve").status() == 200 and team.decide(4, "approve").status() == 200
+    expect misfit(team.decide(2, "approve")) == "409 position_exists MOTOR washer 2027-03-10 1"
+    expect outcome(team.decide(3, "approve")) == "409 position_taken"
+    expect misfit(team.decide(1, "cancel")) == is_absent
+
+    for on in [15, 20] { expect team.plan("DUCK", 10, march(on)).status() == 201 }
+    impact = team.lead.get("/changes/1/impact")
+    expect touched_batches(impact) == [1] and differences(impact, 0) == ["WASHER 0 10"]
+
+    expect team.decide(4, "cancel").status() == 200 and team.decide(1, "cancel").status() == 200
+    for on in [1, 5, 10, 20] { expect team.positions("MOTOR", march(on)) == entered_motor }
+  })
+}
+
+const top_body: Swap = ("TOP", "body", "SHELL-2", 1)
+
+test "no decision leaves a recipe empty" {
+  with_server(() => {
+    team = studio.open()
+    (no_shell, is_empty) = (removing("TOP", "shell"), "409 empty_recipe TOP 2027-03-10")
+    expect emptied(team.enact_mixed(march(10), [no_shell])) == is_empty
+    expect emptied(team.lead.get("/changes/1/impact")) == is_empty
+    expect team.enact_mixed(march(10), [adding(top_body)]).status() == 200
+    expect team.decide(1, "approve").status() == 200
+    expect team.list("TOP", march(10)) == "SHELL-2 x1"
+    expect emptied(team.decide(2, "cancel")) == is_empty
+
+    // Without change 2, the top would have no parts.
+    _ = team.plan("TOP", 10, march(10))
+    expect differences(team.lead.get("/changes/2/impact"), 0) == ["SHELL-2 0 10"]
+
+    expect team.decide(1, "cancel").status() == 200 and team.decide(2, "cancel").status() == 200
+    expect team.enact_mixed(march(10), [no_shell, adding(top_body)]).status() == 200
+    expect outcome(team.enact_mixed(march(10), [adding(("MOTOR", "twin", "MOTOR", 1))]))
+      == "409 contains_itself"
+  })
+}
+
+test "of decisions at once that would each take a recipe's other position, just one passes" {
+  with_server(() => {
+    team = studio.open()
+    expect team.enact_mixed(march(5), [adding(top_body)]).status() == 200
+    for name in ["shell", "body"] { _ = team.propose_mixed(march(10), [removing("TOP", name)]) }
+    steps = [(1, "cancel"), (2, "approve"), (3, "approve")]
+    statuses = simulate(
+      only: [],
+      () => tasks.map_index(3, at => team.decide(steps[at].0, steps[at].1).status()),
+    )
+    expect statuses.sorted() == [200, 409, 409]
+    expect team.positions("TOP", march(10)) == if statuses[1] == 200 { "body" } else { "shell" }
+  })
+}
+
+test "proposals at once that add one name are both saved, for one position" {
+  with_server(() => {
+    team = studio.open()
+    ids = tasks.map_index(2, _ => team.propose_mixed(march(10), [adding(one_washer)]).int_at("id"))
+    expect ids.map(id => outcome(team.decide(id, "approve"))) == ["200", "409 position_taken"]
+  })
+}
+
+test "refusals come in their order, whichever has the earliest day" {
+  with_server(() => {
+    team = studio.open()
+    expect team.enact_mixed(march(2), [removing("CRAB", "screws")]).status() == 200
+    expect team.enact(march(20), [new_gear]).status() == 200
+    var items = List<Text>()
+    for (item, code) in [
+      (adding(("MOTOR", "twin", "MOTOR", 1)), "contains_itself"),
+      (removing("TOP", "shell"), "empty_recipe"),
+      (removing("MOTOR", "gear"), "position_absent"),
+      (adding(("CRAB", "screws", "SCREW", 1)), "position_taken"),
+    ] {
+      items.push(item)
+      id = team.propose_mixed(march(2), items).int_at("id")
+      expect outcome(team.decide(id, "approve")) == "409 {code}"
+      expect outcome(team.lead.get("/changes/{id}/impact")) == "409 {code}"
+    }
+
+    expect team.decide(6, "approve").text_at("error")
+      == "on 2027-03-02, another change removes CRAB's position screws"
+    move_clock(day)
+    for id in 3..=6 { expect outcome(team.decide(id, "approve")) == "409 too_late" }
+  })
+}
+
+test "a day that has begun neither gains nor loses a position" {
+  with_server(() => {
+    team = studio.open()
+    expect team.enact_mixed(march(2), washers_for_screws()).status() == 200
+    expect team.enact_mixed(march(3), [adding(top_body)]).status() == 200
+    for item in [removing("MOTOR", "gear"), adding(new_gear), removing("TOP", "shell")] {
+      expect team.propose_mixed(march(2), [item]).status() == 201
+    }
+
+    move_clock(day * 3)
+    expect outcome(team.decide(1, "cancel")) == "409 too_late"
+    for id in 3..=5 { expect outcome(team.decide(id, "approve")) == "409 too_late" }
+    expect team.positions("MOTOR", march(1)) == entered_motor
+    expect team.positions("MOTOR", march(2)) == "spring, gear, clip, washer"
+
+    // As with a taken position, there's no design to show for a misfit or an empty recipe.
+    expect team.lead.get("/changes/3/impact").text_at("refusal.code") == "too_late"
+    for id in [4, 5] {
+      expect outcome(team.lead.get("/changes/{id}/impact")) == "409 too_late"
+    }
+  })
+}
+
+const studio_before_actions: Sql = """
+  with parts as (
+    insert into part values
+      ('SCREW', 'Screw', 'bought'), ('WASHER', 'Washer', 'bought'), ('SPRING-1', 'Spring', 'bought'),
+      ('SPRING-2', 'Spring', 'bought'), ('MOTOR', 'Motor', 'assembly'), ('DUCK', 'Duck', 'toy'))
+  insert into recipe_position (assembly, name, part, quantity) values
+    ('MOTOR', 'spring', 'SPRING-1', 1), ('MOTOR', 'screws', 'SCREW', 2), ('DUCK', 'motor', 'MOTOR', 1);
+  insert into change (title, starts_on, proposed_by) values
+    ('Longer walk', '2027-03-10', 1), ('Tighter', '2027-03-20', 1);
+  insert into substitution values (1, 1, 'SPRING-2', 1), (2, 2, 'SCREW', 3)
+  """
+
+const approval_before_actions: Sql =
+  "update change set status = 'approved', approved_by = 1 where id = 1"
+
+const batch_before_actions: Sql = """
+  with built as (
+    insert into batch values (1, 'DUCK', 5, 'finished', '2027-02-01', '2027-02-02', '2027-02-02'))
+  insert into built_list values (1, jsonb_build_object(
+    'assembly', 'DUCK', 'on', '2027-02-02', 'units', 5, 'unpriced', '[]'::jsonb, 'clashes', '[]'::jsonb,
+    'parts', (select jsonb_agg(line) from (values
+      ('MOTOR', 'Motor', 'assembly', 5), ('SCREW', 'Screw', 'bought', 10), ('SPRING-1', 'Spring', 'bought', 5)
+    ) line (code, name, kind, count))))
+  """
+
+test "a studio from before there were actions is the same after the upgrade, and can gain a position" {
+  old_rows = [studio_before_actions, approval_before_actions, batch_before_actions]
+  test_db.run(main, database.Migrations.steps[..35], inserts: old_rows, () => {
+    team = Studio { designer: hire("designer"), buyer: hire("buyer"), lead: hire("lead") }
+    for id in [1, 2] {
+      expect team.lead.get("/changes/{id}").text_at("substitutions.0.action") == "replace"
+    }
+
+    expect team.list("DUCK", march(9)) == "MOTOR x1, SCREW x2, SPRING-1 x1"
+    expect team.list("DUCK", march(20)) == "MOTOR x1, SCREW x2, SPRING-2 x1"
+    expect team.decide(2, "approve").status() == 200
+    expect team.enact_mixed(march(2), [adding(one_washer)]).status() == 200
+    expect team.list("DUCK", march(20)) == "MOTOR x1, SCREW x3, SPRING-2 x1, WASHER x1"
+
+    move_clock(day)
+    expect batch_list(team, 1) == "2027-02-02: MOTOR x5, SCREW x10, SPRING-1 x5"
   })
 }
 
