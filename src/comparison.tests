@@ -2,7 +2,7 @@
 import json
 import random
 import server/scenarios { Reply, day, move_clock }
-import ./model { Batch, Change, Cost, Listing, Model, Retracted }
+import ./model { Batch, Change, Cost, Entry, Listing, Model, Objection, Retracted }
 import ./studio { Studio, Swap, march, outcome, rows }
 
 const bought: [Str] = ["SPRING-1", "SPRING-2", "GEAR-1", "GEAR-2", "SHELL-1", "SHELL-2", "SCREW"]
@@ -10,13 +10,15 @@ const bought: [Str] = ["SPRING-1", "SPRING-2", "GEAR-1", "GEAR-2", "SHELL-1", "S
 pub type Run {
   team: Studio,
   rng: random.Rng,
+  mixes_actions: Bool,
   expected: Model = Model {},
+  added: List<Entry> = [],               // Every `add` that has been proposed.
   pub readonly seen: Set<Text> = Set(),  // Each kind of step that was taken, with how it ended.
 }
 
 // The hen is three subassemblies deep, and holds gearboxes at two depths.
-pub fn Run.new(seed: Int) -> Run {
-  var run = Run { team: studio.open(), rng: random.new(seed) }
+pub fn Run.new(seed: Int, mixes_actions: Bool = false) -> Run {
+  var run = Run { team: studio.open(), rng: random.new(seed), mixes_actions }
   run.add("assembly", "GEARBOX", [("gear", "GEAR-2", 2), ("screws", "SCREW", 1)])
   run.add("assembly", "LEG", [("knee", "GEARBOX", 2), ("spring", "SPRING-1", 1)])
   run.add("assembly", "DRIVE", [("motor", "MOTOR", 1), ("legs", "LEG", 2)])
@@ -41,12 +43,22 @@ pub fn Run.step(edit self) {
     12..=13 => @pass_a_day()
     14..=15 => @expected.waiting.push(@propose())
     16..=17 => @approve_oldest()
-    18..=22 => @cancel()
+    18..=22 => @cancel_any()
     else => @approve(@propose())
   }
 
   expect_outlook(@team.lead.get("/outlook"), @expected)
   @expect_some_list()
+}
+
+// Tries one more approval, and then any cancellation that the model objects to in a way that this
+// run hasn't met. One that's picked at random seldom leaves a misfit or an empty recipe.
+pub fn Run.decide_more(edit self) {
+  @approve(@propose())
+  for change in @expected.approved.filter(change => change.starts > @expected.today) {
+    objections = @expected.without(change).objections()
+    if objections.any(each => not @seen.has("cancel: 409 {each.code}")) { @cancel(change) }
+  }
 }
 
 pub fn Run.expect_batch_lists(self) {
@@ -92,7 +104,16 @@ fn Run.expect_outcome(edit self, step: Str, reply: Reply, wanted: Str) {
 
 // Expects the reply that the model calls for, and moves the model on if that's a success.
 fn Run.expect_verdict(edit self, step: Str, reply: Reply, after: Model, success: Str = "200") {
-  if @expected.refusal_of(after) is some((code, on)) {
+  objections = after.objections()
+  if not objections.is_empty() {
+    named = Objection {
+      code: reply.text_at("code"),
+      details: json.decode<Map<Text, Text>>(reply.json_at("details")),
+    }
+
+    expect objections.has(named)
+    @expect_outcome(step, reply, "409 {named.code}")
+  } else if @expected.refusal_of(after) is some((code, on)) {
     @expect_outcome(step, reply, "409 {code}")
     expect reply.text_at("details.on") == march(on)
   } else {
@@ -120,6 +141,10 @@ fn Run.expect_some_list(edit self) {
   (on, units) = (@any_day(), 1 + @rng.below(500))
   reply = @team.lead.get("/parts/{whole}/list?on={march(on)}&units={units}")
   expect_listing(reply, @expected.listing(whole, on, units))
+  if @mixes_actions {
+    part = @team.lead.get("/parts/{whole}?on={march(on)}")
+    expect rows(part, "recipe", ["position", "part", "quantity"]) == @expected.recipe(whole, on)
+  }
 }
 
 fn expect_listing(reply: Reply, expected: Listing) {
@@ -215,6 +240,7 @@ fn Run.finish(edit self) {
 }
 
 fn Run.propose(edit self) -> Change {
+  if @mixes_actions { return @propose_mixed() }
   var places = copy @expected.originals, swaps = List<Swap>()
   @rng.shuffle(edit places)
   for place in places[..1 + @rng.below(3)] {
@@ -223,6 +249,54 @@ fn Run.propose(edit self) -> Change {
 
   starts = @expected.today + 1 + @rng.below(model.notice)
   Change { id: @team.proposed(march(starts), swaps), starts, entries: swaps.map(model.entry_of) }
+}
+
+// There are few of these, so that changes often meet.
+const contested: [(Str, Str)] = [
+  ("TOP", "shell"),
+  ("TOP", "body"),
+  ("GEARBOX", "gear"),
+  ("GEARBOX", "screws"),
+  ("MOTOR", "gear"),
+  ("MOTOR", "washer"),
+  ("MOTOR", "Zip"),
+  ("DUCK", "motor"),
+  ("HEN", "beak"),
+]
+
+fn Run.propose_mixed(edit self) -> Change {
+  starts = @expected.today + 1 + @rng.below(model.notice)
+  var places = copy contested, entries = List<Entry>(), items = List<Text>()
+
+  // The top has just two, so it's the likeliest to be left empty.
+  if @rng.below(3) == 0 { places.retain(place => place.0 == "TOP") }
+  @rng.shuffle(edit places)
+  for (assembly, position) in places[..1 + @rng.below(2)] {
+    swap: Swap = (assembly, position, @component(), 1 + @rng.below(3))
+    var entry = model.entry_of(swap)
+    entry.action = @some_action(entry, starts)
+    items.push(match entry.action {
+      "add" => studio.adding(swap)
+      "remove" => studio.removing(assembly, position)
+      else => studio.replacing(swap)
+    })
+
+    if entry.action == "add" { @added.push(entry) }
+    entries.push(entry)
+  }
+
+  Change { id: @team.propose_mixed(march(starts), items).int_at("id"), starts, entries }
+}
+
+// This can always be proposed, and it usually fits.
+fn Run.some_action(edit self, place: Entry, starts: Int) -> Text {
+  if not (@expected.originals + @added).any(known => known.shares_place(place)) { return "add" }
+  if @rng.below(10) == 0 { return @pick(["add", "replace", "remove"]) }
+  if @expected.is_present(place, starts - 1) {
+    @pick(["replace", "remove", "remove"])
+  } else {
+    "add"
+  }
 }
 
 fn Run.approve_oldest(edit self) {
@@ -238,7 +312,7 @@ fn Run.approve(edit self, change: Change) {
   }
 
   after = Model { ..copy @expected, approved: @expected.approved + [change] }
-  if after.has_loop() {
+  if after.has_loop() or not after.objections().is_empty() {
     expect impact.body == reply.body
   } else {
     expect impact.json_at("refusal") == if reply.status() == 200 { "null" } else { reply.body }
@@ -265,10 +339,12 @@ fn expect_touched(impact: Reply, before: Model, after: Model) {
       .filter(((_, _, differences)) => not differences.is_empty())
 }
 
-fn Run.cancel(edit self) {
-  if @expected.approved.is_empty() { return }
-  var after = copy @expected
-  change = after.approved.remove(@rng.below(after.approved.size))
+fn Run.cancel_any(edit self) {
+  if not @expected.approved.is_empty() { @cancel(@pick(@expected.approved)) }
+}
+
+fn Run.cancel(edit self, change: Change) {
+  after = @expected.without(change)
   if not after.has_loop() {
     expect_touched(@team.lead.get("/changes/{change.id}/impact"), after, @expected)
   }

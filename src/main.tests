@@ -1296,6 +1296,27 @@ test "the server agrees with a plain model" {
   })
 }
 
+test "the server agrees with a plain model when changes add and remove positions" {
+  set_time_limit(120s)
+  seed = each(3, 5, 6)  // These meet all of the refusals below, which many seeds don't.
+  with_server(() => {
+    var run = comparison.Run.new(seed, mixes_actions: true)
+    for _ in 0..150 {
+      run.step()
+      run.decide_more()
+    }
+
+    run.expect_batch_lists()
+    run.build_what_is_due()
+    for step in ["approve", "cancel"] {
+      expect run.seen.has("{step}: 200")
+      for code in ["position_exists", "position_absent", "empty_recipe", "incompatible"] {
+        expect run.seen.has("{step}: 409 {code}")
+      }
+    }
+  })
+}
+
 test "each write is open to one role, and every route needs a token" {
   with_server(() => {
     team = studio.open()

@@ -1,13 +1,22 @@
 // A slow, plain model of the studio that `studio.open` sets up, written from the spec's words. It
 // calls none of the program's code. Days are days of March 2027.
-import ./studio { Swap }
+import ./studio { Swap, march }
 
 // No change starts more than this many days from today.
 pub const notice = 7
 
 pub const assemblies: [Str] = ["MOTOR", "GEARBOX", "LEG", "DRIVE"]
 
-pub data Entry { assembly: Text, position: Text, part: Text, quantity: Int, change: Int? = none }
+// A "remove" has no use for its part and quantity.
+pub data Entry {
+  assembly: Text,
+  position: Text,
+  part: Text,
+  quantity: Int,
+  action: Text = "replace",
+  change: Int? = none,
+}
+
 pub data Change { id: Int, starts: Int, entries: List<Entry> }
 pub data Batch { id: Int, toy: Text, units: Int, entered: Int, on: Int }
 pub data Clash { on: Int, toy: Text, first: Text, second: Text }
@@ -48,7 +57,7 @@ pub fn entry_of(swap: Swap) -> Entry {
   Entry { assembly: swap.0, position: swap.1, part: swap.2, quantity: swap.3 }
 }
 
-fn Entry.shares_place(self, other: Entry) -> Bool {
+pub fn Entry.shares_place(self, other: Entry) -> Bool {
   @assembly == other.assembly and @position == other.position
 }
 
@@ -62,11 +71,29 @@ fn Model.entries_on(self, day: Int) -> List<Entry> {
           ..copy entry,
           change: change.id,
         })) {
-      entries = entries.map(entry => if entry.shares_place(new) { new } else { entry })
+      entries.retain(entry => not entry.shares_place(new))
+      if new.action != "remove" { entries.push(new) }
     }
   }
 
   entries
+}
+
+pub fn Model.is_present(self, place: Entry, day: Int) -> Bool {
+  @entries_on(day).any(entry => entry.shares_place(place))
+}
+
+// The entered positions come first, in their order, and then the others by name.
+pub fn Model.recipe(self, whole: Str, day: Int) -> List<Text> {
+  @entries_on(day)
+    .filter(entry => entry.assembly == whole)
+    .sorted_by(
+      entry => (
+        @originals.find_where(each => each.shares_place(entry)) else @originals.size,
+        entry.position[..],
+      )
+    )
+    .map(entry => "{entry.position} {entry.part} {entry.quantity}")
 }
 
 // Takes a toy apart on the bench, with an item for each single piece.
@@ -172,6 +199,51 @@ pub fn Model.refusal_of(self, after: Model) -> (Text, Int)? {
   }
 
   none
+}
+
+// A refusal's code, and all of its details.
+pub data Objection { code: Text, details: Map<Text, Text> }
+
+fn Model.misfits_on(self, day: Int) -> List<Objection> {
+  var found = List<Objection>()
+  for change in @approved.filter(change => change.starts == day) {
+    for entry in change.entries {
+      was_present = @is_present(entry, day - 1)
+      if was_present != (entry.action == "add") { continue }
+      found.push(Objection {
+        code: if was_present { "position_exists" } else { "position_absent" },
+        details: Map.of_pairs([
+          ("assembly", entry.assembly),
+          ("position", entry.position),
+          ("on", march(day)),
+          ("change", "{change.id}"),
+        ]),
+      })
+    }
+  }
+
+  found
+}
+
+fn Model.empty_recipes_on(self, day: Int) -> List<Objection> {
+  entries = @entries_on(day)
+  @originals
+    .filter(original => not entries.any(entry => entry.assembly == original.assembly))
+    .map(original => Objection {
+      code: "empty_recipe",
+      details: Map.of_pairs([("assembly", original.assembly), ("on", march(day))]),
+    })
+}
+
+// Returns the earliest misfits, or else the earliest empty recipes. A refusal may name any of them.
+pub fn Model.objections(self) -> List<Objection> {
+  days = List.filled_by(@today + notice, at => at + 1)
+  by_day = days.map(day => @misfits_on(day)) + days.map(day => @empty_recipes_on(day))
+  by_day.first_where(found => not found.is_empty()) else return []
+}
+
+pub fn Model.without(self, change: Change) -> Model {
+  Model { ..copy self, approved: @approved.filter(other => other.id != change.id) }
 }
 
 pub fn Model.is_taken(self, change: Change) -> Bool {
