@@ -1,19 +1,10 @@
 #!/usr/bin/env python3
 """Runs two copies of the built server on one database, with a large studio and racing approvals."""
 import os
-from concurrent.futures import ThreadPoolExecutor
-from studio import add, add_motor, call, day, forbid, lead, must_add, ok, open_studio, propose, timed
+from studio import add, add_motor, approve_at_once, day, forbid, lead, must_add, ok, open_studio, propose, timed
 
 TOYS = int(os.environ.get("TOYS", 400))
 DATES = int(os.environ.get("DATES", 250))
-
-
-def approve_at_once(ids):
-    def approve(at):
-        return call(lead, "POST", f"/changes/{ids[at]}/approve", None, at % 2)[0]
-
-    with ThreadPoolExecutor(len(ids)) as pool:
-        return sorted(pool.map(approve, range(len(ids))))
 
 
 def race():

@@ -1,5 +1,6 @@
 """Helpers for the scripts, which run two copies of the built server on one database."""
 import contextlib, datetime, json, os, subprocess, time, urllib.error, urllib.request
+from concurrent.futures import ThreadPoolExecutor
 
 ADMIN = "a token that is only for this script"
 PORTS = [int(os.environ["PORT"]), int(os.environ["PORT"]) + 1]
@@ -68,10 +69,20 @@ def forbid(first, second):
     return ok(designer, "POST", "/incompatibilities", {"first": first, "second": second, "reason": "It jams."})["id"]
 
 
-def propose(starts_on, swaps):
-    substitutions = [{"assembly": a, "position": p, "part": part, "quantity": n} for a, p, part, n in swaps]
+def propose(starts_on, swaps=(), adds=(), removes=()):
+    fields = "action", "assembly", "position", "part", "quantity"
+    actions = [("replace", swaps), ("add", adds), ("remove", removes)]
+    substitutions = [dict(zip(fields, (action, *item))) for action, items in actions for item in items]
     body = {"title": "A change", "starts_on": starts_on, "substitutions": substitutions}
     return ok(designer, "POST", "/changes", body)["id"]
+
+
+def approve_at_once(ids):
+    def approve(at):
+        return call(lead, "POST", f"/changes/{ids[at]}/approve", None, at % 2)[0]
+
+    with ThreadPoolExecutor(len(ids)) as pool:
+        return sorted(pool.map(approve, range(len(ids))))
 
 
 def add_motor(dates):
