@@ -15,6 +15,11 @@ pub fn with_change(before: Design, change: Change, today: Date) -> Design {
     identical(result, Design { ..before, revisions: result.revisions })
   }
 
+  // Every substitution that's still to start fits, and no recipe is empty from today on.
+  claim if succeeds {
+    all_fit(result, today.day_number()) and none_is_empty(result, today.day_number())
+  }
+
   // No toy gains a clash, on any day from today on.
   claim every day: Day, toy: Text, pair: Pair {
     if succeeds and today.day_number() <= day < end_of_time and before.recipes.has(toy) {
@@ -86,6 +91,11 @@ pub fn without_change(before: Design, change: Change, today: Date) -> Design {
     identical(result, Design { ..before, revisions: result.revisions })
   }
 
+  // Every substitution that's still to start fits, and no recipe is empty from today on.
+  claim if succeeds {
+    all_fit(result, today.day_number()) and none_is_empty(result, today.day_number())
+  }
+
   // No toy gains a clash, on any day from today on.
   claim every day: Day, toy: Text, pair: Pair {
     if succeeds and today.day_number() <= day < end_of_time and before.recipes.has(toy) {
@@ -154,6 +164,19 @@ pub proof fn begun_days_keep_their_parts(
 
   if without_change(before, change, today) returns after {
     same_lines_hold_the_same(before, after, day, toy, part, max_lines)
+  }
+}
+
+// A check only looks ahead, but what held on the earlier days still does. So no series of decisions
+// leaves a misfit or an empty recipe on any day.
+pub proof fn every_day_stays_sound(before: Design, change: Change, today: Date, from: Day) {
+  require all_fit(before, from) and none_is_empty(before, from)
+  claim if with_change(before, change, today) returns after {
+    all_fit(after, from) and none_is_empty(after, from)
+  }
+
+  claim if without_change(before, change, today) returns after {
+    all_fit(after, from) and none_is_empty(after, from)
   }
 }
 
