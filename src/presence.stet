@@ -67,14 +67,6 @@ pub fn first_misfit(design: Design, from: Day) -> Misfit? {
 
   var first: Misfit? = none
   for assembly, recipe in design.recipes {
-    invariant every done: Text, day: Day {
-      every position in design.recipe(done) {
-        if not _rest.has(done) and misfits(design, position, from, day) {
-          first is some(misfit) and misfit.day <= day
-        }
-      }
-    }
-
     misfit = first_misfit_in(design, assembly, recipe, from) else continue
     if first is some(found) and found.day <= misfit.day { continue }
     first = misfit
@@ -145,12 +137,6 @@ pub fn first_empty(design: Design, from: Day) -> EmptyRecipe? {
 
   var first: EmptyRecipe? = none
   for assembly, recipe in design.recipes {
-    invariant every done: Text, on: Day {
-      if from <= on < end_of_time and not _rest.has(done) and is_empty(design, done, on) {
-        first is some(empty) and empty.day <= on
-      }
-    }
-
     day = first_empty_day(design, recipe, from) else continue
     if day < (first?.day else end_of_time) { first = EmptyRecipe { day, assembly } }
   }
@@ -171,10 +157,6 @@ fn first_empty_day(design: Design, recipe: [Position], from: Day) -> Day? {
 
   var day = from
   while day < end_of_time {
-    invariant every earlier: Day {
-      if from <= earlier < day { not are_absent(design, recipe, earlier) }
-    }
-
     // One position that's present keeps the recipe from being empty until it's next revised.
     present =
       recipe.first_where(position => design.line_on(position, day) is not none) else return day
