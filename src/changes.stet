@@ -52,10 +52,17 @@ data Substitution is Row {
   part: Code?,
   quantity: Quantity?,
 }
-  where (action is :remove) == (part is none) and (part is none) == (quantity is none),
-    "must have a part and a quantity, or neither if it's a remove"
 
 Substitution is Json { writes_null = true }
+
+fn check_suits(action: Action, field: Str, is_given: Bool) {
+  match (action, is_given) {
+    (:replace | :add, false) => fail error.with_field(error.bad_request("is needed"), field)
+    (:remove, true) =>
+      fail error.with_field(error.bad_request("must be left out of a remove"), field)
+    else => {}
+  }
+}
 
 data Proposal is Json { title: Name, starts_on: Date, substitutions: List<Substitution> }
 
@@ -70,6 +77,11 @@ data NewSubstitution is Row {
 // A proposal isn't checked for fit or clashes. It changes nothing yet, and what it would meet may
 // differ by the time that it's approved.
 fn propose(designer: Designer, edit tx: Tx, new: Proposal) -> Created<Summary> {
+  for at, each in new.substitutions {
+    check_suits(each.action, "substitutions[{at}].part", each.part is not none)
+    check_suits(each.action, "substitutions[{at}].quantity", each.quantity is not none)
+  }
+
   error.check(not new.substitutions.is_empty(), "a change needs a substitution", code: "bad_change")
   checks.refuse_begun(new.starts_on.day_number(), calendar.today(edit tx))
   turn = access.take_turn(edit tx)

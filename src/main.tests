@@ -964,21 +964,26 @@ test "a proposal is refused whole if a substitution doesn't suit its action or n
   with_server(() => {
     team = studio.open()
     washer = adding(("MOTOR", "washer", "WASHER", 1))
-    for fields in [
-      `"action":"drop"`,
-      `"action":null,"part":"CLIP","quantity":1`,
-      `"action":"remove","part":"CLIP"`,
-      `"action":"remove","quantity":1`,
-      `"action":"remove","part":"CLIP","quantity":1`,
-      `"action":"add","part":"CLIP"`,
-      `"action":"add","quantity":1`,
-      `"action":"add","part":"CLIP","quantity":1000001`,
-      `"action":"replace","part":null,"quantity":null`,
-      `"part":"CLIP"`,
+    for (fields, at_fault) in [
+      (`"action":"drop"`, "action"),
+      (`"action":null,"part":"CLIP","quantity":1`, "action"),
+      (`"action":"remove","part":"CLIP"`, "part"),
+      (`"action":"remove","quantity":1`, "quantity"),
+      (`"action":"remove","part":"CLIP","quantity":1`, "part"),
+      (`"action":"add","part":"CLIP"`, "quantity"),
+      (`"action":"add","quantity":1`, "part"),
+      (`"action":"add","part":"CLIP","quantity":1000001`, "quantity"),
+      (`"action":"replace","part":null,"quantity":null`, "part"),
+      (`"part":"CLIP"`, "quantity"),
     ] {
       unsuited = "\{\"assembly\":\"MOTOR\",\"position\":\"gear\",{fields}}"
-      expect team.propose_mixed(march(10), [washer, unsuited]).status() == 400
+      refused = team.propose_mixed(march(10), [washer, unsuited])
+      expect refused.status() == 400 and refused.text_at("field") == "substitutions[1].{at_fault}"
     }
+
+    expect team.propose_mixed(march(1), [
+      `{"assembly":"MOTOR","position":"gear","quantity":1}`,
+    ]).body == `{"error":"substitutions[0].part: is needed","field":"substitutions[0].part"}`
 
     for (item, refusal) in [
       (adding(("SCREW", "head", "CLIP", 1)), "400 bad_change"),
