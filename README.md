@@ -2,7 +2,9 @@
 
 An HTTP service, on Postgres, that keeps a toy studio's parts lists and the dated changes to them. It gives any toy's parts and costs for any day, refuses a change that would put incompatible parts in one toy on any date, and shows which planned batches a change touches.
 
-A toy or an assembly has a *recipe* of named *positions*, each holding so many of one part. A *substitution* puts another part or quantity in a position. A *change* is a set of linked substitutions with one start date. NOTES.md has the finer rules.
+A toy or an assembly has a *recipe* of named *positions*, each holding so many of one part. A *substitution* has an `action`: `replace`, the default, puts another part or quantity in a position, `add` puts in a new position, and `remove` takes one out. A *change* is a set of linked substitutions with one start date. NOTES.md has the finer rules.
+
+A substitution *fits* if, on the day before it starts, its position is absent for an `add`, and present for a `replace` or a `remove`. An approval or a cancellation is refused if it would leave any approved substitution that doesn't fit (`position_exists` or `position_absent`), or a recipe with no position (`empty_recipe`). So **a later change may have to be canceled first.** If a gear is to be replaced in April, it can't be removed in March until that change is canceled. A misfit's `details` name its `change`.
 
 A link binds only its own change. If a spring and a gear are linked for April, another change can still bring in that spring alone in March. **To keep two parts apart in every change, record them as incompatible.**
 
@@ -16,7 +18,7 @@ Postgres 14 or later has to be installed. This serves a development database at 
     export ADMIN_TOKEN=$(openssl rand -hex 16)
     stet run
 
-`stet release` builds it into out/. That needs `ADMIN_TOKEN` and `DATABASE_URL`, and also reads `HOST`, `PORT` and `HOSTS`. Several copies can share a database. Stop any build from before retractions were kept before you upgrade, since it would take a retracted finding for a standing one. It won't start on an upgraded database.
+`stet release` builds it into out/. That needs `ADMIN_TOKEN` and `DATABASE_URL`, and also reads `HOST`, `PORT` and `HOSTS`. Several copies can share a database. Stop any build from before substitutions had actions before you upgrade, since it would take an `add` for a `replace`, or fail. One from before retractions were kept would also take a retracted finding for a standing one. Neither will start on an upgraded database.
 
 In another shell with the same `ADMIN_TOKEN`, try a spring that's too strong for the old gear:
 
@@ -49,6 +51,20 @@ api $lead /changes/2/approve -X POST   # approved
 api $lead /batches/1/list              # 3000 of GEAR-2 and 1000 of SPRING-2, for 140 yuan
 ```
 
+Then have the motor lose its gears and gain a washer:
+
+```sh
+api $designer /parts --json '{"code":"WASHER","name":"Washer","kind":"bought"}'
+api $designer /changes --json '{"title":"Direct drive","starts_on":"2040-05-15","substitutions":[
+  {"action":"remove","assembly":"MOTOR","position":"gear"},
+  {"action":"add","assembly":"MOTOR","position":"washer","part":"WASHER","quantity":2}]}'
+api $lead /changes/3/approve -X POST   # approved
+api $lead /batches/1/list              # 1000 of SPRING-2 and 2000 of WASHER, and no gears
+api $designer /changes --json '{"title":"Sooner","starts_on":"2040-04-01","substitutions":[
+  {"action":"remove","assembly":"MOTOR","position":"gear"}]}'
+api $lead /changes/4/approve -X POST   # refused: change 2 needs the gear on 2040-05-01
+```
+
 ## Routes
 Every route but `/healthz` needs a bearer token. Anyone who has one may read everything.
 
@@ -59,7 +75,7 @@ Every route but `/healthz` needs a bearer token. Anyone who has one may read eve
 | designer | `POST /parts` | `code`, `name`, `kind` (`bought`, `assembly` or `toy`), `recipe` |
 | designer | `POST /incompatibilities` | `first`, `second`, `reason` |
 | designer | `DELETE /incompatibilities/:id` | None. It retracts a standing finding |
-| designer | `POST /changes` | `title`, `starts_on`, `substitutions` |
+| designer | `POST /changes` | `title`, `starts_on`, `substitutions`. Each has an `action`, an `assembly` and a `position`, and a `part` and a `quantity` unless it's a `remove` |
 | buyer | `PUT /parts/:code/costs/:starts_on` | `unit_cost`, in yuan, to four places |
 | lead | `POST /changes/:id/approve`, `/reject` or `/cancel` | |
 | lead | `POST /batches` | `toy`, `units`, `planned_for` |
@@ -80,11 +96,12 @@ An error is JSON with an `error` in words. A refusal has a `code` too, and `deta
 
 ## What's proved
 These hold for any rows that the database returns.
-- **Loading.** The design has exactly the toys, recipes, incompatibilities and approved substitutions in those rows. Each position holds its latest substitution that has started, or else its original.
+- **Loading.** The design has exactly the toys, recipes, incompatibilities and approved substitutions in those rows. Each position holds its latest substitution that has started, or else its original. It's absent, and counts for nothing, if that's a `remove` or there's neither.
 - **Lists.** A list has each part that its toy or assembly holds that day, once, and no others. The count is the quantities multiplied down through the subassemblies and added up, times the number of units. The clashes are exactly the incompatible pairs that the toy holds.
-- **Checks.** An approval, a cancellation or a new toy passes its check only if it adds no clash, no loop and no list that's too large, on any day from today on. Nor does an approval pass if one of its substitutions supplies either part of a clash that the toy already had. One that does none of those passes, unless its first day has begun or its position is taken. A new toy or assembly is only accepted once it has passed.
+- **Checks.** An approval, a cancellation or a new toy passes its check only if it adds no clash, no loop and no list that's too large, on any day from today on. Nor does an approval pass if one of its substitutions supplies either part of a clash that the toy already had. One that does none of those passes, unless its first day has begun, its position is taken, or it would leave a misfit or an empty recipe. A new toy or assembly is only accepted once it has passed.
+- **Positions.** An approval or a cancellation passes only if every approved substitution that's still to start then fits, and no recipe is empty from today on. If that held of the earlier days, it still does. Where all fit, an absent position comes in only by an `add`, and an `add` never displaces a part.
 - **Approval.** All of the change's substitutions are in force on its first day, and none before. It displaces no other change's substitution on that one's first day.
-- **Cancellation.** All of the change's substitutions are taken out, and every other stays. Neither this nor an approval alters any count today or in the past.
+- **Cancellation.** All of the change's substitutions are taken out, and every other stays. Neither this nor an approval alters any position or count today or in the past.
 - **Saving.** No route, even one that's added later, gets to the statement that approves or cancels a change unless that change has passed its check in the same transaction, and its first day is still to come by the date that's read under the midnight lock. Loading the rows with just that change's added or taken away gives the substitutions that were checked. No route skips the read-back that's described below.
 - **Unbuildable dates.** Each toy that an outlook shows holds that pair on that date. From today on, no toy has a clash before the first date, and each toy that has one is shown with its earliest.
 - **Planned batches.** A planned batch's list has the exact parts for its toy and units, on its planned day or today, whichever is later.
@@ -98,21 +115,23 @@ The proofs stop at SQL, at the clock and at JSON. They don't see which rows a st
 The database refuses any write that would break one of these:
 - A change begins as proposed, and is approved or rejected once. Only an approved one can be canceled. Neither an approval nor a cancellation can begin once the change's first day has.
 - A change's date and substitutions never change, and none is added once it's decided.
-- No two approved changes fill one position on one day.
-- A part and its recipe stay as they were entered. No position is rewritten, removed or added later.
+- No two approved changes name one position on one day.
+- A part and its recipe stay as they were entered. A position that's recorded later holds nothing of its own, isn't in a bought part, and is added by a saved change.
+- A `remove` has no part or quantity, and every other substitution has both.
 - A finished batch has a stored list for its own toy, day and units, and neither is ever altered.
 - A finding is never deleted or rewritten, and is retracted once at most. Just one for each pair stands.
 
 Each approval and cancellation also reads the approved substitutions back before it commits, and is undone unless they're the ones that it checked.
 
 ## What's only tested
-- That the statements load and save the right rows, which leaves retracted findings out of every check; that an outlook and an impact are made from the right design and date; that the right batches are compared; and the reason and the day that a refusal gives. Random runs of the server are compared with a plain model for these. They have three levels of subassemblies, loops, passing days, costs, retracted incompatibilities, and overdue and finished batches. Each ends by finishing every batch that's due or overdue, which has to keep the list that it showed.
+- That the statements load and save the right rows, which leaves retracted findings out of every check, and gives it every position that its change or an approved one adds; that an outlook and an impact are made from the right design and date; that the right batches are compared; the order of a recipe; and the reason and the details that a refusal gives. Random runs of the server are compared with a plain model for these. They have three levels of subassemblies, loops, added and removed positions, passing days, costs, retracted incompatibilities, and overdue and finished batches. Each ends by finishing every batch that's due or overdue, which has to keep the list that it showed.
 - That a decision which is under way at midnight never alters a list or an impact that has been read, or a batch that has been finished, for the new day. Midnight is tried at each round trip of an approval and of a cancellation. Every server takes the date from the database's clock.
-- That approvals at the same moment can't clash, even on two servers, or with a cancellation, and that a crash or a retry never leaves half a change or half a finished batch.
+- Which proposals get 400, and that a database from before there were actions reads as it did.
+- That approvals at the same moment can't clash, misfit or empty a recipe, even on two servers, or with a cancellation, and that a crash or a retry never leaves half a change or half a finished batch.
 - That slow decisions get through among other writes, and that slow reads don't hold up parts lists. That's slow/busy_studio.py, which the gate doesn't run.
 - Costs, a batch's `overdue`, signing in, which role each route asks for, and the hour of Shenzhen's midnight.
 
 ## Size
-A check expands every toy for each future date on which it changes. With 1,000 toys of 100 lines, all sharing a motor that changes on 250 future dates, an approval took 1.5 s, an impact 3 s and a parts list 20 ms. An approval takes twice as long if every toy already has a clash. A decision whose check needs over 20 s fails, and saves nothing.
+A check expands every toy for each future date on which it changes. With 1,000 toys of 100 lines, all sharing a motor that changes on 250 future dates, an approval took 1.5 s, an impact 3 s and a parts list 20 ms. An approval takes twice as long if every toy already has a clash. A decision whose check needs over 20 s fails, and saves nothing. A proposal of 11,500 adds, which nearly fills a request, took 2 s to save.
 
 Approvals and cancellations take turns, and one fails with 503 if it isn't done within 30 s. Its check holds one of its server's cores, so requests on that core wait, and `/healthz` answers 503 once that has lasted a second. Give a monitor 30 s before it acts on that. Each write that's waiting for its turn holds one of its server's 16 database connections, so a burst of them can hold up reads too. A server that freezes in the middle of a decision can hold up the others' lists, impacts, finishes and design writes for 20 s.
