@@ -128,7 +128,7 @@ Each approval and cancellation also reads the approved substitutions back before
 - That a decision which is under way at midnight never alters a list or an impact that has been read, or a batch that has been finished, for the new day. Midnight is tried at each round trip of an approval and of a cancellation. Every server takes the date from the database's clock.
 - Which proposals get 400, and that a database from before there were actions reads as it did.
 - That approvals at the same moment can't clash, misfit or empty a recipe, even on two servers, or with a cancellation, and that a crash or a retry never leaves half a change or half a finished batch.
-- That slow decisions get through among other writes, and that slow reads don't hold up parts lists. That's slow/busy_studio.py, which the gate doesn't run.
+- That slow decisions get through among other writes, and that slow reads don't hold up parts lists. That's slow/busy_studio.py, which the gate doesn't run. Nor does it run slow/long_history.py, which has a large proposal meet 300,000 approved substitutions.
 - Costs, a batch's `overdue`, signing in, which role each route asks for, and the hour of Shenzhen's midnight.
 
 ## Size

@@ -72,9 +72,12 @@ spec fn is_revised_by(design: Design, rows: [ApprovedRow]) -> Bool {
 // day, and is left out so that proposals which go nowhere can't slow every list and check.
 pub fn load(edit tx: Tx, without_change: Int? = none) -> Catalog {
   parts = tx.all<Part>("select * from {access.parts()} order by code")
+
+  // With an `or` in place of the union, Postgres scans a long subquery again for every position.
   positions = tx.all<PositionRow>("""
-    select * from {access.positions()}
-    where part is not null or id in (
+    select * from {access.positions()} where part is not null
+    union all
+    select * from {access.positions()} where part is null and id in (
       select position_id from {access.changes()} join {access.substitutions()} on change_id = change.id
       where status = 'approved' or change_id = {without_change})
     order by id
