@@ -1,7 +1,7 @@
 # Notes
 
 ## Open questions about the spec
-There are none.
+- May an approved change be moved once a later finding says that one of its parts clashes? For now it may, if that makes no day worse, since a refusal to postpone it would only leave the toy unbuildable sooner. A fresh approval of the same change would be refused.
 
 ## Rules that must always hold
 1. No change puts incompatible parts in one toy, on its first day or on any later one.
@@ -10,11 +10,13 @@ There are none.
 4. A finished batch keeps the list that it was built from.
 5. Once a day has begun, no change alters that day's parts, and it neither gains nor loses a position.
 6. The first unbuildable date that we show is real, and there's no earlier one from today on.
-7. Only a production lead approves a change, only a designer proposes one, and only a buyer enters a cost.
+7. Only a production lead approves or moves a change, only a designer proposes one, and only a buyer enters a cost.
 8. A batch that's due or overdue, and is finished as built today, keeps exactly the parts and counts that its list showed today.
 9. A finding is never lost or rewritten. It's retracted once at most, and a retracted one never blocks anything.
 10. Every approved substitution fits: on the day before it starts, its position is absent for an `add`, and present for a `replace` or a `remove`. So a removed position returns only by an `add`.
-11. No toy or assembly is ever left without a position, whatever is approved or canceled, in any order or at once.
+11. No toy or assembly is ever left without a position, whatever is approved, moved or canceled, in any order or at once.
+12. A moved change is the same change: it keeps its id, title, substitutions, status, proposer and approver.
+13. A move shifts just that change. Every other change, and every batch, keeps its own date.
 
 ## Other rules that a user would notice
 - "Today" is the date in Shenzhen (UTC+8), by the database's clock.
@@ -23,7 +25,7 @@ There are none.
 - Substitutions are linked by being in one change, which has one start date and is approved whole. Two changes can't be linked afterward: propose one that has the substitutions of both.
 - A link binds only its own change. Another change may bring in one of its parts alone, unless a finding forbids that.
 - A change can't start today or be backdated. It has to be approved by the day before it starts.
-- An approval or a cancellation is refused as too late if the change's first day begins while it's being checked.
+- An approval or a cancellation is refused as too late if the change's first day begins while it's being checked. So is an approved change's move, if its old day or its new one does.
 - Writes to parts, incompatibilities and changes take turns, so they wait while an approval is being checked.
 - A substitution lasts until the next approved one for the same position. Changes may be approved in any order, but two can't name one position on the same day, whatever their actions.
 - A recipe can only be edited by substitutions. Parts are never deleted.
@@ -32,7 +34,10 @@ There are none.
 - A proposal gets 400 for an unknown or null action, for fields that don't suit its action, for a position that it names twice or an `add` to a bought part (`bad_change`), and for an `add` to an unknown assembly (`unknown_part`). A `replace` or a `remove` has to name a position that was entered, or that a saved change of any status adds (`unknown_position`).
 - A proposal that would clash, misfit or empty a recipe is saved. It's the approval that's refused.
 - A decision's refusals come in this order: `too_late`, `position_taken`, a misfit (`position_exists` or `position_absent`), `empty_recipe`, and then clashes, loops and size. Among several misfits, or several empty recipes, one of the earliest is named.
-- An approved change can be canceled, whole, until the day before it starts, unless that would add a clash or a loop, or leave a misfit, an empty recipe or a list that's too large. A rejected or canceled change is final, and to move a change's date you propose it again.
+- An approved change can be canceled, whole, until the day before it starts, unless that would add a clash or a loop, or leave a misfit, an empty recipe or a list that's too large. A rejected or canceled change is final.
+- A move gets 409 `wrong_status` for a rejected or canceled change, and then `too_late` unless the new day is after today, even if it's the day that the change has. Otherwise a move to that same day alters nothing, not even `moved_by`.
+- A proposal's move has no other check, even if it missed its day. An approved change's move is a decision, with a decision's refusals, and is `too_late` once the old day has begun. It's judged by the design that it leaves, so a change that can't be canceled may still be moved.
+- A move is refused for a clash that it adds, even between other changes' parts on the days that it gives up. It's also refused if the change would supply a part of a standing clash, on a day when it supplied neither.
 - An impact is refused with 409 if the change is rejected or canceled, or if it leaves no design to show: its position is taken that day, a substitution wouldn't fit, or an assembly would be empty, contain itself or be too large. The 409 is then its approval's, which is `too_late` once its first day has begun.
 - An approved change's impact never fails for a misfit or an empty recipe. In the design without it, every other `add` or `replace` still fills its position, every other `remove` empties it, and an empty recipe has no parts.
 - A change touches a planned batch if it alters the count of some part on that batch's day, which is today if it's overdue. Touched batches are in order of `planned_for`, and then of id. A touched batch's `differences` is null if the toy would have no list at all without the change.
