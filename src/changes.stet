@@ -1,5 +1,5 @@
 // The routes for changes. A change's substitutions are linked: they have no date or status of their
-// own, so they can only be approved, started and canceled together.
+// own, so they can only be approved, moved, started and canceled together.
 import error
 import format
 import json { Json }
@@ -25,6 +25,7 @@ pub fn add_routes(edit router: http.Router<Text>) {
   router.change("POST /changes/:id/approve", approve)
   router.change("POST /changes/:id/reject", reject)
   router.change("POST /changes/:id/cancel", cancel)
+  router.change("POST /changes/:id/move", move)
 }
 
 pub type Status = proposed | approved | rejected | canceled
@@ -39,6 +40,7 @@ pub data Summary is Row {
   proposed_by: Int,
   approved_by: Int?,
   closed_by: Int?,  // This is whoever rejected or canceled it.
+  moved_by: Int?,   // This is whoever last moved it.
 }
 
 pub Summary is Json { writes_null = true }
@@ -229,6 +231,18 @@ fn reject(lead: Lead, edit tx: Tx, id: Int) -> Summary {
   set_status(lead, turn, edit tx, summary, :rejected)
 }
 
+data Move is Json { starts_on: Date }
+
+fn move(lead: Lead, edit tx: Tx, id: Int, wanted: Move) -> Summary {
+  to = wanted.starts_on
+  turn = access.take_turn(edit tx)
+  summary = find(edit tx, id)
+  summary.check_status(:proposed)
+  checks.refuse_begun(to.day_number(), calendar.today(edit tx))
+  if to == summary.starts_on { return summary }
+  set_date(lead, turn, edit tx, summary, to)
+}
+
 fn save_checked(
   lead: Lead,
   turn: Turn,
@@ -260,4 +274,12 @@ fn set_status(lead: Lead, turn: Turn, edit tx: Tx, summary: Summary, status: Sta
       "update {access.changes_to_decide(lead, turn)} set {columns} where id = {summary.id} returning *"
     )
   )
+}
+
+// src/main.stet has the rules for calling this too.
+fn set_date(lead: Lead, turn: Turn, edit tx: Tx, summary: Summary, to: Date) -> Summary {
+  row.required(tx.execute_one<Summary>("""
+    update {access.changes_to_decide(lead, turn)} set starts_on = {to}, moved_by = {lead.account}
+    where id = {summary.id} returning *
+    """))
 }

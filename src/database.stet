@@ -288,5 +288,43 @@ pub Migrations is db.Schema {
         """,
     ),
     db_rules.drop("position_is_entered_with_its_assembly"),
+
+    // An update of a change either decides it or moves it, and never does both.
+    db.step("add_moved_by", "alter table change add column moved_by bigint references account"),
+    db_rules.on_update(
+      "change_is_decided_or_moved",
+      "change",
+      """
+        (old.status = 'proposed' and new.status in ('approved', 'rejected'))
+          or (old.status = 'approved' and new.status = 'canceled')
+          or (old.status in ('proposed', 'approved') and new.status = old.status
+            and new.starts_on <> old.starts_on)
+        """,
+    ),
+    db_rules.on_update(
+      "move_alters_only_the_date",
+      "change",
+      """
+        case when new.starts_on = old.starts_on then new.moved_by is not distinct from old.moved_by
+        else new.moved_by is not null
+          and (new.id, new.title, new.status, new.proposed_by, new.approved_by, new.closed_by)
+            is not distinct from
+              (old.id, old.title, old.status, old.proposed_by, old.approved_by, old.closed_by)
+        end
+        """,
+    ),
+
+    // begun_change_is_final only looks at the day that a change is moved to.
+    db_rules.on_update(
+      "begun_change_keeps_its_date",
+      "change",
+      """
+        old.status <> 'approved' or new.starts_on = old.starts_on
+          or old.starts_on > (now() at time zone 'UTC' + interval '8 hours')::date
+        """,
+      message: "that change's first day has already begun",
+    ),
+    db_rules.drop("change_keeps_its_date"),
+    db_rules.drop("change_moves_forward"),
   ]
 }

@@ -29,7 +29,7 @@ import ./refusals
 const longest_check = 20s
 
 // These rules cover every route, including any that's added later.
-claim never uses access.changes_to_decide except [changes.set_status]
+claim never uses access.changes_to_decide except [changes.set_status, changes.set_date]
 
 // A change is approved only once its own substitutions have passed their check, against the whole
 // design as that transaction loaded it. That has to name the change, to get the positions it adds.
@@ -56,6 +56,9 @@ claim before changes.set_status(_, _, _, summary, status) inside db.change {
     today.day_number() < summary.starts_on.day_number()
   }
 }
+
+// Only a proposal is moved.
+claim before changes.set_date(_, _, _, summary, _) inside db.change { summary.status is :proposed }
 
 // Each is then read back, and compared with a design that passed. Otherwise a route could save two
 // changes that had each been checked without the other.

@@ -1272,6 +1272,86 @@ test "a studio from before there were actions is the same after the upgrade, and
   })
 }
 
+// Change 1 proposes a new spring and gear from 10 March. Batches 1, 2 and 3 are each 100 crabs, for
+// the 5th, the 10th and the 17th. The lead's account is 4.
+fn with_three_batches(scene: fn(Studio)) {
+  with_server(() => {
+    team = Studio { designer: hire("designer"), buyer: hire("buyer"), lead: hire("lead") }
+    for code in ["SPRING-1", "SPRING-2", "GEAR-1", "GEAR-2", "SHELL-1", "SHELL-2", "WASHER"] {
+      expect team.add("bought", code).status() == 201
+    }
+
+    _ = team.add("assembly", "MOTOR", [("spring", "SPRING-1", 1), ("gear", "GEAR-1", 3)])
+    _ = team.add("toy", "CRAB", [("motor", "MOTOR", 2), ("shell", "SHELL-1", 1)])
+    expect team.proposed(march(10), [new_spring, new_gear]) == 1
+    for on in [5, 10, 17] { expect team.plan("CRAB", 100, march(on)).status() == 201 }
+    scene(team)
+  })
+}
+
+// Returns "old" for 100 crabs as entered, "new" for those with change 1, and otherwise the counts.
+fn crabs(list: Reply) -> Text {
+  match counts(list) {
+    "GEAR-1 x600, MOTOR x200, SHELL-1 x100, SPRING-1 x200" => "old"
+    "GEAR-2 x800, MOTOR x200, SHELL-1 x100, SPRING-2 x200" => "new"
+    else => counts(list)
+  }
+}
+
+fn crabs_on(team: Studio, on: Int) -> Text {
+  crabs(team.buyer.get("/parts/CRAB/list?units=100&on={march(on)}"))
+}
+
+fn crab_batches(team: Studio) -> List<Text> {
+  [1, 2, 3].map(id => crabs(team.buyer.get("/batches/{id}/list")))
+}
+
+// Writes each change as "2027-03-10 approved 4", where the last is whoever moved it.
+fn schedule(team: Studio) -> List<Text> {
+  studio.rows(team.buyer.get("/changes"), "items", ["starts_on", "status", "moved_by"])
+}
+
+test "a proposal that missed its day can be moved, and then approved" {
+  with_three_batches(team => {
+    move_clock(day * 11)
+    expect outcome(team.decide(1, "approve")) == "409 too_late"
+    expect outcome(team.move(1, march(10))) == "409 too_late"
+    expect team.move(1, march(15)).text_at("status") == "proposed"
+    expect schedule(team) == ["2027-03-15 proposed 4"]
+    expect crab_batches(team) == ["old", "old", "old"]
+
+    expect team.decide(1, "approve").status() == 200
+    expect crabs_on(team, 14) == "old" and crabs_on(team, 15) == "new"
+  })
+}
+
+test "a move needs a lead, a day that's still to come, and a change that isn't closed" {
+  closing = each("reject", "cancel")
+  with_three_batches(team => {
+    for person in [team.designer, team.buyer, admin()] {
+      expect person.post("/changes/1/move", `{"starts_on":"2027-03-17"}`).status() == 403
+    }
+
+    for body in [`{}`, `{"starts_on":null}`] {
+      expect team.lead.post("/changes/1/move", body).status() == 400
+    }
+
+    for to in ["2027-02-30", "0000-01-01"] { expect team.move(1, to).status() == 400 }
+    expect team.move(99, march(17)).status() == 404
+    for to in ["2027-03-01", "2027-02-28"] { expect outcome(team.move(1, to)) == "409 too_late" }
+    expect team.move(1, march(10)).status() == 200
+    expect schedule(team) == ["2027-03-10 proposed null"]
+
+    if closing == "cancel" { expect team.decide(1, "approve").status() == 200 }
+    closed = team.decide(1, closing).text_at("status")
+    for to in [17, 10, 1] {
+      expect outcome(team.move(1, march(to))) == "409 wrong_status"
+    }
+
+    expect schedule(team) == ["2027-03-10 {closed} null"]
+  })
+}
+
 test "the server agrees with a plain model" {
   set_time_limit(120s)
   seed = each(1, 2, 3, 4)
@@ -1338,6 +1418,7 @@ test "each write is open to one role, and every route needs a token" {
       ("POST", "/changes/1/approve", "lead"),
       ("POST", "/changes/1/reject", "lead"),
       ("POST", "/changes/1/cancel", "lead"),
+      ("POST", "/changes/1/move", "lead"),
       ("POST", "/batches", "lead"),
       ("POST", "/batches/1/finish", "lead"),
       ("POST", "/batches/1/cancel", "lead"),
@@ -1416,7 +1497,7 @@ test "the database refuses to split a change, or to alter a finished batch" {
       == 200
     _ = team.plan("DUCK", 1, "2027-03-01")
 
-    expect breaks_rule("change_keeps_its_date", "update change set starts_on = '2027-05-01'")
+    expect breaks_rule("move_alters_only_the_date", "update change set starts_on = '2027-05-01'")
     expect breaks_rule(
       "substitution_is_proposed",
       "insert into substitution values (1, 3, 'SCREW', 1)",
@@ -1454,18 +1535,18 @@ test "the database gives a part and a quantity to every substitution but a remov
 test "the database only lets a change's status go forward" {
   with_server(() => {
     team = studio.open()
-    for (from, verdicts, allowed) in [
+    for at, (from, verdicts, allowed) in [
       ("proposed", List<Str>(), ["approved", "rejected"][..]),
       ("approved", ["approve"], ["canceled"]),
       ("rejected", ["reject"], []),
       ("canceled", ["approve", "cancel"], []),
     ] {
-      id = team.proposed("2027-04-0{1 + verdicts.size}", [new_spring])
+      id = team.proposed("2027-04-0{1 + at}", [new_spring])
       for verdict in verdicts { expect team.decide(id, verdict).status() == 200 }
       expect team.lead.get("/changes/{id}").text_at("status") == from
       for to in changes.Status.all.filter(status => not allowed.has(status.name)) {
         expect breaks_rule(
-          "change_moves_forward",
+          "change_is_decided_or_moved",
           "update change set status = {to} where id = {id}",
         )
       }
@@ -1598,6 +1679,45 @@ test "the database refuses to approve or cancel a change from midnight in Shenzh
       "update change set status = 'canceled', closed_by = 4 where id = {ids[0]}",
     )
     expect team.decide(ids[1], "reject").status() == 200
+  })
+}
+
+fn move_of(id: Int, to: Str) -> sql.Statement {
+  "update change set starts_on = {to}::text::date, moved_by = 4 where id = {id}"
+}
+
+test "the database refuses a move that alters more than the date, or doesn't say who made it" {
+  with_server(() => {
+    team = studio.open()
+    _ = team.enact(march(10), [new_spring])
+    slips: List<sql.Statement> = [
+      "update change set starts_on = '2027-03-17'",
+      "update change set starts_on = '2027-03-17', moved_by = 4, title = 'Another'",
+      "update change set starts_on = '2027-03-17', moved_by = 4, status = 'canceled'",
+      "update change set starts_on = '2027-03-17', moved_by = 4, proposed_by = 1",
+      "update change set starts_on = '2027-03-17', moved_by = 4, approved_by = null",
+      "update change set starts_on = '2027-03-17', moved_by = 4, closed_by = 4",
+      "update change set status = 'canceled', moved_by = 4",
+    ]
+    for slip in slips { expect breaks_rule("move_alters_only_the_date", slip) }
+    expect schedule(team) == ["2027-03-10 approved null"]
+  })
+}
+
+test "the database refuses to move a change that's closed or has begun, or onto a day it can't have" {
+  with_server(() => {
+    team = studio.open()
+    for on in [2, 10, 17] { expect team.enact(march(on), [new_spring]).status() == 200 }
+    expect breaks_rule("position_is_filled_once_a_day", move_of(2, march(17)))
+    expect team.decide(3, "cancel").status() == 200
+    expect team.decide(team.proposed(march(10), [new_gear]), "reject").status() == 200
+    for id in [3, 4] {
+      expect breaks_rule("change_is_decided_or_moved", move_of(id, march(20)))
+    }
+
+    move_clock(7h)
+    expect breaks_rule("has already begun", move_of(1, march(20)))
+    expect breaks_rule("has already begun", move_of(2, march(1)))
   })
 }
 

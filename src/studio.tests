@@ -137,6 +137,10 @@ pub fn Studio.decide(self, id: Int, verdict: Str) -> Reply {
   @lead.post("/changes/{id}/{verdict}", "")
 }
 
+pub fn Studio.move(self, id: Int, starts_on: Str) -> Reply {
+  @lead.post("/changes/{id}/move", json.object().text("starts_on", starts_on).finish())
+}
+
 // Proposes a change, and returns how its approval went.
 pub fn Studio.enact(self, starts_on: Str, swaps: [Swap]) -> Reply {
   @decide(@proposed(starts_on, swaps), "approve")
