@@ -188,6 +188,11 @@ pub fn Summary.check_status(self, needed: Status) {
   }
 }
 
+// Fails if the change has been rejected or canceled.
+pub fn Summary.check_open(self) {
+  if @status is not :approved { @check_status(:proposed) }
+}
+
 data Revised is Row { position_id: Int, stored: RevisionRow }
 
 pub fn Summary.load(self, edit tx: Tx) -> Change {
@@ -233,14 +238,25 @@ fn reject(lead: Lead, edit tx: Tx, id: Int) -> Summary {
 
 data Move is Json { starts_on: Date }
 
+// Moving an approved change alters the design, so that's checked as any other decision is.
 fn move(lead: Lead, edit tx: Tx, id: Int, wanted: Move) -> Summary {
   to = wanted.starts_on
   turn = access.take_turn(edit tx)
   summary = find(edit tx, id)
-  summary.check_status(:proposed)
-  checks.refuse_begun(to.day_number(), calendar.today(edit tx))
+  summary.check_open()
+  today = calendar.today(edit tx)
+  checks.refuse_begun(to.day_number(), today)
   if to == summary.starts_on { return summary }
-  set_date(lead, turn, edit tx, summary, to)
+  if summary.status is :proposed { return set_date(lead, turn, edit tx, summary, to) }
+
+  change = summary.load(edit tx)
+  checked = checks.with_move(catalog.load(edit tx).design, change, to.day_number(), today)
+
+  // Either of the two days may have begun during the check.
+  checks.refuse_begun(min(change.starts, to.day_number()), midnight.held_today(lead, edit tx))
+  saved = set_date(lead, turn, edit tx, summary, to)
+  catalog.confirm_saved(edit tx, checked)
+  saved
 }
 
 fn save_checked(

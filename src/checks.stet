@@ -74,7 +74,7 @@ pub fn with_change(before: Design, change: Change, today: Date) -> Design {
       == (today.day_number() < change.starts
         and all_fit(changed, today.day_number())
         and none_is_empty(changed, today.day_number())
-        and is_harmless(before, changed, change, today.day_number()))
+        and is_harmless(before, changed, change, no_change, today.day_number()))
   }
 
   refuse_begun(change.starts, today)
@@ -131,12 +131,24 @@ pub fn without_change(before: Design, change: Change, today: Date) -> Design {
     == (today.day_number() < change.starts
       and all_fit(before.minus(change), today.day_number())
       and none_is_empty(before.minus(change), today.day_number())
-      and is_harmless(before, before.minus(change), no_change, today.day_number()))
+      and is_harmless(before, before.minus(change), no_change, no_change, today.day_number()))
 
   refuse_begun(change.starts, today)
   after = before.minus(change)
   refuse_misfit_or_empty(after, today.day_number())
   refuse_faults(before, after, no_change, today.day_number())
+  after
+}
+
+// Returns the design with an approved change on another day, or fails if it may not be moved there
+// today. The design with the change on neither day is never saved, so that one isn't judged.
+pub fn with_move(before: Design, change: Change, to: Day, today: Date) -> Design {
+  refuse_begun(to, today)
+  refuse_begun(change.starts, today)
+  (others, moved) = (before.minus(change), change.moved_to(to))
+  after = others.plus(moved) catch taken { fail refusal_for_taken(others, moved, taken) }
+  refuse_misfit_or_empty(after, today.day_number())
+  refuse_faults(before, after, moved, today.day_number(), was: change)
   after
 }
 
@@ -204,16 +216,24 @@ pub fn refuse_misfit_or_empty(design: Design, from: Day) {
 }
 
 // Fails if `after` would add a fault on or after the day `from`, and names the first.
-fn refuse_faults(before: Design, after: Design, change: Change, from: Day) {
+fn refuse_faults(
+  before: Design,
+  after: Design,
+  change: Change,
+  from: Day,
+  was: Change = no_change,
+) {
   claim every day: Day, toy: Text, pair: Pair {
     if succeeds and from <= day < end_of_time and after.recipes.has(toy) {
       not adds_clash(before, after, day, toy, pair)
     }
   }
 
-  claim succeeds == is_harmless(before, after, change, from)
+  claim succeeds == is_harmless(before, after, change, was, from)
 
-  if faults.added(before, after, change, from).first() is some(fault) { fail refusal_for(fault) }
+  if faults.added(before, after, change, from, was).first() is some(fault) {
+    fail refusal_for(fault)
+  }
 }
 
 // Nothing holds a new toy or assembly yet, so it's the only one that needs checking.

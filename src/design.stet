@@ -105,6 +105,8 @@ pub data Change { starts: Day, revisions: Map<Int, Revision> = Map() }
 
 pub const no_change = Change { starts: end_of_time }
 
+pub fn Change.moved_to(self, day: Day) -> Change { Change { starts: day, revisions: @revisions } }
+
 pub spec fn Change.revises(self, position: Int, day: Day) -> Bool {
   day == @starts and @revisions.has(position)
 }

@@ -48,24 +48,34 @@ pub spec fn feeds_clash(change: Change, design: Design, day: Day, toy: Str, pair
       or puts_in(change, design, day, toy, pair.second))
 }
 
-// `change` is the one that's being approved, if any.
+// `change` is the one that's being approved or moved, if any. For a move, `was` is that change on
+// its old day, and the move doesn't answer for a clash that it fed already.
 pub spec fn is_to_blame(
   before: Design,
   after: Design,
   change: Change,
+  was: Change,
   day: Day,
   toy: Str,
   pair: Pair,
 ) -> Bool {
-  adds_clash(before, after, day, toy, pair) or feeds_clash(change, after, day, toy, pair)
+  adds_clash(before, after, day, toy, pair)
+    or (feeds_clash(change, after, day, toy, pair) and not feeds_clash(was, before, day, toy, pair))
 }
 
 // From that day on, everything in `after` has a list, and no clash is added or fed.
-pub spec fn is_harmless(before: Design, after: Design, change: Change, from: Day) -> Bool {
+pub spec fn is_harmless(
+  before: Design,
+  after: Design,
+  change: Change,
+  was: Change,
+  from: Day,
+) -> Bool {
   every day: Day, whole: Text {
     if from <= day < end_of_time and after.recipes.has(whole) {
-      is_listable(after, day, whole)
-        and every pair: Pair { not is_to_blame(before, after, change, day, whole, pair) }
+      is_listable(after, day, whole) and every pair: Pair {
+        not is_to_blame(before, after, change, was, day, whole, pair)
+      }
     }
   }
 }
@@ -123,6 +133,8 @@ pub fn clashes_on(design: Design, day: Day, whole: Str) -> List<Pair> {
 
 // The parts are the same on each day before `until`.
 data Supply { parts: Set<Text> = Set(), until: Day }
+
+fn Supply.feeds(self, pair: Pair) -> Bool { @parts.has(pair.first) or @parts.has(pair.second) }
 
 // Returns the parts that a change supplies, on one day, to whatever has this expansion.
 fn supply_of(change: Change, design: Design, day: Day, whole: Expansion) -> Supply {
@@ -186,10 +198,17 @@ fn Supply.add(edit self, change: Change, design: Design, day: Day, recipe: [Posi
 }
 
 // Returns the first fault of `whole` in `after`. It leaves out a clash that `before` has that day,
-// unless the change supplies one of its two parts.
-pub fn first_added(before: Design, after: Design, change: Change, whole: Str, from: Day) -> Fault? {
+// unless the change supplies one of its two parts, and `was` supplied neither.
+pub fn first_added(
+  before: Design,
+  after: Design,
+  change: Change,
+  whole: Str,
+  from: Day,
+  was: Change = no_change,
+) -> Fault? {
   claim every day: Day, pair: Pair {
-    if from <= day < end_of_time and is_to_blame(before, after, change, day, whole, pair) {
+    if from <= day < end_of_time and is_to_blame(before, after, change, was, day, whole, pair) {
       result is some(fault) and fault.day <= day
     }
   }
@@ -198,7 +217,7 @@ pub fn first_added(before: Design, after: Design, change: Change, whole: Str, fr
     fault.whole == whole
       and from <= fault.day < end_of_time
       and if fault.flaw is :clash(pair) {
-        is_to_blame(before, after, change, fault.day, whole, pair)
+        is_to_blame(before, after, change, was, fault.day, whole, pair)
       }
   }
 
@@ -216,7 +235,9 @@ pub fn first_added(before: Design, after: Design, change: Change, whole: Str, fr
   var day = from
   while day < end_of_time {
     invariant every earlier: Day, pair: Pair {
-      if from <= earlier < day { not is_to_blame(before, after, change, earlier, whole, pair) }
+      if from <= earlier < day {
+        not is_to_blame(before, after, change, was, earlier, whole, pair)
+      }
     }
 
     parts = expand(after, day, whole) catch why {
@@ -233,12 +254,13 @@ pub fn first_added(before: Design, after: Design, change: Change, whole: Str, fr
     old_parts = expand(before, day, whole) catch _ { panic("a saved design can always be listed") }
     known = Set.of(clashes(before, whole, old_parts))
     supply = supply_of(change, after, day, parts)
+    old_supply = supply_of(was, before, day, old_parts)
     blamed = found.first_where(
-      pair => not known.has(pair) or supply.parts.has(pair.first) or supply.parts.has(pair.second)
+      pair => not known.has(pair) or (supply.feeds(pair) and not old_supply.feeds(pair))
     )
     if blamed is some(pair) { return Fault { day, whole, flaw: :clash(pair) } }
 
-    day = min(supply.until, old_parts.until)
+    day = min(supply.until, old_supply.until)
   }
 
   none
@@ -246,14 +268,20 @@ pub fn first_added(before: Design, after: Design, change: Change, whole: Str, fr
 
 // Returns, earliest first, the first fault that going from `before` to `after` would add to each
 // toy and assembly, on or after the day `from`.
-pub fn added(before: Design, after: Design, change: Change, from: Day) -> List<Fault> {
+pub fn added(
+  before: Design,
+  after: Design,
+  change: Change,
+  from: Day,
+  was: Change = no_change,
+) -> List<Fault> {
   claim is_earliest_first(result)
 
   // No clash is missed, however far off it is, and none comes before its toy's fault.
   claim every day: Day, toy: Text, pair: Pair {
     if from <= day < end_of_time
         and after.recipes.has(toy)
-        and is_to_blame(before, after, change, day, toy, pair) {
+        and is_to_blame(before, after, change, was, day, toy, pair) {
       any fault in result { fault.whole == toy and fault.day <= day }
     }
   }
@@ -262,7 +290,7 @@ pub fn added(before: Design, after: Design, change: Change, from: Day) -> List<F
   claim every fault in result {
     from <= fault.day < end_of_time
       and if fault.flaw is :clash(pair) {
-        is_to_blame(before, after, change, fault.day, fault.whole, pair)
+        is_to_blame(before, after, change, was, fault.day, fault.whole, pair)
       }
   }
 
@@ -295,12 +323,12 @@ pub fn added(before: Design, after: Design, change: Change, from: Day) -> List<F
       if from <= day < end_of_time
           and after.recipes.has(toy)
           and not _rest.has(toy)
-          and is_to_blame(before, after, change, day, toy, pair) {
+          and is_to_blame(before, after, change, was, day, toy, pair) {
         any fault in faults { fault.whole == toy and fault.day <= day }
       }
     }
 
-    if first_added(before, after, change, whole, from) is some(fault) { faults.push(fault) }
+    if first_added(before, after, change, whole, from, was) is some(fault) { faults.push(fault) }
   }
 
   // An assembly that contains itself makes whatever holds it too large, so name the cause first.

@@ -118,7 +118,7 @@ data Subject { change: Change, is_proposed: Bool, before: Design, planned: List<
 
 fn load(edit tx: Tx, id: Int, today: Date) -> Subject {
   summary = changes.find(edit tx, id)
-  if summary.status is not :approved { summary.check_status(:proposed) }
+  summary.check_open()
   Subject {
     change: summary.load(edit tx),
     is_proposed: summary.status is :proposed,

@@ -1352,6 +1352,122 @@ test "a move needs a lead, a day that's still to come, and a change that isn't c
   })
 }
 
+test "an approved change that's moved is the same change, from its new day" {
+  with_three_batches(team => {
+    expect team.decide(1, "approve").json_at("moved_by") == "null"
+    expect touched_batches(team.buyer.get("/changes/1/impact")) == [2, 3]
+    substitutions = team.buyer.get("/changes/1").json_at("substitutions")
+
+    expect Studio { ..copy team, lead: hire("lead") }.move(1, march(17)).body
+      == `{"id":1,"title":"Longer walk","starts_on":"2027-03-17","status":"approved","proposed_by":2,"approved_by":4,"closed_by":null,"moved_by":5}`
+    expect crab_batches(team) == ["old", "old", "new"]
+    impact = team.buyer.get("/changes/1/impact")
+    expect touched_batches(impact) == [3]
+    expect differences(impact, 0)
+      == ["GEAR-1 600 0", "GEAR-2 0 800", "SPRING-1 200 0", "SPRING-2 0 200"]
+    expect schedule(team) == ["2027-03-17 approved 5"]
+
+    expect team.move(1, march(16)).status() == 200
+    shown = team.buyer.get("/changes/1")
+    expect shown.int_at("moved_by") == 4 and shown.json_at("substitutions") == substitutions
+  })
+}
+
+test "a change can be moved earlier, then later, and then canceled" {
+  with_three_batches(team => {
+    expect team.decide(1, "approve").status() == 200 and team.move(1, march(2)).status() == 200
+    expect crab_batches(team) == ["new", "new", "new"] and crabs_on(team, 1) == "old"
+
+    expect team.move(1, march(18)).status() == 200
+    expect crab_batches(team) == ["old", "old", "old"]
+    expect touched_batches(team.buyer.get("/changes/1/impact")).is_empty()
+    expect team.decide(1, "cancel").int_at("moved_by") == 4
+  })
+}
+
+test "a move shifts no other change, and no batch" {
+  with_three_batches(team => {
+    items = [adding(("MOTOR", "washer", "WASHER", 2)), replacing(("CRAB", "shell", "SHELL-2", 1))]
+    expect team.decide(1, "approve").status() == 200
+    expect team.enact_mixed(march(5), items).status() == 200
+    planned = team.buyer.get("/batches").body
+
+    expect team.move(2, march(17)).status() == 200
+    expect schedule(team) == ["2027-03-10 approved null", "2027-03-17 approved 4"]
+    expect team.buyer.get("/batches").body == planned
+    expect crab_batches(team)
+      == ["old", "new", "GEAR-2 x800, MOTOR x200, SHELL-2 x100, SPRING-2 x200, WASHER x400"]
+  })
+}
+
+test "a move to the same day alters nothing, and nor does one that's repeated with its key" {
+  with_three_batches(team => {
+    approved = team.decide(1, "approve")
+    expect team.move(1, march(10)).body == approved.body
+    expect schedule(team) == ["2027-03-10 approved null"]
+
+    keyed = Studio { ..copy team, lead: team.lead.with_header("idempotency-key", "slip") }
+    first = keyed.move(1, march(17))
+    expect first.status() == 200 and team.move(1, march(20)).status() == 200
+    expect keyed.move(1, march(17)).body == first.body
+    expect Studio { ..copy team, lead: hire("lead") }.move(1, march(20)).status() == 200
+    expect schedule(team) == ["2027-03-20 approved 4"]
+  })
+}
+
+test "an approved change can't be moved once its first day has begun" {
+  with_three_batches(team => {
+    expect team.decide(1, "approve").status() == 200
+    expect outcome(team.move(1, march(1))) == "409 too_late"
+    move_clock(day * 9)
+    for to in [10, 17] {
+      expect refusal(team.move(1, march(to)), ["on"]) == "409 too_late 2027-03-10"
+    }
+
+    expect schedule(team) == ["2027-03-10 approved null"] and crabs_on(team, 10) == "new"
+  })
+}
+
+test "a move can't add a clash, on the days that it gains or on those that it gives up" {
+  with_server(() => {
+    team = studio.open()
+    _ = team.forbid("SPRING-2", "GEAR-1")
+    _ = (team.enact(march(10), [new_gear]), team.enact(march(15), [new_spring]))
+    expect clash(team.move(2, march(9))) == "409 incompatible DUCK 2027-03-09"
+    expect clash(team.move(1, march(16))) == "409 incompatible DUCK 2027-03-15"
+    expect schedule(team) == ["2027-03-10 approved null", "2027-03-15 approved null"]
+
+    // The gear can't be canceled, but it can come as late as the spring does.
+    expect outcome(team.decide(1, "cancel")) == "409 incompatible"
+    for id in [2, 1] { expect team.move(id, "9999-12-31").status() == 200 }
+  })
+}
+
+test "a change that a later finding is against can be put off, but not brought forward" {
+  with_three_batches(team => {
+    expect team.decide(1, "approve").status() == 200
+    _ = team.forbid("SPRING-2", "SHELL-1")
+    expect unbuildable(team) == ["CRAB 2027-03-10"]
+    expect team.move(1, march(17)).status() == 200
+    expect clash(team.move(1, march(16))) == "409 incompatible CRAB 2027-03-16"
+    expect unbuildable(team) == ["CRAB 2027-03-17"]
+  })
+}
+
+test "a move can't feed a standing clash on a day when the change didn't" {
+  with_server(() => {
+    team = studio.open()
+    for (on, screws) in [(10, 9), (15, 1)] {
+      expect team.enact(march(on), [("MOTOR", "screws", "SCREW", screws)]).status() == 200
+    }
+
+    _ = (team.enact(march(10), [new_gear]), team.forbid("SCREW", "SHELL-1"))
+    expect clash(team.move(1, march(9))) == "409 incompatible DUCK 2027-03-09"
+    expect clash(team.move(1, march(16))) == "409 incompatible DUCK 2027-03-16"
+    expect team.move(1, march(14)).status() == 200 and team.move(3, march(2)).status() == 200
+  })
+}
+
 test "the server agrees with a plain model" {
   set_time_limit(120s)
   seed = each(1, 2, 3, 4)
