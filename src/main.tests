@@ -444,14 +444,15 @@ fn springs_today(team: Studio) -> Int { team.lead.get("/parts/MOTOR").int_at("re
 // decision, until it has come at every point, including the commit.
 test "a decision that's under way at midnight never alters parts that the new day has shown" {
   set_time_limit(120s)
-  (verdict, look) = (each("approve", "cancel"), each(Look.all))
+  (verdict, look) = (each("approve", "cancel", "bring forward", "put off"), each(Look.all))
   test_db.run(main, database.Migrations.steps, settings: ["STET_CORES=1"], () => {
     team = studio.open()
 
     // On one core, and after a warm-up, each night's decision takes the same round trips. Otherwise
     // the nights would skip some points.
     for _ in 0..2 {
-      _ = team.decide(team.enact("2027-04-01", [new_gear]).int_at("id"), "cancel")
+      id = team.enact("2027-04-01", [new_gear]).int_at("id")
+      _ = (team.move(id, "2027-04-02"), team.decide(id, "cancel"))
     }
 
     var outcomes = List<Text>()
@@ -459,12 +460,22 @@ test "a decision that's under way at midnight never alters parts that the new da
       (tomorrow, old_springs, new_springs) = (march(night + 2), springs_today(team), night + 2)
       planned_for = if look is :overdue_batch | :impact { march(night + 1) } else { tomorrow }
       batch = team.plan("DUCK", 1, planned_for).int_at("id")
-      id = team.proposed(tomorrow, [("MOTOR", "spring", "SPRING-1", new_springs)])
-      if verdict == "cancel" { expect team.decide(id, "approve").status() == 200 }
+      next_year = tomorrow.replace("2027", "2028")
+      starts_on = if verdict == "bring forward" { next_year } else { tomorrow }
+      id = team.proposed(starts_on, [("MOTOR", "spring", "SPRING-1", new_springs)])
+      if verdict != "approve" { expect team.decide(id, "approve").status() == 200 }
 
       set_peer("sql", :slow(1s))
       ((decided, decided_at), (shown, midnight)) = tasks.all(
-        () => (outcome(team.decide(id, verdict)), Clock.monotonic()),
+        () => {
+          reply = match verdict {
+            "bring forward" => team.move(id, tomorrow)
+            "put off" => team.move(id, next_year)
+            else => team.decide(id, verdict)
+          }
+
+          (outcome(reply), Clock.monotonic())
+        },
         () => {
           wait(1s * night + 500ms)
           set_peer("sql", :ok)
@@ -478,7 +489,7 @@ test "a decision that's under way at midnight never alters parts that the new da
       if look is not :impact { expect shown.text_at("on") == tomorrow }
       settled = if look is :recipe | :impact { look } else { Look.list }
       expect shown.body == team.lead.get(settled.path(batch, id)).body
-      is_in_force = (verdict == "approve") == (decided == "200")
+      is_in_force = (verdict is "approve" | "bring forward") == (decided == "200")
       expect springs_today(team) == if is_in_force { new_springs } else { old_springs }
 
       outcomes.push(if decided_at < midnight { "{decided} in time" } else { decided })
@@ -1468,6 +1479,93 @@ test "a move can't feed a standing clash on a day when the change didn't" {
   })
 }
 
+test "a move can't take another change's position, or spoil a fit" {
+  with_server(() => {
+    team = studio.open()
+    expect team.enact_mixed(march(10), [adding(one_washer)]).status() == 200
+    expect team.enact(march(20), [("MOTOR", "washer", "WASHER", 3)]).status() == 200
+    expect refusal(team.move(1, march(20)), ["position", "on"])
+      == "409 position_taken washer 2027-03-20"
+    expect misfit(team.move(1, march(21))) == "409 position_absent MOTOR washer 2027-03-20 2"
+    expect misfit(team.move(2, march(9))) == "409 position_absent MOTOR washer 2027-03-09 2"
+    expect schedule(team) == ["2027-03-10 approved null", "2027-03-20 approved null"]
+    expect team.move(1, march(19)).status() == 200
+
+    // A proposal can go anywhere, and it's the approval that's refused.
+    _ = team.propose_mixed(march(5), [adding(one_washer)])
+    for (to, code) in [(19, "position_taken"), (25, "position_exists")] {
+      expect team.move(3, march(to)).status() == 200
+      expect outcome(team.decide(3, "approve")) == "409 {code}"
+    }
+  })
+}
+
+test "a move can't leave a recipe empty, or an assembly inside itself" {
+  with_server(() => {
+    team = studio.open()
+    for item in [adding(top_body), removing("TOP", "shell")] {
+      expect team.enact_mixed(march(10), [item]).status() == 200
+    }
+
+    expect emptied(team.move(1, march(11))) == "409 empty_recipe TOP 2027-03-10"
+    expect emptied(team.move(2, march(9))) == "409 empty_recipe TOP 2027-03-09"
+
+    _ = team.add("assembly", "DRIVE", [("core", "MOTOR", 1)])
+    expect team.enact(march(10), [("DRIVE", "core", "GEAR-2", 1)]).status() == 200
+    expect team.enact(march(20), [("MOTOR", "gear", "DRIVE", 1)]).status() == 200
+    expect outcome(team.move(3, march(21))) == "409 contains_itself"
+    expect outcome(team.move(4, march(9))) == "409 contains_itself"
+
+    // The duck has a clash to be excused, and would have no list at all without change 3.
+    _ = team.forbid("SPRING-1", "SHELL-1")
+    expect team.move(3, march(20)).status() == 200
+  })
+}
+
+test "of a move and other decisions at once that would clash with it, just one side passes" {
+  with_server(() => {
+    team = studio.open()
+    _ = (team.forbid("SPRING-2", "GEAR-1"), team.forbid("SHELL-2", "GEAR-1"))
+    _ = (team.enact(march(10), [new_gear]), team.enact(march(20), [new_spring]))
+    _ = team.proposed(march(12), [new_shell])
+    outcomes = simulate(only: [], () => tasks.map_index(3, at => outcome(match at {
+      0 => team.move(1, march(17))
+      1 => team.move(2, march(12))
+      else => team.decide(3, "approve")
+    })))
+
+    expect outcomes == ["200", "409 incompatible", "409 incompatible"]
+      or outcomes == ["409 incompatible", "200", "200"]
+    expect unbuildable(team).is_empty()
+  })
+}
+
+test "a change that's moved and approved at once never starts on a day that wasn't checked" {
+  with_server(() => {
+    team = studio.open()
+    _ = (team.forbid("SPRING-2", "GEAR-1"), team.enact(march(10), [new_gear]))
+    id = team.proposed(march(20), [new_spring])
+    outcomes = simulate(only: [], () => tasks.map_index(2, at => {
+      outcome(if at == 0 { team.move(id, march(5)) } else { team.decide(id, "approve") })
+    }))
+
+    expect outcomes.sorted() == ["200", "409 incompatible"]
+    expect schedule(team)[1]
+      == if outcomes[0] == "200" { "2027-03-05 proposed 4" } else { "2027-03-20 approved null" }
+  })
+}
+
+test "changes from before there were moves have no mover, and can be moved" {
+  old_rows = [studio_before_actions, approval_before_actions]
+  test_db.run(main, database.Migrations.steps[..40], inserts: old_rows, () => {
+    team = Studio { designer: hire("designer"), buyer: hire("buyer"), lead: hire("lead") }
+    expect schedule(team) == ["2027-03-10 approved null", "2027-03-20 proposed null"]
+    for id in [1, 2] { expect team.move(id, march(5)).status() == 200 }
+    expect schedule(team) == ["2027-03-05 approved 4", "2027-03-05 proposed 4"]
+    expect team.list("DUCK", march(5)) == "MOTOR x1, SCREW x2, SPRING-2 x1"
+  })
+}
+
 test "the server agrees with a plain model" {
   set_time_limit(120s)
   seed = each(1, 2, 3, 4)
@@ -1853,6 +1951,16 @@ test "an approval is undone if it saves more than was checked" {
     expect team.decide(ids[0], "approve").status() == 500
     expect since.was_logged("approve was stopped by a panic")
     expect team.list("DUCK", "2027-04-01") == old_duck
+  })
+}
+
+test "a move is undone if it saves more than was checked" {
+  sim.allow_panics(1)
+  test_db.run(main, database.Migrations.steps, inserts: [approves_the_next_too], () => {
+    team = studio.open()
+    _ = (team.enact(march(10), [new_spring]), team.proposed(march(10), [new_gear]))
+    expect team.move(1, march(17)).status() == 500
+    expect schedule(team) == ["2027-03-10 approved null", "2027-03-10 proposed null"]
   })
 }
 
