@@ -61,6 +61,15 @@ pub fn Run.decide_more(edit self) {
   }
 }
 
+// Tries to move a proposal, any approved change, and one that's still to start.
+pub fn Run.move_some(edit self) {
+  if not @expected.waiting.is_empty() { @move_proposal(@rng.below(@expected.waiting.size)) }
+  for from in [0, @expected.today] {
+    changes = @expected.approved.filter(change => change.starts > from)
+    if not changes.is_empty() { @move_approved(@pick(changes)) }
+  }
+}
+
 pub fn Run.expect_batch_lists(self) {
   for id, built in @expected.finished {
     expect_listing(@team.buyer.get("/batches/{id}/list"), built)
@@ -352,4 +361,31 @@ fn Run.cancel(edit self, change: Change) {
   reply = @team.decide(change.id, "cancel")
   if change.starts <= @expected.today { return @expect_outcome("cancel", reply, "409 too_late") }
   @expect_verdict("cancel", reply, after)
+}
+
+// This may be today, which is too late.
+fn Run.day_to_move_to(edit self) -> Int { @expected.today + @rng.below(model.notice + 1) }
+
+fn Run.move_proposal(edit self, at: Int) {
+  to = @day_to_move_to()
+  reply = @team.move(@expected.waiting[at].id, march(to))
+  if to <= @expected.today {
+    return @expect_outcome("move proposal", reply, "409 too_late")
+  }
+
+  @expect_outcome("move proposal", reply, "200")
+  @expected.waiting[at].starts = to
+}
+
+fn Run.move_approved(edit self, change: Change) {
+  moved = Change { ..copy change, starts: @day_to_move_to() }
+  reply = @team.move(change.id, march(moved.starts))
+  if change.starts <= @expected.today or moved.starts <= @expected.today {
+    return @expect_outcome("move", reply, "409 too_late")
+  }
+
+  var after = @expected.without(change)
+  if after.is_taken(moved) { return @expect_outcome("move", reply, "409 position_taken") }
+  after.approved.push(moved)
+  @expect_verdict("move", reply, after)
 }

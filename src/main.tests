@@ -1616,6 +1616,28 @@ test "the server agrees with a plain model when changes add and remove positions
   })
 }
 
+test "the server agrees with a plain model when changes are moved" {
+  set_time_limit(120s)
+  seed = each(1, 2, 3)
+  with_server(() => {
+    var run = comparison.Run.new(seed, mixes_actions: true)
+    for _ in 0..150 {
+      run.step()
+      run.decide_more()
+      run.move_some()
+    }
+
+    run.expect_batch_lists()
+    run.build_what_is_due()
+    expect run.seen.has("move: 200") and run.seen.has("move proposal: 200")
+    for code in [
+      "too_late", "position_taken", "position_exists", "position_absent", "incompatible",
+    ] {
+      expect run.seen.has("move: 409 {code}")
+    }
+  })
+}
+
 test "each write is open to one role, and every route needs a token" {
   with_server(() => {
     team = studio.open()

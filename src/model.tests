@@ -170,12 +170,12 @@ pub fn Model.clashes_on(self, on: Int) -> List<Clash> {
 // Returns each clash from today on, earliest first.
 pub fn Model.clashes(self) -> List<Clash> { @days_ahead().flat_map(day => @clashes_on(day)) }
 
-// Returns each kind of part that the toy has that day from a change that `before` lacks.
-fn Model.newly_fitted(self, before: Model, toy: Str, day: Int) -> Set<Text> {
+// Returns each kind of part that the toy has that day from one of these changes.
+fn Model.fitted_by(self, changes: [Change], toy: Str, day: Int) -> Set<Text> {
   entries = @entries_on(day)
   var found = Set<Text>()
   for entry in entries {
-    if entry.change is none or before.approved.any(change => change.id == entry.change) { continue }
+    if not changes.any(change => change.id == entry.change) { continue }
     if entry.assembly == toy or inside(entries, toy).has(entry.assembly) {
       found.add(entry.part)
       found.add_all(inside(entries, entry.part))
@@ -187,14 +187,16 @@ fn Model.newly_fitted(self, before: Model, toy: Str, day: Int) -> Set<Text> {
 
 // Returns why the studio may not go from this model to that one, and the first day at fault.
 pub fn Model.refusal_of(self, after: Model) -> (Text, Int)? {
+  // These are newly approved, or on a new day.
+  decided = after.approved.filter(change => not @approved.has(change))
   for day in @days_ahead() {
     if after.has_loop_on(day) { return ("contains_itself", day) }
     known = @clashes_on(day)
     for clash in after.clashes_on(day) {
-      fitted = after.newly_fitted(self, clash.toy, day)
-      if not known.has(clash) or fitted.has(clash.first) or fitted.has(clash.second) {
-        return ("incompatible", day)
-      }
+      pair = Set.of([clash.first, clash.second])
+      is_fed = after.fitted_by(decided, clash.toy, day).has_any(pair)
+      was_fed = @fitted_by(decided, clash.toy, day).has_any(pair)
+      if not known.has(clash) or (is_fed and not was_fed) { return ("incompatible", day) }
     }
   }
 

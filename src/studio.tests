@@ -1,6 +1,7 @@
 // Helpers for the scenes, which run the real server beside an empty database.
 import json
 import keys { FakeKeys }
+import time
 import server/scenarios { Reply, TestClient, as_user }
 
 const admin_token: Str = "the admin's token for tests"
@@ -82,7 +83,11 @@ pub fn rows(reply: Reply, path: Str, fields: [Str]) -> List<Text> {
   items.map(item => fields.map(field => item[field].text().replace("\"", "")).join(" "))
 }
 
-pub fn march(day_of_month: Int) -> Text { "2027-03-{day_of_month.zero_pad(2)}" }
+// A long run goes on into April, so day 32 is the 1st of that.
+pub fn march(day: Int) -> Text {
+  eve = time.Date { year: 2027, month: 2, day: 28 }
+  "{time.Date.from_day_number(eve.day_number() + day)}"
+}
 
 pub fn Studio.forbid(self, first: Str, second: Str) -> Reply {
   body = json.object().text("first", first).text("second", second).text("reason", "It jams.")
