@@ -164,8 +164,18 @@ fn revised_by(rows: [ApprovedRow]) -> Design {
   revised
 }
 
-// A decision saves only a status, which adds a change's rows to the approved ones or takes them
-// away. In whatever order the rows are then loaded, they give the design that its check passed.
+// `all` is the other changes' rows and this one's.
+spec fn adds_rows_of(change: Change, others: [ApprovedRow], all: [ApprovedRow]) -> Bool {
+  every position: Int, day: Day, revision: Revision {
+    revises(all, position, day, revision)
+      == (revises(others, position, day, revision)
+        or (day == change.starts and change.revisions.get(position) == revision))
+  }
+}
+
+// An approval or a cancellation saves only a status, which adds a change's rows to the approved
+// ones or takes them away. In whatever order the rows are then loaded, they give the design that
+// its check passed.
 pub proof fn what_is_loaded_is_what_was_checked(
   before: Design,
   change: Change,
@@ -173,11 +183,7 @@ pub proof fn what_is_loaded_is_what_was_checked(
   others: [ApprovedRow],
   all: [ApprovedRow],
 ) {
-  require every position: Int, day: Day, revision: Revision {
-    revises(all, position, day, revision)
-      == (revises(others, position, day, revision)
-        or (day == change.starts and change.revisions.get(position) == revision))
-  }
+  require adds_rows_of(change, others, all)
 
   // This is the database's rule position_is_filled_once_a_day.
   require every position: Int, day: Day, revision: Revision {
@@ -190,6 +196,26 @@ pub proof fn what_is_loaded_is_what_was_checked(
 
   claim if checks.without_change(before, change, today) returns after {
     if is_revised_by(before, all) { is_revised_by(after, others) }
+  }
+}
+
+// The same goes for a move, which saves only a date.
+pub proof fn what_is_loaded_is_what_was_moved(
+  before: Design,
+  change: Change,
+  to: Day,
+  today: Date,
+  others: [ApprovedRow],
+  all: [ApprovedRow],
+  moved: [ApprovedRow],
+) {
+  require adds_rows_of(change, others, all) and adds_rows_of(change.moved_to(to), others, moved)
+  require every position: Int, day: Day, revision: Revision {
+    not (change.revises(position, day) and revises(others, position, day, revision))
+  }
+
+  claim if checks.with_move(before, change, to, today) returns after {
+    if is_revised_by(before, all) { is_revised_by(after, moved) }
   }
 }
 

@@ -240,6 +240,10 @@ data Move is Json { starts_on: Date }
 
 // Moving an approved change alters the design, so that's checked as any other decision is.
 fn move(lead: Lead, edit tx: Tx, id: Int, wanted: Move) -> Summary {
+  claim after set_date(_, _, _, found, _) returned _ {
+    found.status is :proposed or catalog.confirm_saved called
+  }
+
   to = wanted.starts_on
   turn = access.take_turn(edit tx)
   summary = find(edit tx, id)

@@ -143,6 +143,70 @@ pub fn without_change(before: Design, change: Change, today: Date) -> Design {
 // Returns the design with an approved change on another day, or fails if it may not be moved there
 // today. The design with the change on neither day is never saved, so that one isn't judged.
 pub fn with_move(before: Design, change: Change, to: Day, today: Date) -> Design {
+  claim if succeeds {
+    identical(result, Design { ..before, revisions: result.revisions })
+  }
+
+  // Every substitution that's still to start fits, and no recipe is empty from today on.
+  claim if succeeds {
+    all_fit(result, today.day_number()) and none_is_empty(result, today.day_number())
+  }
+
+  // No toy gains a clash, on any day from today on, and the change feeds none that it didn't.
+  claim every day: Day, toy: Text, pair: Pair {
+    if succeeds and today.day_number() <= day < end_of_time and before.recipes.has(toy) {
+      not adds_clash(before, result, day, toy, pair)
+        and if feeds_clash(change.moved_to(to), result, day, toy, pair) {
+          feeds_clash(change, before, day, toy, pair)
+        }
+    }
+  }
+
+  // Every substitution is in force on the new day.
+  claim every position: Position {
+    if succeeds and change.revisions.get(position.id) is some(revision) {
+      result.line_on(position, to) == revision.line
+    }
+  }
+
+  // They all leave the old day for the new one, and nothing else is added.
+  claim every position: Int, day: Day {
+    if succeeds {
+      result.revision(position, day)
+        == if day == to and change.revisions.has(position) {
+          change.revisions.get(position)
+        } else if change.revises(position, day) {
+          none
+        } else {
+          before.revision(position, day)
+        }
+    }
+  }
+
+  // No other change loses one of its substitutions on its own first day.
+  claim every position: Position, day: Day {
+    if succeeds and before.is_revised(position.id, day) and not change.revises(position.id, day) {
+      result.line_on(position, day) == before.line_on(position, day)
+    }
+  }
+
+  // The days before the earlier of the two stay as they were, and so do today and the past.
+  claim every position: Position, day: Day {
+    if succeeds and (day < min(change.starts, to) or day <= today.day_number()) {
+      result.line_on(position, day) == before.line_on(position, day)
+    }
+  }
+
+  // A move whose positions are free on the new day passes just if neither day has begun, every
+  // substitution then fits, no recipe is empty, and it's harmless.
+  claim if before.minus(change).plus(change.moved_to(to)) returns changed {
+    succeeds
+      == (today.day_number() < min(change.starts, to)
+        and all_fit(changed, today.day_number())
+        and none_is_empty(changed, today.day_number())
+        and is_harmless(before, changed, change.moved_to(to), change, today.day_number()))
+  }
+
   refuse_begun(to, today)
   refuse_begun(change.starts, today)
   (others, moved) = (before.minus(change), change.moved_to(to))
@@ -152,10 +216,11 @@ pub fn with_move(before: Design, change: Change, to: Day, today: Date) -> Design
   after
 }
 
-// Neither decision alters the count of any part in any toy, on a day that has begun.
+// No decision alters the count of any part in any toy, on a day that has begun.
 pub proof fn begun_days_keep_their_parts(
   before: Design,
   change: Change,
+  to: Day,
   today: Date,
   day: Day,
   toy: Str,
@@ -170,6 +235,10 @@ pub proof fn begun_days_keep_their_parts(
     held(after, day, toy, part, max_lines) == held(before, day, toy, part, max_lines)
   }
 
+  claim if with_move(before, change, to, today) returns after {
+    held(after, day, toy, part, max_lines) == held(before, day, toy, part, max_lines)
+  }
+
   if with_change(before, change, today) returns after {
     same_lines_hold_the_same(before, after, day, toy, part, max_lines)
   }
@@ -177,17 +246,31 @@ pub proof fn begun_days_keep_their_parts(
   if without_change(before, change, today) returns after {
     same_lines_hold_the_same(before, after, day, toy, part, max_lines)
   }
+
+  if with_move(before, change, to, today) returns after {
+    same_lines_hold_the_same(before, after, day, toy, part, max_lines)
+  }
 }
 
 // A check only looks ahead, but what held on the earlier days still does. So no series of decisions
 // leaves a misfit or an empty recipe on any day.
-pub proof fn every_day_stays_sound(before: Design, change: Change, today: Date, from: Day) {
+pub proof fn every_day_stays_sound(
+  before: Design,
+  change: Change,
+  to: Day,
+  today: Date,
+  from: Day,
+) {
   require all_fit(before, from) and none_is_empty(before, from)
   claim if with_change(before, change, today) returns after {
     all_fit(after, from) and none_is_empty(after, from)
   }
 
   claim if without_change(before, change, today) returns after {
+    all_fit(after, from) and none_is_empty(after, from)
+  }
+
+  claim if with_move(before, change, to, today) returns after {
     all_fit(after, from) and none_is_empty(after, from)
   }
 }

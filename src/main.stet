@@ -57,15 +57,29 @@ claim before changes.set_status(_, _, _, summary, status) inside db.change {
   }
 }
 
-// Only a proposal is moved.
-claim before changes.set_date(_, _, _, summary, _) inside db.change { summary.status is :proposed }
+// Only a proposal is moved without a check, and an approved change just to the day that passed.
+claim before changes.set_date(_, _, _, summary, to) inside db.change {
+  summary.status is :proposed
+    or (summary.status is :approved and any checks.with_move(design, change, day, _) returned _ {
+      day == to.day_number() and were_loaded(summary, design, change, none)
+    })
+}
 
-// Each is then read back, and compared with a design that passed. Otherwise a route could save two
-// changes that had each been checked without the other.
+// Both its old day and its new one have to be still to come, by the date under the lock.
+claim before changes.set_date(_, _, _, summary, to) inside db.change {
+  summary.status is :proposed or any midnight.held_today(_, _) returned today {
+    today.day_number() < summary.starts_on.day_number() and today.day_number() < to.day_number()
+  }
+}
+
+// Each decision is then read back, and compared with a design that passed. Otherwise a route could
+// save two changes that had each been checked without the other.
 claim never uses changes.set_status except [changes.save_checked, changes.reject]
+claim never uses changes.set_date except [changes.move]
 
 claim before catalog.confirm_saved(_, expected) inside db.change {
   (any checks.with_change(_, _, _) returned passed { identical(passed, expected) })
+    or (any checks.with_move(_, _, _, _) returned passed { identical(passed, expected) })
     or any checks.without_change(_, _, _) returned passed { identical(passed, expected) }
 }
 
