@@ -4,7 +4,9 @@ An HTTP service, on Postgres, that keeps a toy studio's parts lists and the date
 
 A toy or an assembly has a *recipe* of named *positions*, each holding so many of one part. A *substitution* has an `action`: `replace`, the default, puts another part or quantity in a position, `add` puts in a new position, and `remove` takes one out. A *change* is a set of linked substitutions with one start date. NOTES.md has the finer rules.
 
-A substitution *fits* if, on the day before it starts, its position is absent for an `add`, and present for a `replace` or a `remove`. An approval or a cancellation is refused if it would leave any approved substitution that doesn't fit (`position_exists` or `position_absent`), or a recipe with no position (`empty_recipe`). So **a later change may have to be canceled first.** If a gear is to be replaced in April, it can't be removed in March until that change is canceled. A misfit's `details` name its `change`.
+A substitution *fits* if, on the day before it starts, its position is absent for an `add`, and present for a `replace` or a `remove`. An approval, a move or a cancellation is refused if it would leave any approved substitution that doesn't fit (`position_exists` or `position_absent`), or a recipe with no position (`empty_recipe`). So **a later change may have to be canceled first.** If a gear is to be replaced in April, it can't be removed in March until that change is canceled. A misfit's `details` name its `change`.
+
+A lead can *move* a proposed or an approved change to any day after today. It keeps its number and its status, and `moved_by` shows who last moved it, or null. Moving an approved change is checked, with the same codes as an approval, and is `too_late` once its first day has begun. So **a change that relies on it may have to be moved first.**
 
 A link binds only its own change. If a spring and a gear are linked for April, another change can still bring in that spring alone in March. **To keep two parts apart in every change, record them as incompatible.**
 
@@ -65,6 +67,13 @@ api $designer /changes --json '{"title":"Sooner","starts_on":"2040-04-01","subst
 api $lead /changes/4/approve -X POST   # refused: change 2 needs the gear on 2040-05-01
 ```
 
+If the new springs slip by a week, move their change:
+
+```sh
+api $lead /changes/2/move --json '{"starts_on":"2040-05-08"}'   # still change 2, and still approved
+api $lead /changes/2/move --json '{"starts_on":"2040-05-22"}'   # refused: the gear is gone by then
+```
+
 ## Routes
 Every route but `/healthz` needs a bearer token. Anyone who has one may read everything.
 
@@ -78,6 +87,7 @@ Every route but `/healthz` needs a bearer token. Anyone who has one may read eve
 | designer | `POST /changes` | `title`, `starts_on`, `substitutions`. Each has an `action`, an `assembly` and a `position`, and a `part` and a `quantity` unless it's a `remove` |
 | buyer | `PUT /parts/:code/costs/:starts_on` | `unit_cost`, in yuan, to four places |
 | lead | `POST /changes/:id/approve`, `/reject` or `/cancel` | |
+| lead | `POST /changes/:id/move` | `starts_on` |
 | lead | `POST /batches` | `toy`, `units`, `planned_for` |
 | lead | `POST /batches/:id/finish` | `built_on` |
 | lead | `POST /batches/:id/cancel` | |
@@ -102,7 +112,8 @@ These hold for any rows that the database returns.
 - **Positions.** An approval or a cancellation passes only if every approved substitution that's still to start then fits, and no recipe is empty from today on. If that held of the earlier days, it still does. Where all fit, an absent position comes in only by an `add`, and an `add` never displaces a part.
 - **Approval.** All of the change's substitutions are in force on its first day, and none before. It displaces no other change's substitution on that one's first day.
 - **Cancellation.** All of the change's substitutions are taken out, and every other stays. Neither this nor an approval alters any position or count today or in the past.
-- **Saving.** No route, even one that's added later, gets to the statement that approves or cancels a change unless that change has passed its check in the same transaction, and its first day is still to come by the date that's read under the midnight lock. Loading the rows with just that change's added or taken away gives the substitutions that were checked. No route skips the read-back that's described below.
+- **Moving an approved change.** All of its substitutions go to the new day, and every other keeps its own. No position or count alters today or in the past. The move passes its check only if every substitution still fits, no recipe is empty, and it adds no clash, loop or list that's too large, from today on. Nor may the change supply a part of a standing clash on a day when it supplied neither. A move that keeps to those passes, unless its old or its new day has begun, or its position is taken.
+- **Saving.** No route, even one that's added later, gets to the statement that approves a change, or that moves or cancels an approved one, unless that has passed its check in the same transaction, and the change's first day is still to come by the date that's read under the midnight lock. For a move, that's both the old day and the new. Loading the rows with just that change's added, moved or taken away gives the substitutions that were checked. No route skips the read-back that's described below.
 - **Unbuildable dates.** Each toy that an outlook shows holds that pair on that date. From today on, no toy has a clash before the first date, and each toy that has one is shown with its earliest.
 - **Planned batches.** A planned batch's list has the exact parts for its toy and units, on its planned day or today, whichever is later.
 - **Touched batches.** A batch that's compared is touched exactly when the change alters one of its counts on that same day, or it has no list with or without the change. Its differences are just the parts that alter, with their exact counts before and after.
@@ -114,24 +125,25 @@ The proofs stop at SQL, at the clock and at JSON. They don't see which rows a st
 ## What's checked at run time
 The database refuses any write that would break one of these:
 - A change begins as proposed, and is approved or rejected once. Only an approved one can be canceled. Neither an approval nor a cancellation can begin once the change's first day has.
-- A change's date and substitutions never change, and none is added once it's decided.
+- A change's substitutions never change, and none is added once it's decided.
+- A move alters only a change's date and `moved_by`, and goes to a day that hasn't begun. A change can't be moved if it's rejected or canceled, or approved and begun.
 - No two approved changes name one position on one day.
 - A part and its recipe stay as they were entered. A position that's recorded later holds nothing of its own, isn't in a bought part, and is added by a saved change.
 - A `remove` has no part or quantity, and every other substitution has both.
 - A finished batch has a stored list for its own toy, day and units, and neither is ever altered.
 - A finding is never deleted or rewritten, and is retracted once at most. Just one for each pair stands.
 
-Each approval and cancellation also reads the approved substitutions back before it commits, and is undone unless they're the ones that it checked.
+Each approval, cancellation and move of an approved change also reads the approved substitutions back before it commits, and is undone unless they're the ones that it checked.
 
 ## What's only tested
-- That the statements load and save the right rows, which leaves retracted findings out of every check, and gives it every position that its change or an approved one adds; that an outlook and an impact are made from the right design and date; that the right batches are compared; the order of a recipe; and the reason and the details that a refusal gives. Random runs of the server are compared with a plain model for these. They have three levels of subassemblies, loops, added and removed positions, passing days, costs, retracted incompatibilities, and overdue and finished batches. Each ends by finishing every batch that's due or overdue, which has to keep the list that it showed.
-- That a decision which is under way at midnight never alters a list or an impact that has been read, or a batch that has been finished, for the new day. Midnight is tried at each round trip of an approval and of a cancellation. Every server takes the date from the database's clock.
-- Which proposals get 400, and that a database from before there were actions reads as it did.
-- That approvals at the same moment can't clash, misfit or empty a recipe, even on two servers, or with a cancellation, and that a crash or a retry never leaves half a change or half a finished batch.
+- That the statements load and save the right rows, which leaves retracted findings out of every check, and gives it every position that its change or an approved one adds; that an outlook and an impact are made from the right design and date; that the right batches are compared; the order of a recipe; and the reason and the details that a refusal gives. Random runs of the server are compared with a plain model for these. They have three levels of subassemblies, loops, added and removed positions, moved changes, passing days, costs, retracted incompatibilities, and overdue and finished batches. Each ends by finishing every batch that's due or overdue, which has to keep the list that it showed.
+- That a decision which is under way at midnight never alters a list or an impact that has been read, or a batch that has been finished, for the new day. Midnight is tried at each round trip of an approval, a cancellation, and a move in each direction. Every server takes the date from the database's clock.
+- Which proposals and moves get 400, that a move to the same day alters nothing, and that a database from before there were actions or moves reads as it did.
+- That approvals at the same moment can't clash, misfit or empty a recipe, even on two servers, or with a cancellation; that moves which race each other or an approval can't clash or empty one; and that a crash or a retry never leaves half a change or half a finished batch.
 - That slow decisions get through among other writes, and that slow reads don't hold up parts lists. That's slow/busy_studio.py, which the gate doesn't run. Nor does it run slow/long_history.py, which has a large proposal meet 300,000 approved substitutions.
 - Costs, a batch's `overdue`, signing in, which role each route asks for, and the hour of Shenzhen's midnight.
 
 ## Size
-A check expands every toy for each future date on which it changes. With 1,000 toys of 100 lines, all sharing a motor that changes on 250 future dates, an approval took 1.5 s, an impact 3 s and a parts list 20 ms. An approval takes twice as long if every toy already has a clash. A decision whose check needs over 20 s fails, and saves nothing. A proposal of 11,500 adds, which nearly fills a request, took 2 s to save.
+A check expands every toy for each future date on which it changes. With 1,000 toys of 100 lines, all sharing a motor that changes on 250 future dates, an approval took 1.5 s, an impact 3 s and a parts list 20 ms. Moving an approved change takes a little longer than approving it, and both take twice as long if every toy already has a clash. A decision whose check needs over 20 s fails, and saves nothing. A proposal of 11,500 adds, which nearly fills a request, took 2 s to save.
 
-Approvals and cancellations take turns, and one fails with 503 if it isn't done within 30 s. Its check holds one of its server's cores, so requests on that core wait, and `/healthz` answers 503 once that has lasted a second. Give a monitor 30 s before it acts on that. Each write that's waiting for its turn holds one of its server's 16 database connections, so a burst of them can hold up reads too. A server that freezes in the middle of a decision can hold up the others' lists, impacts, finishes and design writes for 20 s.
+Approvals, moves and cancellations take turns, and one fails with 503 if it isn't done within 30 s. Its check holds one of its server's cores, so requests on that core wait, and `/healthz` answers 503 once that has lasted a second. Give a monitor 30 s before it acts on that. Each write that's waiting for its turn holds one of its server's 16 database connections, so a burst of them can hold up reads too. A server that freezes in the middle of a decision can hold up the others' lists, impacts, finishes and design writes for 20 s.
