@@ -105,22 +105,27 @@ Every route but `/healthz` needs a bearer token. Anyone who has one may read eve
 An error is JSON with an `error` in words. A refusal has a `code` too, and `details` if it names parts or dates. A write that's repeated within a day, with the same `Idempotency-Key` header, is done once.
 
 ## What's proved
-These hold for any rows that the database returns.
-- **Loading.** The design has exactly the toys, recipes, incompatibilities and approved substitutions in those rows. Each position holds its latest substitution that has started, or else its original. It's absent, and counts for nothing, if that's a `remove` or there's neither.
-- **Lists.** A list has each part that its toy or assembly holds that day, once, and no others. The count is the quantities multiplied down through the subassemblies and added up, times the number of units. The clashes are exactly the incompatible pairs that the toy holds.
-- **Checks.** An approval, a cancellation or a new toy passes its check only if it adds no clash, no loop and no list that's too large, on any day from today on. Nor does an approval pass if one of its substitutions supplies either part of a clash that the toy already had. One that does none of those passes, unless its first day has begun, its position is taken, or it would leave a misfit or an empty recipe. A new toy or assembly is only accepted once it has passed.
-- **Positions.** An approval or a cancellation passes only if every approved substitution that's still to start then fits, and no recipe is empty from today on. If that held of the earlier days, it still does. Where all fit, an absent position comes in only by an `add`, and an `add` never displaces a part.
-- **Approval.** All of the change's substitutions are in force on its first day, and none before. It displaces no other change's substitution on that one's first day.
-- **Cancellation.** All of the change's substitutions are taken out, and every other stays. Neither this nor an approval alters any position or count today or in the past.
-- **Moving an approved change.** All of its substitutions go to the new day, and every other keeps its own. No position or count alters today or in the past. The move passes its check only if every substitution still fits, no recipe is empty, and it adds no clash, loop or list that's too large, from today on. Nor may the change supply a part of a standing clash on a day when it supplied neither. A move that keeps to those passes, unless its old or its new day has begun, or its position is taken.
-- **Saving.** No route, even one that's added later, gets to the statement that approves a change, or that moves or cancels an approved one, unless that has passed its check in the same transaction, and the change's first day is still to come by the date that's read under the midnight lock. For a move, that's both the old day and the new. Loading the rows with just that change's added, moved or taken away gives the substitutions that were checked. No route skips the read-back that's described below.
+The *design* is all the recipes, standing findings and approved substitutions. A *clash* is two incompatible parts in one toy. A *decision* is an approval, a cancellation or a move of an approved change.
+- **The design.** It has exactly what's in the rows that it's built from. On any day, a position holds its latest substitution that has started, or else its original. It's absent, and counts for nothing, if that's a `remove` or there's neither.
+- **Lists.** A list has each part that its toy or assembly holds that day, once, and no others. The count is the quantities multiplied down through the subassemblies and added up, times the number of units. The clashes that are found for it are exactly the toy's on that day.
+- **Checks.** A decision passes its check only if the change's first day hasn't begun (for a move, neither day has), and from today on:
+  - Every approved substitution that's still to start would fit, and no recipe would be empty.
+  - No assembly would contain itself, and no list would be too large.
+  - No toy would gain a clash.
+  - Where a toy keeps a clash that it already had, the change that's being approved supplies neither part. One that's being moved may, but only on days when it did before.
+- **No needless refusals.** A decision that keeps to all of that passes its check, unless another approved change names one of its positions on the same day.
+- **New toys.** A new toy or assembly passes its check exactly when it has no clash, no loop and no list that's too large, from today on.
+- **Positions.** No decision leaves a misfit or an empty recipe on any day, past or future, if there was none before. So an absent position comes in only by an `add`, and an `add` never displaces a part.
+- **Linked substitutions.** An approval starts all of a change's substitutions on its first day, and none before. A move takes them all to the new day, and a cancellation takes them all out. Every other substitution keeps its own day.
+- **Days that have begun.** No decision alters a position or a count today or in the past.
+- **Saving.** No route saves a decision unless a check has passed in the same transaction, and the change's first day (for a move, both days) is still to come. Today's date is read under a lock for that, in case midnight comes during the check. No route skips the read-back that's described below. That the route goes by the change's true status, date and substitutions is only tested.
 - **Unbuildable dates.** Each toy that an outlook shows holds that pair on that date. From today on, no toy has a clash before the first date, and each toy that has one is shown with its earliest.
 - **Planned batches.** A planned batch's list has the exact parts for its toy and units, on its planned day or today, whichever is later.
-- **Touched batches.** A batch that's compared is touched exactly when the change alters one of its counts on that same day, or it has no list with or without the change. Its differences are just the parts that alter, with their exact counts before and after.
-- **Finishing.** The list that a batch is given to store has the exact parts for its toy and units, on the day that it was built, which has begun.
-- **Roles.** A caller counts as a designer, a buyer or a lead exactly when they signed in with that role. Writing any of the studio's data needs such a caller, or an admin.
+- **Touched batches.** Of the batches that an impact looks at, one is touched exactly when the change alters one of its counts on that same day, or one of the two lists can't be made. Its differences are just the parts that alter, with their exact counts before and after.
+- **Finishing.** The list that a batch is given to store has the exact parts for its toy and units, on its `built_on`, which is today or earlier. That a finished batch then shows its stored list is only tested.
+- **Roles.** A caller counts as a designer, a buyer or a lead exactly when they signed in with that role. That each write needs its role is only tested.
 
-The proofs stop at SQL, at the clock and at JSON. They don't see which rows a statement returns or changes, that the lock works, or how a reply is written. They also say nothing of a request that panics or runs out of CPU time, which gets a 5xx and saves nothing.
+**The code around these rules is only tested.** That includes handing them all of the rows, the right design and today's date, as when a new toy is checked, and putting what they find in a reply, such as a list's clashes. The proofs don't see SQL, the clock, the lock or JSON. They also say nothing of a request that panics or runs out of CPU time, which gets a 5xx and saves nothing.
 
 ## What's checked at run time
 The database refuses any write that would break one of these:
