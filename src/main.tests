@@ -1522,6 +1522,63 @@ test "a move can't leave a recipe empty, or an assembly inside itself" {
   })
 }
 
+// Change 1 is approved, and there's a third spring.
+fn with_approved_change(scene: fn(Studio)) {
+  with_three_batches(team => {
+    expect team.add("bought", "SPRING-3").status() == 201
+    expect team.decide(1, "approve").status() == 200
+    scene(team)
+  })
+}
+
+const third_spring: Swap = ("MOTOR", "spring", "SPRING-3", 1)
+
+fn passed(reply: Reply) -> Text { refusal(reply, ["assembly", "position", "on", "change"]) }
+
+test "an approved change can't be moved past another that names one of its positions" {
+  with_approved_change(team => {
+    expect team.enact(march(15), [third_spring]).status() == 200
+    expect outcome(team.move(1, march(20))) == "409 out_of_order"
+    expect passed(team.move(1, march(20))) == "409 out_of_order MOTOR spring 2027-03-15 2"
+    expect passed(team.move(2, march(5))) == "409 out_of_order MOTOR spring 2027-03-10 1"
+    expect outcome(team.move(1, march(15))) == "409 position_taken"
+    expect schedule(team) == ["2027-03-10 approved null", "2027-03-15 approved null"]
+
+    for (id, to) in [(1, 14), (2, 25), (1, 20)] { expect team.move(id, march(to)).status() == 200 }
+    expect team.list("CRAB", march(25)) == "GEAR-2 x8, MOTOR x2, SHELL-1 x1, SPRING-3 x2"
+  })
+}
+
+test "a move that would pass several changes names the earliest, whichever way it goes" {
+  with_approved_change(team => {
+    _ = (team.enact(march(18), [third_spring]), team.enact(march(15), [new_gear]))
+    expect team.enact(march(25), [new_spring, new_gear]).status() == 200
+    expect passed(team.move(1, march(20))) == "409 out_of_order MOTOR gear 2027-03-15 3"
+    expect passed(team.move(4, march(12))) == "409 out_of_order MOTOR gear 2027-03-15 3"
+  })
+}
+
+test "a move may pass a change that isn't approved, or that names other positions" {
+  other = each("proposed", "canceled", "elsewhere")
+  with_approved_change(team => {
+    swap: Swap = if other == "elsewhere" { ("CRAB", "shell", "SHELL-2", 1) } else { third_spring }
+    id = team.proposed(march(15), [swap])
+    if other != "proposed" { expect team.decide(id, "approve").status() == 200 }
+    if other == "canceled" { expect team.decide(id, "cancel").status() == 200 }
+    expect team.move(1, march(20)).status() == 200
+  })
+}
+
+test "a proposal may be moved past an approved change, and a misfit is named before the order" {
+  with_approved_change(team => {
+    id = team.proposed(march(15), [third_spring])
+    expect team.move(id, march(5)).status() == 200 and team.decide(id, "approve").status() == 200
+
+    expect team.enact_mixed(march(15), [removing("MOTOR", "gear")]).status() == 200
+    expect outcome(team.move(1, march(20))) == "409 position_absent"
+  })
+}
+
 test "of a move and other decisions at once that would clash with it, just one side passes" {
   with_server(() => {
     team = studio.open()
