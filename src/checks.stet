@@ -140,6 +140,14 @@ pub fn without_change(before: Design, change: Change, today: Date) -> Design {
   after
 }
 
+spec fn keeps_order(design: Design, change: Change, to: Day) -> Bool {
+  every position: Int, day: Day {
+    if change.revisions.has(position) and design.is_revised(position, day) {
+      (if day < change.starts { day < to }) and if day > change.starts { day > to }
+    }
+  }
+}
+
 // Returns the design with an approved change on another day, or fails if it may not be moved there
 // today. The design with the change on neither day is never saved, so that one isn't judged.
 pub fn with_move(before: Design, change: Change, to: Day, today: Date) -> Design {
@@ -186,6 +194,16 @@ pub fn with_move(before: Design, change: Change, to: Day, today: Date) -> Design
   // No other change loses one of its substitutions on its own first day.
   claim every position: Position, day: Day {
     if succeeds and before.is_revised(position.id, day) and not change.revises(position.id, day) {
+      result.line_on(position, day) == before.line_on(position, day)
+    }
+  }
+
+  // Each other change to one of its positions stays on the same side of it.
+  claim if succeeds { keeps_order(before, change, to) }
+
+  // So a move undoes nothing: once both days have come, each position holds what it would have.
+  claim every position: Position, day: Day {
+    if succeeds and before.has(change) and day >= max(change.starts, to) {
       result.line_on(position, day) == before.line_on(position, day)
     }
   }

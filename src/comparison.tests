@@ -66,7 +66,17 @@ pub fn Run.move_some(edit self) {
   if not @expected.waiting.is_empty() { @move_proposal(@rng.below(@expected.waiting.size)) }
   for from in [0, @expected.today] {
     changes = @expected.approved.filter(change => change.starts > from)
-    if not changes.is_empty() { @move_approved(@pick(changes)) }
+    if not changes.is_empty() { @move_approved(@pick(changes), @day_to_move_to()) }
+  }
+}
+
+// Tries to move each approved change past the others to its positions. A move that's picked at
+// random is seldom refused for that alone.
+pub fn Run.move_past_others(edit self) {
+  for change in @expected.approved.filter(change => change.starts > @expected.today) {
+    for to in [@expected.today + 1, @expected.today + model.notice] {
+      if not @expected.passed_by(change, to).is_empty() { @move_approved(change, to) }
+    }
   }
 }
 
@@ -111,17 +121,21 @@ fn Run.expect_outcome(edit self, step: Str, reply: Reply, wanted: Str) {
   @seen.add("{step}: {wanted}")
 }
 
+fn Run.expect_one_of(edit self, step: Str, reply: Reply, objections: [Objection]) {
+  named = Objection {
+    code: reply.text_at("code"),
+    details: json.decode<Map<Text, Text>>(reply.json_at("details")),
+  }
+
+  expect objections.has(named)
+  @expect_outcome(step, reply, "409 {named.code}")
+}
+
 // Expects the reply that the model calls for, and moves the model on if that's a success.
 fn Run.expect_verdict(edit self, step: Str, reply: Reply, after: Model, success: Str = "200") {
   objections = after.objections()
   if not objections.is_empty() {
-    named = Objection {
-      code: reply.text_at("code"),
-      details: json.decode<Map<Text, Text>>(reply.json_at("details")),
-    }
-
-    expect objections.has(named)
-    @expect_outcome(step, reply, "409 {named.code}")
+    @expect_one_of(step, reply, objections)
   } else if @expected.refusal_of(after) is some((code, on)) {
     @expect_outcome(step, reply, "409 {code}")
     expect reply.text_at("details.on") == march(on)
@@ -377,8 +391,8 @@ fn Run.move_proposal(edit self, at: Int) {
   @expected.waiting[at].starts = to
 }
 
-fn Run.move_approved(edit self, change: Change) {
-  moved = Change { ..copy change, starts: @day_to_move_to() }
+fn Run.move_approved(edit self, change: Change, to: Int) {
+  moved = Change { ..copy change, starts: to }
   reply = @team.move(change.id, march(moved.starts))
   if change.starts <= @expected.today or moved.starts <= @expected.today {
     return @expect_outcome("move", reply, "409 too_late")
@@ -387,5 +401,14 @@ fn Run.move_approved(edit self, change: Change) {
   var after = @expected.without(change)
   if after.is_taken(moved) { return @expect_outcome("move", reply, "409 position_taken") }
   after.approved.push(moved)
+
+  // Every other refusal comes first.
+  passed = @expected.passed_by(change, moved.starts)
+  if not passed.is_empty()
+      and after.objections().is_empty()
+      and @expected.refusal_of(after) is none {
+    return @expect_one_of("move", reply, passed)
+  }
+
   @expect_verdict("move", reply, after)
 }

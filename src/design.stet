@@ -111,6 +111,10 @@ pub spec fn Change.revises(self, position: Int, day: Day) -> Bool {
   day == @starts and @revisions.has(position)
 }
 
+pub spec fn Design.has(self, change: Change) -> Bool {
+  every position, revision in change.revisions { @revision(position, change.starts) == revision }
+}
+
 // The change's revision of this position has started by that day, and no other has replaced it.
 pub spec fn Design.follows(self, change: Change, position: Int, day: Day) -> Bool {
   change.revisions.has(position) and change.starts <= day and every other: Day {

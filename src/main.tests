@@ -1678,10 +1678,11 @@ test "the server agrees with a plain model when changes are moved" {
   seed = each(1, 2, 3)
   with_server(() => {
     var run = comparison.Run.new(seed, mixes_actions: true)
-    for _ in 0..150 {
+    for at in 0..150 {
       run.step()
       run.decide_more()
       run.move_some()
+      if at % 10 == 0 { run.move_past_others() }
     }
 
     run.expect_batch_lists()
@@ -1689,6 +1690,7 @@ test "the server agrees with a plain model when changes are moved" {
     expect run.seen.has("move: 200") and run.seen.has("move proposal: 200")
     for code in [
       "too_late", "position_taken", "position_exists", "position_absent", "incompatible",
+      "out_of_order",
     ] {
       expect run.seen.has("move: 409 {code}")
     }

@@ -206,21 +206,26 @@ pub fn Model.refusal_of(self, after: Model) -> (Text, Int)? {
 // A refusal's code, and all of its details.
 pub data Objection { code: Text, details: Map<Text, Text> }
 
+fn objection_to(change: Change, entry: Entry, code: Str) -> Objection {
+  Objection {
+    code,
+    details: Map.of_pairs([
+      ("assembly", entry.assembly),
+      ("position", entry.position),
+      ("on", march(change.starts)),
+      ("change", "{change.id}"),
+    ]),
+  }
+}
+
 fn Model.misfits_on(self, day: Int) -> List<Objection> {
   var found = List<Objection>()
   for change in @approved.filter(change => change.starts == day) {
     for entry in change.entries {
       was_present = @is_present(entry, day - 1)
       if was_present != (entry.action == "add") { continue }
-      found.push(Objection {
-        code: if was_present { "position_exists" } else { "position_absent" },
-        details: Map.of_pairs([
-          ("assembly", entry.assembly),
-          ("position", entry.position),
-          ("on", march(day)),
-          ("change", "{change.id}"),
-        ]),
-      })
+      code = if was_present { "position_exists" } else { "position_absent" }
+      found.push(objection_to(change, entry, code))
     }
   }
 
@@ -242,6 +247,24 @@ pub fn Model.objections(self) -> List<Objection> {
   days = List.filled_by(@today + notice, at => at + 1)
   by_day = days.map(day => @misfits_on(day)) + days.map(day => @empty_recipes_on(day))
   by_day.first_where(found => not found.is_empty()) else return []
+}
+
+// Returns the earliest of the changes that a move would pass. A refusal may name any of them.
+pub fn Model.passed_by(self, change: Change, to: Int) -> List<Objection> {
+  var found = List<Objection>()
+  for day in min(change.starts, to) + 1..max(change.starts, to) {
+    for other in @approved.filter(other => other.starts == day) {
+      for entry in other.entries.filter(
+        entry => change.entries.any(own => own.shares_place(entry))
+      ) {
+        found.push(objection_to(other, entry, "out_of_order"))
+      }
+    }
+
+    if not found.is_empty() { break }
+  }
+
+  found
 }
 
 pub fn Model.without(self, change: Change) -> Model {
