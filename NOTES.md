@@ -17,6 +17,7 @@
 11. No toy or assembly is ever left without a position, whatever is approved, moved or canceled, in any order or at once.
 12. A moved change is the same change: it keeps its id, title, substitutions, status, proposer and approver.
 13. A move shifts just that change. Every other change, and every batch, keeps its own date.
+14. A move never alters the order of the approved changes to any position.
 
 ## Other rules that a user would notice
 - "Today" is the date in Shenzhen (UTC+8), by the database's clock.
@@ -38,6 +39,7 @@
 - A move gets 409 `wrong_status` for a rejected or canceled change, and then `too_late` unless the new day is after today, even if it's the day that the change has. Otherwise a move to that same day alters nothing, not even `moved_by`.
 - A proposal's move has no other check, even if it missed its day. An approved change's move is a decision, with a decision's refusals, and is `too_late` once the old day has begun. It's judged by the design that it leaves, so a change that can't be canceled may still be moved.
 - A move is refused for a clash that it adds, even between other changes' parts on the days that it gives up. It's also refused if the change would supply a part of a standing clash, on a day when it supplied neither.
+- `out_of_order` comes after all of a move's other refusals. If the move would pass several changes, one of the earliest is named, whichever way it goes.
 - An impact is refused with 409 if the change is rejected or canceled, or if it leaves no design to show: its position is taken that day, a substitution wouldn't fit, or an assembly would be empty, contain itself or be too large. The 409 is then its approval's, which is `too_late` once its first day has begun.
 - An approved change's impact never fails for a misfit or an empty recipe. In the design without it, every other `add` or `replace` still fills its position, every other `remove` empties it, and an empty recipe has no parts.
 - A change touches a planned batch if it alters the count of some part on that batch's day, which is today if it's overdue. Touched batches are in order of `planned_for`, and then of id. A touched batch's `differences` is null if the toy would have no list at all without the change.

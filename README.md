@@ -6,7 +6,7 @@ A toy or an assembly has a *recipe* of named *positions*, each holding so many o
 
 A substitution *fits* if, on the day before it starts, its position is absent for an `add`, and present for a `replace` or a `remove`. An approval, a move or a cancellation is refused if it would leave any approved substitution that doesn't fit (`position_exists` or `position_absent`), or a recipe with no position (`empty_recipe`). So **a later change may have to be canceled first.** If a gear is to be replaced in April, it can't be removed in March until that change is canceled. A misfit's `details` name its `change`.
 
-A lead can *move* a proposed or an approved change to any day after today. It keeps its number and its status, and `moved_by` shows who last moved it, or null. Moving an approved change is checked, with the same codes as an approval, and is `too_late` once its first day has begun. So **a change that relies on it may have to be moved first.**
+A lead can *move* a proposed or an approved change to any day after today. It keeps its number and its status, and `moved_by` shows who last moved it, or null. Moving an approved change is checked, with the same codes as an approval, and is `too_late` once its first day has begun. So **a change that relies on it may have to be moved first.** Nor can it go past another approved change that names one of its positions, in either direction. That's `out_of_order`, whose `details` give the other `change`, its day as `on`, and a shared `assembly` and `position`.
 
 A link binds only its own change. If a spring and a gear are linked for April, another change can still bring in that spring alone in March. **To keep two parts apart in every change, record them as incompatible.**
 

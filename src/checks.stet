@@ -2,7 +2,7 @@
 import error
 import time { Date }
 import ./calendar
-import ./design { Change, Day, Design, Pair, Position, Taken, end_of_time, no_change }
+import ./design { Change, Day, Design, Pair, Passed, Position, Taken, end_of_time, no_change }
 import ./expansion { held, is_listable, max_lines, same_lines_hold_the_same }
 import ./faults { Fault, adds_clash, feeds_clash, has_clash, is_harmless }
 import ./presence { Misfit, all_fit, none_is_empty }
@@ -216,13 +216,14 @@ pub fn with_move(before: Design, change: Change, to: Day, today: Date) -> Design
   }
 
   // A move whose positions are free on the new day passes just if neither day has begun, every
-  // substitution then fits, no recipe is empty, and it's harmless.
+  // substitution then fits, no recipe is empty, it's harmless, and it keeps the order.
   claim if before.minus(change).plus(change.moved_to(to)) returns changed {
     succeeds
       == (today.day_number() < min(change.starts, to)
         and all_fit(changed, today.day_number())
         and none_is_empty(changed, today.day_number())
-        and is_harmless(before, changed, change.moved_to(to), change, today.day_number()))
+        and is_harmless(before, changed, change.moved_to(to), change, today.day_number())
+        and keeps_order(before, change, to))
   }
 
   refuse_begun(to, today)
@@ -231,6 +232,7 @@ pub fn with_move(before: Design, change: Change, to: Day, today: Date) -> Design
   after = others.plus(moved) catch taken { fail refusal_for_taken(others, moved, taken) }
   refuse_misfit_or_empty(after, today.day_number())
   refuse_faults(before, after, moved, today.day_number(), was: change)
+  if before.first_passed(change, to) is some(passed) { fail refusal_for_passed(before, passed) }
   after
 }
 
@@ -386,21 +388,40 @@ fn refusal_for_misfit(misfit: Misfit) -> error.Error {
 }
 
 fn refusal_for_taken(design: Design, change: Change, taken: Taken) -> error.Error {
+  (assembly, position) = locate(design, taken.position)
+  refusals.conflict(
+    "position_taken",
+    if design.line_on(position, change.starts) is none {
+      `on {on}, another change removes {assembly}'s position {position}`
+    } else {
+      `on {on}, another change fills {assembly}'s position {position}`
+    },
+    [
+      ("on", "{calendar.date_of(change.starts)}"),
+      ("assembly", assembly),
+      ("position", position.name),
+    ],
+  )
+}
+
+fn refusal_for_passed(design: Design, passed: Passed) -> error.Error {
+  (assembly, position) = locate(design, passed.position)
+  refusals.conflict(
+    "out_of_order",
+    `it would pass change {change}, which starts on {on} and also names {assembly}'s position {position}`,
+    [
+      ("assembly", assembly),
+      ("on", "{calendar.date_of(passed.day)}"),
+      ("change", "{design.revisions[passed.position][passed.day].change_id}"),
+      ("position", position.name),
+    ],
+  )
+}
+
+// Returns the position that has this id, after its assembly's code.
+fn locate(design: Design, id: Int) -> (Text, Position) {
   for assembly, recipe in design.recipes {
-    position = recipe.first_where(each => each.id == taken.position) else continue
-    return refusals.conflict(
-      "position_taken",
-      if design.line_on(position, change.starts) is none {
-        `on {on}, another change removes {assembly}'s position {position}`
-      } else {
-        `on {on}, another change fills {assembly}'s position {position}`
-      },
-      [
-        ("on", "{calendar.date_of(change.starts)}"),
-        ("assembly", assembly),
-        ("position", position.name),
-      ],
-    )
+    if recipe.first_where(each => each.id == id) is some(position) { return (assembly, position) }
   }
 
   panic("a change only names positions that exist")

@@ -122,6 +122,44 @@ pub spec fn Design.follows(self, change: Change, position: Int, day: Day) -> Boo
   }
 }
 
+// Another change revises this position on a day that a move would pass.
+pub data Passed { position: Int, day: Day }
+
+// Returns one of the earliest revisions of the change's positions between its own day and `to`.
+pub fn Design.first_passed(self, change: Change, to: Day) -> Passed? {
+  claim if result is some(passed) { @would_pass(change, to, passed.position, passed.day) }
+  claim every position: Int, day: Day {
+    if @would_pass(change, to, position, day) { result is some(passed) and passed.day <= day }
+  }
+
+  change.revisions.keys()
+    .filter_map(position => {
+      day = try @first_revised_between(position, min(change.starts, to), max(change.starts, to))
+      Passed { position, day }
+    })
+    .min_by(passed => passed.day)
+}
+
+fn Design.first_revised_between(self, position: Int, early: Day, late: Day) -> Day? {
+  claim if result is some(first) { early < first < late and @is_revised(position, first) }
+  claim every day: Day {
+    if early < day < late and @is_revised(position, day) { result is some(first) and first <= day }
+  }
+
+  var first: Day? = none
+  for day, _ in try @revisions.get(position) {
+    if early < day < (first else late) { first = day }
+  }
+
+  first
+}
+
+pub spec fn Design.would_pass(self, change: Change, to: Day, position: Int, day: Day) -> Bool {
+  change.revisions.has(position)
+    and @is_revised(position, day)
+    and min(change.starts, to) < day < max(change.starts, to)
+}
+
 // Another change revises this position on the same day.
 pub data Taken { position: Int }
 

@@ -460,7 +460,7 @@ test "a decision that's under way at midnight never alters parts that the new da
       (tomorrow, old_springs, new_springs) = (march(night + 2), springs_today(team), night + 2)
       planned_for = if look is :overdue_batch | :impact { march(night + 1) } else { tomorrow }
       batch = team.plan("DUCK", 1, planned_for).int_at("id")
-      next_year = tomorrow.replace("2027", "2028")
+      next_year = march(400 - night)  // So no move passes an earlier night's change.
       starts_on = if verdict == "bring forward" { next_year } else { tomorrow }
       id = team.proposed(starts_on, [("MOTOR", "spring", "SPRING-1", new_springs)])
       if verdict != "approve" { expect team.decide(id, "approve").status() == 200 }
