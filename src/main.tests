@@ -1623,6 +1623,50 @@ test "changes from before there were moves have no mover, and can be moved" {
   })
 }
 
+fn clashes_shown(reply: Reply) -> List<Text> {
+  studio.rows(reply, "unbuildable", ["on", "toy", "first", "second"])
+}
+
+test "a toy's first clash doesn't hide its later ones" {
+  path = each("/outlook", "/changes/1/impact")
+  with_approved_change(team => {
+    _ = (team.forbid("SPRING-1", "GEAR-1"), team.forbid("SPRING-2", "SHELL-1"))
+    expect team.lead.get(path).text_at("first_unbuildable_on") == "2027-03-01"
+    expect clashes_shown(team.lead.get(path))
+      == ["2027-03-01 CRAB GEAR-1 SPRING-1", "2027-03-10 CRAB SHELL-1 SPRING-2"]
+
+    expect team.designer.delete("/incompatibilities/2").status() == 204
+    expect clashes_shown(team.lead.get(path)) == ["2027-03-01 CRAB GEAR-1 SPRING-1"]
+  })
+}
+
+test "clashes are in order of day, toy and pair, and one that returns isn't shown again" {
+  with_approved_change(team => {
+    expect team.add("toy", "BEE", [("motor", "MOTOR", 1)]).status() == 201
+    expect team.enact(march(20), [("MOTOR", "spring", "SPRING-1", 1)]).status() == 200
+    _ = (team.forbid("SPRING-2", "GEAR-2"), team.forbid("SPRING-1", "SHELL-1"))
+    _ = team.forbid("SPRING-1", "GEAR-1")
+    expect clashes_shown(team.lead.get("/outlook")) == [
+      "2027-03-01 BEE GEAR-1 SPRING-1",
+      "2027-03-01 CRAB GEAR-1 SPRING-1",
+      "2027-03-01 CRAB SHELL-1 SPRING-1",
+      "2027-03-10 BEE GEAR-2 SPRING-2",
+      "2027-03-10 CRAB GEAR-2 SPRING-2",
+    ]
+  })
+}
+
+test "a toy's clash doesn't hide from an impact that it would later have no list" {
+  with_approved_change(team => {
+    _ = team.forbid("SPRING-1", "GEAR-1")
+    id = team.proposed(march(20), [
+      ("CRAB", "motor", "MOTOR", 1_000_000),
+      ("MOTOR", "gear", "GEAR-2", 1_001),
+    ])
+    expect outcome(team.lead.get("/changes/{id}/impact")) == "409 too_large"
+  })
+}
+
 test "the server agrees with a plain model" {
   set_time_limit(120s)
   seed = each(1, 2, 3, 4)
