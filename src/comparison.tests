@@ -150,13 +150,14 @@ fn expect_outlook(reply: Reply, expected: Model) {
   first = clashes.first().map(clash => json.quote(march(clash.on)))
   expect reply.json_at("first_unbuildable_on") == (first else "null")
 
-  // Each toy is shown on its first bad day, with any pair that it then holds.
-  firsts = expected.toys.filter_map(
-    toy => clashes.first_where(clash => clash.toy == toy).map(clash => "{march(clash.on)} {toy}")
-  )
-  expect rows(reply, "unbuildable", ["on", "toy"]).sorted() == firsts.sorted()
-  real = clashes.map(clash => "{march(clash.on)} {clash.toy} {clash.first} {clash.second}")
-  expect rows(reply, "unbuildable", ["on", "toy", "first", "second"]).all(shown => real.has(shown))
+  // Each toy and pair is shown on its first bad day. A space sorts before anything in a code.
+  var firsts = Map<Text, Text>()
+  for clash in clashes {
+    _ = firsts.get_or_insert("{clash.toy} {clash.first} {clash.second}", march(clash.on))
+  }
+
+  expect rows(reply, "unbuildable", ["on", "toy", "first", "second"])
+    == firsts.map((clash, on) => "{on} {clash}").sorted()
 }
 
 fn Run.expect_some_list(edit self) {

@@ -86,6 +86,8 @@ pub data Unbuildable { toy: Text, on: Date, first: Text, second: Text }
 pub data Outlook { first_unbuildable_on: Date?, unbuildable: List<Unbuildable> }
 pub Outlook is Json { writes_null = true }
 
+spec fn Unbuildable.pair(self) -> Pair { Pair { first: @first, second: @second } }
+
 // Returns none if something in the design has no parts list, which a saved design always has.
 pub fn outlook_of(design: Design, today: Date) -> Outlook? {
   claim if result is none {
@@ -100,10 +102,7 @@ pub fn outlook_of(design: Design, today: Date) -> Outlook? {
   claim if result is some(outlook) {
     every shown in outlook.unbuildable {
       today.day_number() <= shown.on.day_number()
-        and has_clash(design, shown.on.day_number(), shown.toy, Pair {
-          first: shown.first,
-          second: shown.second,
-        })
+        and has_clash(design, shown.on.day_number(), shown.toy, shown.pair())
     }
   }
 
@@ -112,7 +111,7 @@ pub fn outlook_of(design: Design, today: Date) -> Outlook? {
     any shown in outlook.unbuildable { shown.on == first }
   }
 
-  // No clash comes before the first date, or before its own toy's.
+  // No clash comes before the first date, and each toy and pair is shown by its earliest day.
   claim every day: Day, toy: Text, pair: Pair {
     if result is some(outlook)
         and today.day_number() <= day < end_of_time
@@ -120,7 +119,16 @@ pub fn outlook_of(design: Design, today: Date) -> Outlook? {
         and has_clash(design, day, toy, pair) {
       outlook.first_unbuildable_on is some(first)
         and first.day_number() <= day
-        and any shown in outlook.unbuildable { shown.toy == toy and shown.on.day_number() <= day }
+        and any shown in outlook.unbuildable {
+          shown.toy == toy and shown.pair() == pair and shown.on.day_number() <= day
+        }
+    }
+  }
+
+  // None is shown twice.
+  claim every toy: Text, pair: Pair {
+    if result is some(outlook) {
+      outlook.unbuildable.count(shown => shown.toy == toy and shown.pair() == pair) <= 1
     }
   }
 
