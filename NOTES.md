@@ -9,7 +9,7 @@
 3. Part counts multiply exactly through subassemblies. They're never rounded, wrapped or cut short.
 4. A finished batch keeps the list that it was built from.
 5. Once a day has begun, no change alters that day's parts, and it neither gains nor loses a position.
-6. The first unbuildable date that we show is real, and there's no earlier one from today on.
+6. The first unbuildable date that we show is real, and there's no earlier one from today on. An outlook or an impact shows every toy and pair that clash from today on, once each, at its earliest date, and no others.
 7. Only a production lead approves or moves a change, only a designer proposes one, and only a buyer enters a cost.
 8. A batch that's due or overdue, and is finished as built today, keeps exactly the parts and counts that its list showed today.
 9. A finding is never lost or rewritten. It's retracted once at most, and a retracted one never blocks anything.

@@ -96,8 +96,8 @@ Every route but `/healthz` needs a bearer token. Anyone who has one may read eve
 |-|-|
 | `GET /parts/:code/list?on=&units=` | All of a toy's or an assembly's parts, with counts, costs and clashes. The default is one unit, today |
 | `GET /parts/:code?on=` | A part, and its own recipe on that day |
-| `GET /changes/:id/impact` | The batches that a change touches and how, the first unbuildable date with the change in, and what its approval would be refused with |
-| `GET /outlook` | The first date on which each toy is unbuildable, under the approved changes |
+| `GET /changes/:id/impact` | The batches that a change touches and how, the outlook with the change in, and what its approval would be refused with |
+| `GET /outlook` | `first_unbuildable_on`, under the approved changes. `unbuildable` has each toy and pair that clash from today on, with the earliest such day as `on`. They're in order of `on`, and then of `toy`, `first` and `second`, by bytes |
 | `GET /batches/:id/list` | A planned batch's list as it now stands, or a finished one's as it was built |
 | `GET /changes/:id`, `/batches/:id` | One of them |
 | `GET /parts?kind=`, `/changes?status=`, `/batches?status=`, `/incompatibilities?status=`, `/parts/:code/costs` | A page of up to 100. Pass its `next` as `after`. A finding's status is `standing`, the default, or `retracted` |

@@ -1,4 +1,4 @@
-// Finds the first day on which each toy can't be built, by looking at every day that differs.
+// Finds when and why each toy can't be built, by looking at every day that differs.
 import ./design { Change, Day, Design, Pair, Position, end_of_time, no_change }
 import ./expansion { Expansion, Unlistable, expand, held, is_listable, max_lines }
 
@@ -336,27 +336,69 @@ pub fn added(
   faults
 }
 
-// Returns, earliest first, the first fault of each toy and assembly, on or after the day `from`.
-pub fn all(design: Design, from: Day) -> List<Fault> {
-  claim is_earliest_first(result)
-  claim every day: Day, toy: Text, pair: Pair {
-    if from <= day < end_of_time and design.recipes.has(toy) and has_clash(design, day, toy, pair) {
-      any fault in result { fault.whole == toy and fault.day <= day }
+// Returns each pair that clashes in `whole` on or after the day `from`, with the first day that it
+// does. Returns none if `whole` has no list on one of those days.
+pub fn first_clashes(design: Design, whole: Str, from: Day) -> Map<Pair, Day>? {
+  claim (result is none) == any day: Day {
+    from <= day < end_of_time and not is_listable(design, day, whole)
+  }
+
+  claim every pair: Pair {
+    if result is some(firsts) and firsts.get(pair) is some(first) {
+      from <= first < end_of_time and has_clash(design, first, whole, pair)
     }
   }
 
-  claim every fault in result {
-    from <= fault.day
-      and if fault.flaw is :clash(pair) { has_clash(design, fault.day, fault.whole, pair) }
-  }
-
-  claim every fault in result {
-    if fault.flaw is :unlistable(why) {
-      fault.day < end_of_time
-        and design.recipes.has(fault.whole)
-        and why.applies(design, fault.day, fault.whole)
+  claim every day: Day, pair: Pair {
+    if result is some(firsts)
+        and from <= day < end_of_time
+        and has_clash(design, day, whole, pair) {
+      firsts.get(pair) is some(first) and first <= day
     }
   }
 
-  added(Design {}, design, no_change, from)
+  var firsts = Map<Pair, Day>(), day = from
+  while day < end_of_time {
+    invariant every earlier: Day, pair: Pair {
+      if from <= earlier < day and has_clash(design, earlier, whole, pair) {
+        firsts.get(pair) is some(first) and first <= earlier
+      }
+    }
+
+    invariant every pair: Pair {
+      if firsts.get(pair) is some(first) {
+        from <= first < min(day, end_of_time) and has_clash(design, first, whole, pair)
+      }
+    }
+
+    parts = expand(design, day, whole) catch _ { return none }
+    add_new(edit firsts, clashes(design, whole, parts), day)
+    day = parts.until
+  }
+
+  firsts
+}
+
+fn add_new(edit firsts: Map<Pair, Day>, pairs: [Pair], day: Day) {
+  claim every pair: Pair {
+    firsts.get(pair)
+      == if pairs.has(pair) and not (old firsts).has(pair) {
+        some(day)
+      } else {
+        (old firsts).get(pair)
+      }
+  }
+
+  for at, pair in pairs {
+    invariant every other: Pair {
+      firsts.get(other)
+        == if pairs[..at].has(other) and not (old firsts).has(other) {
+          some(day)
+        } else {
+          (old firsts).get(other)
+        }
+    }
+
+    if not firsts.has(pair) { firsts[pair] = day }
+  }
 }

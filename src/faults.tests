@@ -17,6 +17,13 @@ fn duck_clash(day: Day, first: Str, second: Str) -> Fault {
   Fault { day, whole: "DUCK", flaw: :clash(Pair { first, second }) }
 }
 
+fn all(design: Design, from: Day) -> List<Fault> {
+  design.recipes.keys().flat_map(whole => {
+    firsts = first_clashes(design, whole, from) else panic("it has a list")
+    firsts.map((pair, day) => Fault { day, whole, flaw: :clash(pair) })
+  })
+}
+
 test "a change that's fine at first is at fault from the day that it meets a later one" {
   before = revised(duck_without("SHELL-2", "SPRING-2"), duck_shell, 2_000_000, "SHELL-2")
   after = revised(before, motor_spring, 10, "SPRING-2")

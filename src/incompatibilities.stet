@@ -81,12 +81,16 @@ fn retract(designer: Designer, edit tx: Tx, id: Int) {
     """)
 }
 
-// The first day on which a toy can't be built, and one pair of parts that's to blame.
+// A pair of parts that clash in a toy, and the first day on which they do.
 pub data Unbuildable { toy: Text, on: Date, first: Text, second: Text }
 pub data Outlook { first_unbuildable_on: Date?, unbuildable: List<Unbuildable> }
 pub Outlook is Json { writes_null = true }
 
 spec fn Unbuildable.pair(self) -> Pair { Pair { first: @first, second: @second } }
+
+spec fn times_shown(entries: [Unbuildable], toy: Str, pair: Pair) -> Int {
+  entries.count(shown => shown.toy == toy and shown.pair() == pair)
+}
 
 // Returns none if something in the design has no parts list, which a saved design always has.
 pub fn outlook_of(design: Design, today: Date) -> Outlook? {
@@ -127,27 +131,57 @@ pub fn outlook_of(design: Design, today: Date) -> Outlook? {
 
   // None is shown twice.
   claim every toy: Text, pair: Pair {
-    if result is some(outlook) {
-      outlook.unbuildable.count(shown => shown.toy == toy and shown.pair() == pair) <= 1
-    }
+    if result is some(outlook) { times_shown(outlook.unbuildable, toy, pair) <= 1 }
   }
 
-  found = faults.all(design, today.day_number())
+  from = today.day_number()
   var unbuildable = List<Unbuildable>()
-  for at, fault in found {
-    invariant unbuildable.size == at
-    invariant every i, shown in unbuildable {
-      shown.toy == found[i].whole
-        and shown.on.day_number() == found[i].day
-        and found[i].flaw == :clash(Pair { first: shown.first, second: shown.second })
+  for whole, _ in design.recipes {
+    invariant every day: Day, toy: Text, pair: Pair {
+      if from <= day < end_of_time
+          and design.recipes.has(toy)
+          and not _rest.has(toy)
+          and has_clash(design, day, toy, pair) {
+        any shown in unbuildable {
+          shown.toy == toy and shown.pair() == pair and shown.on.day_number() <= day
+        }
+      }
     }
 
-    :clash(pair) = fault.flaw else return none
-    on = calendar.date_of(fault.day)
-    unbuildable.push(Unbuildable { toy: fault.whole, on, first: pair.first, second: pair.second })
+    invariant every toy: Text, pair: Pair {
+      times_shown(unbuildable, toy, pair) <= if _rest.has(toy) { 0 } else { 1 }
+    }
+
+    unbuildable.append(entries_for(whole, try faults.first_clashes(design, whole, from)))
   }
 
+  unbuildable.sort_by(
+    shown => (shown.on.day_number(), shown.toy[..], shown.first[..], shown.second[..])
+  )
   Outlook { first_unbuildable_on: unbuildable.first()?.on, unbuildable }
+}
+
+fn entries_for(toy: Str, firsts: Map<Pair, Day>) -> List<Unbuildable> {
+  claim every shown in result {
+    shown.toy == toy and firsts.get(shown.pair()) == shown.on.day_number()
+  }
+
+  claim every other: Text, pair: Pair {
+    times_shown(result, other, pair) == if other == toy and firsts.has(pair) { 1 } else { 0 }
+  }
+
+  var entries = List<Unbuildable>()
+  for pair, day in firsts {
+    invariant every other: Text, done: Pair {
+      times_shown(entries, other, done)
+        == if other == toy and firsts.has(done) and not _rest.has(done) { 1 } else { 0 }
+    }
+
+    on = calendar.date_of(day)
+    entries.push(Unbuildable { toy, on, first: pair.first, second: pair.second })
+  }
+
+  entries
 }
 
 // In a large studio this takes seconds, so it's computed beside the other requests.
