@@ -1785,6 +1785,48 @@ test "each write is open to one role, and every route needs a token" {
   })
 }
 
+test "a mistyped query is refused, and doesn't get another day's list" {
+  with_approved_change(team => {
+    for (path, name) in [
+      ("/parts/CRAB/list?date=2027-03-10", "date"),
+      ("/parts/CRAB/list?on=2027-03-10&unit=500", "unit"),
+      ("/parts/CRAB/list?on=", "on"),
+      ("/parts/CRAB/list?on", "on"),
+      ("/parts/MOTOR?on=", "on"),
+      ("/parts/MOTOR?units=5", "units"),
+      ("/changes?state=approved", "state"),
+      ("/outlook?on=2027-03-10", "on"),
+      ("/batches/1/list?on=2027-03-10", "on"),
+    ] {
+      reply = team.buyer.get(path)
+      expect reply.status() == 400 and reply.text_at("error").starts_with("{name}: ")
+      expect anonymous().get(path).status() == 401
+    }
+  })
+}
+
+test "a query may be empty or escaped, and so may a filter" {
+  with_approved_change(team => {
+    expect team.buyer.get("/changes?status=approved&limit=1").int_at("items.size") == 1
+    expect anonymous().get("/healthz?probe=1").status() == 200
+    expect counts(team.buyer.get("/parts/CRAB/list?on=2027-03-10&units=500"))
+      == "GEAR-2 x4000, MOTOR x1000, SHELL-1 x500, SPRING-2 x1000"
+    expect crabs(team.buyer.get("/parts/CRAB/list?%6Fn=2027-03-10&&units=100&")) == "new"
+
+    _ = team.forbid("SPRING-3", "GEAR-1")
+    for (path, query) in [
+      ("/parts/CRAB/list", ""),
+      ("/changes", "status=&after="),
+      ("/batches", "status=&after="),
+      ("/parts", "kind=&after="),
+      ("/parts/GEAR-1/costs", "after="),
+      ("/incompatibilities", "status=&after="),
+    ] {
+      expect team.buyer.get("{path}?{query}").body == team.buyer.get(path).body
+    }
+  })
+}
+
 test "whatever fails, a change is saved once and whole, and starts whole or not at all" {
   set_time_limit(120s)
   with_server(() => {
