@@ -1827,6 +1827,48 @@ test "a query may be empty or escaped, and so may a filter" {
   })
 }
 
+test "every read takes its own query parameters, and refuses any other by name" {
+  with_approved_change(team => {
+    takes: List<(Str, Str)> = [
+      ("/parts", "kind after limit"),
+      ("/parts/:code", "on"),
+      ("/parts/:code/list", "on units"),
+      ("/parts/:code/costs", "after limit"),
+      ("/incompatibilities", "status after limit"),
+      ("/changes", "status after limit"),
+      ("/batches", "status after limit"),
+    ]
+
+    // A route that isn't listed there takes none.
+    for (method, route) in scenarios.served_routes() {
+      if method != "GET" or route == "/healthz" { continue }
+      path = route.replace(":code", "CRAB").replace(":id", "1")
+      for (name, value) in [
+        ("on", "2027-03-10"),
+        ("units", "5"),
+        ("kind", ""),
+        ("status", ""),
+        ("after", ""),
+        ("limit", "1"),
+        ("On", "2027-03-10"),
+        ("on[]", "2027-03-10"),
+        ("日期", "2027-03-10"),
+        ("id", "1"),
+        ("code", "CRAB"),
+      ] {
+        target = "{path}?{name.percent_encode()}={value}"
+        reply = team.buyer.get(target)
+        if takes.any(((listed, names)) => listed == route and names.words().has(name)) {
+          expect reply.status() == 200
+        } else {
+          expect reply.status() == 400 and reply.text_at("error").contains(name)
+          expect anonymous().get(target).status() == 401
+        }
+      }
+    }
+  })
+}
+
 test "whatever fails, a change is saved once and whole, and starts whole or not at all" {
   set_time_limit(120s)
   with_server(() => {
