@@ -100,7 +100,9 @@ Every route but `/healthz` needs a bearer token. Anyone who has one may read eve
 | `GET /outlook` | `first_unbuildable_on`, under the approved changes. `unbuildable` has each toy and pair that clash from today on, with the earliest such day as `on`. They're in order of `on`, and then of `toy`, `first` and `second`, by bytes |
 | `GET /batches/:id/list` | A planned batch's list as it now stands, or a finished one's as it was built |
 | `GET /changes/:id`, `/batches/:id` | One of them |
-| `GET /parts?kind=`, `/changes?status=`, `/batches?status=`, `/incompatibilities?status=`, `/parts/:code/costs` | A page of up to 100. Pass its `next` as `after`. A finding's status is `standing`, the default, or `retracted` |
+| `GET /parts?kind=`, `/changes?status=`, `/batches?status=`, `/incompatibilities?status=`, `/parts/:code/costs` | A page of up to `limit`, which is 100 at most and by default. Pass its `next` as `after`. A finding's status is `standing`, the default, or `retracted` |
+
+A read gets 400 for a query parameter that it doesn't take, which `error` names, and for an empty `on`. An empty `after`, `status` or `kind` counts as left out, except that a finding's `status` can't be empty. `/healthz` ignores its query.
 
 An error is JSON with an `error` in words. A refusal has a `code` too, and `details` if it names parts or dates. A write that's repeated within a day, with the same `Idempotency-Key` header, is done once.
 

@@ -16,6 +16,7 @@ import ./catalog { Code }
 import ./design { Quantity }
 import ./lists { PartsList }
 import ./midnight
+import ./query
 import ./refusals
 
 pub fn add_routes(edit router: http.Router<Text>) {
@@ -82,9 +83,11 @@ data WithStatus is http.Query { status: Status? = none }
 fn list(
   _: SignedIn<Text>,
   edit tx: Tx,
+  request: http.Request,
   filter: WithStatus,
   paging: owned.Wanted<100>,
 ) -> Page<BatchView> {
+  query.allow_only(request, ["status", "after", "limit"])
   var rows = access.batches()
   if filter.status is some(status) { rows = rows.where("status = {status}") }
   page = tx.page<Batch>(rows, "id", paging.page())
@@ -111,11 +114,12 @@ fn find_planned(edit tx: Tx, id: Int) -> Batch {
   batch
 }
 
-fn show(_: SignedIn<Text>, edit tx: Tx, id: Int) -> BatchView {
+fn show(_: SignedIn<Text>, edit tx: Tx, request: http.Request, id: Int) -> BatchView {
+  query.allow_only(request, [])
   find(edit tx, id).view(calendar.today(edit tx))
 }
 
-fn show_list(_: SignedIn<Text>, id: Int) -> PartsList {
+fn show_list(_: SignedIn<Text>, request: http.Request, id: Int) -> PartsList {
   // Until a batch is finished, its list is exact, and is never for a day that's over.
   claim if succeeds {
     any find(_, found_id) returned batch {
@@ -123,6 +127,7 @@ fn show_list(_: SignedIn<Text>, id: Int) -> PartsList {
     }
   }
 
+  query.allow_only(request, [])
   today = midnight.settled_today()
   db.snapshot(tx => list_of(edit tx, id, today))
 }

@@ -16,6 +16,7 @@ import ./catalog { Catalog, Code, Name, PositionName, RevisionRow }
 import ./checks
 import ./design { Action, Change, Design, Quantity }
 import ./midnight
+import ./query
 import ./refusals
 
 pub fn add_routes(edit router: http.Router<Text>) {
@@ -160,7 +161,13 @@ fn position_ids(edit tx: Tx, assemblies: [Code]) -> Map<Place, Int> {
 
 data WithStatus is http.Query { status: Status? = none }
 
-fn list(_: SignedIn<Text>, filter: WithStatus, paging: owned.Wanted<100>) -> Page<Summary> {
+fn list(
+  _: SignedIn<Text>,
+  request: http.Request,
+  filter: WithStatus,
+  paging: owned.Wanted<100>,
+) -> Page<Summary> {
+  query.allow_only(request, ["status", "after", "limit"])
   var rows = access.changes()
   if filter.status is some(status) { rows = rows.where("status = {status}") }
   db.page<Summary>(rows, "id", paging.page())
@@ -170,7 +177,8 @@ pub fn find(edit tx: Tx, id: Int) -> Summary { error.found(tx.find<Summary>(acce
 
 data Details is Json { summary: format.Flat<Summary>, substitutions: List<Substitution> }
 
-fn show(_: SignedIn<Text>, edit tx: Tx, id: Int) -> Details {
+fn show(_: SignedIn<Text>, edit tx: Tx, request: http.Request, id: Int) -> Details {
+  query.allow_only(request, [])
   summary = find(edit tx, id)
   substitutions = tx.all<Substitution>("""
     select action, recipe_position.assembly, recipe_position.name as position,

@@ -9,6 +9,7 @@ import server/verbs { Verbs }
 import ./access { Buyer }
 import ./calendar { Date }
 import ./catalog { Part }
+import ./query
 
 pub fn add_routes(edit router: http.Router<Text>) {
   router.change("PUT /parts/:code/costs/:starts_on", enter)
@@ -64,7 +65,14 @@ fn enter(buyer: Buyer, edit tx: Tx, code: Str, starts_on: Date, new: NewCost) {
 
 data Cost is Json, Row { starts_on: Date, unit_cost: UnitCost, entered_by: Int }
 
-fn list(_: SignedIn<Text>, edit tx: Tx, code: Str, paging: owned.Wanted<100>) -> Page<Cost> {
+fn list(
+  _: SignedIn<Text>,
+  edit tx: Tx,
+  request: http.Request,
+  code: Str,
+  paging: owned.Wanted<100>,
+) -> Page<Cost> {
+  query.allow_only(request, ["after", "limit"])
   _ = error.found(tx.find<Part>(access.parts(), code))
   tx.page<Cost>(access.costs().where("part = {code}"), "starts_on", paging.page())
 }

@@ -15,6 +15,7 @@ import ./expansion { held, is_listable, max_lines }
 import ./incompatibilities { Outlook, outlook_of }
 import ./lists
 import ./midnight
+import ./query
 import ./refusals { Refusal }
 
 pub fn add_routes(edit router: http.Router<Text>) { router.read("GET /changes/:id/impact", show) }
@@ -129,6 +130,7 @@ fn load(edit tx: Tx, id: Int, today: Date) -> Subject {
 
 // In a large studio this takes seconds, so it's computed beside the other requests.
 fn show(_: SignedIn<Text>, request: http.Request, id: Int) -> Impact {
+  query.allow_only(request, [])
   today = midnight.settled_today()
   subject = db.snapshot(tx => load(edit tx, id, today))
   request.compute(() => impact_of(subject, today))

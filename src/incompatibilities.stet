@@ -14,6 +14,7 @@ import ./catalog { Code, Remark }
 import ./design { Day, Design, Pair, end_of_time }
 import ./expansion { is_listable }
 import ./faults { has_clash }
+import ./query
 
 pub fn add_routes(edit router: http.Router<Text>) {
   router.change("POST /incompatibilities", record)
@@ -63,7 +64,13 @@ fn record(designer: Designer, edit tx: Tx, new: NewIncompatibility) -> Created<I
 type Status = standing | retracted
 data WithStatus is http.Query { status: Status = :standing }
 
-fn list(_: SignedIn<Text>, filter: WithStatus, paging: owned.Wanted<100>) -> Page<Incompatibility> {
+fn list(
+  _: SignedIn<Text>,
+  request: http.Request,
+  filter: WithStatus,
+  paging: owned.Wanted<100>,
+) -> Page<Incompatibility> {
+  query.allow_only(request, ["status", "after", "limit"])
   rows = match filter.status {
     :standing => access.incompatibilities()
     :retracted => access.retracted_incompatibilities()
@@ -186,6 +193,7 @@ fn entries_for(toy: Str, firsts: Map<Pair, Day>) -> List<Unbuildable> {
 
 // In a large studio this takes seconds, so it's computed beside the other requests.
 fn show_outlook(_: SignedIn<Text>, request: http.Request) -> Outlook {
+  query.allow_only(request, [])
   (design, today) = db.snapshot(tx => (catalog.load(edit tx).design, calendar.today(edit tx)))
   request.compute(() => outlook_of(design, today)) else panic("a saved design can always be listed")
 }

@@ -11,6 +11,7 @@ import ./design { Day, Design, Pair, Quantity, end_of_time }
 import ./expansion { Unlistable, held, is_listable, max_lines }
 import ./faults { has_clash }
 import ./midnight
+import ./query
 import ./refusals
 
 pub fn add_routes(edit router: http.Router<Text>) {
@@ -158,9 +159,10 @@ fn listed_parts(
   parts
 }
 
-data Wanted is http.Query { on: Date? = none, units: Quantity = 1 }
+data Wanted { on: Date? = none, units: Quantity = 1 }
+Wanted is http.Query { null_is_none = false }  // So an empty `on` is refused, and isn't today.
 
-fn show_list(_: SignedIn<Text>, code: Str, wanted: Wanted) -> PartsList {
+fn show_list(_: SignedIn<Text>, request: http.Request, code: Str, wanted: Wanted) -> PartsList {
   claim if succeeds {
     result.assembly == code
       and result.units == wanted.units
@@ -173,6 +175,7 @@ fn show_list(_: SignedIn<Text>, code: Str, wanted: Wanted) -> PartsList {
     }
   }
 
+  query.allow_only(request, ["on", "units"])
   today = midnight.settled_today()
   db.snapshot(tx => {
     known = catalog.load(edit tx)

@@ -1820,7 +1820,7 @@ test "a query may be empty or escaped, and so may a filter" {
       ("/batches", "status=&after="),
       ("/parts", "kind=&after="),
       ("/parts/GEAR-1/costs", "after="),
-      ("/incompatibilities", "status=&after="),
+      ("/incompatibilities", "after="),
     ] {
       expect team.buyer.get("{path}?{query}").body == team.buyer.get(path).body
     }
@@ -1847,7 +1847,7 @@ test "every read takes its own query parameters, and refuses any other by name" 
         ("on", "2027-03-10"),
         ("units", "5"),
         ("kind", ""),
-        ("status", ""),
+        ("status", if route == "/incompatibilities" { "retracted" } else { "" }),
         ("after", ""),
         ("limit", "1"),
         ("On", "2027-03-10"),

@@ -12,6 +12,7 @@ import ./catalog { Code, Kind, Name, Part, PositionName }
 import ./checks
 import ./design { Quantity }
 import ./midnight
+import ./query
 
 pub fn add_routes(edit router: http.Router<Text>) {
   router.change("POST /parts", add_part)
@@ -74,16 +75,25 @@ fn add_part(designer: Designer, edit tx: Tx, new: NewPart) -> Created<Part> {
 
 data OfKind is http.Query { kind: Kind? = none }
 
-fn list_parts(_: SignedIn<Text>, filter: OfKind, paging: owned.Wanted<100>) -> Page<Part> {
+fn list_parts(
+  _: SignedIn<Text>,
+  request: http.Request,
+  filter: OfKind,
+  paging: owned.Wanted<100>,
+) -> Page<Part> {
+  query.allow_only(request, ["kind", "after", "limit"])
   var rows = access.parts()
   if filter.kind is some(kind) { rows = rows.where("kind = {kind}") }
   db.page<Part>(rows, "code", paging.page())
 }
 
-data OnDay is http.Query { on: Date? = none }
+data OnDay { on: Date? = none }
+OnDay is http.Query { null_is_none = false }
+
 data PartOnDay is Json { code: Text, name: Text, kind: Kind, on: Date, recipe: List<RecipeLine> }
 
-fn show_part(_: SignedIn<Text>, code: Str, wanted: OnDay) -> PartOnDay {
+fn show_part(_: SignedIn<Text>, request: http.Request, code: Str, wanted: OnDay) -> PartOnDay {
+  query.allow_only(request, ["on"])
   today = midnight.settled_today()
   known = db.snapshot(tx => catalog.load(edit tx))
   part = known.parts.get(code) else fail error.not_found()
