@@ -2,7 +2,7 @@
 """Moves the largest changes, and racing ones, on two copies of the built server."""
 import os
 from concurrent.futures import ThreadPoolExecutor
-from studio import add_motor, call, day, forbid, lead, must_add, ok, open_studio, propose, timed
+from studio import add_motor, add_toys, call, day, forbid, lead, must_add, ok, open_studio, propose, timed
 
 TOYS = int(os.environ.get("TOYS", 100))
 DATES = int(os.environ.get("DATES", 100))
@@ -38,8 +38,7 @@ def longest_list():
 def shared_motor():
     """Every toy has 100 lines, and holds the one motor, which changes on each of the dates."""
     add_motor(DATES)
-    for toy in range(TOYS):
-        must_add("toy", f"TOY-{toy}", [("MOTOR", 2)] + [(f"B{60 + (toy + at) % 900}", 1) for at in range(38)])
+    add_toys(TOYS)
     change = propose(day(1), [("MOTOR", "p1", "B990", 1)])
     timed(lead, "POST", f"/changes/{change}/approve")
     timed(*move(change, 0))

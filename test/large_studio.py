@@ -1,7 +1,7 @@
 #!/usr/bin/env python3
 """Runs two copies of the built server on one database, with a large studio and racing approvals."""
 import os
-from studio import add, add_motor, approve_at_once, day, forbid, lead, must_add, ok, open_studio, propose, timed
+from studio import add, add_motor, add_toys, approve_at_once, day, forbid, lead, must_add, ok, open_studio, propose, timed
 
 TOYS = int(os.environ.get("TOYS", 400))
 DATES = int(os.environ.get("DATES", 250))
@@ -34,8 +34,7 @@ def longest_list():
 def shared_motor():
     """Every toy has 100 lines, and holds the one motor, which changes on each of the dates."""
     add_motor(DATES)
-    for toy in range(TOYS):
-        must_add("toy", f"TOY-{toy}", [("MOTOR", 2)] + [(f"B{60 + (toy + at) % 900}", 1) for at in range(38)])
+    add_toys(TOYS)
     for number in range(TOYS):
         ok(lead, "POST", "/batches", {"toy": f"TOY-{number}", "units": 500, "planned_for": day(number)})
 

@@ -92,6 +92,12 @@ def add_motor(dates):
         ok(lead, "POST", f"/changes/{propose(day(number + 1), [('MOTOR', 'p0', 'B0', number + 3)])}/approve")
 
 
+def add_toys(count):
+    """Each has the motor and 38 bought parts, which makes 100 lines."""
+    for toy in range(count):
+        must_add("toy", f"TOY-{toy}", [("MOTOR", 2)] + [(f"B{60 + (toy + at) % 900}", 1) for at in range(38)])
+
+
 @contextlib.contextmanager
 def open_studio():
     """Starts the servers, hires someone for each role, and enters the bought parts B0 to B998."""
