@@ -18,6 +18,7 @@
 12. A moved change is the same change: it keeps its id, title, substitutions, status, proposer and approver.
 13. A move shifts just that change. Every other change, and every batch, keeps its own date.
 14. A move never alters the order of the approved changes to any position.
+15. A valid write that gets its turn within 30 s never fails because of other writes.
 
 ## Other rules that a user would notice
 - "Today" is the date in Shenzhen (UTC+8), by the database's clock.
@@ -27,7 +28,7 @@
 - A link binds only its own change. Another change may bring in one of its parts alone, unless a finding forbids that.
 - A change can't start today or be backdated. It has to be approved by the day before it starts.
 - An approval or a cancellation is refused as too late if the change's first day begins while it's being checked. So is an approved change's move, if its old day or its new one does.
-- Writes to parts, incompatibilities and changes take turns, so they wait while an approval is being checked.
+- Writes to parts, incompatibilities and changes take turns, in the order that they reach the database, so they wait while an approval is being checked. Planning or finishing a batch only waits while a decision is being saved.
 - A substitution lasts until the next approved one for the same position. Changes may be approved in any order, but two can't name one position on the same day, whatever their actions.
 - A recipe can only be edited by substitutions. Parts are never deleted.
 - A position is known by its assembly and its exact name, so two changes that add one name mean the same position. An absent position counts for nothing in parts, costs, clashes or the size limits, and an unapproved `add` shows only in its own change and impact.

@@ -86,15 +86,19 @@ pub Lead is verbs.Caller<Text> {
 
 // ## Turns
 
-// A transaction is run again if what it read has been changed, so a slow check would lose to every
-// quick write. Those that write the design take turns instead.
+// Transactions that write the design take turns, across all copies of the server. So what one has
+// read in its turn is still true when it commits.
 pub check Turn {}
 
 type TurnCount {}
 TurnCount is tables.Shared { name = "turn_count" }
 
-// The turn lasts until the commit. Take it before any slow work.
+// The turn lasts until the commit. Take it before you read anything.
 pub fn take_turn(edit tx: Tx) -> Turn {
+  // Unlike a row's lock, this one is granted in the order that it was asked for.
+  tx.execute("select pg_advisory_xact_lock(hashtext(current_schema() || ' turn'))")
+
+  // An older build that's still serving takes its turn by this row alone.
   tx.must_change("update {TurnCount.rows()} set turns = turns + 1")
   Turn {}
 }

@@ -59,13 +59,13 @@ pub fn Batch.view(self, today: Date) -> BatchView {
 data NewBatch is Json { toy: Code, units: Quantity, planned_for: Date }
 
 fn plan(lead: Lead, edit tx: Tx, new: NewBatch) -> Created<BatchView> {
+  today = midnight.settled_today_in(edit tx)
   known = catalog.load(edit tx)
   error.check(
     known.named(new.toy).kind is :toy,
     "only a toy is built in batches",
     code: "not_a_toy",
   )
-  today = calendar.today(edit tx)
   if new.planned_for < today { fail error.conflict("that day is over", code: "too_late") }
   if lists.make(edit tx, known, new.toy, new.planned_for, new.units).clashes.first() is some(pair) {
     fail refusals.clash(new.toy, new.planned_for, pair)
@@ -112,6 +112,11 @@ fn find_planned(edit tx: Tx, id: Int) -> Batch {
   }
 
   batch
+}
+
+// Keeps anyone else from finishing or canceling the batch until the commit.
+fn lock(lead: Lead, edit tx: Tx, id: Int) {
+  _ = error.found(tx.find_for_update<Batch>(access.batches_for(lead), id))
 }
 
 fn show(_: SignedIn<Text>, edit tx: Tx, request: http.Request, id: Int) -> BatchView {
@@ -167,7 +172,7 @@ fn finish(lead: Lead, edit tx: Tx, id: Int, built: Built) -> BatchView {
   claim before store_list(_, _, batch_id, stored) {
     batch_id == id
       and stored.on == built.built_on
-      and (any midnight.settled_today_in(_, _) returned settled { stored.on <= settled })
+      and (any midnight.settled_today_in(_) returned settled { stored.on <= settled })
       and any find_planned(_, found_id) returned found {
         found_id == batch_id and stored.assembly == found.toy and stored.units == found.units
       }
@@ -180,7 +185,8 @@ fn finish(lead: Lead, edit tx: Tx, id: Int, built: Built) -> BatchView {
   }
 
   built_on = built.built_on
-  today = midnight.settled_today_in(lead, edit tx)
+  today = midnight.settled_today_in(edit tx)
+  lock(lead, edit tx, id)
   batch = find_planned(edit tx, id)
   if not (batch.entered_on <= built_on <= today) {
     fail error.conflict(
@@ -206,6 +212,7 @@ fn store_list(lead: Lead, edit tx: Tx, id: Int, used: PartsList) {
 }
 
 fn cancel(lead: Lead, edit tx: Tx, id: Int) -> BatchView {
+  lock(lead, edit tx, id)
   _ = find_planned(edit tx, id)
   canceled = row.required(
     tx.execute_one<Batch>(

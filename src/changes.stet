@@ -86,8 +86,8 @@ fn propose(designer: Designer, edit tx: Tx, new: Proposal) -> Created<Summary> {
   }
 
   error.check(not new.substitutions.is_empty(), "a change needs a substitution", code: "bad_change")
-  checks.refuse_begun(new.starts_on.day_number(), calendar.today(edit tx))
   turn = access.take_turn(edit tx)
+  checks.refuse_begun(new.starts_on.day_number(), calendar.today(edit tx))
   known = catalog.load(edit tx)
 
   change = row.required(tx.execute_one<Summary>("""
@@ -215,7 +215,7 @@ pub fn Summary.load(self, edit tx: Tx) -> Change {
   }
 }
 
-// Transactions are serializable, so of two approvals at once, the second is checked with the first.
+// Approvals take turns, so of two at once, the second is checked with the first.
 fn approve(lead: Lead, edit tx: Tx, id: Int) -> Summary {
   turn = access.take_turn(edit tx)
   summary = find(edit tx, id)

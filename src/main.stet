@@ -31,6 +31,24 @@ const longest_check = 20s
 // These rules cover every route, including any that's added later.
 claim never uses access.changes_to_decide except [changes.set_status, changes.set_date]
 
+// A write locks what it goes by before it reads it, so that it's still true at the commit. These
+// speak of its first lock, since it's run again after a deadlock.
+claim before access.take_turn(_) inside db.change {
+  access.take_turn returned _ or (catalog.load never called and changes.find never called)
+}
+
+claim before midnight.settled_today_in(_) inside db.change {
+  midnight.settled_today_in called or catalog.load never called
+}
+
+claim before batches.lock(_, _, _) inside db.change {
+  batches.lock returned _ or batches.find never called
+}
+
+claim before access.batches_for(_) inside db.change {
+  catalog.load never called or midnight.settled_today_in returned _
+}
+
 // A change is approved only once its own substitutions have passed their check, against the whole
 // design as that transaction loaded it. That has to name the change, to get the positions it adds.
 claim before changes.set_status(_, _, _, summary, status) inside db.change {
@@ -119,9 +137,9 @@ fn main() {
   // Check the settings first, since a migration can't be undone.
   http_config.validate(host)
 
-  // Transactions behave as if they ran one at a time, across all copies of the server. So what a
-  // handler has checked is still true when it commits.
-  var opened = db.open_from_settings(db.all_serializable())
+  // Writes wait for the locks that the claims above ask for. At a stricter level, one that had
+  // waited would be run again, and could go on losing to others until it failed.
+  var opened = db.open_from_settings(db.all_read_committed())
   opened.idle_transaction_timeout = longest_check
   opened.migrate<database.Migrations>()
 

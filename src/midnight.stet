@@ -5,13 +5,13 @@
 // too and was refused, or was saved before the reader loaded anything.
 import time { Date }
 import server/db { Tx }
-import server/row
 import ./access { Lead }
 import ./calendar
 
 // Returns today's date to a decision that's about to commit. Readers wait from here on, so do any
 // slow work first.
 pub fn held_today(lead: Lead, edit tx: Tx) -> Date {
+  // An older build that's still serving waits for this row when it finishes a batch.
   tx.must_change("update {access.decision_count_for(lead)} set decisions = decisions + 1")
   _ = tx.one<Text>("select pg_advisory_xact_lock(hashtext(current_schema() || ' midnight'))")
   calendar.today(edit tx)
@@ -25,10 +25,9 @@ pub fn settled_today() -> Date {
   today
 }
 
-// The same, inside a transaction. It waits for the row that every decision updates, so Postgres has
-// the transaction run again if one has been saved since it began. A snapshot can't lock a row.
-pub fn settled_today_in(lead: Lead, edit tx: Tx) -> Date {
-  today = calendar.today(edit tx)
-  _ = row.required(tx.one<Int>("select decisions from {access.decision_count_for(lead)} for share"))
-  today
+// The same, inside a transaction that doesn't take a turn. No decision can be saved until that
+// ends, so it never loads half of one.
+pub fn settled_today_in(edit tx: Tx) -> Date {
+  tx.execute("select pg_advisory_xact_lock_shared(hashtext(current_schema() || ' midnight'))")
+  calendar.today(edit tx)
 }
