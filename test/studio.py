@@ -111,7 +111,7 @@ def open_studio():
             hire(role)
         for number in range(999):
             must_add("bought", f"B{number}")
-        yield
+        yield servers
     finally:
         for server in servers:
             server.terminate()
