@@ -1,5 +1,5 @@
 """Helpers for the scripts, which run two copies of the built server on one database."""
-import contextlib, datetime, json, os, subprocess, time, urllib.error, urllib.request
+import contextlib, datetime, itertools, json, os, subprocess, time, urllib.error, urllib.request
 from concurrent.futures import ThreadPoolExecutor
 
 ADMIN = "a token that is only for this script"
@@ -8,6 +8,7 @@ FIRST_DAY = datetime.date.today() + datetime.timedelta(days=10)
 
 admin, designer, buyer, lead = "admin", "designer", "buyer", "lead"
 tokens = {admin: ADMIN}
+spare_days = itertools.count(1_000)
 
 
 def day(number):
@@ -69,12 +70,12 @@ def forbid(first, second):
     return ok(designer, "POST", "/incompatibilities", {"first": first, "second": second, "reason": "It jams."})["id"]
 
 
-def propose(starts_on, swaps=(), adds=(), removes=()):
+def propose(starts_on, swaps=(), adds=(), removes=(), copy=0):
     fields = "action", "assembly", "position", "part", "quantity"
     actions = [("replace", swaps), ("add", adds), ("remove", removes)]
     substitutions = [dict(zip(fields, (action, *item))) for action, items in actions for item in items]
     body = {"title": "A change", "starts_on": starts_on, "substitutions": substitutions}
-    return ok(designer, "POST", "/changes", body)["id"]
+    return ok(designer, "POST", "/changes", body, copy)["id"]
 
 
 def approve_at_once(ids):
@@ -98,13 +99,28 @@ def add_toys(count):
         must_add("toy", f"TOY-{toy}", [("MOTOR", 2)] + [(f"B{60 + (toy + at) % 900}", 1) for at in range(38)])
 
 
+def expect_brief_hold_up(relay, direction, mark, request):
+    """Stalls a request on the first copy, and has the second approve a change, which needs both locks."""
+    change = propose(day(next(spare_days)), [("MOTOR", "p1", "B1", 1)], copy=1)
+    with ThreadPoolExecutor(1) as pool, relay.stalling(direction, mark):
+        pool.submit(call, *request)
+        assert relay.stalled.wait(20)
+        began = time.monotonic()
+        status = call(lead, "POST", f"/changes/{change}/approve", None, 1)[0]
+        took = time.monotonic() - began
+    print(f"{took:6.3f} s  {status}, behind {request[2]}, which was {direction}", flush=True)
+    assert status == 200 and 15 < took < 25
+
+
 @contextlib.contextmanager
-def open_studio():
+def open_studio(first_database=None):
     """Starts the servers, hires someone for each role, and enters the bought parts B0 to B998."""
     servers = []
     try:
         for port in PORTS:
             settings = {**os.environ, "PORT": str(port), "ADMIN_TOKEN": ADMIN}
+            if first_database and not servers:
+                settings["DATABASE_URL"] = first_database
             servers.append(subprocess.Popen([os.environ["PROGRAM"]], env=settings))
             wait_until_up(port)
         for role in designer, buyer, lead:
