@@ -20,7 +20,7 @@ Postgres 14 or later has to be installed. This serves a development database at 
     export ADMIN_TOKEN=$(openssl rand -hex 16)
     stet run
 
-`stet release` builds it into out/. That needs `ADMIN_TOKEN` and `DATABASE_URL`, and also reads `HOST`, `PORT` and `HOSTS`. Several copies can share a database. Stop any build from before substitutions had actions before you upgrade, since it would take an `add` for a `replace`, or fail. One from before retractions were kept would also take a retracted finding for a standing one. Neither will start on an upgraded database.
+`stet release` builds it into out/. That needs `ADMIN_TOKEN` and `DATABASE_URL`, and also reads `HOST`, `PORT` and `HOSTS`. Several copies can share a database. Have them sign in to it as the same user, so that one can free another's locks. Stop any build from before substitutions had actions before you upgrade, since it would take an `add` for a `replace`, or fail. One from before retractions were kept would also take a retracted finding for a standing one. Neither will start on an upgraded database.
 
 In another shell with the same `ADMIN_TOKEN`, try a spring that's too strong for the old gear:
 
@@ -153,4 +153,6 @@ Each approval, cancellation and move of an approved change also reads the approv
 ## Size
 A check expands every toy for each future date on which it changes. With 1,000 toys of 100 lines, all sharing a motor that changes on 250 future dates, an approval took 1.5 s, an impact 3 s and a parts list 20 ms. Moving an approved change takes a little longer than approving it, and both take twice as long if every toy already has a clash. A decision whose check needs over 20 s fails, and saves nothing. A proposal of 11,500 adds, which nearly fills a request, took 2 s to save.
 
-Approvals, moves and cancellations take turns, and one fails with 503 if it isn't done within 30 s. Its check holds one of its server's cores, so requests on that core wait, and `/healthz` answers 503 once that has lasted a second. Give a monitor 30 s before it acts on that. Each write that's waiting for its turn holds one of its server's 16 database connections, so a burst of them can hold up reads too. A server that freezes in the middle of a decision can hold up the others' lists, impacts, finishes and design writes for 20 s.
+Writes to parts, findings and changes take turns, and one fails with 503 if it isn't done within 30 s. A decision's check holds one of its server's cores, so requests on that core wait, and `/healthz` answers 503 once that has lasted a second. Give a monitor 30 s before it acts on that. Each write that's waiting for its turn holds one of its server's 16 database connections, so a burst of them can hold up reads too.
+
+A server that freezes at any point in a write can hold up the others' lists, impacts, plans, finishes and design writes for about 20 s. **If more writes are waiting on the frozen server, allow 45 s,** so a write on another may get 503 and have to be sent again. We measured 30 s. Each server has one more connection, on which it looks every second for a frozen server's transaction, and ends it.

@@ -90,13 +90,15 @@ pub Lead is verbs.Caller<Text> {
 // read in its turn is still true when it commits.
 pub check Turn {}
 
+pub const turn_lock: Sql = "hashtext(current_schema() || ' turn')"
+
 type TurnCount {}
 TurnCount is tables.Shared { name = "turn_count" }
 
 // The turn lasts until the commit. Take it before you read anything.
 pub fn take_turn(edit tx: Tx) -> Turn {
   // Unlike a row's lock, this one is granted in the order that it was asked for.
-  tx.execute("select pg_advisory_xact_lock(hashtext(current_schema() || ' turn'))")
+  tx.execute("select pg_advisory_xact_lock({turn_lock})")
 
   // An older build that's still serving takes its turn by this row alone.
   tx.must_change("update {TurnCount.rows()} set turns = turns + 1")
@@ -104,6 +106,12 @@ pub fn take_turn(edit tx: Tx) -> Turn {
 }
 
 // ## Tables
+
+// src/watchdog.stet uses these. They're Postgres's own, and reach none of the studio's rows.
+pub const plain =
+  tables.views_and_functions(["pg_locks", "pg_stat_activity", "pg_terminate_backend"])
+
+pub fn allow_listed_functions() { tables.any_views_and_functions() }
 
 pub type Accounts {}
 

@@ -2,12 +2,20 @@
 import server/db
 import server/db_rules
 import server/idempotency_sql
+import ./access
+
+// Writes wait for locks, as src/main.stet claims. At a stricter level, one that had waited would be
+// run again, and could go on losing to others until it failed.
+pub fn open() -> db.Database {
+  db.open_from_settings(db.all_read_committed(), plain: db.plain_of<Migrations>)
+}
 
 pub type Migrations {}
 
 // At startup the server runs any of these that it hasn't run before. To change a table, add a step
 // at the end, and never edit one that has run.
 pub Migrations is db.Schema {
+  plain = access.plain
   steps = [
     // Another app has another id, so neither starts on the other's database. Only change it if you
     // copy this project to begin a new app.

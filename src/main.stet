@@ -23,10 +23,7 @@ import ./lists
 import ./midnight
 import ./parts
 import ./refusals
-
-// A check expands every toy for each date on which it changes, inside a transaction. In a large
-// studio, that takes longer than the library's usual limits on CPU time and on an idle transaction.
-const longest_check = 20s
+import ./watchdog { longest_check, longest_request }
 
 // These rules cover every route, including any that's added later.
 claim never uses access.changes_to_decide except [changes.set_status, changes.set_date]
@@ -120,6 +117,7 @@ fn add_routes(edit router: http.Router<Text>) {
   batches.add_routes(edit router)
   impact.add_routes(edit router)
   router.health("/healthz", () => true)
+  router.background(watchdog.run)
 }
 
 // HOSTS lists the names that the server answers to, and DATABASE_URL names the database.
@@ -132,14 +130,17 @@ fn main() {
     fail config.invalid("ADMIN_TOKEN", "it's under 16 bytes, so it could be guessed")
   }
 
-  http_config = http.Config { max_body: 1 << 20, cpu: longest_check, staff_role: Int(Role.admin) }
+  http_config = http.Config {
+    max_body: 1 << 20,
+    cpu: longest_check,
+    time_limit: longest_request,
+    staff_role: Int(Role.admin),
+  }
 
   // Check the settings first, since a migration can't be undone.
   http_config.validate(host)
 
-  // Writes wait for the locks that the claims above ask for. At a stricter level, one that had
-  // waited would be run again, and could go on losing to others until it failed.
-  var opened = db.open_from_settings(db.all_read_committed())
+  var opened = database.open()
   opened.idle_transaction_timeout = longest_check
   opened.migrate<database.Migrations>()
 

@@ -99,12 +99,14 @@ def add_toys(count):
         must_add("toy", f"TOY-{toy}", [("MOTOR", 2)] + [(f"B{60 + (toy + at) % 900}", 1) for at in range(38)])
 
 
-def expect_brief_hold_up(relay, direction, mark, request):
+def expect_brief_hold_up(relay, direction, mark, request, readers=0):
     """Stalls a request on the first copy, and has the second approve a change, which needs both locks."""
     change = propose(day(next(spare_days)), [("MOTOR", "p1", "B1", 1)], copy=1)
-    with ThreadPoolExecutor(1) as pool, relay.stalling(direction, mark):
+    with ThreadPoolExecutor(1 + readers) as pool, relay.stalling(direction, mark):
         pool.submit(call, *request)
         assert relay.stalled.wait(20)
+        for _ in range(readers):
+            pool.submit(call, buyer, "GET", "/parts/MOTOR/list", None, 1)
         began = time.monotonic()
         status = call(lead, "POST", f"/changes/{change}/approve", None, 1)[0]
         took = time.monotonic() - began
