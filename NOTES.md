@@ -1,7 +1,7 @@
 # Notes
 
 ## Open questions about the spec
-- May an approved change be moved once a later finding says that one of its parts clashes? For now it may, if that makes no day worse, since a refusal to postpone it would only leave the toy unbuildable sooner. A fresh approval of the same change would be refused.
+- Should `GET /incompatibilities?status=` count as `standing`? For now it gets 400, as it always has, though the other lists take an empty `status`.
 
 ## Rules that must always hold
 1. No change puts incompatible parts in one toy, on its first day or on any later one.
@@ -55,3 +55,11 @@
 - A quantity, a batch's units and a unit cost are each at most 1,000,000. One toy or assembly holds at most 1,000,000,000 of a part, and has at most 1,000 lines with every subassembly written out, counting its own.
 - An admin manages accounts and can read, but can't do the other three roles' work as an admin. An admin is trusted, though, and may get any other account's token, and so act in its name.
 - The waits and limits under "Size" in README.md are acceptable.
+
+## Limits that the owner accepts
+- An approved change that a later finding is against may be put off, though it can't be moved back.
+- A change that repairs a clash can't be put off.
+- An approval is for the date that the change has at that moment, even if it was moved after the lead read it.
+- A finish is final, and later costs never reach its list.
+- Toys can't be retired, and accounts can't be looked up.
+- Many impacts at once in a large studio may time out.

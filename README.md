@@ -115,13 +115,14 @@ The *design* is all the recipes, standing findings and approved substitutions. A
   - No assembly would contain itself, and no list would be too large.
   - No toy would gain a clash.
   - Where a toy keeps a clash that it already had, the change that's being approved supplies neither part. One that's being moved may, but only on days when it did before.
+  - A change that's being moved passes no other approved change to any of its positions. So once both of its days have come, every position holds what it would have without the move.
 - **No needless refusals.** A decision that keeps to all of that passes its check, unless another approved change names one of its positions on the same day.
 - **New toys.** A new toy or assembly passes its check exactly when it has no clash, no loop and no list that's too large, from today on.
 - **Positions.** No decision leaves a misfit or an empty recipe on any day, past or future, if there was none before. So an absent position comes in only by an `add`, and an `add` never displaces a part.
 - **Linked substitutions.** An approval starts all of a change's substitutions on its first day, and none before. A move takes them all to the new day, and a cancellation takes them all out. Every other substitution keeps its own day.
 - **Days that have begun.** No decision alters a position or a count today or in the past.
 - **Saving.** No route saves a decision unless a check has passed in the same transaction, and the change's first day (for a move, both days) is still to come. Today's date is read under a lock for that, in case midnight comes during the check. No route skips the read-back that's described below. That the route goes by the change's true status, date and substitutions is only tested.
-- **Unbuildable dates.** Each toy that an outlook shows holds that pair on that date. From today on, no toy has a clash before the first date, and each toy that has one is shown with its earliest.
+- **Unbuildable dates.** Each toy that an outlook shows holds that pair on that date. From today on, no toy has a clash before the first date, and each toy and pair that clash are shown once, with their earliest day. The order of the entries is only tested.
 - **Planned batches.** A planned batch's list has the exact parts for its toy and units, on its planned day or today, whichever is later.
 - **Touched batches.** Of the batches that an impact looks at, one is touched exactly when the change alters one of its counts on that same day, or one of the two lists can't be made. Its differences are just the parts that alter, with their exact counts before and after.
 - **Finishing.** The list that a batch is given to store has the exact parts for its toy and units, on its `built_on`, which is today or earlier. That a finished batch then shows its stored list is only tested.
@@ -147,11 +148,14 @@ Each approval, cancellation and move of an approved change also reads the approv
 - That a decision which is under way at midnight never alters a list or an impact that has been read, or a batch that has been finished, for the new day. Midnight is tried at each round trip of an approval, a cancellation, and a move in each direction. Every server takes the date from the database's clock.
 - Which proposals and moves get 400, that a move to the same day alters nothing, and that a database from before there were actions or moves reads as it did.
 - That approvals at the same moment can't clash, misfit or empty a recipe, even on two servers, or with a cancellation; that moves which race each other or an approval can't clash or empty one; and that a crash or a retry never leaves half a change or half a finished batch.
-- That slow decisions get through among other writes, and that slow reads don't hold up parts lists. That's slow/busy_studio.py, which the gate doesn't run. Nor does it run slow/long_history.py, which has a large proposal meet 300,000 approved substitutions.
+- That every read refuses a query parameter that it doesn't take.
+- That writes get their turns in order, and none fails because of others while it still has time.
+- That a frozen server's locks are freed. The gate tries a stall in mid-statement, and slow/frozen_server.py and slow/stalled_writes.py try the other moments.
+- That slow decisions get through among other writes, and that slow reads don't hold up parts lists. That's slow/busy_studio.py and slow/busy_import.py, which the gate doesn't run. Nor does it run slow/long_history.py, which has a large proposal meet 300,000 approved substitutions.
 - Costs, a batch's `overdue`, signing in, which role each route asks for, and the hour of Shenzhen's midnight.
 
 ## Size
-A check expands every toy for each future date on which it changes. With 1,000 toys of 100 lines, all sharing a motor that changes on 250 future dates, an approval took 1.5 s, an impact 3 s and a parts list 20 ms. Moving an approved change takes a little longer than approving it, and both take twice as long if every toy already has a clash. A decision whose check needs over 20 s fails, and saves nothing. A proposal of 11,500 adds, which nearly fills a request, took 2 s to save.
+A check expands every toy for each future date on which it changes. With 1,000 toys of 100 lines, all sharing a motor that changes on 250 future dates, an approval took 1.5 s, an impact 3 s and a parts list 20 ms. Moving an approved change takes a little longer than approving it, and both take twice as long if every toy already has a clash. With 106 clashes in every toy, an outlook took 6 s and an impact 8 s. A decision whose check needs over 20 s fails, and saves nothing. A proposal of 11,500 adds, which nearly fills a request, took 2 s to save.
 
 Writes to parts, findings and changes take turns, and one fails with 503 if it isn't done within 30 s. A decision's check holds one of its server's cores, so requests on that core wait, and `/healthz` answers 503 once that has lasted a second. Give a monitor 30 s before it acts on that. Each write that's waiting for its turn holds one of its server's 16 database connections, so a burst of them can hold up reads too.
 
