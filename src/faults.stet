@@ -359,6 +359,7 @@ pub fn first_clashes(design: Design, whole: Str, from: Day) -> Map<Pair, Day>? {
 
   var firsts = Map<Pair, Day>(), day = from
   while day < end_of_time {
+    // No clash is missed on the days that are skipped, since the parts don't differ on those.
     invariant every earlier: Day, pair: Pair {
       if from <= earlier < day and has_clash(design, earlier, whole, pair) {
         firsts.get(pair) is some(first) and first <= earlier
