@@ -3,7 +3,7 @@ import json
 import random
 import server/scenarios { Reply, day, move_clock }
 import ./model { Batch, Change, Cost, Entry, Listing, Model, Objection, Retracted }
-import ./studio { Studio, Swap, march, outcome, rows }
+import ./studio { Studio, Substitution, march, outcome, rows }
 
 const bought: [Str] = ["SPRING-1", "SPRING-2", "GEAR-1", "GEAR-2", "SHELL-1", "SHELL-2", "SCREW"]
 
@@ -264,15 +264,28 @@ fn Run.finish(edit self) {
 }
 
 fn Run.propose(edit self) -> Change {
-  if @mixes_actions { return @propose_mixed() }
-  var places = copy @expected.originals, swaps = List<Swap>()
-  @rng.shuffle(edit places)
-  for place in places[..1 + @rng.below(3)] {
-    swaps.push((place.assembly, place.position, @component(), 1 + @rng.below(3)))
-  }
+  (starts, entries) = if @mixes_actions { @some_actions() } else { @some_replacements() }
+  Change { id: @team.proposed(march(starts), entries.map(substitution_for)), starts, entries }
+}
 
-  starts = @expected.today + 1 + @rng.below(model.notice)
-  Change { id: @team.proposed(march(starts), swaps), starts, entries: swaps.map(model.entry_of) }
+fn substitution_for(entry: Entry) -> Substitution {
+  match entry.action {
+    "add" => studio.adding(entry.assembly, entry.position, entry.part, entry.quantity)
+    "remove" => studio.removing(entry.assembly, entry.position)
+    else => studio.replacing(entry.assembly, entry.position, entry.part, entry.quantity)
+  }
+}
+
+fn Run.some_entry(edit self, assembly: Str, position: Str) -> Entry {
+  model.entry_of((assembly, position, @component(), 1 + @rng.below(3)))
+}
+
+// Returns a first day, and what a change would do on it.
+fn Run.some_replacements(edit self) -> (Int, List<Entry>) {
+  var places = copy @expected.originals
+  @rng.shuffle(edit places)
+  entries = places[..1 + @rng.below(3)].map(place => @some_entry(place.assembly, place.position))
+  (@expected.today + 1 + @rng.below(model.notice), entries)
 }
 
 // There are few of these, so that changes often meet.
@@ -288,28 +301,21 @@ const contested: [(Str, Str)] = [
   ("HEN", "beak"),
 ]
 
-fn Run.propose_mixed(edit self) -> Change {
+fn Run.some_actions(edit self) -> (Int, List<Entry>) {
   starts = @expected.today + 1 + @rng.below(model.notice)
-  var places = copy contested, entries = List<Entry>(), items = List<Text>()
+  var places = copy contested, entries = List<Entry>()
 
   // The top has just two, so it's the likeliest to be left empty.
   if @rng.below(3) == 0 { places.retain(place => place.0 == "TOP") }
   @rng.shuffle(edit places)
   for (assembly, position) in places[..1 + @rng.below(2)] {
-    swap: Swap = (assembly, position, @component(), 1 + @rng.below(3))
-    var entry = model.entry_of(swap)
+    var entry = @some_entry(assembly, position)
     entry.action = @some_action(entry, starts)
-    items.push(match entry.action {
-      "add" => studio.adding(swap)
-      "remove" => studio.removing(assembly, position)
-      else => studio.replacing(swap)
-    })
-
     if entry.action == "add" { @added.push(entry) }
     entries.push(entry)
   }
 
-  Change { id: @team.propose_mixed(march(starts), items).int_at("id"), starts, entries }
+  (starts, entries)
 }
 
 // This can always be proposed, and it usually fits.

@@ -9,8 +9,8 @@ import server/scenarios {
 import server/test_db
 import ./comparison
 import ./studio {
-  Studio, Swap, adding, admin, counts, hire, march, new_gear, new_shell, new_spring, outcome,
-  removing, replacing,
+  Studio, adding, admin, counts, hire, march, new_gear, new_shell, new_spring, outcome, removing,
+  replacing,
 }
 
 with scenarios
@@ -327,10 +327,10 @@ test "a proposal with anything wrong in it is refused whole" {
     expect outcome(team.propose("2027-03-02", [])) == "400 bad_change"
     for (swap, refusal) in [
       (new_spring, "400 bad_change"),
-      (("MOTOR", "key", "SCREW", 1), "400 unknown_position"),
-      (("SCREW", "gear", "GEAR-2", 1), "400 unknown_position"),
-      (("MOTOR", "gear", "GEAR-9", 1), "400 unknown_part"),
-      (("MOTOR", "gear", "TOP", 1), "400 toy_as_part"),
+      (replacing("MOTOR", "key", "SCREW", 1), "400 unknown_position"),
+      (replacing("SCREW", "gear", "GEAR-2", 1), "400 unknown_position"),
+      (replacing("MOTOR", "gear", "GEAR-9", 1), "400 unknown_part"),
+      (replacing("MOTOR", "gear", "TOP", 1), "400 toy_as_part"),
     ] {
       expect outcome(team.propose("2027-03-02", [new_spring, swap])) == refusal
     }
@@ -405,10 +405,10 @@ test "two changes can't fill one position on one day, and an assembly can't cont
   with_server(() => {
     team = studio.open()
     expect team.enact("2027-04-01", [new_spring]).status() == 200
-    refused = team.enact("2027-04-01", [new_gear, ("MOTOR", "spring", "SPRING-1", 2)])
+    refused = team.enact("2027-04-01", [new_gear, replacing("MOTOR", "spring", "SPRING-1", 2)])
     expect outcome(refused) == "409 position_taken"
       and refused.text_at("details.position") == "spring"
-    expect outcome(team.enact("2027-05-01", [("MOTOR", "gear", "MOTOR", 1)]))
+    expect outcome(team.enact("2027-05-01", [replacing("MOTOR", "gear", "MOTOR", 1)]))
       == "409 contains_itself"
     expect team.list("MOTOR", "2027-05-01") == "GEAR-1 x3, SCREW x2, SPRING-2 x1"
   })
@@ -462,7 +462,7 @@ test "a decision that's under way at midnight never alters parts that the new da
       batch = team.plan("DUCK", 1, planned_for).int_at("id")
       next_year = march(400 - night)  // So no move passes an earlier night's change.
       starts_on = if verdict == "bring forward" { next_year } else { tomorrow }
-      id = team.proposed(starts_on, [("MOTOR", "spring", "SPRING-1", new_springs)])
+      id = team.proposed(starts_on, [replacing("MOTOR", "spring", "SPRING-1", new_springs)])
       if verdict != "approve" { expect team.decide(id, "approve").status() == 200 }
 
       set_peer("sql", :slow(1s))
@@ -556,14 +556,14 @@ test "a change may bring a count up to its limit, and a list past that is refuse
   with_server(() => {
     team = studio.open()
     _ = team.add("assembly", "BAG", [("screws", "SCREW", 1_000_000)])
-    expect team.enact("2027-03-02", [("BAG", "screws", "SCREW", 1)]).status() == 200
+    expect team.enact("2027-03-02", [replacing("BAG", "screws", "SCREW", 1)]).status() == 200
     move_clock(day)
     expect team.add("toy", "RATTLE", [("bags", "BAG", 2_000)]).status() == 201
     expect outcome(team.lead.get("/parts/RATTLE/list?on=2027-03-01")) == "409 too_large"
 
-    expect outcome(team.enact("2027-04-01", [("BAG", "screws", "SCREW", 500_001)]))
+    expect outcome(team.enact("2027-04-01", [replacing("BAG", "screws", "SCREW", 500_001)]))
       == "409 too_large"
-    expect team.enact("2027-04-01", [("BAG", "screws", "SCREW", 500_000)]).status() == 200
+    expect team.enact("2027-04-01", [replacing("BAG", "screws", "SCREW", 500_000)]).status() == 200
     expect team.list("RATTLE", "2027-04-01") == "BAG x2000, SCREW x1000000000"
   })
 }
@@ -589,9 +589,9 @@ test "a change can't put an incompatible part in a toy that has that clash alrea
     _ = team.forbid("SHELL-2", "SPRING-1")
     for swap in [
       new_shell,
-      ("MOTOR", "screws", "SHELL-2", 1),
-      ("MOTOR", "spring", "SPRING-1", 2),
-      ("DUCK", "motor", "MOTOR-2", 1),
+      replacing("MOTOR", "screws", "SHELL-2", 1),
+      replacing("MOTOR", "spring", "SPRING-1", 2),
+      replacing("DUCK", "motor", "MOTOR-2", 1),
     ] {
       refused = team.enact("2027-05-01", [swap])
       expect outcome(refused) == "409 incompatible"
@@ -756,7 +756,7 @@ fn touched_batches(impact: Reply) -> List<Int> {
 test "a change touches just the planned batches whose parts it alters" {
   with_server(() => {
     team = studio.open()
-    _ = team.enact("2027-06-01", [("MOTOR", "gear", "GEAR-1", 2)])
+    _ = team.enact("2027-06-01", [replacing("MOTOR", "gear", "GEAR-1", 2)])
     ids = [
       team.plan("CRAB", 100, "2027-04-01"),
       team.plan("DUCK", 10, "2027-05-31"),
@@ -859,7 +859,7 @@ test "an overdue batch is touched by a change that has begun, and not by one tha
     expect studio.rows(impact, "batches.0.differences", ["part", "before", "after"])
       == ["GEAR-1 300 0", "GEAR-2 0 400", "SPRING-1 100 0", "SPRING-2 0 100"]
 
-    screws = team.proposed(march(5), [("MOTOR", "screws", "SCREW", 3)])
+    screws = team.proposed(march(5), [replacing("MOTOR", "screws", "SCREW", 3)])
     expect touched_batches(team.lead.get("/changes/{screws}/impact")).is_empty()
   })
 }
@@ -868,7 +868,7 @@ test "overdue batches are touched in order of their planned days, and not by a c
   with_two_batches(team => {
     for on in [5, 4, 3, 1, 2] { expect team.plan("DUCK", 1, march(on)).status() == 201 }
     spent = team.enact(march(2), [new_shell]).int_at("id")
-    expect team.enact(march(4), [("DUCK", "shell", "SHELL-1", 1)]).status() == 200
+    expect team.enact(march(4), [replacing("DUCK", "shell", "SHELL-1", 1)]).status() == 200
     move_clock(day * 3)
     expect touched_batches(team.lead.get("/changes/1/impact")) == [6, 1, 7, 5, 4, 3]
     expect touched_batches(team.lead.get("/changes/{spent}/impact")).is_empty()
@@ -890,7 +890,7 @@ test "an impact shows the first date when any toy would be unbuildable, and the 
   with_server(() => {
     team = studio.open()
     _ = team.enact("2027-09-01", [new_shell])
-    _ = team.enact("2027-07-01", [("CRAB", "screws", "SHELL-2", 1)])
+    _ = team.enact("2027-07-01", [replacing("CRAB", "screws", "SHELL-2", 1)])
     _ = team.forbid("SPRING-2", "SHELL-2")
     id = team.proposed("2027-04-01", [new_spring])
     impact = team.buyer.get("/changes/{id}/impact")
@@ -902,7 +902,7 @@ test "an impact shows the first date when any toy would be unbuildable, and the 
 
     for (swap, refusal) in [
       (new_shell, "409 position_taken"),
-      (("MOTOR", "gear", "MOTOR", 1), "409 contains_itself"),
+      (replacing("MOTOR", "gear", "MOTOR", 1), "409 contains_itself"),
     ] {
       expect outcome(team.buyer.get("/changes/{team.proposed("2027-09-01", [swap])}/impact"))
         == refusal
@@ -914,8 +914,8 @@ test "a batch that would have no list without a change is touched by it" {
   with_server(() => {
     team = studio.open()
     _ = team.add("assembly", "DRIVE", [("core", "MOTOR", 1)])
-    id = team.enact("2027-04-01", [("DRIVE", "core", "GEAR-2", 1)]).int_at("id")
-    expect team.enact("2027-05-01", [("MOTOR", "gear", "DRIVE", 1)]).status() == 200
+    id = team.enact("2027-04-01", [replacing("DRIVE", "core", "GEAR-2", 1)]).int_at("id")
+    expect team.enact("2027-05-01", [replacing("MOTOR", "gear", "DRIVE", 1)]).status() == 200
     batch = team.plan("DUCK", 1, "2027-05-01").int_at("id")
 
     impact = team.buyer.get("/changes/{id}/impact")
@@ -929,8 +929,8 @@ const entered_motor: Str = "spring, gear, screws"
 fn washers_for_screws() -> List<Text> {
   [
     removing("MOTOR", "screws"),
-    adding(("MOTOR", "washer", "WASHER", 2)),
-    adding(("MOTOR", "clip", "CLIP", 1)),
+    adding("MOTOR", "washer", "WASHER", 2),
+    adding("MOTOR", "clip", "CLIP", 1),
   ]
 }
 
@@ -942,7 +942,7 @@ test "a change adds and removes positions, from its first day and once it's appr
   with_server(() => {
     team = studio.open()
     for on in [9, 10] { expect team.plan("CRAB", 100, march(on)).status() == 201 }
-    expect team.propose_mixed(march(10), washers_for_screws()).status() == 201
+    expect team.propose(march(10), washers_for_screws()).status() == 201
     expect team.positions("MOTOR", march(10)) == entered_motor
     impact = team.lead.get("/changes/1/impact")
     expect touched_batches(impact) == [2]
@@ -955,7 +955,7 @@ test "a change adds and removes positions, from its first day and once it's appr
     expect not team.lead.get("/parts/DUCK/list?on={march(10)}").contains("SCREW")
     expect team.positions("MOTOR", march(10)) == "spring, gear, clip, washer"
 
-    expect team.enact_mixed(march(20), [adding(("MOTOR", "screws", "SCREW", 2))]).status() == 200
+    expect team.enact(march(20), [adding("MOTOR", "screws", "SCREW", 2)]).status() == 200
     expect team.positions("MOTOR", march(20)) == "spring, gear, screws, clip, washer"
   })
 }
@@ -964,8 +964,8 @@ test "added positions are in byte order, and each belongs to its own assembly" {
   with_server(() => {
     team = studio.open()
     added =
-      ["垫圈", "b", "é", "a", "Z", "Shell", "gear"].map(name => adding(("TOP", name, "CLIP", 1)))
-    expect team.enact_mixed(march(2), added + [adding(("DUCK", "a", "CLIP", 1))]).status() == 200
+      ["垫圈", "b", "é", "a", "Z", "Shell", "gear"].map(name => adding("TOP", name, "CLIP", 1))
+    expect team.enact(march(2), added + [adding("DUCK", "a", "CLIP", 1)]).status() == 200
     expect team.positions("TOP", march(2)) == "shell, Shell, Z, a, b, gear, é, 垫圈"
     expect team.positions("DUCK", march(2)) == "motor, shell, a"
   })
@@ -974,7 +974,6 @@ test "added positions are in byte order, and each belongs to its own assembly" {
 test "a proposal is refused whole if a substitution doesn't suit its action or names no position" {
   with_server(() => {
     team = studio.open()
-    washer = adding(("MOTOR", "washer", "WASHER", 1))
     for (fields, at_fault) in [
       (`"action":"drop"`, "action"),
       (`"action":null,"part":"CLIP","quantity":1`, "action"),
@@ -988,46 +987,46 @@ test "a proposal is refused whole if a substitution doesn't suit its action or n
       (`"part":"CLIP"`, "quantity"),
     ] {
       unsuited = "\{\"assembly\":\"MOTOR\",\"position\":\"gear\",{fields}}"
-      refused = team.propose_mixed(march(10), [washer, unsuited])
+      refused = team.propose(march(10), [added_washer, unsuited])
       expect refused.status() == 400 and refused.text_at("field") == "substitutions[1].{at_fault}"
     }
 
-    expect team.propose_mixed(march(1), [
-      `{"assembly":"MOTOR","position":"gear","quantity":1}`,
-    ]).body == `{"error":"substitutions[0].part: is needed","field":"substitutions[0].part"}`
+    expect team.propose(march(1), [`{"assembly":"MOTOR","position":"gear","quantity":1}`]).body
+      == `{"error":"substitutions[0].part: is needed","field":"substitutions[0].part"}`
 
     for (item, refusal) in [
-      (adding(("SCREW", "head", "CLIP", 1)), "400 bad_change"),
-      (adding(("NOPE", "head", "CLIP", 1)), "400 unknown_part"),
-      (adding(("CRAB", "pet", "NOPE", 1)), "400 unknown_part"),
-      (adding(("CRAB", "pet", "DUCK", 1)), "400 toy_as_part"),
-      (washer, "400 bad_change"),
+      (adding("SCREW", "head", "CLIP", 1), "400 bad_change"),
+      (adding("NOPE", "head", "CLIP", 1), "400 unknown_part"),
+      (adding("CRAB", "pet", "NOPE", 1), "400 unknown_part"),
+      (adding("CRAB", "pet", "DUCK", 1), "400 toy_as_part"),
+      (added_washer, "400 bad_change"),
       (removing("MOTOR", "washer"), "400 bad_change"),
       (removing("MOTOR", "washr"), "400 unknown_position"),
       (removing("DUCK", "washer"), "400 unknown_position"),
       (removing("NOPE", "gear"), "400 unknown_position"),
     ] {
-      expect outcome(team.propose_mixed(march(10), [item, washer])) == refusal
+      expect outcome(team.propose(march(10), [item, added_washer])) == refusal
     }
 
-    expect outcome(team.propose_mixed(march(10), [removing("MOTOR", "gear"), adding(new_gear)]))
-      == "400 bad_change"
-    expect outcome(team.propose_mixed(march(1), [washer])) == "409 too_late"
+    expect outcome(team.propose(march(10), [
+      removing("MOTOR", "gear"),
+      adding("MOTOR", "gear", "GEAR-2", 4),
+    ])) == "400 bad_change"
+    expect outcome(team.propose(march(1), [added_washer])) == "409 too_late"
     expect team.lead.get("/changes").int_at("items.size") == 0
 
     // None of those was saved, but a change that's rejected was.
     no_washer = removing("MOTOR", "washer")
-    expect outcome(team.propose_mixed(march(10), [no_washer])) == "400 unknown_position"
-    expect team.decide(team.propose_mixed(march(10), [washer]).int_at("id"), "reject").status()
-      == 200
-    expect outcome(team.enact_mixed(march(10), [no_washer])) == "409 position_absent"
+    expect outcome(team.propose(march(10), [no_washer])) == "400 unknown_position"
+    expect team.decide(team.proposed(march(10), [added_washer]), "reject").status() == 200
+    expect outcome(team.enact(march(10), [no_washer])) == "409 position_absent"
   })
 }
 
 test "a change shows each action, in a form that can be proposed again" {
   with_server(() => {
     team = studio.open()
-    _ = team.propose_mixed(march(10), washers_for_screws() + [replacing(new_gear)])
+    _ = team.propose(march(10), washers_for_screws() + [new_gear])
     first = team.lead.get("/changes/1")
     expect studio.rows(first, "substitutions", ["action", "position", "part", "quantity"]) == [
       "replace gear GEAR-2 4",
@@ -1037,7 +1036,7 @@ test "a change shows each action, in a form that can be proposed again" {
     ]
 
     shown = List.filled_by(4, at => first.json_at("substitutions.{at}"))
-    expect team.propose_mixed(march(10), shown).status() == 201
+    expect team.propose(march(10), shown).status() == 201
     expect team.lead.get("/changes/2").json_at("substitutions") == first.json_at("substitutions")
   })
 }
@@ -1053,18 +1052,18 @@ fn misfit(reply: Reply) -> Text { refusal(reply, ["assembly", "position", "on", 
 
 fn emptied(reply: Reply) -> Text { refusal(reply, ["assembly", "on"]) }
 
-const one_washer: Swap = ("MOTOR", "washer", "WASHER", 1)
+const added_washer = adding("MOTOR", "washer", "WASHER", 1)
 
 test "an added part clashes from the day that it's added until the day that it's removed" {
   with_server(() => {
     team = studio.open()
     _ = team.forbid("WASHER", "SHELL-2")
-    expect team.enact_mixed(march(10), [adding(one_washer)]).status() == 200
+    expect team.enact(march(10), [added_washer]).status() == 200
     expect clash(team.enact(march(20), [new_shell])) == "409 incompatible DUCK 2027-03-20"
     expect clash(team.add("toy", "HEN", [("motor", "MOTOR", 1), ("shell", "SHELL-2", 1)]))
       == "409 incompatible HEN 2027-03-10"
 
-    expect team.enact_mixed(march(15), [removing("MOTOR", "washer")]).status() == 200
+    expect team.enact(march(15), [removing("MOTOR", "washer")]).status() == 200
     expect team.decide(2, "approve").status() == 200
     expect clash(team.decide(3, "cancel")) == "409 incompatible DUCK 2027-03-20"
   })
@@ -1075,10 +1074,10 @@ test "an add can't feed a standing clash, and a remove can end one" {
     team = studio.open()
     _ = team.forbid("SCREW", "SHELL-1")
     expect unbuildable(team) == ["DUCK 2027-03-01"]
-    expect clash(team.enact_mixed(march(5), [adding(("DUCK", "spare", "SCREW", 1))]))
+    expect clash(team.enact(march(5), [adding("DUCK", "spare", "SCREW", 1)]))
       == "409 incompatible DUCK 2027-03-05"
 
-    expect team.enact_mixed(march(5), [removing("MOTOR", "screws")]).status() == 200
+    expect team.enact(march(5), [removing("MOTOR", "screws")]).status() == 200
     expect team.lead.get("/parts/DUCK/list?on={march(4)}").json_at("clashes")
       == `[{"first":"SCREW","second":"SHELL-1"}]`
     expect team.lead.get("/parts/DUCK/list?on={march(5)}").json_at("clashes") == "[]"
@@ -1089,8 +1088,7 @@ test "an add can't feed a standing clash, and a remove can end one" {
 // Change 1 replaces the gear that change 2 has by then removed.
 fn propose_gear_and_its_removal(team: Studio) {
   expect team.propose(march(20), [new_gear]).status() == 201
-  expect team.propose_mixed(march(10), [removing("MOTOR", "gear"), replacing(new_spring)]).status()
-    == 201
+  expect team.propose(march(10), [removing("MOTOR", "gear"), new_spring]).status() == 201
 }
 
 const gear_is_absent: Str = "409 position_absent MOTOR gear 2027-03-20 1"
@@ -1106,7 +1104,7 @@ test "a decision is refused if it would spoil the fit of a later change" {
     expect team.list("MOTOR", march(10)) == "GEAR-1 x3, SCREW x2, SPRING-1 x1"
 
     expect team.decide(1, "cancel").status() == 200 and team.decide(2, "approve").status() == 200
-    expect team.enact_mixed(march(25), [adding(("MOTOR", "gear", "GEAR-2", 2))]).status() == 200
+    expect team.enact(march(25), [adding("MOTOR", "gear", "GEAR-2", 2)]).status() == 200
     expect misfit(team.decide(2, "cancel")) == "409 position_exists MOTOR gear 2027-03-25 3"
   })
 }
@@ -1125,11 +1123,11 @@ test "changes that add one name mean one position" {
   with_server(() => {
     team = studio.open()
     for on in [10, 5, 10] {
-      expect team.propose_mixed(march(on), [adding(one_washer)]).status() == 201
+      expect team.propose(march(on), [added_washer]).status() == 201
     }
 
     is_absent = "409 position_absent MOTOR washer 2027-03-20 4"
-    expect misfit(team.enact(march(20), [("MOTOR", "washer", "WASHER", 3)])) == is_absent
+    expect misfit(team.enact(march(20), [replacing("MOTOR", "washer", "WASHER", 3)])) == is_absent
     expect team.decide(1, "approve").status() == 200 and team.decide(4, "approve").status() == 200
     expect misfit(team.decide(2, "approve")) == "409 position_exists MOTOR washer 2027-03-10 1"
     expect outcome(team.decide(3, "approve")) == "409 position_taken"
@@ -1144,15 +1142,15 @@ test "changes that add one name mean one position" {
   })
 }
 
-const top_body: Swap = ("TOP", "body", "SHELL-2", 1)
+const added_body = adding("TOP", "body", "SHELL-2", 1)
 
 test "no decision leaves a recipe empty" {
   with_server(() => {
     team = studio.open()
     (no_shell, is_empty) = (removing("TOP", "shell"), "409 empty_recipe TOP 2027-03-10")
-    expect emptied(team.enact_mixed(march(10), [no_shell])) == is_empty
+    expect emptied(team.enact(march(10), [no_shell])) == is_empty
     expect emptied(team.lead.get("/changes/1/impact")) == is_empty
-    expect team.enact_mixed(march(10), [adding(top_body)]).status() == 200
+    expect team.enact(march(10), [added_body]).status() == 200
     expect team.decide(1, "approve").status() == 200
     expect team.list("TOP", march(10)) == "SHELL-2 x1"
     expect emptied(team.decide(2, "cancel")) == is_empty
@@ -1162,8 +1160,8 @@ test "no decision leaves a recipe empty" {
     expect differences(team.lead.get("/changes/2/impact"), 0) == ["SHELL-2 0 10"]
 
     expect team.decide(1, "cancel").status() == 200 and team.decide(2, "cancel").status() == 200
-    expect team.enact_mixed(march(10), [no_shell, adding(top_body)]).status() == 200
-    expect outcome(team.enact_mixed(march(10), [adding(("MOTOR", "twin", "MOTOR", 1))]))
+    expect team.enact(march(10), [no_shell, added_body]).status() == 200
+    expect outcome(team.enact(march(10), [adding("MOTOR", "twin", "MOTOR", 1)]))
       == "409 contains_itself"
   })
 }
@@ -1171,8 +1169,8 @@ test "no decision leaves a recipe empty" {
 test "of decisions at once that would each take a recipe's other position, just one passes" {
   with_server(() => {
     team = studio.open()
-    expect team.enact_mixed(march(5), [adding(top_body)]).status() == 200
-    for name in ["shell", "body"] { _ = team.propose_mixed(march(10), [removing("TOP", name)]) }
+    expect team.enact(march(5), [added_body]).status() == 200
+    for name in ["shell", "body"] { _ = team.propose(march(10), [removing("TOP", name)]) }
     steps = [(1, "cancel"), (2, "approve"), (3, "approve")]
     statuses = simulate(
       only: [],
@@ -1186,7 +1184,7 @@ test "of decisions at once that would each take a recipe's other position, just 
 test "proposals at once that add one name are both saved, for one position" {
   with_server(() => {
     team = studio.open()
-    ids = tasks.map_index(2, _ => team.propose_mixed(march(10), [adding(one_washer)]).int_at("id"))
+    ids = tasks.map_index(2, _ => team.proposed(march(10), [added_washer]))
     expect ids.map(id => outcome(team.decide(id, "approve"))) == ["200", "409 position_taken"]
   })
 }
@@ -1194,17 +1192,17 @@ test "proposals at once that add one name are both saved, for one position" {
 test "refusals come in their order, whichever has the earliest day" {
   with_server(() => {
     team = studio.open()
-    expect team.enact_mixed(march(2), [removing("CRAB", "screws")]).status() == 200
+    expect team.enact(march(2), [removing("CRAB", "screws")]).status() == 200
     expect team.enact(march(20), [new_gear]).status() == 200
     var items = List<Text>()
     for (item, code) in [
-      (adding(("MOTOR", "twin", "MOTOR", 1)), "contains_itself"),
+      (adding("MOTOR", "twin", "MOTOR", 1), "contains_itself"),
       (removing("TOP", "shell"), "empty_recipe"),
       (removing("MOTOR", "gear"), "position_absent"),
-      (adding(("CRAB", "screws", "SCREW", 1)), "position_taken"),
+      (adding("CRAB", "screws", "SCREW", 1), "position_taken"),
     ] {
       items.push(item)
-      id = team.propose_mixed(march(2), items).int_at("id")
+      id = team.proposed(march(2), items)
       expect outcome(team.decide(id, "approve")) == "409 {code}"
       expect outcome(team.lead.get("/changes/{id}/impact")) == "409 {code}"
     }
@@ -1219,10 +1217,14 @@ test "refusals come in their order, whichever has the earliest day" {
 test "a day that has begun neither gains nor loses a position" {
   with_server(() => {
     team = studio.open()
-    expect team.enact_mixed(march(2), washers_for_screws()).status() == 200
-    expect team.enact_mixed(march(3), [adding(top_body)]).status() == 200
-    for item in [removing("MOTOR", "gear"), adding(new_gear), removing("TOP", "shell")] {
-      expect team.propose_mixed(march(2), [item]).status() == 201
+    expect team.enact(march(2), washers_for_screws()).status() == 200
+    expect team.enact(march(3), [added_body]).status() == 200
+    for item in [
+      removing("MOTOR", "gear"),
+      adding("MOTOR", "gear", "GEAR-2", 4),
+      removing("TOP", "shell"),
+    ] {
+      expect team.propose(march(2), [item]).status() == 201
     }
 
     move_clock(day * 3)
@@ -1275,7 +1277,7 @@ test "a studio from before there were actions is the same after the upgrade, and
     expect team.list("DUCK", march(9)) == "MOTOR x1, SCREW x2, SPRING-1 x1"
     expect team.list("DUCK", march(20)) == "MOTOR x1, SCREW x2, SPRING-2 x1"
     expect team.decide(2, "approve").status() == 200
-    expect team.enact_mixed(march(2), [adding(one_washer)]).status() == 200
+    expect team.enact(march(2), [added_washer]).status() == 200
     expect team.list("DUCK", march(20)) == "MOTOR x1, SCREW x3, SPRING-2 x1, WASHER x1"
 
     move_clock(day)
@@ -1398,9 +1400,9 @@ test "a change can be moved earlier, then later, and then canceled" {
 
 test "a move shifts no other change, and no batch" {
   with_three_batches(team => {
-    items = [adding(("MOTOR", "washer", "WASHER", 2)), replacing(("CRAB", "shell", "SHELL-2", 1))]
+    items = [adding("MOTOR", "washer", "WASHER", 2), replacing("CRAB", "shell", "SHELL-2", 1)]
     expect team.decide(1, "approve").status() == 200
-    expect team.enact_mixed(march(5), items).status() == 200
+    expect team.enact(march(5), items).status() == 200
     planned = team.buyer.get("/batches").body
 
     expect team.move(2, march(17)).status() == 200
@@ -1469,7 +1471,7 @@ test "a move can't feed a standing clash on a day when the change didn't" {
   with_server(() => {
     team = studio.open()
     for (on, screws) in [(10, 9), (15, 1)] {
-      expect team.enact(march(on), [("MOTOR", "screws", "SCREW", screws)]).status() == 200
+      expect team.enact(march(on), [replacing("MOTOR", "screws", "SCREW", screws)]).status() == 200
     }
 
     _ = (team.enact(march(10), [new_gear]), team.forbid("SCREW", "SHELL-1"))
@@ -1482,8 +1484,8 @@ test "a move can't feed a standing clash on a day when the change didn't" {
 test "a move can't take another change's position, or spoil a fit" {
   with_server(() => {
     team = studio.open()
-    expect team.enact_mixed(march(10), [adding(one_washer)]).status() == 200
-    expect team.enact(march(20), [("MOTOR", "washer", "WASHER", 3)]).status() == 200
+    expect team.enact(march(10), [added_washer]).status() == 200
+    expect team.enact(march(20), [replacing("MOTOR", "washer", "WASHER", 3)]).status() == 200
     expect refusal(team.move(1, march(20)), ["position", "on"])
       == "409 position_taken washer 2027-03-20"
     expect misfit(team.move(1, march(21))) == "409 position_absent MOTOR washer 2027-03-20 2"
@@ -1492,7 +1494,7 @@ test "a move can't take another change's position, or spoil a fit" {
     expect team.move(1, march(19)).status() == 200
 
     // A proposal can go anywhere, and it's the approval that's refused.
-    _ = team.propose_mixed(march(5), [adding(one_washer)])
+    _ = team.propose(march(5), [added_washer])
     for (to, code) in [(19, "position_taken"), (25, "position_exists")] {
       expect team.move(3, march(to)).status() == 200
       expect outcome(team.decide(3, "approve")) == "409 {code}"
@@ -1503,16 +1505,16 @@ test "a move can't take another change's position, or spoil a fit" {
 test "a move can't leave a recipe empty, or an assembly inside itself" {
   with_server(() => {
     team = studio.open()
-    for item in [adding(top_body), removing("TOP", "shell")] {
-      expect team.enact_mixed(march(10), [item]).status() == 200
+    for item in [added_body, removing("TOP", "shell")] {
+      expect team.enact(march(10), [item]).status() == 200
     }
 
     expect emptied(team.move(1, march(11))) == "409 empty_recipe TOP 2027-03-10"
     expect emptied(team.move(2, march(9))) == "409 empty_recipe TOP 2027-03-09"
 
     _ = team.add("assembly", "DRIVE", [("core", "MOTOR", 1)])
-    expect team.enact(march(10), [("DRIVE", "core", "GEAR-2", 1)]).status() == 200
-    expect team.enact(march(20), [("MOTOR", "gear", "DRIVE", 1)]).status() == 200
+    expect team.enact(march(10), [replacing("DRIVE", "core", "GEAR-2", 1)]).status() == 200
+    expect team.enact(march(20), [replacing("MOTOR", "gear", "DRIVE", 1)]).status() == 200
     expect outcome(team.move(3, march(21))) == "409 contains_itself"
     expect outcome(team.move(4, march(9))) == "409 contains_itself"
 
@@ -1531,7 +1533,7 @@ fn with_approved_change(scene: fn(Studio)) {
   })
 }
 
-const third_spring: Swap = ("MOTOR", "spring", "SPRING-3", 1)
+const third_spring = replacing("MOTOR", "spring", "SPRING-3", 1)
 
 fn passed(reply: Reply) -> Text { refusal(reply, ["assembly", "position", "on", "change"]) }
 
@@ -1561,7 +1563,12 @@ test "a move that would pass several changes names the earliest, whichever way i
 test "a move may pass a change that isn't approved, or that names other positions" {
   other = each("proposed", "canceled", "elsewhere")
   with_approved_change(team => {
-    swap: Swap = if other == "elsewhere" { ("CRAB", "shell", "SHELL-2", 1) } else { third_spring }
+    swap = if other == "elsewhere" {
+      replacing("CRAB", "shell", "SHELL-2", 1)
+    } else {
+      third_spring
+    }
+
     id = team.proposed(march(15), [swap])
     if other != "proposed" { expect team.decide(id, "approve").status() == 200 }
     if other == "canceled" { expect team.decide(id, "cancel").status() == 200 }
@@ -1574,7 +1581,7 @@ test "a proposal may be moved past an approved change, and a misfit is named bef
     id = team.proposed(march(15), [third_spring])
     expect team.move(id, march(5)).status() == 200 and team.decide(id, "approve").status() == 200
 
-    expect team.enact_mixed(march(15), [removing("MOTOR", "gear")]).status() == 200
+    expect team.enact(march(15), [removing("MOTOR", "gear")]).status() == 200
     expect outcome(team.move(1, march(20))) == "409 position_absent"
   })
 }
@@ -1643,7 +1650,7 @@ test "a toy's first clash doesn't hide its later ones" {
 test "clashes are in order of day, toy and pair, and one that returns isn't shown again" {
   with_approved_change(team => {
     expect team.add("toy", "BEE", [("motor", "MOTOR", 1)]).status() == 201
-    expect team.enact(march(20), [("MOTOR", "spring", "SPRING-1", 1)]).status() == 200
+    expect team.enact(march(20), [replacing("MOTOR", "spring", "SPRING-1", 1)]).status() == 200
     _ = (team.forbid("SPRING-2", "GEAR-2"), team.forbid("SPRING-1", "SHELL-1"))
     _ = team.forbid("SPRING-1", "GEAR-1")
     expect clashes_shown(team.lead.get("/outlook")) == [
@@ -1660,8 +1667,8 @@ test "a toy's clash doesn't hide from an impact that it would later have no list
   with_approved_change(team => {
     _ = team.forbid("SPRING-1", "GEAR-1")
     id = team.proposed(march(20), [
-      ("CRAB", "motor", "MOTOR", 1_000_000),
-      ("MOTOR", "gear", "GEAR-2", 1_001),
+      replacing("CRAB", "motor", "MOTOR", 1_000_000),
+      replacing("MOTOR", "gear", "GEAR-2", 1_001),
     ])
     expect outcome(team.lead.get("/changes/{id}/impact")) == "409 too_large"
   })
@@ -1877,7 +1884,7 @@ fn write_design(team: Studio, part: Str) {
   finding = team.forbid(part, "SCREW").int_at("id")
   expect team.designer.delete("/incompatibilities/{finding}").status() == 204
 
-  swap: Swap = (toy, "body", part, 2)
+  swap = replacing(toy, "body", part, 2)
   expect team.decide(team.proposed(march(10), [swap]), "reject").status() == 200
   id = team.enact(march(10), [swap]).int_at("id")
   expect team.move(id, march(11)).status() == 200

@@ -1,6 +1,6 @@
 // A slow, plain model of the studio that `studio.open` sets up, written from the spec's words. It
 // calls none of the program's code. Days are days of March 2027.
-import ./studio { Swap, march }
+import ./studio { march }
 
 // No change starts more than this many days from today.
 pub const notice = 7
@@ -41,6 +41,9 @@ pub data Model {
   planned: List<Batch> = [],
   finished: Map<Int, Listing> = Map(),
 }
+
+// An assembly, one of its positions, and the part and quantity to put there.
+pub type Swap = (Str, Str, Str, Int)
 
 const opening_recipes: [Swap] = [
   ("MOTOR", "spring", "SPRING-1", 1),

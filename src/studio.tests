@@ -94,16 +94,15 @@ pub fn Studio.forbid(self, first: Str, second: Str) -> Reply {
   @designer.post("/incompatibilities", body.finish())
 }
 
-// An assembly, one of its positions, and the part and quantity to put there.
-pub type Swap = (Str, Str, Str, Int)
+// A substitution, as the JSON that a proposal has for it.
+pub type Substitution = Text
 
-pub const new_spring: Swap = ("MOTOR", "spring", "SPRING-2", 1)
-pub const new_gear: Swap = ("MOTOR", "gear", "GEAR-2", 4)
-pub const new_shell: Swap = ("DUCK", "shell", "SHELL-2", 1)
+pub const new_spring = replacing("MOTOR", "spring", "SPRING-2", 1)
+pub const new_gear = replacing("MOTOR", "gear", "GEAR-2", 4)
+pub const new_shell = replacing("DUCK", "shell", "SHELL-2", 1)
 
-// These three write a substitution as JSON. This one leaves its action to the default.
-pub fn replacing(swap: Swap) -> Text {
-  (assembly, position, part, quantity) = swap
+// This leaves its action to the default.
+pub fn replacing(assembly: Str, position: Str, part: Str, quantity: Int) -> Substitution {
   json.object()
     .text("assembly", assembly)
     .text("position", position)
@@ -112,9 +111,11 @@ pub fn replacing(swap: Swap) -> Text {
     .finish()
 }
 
-pub fn adding(swap: Swap) -> Text { `{"action":"add",` + replacing(swap)[1..] }
+pub fn adding(assembly: Str, position: Str, part: Str, quantity: Int) -> Substitution {
+  `{"action":"add",` + replacing(assembly, position, part, quantity)[1..]
+}
 
-pub fn removing(assembly: Str, position: Str) -> Text {
+pub fn removing(assembly: Str, position: Str) -> Substitution {
   json.object()
     .text("action", "remove")
     .text("assembly", assembly)
@@ -122,19 +123,15 @@ pub fn removing(assembly: Str, position: Str) -> Text {
     .finish()
 }
 
-pub fn Studio.propose(self, starts_on: Str, swaps: [Swap]) -> Reply {
-  @propose_mixed(starts_on, swaps.map(replacing))
-}
-
-pub fn Studio.propose_mixed(self, starts_on: Str, items: [Text]) -> Reply {
+pub fn Studio.propose(self, starts_on: Str, items: [Substitution]) -> Reply {
   @designer.post(
     "/changes",
     "\{\"title\":\"Longer walk\",\"starts_on\":\"{starts_on}\",\"substitutions\":[{items.join(",")}]}",
   )
 }
 
-pub fn Studio.proposed(self, starts_on: Str, swaps: [Swap]) -> Int {
-  @propose(starts_on, swaps).int_at("id")
+pub fn Studio.proposed(self, starts_on: Str, items: [Substitution]) -> Int {
+  @propose(starts_on, items).int_at("id")
 }
 
 // The verdict is "approve", "reject" or "cancel".
@@ -147,12 +144,8 @@ pub fn Studio.move(self, id: Int, starts_on: Str) -> Reply {
 }
 
 // Proposes a change, and returns how its approval went.
-pub fn Studio.enact(self, starts_on: Str, swaps: [Swap]) -> Reply {
-  @decide(@proposed(starts_on, swaps), "approve")
-}
-
-pub fn Studio.enact_mixed(self, starts_on: Str, items: [Text]) -> Reply {
-  @decide(@propose_mixed(starts_on, items).int_at("id"), "approve")
+pub fn Studio.enact(self, starts_on: Str, items: [Substitution]) -> Reply {
+  @decide(@proposed(starts_on, items), "approve")
 }
 
 // Writes the names of a recipe's positions as "spring, gear".
