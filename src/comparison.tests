@@ -3,7 +3,8 @@ import json
 import random
 import server/scenarios { Reply, day, move_clock }
 import ./model { Batch, Change, Cost, Entry, Listing, Model, Objection, Retracted }
-import ./studio { Studio, Substitution, march, outcome, rows }
+import ./replies { differences, outcome, rows, unbuildable }
+import ./studio { Studio, Substitution, march }
 
 const bought: [Str] = ["SPRING-1", "SPRING-2", "GEAR-1", "GEAR-2", "SHELL-1", "SHELL-2", "SCREW"]
 
@@ -156,8 +157,7 @@ fn expect_outlook(reply: Reply, expected: Model) {
     _ = firsts.get_or_insert("{clash.toy} {clash.first} {clash.second}", march(clash.on))
   }
 
-  expect rows(reply, "unbuildable", ["on", "toy", "first", "second"])
-    == firsts.map((clash, on) => "{on} {clash}").sorted()
+  expect unbuildable(reply) == firsts.map((clash, on) => "{on} {clash}").sorted()
 }
 
 fn Run.expect_some_list(edit self) {
@@ -358,7 +358,7 @@ fn expect_touched(impact: Reply, before: Model, after: Model) {
     (
       impact.int_at("batches.{at}.id"),
       impact.json_at("batches.{at}.overdue") == "true",
-      rows(impact, "batches.{at}.differences", ["part", "before", "after"]),
+      differences(impact, at),
     )
   })
 
@@ -366,7 +366,7 @@ fn expect_touched(impact: Reply, before: Model, after: Model) {
     == before.planned
       .sorted_by(batch => batch.on)
       .map(batch => (batch.id, batch.on < before.today, before.differences(after, batch)))
-      .filter(((_, _, differences)) => not differences.is_empty())
+      .filter(((_, _, parts)) => not parts.is_empty())
 }
 
 fn Run.cancel_any(edit self) {

@@ -8,9 +8,12 @@ import server/scenarios {
 }
 import server/test_db
 import ./comparison
+import ./replies {
+  clash, counts, differences, emptied, outcome, position_at_fault, refusal, rows, touched_batches,
+  unbuildable,
+}
 import ./studio {
-  Studio, adding, admin, counts, hire, march, new_gear, new_shell, new_spring, outcome, removing,
-  replacing,
+  Studio, adding, admin, hire, march, new_gear, new_shell, new_spring, removing, replacing,
 }
 
 with scenarios
@@ -158,25 +161,22 @@ test "a finding about today's design makes a toy unbuildable, until it's retract
 }
 
 fn findings(team: Studio, query: Str = "") -> List<Text> {
-  studio.rows(team.buyer.get("/incompatibilities{query}"), "items", [
+  rows(team.buyer.get("/incompatibilities{query}"), "items", [
     "id", "first", "second", "reason", "recorded_by", "retracted_by", "retracted_on",
   ])
-}
-
-fn unbuildable(team: Studio) -> List<Text> {
-  studio.rows(team.lead.get("/outlook"), "unbuildable", ["toy", "on"]).sorted()
 }
 
 // The first designer's account is 2, and their colleague's is 5.
 test "a retracted finding stays on record, and its pair can be recorded again" {
   with_two_batches(team => {
     colleague = hire("designer")
+    clashes: List<Text> = ["2027-03-03 CRAB SCREW SPRING-2", "2027-03-03 DUCK SCREW SPRING-2"]
     expect team.forbid("SCREW", "SPRING-2").int_at("id") == 1
-    expect unbuildable(team) == ["CRAB 2027-03-03", "DUCK 2027-03-03"]
+    expect team.unbuildable() == clashes
 
     move_clock(day)
     expect colleague.delete("/incompatibilities/1").status() == 204
-    expect unbuildable(team).is_empty() and findings(team).is_empty()
+    expect team.unbuildable().is_empty() and findings(team).is_empty()
     first = "1 SCREW SPRING-2 It jams. 2 5 2027-03-02"
     expect findings(team, "?status=retracted") == [first]
 
@@ -193,7 +193,7 @@ test "a retracted finding stays on record, and its pair can be recorded again" {
     again = team.forbid("SCREW", "SPRING-2")
     expect again.status() == 201 and again.int_at("id") == 2
     expect again.json_at("retracted_by") == "null" and again.json_at("retracted_on") == "null"
-    expect unbuildable(team) == ["CRAB 2027-03-03", "DUCK 2027-03-03"]
+    expect team.unbuildable() == clashes
     expect outcome(team.forbid("SCREW", "SPRING-2")) == "409 already_recorded"
     for query in ["", "?status=standing"] {
       expect findings(team, query) == ["2 SCREW SPRING-2 It jams. 2 null null"]
@@ -275,7 +275,7 @@ const studio_with_a_finding: Sql = """
 
 test "a finding from before retractions were kept still stands after the upgrade" {
   test_db.run(main, database.Migrations.steps[..31], inserts: [studio_with_a_finding], () => {
-    team = Studio { designer: hire("designer"), buyer: hire("buyer"), lead: hire("lead") }
+    team = studio.hire_team()
     expect findings(team) == ["7 SCREW SPRING-2 It jams. 1 null null"]
     expect outcome(team.decide(1, "approve")) == "409 incompatible"
     expect outcome(team.forbid("SCREW", "SPRING-2")) == "409 already_recorded"
@@ -325,14 +325,14 @@ test "a proposal with anything wrong in it is refused whole" {
     team = studio.open()
     expect outcome(team.propose("2027-03-01", [new_spring])) == "409 too_late"
     expect outcome(team.propose("2027-03-02", [])) == "400 bad_change"
-    for (swap, refusal) in [
+    for (swap, expected) in [
       (new_spring, "400 bad_change"),
       (replacing("MOTOR", "key", "SCREW", 1), "400 unknown_position"),
       (replacing("SCREW", "gear", "GEAR-2", 1), "400 unknown_position"),
       (replacing("MOTOR", "gear", "GEAR-9", 1), "400 unknown_part"),
       (replacing("MOTOR", "gear", "TOP", 1), "400 toy_as_part"),
     ] {
-      expect outcome(team.propose("2027-03-02", [new_spring, swap])) == refusal
+      expect outcome(team.propose("2027-03-02", [new_spring, swap])) == expected
     }
 
     expect team.lead.get("/changes").int_at("items.size") == 0
@@ -749,10 +749,6 @@ test "a batch that's finished twice and canceled at once ends just one way" {
   })
 }
 
-fn touched_batches(impact: Reply) -> List<Int> {
-  List.filled_by(impact.int_at("batches.size"), at => impact.int_at("batches.{at}.id"))
-}
-
 test "a change touches just the planned batches whose parts it alters" {
   with_server(() => {
     team = studio.open()
@@ -809,7 +805,7 @@ test "a batch is shown as overdue from the day after its planned one, until it's
   with_two_batches(team => {
     fields = ["planned_for", "overdue"]
     move_clock(day)
-    expect studio.rows(team.buyer.get("/batches"), "items", fields)
+    expect rows(team.buyer.get("/batches"), "items", fields)
       == ["2027-03-02 false", "2027-03-02 false"]
     expect team.buyer.get("/batches/1").json_at("overdue") == "false"
 
@@ -817,17 +813,16 @@ test "a batch is shown as overdue from the day after its planned one, until it's
     expect team.buyer.get("/batches/1").body
       == `{"id":1,"toy":"DUCK","units":100,"status":"planned","entered_on":"2027-03-01","planned_for":"2027-03-02","built_on":null,"overdue":true}`
     expect team.buyer.get("/batches/2").json_at("overdue") == "true"
-    expect studio.rows(team.buyer.get("/changes/1/impact"), "batches", fields)
-      == ["2027-03-02 true"]
+    expect rows(team.buyer.get("/changes/1/impact"), "batches", fields) == ["2027-03-02 true"]
     expect team.plan("TOP", 1, march(4)).json_at("overdue") == "false"
     page = team.buyer.get("/batches?limit=2")
-    expect studio.rows(page, "items", fields) == ["2027-03-02 true", "2027-03-02 true"]
-    expect studio.rows(team.buyer.get("/batches?after={page.text_at("next")}"), "items", fields)
+    expect rows(page, "items", fields) == ["2027-03-02 true", "2027-03-02 true"]
+    expect rows(team.buyer.get("/batches?after={page.text_at("next")}"), "items", fields)
       == ["2027-03-04 false"]
 
     expect team.finish(1, march(4)).json_at("overdue") == "false"
     expect team.lead.post("/batches/2/cancel", "").json_at("overdue") == "false"
-    expect studio.rows(team.buyer.get("/batches"), "items", fields)
+    expect rows(team.buyer.get("/batches"), "items", fields)
       == ["2027-03-02 false", "2027-03-02 false", "2027-03-04 false"]
   })
 }
@@ -856,7 +851,7 @@ test "an overdue batch is touched by a change that has begun, and not by one tha
     move_clock(day * 2)
     impact = team.lead.get("/changes/1/impact")
     expect touched_batches(impact) == [1]
-    expect studio.rows(impact, "batches.0.differences", ["part", "before", "after"])
+    expect rows(impact, "batches.0.differences", ["part", "before", "after"])
       == ["GEAR-1 300 0", "GEAR-2 0 400", "SPRING-1 100 0", "SPRING-2 0 100"]
 
     screws = team.proposed(march(5), [replacing("MOTOR", "screws", "SCREW", 3)])
@@ -900,12 +895,12 @@ test "an impact shows the first date when any toy would be unbuildable, and the 
       and impact.text_at("unbuildable.1.on") == "2027-09-01"
     expect impact.json_at("refusal") == team.decide(id, "approve").body
 
-    for (swap, refusal) in [
+    for (swap, expected) in [
       (new_shell, "409 position_taken"),
       (replacing("MOTOR", "gear", "MOTOR", 1), "409 contains_itself"),
     ] {
       expect outcome(team.buyer.get("/changes/{team.proposed("2027-09-01", [swap])}/impact"))
-        == refusal
+        == expected
     }
   })
 }
@@ -932,10 +927,6 @@ fn washers_for_screws() -> List<Text> {
     adding("MOTOR", "washer", "WASHER", 2),
     adding("MOTOR", "clip", "CLIP", 1),
   ]
-}
-
-fn differences(impact: Reply, at: Int) -> List<Text> {
-  studio.rows(impact, "batches.{at}.differences", ["part", "before", "after"])
 }
 
 test "a change adds and removes positions, from its first day and once it's approved" {
@@ -994,7 +985,7 @@ test "a proposal is refused whole if a substitution doesn't suit its action or n
     expect team.propose(march(1), [`{"assembly":"MOTOR","position":"gear","quantity":1}`]).body
       == `{"error":"substitutions[0].part: is needed","field":"substitutions[0].part"}`
 
-    for (item, refusal) in [
+    for (item, expected) in [
       (adding("SCREW", "head", "CLIP", 1), "400 bad_change"),
       (adding("NOPE", "head", "CLIP", 1), "400 unknown_part"),
       (adding("CRAB", "pet", "NOPE", 1), "400 unknown_part"),
@@ -1005,7 +996,7 @@ test "a proposal is refused whole if a substitution doesn't suit its action or n
       (removing("DUCK", "washer"), "400 unknown_position"),
       (removing("NOPE", "gear"), "400 unknown_position"),
     ] {
-      expect outcome(team.propose(march(10), [item, added_washer])) == refusal
+      expect outcome(team.propose(march(10), [item, added_washer])) == expected
     }
 
     expect outcome(team.propose(march(10), [
@@ -1028,7 +1019,7 @@ test "a change shows each action, in a form that can be proposed again" {
     team = studio.open()
     _ = team.propose(march(10), washers_for_screws() + [new_gear])
     first = team.lead.get("/changes/1")
-    expect studio.rows(first, "substitutions", ["action", "position", "part", "quantity"]) == [
+    expect rows(first, "substitutions", ["action", "position", "part", "quantity"]) == [
       "replace gear GEAR-2 4",
       "remove screws null null",
       "add washer WASHER 2",
@@ -1040,17 +1031,6 @@ test "a change shows each action, in a form that can be proposed again" {
     expect team.lead.get("/changes/2").json_at("substitutions") == first.json_at("substitutions")
   })
 }
-
-// Writes a refusal with these of its details, as in "409 empty_recipe TOP 2027-03-10".
-fn refusal(reply: Reply, details: [Str]) -> Text {
-  "{outcome(reply)} {details.map(name => reply.text_at("details.{name}")).join(" ")}"
-}
-
-fn clash(reply: Reply) -> Text { refusal(reply, ["toy", "on"]) }
-
-fn misfit(reply: Reply) -> Text { refusal(reply, ["assembly", "position", "on", "change"]) }
-
-fn emptied(reply: Reply) -> Text { refusal(reply, ["assembly", "on"]) }
 
 const added_washer = adding("MOTOR", "washer", "WASHER", 1)
 
@@ -1073,7 +1053,7 @@ test "an add can't feed a standing clash, and a remove can end one" {
   with_server(() => {
     team = studio.open()
     _ = team.forbid("SCREW", "SHELL-1")
-    expect unbuildable(team) == ["DUCK 2027-03-01"]
+    expect team.unbuildable() == ["2027-03-01 DUCK SCREW SHELL-1"]
     expect clash(team.enact(march(5), [adding("DUCK", "spare", "SCREW", 1)]))
       == "409 incompatible DUCK 2027-03-05"
 
@@ -1098,14 +1078,16 @@ test "a decision is refused if it would spoil the fit of a later change" {
     team = studio.open()
     propose_gear_and_its_removal(team)
     expect team.decide(1, "approve").status() == 200
-    expect misfit(team.lead.get("/changes/2/impact")) == gear_is_absent
+    expect position_at_fault(team.lead.get("/changes/2/impact")) == gear_is_absent
     refused = team.decide(2, "approve")
-    expect misfit(refused) == gear_is_absent and refused.json_at("details.change") == `"1"`
+    expect position_at_fault(refused) == gear_is_absent
+      and refused.json_at("details.change") == `"1"`
     expect team.list("MOTOR", march(10)) == "GEAR-1 x3, SCREW x2, SPRING-1 x1"
 
     expect team.decide(1, "cancel").status() == 200 and team.decide(2, "approve").status() == 200
     expect team.enact(march(25), [adding("MOTOR", "gear", "GEAR-2", 2)]).status() == 200
-    expect misfit(team.decide(2, "cancel")) == "409 position_exists MOTOR gear 2027-03-25 3"
+    expect position_at_fault(team.decide(2, "cancel"))
+      == "409 position_exists MOTOR gear 2027-03-25 3"
   })
 }
 
@@ -1115,7 +1097,7 @@ test "of two approvals at once that don't fit together, just one passes" {
     propose_gear_and_its_removal(team)
     replies = simulate(only: [], () => tasks.map_index(2, at => team.decide(at + 1, "approve")))
     expect replies.count(reply => reply.status() == 200) == 1
-    expect replies.filter(reply => reply.status() != 200).map(misfit) == [gear_is_absent]
+    expect replies.filter(reply => reply.status() != 200).map(position_at_fault) == [gear_is_absent]
   })
 }
 
@@ -1127,11 +1109,13 @@ test "changes that add one name mean one position" {
     }
 
     is_absent = "409 position_absent MOTOR washer 2027-03-20 4"
-    expect misfit(team.enact(march(20), [replacing("MOTOR", "washer", "WASHER", 3)])) == is_absent
+    expect position_at_fault(team.enact(march(20), [replacing("MOTOR", "washer", "WASHER", 3)]))
+      == is_absent
     expect team.decide(1, "approve").status() == 200 and team.decide(4, "approve").status() == 200
-    expect misfit(team.decide(2, "approve")) == "409 position_exists MOTOR washer 2027-03-10 1"
+    expect position_at_fault(team.decide(2, "approve"))
+      == "409 position_exists MOTOR washer 2027-03-10 1"
     expect outcome(team.decide(3, "approve")) == "409 position_taken"
-    expect misfit(team.decide(1, "cancel")) == is_absent
+    expect position_at_fault(team.decide(1, "cancel")) == is_absent
 
     for on in [15, 20] { expect team.plan("DUCK", 10, march(on)).status() == 201 }
     impact = team.lead.get("/changes/1/impact")
@@ -1269,7 +1253,7 @@ const batch_before_actions: Sql = """
 test "a studio from before there were actions is the same after the upgrade, and can gain a position" {
   old_rows = [studio_before_actions, approval_before_actions, batch_before_actions]
   test_db.run(main, database.Migrations.steps[..35], inserts: old_rows, () => {
-    team = Studio { designer: hire("designer"), buyer: hire("buyer"), lead: hire("lead") }
+    team = studio.hire_team()
     for id in [1, 2] {
       expect team.lead.get("/changes/{id}").text_at("substitutions.0.action") == "replace"
     }
@@ -1289,7 +1273,7 @@ test "a studio from before there were actions is the same after the upgrade, and
 // the 5th, the 10th and the 17th. The lead's account is 4.
 fn with_three_batches(scene: fn(Studio)) {
   with_server(() => {
-    team = Studio { designer: hire("designer"), buyer: hire("buyer"), lead: hire("lead") }
+    team = studio.hire_team()
     for code in ["SPRING-1", "SPRING-2", "GEAR-1", "GEAR-2", "SHELL-1", "SHELL-2", "WASHER"] {
       expect team.add("bought", code).status() == 201
     }
@@ -1321,7 +1305,7 @@ fn crab_batches(team: Studio) -> List<Text> {
 
 // Writes each change as "2027-03-10 approved 4", where the last is whoever moved it.
 fn schedule(team: Studio) -> List<Text> {
-  studio.rows(team.buyer.get("/changes"), "items", ["starts_on", "status", "moved_by"])
+  rows(team.buyer.get("/changes"), "items", ["starts_on", "status", "moved_by"])
 }
 
 test "a proposal that missed its day can be moved, and then approved" {
@@ -1460,10 +1444,10 @@ test "a change that a later finding is against can be put off, but not brought f
   with_three_batches(team => {
     expect team.decide(1, "approve").status() == 200
     _ = team.forbid("SPRING-2", "SHELL-1")
-    expect unbuildable(team) == ["CRAB 2027-03-10"]
+    expect team.unbuildable() == ["2027-03-10 CRAB SHELL-1 SPRING-2"]
     expect team.move(1, march(17)).status() == 200
     expect clash(team.move(1, march(16))) == "409 incompatible CRAB 2027-03-16"
-    expect unbuildable(team) == ["CRAB 2027-03-17"]
+    expect team.unbuildable() == ["2027-03-17 CRAB SHELL-1 SPRING-2"]
   })
 }
 
@@ -1488,8 +1472,10 @@ test "a move can't take another change's position, or spoil a fit" {
     expect team.enact(march(20), [replacing("MOTOR", "washer", "WASHER", 3)]).status() == 200
     expect refusal(team.move(1, march(20)), ["position", "on"])
       == "409 position_taken washer 2027-03-20"
-    expect misfit(team.move(1, march(21))) == "409 position_absent MOTOR washer 2027-03-20 2"
-    expect misfit(team.move(2, march(9))) == "409 position_absent MOTOR washer 2027-03-09 2"
+    expect position_at_fault(team.move(1, march(21)))
+      == "409 position_absent MOTOR washer 2027-03-20 2"
+    expect position_at_fault(team.move(2, march(9)))
+      == "409 position_absent MOTOR washer 2027-03-09 2"
     expect schedule(team) == ["2027-03-10 approved null", "2027-03-20 approved null"]
     expect team.move(1, march(19)).status() == 200
 
@@ -1535,14 +1521,13 @@ fn with_approved_change(scene: fn(Studio)) {
 
 const third_spring = replacing("MOTOR", "spring", "SPRING-3", 1)
 
-fn passed(reply: Reply) -> Text { refusal(reply, ["assembly", "position", "on", "change"]) }
-
 test "an approved change can't be moved past another that names one of its positions" {
   with_approved_change(team => {
     expect team.enact(march(15), [third_spring]).status() == 200
     expect outcome(team.move(1, march(20))) == "409 out_of_order"
-    expect passed(team.move(1, march(20))) == "409 out_of_order MOTOR spring 2027-03-15 2"
-    expect passed(team.move(2, march(5))) == "409 out_of_order MOTOR spring 2027-03-10 1"
+    expect position_at_fault(team.move(1, march(20)))
+      == "409 out_of_order MOTOR spring 2027-03-15 2"
+    expect position_at_fault(team.move(2, march(5))) == "409 out_of_order MOTOR spring 2027-03-10 1"
     expect outcome(team.move(1, march(15))) == "409 position_taken"
     expect schedule(team) == ["2027-03-10 approved null", "2027-03-15 approved null"]
 
@@ -1555,8 +1540,8 @@ test "a move that would pass several changes names the earliest, whichever way i
   with_approved_change(team => {
     _ = (team.enact(march(18), [third_spring]), team.enact(march(15), [new_gear]))
     expect team.enact(march(25), [new_spring, new_gear]).status() == 200
-    expect passed(team.move(1, march(20))) == "409 out_of_order MOTOR gear 2027-03-15 3"
-    expect passed(team.move(4, march(12))) == "409 out_of_order MOTOR gear 2027-03-15 3"
+    expect position_at_fault(team.move(1, march(20))) == "409 out_of_order MOTOR gear 2027-03-15 3"
+    expect position_at_fault(team.move(4, march(12))) == "409 out_of_order MOTOR gear 2027-03-15 3"
   })
 }
 
@@ -1600,7 +1585,7 @@ test "of a move and other decisions at once that would clash with it, just one s
 
     expect outcomes == ["200", "409 incompatible", "409 incompatible"]
       or outcomes == ["409 incompatible", "200", "200"]
-    expect unbuildable(team).is_empty()
+    expect team.unbuildable().is_empty()
   })
 }
 
@@ -1622,7 +1607,7 @@ test "a change that's moved and approved at once never starts on a day that wasn
 test "changes from before there were moves have no mover, and can be moved" {
   old_rows = [studio_before_actions, approval_before_actions]
   test_db.run(main, database.Migrations.steps[..40], inserts: old_rows, () => {
-    team = Studio { designer: hire("designer"), buyer: hire("buyer"), lead: hire("lead") }
+    team = studio.hire_team()
     expect schedule(team) == ["2027-03-10 approved null", "2027-03-20 proposed null"]
     for id in [1, 2] { expect team.move(id, march(5)).status() == 200 }
     expect schedule(team) == ["2027-03-05 approved 4", "2027-03-05 proposed 4"]
@@ -1630,20 +1615,16 @@ test "changes from before there were moves have no mover, and can be moved" {
   })
 }
 
-fn clashes_shown(reply: Reply) -> List<Text> {
-  studio.rows(reply, "unbuildable", ["on", "toy", "first", "second"])
-}
-
 test "a toy's first clash doesn't hide its later ones" {
   path = each("/outlook", "/changes/1/impact")
   with_approved_change(team => {
     _ = (team.forbid("SPRING-1", "GEAR-1"), team.forbid("SPRING-2", "SHELL-1"))
     expect team.lead.get(path).text_at("first_unbuildable_on") == "2027-03-01"
-    expect clashes_shown(team.lead.get(path))
+    expect unbuildable(team.lead.get(path))
       == ["2027-03-01 CRAB GEAR-1 SPRING-1", "2027-03-10 CRAB SHELL-1 SPRING-2"]
 
     expect team.designer.delete("/incompatibilities/2").status() == 204
-    expect clashes_shown(team.lead.get(path)) == ["2027-03-01 CRAB GEAR-1 SPRING-1"]
+    expect unbuildable(team.lead.get(path)) == ["2027-03-01 CRAB GEAR-1 SPRING-1"]
   })
 }
 
@@ -1653,7 +1634,7 @@ test "clashes are in order of day, toy and pair, and one that returns isn't show
     expect team.enact(march(20), [replacing("MOTOR", "spring", "SPRING-1", 1)]).status() == 200
     _ = (team.forbid("SPRING-2", "GEAR-2"), team.forbid("SPRING-1", "SHELL-1"))
     _ = team.forbid("SPRING-1", "GEAR-1")
-    expect clashes_shown(team.lead.get("/outlook")) == [
+    expect team.unbuildable() == [
       "2027-03-01 BEE GEAR-1 SPRING-1",
       "2027-03-01 CRAB GEAR-1 SPRING-1",
       "2027-03-01 CRAB SHELL-1 SPRING-1",

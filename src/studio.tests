@@ -3,6 +3,7 @@ import json
 import keys { FakeKeys }
 import time
 import server/scenarios { Reply, TestClient, as_user }
+import ./replies { counts, rows }
 
 const admin_token: Str = "the admin's token for tests"
 
@@ -25,6 +26,11 @@ pub fn hire(role: Str) -> TestClient {
 
 pub data Studio { designer: TestClient, buyer: TestClient, lead: TestClient }
 
+// Their accounts are 2, 3 and 4.
+pub fn hire_team() -> Studio {
+  Studio { designer: hire("designer"), buyer: hire("buyer"), lead: hire("lead") }
+}
+
 // Each line of a recipe is a position, a part and a quantity.
 pub fn Studio.add(self, kind: Str, code: Str, recipe: [(Str, Str, Int)] = []) -> Reply {
   lines = recipe.map(((position, part, quantity)) => {
@@ -39,7 +45,7 @@ pub fn Studio.add(self, kind: Str, code: Str, recipe: [(Str, Str, Int)] = []) ->
 
 // A duck and a crab share a motor, and a top has none. Today is 2027-03-01.
 pub fn open() -> Studio {
-  studio = Studio { designer: hire("designer"), buyer: hire("buyer"), lead: hire("lead") }
+  studio = hire_team()
   for code in [
     "SPRING-1", "SPRING-2", "GEAR-1", "GEAR-2", "SHELL-1", "SHELL-2", "SCREW", "WASHER", "CLIP",
   ] {
@@ -58,29 +64,6 @@ pub fn open() -> Studio {
   ]
   expect added.all(reply => reply.status() == 201)
   studio
-}
-
-// Returns a reply's status, followed by its code if it's an error.
-pub fn outcome(reply: Reply) -> Text {
-  if reply.status() < 400 { "{reply.status()}" } else { "{reply.status()} {reply.text_at("code")}" }
-}
-
-// Writes the parts at this path as "GEAR-1 x3, MOTOR x1".
-pub fn counts(reply: Reply, path: Str = "parts") -> Text {
-  List
-    .filled_by(reply.int_at("{path}.size"), at => {
-      "{reply.text_at("{path}.{at}.code")} x{reply.int_at("{path}.{at}.count")}"
-    })
-    .join(", ")
-}
-
-// Writes these fields of each item at this path, as in "GEAR-1 3". A null is written as "null".
-pub fn rows(reply: Reply, path: Str, fields: [Str]) -> List<Text> {
-  items = json.decode<List<Map<Text, json.RawJson>>>(reply.json_at(path)) catch _ {
-    panic("it's a list of objects")
-  }
-
-  items.map(item => fields.map(field => item[field].text().replace("\"", "")).join(" "))
 }
 
 // A long run goes on into April, so day 32 is the 1st of that.
@@ -156,6 +139,8 @@ pub fn Studio.positions(self, whole: Str, on: Str) -> Text {
 pub fn Studio.list(self, whole: Str, on: Str) -> Text {
   counts(@lead.get("/parts/{whole}/list?on={on}"))
 }
+
+pub fn Studio.unbuildable(self) -> List<Text> { replies.unbuildable(@lead.get("/outlook")) }
 
 pub fn Studio.price(self, part: Str, starts_on: Str, unit_cost: Str) -> Reply {
   @buyer.put("/parts/{part}/costs/{starts_on}", "\{\"unit_cost\":{unit_cost}}")
