@@ -3,6 +3,7 @@ import json
 import keys { FakeKeys }
 import time
 import server/scenarios { Reply, TestClient, as_user }
+import ./main { with_server }
 import ./replies { counts, rows }
 
 const admin_token: Str = "the admin's token for tests"
@@ -47,7 +48,8 @@ pub fn Studio.add(self, kind: Str, code: Str, recipe: [(Str, Str, Int)] = []) ->
 pub fn open() -> Studio {
   studio = hire_team()
   for code in [
-    "SPRING-1", "SPRING-2", "GEAR-1", "GEAR-2", "SHELL-1", "SHELL-2", "SCREW", "WASHER", "CLIP",
+    "SPRING-1", "SPRING-2", "GEAR-1", "GEAR-2", "SHELL-1", "SHELL-2", "SCREW", "WASHER",
+    "CLIP",
   ] {
     expect studio.add("bought", code).status() == 201
   }
@@ -64,6 +66,39 @@ pub fn open() -> Studio {
   ]
   expect added.all(reply => reply.status() == 201)
   studio
+}
+
+// Batch 1 is 100 ducks and batch 2 is 100 tops, both for 2 March. Change 1 gives the motor a new
+// spring and gear on the 3rd, and a shell costs more from the 4th.
+pub fn with_two_batches(scene: fn(Studio)) {
+  with_server(() => {
+    team = open()
+    expect team.enact(march(3), [new_spring, new_gear]).status() == 200
+    for toy in ["DUCK", "TOP"] { expect team.plan(toy, 100, march(2)).status() == 201 }
+    expect team.price("SHELL-1", "2027-01-01", "0.20").status() == 204
+    expect team.price("SHELL-1", march(4), "0.25").status() == 204
+    scene(team)
+  })
+}
+
+// Change 1 proposes a new spring and gear from 10 March. Batches 1, 2 and 3 are each 100 crabs, for
+// the 5th, the 10th and the 17th.
+pub fn with_three_batches(scene: fn(Studio)) {
+  with_server(() => {
+    team = open()
+    expect team.proposed(march(10), [new_spring, new_gear]) == 1
+    for on in [5, 10, 17] { expect team.plan("CRAB", 100, march(on)).status() == 201 }
+    scene(team)
+  })
+}
+
+// The same, with change 1 approved, and a third spring to choose from.
+pub fn with_approved_change(scene: fn(Studio)) {
+  with_three_batches(team => {
+    expect team.add("bought", "SPRING-3").status() == 201
+    expect team.decide(1, "approve").status() == 200
+    scene(team)
+  })
 }
 
 // A long run goes on into April, so day 32 is the 1st of that.
