@@ -2,23 +2,78 @@
 import json
 import random
 import server/scenarios { Reply, day, move_clock }
+import ./main { with_server }
 import ./model { Batch, Change, Cost, Entry, Listing, Model, Objection, Retracted }
 import ./replies { differences, outcome, rows, unbuildable }
 import ./studio { Studio, Substitution, march }
 
+with studio
+
+// Takes 150 steps, and calls `also` after each with its number. A run that never met the outcomes
+// in `to_meet` would agree with the model all too easily, so it has to meet them all.
+fn compare(seed: Int, mixes_actions: Bool, to_meet: [Text], also: fn(edit Run, Int)) {
+  with_server(() => {
+    var run = Run.new(seed, mixes_actions)
+    for at in 0..150 {
+      run.step()
+      also(edit run, at)
+    }
+
+    run.expect_batch_lists()
+    run.expect_findings()
+    run.build_what_is_due()
+    for wanted in to_meet { expect run.seen.has(wanted) }
+  })
+}
+
+fn refused(step: Str, codes: [Str]) -> List<Text> { codes.map(code => "{step}: 409 {code}") }
+
+test "the server agrees with a plain model" {
+  set_time_limit(120s)
+  to_meet = refused("approve", ["incompatible", "position_taken"])
+    + refused("cancel", ["incompatible", "too_late"])
+    + refused("add", ["incompatible"])
+    + [
+      "approve: 200", "cancel: 200", "finish: 200", "build late: 200", "price: 204", "retract: 204",
+    ]
+  compare(each(1, 2, 3, 4), mixes_actions: false, to_meet, (_, _) => {})
+}
+
+test "the server agrees with a plain model when changes add and remove positions" {
+  set_time_limit(120s)
+  seed = each(3, 5, 6)  // These meet all of the refusals below, which many seeds don't.
+  codes = ["position_exists", "position_absent", "empty_recipe", "incompatible"]
+  to_meet = refused("approve", codes) + refused("cancel", codes) + ["approve: 200", "cancel: 200"]
+  compare(seed, mixes_actions: true, to_meet, (run, _) => run.decide_more())
+}
+
+test "the server agrees with a plain model when changes are moved" {
+  set_time_limit(120s)
+  codes = [
+    "too_late", "position_taken", "position_exists", "position_absent", "incompatible",
+    "out_of_order",
+  ]
+  to_meet = refused("move", codes) + ["move: 200", "move proposal: 200"]
+  compare(each(1, 2, 3), mixes_actions: true, to_meet, (run, at) => {
+    run.decide_more()
+    run.move_some()
+    if at % 10 == 0 { run.move_past_others() }
+  })
+}
+
 const bought: [Str] = ["SPRING-1", "SPRING-2", "GEAR-1", "GEAR-2", "SHELL-1", "SHELL-2", "SCREW"]
 
-pub type Run {
+type Run {
   team: Studio,
   rng: random.Rng,
   mixes_actions: Bool,
   expected: Model = Model {},
-  added: List<Entry> = [],               // Every `add` that has been proposed.
-  pub readonly seen: Set<Text> = Set(),  // Each kind of step that was taken, with how it ended.
+  added: List<Entry> = [],  // Every `add` that has been proposed.
+  seen: Set<Text> = Set(),  // Each kind of step that was taken, with how it ended.
 }
 
 // The hen is three subassemblies deep, and holds gearboxes at two depths.
-pub fn Run.new(seed: Int, mixes_actions: Bool = false) -> Run {
+fn Run.new(seed: Int, mixes_actions: Bool) -> Run {
   var run = Run { team: studio.open(), rng: random.new(seed), mixes_actions }
   run.add("assembly", "GEARBOX", [("gear", "GEAR-2", 2), ("screws", "SCREW", 1)])
   run.add("assembly", "LEG", [("knee", "GEARBOX", 2), ("spring", "SPRING-1", 1)])
@@ -33,7 +88,7 @@ pub fn Run.new(seed: Int, mixes_actions: Bool = false) -> Run {
   run
 }
 
-pub fn Run.step(edit self) {
+fn Run.step(edit self) {
   match @rng.below(30) {
     0..=2 => @forbid()
     3 => @retract()
@@ -54,7 +109,7 @@ pub fn Run.step(edit self) {
 
 // Tries one more approval, and then any cancellation that the model objects to in a way that this
 // run hasn't met. One that's picked at random seldom leaves a misfit or an empty recipe.
-pub fn Run.decide_more(edit self) {
+fn Run.decide_more(edit self) {
   @approve(@propose())
   for change in @expected.approved.filter(change => change.starts > @expected.today) {
     objections = @expected.without(change).objections()
@@ -63,7 +118,7 @@ pub fn Run.decide_more(edit self) {
 }
 
 // Tries to move a proposal, any approved change, and one that's still to start.
-pub fn Run.move_some(edit self) {
+fn Run.move_some(edit self) {
   if not @expected.waiting.is_empty() { @move_proposal(@rng.below(@expected.waiting.size)) }
   for from in [0, @expected.today] {
     changes = @expected.approved.filter(change => change.starts > from)
@@ -73,7 +128,7 @@ pub fn Run.move_some(edit self) {
 
 // Tries to move each approved change past the others to its positions. A move that's picked at
 // random is seldom refused for that alone.
-pub fn Run.move_past_others(edit self) {
+fn Run.move_past_others(edit self) {
   for change in @expected.approved.filter(change => change.starts > @expected.today) {
     for to in [@expected.today + 1, @expected.today + model.notice] {
       if not @expected.passed_by(change, to).is_empty() { @move_approved(change, to) }
@@ -81,7 +136,7 @@ pub fn Run.move_past_others(edit self) {
   }
 }
 
-pub fn Run.expect_batch_lists(self) {
+fn Run.expect_batch_lists(self) {
   for id, built in @expected.finished {
     expect_listing(@team.buyer.get("/batches/{id}/list"), built)
   }
@@ -98,7 +153,7 @@ fn Run.expect_planned_list(self, batch: Batch) {
 
 // Builds each batch that's due or overdue from its list, and expects the record to say the same.
 // This ends the run, since the model isn't told.
-pub fn Run.build_what_is_due(edit self) {
+fn Run.build_what_is_due(edit self) {
   for batch in @expected.planned.filter(batch => batch.on <= @expected.today) {
     path = "/batches/{batch.id}/list"
     shown = @team.buyer.get(path)
@@ -220,7 +275,7 @@ fn Run.retract(edit self) {
 }
 
 // Every finding that was ever recorded is on one list or the other, in order of id.
-pub fn Run.expect_findings(self) {
+fn Run.expect_findings(self) {
   fields = ["id", "first", "second", "retracted_on"]
   expect rows(@team.buyer.get("/incompatibilities"), "items", fields)
     == @expected.forbidden.entry_list()

@@ -7,7 +7,6 @@ import server/scenarios {
   Reply, TestClient, anonymous, checkpoint, day, kill, move_clock, set_peer, start, wait,
 }
 import server/test_db
-import ./comparison
 import ./replies {
   clash, counts, differences, emptied, outcome, position_at_fault, refusal, rows, touched_batches,
   unbuildable,
@@ -17,8 +16,7 @@ import ./studio {
   with_approved_change, with_three_batches, with_two_batches,
 }
 
-with scenarios
-with Keys, KeyChecks = studio.fake_keys()
+with studio
 
 // The database begins with `migrations` and then `inserts`, and the server runs any later steps.
 pub fn with_server(
@@ -1623,80 +1621,6 @@ test "a toy's clash doesn't hide from an impact that it would later have no list
       replacing("MOTOR", "gear", "GEAR-2", 1_001),
     ])
     expect outcome(team.lead.get("/changes/{id}/impact")) == "409 too_large"
-  })
-}
-
-test "the server agrees with a plain model" {
-  set_time_limit(120s)
-  seed = each(1, 2, 3, 4)
-  with_server(() => {
-    var run = comparison.Run.new(seed)
-    for _ in 0..150 { run.step() }
-    run.expect_batch_lists()
-    run.expect_findings()
-    run.build_what_is_due()
-
-    // A run that never met these would agree with the model all too easily.
-    for wanted in [
-      "approve: 200",
-      "approve: 409 incompatible",
-      "approve: 409 position_taken",
-      "cancel: 200",
-      "cancel: 409 incompatible",
-      "cancel: 409 too_late",
-      "add: 409 incompatible",
-      "finish: 200",
-      "build late: 200",
-      "price: 204",
-      "retract: 204",
-    ] {
-      expect run.seen.has(wanted)
-    }
-  })
-}
-
-test "the server agrees with a plain model when changes add and remove positions" {
-  set_time_limit(120s)
-  seed = each(3, 5, 6)  // These meet all of the refusals below, which many seeds don't.
-  with_server(() => {
-    var run = comparison.Run.new(seed, mixes_actions: true)
-    for _ in 0..150 {
-      run.step()
-      run.decide_more()
-    }
-
-    run.expect_batch_lists()
-    run.build_what_is_due()
-    for step in ["approve", "cancel"] {
-      expect run.seen.has("{step}: 200")
-      for code in ["position_exists", "position_absent", "empty_recipe", "incompatible"] {
-        expect run.seen.has("{step}: 409 {code}")
-      }
-    }
-  })
-}
-
-test "the server agrees with a plain model when changes are moved" {
-  set_time_limit(120s)
-  seed = each(1, 2, 3)
-  with_server(() => {
-    var run = comparison.Run.new(seed, mixes_actions: true)
-    for at in 0..150 {
-      run.step()
-      run.decide_more()
-      run.move_some()
-      if at % 10 == 0 { run.move_past_others() }
-    }
-
-    run.expect_batch_lists()
-    run.build_what_is_due()
-    expect run.seen.has("move: 200") and run.seen.has("move proposal: 200")
-    for code in [
-      "too_late", "position_taken", "position_exists", "position_absent", "incompatible",
-      "out_of_order",
-    ] {
-      expect run.seen.has("move: 409 {code}")
-    }
   })
 }
 

@@ -1,17 +1,9 @@
 // Helpers for the scenes, which run the real server beside an empty database.
 import json
-import keys { FakeKeys }
 import time
 import server/scenarios { Reply, TestClient, as_user }
 import ./main { with_server }
 import ./replies { counts, rows }
-
-const admin_token: Str = "the admin's token for tests"
-
-// The test database accepts any client, so its password is empty.
-pub fn fake_keys() -> FakeKeys {
-  FakeKeys.with_keys([("DATABASE_URL", "".bytes), ("ADMIN_TOKEN", admin_token.bytes)])
-}
 
 pub fn with_token(name: Str, token: Str) -> TestClient {
   as_user(name).with_header("authorization", "Bearer {token}")
