@@ -12,8 +12,9 @@ import ./replies {
   unbuildable,
 }
 import ./studio {
-  Studio, adding, admin, hire, march, new_gear, new_shell, new_spring, removing, replacing,
-  with_approved_change, with_three_batches, with_two_batches,
+  Studio, added_body, added_washer, new_duck, old_duck, adding, admin, hire, march, new_gear,
+  new_shell, new_spring, removing, replacing, with_approved_change, with_three_batches,
+  with_two_batches,
 }
 
 with studio
@@ -167,12 +168,6 @@ test "a finding about today's design makes a toy unbuildable, until it's retract
   })
 }
 
-fn findings(team: Studio, query: Str = "") -> List<Text> {
-  rows(team.buyer.get("/incompatibilities{query}"), "items", [
-    "id", "first", "second", "reason", "recorded_by", "retracted_by", "retracted_on",
-  ])
-}
-
 // The first designer's account is 2, and their colleague's is 5.
 test "a retracted finding stays on record, and its pair can be recorded again" {
   with_two_batches(team => {
@@ -183,16 +178,16 @@ test "a retracted finding stays on record, and its pair can be recorded again" {
 
     move_clock(day)
     expect colleague.delete("/incompatibilities/1").status() == 204
-    expect team.unbuildable().is_empty() and findings(team).is_empty()
+    expect team.unbuildable().is_empty() and team.findings().is_empty()
     first = "1 SCREW SPRING-2 It jams. 2 5 2027-03-02"
-    expect findings(team, "?status=retracted") == [first]
+    expect team.findings("?status=retracted") == [first]
 
     move_clock(day)
     for id in [1, 9] {
       expect team.designer.delete("/incompatibilities/{id}").status() == 404
     }
 
-    expect findings(team, "?status=retracted") == [first]
+    expect team.findings("?status=retracted") == [first]
     for status in ["gone", "", "Retracted"] {
       expect team.buyer.get("/incompatibilities?status={status}").status() == 400
     }
@@ -203,15 +198,15 @@ test "a retracted finding stays on record, and its pair can be recorded again" {
     expect team.unbuildable() == clashes
     expect outcome(team.forbid("SCREW", "SPRING-2")) == "409 already_recorded"
     for query in ["", "?status=standing"] {
-      expect findings(team, query) == ["2 SCREW SPRING-2 It jams. 2 null null"]
+      expect team.findings(query) == ["2 SCREW SPRING-2 It jams. 2 null null"]
     }
 
     expect team.designer.delete("/incompatibilities/2").status() == 204
     second = "2 SCREW SPRING-2 It jams. 2 2 2027-03-03"
-    expect findings(team, "?status=retracted") == [first, second]
-    expect findings(team, "?status=retracted&limit=1") == [first]
+    expect team.findings("?status=retracted") == [first, second]
+    expect team.findings("?status=retracted&limit=1") == [first]
     next = team.buyer.get("/incompatibilities?status=retracted&limit=1").text_at("next")
-    expect findings(team, "?status=retracted&after={next}") == [second]
+    expect team.findings("?status=retracted&after={next}") == [second]
   })
 }
 
@@ -251,9 +246,8 @@ test "a finding that's retracted twice and recorded again at once is retracted b
 
     expect statuses[..2].sorted() == [204, 404]
     winner = if statuses[0] == 204 { 2 } else { 5 }
-    expect findings(team, "?status=retracted")
-      == ["1 SCREW SPRING-2 It jams. 2 {winner} 2027-03-01"]
-    expect (statuses[2], findings(team).size) is (201, 1) | (409, 0)
+    expect team.findings("?status=retracted") == ["1 SCREW SPRING-2 It jams. 2 {winner} 2027-03-01"]
+    expect (statuses[2], team.findings().size) is (201, 1) | (409, 0)
   })
 }
 
@@ -264,7 +258,7 @@ test "a repeated request doesn't bring back a finding that has since been retrac
     first = keyed.forbid("SCREW", "SPRING-2")
     expect team.designer.delete("/incompatibilities/1").status() == 204
     expect keyed.forbid("SCREW", "SPRING-2").body == first.body
-    expect findings(team).is_empty()
+    expect team.findings().is_empty()
   })
 }
 
@@ -283,7 +277,7 @@ const studio_with_a_finding: Sql = """
 test "a finding from before retractions were kept still stands after the upgrade" {
   with_server(database.Migrations.steps[..31], inserts: [studio_with_a_finding], () => {
     team = studio.hire_team()
-    expect findings(team) == ["7 SCREW SPRING-2 It jams. 1 null null"]
+    expect team.findings() == ["7 SCREW SPRING-2 It jams. 1 null null"]
     expect outcome(team.decide(1, "approve")) == "409 incompatible"
     expect outcome(team.forbid("SCREW", "SPRING-2")) == "409 already_recorded"
 
@@ -345,9 +339,6 @@ test "a proposal with anything wrong in it is refused whole" {
     expect team.lead.get("/changes").int_at("items.size") == 0
   })
 }
-
-const old_duck: Str = "GEAR-1 x3, MOTOR x1, SCREW x2, SHELL-1 x1, SPRING-1 x1"
-const new_duck: Str = "GEAR-2 x4, MOTOR x1, SCREW x2, SHELL-2 x1, SPRING-2 x1"
 
 test "a spring, a gear and a shell that need each other only start together" {
   with_server(() => {
@@ -790,11 +781,6 @@ const ducks_on_time: Str =
 const ducks_late: Str =
   "2027-03-04: GEAR-2 x400, MOTOR x100, SCREW x200, SHELL-1 x100, SPRING-2 x100"
 
-fn batch_list(team: Studio, id: Int) -> Text {
-  list = team.buyer.get("/batches/{id}/list")
-  "{list.text_at("on")}: {counts(list)}"
-}
-
 test "a batch is shown as overdue from the day after its planned one, until it's closed" {
   with_two_batches(team => {
     fields = ["planned_for", "overdue"]
@@ -825,12 +811,12 @@ test "an overdue batch's list has today's parts, costs and clashes" {
   with_two_batches(team => {
     _ = team.forbid("SPRING-2", "SCREW")
     move_clock(day)
-    expect batch_list(team, 1) == ducks_on_time
+    expect team.batch_list(1) == ducks_on_time
     expect team.buyer.get("/batches/1/list").json_at("clashes") == "[]"
     expect team.buyer.get("/batches/2/list").text_at("total_cost") == "20.0000"
 
     move_clock(day * 2)
-    expect batch_list(team, 1) == ducks_late
+    expect team.batch_list(1) == ducks_late
     expect team.buyer.get("/batches/1/list").json_at("clashes")
       == `[{"first":"SCREW","second":"SPRING-2"}]`
     expect team.buyer.get("/batches/2/list").text_at("total_cost") == "25.0000"
@@ -868,10 +854,10 @@ test "an overdue batch keeps the list of the day that it was built" {
   (built_on, kept) = each((4, ducks_late), (2, ducks_on_time))
   with_two_batches(team => {
     move_clock(day * 3)
-    expect batch_list(team, 1) == ducks_late
+    expect team.batch_list(1) == ducks_late
     expect team.finish(1, march(built_on)).status() == 200
     move_clock(day * 6)
-    expect batch_list(team, 1) == kept
+    expect team.batch_list(1) == kept
   })
 }
 
@@ -934,8 +920,8 @@ test "a change adds and removes positions, from its first day and once it's appr
     expect differences(impact, 0) == ["CLIP 0 200", "SCREW 900 500", "WASHER 0 400"]
 
     expect team.decide(1, "approve").status() == 200
-    expect batch_list(team, 1) == "2027-03-09: GEAR-1 x600, MOTOR x200, SCREW x900, SPRING-1 x200"
-    expect batch_list(team, 2)
+    expect team.batch_list(1) == "2027-03-09: GEAR-1 x600, MOTOR x200, SCREW x900, SPRING-1 x200"
+    expect team.batch_list(2)
       == "2027-03-10: CLIP x200, GEAR-1 x600, MOTOR x200, SCREW x500, SPRING-1 x200, WASHER x400"
     expect not team.lead.get("/parts/DUCK/list?on={march(10)}").contains("SCREW")
     expect team.positions("MOTOR", march(10)) == "spring, gear, clip, washer"
@@ -1025,8 +1011,6 @@ test "a change shows each action, in a form that can be proposed again" {
     expect team.lead.get("/changes/2").json_at("substitutions") == first.json_at("substitutions")
   })
 }
-
-const added_washer = adding("MOTOR", "washer", "WASHER", 1)
 
 test "an added part clashes from the day that it's added until the day that it's removed" {
   with_server(() => {
@@ -1119,8 +1103,6 @@ test "changes that add one name mean one position" {
     for on in [1, 5, 10, 20] { expect team.positions("MOTOR", march(on)) == entered_motor }
   })
 }
-
-const added_body = adding("TOP", "body", "SHELL-2", 1)
 
 test "no decision leaves a recipe empty" {
   with_server(() => {
@@ -1259,7 +1241,7 @@ test "a studio from before there were actions is the same after the upgrade, and
     expect team.list("DUCK", march(20)) == "MOTOR x1, SCREW x3, SPRING-2 x1, WASHER x1"
 
     move_clock(day)
-    expect batch_list(team, 1) == "2027-02-02: MOTOR x5, SCREW x10, SPRING-1 x5"
+    expect team.batch_list(1) == "2027-02-02: MOTOR x5, SCREW x10, SPRING-1 x5"
   })
 }
 
@@ -1280,18 +1262,13 @@ fn crab_batches(team: Studio) -> List<Text> {
   [1, 2, 3].map(id => crabs(team.buyer.get("/batches/{id}/list")))
 }
 
-// Writes each change as "2027-03-10 approved 4", where the last is whoever moved it.
-fn schedule(team: Studio) -> List<Text> {
-  rows(team.buyer.get("/changes"), "items", ["starts_on", "status", "moved_by"])
-}
-
 test "a proposal that missed its day can be moved, and then approved" {
   with_three_batches(team => {
     move_clock(day * 11)
     expect outcome(team.decide(1, "approve")) == "409 too_late"
     expect outcome(team.move(1, march(10))) == "409 too_late"
     expect team.move(1, march(15)).text_at("status") == "proposed"
-    expect schedule(team) == ["2027-03-15 proposed 4"]
+    expect team.schedule() == ["2027-03-15 proposed 4"]
     expect crab_batches(team) == ["old", "old", "old"]
 
     expect team.decide(1, "approve").status() == 200
@@ -1314,7 +1291,7 @@ test "a move needs a lead, a day that's still to come, and a change that isn't c
     expect team.move(99, march(17)).status() == 404
     for to in ["2027-03-01", "2027-02-28"] { expect outcome(team.move(1, to)) == "409 too_late" }
     expect team.move(1, march(10)).status() == 200
-    expect schedule(team) == ["2027-03-10 proposed null"]
+    expect team.schedule() == ["2027-03-10 proposed null"]
 
     if closing == "cancel" { expect team.decide(1, "approve").status() == 200 }
     closed = team.decide(1, closing).text_at("status")
@@ -1322,7 +1299,7 @@ test "a move needs a lead, a day that's still to come, and a change that isn't c
       expect outcome(team.move(1, march(to))) == "409 wrong_status"
     }
 
-    expect schedule(team) == ["2027-03-10 {closed} null"]
+    expect team.schedule() == ["2027-03-10 {closed} null"]
   })
 }
 
@@ -1339,7 +1316,7 @@ test "an approved change that's moved is the same change, from its new day" {
     expect touched_batches(impact) == [3]
     expect differences(impact, 0)
       == ["GEAR-1 600 0", "GEAR-2 0 800", "SPRING-1 200 0", "SPRING-2 0 200"]
-    expect schedule(team) == ["2027-03-17 approved 5"]
+    expect team.schedule() == ["2027-03-17 approved 5"]
 
     expect team.move(1, march(16)).status() == 200
     shown = team.buyer.get("/changes/1")
@@ -1367,7 +1344,7 @@ test "a move shifts no other change, and no batch" {
     planned = team.buyer.get("/batches").body
 
     expect team.move(2, march(17)).status() == 200
-    expect schedule(team) == ["2027-03-10 approved null", "2027-03-17 approved 4"]
+    expect team.schedule() == ["2027-03-10 approved null", "2027-03-17 approved 4"]
     expect team.buyer.get("/batches").body == planned
     expect crab_batches(team) == [
       "old",
@@ -1381,14 +1358,14 @@ test "a move to the same day alters nothing, and nor does one that's repeated wi
   with_three_batches(team => {
     approved = team.decide(1, "approve")
     expect team.move(1, march(10)).body == approved.body
-    expect schedule(team) == ["2027-03-10 approved null"]
+    expect team.schedule() == ["2027-03-10 approved null"]
 
     keyed = Studio { ..copy team, lead: team.lead.with_header("idempotency-key", "slip") }
     first = keyed.move(1, march(17))
     expect first.status() == 200 and team.move(1, march(20)).status() == 200
     expect keyed.move(1, march(17)).body == first.body
     expect Studio { ..copy team, lead: hire("lead") }.move(1, march(20)).status() == 200
-    expect schedule(team) == ["2027-03-20 approved 4"]
+    expect team.schedule() == ["2027-03-20 approved 4"]
   })
 }
 
@@ -1401,7 +1378,7 @@ test "an approved change can't be moved once its first day has begun" {
       expect refusal(team.move(1, march(to)), ["on"]) == "409 too_late 2027-03-10"
     }
 
-    expect schedule(team) == ["2027-03-10 approved null"] and crabs_on(team, 10) == "new"
+    expect team.schedule() == ["2027-03-10 approved null"] and crabs_on(team, 10) == "new"
   })
 }
 
@@ -1412,7 +1389,7 @@ test "a move can't add a clash, on the days that it gains or on those that it gi
     _ = (team.enact(march(10), [new_gear]), team.enact(march(15), [new_spring]))
     expect clash(team.move(2, march(9))) == "409 incompatible DUCK 2027-03-09"
     expect clash(team.move(1, march(16))) == "409 incompatible DUCK 2027-03-15"
-    expect schedule(team) == ["2027-03-10 approved null", "2027-03-15 approved null"]
+    expect team.schedule() == ["2027-03-10 approved null", "2027-03-15 approved null"]
 
     // The gear can't be canceled, but it can come as late as the spring does.
     expect outcome(team.decide(1, "cancel")) == "409 incompatible"
@@ -1456,7 +1433,7 @@ test "a move can't take another change's position, or spoil a fit" {
       == "409 position_absent MOTOR washer 2027-03-20 2"
     expect position_at_fault(team.move(2, march(9)))
       == "409 position_absent MOTOR washer 2027-03-09 2"
-    expect schedule(team) == ["2027-03-10 approved null", "2027-03-20 approved null"]
+    expect team.schedule() == ["2027-03-10 approved null", "2027-03-20 approved null"]
     expect team.move(1, march(19)).status() == 200
 
     // A proposal can go anywhere, and it's the approval that's refused.
@@ -1500,7 +1477,7 @@ test "an approved change can't be moved past another that names one of its posit
       == "409 out_of_order MOTOR spring 2027-03-15 2"
     expect position_at_fault(team.move(2, march(5))) == "409 out_of_order MOTOR spring 2027-03-10 1"
     expect outcome(team.move(1, march(15))) == "409 position_taken"
-    expect schedule(team) == ["2027-03-10 approved null", "2027-03-15 approved null"]
+    expect team.schedule() == ["2027-03-10 approved null", "2027-03-15 approved null"]
 
     for (id, to) in [(1, 14), (2, 25), (1, 20)] { expect team.move(id, march(to)).status() == 200 }
     expect team.list("CRAB", march(25)) == "GEAR-2 x8, MOTOR x2, SCREW x9, SPRING-3 x2"
@@ -1566,7 +1543,7 @@ test "a change that's moved and approved at once never starts on a day that wasn
     }))
 
     expect outcomes.sorted() == ["200", "409 incompatible"]
-    expect schedule(team)[1]
+    expect team.schedule()[1]
       == if outcomes[0] == "200" { "2027-03-05 proposed 4" } else { "2027-03-20 approved null" }
   })
 }
@@ -1575,9 +1552,9 @@ test "changes from before there were moves have no mover, and can be moved" {
   old_rows = [studio_before_actions, approval_before_actions]
   with_server(database.Migrations.steps[..40], inserts: old_rows, () => {
     team = studio.hire_team()
-    expect schedule(team) == ["2027-03-10 approved null", "2027-03-20 proposed null"]
+    expect team.schedule() == ["2027-03-10 approved null", "2027-03-20 proposed null"]
     for id in [1, 2] { expect team.move(id, march(5)).status() == 200 }
-    expect schedule(team) == ["2027-03-05 approved 4", "2027-03-05 proposed 4"]
+    expect team.schedule() == ["2027-03-05 approved 4", "2027-03-05 proposed 4"]
     expect team.list("DUCK", march(5)) == "MOTOR x1, SCREW x2, SPRING-2 x1"
   })
 }
@@ -1694,7 +1671,8 @@ test "a query may be empty or escaped, and so may a filter" {
     expect anonymous().get("/healthz?probe=1").status() == 200
     expect counts(team.buyer.get("/parts/CRAB/list?on=2027-03-10&units=500"))
       == "GEAR-2 x4000, MOTOR x1000, SCREW x4500, SPRING-2 x1000"
-    expect crabs(team.buyer.get("/parts/CRAB/list?%6Fn=2027-03-10&&units=100&")) == "new"
+    expect counts(team.buyer.get("/parts/CRAB/list?%6Fn=2027-03-10&&units=100&"))
+      == "GEAR-2 x800, MOTOR x200, SCREW x900, SPRING-2 x200"
 
     _ = team.forbid("SPRING-3", "GEAR-1")
     for (path, query) in [
@@ -2083,7 +2061,7 @@ test "the database refuses a move that alters more than the date, or doesn't say
       "update change set status = 'canceled', moved_by = 4",
     ]
     for slip in slips { expect breaks_rule("move_alters_only_the_date", slip) }
-    expect schedule(team) == ["2027-03-10 approved null"]
+    expect team.schedule() == ["2027-03-10 approved null"]
   })
 }
 
@@ -2129,7 +2107,7 @@ test "a move is undone if it saves more than was checked" {
     team = studio.open()
     _ = (team.enact(march(10), [new_spring]), team.proposed(march(10), [new_gear]))
     expect team.move(1, march(17)).status() == 500
-    expect schedule(team) == ["2027-03-10 approved null", "2027-03-10 proposed null"]
+    expect team.schedule() == ["2027-03-10 approved null", "2027-03-10 proposed null"]
   })
 }
 
@@ -2164,7 +2142,7 @@ test "a server whose clock is fast doesn't begin a day that can still be altered
         tx.execute("insert into substitution values (1, 1, 'SPRING-2', 1)")
       })
 
-      db.transaction(tx => tx.execute(approval_of([1])))
+      db.transaction(tx => tx.execute("update change set status = 'approved', approved_by = 4"))
     }
 
     expect team.lead.get("/parts/DUCK/list").body == shown
@@ -2189,6 +2167,6 @@ test "every route goes by the database's date" {
     expect team.lead.get("/outlook").text_at("first_unbuildable_on") == "2027-03-01"
     expect team.add("toy", "HEN", [("motor", "MOTOR", 1)]).text_at("details.on") == "2027-03-01"
     expect team.designer.delete("/incompatibilities/1").status() == 204
-    expect findings(team, "?status=retracted") == ["1 GEAR-1 SPRING-1 It jams. 2 2 2027-03-01"]
+    expect team.findings("?status=retracted") == ["1 GEAR-1 SPRING-1 It jams. 2 2 2027-03-01"]
   })
 }

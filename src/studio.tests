@@ -5,6 +5,8 @@ import server/scenarios { Reply, TestClient, as_user }
 import ./main { with_server }
 import ./replies { counts, rows }
 
+// ## People
+
 pub fn with_token(name: Str, token: Str) -> TestClient {
   as_user(name).with_header("authorization", "Bearer {token}")
 }
@@ -24,17 +26,7 @@ pub fn hire_team() -> Studio {
   Studio { designer: hire("designer"), buyer: hire("buyer"), lead: hire("lead") }
 }
 
-// Each line of a recipe is a position, a part and a quantity.
-pub fn Studio.add(self, kind: Str, code: Str, recipe: [(Str, Str, Int)] = []) -> Reply {
-  lines = recipe.map(((position, part, quantity)) => {
-    json.object().text("position", position).text("part", part).int("quantity", quantity).finish()
-  })
-
-  @designer.post(
-    "/parts",
-    "\{\"code\":\"{code}\",\"name\":\"A {kind}\",\"kind\":\"{kind}\",\"recipe\":[{lines.join(",")}]}",
-  )
-}
+// ## How scenes begin
 
 // A duck and a crab share a motor, and a top has none. Today is 2027-03-01.
 pub fn open() -> Studio {
@@ -99,10 +91,7 @@ pub fn march(day: Int) -> Text {
   "{time.Date.from_day_number(eve.day_number() + day)}"
 }
 
-pub fn Studio.forbid(self, first: Str, second: Str) -> Reply {
-  body = json.object().text("first", first).text("second", second).text("reason", "It jams.")
-  @designer.post("/incompatibilities", body.finish())
-}
+// ## Substitutions
 
 // A substitution, as the JSON that a proposal has for it.
 pub type Substitution = Text
@@ -110,6 +99,12 @@ pub type Substitution = Text
 pub const new_spring = replacing("MOTOR", "spring", "SPRING-2", 1)
 pub const new_gear = replacing("MOTOR", "gear", "GEAR-2", 4)
 pub const new_shell = replacing("DUCK", "shell", "SHELL-2", 1)
+pub const added_washer = adding("MOTOR", "washer", "WASHER", 1)
+pub const added_body = adding("TOP", "body", "SHELL-2", 1)
+
+// A duck as it's entered, and with the new spring, gear and shell.
+pub const old_duck: Str = "GEAR-1 x3, MOTOR x1, SCREW x2, SHELL-1 x1, SPRING-1 x1"
+pub const new_duck: Str = "GEAR-2 x4, MOTOR x1, SCREW x2, SHELL-2 x1, SPRING-2 x1"
 
 // This leaves its action to the default.
 pub fn replacing(assembly: Str, position: Str, part: Str, quantity: Int) -> Substitution {
@@ -131,6 +126,25 @@ pub fn removing(assembly: Str, position: Str) -> Substitution {
     .text("assembly", assembly)
     .text("position", position)
     .finish()
+}
+
+// ## Writes
+
+// Each line of a recipe is a position, a part and a quantity.
+pub fn Studio.add(self, kind: Str, code: Str, recipe: [(Str, Str, Int)] = []) -> Reply {
+  lines = recipe.map(((position, part, quantity)) => {
+    json.object().text("position", position).text("part", part).int("quantity", quantity).finish()
+  })
+
+  @designer.post(
+    "/parts",
+    "\{\"code\":\"{code}\",\"name\":\"A {kind}\",\"kind\":\"{kind}\",\"recipe\":[{lines.join(",")}]}",
+  )
+}
+
+pub fn Studio.forbid(self, first: Str, second: Str) -> Reply {
+  body = json.object().text("first", first).text("second", second).text("reason", "It jams.")
+  @designer.post("/incompatibilities", body.finish())
 }
 
 pub fn Studio.propose(self, starts_on: Str, items: [Substitution]) -> Reply {
@@ -158,17 +172,6 @@ pub fn Studio.enact(self, starts_on: Str, items: [Substitution]) -> Reply {
   @decide(@proposed(starts_on, items), "approve")
 }
 
-// Writes the names of a recipe's positions as "spring, gear".
-pub fn Studio.positions(self, whole: Str, on: Str) -> Text {
-  rows(@lead.get("/parts/{whole}?on={on}"), "recipe", ["position"]).join(", ")
-}
-
-pub fn Studio.list(self, whole: Str, on: Str) -> Text {
-  counts(@lead.get("/parts/{whole}/list?on={on}"))
-}
-
-pub fn Studio.unbuildable(self) -> List<Text> { replies.unbuildable(@lead.get("/outlook")) }
-
 pub fn Studio.price(self, part: Str, starts_on: Str, unit_cost: Str) -> Reply {
   @buyer.put("/parts/{part}/costs/{starts_on}", "\{\"unit_cost\":{unit_cost}}")
 }
@@ -187,4 +190,33 @@ pub fn Studio.plan(self, toy: Str, units: Int, planned_for: Str) -> Reply {
 
 pub fn Studio.finish(self, batch: Int, built_on: Str) -> Reply {
   @lead.post("/batches/{batch}/finish", json.object().text("built_on", built_on).finish())
+}
+
+// ## Reads
+
+// Writes the names of a recipe's positions as "spring, gear".
+pub fn Studio.positions(self, whole: Str, on: Str) -> Text {
+  rows(@lead.get("/parts/{whole}?on={on}"), "recipe", ["position"]).join(", ")
+}
+
+pub fn Studio.list(self, whole: Str, on: Str) -> Text {
+  counts(@lead.get("/parts/{whole}/list?on={on}"))
+}
+
+pub fn Studio.unbuildable(self) -> List<Text> { replies.unbuildable(@lead.get("/outlook")) }
+
+pub fn Studio.findings(self, query: Str = "") -> List<Text> {
+  rows(@buyer.get("/incompatibilities{query}"), "items", [
+    "id", "first", "second", "reason", "recorded_by", "retracted_by", "retracted_on",
+  ])
+}
+
+// Writes each change as "2027-03-10 approved 4", where the last is whoever moved it.
+pub fn Studio.schedule(self) -> List<Text> {
+  rows(@buyer.get("/changes"), "items", ["starts_on", "status", "moved_by"])
+}
+
+pub fn Studio.batch_list(self, id: Int) -> Text {
+  list = @buyer.get("/batches/{id}/list")
+  "{list.text_at("on")}: {counts(list)}"
 }
