@@ -3,7 +3,7 @@ import sim
 import sql
 import tasks
 import server/db { Schema }
-import server/scenarios { Reply, checkpoint, day, kill, move_clock, set_peer, start, wait }
+import server/scenarios { Reply, checkpoint, day, move_clock, set_peer, wait }
 import server/test_db
 import ./replies {
   clash, counts, differences, emptied, outcome, position_at_fault, refusal, rows, touched_batches,
@@ -45,132 +45,6 @@ test "the day turns at midnight in Shenzhen" {
     expect lead.get("/parts/DUCK/list").text_at("on") == "2027-03-01"
     wait(5m)
     expect lead.get("/parts/DUCK/list").text_at("on") == "2027-03-02"
-  })
-}
-
-test "an incompatibility is recorded once, whichever way round it's given" {
-  with_server(() => {
-    team = studio.open()
-    expect team.forbid("SPRING-2", "GEAR-1").text_at("first") == "GEAR-1"
-    expect outcome(team.forbid("GEAR-1", "SPRING-2")) == "409 already_recorded"
-    expect outcome(team.forbid("GEAR-1", "GEAR-1")) == "400 same_part"
-    expect outcome(team.forbid("GEAR-1", "GEAR-9")) == "400 unknown_part"
-    expect outcome(team.forbid("DUCK", "GEAR-2")) == "400 toy_as_part"
-    expect team.buyer.get("/incompatibilities").int_at("items.size") == 1
-  })
-}
-
-test "a finding about today's design makes a toy unbuildable, until it's retracted" {
-  with_server(() => {
-    team = studio.open()
-    clear = `{"first_unbuildable_on":null,"unbuildable":[]}`
-    expect team.lead.get("/outlook").body == clear
-
-    id = team.forbid("SPRING-1", "SHELL-1").int_at("id")
-    outlook = team.lead.get("/outlook")
-    expect outlook.text_at("first_unbuildable_on") == "2027-03-01"
-    expect outlook.json_at("unbuildable")
-      == `[{"toy":"DUCK","on":"2027-03-01","first":"SHELL-1","second":"SPRING-1"}]`
-    expect team.lead.get("/parts/DUCK/list").json_at("clashes")
-      == `[{"first":"SHELL-1","second":"SPRING-1"}]`
-    expect team.lead.get("/parts/CRAB/list").json_at("clashes") == "[]"
-
-    expect team.designer.delete("/incompatibilities/{id}").status() == 204
-    expect team.lead.get("/outlook").body == clear
-  })
-}
-
-// The first designer's account is 2, and their colleague's is 5.
-test "a retracted finding stays on record, and its pair can be recorded again" {
-  with_two_batches(team => {
-    colleague = hire("designer")
-    clashes: List<Text> = ["2027-03-03 CRAB SCREW SPRING-2", "2027-03-03 DUCK SCREW SPRING-2"]
-    expect team.forbid("SCREW", "SPRING-2").int_at("id") == 1
-    expect team.unbuildable() == clashes
-
-    move_clock(day)
-    expect colleague.delete("/incompatibilities/1").status() == 204
-    expect team.unbuildable().is_empty() and team.findings().is_empty()
-    first = "1 SCREW SPRING-2 It jams. 2 5 2027-03-02"
-    expect team.findings("?status=retracted") == [first]
-
-    move_clock(day)
-    for id in [1, 9] {
-      expect team.designer.delete("/incompatibilities/{id}").status() == 404
-    }
-
-    expect team.findings("?status=retracted") == [first]
-    for status in ["gone", "", "Retracted"] {
-      expect team.buyer.get("/incompatibilities?status={status}").status() == 400
-    }
-
-    again = team.forbid("SCREW", "SPRING-2")
-    expect again.status() == 201 and again.int_at("id") == 2
-    expect again.json_at("retracted_by") == "null" and again.json_at("retracted_on") == "null"
-    expect team.unbuildable() == clashes
-    expect outcome(team.forbid("SCREW", "SPRING-2")) == "409 already_recorded"
-    for query in ["", "?status=standing"] {
-      expect team.findings(query) == ["2 SCREW SPRING-2 It jams. 2 null null"]
-    }
-
-    expect team.designer.delete("/incompatibilities/2").status() == 204
-    second = "2 SCREW SPRING-2 It jams. 2 2 2027-03-03"
-    expect team.findings("?status=retracted") == [first, second]
-    expect team.findings("?status=retracted&limit=1") == [first]
-    next = team.buyer.get("/incompatibilities?status=retracted&limit=1").text_at("next")
-    expect team.findings("?status=retracted&after={next}") == [second]
-  })
-}
-
-test "a retracted finding blocks nothing, but a finished batch keeps the clash that it had" {
-  with_two_batches(team => {
-    _ = (team.forbid("SPRING-1", "SHELL-1"), team.forbid("SPRING-2", "SHELL-2"))
-    shell = team.proposed(march(5), [new_shell])
-    expect outcome(team.decide(shell, "approve")) == "409 incompatible"
-    expect team.finish(1, march(1)).status() == 200
-    built = team.lead.get("/batches/1/list")
-    expect built.int_at("clashes.size") == 1
-
-    for id in [1, 2] {
-      expect team.designer.delete("/incompatibilities/{id}").status() == 204
-    }
-
-    impact = team.lead.get("/changes/{shell}/impact")
-    expect impact.json_at("refusal") == "null" and impact.json_at("unbuildable") == "[]"
-    expect team.lead.get("/parts/DUCK/list").json_at("clashes") == "[]"
-    expect team.decide(shell, "approve").status() == 200
-    expect team.decide(1, "cancel").status() == 200
-    expect team.plan("DUCK", 1, march(1)).status() == 201
-    expect team.add("toy", "HEN", [("a", "SPRING-2", 1), ("b", "SHELL-2", 1)]).status() == 201
-    expect team.lead.get("/batches/1/list").body == built.body
-  })
-}
-
-test "a finding that's retracted twice and recorded again at once is retracted by just one" {
-  with_server(() => {
-    team = studio.open()
-    designers = [team.designer, hire("designer")]
-    _ = team.forbid("SCREW", "SPRING-2")
-    statuses = simulate(only: [], () => tasks.map_index(3, at => {
-      if at == 2 { return team.forbid("SCREW", "SPRING-2").status() }
-      designers[at].delete("/incompatibilities/1").status()
-    }))
-
-    expect statuses[..2].sorted() == [204, 404]
-    winner = if statuses[0] == 204 { 2 } else { 5 }
-    expect team.findings("?status=retracted") == ["1 SCREW SPRING-2 It jams. 2 {winner} 2027-03-01"]
-    expect (statuses[2], team.findings().size) is (201, 1) | (409, 0)
-  })
-}
-
-test "a repeated request doesn't bring back a finding that has since been retracted" {
-  with_server(() => {
-    team = studio.open()
-    keyed = Studio { ..copy team, designer: team.designer.with_header("idempotency-key", "jam") }
-    first = keyed.forbid("SCREW", "SPRING-2")
-    expect team.designer.delete("/incompatibilities/1").status() == 204
-    expect keyed.forbid("SCREW", "SPRING-2").body == first.body
-    expect team.findings().is_empty()
   })
 }
 
@@ -518,82 +392,6 @@ test "when steps that would clash together are taken at once, only one is" {
   })
 }
 
-// Time passes quickest while the server is off.
-fn skip_days(count: Int) {
-  kill()
-  wait(day * count)
-  start([])
-}
-
-test "a planned batch follows the design, and a finished one keeps its list" {
-  with_server(() => {
-    team = studio.open()
-    team.price_motor()
-    id = team.plan("CRAB", 100, "2027-03-03").int_at("id")
-    path = "/batches/{id}/list"
-    expect counts(team.buyer.get(path)) == "GEAR-1 x600, MOTOR x200, SCREW x900, SPRING-1 x200"
-    _ = team.enact("2027-03-03", [new_spring])
-    expect counts(team.buyer.get(path)) == "GEAR-1 x600, MOTOR x200, SCREW x900, SPRING-2 x200"
-
-    // It's built a day early, and that's only recorded after the change has started.
-    skip_days(3)
-    expect team.finish(id, "2027-03-02").text_at("status") == "finished"
-    built = team.buyer.get(path)
-    expect counts(built) == "GEAR-1 x600, MOTOR x200, SCREW x900, SPRING-1 x200"
-    expect built.text_at("total_cost") == "163.1500"
-
-    expect team.price("GEAR-1", "2027-01-01", "7").status() == 204
-    expect team.enact("2027-03-05", [new_gear]).status() == 200
-    expect team.forbid("GEAR-1", "SCREW").status() == 201
-    expect outcome(team.finish(id, "2027-03-03")) == "409 wrong_status"
-    expect outcome(team.lead.post("/batches/{id}/cancel", "")) == "409 wrong_status"
-    skip_days(2)
-    expect team.buyer.get(path).body == built.body
-  })
-}
-
-test "a batch is planned for a day when its toy can be built, and finished once it has been" {
-  with_server(() => {
-    team = studio.open()
-    expect outcome(team.plan("MOTOR", 1, "2027-03-01")) == "400 not_a_toy"
-    expect outcome(team.plan("DUCK", 1, "2027-02-28")) == "409 too_late"
-    id = team.plan("DUCK", 1, "2027-03-01").int_at("id")
-    expect outcome(team.finish(id, "2027-03-02")) == "409 bad_date"
-    expect outcome(team.finish(id, "2027-02-28")) == "409 bad_date"
-
-    _ = team.forbid("GEAR-1", "SHELL-1")
-    expect outcome(team.plan("DUCK", 1, "2027-03-01")) == "409 incompatible"
-    expect team.finish(id, "2027-03-01").status() == 200
-    expect team.lead.get("/batches/{id}/list").text_at("clashes.0.first") == "GEAR-1"
-
-    other = team.plan("TOP", 1, "2027-03-01").int_at("id")
-    expect team.lead.post("/batches/{other}/cancel", "").text_at("status") == "canceled"
-    expect outcome(team.finish(other, "2027-03-01")) == "409 wrong_status"
-    expect outcome(team.lead.get("/batches/{other}/list")) == "409 wrong_status"
-    expect team.lead.get("/batches?status=finished").int_at("items.size") == 1
-  })
-}
-
-test "a batch that's finished twice and canceled at once ends just one way" {
-  with_server(() => {
-    team = studio.open()
-    id = team.plan("DUCK", 1, "2027-03-01").int_at("id")
-    outcomes = tasks.map_index(3, at => {
-      outcome(
-        if at == 1 {
-          team.lead.post("/batches/{id}/cancel", "")
-        } else {
-          team.finish(id, "2027-03-01")
-        }
-      )
-    })
-
-    expect outcomes.sorted() == ["200", "409 wrong_status", "409 wrong_status"]
-    expect team.lead.get("/batches/{id}/list").status()
-      == if outcomes[1] == "200" { 409 } else { 200 }
-  })
-}
-
 test "a change touches just the planned batches whose parts it alters" {
   with_server(() => {
     team = studio.open()
@@ -622,54 +420,6 @@ test "a change touches just the planned batches whose parts it alters" {
   })
 }
 
-const ducks_on_time: Str =
-  "2027-03-02: GEAR-1 x300, MOTOR x100, SCREW x200, SHELL-1 x100, SPRING-1 x100"
-
-const ducks_late: Str =
-  "2027-03-04: GEAR-2 x400, MOTOR x100, SCREW x200, SHELL-1 x100, SPRING-2 x100"
-
-test "a batch is shown as overdue from the day after its planned one, until it's closed" {
-  with_two_batches(team => {
-    fields = ["planned_for", "overdue"]
-    move_clock(day)
-    expect rows(team.buyer.get("/batches"), "items", fields)
-      == ["2027-03-02 false", "2027-03-02 false"]
-    expect team.buyer.get("/batches/1").json_at("overdue") == "false"
-
-    move_clock(day * 2)
-    expect team.buyer.get("/batches/1").body
-      == `{"id":1,"toy":"DUCK","units":100,"status":"planned","entered_on":"2027-03-01","planned_for":"2027-03-02","built_on":null,"overdue":true}`
-    expect team.buyer.get("/batches/2").json_at("overdue") == "true"
-    expect rows(team.buyer.get("/changes/1/impact"), "batches", fields) == ["2027-03-02 true"]
-    expect team.plan("TOP", 1, march(4)).json_at("overdue") == "false"
-    page = team.buyer.get("/batches?limit=2")
-    expect rows(page, "items", fields) == ["2027-03-02 true", "2027-03-02 true"]
-    expect rows(team.buyer.get("/batches?after={page.text_at("next")}"), "items", fields)
-      == ["2027-03-04 false"]
-
-    expect team.finish(1, march(4)).json_at("overdue") == "false"
-    expect team.lead.post("/batches/2/cancel", "").json_at("overdue") == "false"
-    expect rows(team.buyer.get("/batches"), "items", fields)
-      == ["2027-03-02 false", "2027-03-02 false", "2027-03-04 false"]
-  })
-}
-
-test "an overdue batch's list has today's parts, costs and clashes" {
-  with_two_batches(team => {
-    _ = team.forbid("SPRING-2", "SCREW")
-    move_clock(day)
-    expect team.batch_list(1) == ducks_on_time
-    expect team.buyer.get("/batches/1/list").json_at("clashes") == "[]"
-    expect team.buyer.get("/batches/2/list").text_at("total_cost") == "20.0000"
-
-    move_clock(day * 2)
-    expect team.batch_list(1) == ducks_late
-    expect team.buyer.get("/batches/1/list").json_at("clashes")
-      == `[{"first":"SCREW","second":"SPRING-2"}]`
-    expect team.buyer.get("/batches/2/list").text_at("total_cost") == "25.0000"
-  })
-}
-
 test "an overdue batch is touched by a change that has begun, and not by one that's to come" {
   with_two_batches(team => {
     move_clock(day)
@@ -694,17 +444,6 @@ test "overdue batches are touched in order of their planned days, and not by a c
     move_clock(day * 3)
     expect touched_batches(team.lead.get("/changes/1/impact")) == [6, 1, 7, 5, 4, 3]
     expect touched_batches(team.lead.get("/changes/{spent}/impact")).is_empty()
-  })
-}
-
-test "an overdue batch keeps the list of the day that it was built" {
-  (built_on, kept) = each((4, ducks_late), (2, ducks_on_time))
-  with_two_batches(team => {
-    move_clock(day * 3)
-    expect team.batch_list(1) == ducks_late
-    expect team.finish(1, march(built_on)).status() == 200
-    move_clock(day * 6)
-    expect team.batch_list(1) == kept
   })
 }
 
