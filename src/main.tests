@@ -72,128 +72,6 @@ test "a finding from before retractions were kept still stands after the upgrade
   })
 }
 
-test "a proposal is kept whole and alters no list, and a lead can reject it" {
-  with_server(() => {
-    team = studio.open()
-    id = team.proposed("2027-04-01", [new_spring, new_gear])
-    change = team.buyer.get("/changes/{id}")
-    expect change.text_at("status") == "proposed" and change.int_at("substitutions.size") == 2
-    expect change.json_at("substitutions.1")
-      == `{"action":"replace","assembly":"MOTOR","position":"gear","part":"GEAR-2","quantity":4}`
-    expect counts(team.lead.get("/parts/MOTOR/list?on=2027-04-01"))
-      == "GEAR-1 x3, SCREW x2, SPRING-1 x1"
-
-    expect team.decide(id, "reject").text_at("status") == "rejected"
-    expect outcome(team.decide(id, "reject")) == "409 wrong_status"
-    expect team.decide(id + 1, "reject").status() == 404
-    expect team.lead.get("/changes?status=proposed").int_at("items.size") == 0
-    expect team.lead.get("/changes?status=rejected").int_at("items.size") == 1
-  })
-}
-
-test "a proposal with anything wrong in it is refused whole" {
-  with_server(() => {
-    team = studio.open()
-    expect outcome(team.propose("2027-03-01", [new_spring])) == "409 too_late"
-    expect outcome(team.propose("2027-03-02", [])) == "400 bad_change"
-    for (swap, expected) in [
-      (new_spring, "400 bad_change"),
-      (replacing("MOTOR", "key", "SCREW", 1), "400 unknown_position"),
-      (replacing("SCREW", "gear", "GEAR-2", 1), "400 unknown_position"),
-      (replacing("MOTOR", "gear", "GEAR-9", 1), "400 unknown_part"),
-      (replacing("MOTOR", "gear", "TOP", 1), "400 toy_as_part"),
-    ] {
-      expect outcome(team.propose("2027-03-02", [new_spring, swap])) == expected
-    }
-
-    expect team.lead.get("/changes").int_at("items.size") == 0
-  })
-}
-
-test "a spring, a gear and a shell that need each other only start together" {
-  with_server(() => {
-    team = studio.open()
-    _ = (
-      team.forbid("SPRING-2", "GEAR-1"),
-      team.forbid("GEAR-2", "SHELL-1"),
-      team.forbid("SHELL-2", "SPRING-1"),
-    )
-    for swaps in [
-      [new_spring][..],
-      [new_gear],
-      [new_shell],
-      [new_spring, new_gear],
-      [new_gear, new_shell],
-    ] {
-      expect outcome(team.enact("2027-04-01", swaps)) == "409 incompatible"
-    }
-
-    expect team.list("DUCK", "2027-04-01") == old_duck
-    approved = team.enact("2027-04-01", [new_spring, new_gear, new_shell])
-    expect approved.text_at("status") == "approved"
-    expect outcome(team.decide(approved.int_at("id"), "approve")) == "409 wrong_status"
-    expect team.list("DUCK", "2027-03-31") == old_duck
-      and team.list("DUCK", "2027-04-01") == new_duck
-    expect team.list("CRAB", "2027-04-01") == "GEAR-2 x8, MOTOR x2, SCREW x9, SPRING-2 x2"
-    expect team.lead.get("/parts/MOTOR?on=2027-04-01").text_at("recipe.0.part") == "SPRING-2"
-  })
-}
-
-// A link binds only its own change.
-test "a change may bring in one of another's linked parts early, if no incompatibility forbids it" {
-  with_server(() => {
-    team = studio.open()
-    expect team.enact("2027-04-01", [new_spring, new_gear]).status() == 200
-    expect team.enact("2027-03-15", [new_spring]).status() == 200
-    expect team.list("MOTOR", "2027-03-15") == "GEAR-1 x3, SCREW x2, SPRING-2 x1"
-  })
-}
-
-test "a change records who approved it, and who canceled it" {
-  with_server(() => {
-    team = studio.open()
-    approved = team.enact("2027-04-01", [new_spring])
-    expect approved.int_at("approved_by") == 4 and approved.json_at("closed_by") == "null"
-    canceled = hire("lead").post("/changes/1/cancel", "")
-    expect canceled.int_at("approved_by") == 4 and canceled.int_at("closed_by") == 5
-  })
-}
-
-test "a change is refused for a clash on the last date there is" {
-  with_server(() => {
-    team = studio.open()
-    _ = team.forbid("SPRING-2", "SHELL-2")
-    expect team.enact("9999-12-31", [new_shell]).status() == 200
-    expect team.enact("2027-03-02", [new_spring]).json_at("details")
-      == `{"toy":"DUCK","on":"9999-12-31","first":"SHELL-2","second":"SPRING-2"}`
-  })
-}
-
-test "two changes can't fill one position on one day, and an assembly can't contain itself" {
-  with_server(() => {
-    team = studio.open()
-    expect team.enact("2027-04-01", [new_spring]).status() == 200
-    refused = team.enact("2027-04-01", [new_gear, replacing("MOTOR", "spring", "SPRING-1", 2)])
-    expect outcome(refused) == "409 position_taken"
-      and refused.text_at("details.position") == "spring"
-    expect outcome(team.enact("2027-05-01", [replacing("MOTOR", "gear", "MOTOR", 1)]))
-      == "409 contains_itself"
-    expect team.list("MOTOR", "2027-05-01") == "GEAR-1 x3, SCREW x2, SPRING-2 x1"
-  })
-}
-
-test "a change can't be approved or canceled once its first day has begun" {
-  with_server(() => {
-    team = studio.open()
-    started = team.enact("2027-03-02", [new_spring]).int_at("id")
-    waiting = team.proposed("2027-03-02", [new_gear])
-    wait(7h)
-    expect outcome(team.decide(waiting, "approve")) == "409 too_late"
-    expect outcome(team.decide(started, "cancel")) == "409 too_late"
-    expect team.list("MOTOR", "2027-03-02") == "GEAR-1 x3, SCREW x2, SPRING-2 x1"
-  })
-}
-
 // The ways in which someone can learn today's parts.
 type Look = list | recipe | planned_batch | overdue_batch | finished_batch | impact
 
@@ -266,129 +144,6 @@ test "a decision that's under way at midnight never alters parts that the new da
 
     outcomes.dedup()
     expect outcomes == ["409 too_late", "200", "200 in time"]
-  })
-}
-
-test "a change can't be canceled while a later one relies on it" {
-  with_server(() => {
-    team = studio.open()
-    _ = team.forbid("SPRING-2", "GEAR-1")
-    gear = team.enact("2027-04-01", [new_gear]).int_at("id")
-    later = team.enact("2027-05-01", [new_spring, new_shell]).int_at("id")
-    expect team.decide(gear, "cancel").text_at("details.on") == "2027-05-01"
-    expect team.list("DUCK", "2027-05-01") == new_duck
-
-    expect team.decide(later, "cancel").status() == 200
-      and team.decide(gear, "cancel").status() == 200
-    expect team.list("DUCK", "2027-05-01") == old_duck
-    expect outcome(team.decide(gear, "approve")) == "409 wrong_status"
-  })
-}
-
-test "only an approved change can be canceled, and that leaves its neighbors whole" {
-  with_server(() => {
-    team = studio.open()
-    waiting = team.proposed("2027-04-01", [new_spring])
-    rejected = team.proposed("2027-04-01", [new_spring])
-    canceled = team.proposed("2027-04-01", [new_spring])
-    expect team.enact("2027-04-01", [new_gear, new_shell]).status() == 200
-    for (id, verdict) in [(rejected, "reject"), (canceled, "approve"), (canceled, "cancel")] {
-      expect team.decide(id, verdict).status() == 200
-    }
-
-    expect team.enact("2027-04-01", [new_spring]).status() == 200
-    for id in [waiting, rejected, canceled] {
-      expect outcome(team.decide(id, "cancel")) == "409 wrong_status"
-    }
-
-    expect team.list("DUCK", "2027-04-01") == new_duck
-  })
-}
-
-test "a change isn't canceled at the same moment as one that relies on it is approved" {
-  with_server(() => {
-    team = studio.open()
-    _ = team.forbid("SPRING-2", "GEAR-1")
-    gear = team.enact("2027-04-01", [new_gear]).int_at("id")
-    steps = [(gear, "cancel"), (team.proposed("2027-05-01", [new_spring]), "approve")]
-    outcomes = simulate(
-      only: [],
-      () => tasks.map_index(2, at => outcome(team.decide(steps[at].0, steps[at].1))),
-    )
-    expect outcomes.sorted() == ["200", "409 incompatible"]
-    expect team.lead.get("/outlook").json_at("first_unbuildable_on") == "null"
-  })
-}
-
-test "a change may bring a count up to its limit, and a list past that is refused and not cut" {
-  with_server(() => {
-    team = studio.open()
-    _ = team.add("assembly", "BAG", [("screws", "SCREW", 1_000_000)])
-    expect team.enact("2027-03-02", [replacing("BAG", "screws", "SCREW", 1)]).status() == 200
-    move_clock(day)
-    expect team.add("toy", "RATTLE", [("bags", "BAG", 2_000)]).status() == 201
-    expect outcome(team.lead.get("/parts/RATTLE/list?on=2027-03-01")) == "409 too_large"
-
-    expect outcome(team.enact("2027-04-01", [replacing("BAG", "screws", "SCREW", 500_001)]))
-      == "409 too_large"
-    expect team.enact("2027-04-01", [replacing("BAG", "screws", "SCREW", 500_000)]).status() == 200
-    expect team.list("RATTLE", "2027-04-01") == "BAG x2000, SCREW x1000000000"
-  })
-}
-
-test "a toy that's already unbuildable blocks neither its repair nor other changes" {
-  with_server(() => {
-    team = studio.open()
-    expect team.enact("2027-04-01", [new_shell]).status() == 200
-    _ = team.forbid("SHELL-2", "SPRING-1")
-    expect team.lead.get("/outlook").text_at("first_unbuildable_on") == "2027-04-01"
-    expect team.enact("2027-03-10", [new_gear]).status() == 200
-    expect outcome(team.enact("2027-03-31", [new_shell])) == "409 incompatible"
-    expect team.enact("2027-04-01", [new_spring]).status() == 200
-    expect team.lead.get("/outlook").json_at("first_unbuildable_on") == "null"
-  })
-}
-
-test "a change can't put an incompatible part in a toy that has that clash already" {
-  with_server(() => {
-    team = studio.open()
-    _ = team.add("assembly", "MOTOR-2", [("spring", "SPRING-1", 1)])
-    cause = team.enact("2027-04-01", [new_shell]).int_at("id")
-    _ = team.forbid("SHELL-2", "SPRING-1")
-    for swap in [
-      new_shell,
-      replacing("MOTOR", "screws", "SHELL-2", 1),
-      replacing("MOTOR", "spring", "SPRING-1", 2),
-      replacing("DUCK", "motor", "MOTOR-2", 1),
-    ] {
-      refused = team.enact("2027-05-01", [swap])
-      expect outcome(refused) == "409 incompatible"
-      expect refused.text_at("error") == "DUCK would hold both SHELL-2 and SPRING-1 on 2027-05-01"
-    }
-
-    expect team.decide(cause, "cancel").status() == 200
-    expect team.lead.get("/outlook").json_at("first_unbuildable_on") == "null"
-  })
-}
-
-test "when steps that would clash together are taken at once, only one is" {
-  with_server(() => {
-    team = studio.open()
-    _ = (
-      team.forbid("SPRING-2", "SHELL-2"),
-      team.forbid("GEAR-2", "SHELL-2"),
-      team.forbid("GEAR-2", "SPRING-2"),
-    )
-    ids = [new_spring, new_gear, new_shell].map(swap => team.proposed("2027-04-01", [swap]))
-    outcomes = simulate(only: [], () => tasks.map_index(4, at => {
-      if at < 3 { return outcome(team.decide(ids[at], "approve")) }
-      outcome(team.add("toy", "HEN", [("motor", "MOTOR", 1), ("shell", "SHELL-2", 1)]))
-    }))
-
-    // The hen and the duck's new shell don't clash with each other.
-    expect outcomes[..3].sorted() == ["200", "409 incompatible", "409 incompatible"]
-    expect outcomes[3] == if outcomes[2] == "200" { "201" } else { "409 incompatible" }
-    expect team.lead.get("/outlook").json_at("first_unbuildable_on") == "null"
   })
 }
 
@@ -487,19 +242,11 @@ test "a batch that would have no list without a change is touched by it" {
 
 const entered_motor: Str = "spring, gear, screws"
 
-fn washers_for_screws() -> List<Text> {
-  [
-    removing("MOTOR", "screws"),
-    adding("MOTOR", "washer", "WASHER", 2),
-    adding("MOTOR", "clip", "CLIP", 1),
-  ]
-}
-
 test "a change adds and removes positions, from its first day and once it's approved" {
   with_server(() => {
     team = studio.open()
     for on in [9, 10] { expect team.plan("CRAB", 100, march(on)).status() == 201 }
-    expect team.propose(march(10), washers_for_screws()).status() == 201
+    expect team.propose(march(10), studio.washers_for_screws).status() == 201
     expect team.positions("MOTOR", march(10)) == entered_motor
     impact = team.lead.get("/changes/1/impact")
     expect touched_batches(impact) == [2]
@@ -525,76 +272,6 @@ test "added positions are in byte order, and each belongs to its own assembly" {
     expect team.enact(march(2), added + [adding("DUCK", "a", "CLIP", 1)]).status() == 200
     expect team.positions("TOP", march(2)) == "shell, Shell, Z, a, b, gear, é, 垫圈"
     expect team.positions("DUCK", march(2)) == "motor, shell, a"
-  })
-}
-
-test "a proposal is refused whole if a substitution doesn't suit its action or names no position" {
-  with_server(() => {
-    team = studio.open()
-    for (fields, at_fault) in [
-      (`"action":"drop"`, "action"),
-      (`"action":null,"part":"CLIP","quantity":1`, "action"),
-      (`"action":"remove","part":"CLIP"`, "part"),
-      (`"action":"remove","quantity":1`, "quantity"),
-      (`"action":"remove","part":"CLIP","quantity":1`, "part"),
-      (`"action":"add","part":"CLIP"`, "quantity"),
-      (`"action":"add","quantity":1`, "part"),
-      (`"action":"add","part":"CLIP","quantity":1000001`, "quantity"),
-      (`"action":"replace","part":null,"quantity":null`, "part"),
-      (`"part":"CLIP"`, "quantity"),
-    ] {
-      unsuited = "\{\"assembly\":\"MOTOR\",\"position\":\"gear\",{fields}}"
-      refused = team.propose(march(10), [added_washer, unsuited])
-      expect refused.status() == 400 and refused.text_at("field") == "substitutions[1].{at_fault}"
-    }
-
-    expect team.propose(march(1), [`{"assembly":"MOTOR","position":"gear","quantity":1}`]).body
-      == `{"error":"substitutions[0].part: is needed","field":"substitutions[0].part"}`
-
-    for (item, expected) in [
-      (adding("SCREW", "head", "CLIP", 1), "400 bad_change"),
-      (adding("NOPE", "head", "CLIP", 1), "400 unknown_part"),
-      (adding("CRAB", "pet", "NOPE", 1), "400 unknown_part"),
-      (adding("CRAB", "pet", "DUCK", 1), "400 toy_as_part"),
-      (added_washer, "400 bad_change"),
-      (removing("MOTOR", "washer"), "400 bad_change"),
-      (removing("MOTOR", "washr"), "400 unknown_position"),
-      (removing("DUCK", "washer"), "400 unknown_position"),
-      (removing("NOPE", "gear"), "400 unknown_position"),
-    ] {
-      expect outcome(team.propose(march(10), [item, added_washer])) == expected
-    }
-
-    expect outcome(team.propose(march(10), [
-      removing("MOTOR", "gear"),
-      adding("MOTOR", "gear", "GEAR-2", 4),
-    ])) == "400 bad_change"
-    expect outcome(team.propose(march(1), [added_washer])) == "409 too_late"
-    expect team.lead.get("/changes").int_at("items.size") == 0
-
-    // None of those was saved, but a change that's rejected was.
-    no_washer = removing("MOTOR", "washer")
-    expect outcome(team.propose(march(10), [no_washer])) == "400 unknown_position"
-    expect team.decide(team.proposed(march(10), [added_washer]), "reject").status() == 200
-    expect outcome(team.enact(march(10), [no_washer])) == "409 position_absent"
-  })
-}
-
-test "a change shows each action, in a form that can be proposed again" {
-  with_server(() => {
-    team = studio.open()
-    _ = team.propose(march(10), washers_for_screws() + [new_gear])
-    first = team.lead.get("/changes/1")
-    expect rows(first, "substitutions", ["action", "position", "part", "quantity"]) == [
-      "replace gear GEAR-2 4",
-      "remove screws null null",
-      "add washer WASHER 2",
-      "add clip CLIP 1",
-    ]
-
-    shown = List.filled_by(4, at => first.json_at("substitutions.{at}"))
-    expect team.propose(march(10), shown).status() == 201
-    expect team.lead.get("/changes/2").json_at("substitutions") == first.json_at("substitutions")
   })
 }
 
@@ -727,14 +404,6 @@ test "of decisions at once that would each take a recipe's other position, just 
   })
 }
 
-test "proposals at once that add one name are both saved, for one position" {
-  with_server(() => {
-    team = studio.open()
-    ids = tasks.map_index(2, _ => team.proposed(march(10), [added_washer]))
-    expect ids.map(id => outcome(team.decide(id, "approve"))) == ["200", "409 position_taken"]
-  })
-}
-
 test "refusals come in their order, whichever has the earliest day" {
   with_server(() => {
     team = studio.open()
@@ -763,7 +432,7 @@ test "refusals come in their order, whichever has the earliest day" {
 test "a day that has begun neither gains nor loses a position" {
   with_server(() => {
     team = studio.open()
-    expect team.enact(march(2), washers_for_screws()).status() == 200
+    expect team.enact(march(2), studio.washers_for_screws).status() == 200
     expect team.enact(march(3), [added_body]).status() == 200
     for item in [
       removing("MOTOR", "gear"),

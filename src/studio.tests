@@ -102,6 +102,12 @@ pub const new_shell = replacing("DUCK", "shell", "SHELL-2", 1)
 pub const added_washer = adding("MOTOR", "washer", "WASHER", 1)
 pub const added_body = adding("TOP", "body", "SHELL-2", 1)
 
+pub const washers_for_screws: List<Substitution> = [
+  removing("MOTOR", "screws"),
+  adding("MOTOR", "washer", "WASHER", 2),
+  adding("MOTOR", "clip", "CLIP", 1),
+]
+
 // A duck as it's entered, and with the new spring, gear and shell.
 pub const old_duck: Str = "GEAR-1 x3, MOTOR x1, SCREW x2, SHELL-1 x1, SPRING-1 x1"
 pub const new_duck: Str = "GEAR-2 x4, MOTOR x1, SCREW x2, SHELL-2 x1, SPRING-2 x1"
