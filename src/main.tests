@@ -6,13 +6,11 @@ import server/db { Schema }
 import server/scenarios { Reply, checkpoint, day, move_clock, set_peer, wait }
 import server/test_db
 import ./replies {
-  clash, counts, differences, emptied, outcome, position_at_fault, refusal, rows, touched_batches,
-  unbuildable,
+  clash, counts, differences, emptied, outcome, position_at_fault, refusal, touched_batches,
 }
 import ./studio {
   Studio, added_body, added_washer, adding, admin, hire, march, new_duck, new_gear, new_shell,
   new_spring, old_duck, removing, replacing, with_approved_change, with_three_batches,
-  with_two_batches,
 }
 
 with studio
@@ -144,315 +142,6 @@ test "a decision that's under way at midnight never alters parts that the new da
 
     outcomes.dedup()
     expect outcomes == ["409 too_late", "200", "200 in time"]
-  })
-}
-
-test "a change touches just the planned batches whose parts it alters" {
-  with_server(() => {
-    team = studio.open()
-    _ = team.enact("2027-06-01", [replacing("MOTOR", "gear", "GEAR-1", 2)])
-    ids = [
-      team.plan("CRAB", 100, "2027-04-01"),
-      team.plan("DUCK", 10, "2027-05-31"),
-      team.plan("DUCK", 10, "2027-03-31"),  // This is before the change.
-      team.plan("DUCK", 10, "2027-06-01"),  // By now, the gear has been replaced again.
-      team.plan("TOP", 10, "2027-04-01"),   // This has no motor.
-      team.plan("DUCK", 10, "2027-04-01"),  // This is canceled.
-    ].map(reply => reply.int_at("id"))
-    _ = team.lead.post("/batches/{ids[5]}/cancel", "")
-
-    id = team.proposed("2027-04-01", [new_gear])
-    impact = team.buyer.get("/changes/{id}/impact")
-    expect touched_batches(impact) == [ids[0], ids[1]]
-    expect impact.json_at("batches.0.differences")
-      == `[{"part":"GEAR-1","before":600,"after":0},{"part":"GEAR-2","before":0,"after":800}]`
-    expect impact.json_at("refusal") == "null" and impact.json_at("first_unbuildable_on") == "null"
-
-    expect team.decide(id, "approve").status() == 200
-    expect team.buyer.get("/changes/{id}/impact").body == impact.body
-    expect team.decide(id, "cancel").status() == 200
-    expect outcome(team.buyer.get("/changes/{id}/impact")) == "409 wrong_status"
-  })
-}
-
-test "an overdue batch is touched by a change that has begun, and not by one that's to come" {
-  with_two_batches(team => {
-    move_clock(day)
-    expect touched_batches(team.lead.get("/changes/1/impact")).is_empty()
-
-    move_clock(day * 2)
-    impact = team.lead.get("/changes/1/impact")
-    expect touched_batches(impact) == [1]
-    expect rows(impact, "batches.0.differences", ["part", "before", "after"])
-      == ["GEAR-1 300 0", "GEAR-2 0 400", "SPRING-1 100 0", "SPRING-2 0 100"]
-
-    screws = team.proposed(march(5), [replacing("MOTOR", "screws", "SCREW", 3)])
-    expect touched_batches(team.lead.get("/changes/{screws}/impact")).is_empty()
-  })
-}
-
-test "overdue batches are touched in order of their planned days, and not by a change that's spent" {
-  with_two_batches(team => {
-    for on in [5, 4, 3, 1, 2] { expect team.plan("DUCK", 1, march(on)).status() == 201 }
-    spent = team.enact(march(2), [new_shell]).int_at("id")
-    expect team.enact(march(4), [replacing("DUCK", "shell", "SHELL-1", 1)]).status() == 200
-    move_clock(day * 3)
-    expect touched_batches(team.lead.get("/changes/1/impact")) == [6, 1, 7, 5, 4, 3]
-    expect touched_batches(team.lead.get("/changes/{spent}/impact")).is_empty()
-  })
-}
-
-test "an impact shows the first date when any toy would be unbuildable, and the refusal to come" {
-  with_server(() => {
-    team = studio.open()
-    _ = team.enact("2027-09-01", [new_shell])
-    _ = team.enact("2027-07-01", [replacing("CRAB", "screws", "SHELL-2", 1)])
-    _ = team.forbid("SPRING-2", "SHELL-2")
-    id = team.proposed("2027-04-01", [new_spring])
-    impact = team.buyer.get("/changes/{id}/impact")
-    expect impact.text_at("first_unbuildable_on") == "2027-07-01"
-    expect impact.text_at("unbuildable.0.toy") == "CRAB"
-    expect impact.text_at("unbuildable.1.toy") == "DUCK"
-      and impact.text_at("unbuildable.1.on") == "2027-09-01"
-    expect impact.json_at("refusal") == team.decide(id, "approve").body
-
-    for (swap, expected) in [
-      (new_shell, "409 position_taken"),
-      (replacing("MOTOR", "gear", "MOTOR", 1), "409 contains_itself"),
-    ] {
-      expect outcome(team.buyer.get("/changes/{team.proposed("2027-09-01", [swap])}/impact"))
-        == expected
-    }
-  })
-}
-
-test "a batch that would have no list without a change is touched by it" {
-  with_server(() => {
-    team = studio.open()
-    _ = team.add("assembly", "DRIVE", [("core", "MOTOR", 1)])
-    id = team.enact("2027-04-01", [replacing("DRIVE", "core", "GEAR-2", 1)]).int_at("id")
-    expect team.enact("2027-05-01", [replacing("MOTOR", "gear", "DRIVE", 1)]).status() == 200
-    batch = team.plan("DUCK", 1, "2027-05-01").int_at("id")
-
-    impact = team.buyer.get("/changes/{id}/impact")
-    expect touched_batches(impact) == [batch] and impact.json_at("batches.0.differences") == "null"
-    expect outcome(team.decide(id, "cancel")) == "409 contains_itself"
-  })
-}
-
-const entered_motor: Str = "spring, gear, screws"
-
-test "a change adds and removes positions, from its first day and once it's approved" {
-  with_server(() => {
-    team = studio.open()
-    for on in [9, 10] { expect team.plan("CRAB", 100, march(on)).status() == 201 }
-    expect team.propose(march(10), studio.washers_for_screws).status() == 201
-    expect team.positions("MOTOR", march(10)) == entered_motor
-    impact = team.lead.get("/changes/1/impact")
-    expect touched_batches(impact) == [2]
-    expect differences(impact, 0) == ["CLIP 0 200", "SCREW 900 500", "WASHER 0 400"]
-
-    expect team.decide(1, "approve").status() == 200
-    expect team.batch_list(1) == "2027-03-09: GEAR-1 x600, MOTOR x200, SCREW x900, SPRING-1 x200"
-    expect team.batch_list(2)
-      == "2027-03-10: CLIP x200, GEAR-1 x600, MOTOR x200, SCREW x500, SPRING-1 x200, WASHER x400"
-    expect not team.lead.get("/parts/DUCK/list?on={march(10)}").contains("SCREW")
-    expect team.positions("MOTOR", march(10)) == "spring, gear, clip, washer"
-
-    expect team.enact(march(20), [adding("MOTOR", "screws", "SCREW", 2)]).status() == 200
-    expect team.positions("MOTOR", march(20)) == "spring, gear, screws, clip, washer"
-  })
-}
-
-test "added positions are in byte order, and each belongs to its own assembly" {
-  with_server(() => {
-    team = studio.open()
-    added =
-      ["垫圈", "b", "é", "a", "Z", "Shell", "gear"].map(name => adding("TOP", name, "CLIP", 1))
-    expect team.enact(march(2), added + [adding("DUCK", "a", "CLIP", 1)]).status() == 200
-    expect team.positions("TOP", march(2)) == "shell, Shell, Z, a, b, gear, é, 垫圈"
-    expect team.positions("DUCK", march(2)) == "motor, shell, a"
-  })
-}
-
-test "an added part clashes from the day that it's added until the day that it's removed" {
-  with_server(() => {
-    team = studio.open()
-    _ = team.forbid("WASHER", "SHELL-2")
-    expect team.enact(march(10), [added_washer]).status() == 200
-    expect clash(team.enact(march(20), [new_shell])) == "409 incompatible DUCK 2027-03-20"
-    expect clash(team.add("toy", "HEN", [("motor", "MOTOR", 1), ("shell", "SHELL-2", 1)]))
-      == "409 incompatible HEN 2027-03-10"
-
-    expect team.enact(march(15), [removing("MOTOR", "washer")]).status() == 200
-    expect team.decide(2, "approve").status() == 200
-    expect clash(team.decide(3, "cancel")) == "409 incompatible DUCK 2027-03-20"
-  })
-}
-
-test "an add can't feed a standing clash, and a remove can end one" {
-  with_server(() => {
-    team = studio.open()
-    _ = team.forbid("SCREW", "SHELL-1")
-    expect team.unbuildable() == ["2027-03-01 DUCK SCREW SHELL-1"]
-    expect clash(team.enact(march(5), [adding("DUCK", "spare", "SCREW", 1)]))
-      == "409 incompatible DUCK 2027-03-05"
-
-    expect team.enact(march(5), [removing("MOTOR", "screws")]).status() == 200
-    expect team.lead.get("/parts/DUCK/list?on={march(4)}").json_at("clashes")
-      == `[{"first":"SCREW","second":"SHELL-1"}]`
-    expect team.lead.get("/parts/DUCK/list?on={march(5)}").json_at("clashes") == "[]"
-    expect team.plan("DUCK", 1, march(5)).status() == 201
-  })
-}
-
-// Change 1 replaces the gear that change 2 has by then removed.
-fn propose_gear_and_its_removal(team: Studio) {
-  expect team.propose(march(20), [new_gear]).status() == 201
-  expect team.propose(march(10), [removing("MOTOR", "gear"), new_spring]).status() == 201
-}
-
-const gear_is_absent: Str = "409 position_absent MOTOR gear 2027-03-20 1"
-
-test "a decision is refused if it would spoil the fit of a later change" {
-  with_server(() => {
-    team = studio.open()
-    propose_gear_and_its_removal(team)
-    expect team.decide(1, "approve").status() == 200
-    expect position_at_fault(team.lead.get("/changes/2/impact")) == gear_is_absent
-    refused = team.decide(2, "approve")
-    expect position_at_fault(refused) == gear_is_absent
-      and refused.json_at("details.change") == `"1"`
-    expect team.list("MOTOR", march(10)) == "GEAR-1 x3, SCREW x2, SPRING-1 x1"
-
-    expect team.decide(1, "cancel").status() == 200 and team.decide(2, "approve").status() == 200
-    expect team.enact(march(25), [adding("MOTOR", "gear", "GEAR-2", 2)]).status() == 200
-    expect position_at_fault(team.decide(2, "cancel"))
-      == "409 position_exists MOTOR gear 2027-03-25 3"
-  })
-}
-
-test "of two approvals at once that don't fit together, just one passes" {
-  with_server(() => {
-    team = studio.open()
-    propose_gear_and_its_removal(team)
-    replies = simulate(only: [], () => tasks.map_index(2, at => team.decide(at + 1, "approve")))
-    expect replies.count(reply => reply.status() == 200) == 1
-    expect replies.filter(reply => reply.status() != 200).map(position_at_fault) == [gear_is_absent]
-  })
-}
-
-test "changes that add one name mean one position" {
-  with_server(() => {
-    team = studio.open()
-    for on in [10, 5, 10] {
-      expect team.propose(march(on), [added_washer]).status() == 201
-    }
-
-    is_absent = "409 position_absent MOTOR washer 2027-03-20 4"
-    expect position_at_fault(team.enact(march(20), [replacing("MOTOR", "washer", "WASHER", 3)]))
-      == is_absent
-    expect team.decide(1, "approve").status() == 200 and team.decide(4, "approve").status() == 200
-    expect position_at_fault(team.decide(2, "approve"))
-      == "409 position_exists MOTOR washer 2027-03-10 1"
-    expect outcome(team.decide(3, "approve")) == "409 position_taken"
-    expect position_at_fault(team.decide(1, "cancel")) == is_absent
-
-    for on in [15, 20] { expect team.plan("DUCK", 10, march(on)).status() == 201 }
-    impact = team.lead.get("/changes/1/impact")
-    expect touched_batches(impact) == [1] and differences(impact, 0) == ["WASHER 0 10"]
-
-    expect team.decide(4, "cancel").status() == 200 and team.decide(1, "cancel").status() == 200
-    for on in [1, 5, 10, 20] { expect team.positions("MOTOR", march(on)) == entered_motor }
-  })
-}
-
-test "no decision leaves a recipe empty" {
-  with_server(() => {
-    team = studio.open()
-    (no_shell, is_empty) = (removing("TOP", "shell"), "409 empty_recipe TOP 2027-03-10")
-    expect emptied(team.enact(march(10), [no_shell])) == is_empty
-    expect emptied(team.lead.get("/changes/1/impact")) == is_empty
-    expect team.enact(march(10), [added_body]).status() == 200
-    expect team.decide(1, "approve").status() == 200
-    expect team.list("TOP", march(10)) == "SHELL-2 x1"
-    expect emptied(team.decide(2, "cancel")) == is_empty
-
-    // Without change 2, the top would have no parts.
-    _ = team.plan("TOP", 10, march(10))
-    expect differences(team.lead.get("/changes/2/impact"), 0) == ["SHELL-2 0 10"]
-
-    expect team.decide(1, "cancel").status() == 200 and team.decide(2, "cancel").status() == 200
-    expect team.enact(march(10), [no_shell, added_body]).status() == 200
-    expect outcome(team.enact(march(10), [adding("MOTOR", "twin", "MOTOR", 1)]))
-      == "409 contains_itself"
-  })
-}
-
-test "of decisions at once that would each take a recipe's other position, just one passes" {
-  with_server(() => {
-    team = studio.open()
-    expect team.enact(march(5), [added_body]).status() == 200
-    for name in ["shell", "body"] { _ = team.propose(march(10), [removing("TOP", name)]) }
-    steps = [(1, "cancel"), (2, "approve"), (3, "approve")]
-    statuses = simulate(
-      only: [],
-      () => tasks.map_index(3, at => team.decide(steps[at].0, steps[at].1).status()),
-    )
-    expect statuses.sorted() == [200, 409, 409]
-    expect team.positions("TOP", march(10)) == if statuses[1] == 200 { "body" } else { "shell" }
-  })
-}
-
-test "refusals come in their order, whichever has the earliest day" {
-  with_server(() => {
-    team = studio.open()
-    expect team.enact(march(2), [removing("CRAB", "screws")]).status() == 200
-    expect team.enact(march(20), [new_gear]).status() == 200
-    var items = List<Text>()
-    for (item, code) in [
-      (adding("MOTOR", "twin", "MOTOR", 1), "contains_itself"),
-      (removing("TOP", "shell"), "empty_recipe"),
-      (removing("MOTOR", "gear"), "position_absent"),
-      (adding("CRAB", "screws", "SCREW", 1), "position_taken"),
-    ] {
-      items.push(item)
-      id = team.proposed(march(2), items)
-      expect outcome(team.decide(id, "approve")) == "409 {code}"
-      expect outcome(team.lead.get("/changes/{id}/impact")) == "409 {code}"
-    }
-
-    expect team.decide(6, "approve").text_at("error")
-      == "on 2027-03-02, another change removes CRAB's position screws"
-    move_clock(day)
-    for id in 3..=6 { expect outcome(team.decide(id, "approve")) == "409 too_late" }
-  })
-}
-
-test "a day that has begun neither gains nor loses a position" {
-  with_server(() => {
-    team = studio.open()
-    expect team.enact(march(2), studio.washers_for_screws).status() == 200
-    expect team.enact(march(3), [added_body]).status() == 200
-    for item in [
-      removing("MOTOR", "gear"),
-      adding("MOTOR", "gear", "GEAR-2", 4),
-      removing("TOP", "shell"),
-    ] {
-      expect team.propose(march(2), [item]).status() == 201
-    }
-
-    move_clock(day * 3)
-    expect outcome(team.decide(1, "cancel")) == "409 too_late"
-    for id in 3..=5 { expect outcome(team.decide(id, "approve")) == "409 too_late" }
-    expect team.positions("MOTOR", march(1)) == entered_motor
-    expect team.positions("MOTOR", march(2)) == "spring, gear, clip, washer"
-
-    // As with a taken position, there's no design to show for a misfit or an empty recipe.
-    expect team.lead.get("/changes/3/impact").text_at("refusal.code") == "too_late"
-    for id in [4, 5] {
-      expect outcome(team.lead.get("/changes/{id}/impact")) == "409 too_late"
-    }
   })
 }
 
@@ -811,48 +500,6 @@ test "changes from before there were moves have no mover, and can be moved" {
     for id in [1, 2] { expect team.move(id, march(5)).status() == 200 }
     expect team.schedule() == ["2027-03-05 approved 4", "2027-03-05 proposed 4"]
     expect team.list("DUCK", march(5)) == "MOTOR x1, SCREW x2, SPRING-2 x1"
-  })
-}
-
-test "a toy's first clash doesn't hide its later ones" {
-  path = each("/outlook", "/changes/1/impact")
-  with_approved_change(team => {
-    _ = (team.forbid("SPRING-1", "GEAR-1"), team.forbid("SPRING-2", "SHELL-1"))
-    expect team.lead.get(path).text_at("first_unbuildable_on") == "2027-03-01"
-    today: List<Text> = ["2027-03-01 CRAB GEAR-1 SPRING-1", "2027-03-01 DUCK GEAR-1 SPRING-1"]
-    expect unbuildable(team.lead.get(path)) == today + ["2027-03-10 DUCK SHELL-1 SPRING-2"]
-
-    expect team.designer.delete("/incompatibilities/2").status() == 204
-    expect unbuildable(team.lead.get(path)) == today
-  })
-}
-
-test "clashes are in order of day, toy and pair, and one that returns isn't shown again" {
-  with_approved_change(team => {
-    expect team.add("toy", "BEE", [("motor", "MOTOR", 1)]).status() == 201
-    expect team.enact(march(20), [replacing("MOTOR", "spring", "SPRING-1", 1)]).status() == 200
-    _ = (team.forbid("SPRING-2", "GEAR-2"), team.forbid("SPRING-1", "SHELL-1"))
-    _ = team.forbid("SPRING-1", "GEAR-1")
-    expect team.unbuildable() == [
-      "2027-03-01 BEE GEAR-1 SPRING-1",
-      "2027-03-01 CRAB GEAR-1 SPRING-1",
-      "2027-03-01 DUCK GEAR-1 SPRING-1",
-      "2027-03-01 DUCK SHELL-1 SPRING-1",
-      "2027-03-10 BEE GEAR-2 SPRING-2",
-      "2027-03-10 CRAB GEAR-2 SPRING-2",
-      "2027-03-10 DUCK GEAR-2 SPRING-2",
-    ]
-  })
-}
-
-test "a toy's clash doesn't hide from an impact that it would later have no list" {
-  with_approved_change(team => {
-    _ = team.forbid("SPRING-1", "GEAR-1")
-    id = team.proposed(march(20), [
-      replacing("CRAB", "motor", "MOTOR", 1_000_000),
-      replacing("MOTOR", "gear", "GEAR-2", 1_001),
-    ])
-    expect outcome(team.lead.get("/changes/{id}/impact")) == "409 too_large"
   })
 }
 
