@@ -89,6 +89,18 @@ test "a batch that's finished twice and canceled at once ends just one way" {
   })
 }
 
+test "a plan that's sent six times at once under one key makes one batch" {
+  with_server(() => {
+    var team = studio.open()
+    team.lead = team.lead.with_header("idempotency-key", "crabs")
+    plans = simulate(only: [], () => tasks.map_index(6, _ => team.plan("CRAB", 100, march(10))))
+    expect plans.all(plan => plan.status() == 201 and plan.body == plans[0].body)
+
+    expect outcome(team.plan("CRAB", 200, march(10))) == "409 key_reused"
+    expect rows(team.buyer.get("/batches"), "items", ["toy", "units"]) == ["CRAB 100"]
+  })
+}
+
 // ## Overdue batches
 
 test "a batch is shown as overdue from the day after its planned one, until it's closed" {

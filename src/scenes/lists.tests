@@ -1,7 +1,7 @@
 // Parts lists, and the costs that price them.
 import /src/main { with_server }
-import /src/replies { counts, outcome }
-import /src/studio
+import /src/replies { counts, outcome, rows }
+import /src/studio { Studio, hire }
 
 with studio
 
@@ -38,6 +38,36 @@ test "a list is priced at its own day's costs, and has no total while one is mis
     expect duck.json_at("total_cost") == "null" and duck.json_at("unpriced") == `["SHELL-1"]`
     expect duck.json_at("parts.0")
       == `{"code":"GEAR-1","name":"A bought","kind":"bought","count":3,"unit_cost":0.1000,"cost":"0.3000"}`
+  })
+}
+
+test "a part that costs nothing is priced" {
+  with_server(() => {
+    team = studio.open()
+    _ = team.add("assembly", "WINDER", [("spring", "SPRING-1", 1), ("gear", "GEAR-1", 3)])
+    _ = team.add("toy", "LOBSTER", [("motor", "WINDER", 2), ("shell", "SHELL-1", 1)])
+    for (part, unit_cost) in [("SPRING-1", "0.5"), ("GEAR-1", "0"), ("SHELL-1", "0.2")] {
+      expect team.price(part, "2027-01-01", unit_cost).status() == 204
+    }
+
+    list = team.lead.get("/parts/LOBSTER/list?units=10")
+    expect list.json_at("unpriced") == "[]" and list.text_at("total_cost") == "12.0000"
+    expect rows(list, "parts", ["code", "cost"]).has("GEAR-1 0.0000")
+  })
+}
+
+// The first buyer's account is 3, and their colleague's is 5.
+test "a part's costs are listed by date, and a corrected one shows who corrected it" {
+  with_server(() => {
+    team = studio.open()
+    expect team.price("SHELL-1", "2027-01-01", "0.2").status() == 204
+    expect team.price("SHELL-1", "2026-12-01", "0.1").status() == 204
+    colleague = Studio { ..copy team, buyer: hire("buyer") }
+    expect colleague.price("SHELL-1", "2027-01-01", "0.3").status() == 204
+
+    costs = team.lead.get("/parts/SHELL-1/costs")
+    expect rows(costs, "items", ["starts_on", "unit_cost", "entered_by"])
+      == ["2026-12-01 0.1000 3", "2027-01-01 0.3000 5"]
   })
 }
 

@@ -320,3 +320,21 @@ test "a change that's moved and approved at once never starts on a day that wasn
       == if outcomes[0] == "200" { "2027-03-05 proposed 4" } else { "2027-03-20 approved null" }
   })
 }
+
+test "of two moves at once that would together swap two changes' order, just one passes" {
+  with_server(() => {
+    team = studio.open()
+    expect team.add("bought", "SPRING-3").status() == 201
+    for (on, item) in [(10, new_spring), (20, third_spring)] {
+      expect team.enact(march(on), [item]).status() == 200
+    }
+
+    days = [17, 13]
+    outcomes = simulate(
+      only: [],
+      () => tasks.map_index(2, at => outcome(team.move(at + 1, march(days[at])))),
+    )
+    expect outcomes.sorted() == ["200", "409 out_of_order"]
+    expect team.list("CRAB", march(25)) == "GEAR-1 x6, MOTOR x2, SCREW x9, SPRING-3 x2"
+  })
+}

@@ -1,7 +1,7 @@
 // Entering parts and their recipes, and showing them.
 import /src/main { with_server }
 import /src/replies { outcome }
-import /src/studio { hire, new_gear }
+import /src/studio { new_spring, hire, new_gear }
 
 with studio
 
@@ -24,6 +24,8 @@ test "a part shows its recipe, and parts are listed by kind" {
     expect duck.text_at("on") == "2027-03-01"
     expect duck.json_at("recipe.0") == `{"position":"motor","part":"MOTOR","quantity":1}`
     expect team.buyer.get("/parts?kind=toy").int_at("items.size") == 3
+    gear = team.buyer.get("/parts/GEAR-1")
+    expect gear.status() == 200 and gear.json_at("recipe") == "[]"
     expect team.buyer.get("/parts/GOOSE").status() == 404
   })
 }
@@ -59,5 +61,25 @@ test "a new toy can't hold incompatible parts" {
     _ = (team.forbid("GEAR-2", "SPRING-2"), team.enact("2027-04-01", [new_gear]))
     later = team.add("toy", "HEN", [("motor", "MOTOR", 1), ("beak", "SPRING-2", 1)])
     expect later.text_at("details.on") == "2027-04-01"
+  })
+}
+
+test "lengths are in characters, for codes, names, titles and reasons" {
+  with_server(() => {
+    designer = studio.open().designer
+    toy = `{"code":"HEN","name":"Hen","kind":"toy","recipe":[{"position":"…","part":"CLIP","quantity":1}]}`
+    change = `{"title":"…","starts_on":"2027-03-10","substitutions":[` + new_spring + "]}"
+    finding = `{"first":"GEAR-1","second":"SPRING-2","reason":"…"}`
+    for (path, body, field, character, longest) in [
+      ("/parts", `{"code":"…","name":"Key","kind":"bought"}`, "code", "A", 40),
+      ("/parts", toy, "recipe[0].position", "簧", 40),
+      ("/parts", `{"code":"KEY","name":"…","kind":"bought"}`, "name", "簧", 200),
+      ("/changes", change[..], "title", "簧", 200),
+      ("/incompatibilities", finding, "reason", "簧", 2_000),
+    ] {
+      refused = designer.post(path, body.replace("…", character.repeat(longest + 1)))
+      expect refused.status() == 400 and refused.text_at("field") == field
+      expect designer.post(path, body.replace("…", character.repeat(longest))).status() == 201
+    }
   })
 }

@@ -2,7 +2,9 @@
 import tasks
 import server/scenarios { day, move_clock }
 import /src/main { with_server }
-import /src/replies { clash, differences, emptied, outcome, position_at_fault, touched_batches }
+import /src/replies {
+  clash, differences, emptied, outcome, position_at_fault, refusal, touched_batches,
+}
 import /src/studio {
   Studio, added_body, added_washer, adding, march, new_gear, new_shell, new_spring, removing,
   replacing,
@@ -202,6 +204,30 @@ test "refusals come in their order, whichever has the earliest day" {
       == "on 2027-03-02, another change removes CRAB's position screws"
     move_clock(day)
     for id in 3..=6 { expect outcome(team.decide(id, "approve")) == "409 too_late" }
+  })
+}
+
+test "a position whose name has braces is named as it is, in each refusal" {
+  with_server(() => {
+    team = studio.open()
+    name = `{on}`
+    expect team.enact(march(10), [adding("MOTOR", name, "GEAR-1", 1)]).status() == 200
+    for (on, gears) in [(20, 2), (25, 3)] {
+      expect team.enact(march(on), [replacing("MOTOR", name, "GEAR-1", gears)]).status() == 200
+    }
+
+    for (refused, code) in [
+      (team.move(1, march(20)), "position_taken"),
+      (team.decide(1, "cancel"), "position_absent"),
+      (team.move(2, march(28)), "out_of_order"),
+    ] {
+      expect refusal(refused, ["position"]) == "409 {code} {name}"
+      expect refused.text_at("error").contains("position {name}")
+    }
+
+    unknown = team.propose(march(10), [removing("MOTOR", `{assembly}`)])
+    expect outcome(unknown) == "400 unknown_position"
+    expect unknown.text_at("error") == `MOTOR has no position named {assembly}`
   })
 }
 

@@ -1,5 +1,6 @@
 // The query parameters that reads take.
 import server/scenarios { anonymous }
+import /src/main { with_server }
 import /src/replies { counts }
 import /src/studio { with_approved_change }
 
@@ -86,6 +87,25 @@ test "every read takes its own query parameters, and refuses any other by name" 
           expect anonymous().get(target).status() == 401
         }
       }
+    }
+  })
+}
+
+test "a mistyped query is refused even if there's nothing at its path" {
+  with_server(() => {
+    buyer = studio.open().buyer
+    for (path, query) in [("/changes/99", "x=1"), ("/parts/NOPE/list", "date=2027-03-10")] {
+      expect buyer.get(path).status() == 404
+      expect buyer.get("{path}?{query}").status() == 400
+    }
+  })
+}
+
+test "a page's limit is from 1 to 100" {
+  with_server(() => {
+    buyer = studio.open().buyer
+    for (limit, status) in [("0", 400), ("1", 200), ("100", 200), ("101", 400), ("", 400)] {
+      expect buyer.get("/parts?limit={limit}").status() == status
     }
   })
 }
