@@ -12,9 +12,9 @@ import ./changes
 import ./checks
 import ./design { Change, Day, Design, Quantity, end_of_time }
 import ./expansion { held, is_listable, max_lines }
-import ./incompatibilities { Outlook, outlook_of }
 import ./lists
 import ./midnight
+import ./outlook { Outlook, outlook_of }
 import ./query
 import ./refusals { Refusal }
 

@@ -21,6 +21,7 @@ import ./design { Change, Design }
 import ./incompatibilities
 import ./lists
 import ./midnight
+import ./outlook
 import ./parts
 import ./refusals
 import ./watchdog { longest_check, longest_request }
@@ -112,6 +113,7 @@ fn add_routes(edit router: http.Router<Text>) {
   parts.add_routes(edit router)
   lists.add_routes(edit router)
   incompatibilities.add_routes(edit router)
+  outlook.add_routes(edit router)
   changes.add_routes(edit router)
   costs.add_routes(edit router)
   batches.add_routes(edit router)
