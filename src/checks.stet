@@ -1,11 +1,9 @@
 // Decides whether one design may replace another.
-import error
 import time { Date }
-import ./calendar
-import ./design { Change, Day, Design, Pair, Passed, Position, Taken, end_of_time, no_change }
+import ./design { Change, Day, Design, Pair, Position, end_of_time, no_change }
 import ./expansion { held, is_listable, max_lines, same_lines_hold_the_same }
-import ./faults { Fault, adds_clash, feeds_clash, has_clash, is_harmless }
-import ./presence { Misfit, all_fit, none_is_empty }
+import ./faults { adds_clash, feeds_clash, has_clash, is_harmless }
+import ./presence { all_fit, none_is_empty }
 import ./refusals
 
 // Returns the design with the change in it, or fails if the change may not be approved today.
@@ -78,7 +76,7 @@ pub fn with_change(before: Design, change: Change, today: Date) -> Design {
   }
 
   refuse_begun(change.starts, today)
-  after = before.plus(change) catch taken { fail refusal_for_taken(before, change, taken) }
+  after = before.plus(change) catch taken { fail refusals.position_taken(before, change, taken) }
   refuse_misfit_or_empty(after, today.day_number())
   refuse_faults(before, after, change, today.day_number())
   after
@@ -229,10 +227,10 @@ pub fn with_move(before: Design, change: Change, to: Day, today: Date) -> Design
   refuse_begun(to, today)
   refuse_begun(change.starts, today)
   (others, moved) = (before.minus(change), change.moved_to(to))
-  after = others.plus(moved) catch taken { fail refusal_for_taken(others, moved, taken) }
+  after = others.plus(moved) catch taken { fail refusals.position_taken(others, moved, taken) }
   refuse_misfit_or_empty(after, today.day_number())
   refuse_faults(before, after, moved, today.day_number(), was: change)
-  if before.first_passed(change, to) is some(passed) { fail refusal_for_passed(before, passed) }
+  if before.first_passed(change, to) is some(passed) { fail refusals.out_of_order(before, passed) }
   after
 }
 
@@ -297,11 +295,7 @@ pub proof fn every_day_stays_sound(
 
 // Once a day has begun, batches may be under way from its lists.
 pub fn refuse_begun(starts: Day, today: Date) {
-  if starts <= today.day_number() {
-    fail refusals.conflict("too_late", `{on} has already begun`, [
-      ("on", "{calendar.date_of(starts)}"),
-    ])
-  }
+  if starts <= today.day_number() { fail refusals.begun(starts) }
 }
 
 // Changes are approved in any order, so this looks at every substitution, and not just one
@@ -309,13 +303,8 @@ pub fn refuse_begun(starts: Day, today: Date) {
 pub fn refuse_misfit_or_empty(design: Design, from: Day) {
   claim succeeds == (all_fit(design, from) and none_is_empty(design, from))
 
-  if presence.first_misfit(design, from) is some(misfit) { fail refusal_for_misfit(misfit) }
-  if presence.first_empty(design, from) is some(empty) {
-    fail refusals.conflict("empty_recipe", `{assembly} would have no position on {on}`, [
-      ("assembly", empty.assembly),
-      ("on", "{calendar.date_of(empty.day)}"),
-    ])
-  }
+  if presence.first_misfit(design, from) is some(misfit) { fail refusals.misfit(misfit) }
+  if presence.first_empty(design, from) is some(empty) { fail refusals.empty_recipe(empty) }
 }
 
 // Fails if `after` would add a fault on or after the day `from`, and names the first.
@@ -335,7 +324,7 @@ fn refuse_faults(
   claim succeeds == is_harmless(before, after, change, was, from)
 
   if faults.added(before, after, change, from, was).first() is some(fault) {
-    fail refusal_for(fault)
+    fail refusals.fault(fault)
   }
 }
 
@@ -353,76 +342,6 @@ pub fn refuse_faults_of_new(design: Design, whole: Str, from: Day) {
   }
 
   if faults.first_added(Design {}, design, no_change, whole, from) is some(fault) {
-    fail refusal_for(fault)
+    fail refusals.fault(fault)
   }
-}
-
-fn refusal_for(fault: Fault) -> error.Error {
-  on = calendar.date_of(fault.day)
-  match fault.flaw {
-    :clash(pair) => refusals.clash(fault.whole, on, pair)
-    :unlistable(why) => refusals.unlistable(fault.whole, on, why)
-  }
-}
-
-fn refusal_for_misfit(misfit: Misfit) -> error.Error {
-  // A position's name may have braces in it, so it's filled in last.
-  details: List<(Text, Text)> = [
-    ("assembly", misfit.assembly),
-    ("on", "{calendar.date_of(misfit.day)}"),
-    ("change", "{misfit.revision.change_id}"),
-    ("position", misfit.position.name),
-  ]
-  match misfit.revision.action {
-    :add => refusals.conflict(
-      "position_exists",
-      `on {on}, change {change} would add {assembly}'s position {position}, which would already be there`,
-      details,
-    )
-    :replace | :remove => refusals.conflict(
-      "position_absent",
-      `on {on}, change {change} needs {assembly}'s position {position}, which would be absent`,
-      details,
-    )
-  }
-}
-
-fn refusal_for_taken(design: Design, change: Change, taken: Taken) -> error.Error {
-  (assembly, position) = locate(design, taken.position)
-  refusals.conflict(
-    "position_taken",
-    if design.line_on(position, change.starts) is none {
-      `on {on}, another change removes {assembly}'s position {position}`
-    } else {
-      `on {on}, another change fills {assembly}'s position {position}`
-    },
-    [
-      ("on", "{calendar.date_of(change.starts)}"),
-      ("assembly", assembly),
-      ("position", position.name),
-    ],
-  )
-}
-
-fn refusal_for_passed(design: Design, passed: Passed) -> error.Error {
-  (assembly, position) = locate(design, passed.position)
-  refusals.conflict(
-    "out_of_order",
-    `it would pass change {change}, which starts on {on} and also names {assembly}'s position {position}`,
-    [
-      ("assembly", assembly),
-      ("on", "{calendar.date_of(passed.day)}"),
-      ("change", "{design.revisions[passed.position][passed.day].change_id}"),
-      ("position", position.name),
-    ],
-  )
-}
-
-// Returns the position that has this id, after its assembly's code.
-fn locate(design: Design, id: Int) -> (Text, Position) {
-  for assembly, recipe in design.recipes {
-    if recipe.first_where(each => each.id == id) is some(position) { return (assembly, position) }
-  }
-
-  panic("a change only names positions that exist")
 }

@@ -42,6 +42,15 @@ pub data Design {
 
 pub fn Design.recipe(self, part: Str) -> [Position] { @recipes.get(part) else return [] }
 
+// Returns the position that has this id, after its assembly's code.
+pub fn Design.locate(self, id: Int) -> (Text, Position) {
+  for assembly, recipe in @recipes {
+    if recipe.first_where(each => each.id == id) is some(position) { return (assembly, position) }
+  }
+
+  panic("a change only names positions that exist")
+}
+
 pub spec fn Design.is_incompatible(self, pair: Pair) -> Bool {
   @incompatible.get(pair.first) is some(seconds) and seconds.has(pair.second)
 }
