@@ -9,8 +9,7 @@ import ./expansion { Unlistable }
 import ./faults { Fault }
 import ./presence { EmptyRecipe, Misfit }
 
-// Each `{name}` in a sentence is filled in from the details, in their order. A position's name may
-// have braces in it, so it has to come last.
+// Each `{name}` in a sentence is filled in from the details.
 pub type Details = [(Text, Text)]
 
 // The request could never be right.
@@ -116,11 +115,29 @@ pub data Refusal is Json { error: Text, code: Text, details: Map<Text, Text> }
 
 // Returns none for an error that wasn't made here.
 pub fn Refusal.of(failure: error.Error) -> Refusal? {
-  (sentence, details) = try failure.sentence()
-  var message = copy sentence
-  for (name, value) in details { message = message.replace("\{{name}}", value) }
-  Refusal { error: message, code: failure.client_code(), details: Map.of_pairs(details) }
+  (sentence, pairs) = try failure.sentence()
+  details = Map.of_pairs(pairs)
+  Refusal { error: filled_in(sentence, details), code: failure.client_code(), details }
 }
+
+// This only looks for braces in the sentence, since a position's name may have them too.
+fn filled_in(sentence: Str, details: Map<Text, Text>) -> Text {
+  pieces = sentence.split('{').list()
+  var message: Text = pieces[0]
+  for piece in pieces[1..] {
+    (name, after) = piece.cut('}')
+    if details.get(name) is some(value) and after is some(words) {
+      message.add("{value}{words}")
+    } else {
+      message.add("\{{piece}")
+    }
+  }
+
+  message
+}
+
+expect filled_in(`{position} on {on}, {or}`, Map.of_pairs([("position", `{on}`), ("on", "Monday")]))
+  == `{on} on Monday, {or}`
 
 pub fn respond(request: http.Request, failure: error.Error) -> http.Response {
   refusal = Refusal.of(failure) else return http.json_errors(request, failure)
