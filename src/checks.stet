@@ -1,8 +1,8 @@
 // Decides whether one design may replace another.
 import time { Date }
-import ./design { Change, Day, Design, Pair, Position, end_of_time, no_change }
+import ./design { Change, Day, Design, Pair, Position, end_of_time }
 import ./expansion { held, is_listable, max_lines, same_lines_hold_the_same }
-import ./faults { adds_clash, feeds_clash, has_clash, is_harmless }
+import ./faults { Decision, adds_clash, feeds_clash, has_clash, is_harmless }
 import ./presence { all_fit, none_is_empty }
 import ./refusals
 
@@ -72,13 +72,13 @@ pub fn with_change(before: Design, change: Change, today: Date) -> Design {
       == (today.day_number() < change.starts
         and all_fit(changed, today.day_number())
         and none_is_empty(changed, today.day_number())
-        and is_harmless(before, changed, change, no_change, today.day_number()))
+        and is_harmless(before, changed, :approval(change), today.day_number()))
   }
 
   refuse_begun(change.starts, today)
   after = before.plus(change) catch taken { fail refusals.position_taken(before, change, taken) }
   refuse_misfit_or_empty(after, today.day_number())
-  refuse_faults(before, after, change, today.day_number())
+  refuse_faults(before, after, :approval(change), today.day_number())
   after
 }
 
@@ -129,12 +129,12 @@ pub fn without_change(before: Design, change: Change, today: Date) -> Design {
     == (today.day_number() < change.starts
       and all_fit(before.minus(change), today.day_number())
       and none_is_empty(before.minus(change), today.day_number())
-      and is_harmless(before, before.minus(change), no_change, no_change, today.day_number()))
+      and is_harmless(before, before.minus(change), :cancellation, today.day_number()))
 
   refuse_begun(change.starts, today)
   after = before.minus(change)
   refuse_misfit_or_empty(after, today.day_number())
-  refuse_faults(before, after, no_change, today.day_number())
+  refuse_faults(before, after, :cancellation, today.day_number())
   after
 }
 
@@ -220,7 +220,7 @@ pub fn with_move(before: Design, change: Change, to: Day, today: Date) -> Design
       == (today.day_number() < min(change.starts, to)
         and all_fit(changed, today.day_number())
         and none_is_empty(changed, today.day_number())
-        and is_harmless(before, changed, change.moved_to(to), change, today.day_number())
+        and is_harmless(before, changed, :move(change, change.moved_to(to)), today.day_number())
         and keeps_order(before, change, to))
   }
 
@@ -229,7 +229,7 @@ pub fn with_move(before: Design, change: Change, to: Day, today: Date) -> Design
   (others, moved) = (before.minus(change), change.moved_to(to))
   after = others.plus(moved) catch taken { fail refusals.position_taken(others, moved, taken) }
   refuse_misfit_or_empty(after, today.day_number())
-  refuse_faults(before, after, moved, today.day_number(), was: change)
+  refuse_faults(before, after, :move(change, moved), today.day_number())
   if before.first_passed(change, to) is some(passed) { fail refusals.out_of_order(before, passed) }
   after
 }
@@ -307,33 +307,15 @@ pub fn refuse_misfit_or_empty(design: Design, from: Day) {
   if presence.first_empty(design, from) is some(empty) { fail refusals.empty_recipe(empty) }
 }
 
-// Fails if `after` would add a fault on or after the day `from`, and names the first.
-fn refuse_faults(
-  before: Design,
-  after: Design,
-  change: Change,
-  from: Day,
-  was: Change = no_change,
-) {
-  claim every day: Day, toy: Text, pair: Pair {
-    if succeeds and from <= day < end_of_time and after.recipes.has(toy) {
-      not adds_clash(before, after, day, toy, pair)
-    }
-  }
+// Fails if the decision would add a fault on or after the day `from`, and names the first.
+fn refuse_faults(before: Design, after: Design, decision: Decision, from: Day) {
+  claim succeeds == is_harmless(before, after, decision, from)
 
-  claim succeeds == is_harmless(before, after, change, was, from)
-
-  if faults.added(before, after, change, from, was).first() is some(fault) {
-    fail refusals.fault(fault)
-  }
+  if faults.first_added(before, after, decision, from) is some(fault) { fail refusals.fault(fault) }
 }
 
 // Nothing holds a new toy or assembly yet, so it's the only one that needs checking.
 pub fn refuse_faults_of_new(design: Design, whole: Str, from: Day) {
-  claim every day: Day, pair: Pair {
-    if succeeds and from <= day < end_of_time { not has_clash(design, day, whole, pair) }
-  }
-
   claim succeeds == every day: Day {
     if from <= day < end_of_time {
       is_listable(design, day, whole)
@@ -341,7 +323,5 @@ pub fn refuse_faults_of_new(design: Design, whole: Str, from: Day) {
     }
   }
 
-  if faults.first_added(Design {}, design, no_change, whole, from) is some(fault) {
-    fail refusals.fault(fault)
-  }
+  if faults.first_of_new(design, whole, from) is some(fault) { fail refusals.fault(fault) }
 }

@@ -112,8 +112,6 @@ pub fn Design.line_on(self, position: Position, day: Day) -> read Line? {
 // Linked substitutions: a revision for each of some positions, under the position's id.
 pub data Change { starts: Day, revisions: Map<Int, Revision> = Map() }
 
-pub const no_change = Change { starts: end_of_time }
-
 pub fn Change.moved_to(self, day: Day) -> Change { Change { starts: day, revisions: @revisions } }
 
 pub spec fn Change.revises(self, position: Int, day: Day) -> Bool {

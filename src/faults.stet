@@ -1,9 +1,12 @@
 // Finds when and why each toy can't be built, by looking at every day that differs.
-import ./design { Change, Day, Design, Pair, Position, end_of_time, no_change }
+import ./design { Change, Day, Design, Pair, Position, end_of_time }
 import ./expansion { Expansion, Unlistable, expand, held, is_listable, max_lines }
 
 pub type Flaw = clash(Pair) | unlistable(Unlistable)
 pub data Fault { day: Day, whole: Text, flaw: Flaw }
+
+// What turns the design `before` into `after`. A move has its change on the old day and on the new.
+pub type Decision = approval(Change) | cancellation | move(was: Change, moved: Change)
 
 // The pair can't work together, and the toy holds both of them on that day, at whatever depth.
 pub spec fn has_clash(design: Design, day: Day, toy: Str, pair: Pair) -> Bool {
@@ -48,40 +51,32 @@ pub spec fn feeds_clash(change: Change, design: Design, day: Day, toy: Str, pair
       or puts_in(change, design, day, toy, pair.second))
 }
 
-// `change` is the one that's being approved or moved, if any. For a move, `was` is that change on
-// its old day, and the move doesn't answer for a clash that it fed already.
+// Any decision is to blame for a clash that it adds. An approval is also to blame for one that its
+// change feeds, and so is a move, unless the change fed it already.
 pub spec fn is_to_blame(
   before: Design,
   after: Design,
-  change: Change,
-  was: Change,
+  decision: Decision,
   day: Day,
   toy: Str,
   pair: Pair,
 ) -> Bool {
-  adds_clash(before, after, day, toy, pair)
-    or (feeds_clash(change, after, day, toy, pair) and not feeds_clash(was, before, day, toy, pair))
-}
-
-// From that day on, everything in `after` has a list, and no clash is added or fed.
-pub spec fn is_harmless(
-  before: Design,
-  after: Design,
-  change: Change,
-  was: Change,
-  from: Day,
-) -> Bool {
-  every day: Day, whole: Text {
-    if from <= day < end_of_time and after.recipes.has(whole) {
-      is_listable(after, day, whole) and every pair: Pair {
-        not is_to_blame(before, after, change, was, day, whole, pair)
-      }
-    }
+  adds_clash(before, after, day, toy, pair) or match decision {
+    :approval(change) => feeds_clash(change, after, day, toy, pair)
+    :cancellation => false
+    :move(was, moved) =>
+      feeds_clash(moved, after, day, toy, pair) and not feeds_clash(was, before, day, toy, pair)
   }
 }
 
-spec fn is_earliest_first(faults: [Fault]) -> Bool {
-  every fault in faults { faults[0].day <= fault.day }
+// From that day on, everything in `after` has a list, and the decision is to blame for no clash.
+pub spec fn is_harmless(before: Design, after: Design, decision: Decision, from: Day) -> Bool {
+  every day: Day, whole: Text {
+    if from <= day < end_of_time and after.recipes.has(whole) {
+      is_listable(after, day, whole)
+        and every pair: Pair { not is_to_blame(before, after, decision, day, whole, pair) }
+    }
+  }
 }
 
 // Returns the incompatible pairs in a toy's expansion. An assembly on its own has none.
@@ -197,18 +192,17 @@ fn Supply.add(edit self, change: Change, design: Design, day: Day, recipe: [Posi
   }
 }
 
-// Returns the first fault of `whole` in `after`. It leaves out a clash that `before` has that day,
-// unless the change supplies one of its two parts, and `was` supplied neither.
-pub fn first_added(
+// Returns the first fault of `whole` in `after`, on or after the day `from`. It leaves out any
+// clash that the decision isn't to blame for.
+fn first_added_to(
   before: Design,
   after: Design,
-  change: Change,
+  decision: Decision,
   whole: Str,
   from: Day,
-  was: Change = no_change,
 ) -> Fault? {
   claim every day: Day, pair: Pair {
-    if from <= day < end_of_time and is_to_blame(before, after, change, was, day, whole, pair) {
+    if from <= day < end_of_time and is_to_blame(before, after, decision, day, whole, pair) {
       result is some(fault) and fault.day <= day
     }
   }
@@ -217,7 +211,7 @@ pub fn first_added(
     fault.whole == whole
       and from <= fault.day < end_of_time
       and if fault.flaw is :clash(pair) {
-        is_to_blame(before, after, change, was, fault.day, whole, pair)
+        is_to_blame(before, after, decision, fault.day, whole, pair)
       }
   }
 
@@ -236,7 +230,7 @@ pub fn first_added(
   while day < end_of_time {
     invariant every earlier: Day, pair: Pair {
       if from <= earlier < day {
-        not is_to_blame(before, after, change, was, earlier, whole, pair)
+        not is_to_blame(before, after, decision, earlier, whole, pair)
       }
     }
 
@@ -253,8 +247,14 @@ pub fn first_added(
     // A clash that's excused today stops being so on the day that `before` would have mended it.
     old_parts = expand(before, day, whole) catch _ { panic("a saved design can always be listed") }
     known = Set.of(clashes(before, whole, old_parts))
-    supply = supply_of(change, after, day, parts)
-    old_supply = supply_of(was, before, day, old_parts)
+    (none_before, none_after) = (Supply { until: old_parts.until }, Supply { until: parts.until })
+    (old_supply, supply) = match decision {
+      :approval(change) => (none_before, supply_of(change, after, day, parts))
+      :cancellation => (none_before, none_after)
+      :move(was, moved) =>
+        (supply_of(was, before, day, old_parts), supply_of(moved, after, day, parts))
+    }
+
     blamed = found.first_where(
       pair => not known.has(pair) or (supply.feeds(pair) and not old_supply.feeds(pair))
     )
@@ -266,32 +266,16 @@ pub fn first_added(
   none
 }
 
-// Returns, earliest first, the first fault that going from `before` to `after` would add to each
-// toy and assembly, on or after the day `from`.
-pub fn added(
-  before: Design,
-  after: Design,
-  change: Change,
-  from: Day,
-  was: Change = no_change,
-) -> List<Fault> {
-  claim is_earliest_first(result)
-
-  // No clash is missed, however far off it is, and none comes before its toy's fault.
+// Returns one of the earliest faults that the decision would add to any toy or assembly, on or
+// after the day `from`.
+pub fn first_added(before: Design, after: Design, decision: Decision, from: Day) -> Fault? {
+  // No clash is missed, however far off it is, and none comes before the fault.
   claim every day: Day, toy: Text, pair: Pair {
     if from <= day < end_of_time
         and after.recipes.has(toy)
-        and is_to_blame(before, after, change, was, day, toy, pair) {
-      any fault in result { fault.whole == toy and fault.day <= day }
+        and is_to_blame(before, after, decision, day, toy, pair) {
+      result is some(fault) and fault.day <= day
     }
-  }
-
-  // Each clash that's reported is real.
-  claim every fault in result {
-    from <= fault.day < end_of_time
-      and if fault.flaw is :clash(pair) {
-        is_to_blame(before, after, change, was, fault.day, fault.whole, pair)
-      }
   }
 
   // The same goes for a day on which something has no list.
@@ -299,41 +283,55 @@ pub fn added(
     if from <= day < end_of_time
         and after.recipes.has(whole)
         and not is_listable(after, day, whole) {
-      any fault in result { fault.whole == whole and fault.day <= day }
+      result is some(fault) and fault.day <= day
     }
   }
 
-  claim every fault in result {
-    after.recipes.has(fault.whole)
-      and if fault.flaw is :unlistable(why) { why.applies(after, fault.day, fault.whole) }
-  }
-
-  var faults = List<Fault>()
-  for whole, _ in after.recipes {
-    invariant every day: Day, done: Text {
-      if from <= day < end_of_time
-          and after.recipes.has(done)
-          and not _rest.has(done)
-          and not is_listable(after, day, done) {
-        any fault in faults { fault.whole == done and fault.day <= day }
-      }
+  // The fault is real.
+  claim if result is some(fault) {
+    from <= fault.day < end_of_time and after.recipes.has(fault.whole) and match fault.flaw {
+      :clash(pair) => is_to_blame(before, after, decision, fault.day, fault.whole, pair)
+      :unlistable(why) => why.applies(after, fault.day, fault.whole)
     }
-
-    invariant every day: Day, toy: Text, pair: Pair {
-      if from <= day < end_of_time
-          and after.recipes.has(toy)
-          and not _rest.has(toy)
-          and is_to_blame(before, after, change, was, day, toy, pair) {
-        any fault in faults { fault.whole == toy and fault.day <= day }
-      }
-    }
-
-    if first_added(before, after, change, whole, from, was) is some(fault) { faults.push(fault) }
   }
 
   // An assembly that contains itself makes whatever holds it too large, so name the cause first.
-  faults.sort_by(fault => (fault.day, fault.flaw is not :unlistable(:contains_itself)))
-  faults
+  after.recipes.keys()
+    .filter_map(whole => first_added_to(before, after, decision, whole, from))
+    .min_by(fault => (fault.day, fault.flaw is not :unlistable(:contains_itself)))
+}
+
+// Returns the first fault of a new toy or assembly, on or after the day `from`. It has had no clash
+// before, so none is excused.
+pub fn first_of_new(design: Design, whole: Str, from: Day) -> Fault? {
+  claim every day: Day, pair: Pair {
+    if from <= day < end_of_time
+        and (has_clash(design, day, whole, pair) or not is_listable(design, day, whole)) {
+      result is some(fault) and fault.day <= day
+    }
+  }
+
+  claim if result is some(fault) {
+    from <= fault.day < end_of_time and fault.whole == whole and match fault.flaw {
+      :clash(pair) => has_clash(design, fault.day, whole, pair)
+      :unlistable(why) => why.applies(design, fault.day, whole)
+    }
+  }
+
+  var day = from
+  while day < end_of_time {
+    parts = expand(design, day, whole) catch why {
+      return Fault { day, whole, flaw: :unlistable(why) }
+    }
+
+    if clashes(design, whole, parts).first() is some(pair) {
+      return Fault { day, whole, flaw: :clash(pair) }
+    }
+
+    day = parts.until
+  }
+
+  none
 }
 
 // Returns each pair that clashes in `whole` on or after the day `from`, with the first day that it
