@@ -300,7 +300,7 @@ pub fn refuse_begun(starts: Day, today: Date) {
 
 // Changes are approved in any order, so this looks at every substitution, and not just one
 // change's.
-pub fn refuse_misfit_or_empty(design: Design, from: Day) {
+fn refuse_misfit_or_empty(design: Design, from: Day) {
   claim succeeds == (all_fit(design, from) and none_is_empty(design, from))
 
   if presence.first_misfit(design, from) is some(misfit) { fail refusals.misfit(misfit) }

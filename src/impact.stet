@@ -15,6 +15,7 @@ import ./expansion { held, is_listable, max_lines }
 import ./lists
 import ./midnight
 import ./outlook { Outlook, outlook_of }
+import ./presence
 import ./query
 import ./refusals { Refusal }
 
@@ -140,18 +141,10 @@ fn impact_of(subject: Subject, today: Date) -> Impact {
   Subject { change, is_proposed, before, planned } = subject
   refusal = if is_proposed { refusal_of(before, change, today) } else { none }
 
-  // If the change leaves no design whose parts can be listed, the refusal is all there is to show.
-  after = before.plus(change) catch _ {
-    fail refusal else panic("an approved change has its positions")
+  // If the change leaves no design to show, the impact is refused as its approval would be.
+  (after, outlook) = design_to_show(before, change, is_refused: refusal is not none, today) else {
+    fail refusal else panic("a change that passes its check leaves a design to show")
   }
-
-  // A proposal may be too late, so this goes by its own first day and not by today.
-  if refusal is some(failure) {
-    checks.refuse_misfit_or_empty(after, change.starts - 1) catch _ { fail failure }
-  }
-
-  outlook =
-    outlook_of(after, today) else fail refusal else panic("a saved design can always be listed")
 
   Impact {
     refusal: refusal.map(
@@ -160,6 +153,26 @@ fn impact_of(subject: Subject, today: Date) -> Impact {
     outlook: format.Flat(outlook),
     batches: planned.filter_map(batch => effect_on(batch, today, before, after)),
   }
+}
+
+// Returns the design with the change in it, and its outlook. Returns none if one of the change's
+// positions is taken, a substitution wouldn't fit, or an assembly would be empty or have no list.
+fn design_to_show(
+  before: Design,
+  change: Change,
+  is_refused: Bool,
+  today: Date,
+) -> (Design, Outlook)? {
+  after = before.plus(change) catch _ { return none }
+
+  // A proposal may be too late, so this goes by its own first day and not by today.
+  if is_refused and has_misfit_or_empty(after, change.starts - 1) { return none }
+  outlook = try outlook_of(after, today)
+  (after, outlook)
+}
+
+fn has_misfit_or_empty(design: Design, from: Day) -> Bool {
+  presence.first_misfit(design, from) is not none or presence.first_empty(design, from) is not none
 }
 
 fn refusal_of(design: Design, change: Change, today: Date) -> error.Error? {
