@@ -144,8 +144,8 @@ spec fn is_list_to_build(shown: PartsList, batch: Batch) -> Bool {
     and (any midnight.settled_today() returned today {
       shown.on.day_number() == max(batch.planned_for.day_number(), today.day_number())
     })
-    and any catalog.load(_, without) returned known {
-      without is none and shown.has_exact_parts(known.design)
+    and any catalog.load(_, ready_for) returned known {
+      ready_for is none and shown.has_exact_parts(known.design)
     }
 }
 
@@ -179,8 +179,8 @@ fn finish(lead: Lead, edit tx: Tx, id: Int, built: Built) -> BatchView {
   }
 
   claim before store_list(_, _, _, stored) {
-    any catalog.load(_, without) returned known {
-      without is none and stored.has_exact_parts(known.design)
+    any catalog.load(_, ready_for) returned known {
+      ready_for is none and stored.has_exact_parts(known.design)
     }
   }
 

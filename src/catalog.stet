@@ -67,10 +67,13 @@ spec fn is_revised_by(design: Design, rows: [ApprovedRow]) -> Bool {
   }
 }
 
-// The design has every approved change in it, but for the one that's named. Its positions are those
-// that were entered, and those of these changes and of the named one. Any other is absent on every
-// day, and is left out so that proposals which go nowhere can't slow every list and check.
-pub fn load(edit tx: Tx, without_change: Int? = none) -> Catalog {
+// The design has every approved change in it, and the positions that were entered or that those
+// changes name. Any other position is absent on every day, and is left out so that proposals which
+// go nowhere can't slow every list and check.
+//
+// A design that's `ready_for` a change is one that the change can be put into. It has that change's
+// positions, even if it's only proposed, and none of its substitutions, even if it's approved.
+pub fn load(edit tx: Tx, ready_for: Int? = none) -> Catalog {
   parts = tx.all<Part>("select * from {access.parts()} order by code")
 
   // With an `or` in place of the union, Postgres scans a long subquery again for every position.
@@ -79,27 +82,27 @@ pub fn load(edit tx: Tx, without_change: Int? = none) -> Catalog {
     union all
     select * from {access.positions()} where part is null and id in (
       select position_id from {access.changes()} join {access.substitutions()} on change_id = change.id
-      where status = 'approved' or change_id = {without_change})
+      where status = 'approved' or change_id = {ready_for})
     order by id
     """)
   pairs = tx.all<Pair>("select first, second from {access.incompatibilities()} order by id")
-  loaded = design_of(parts, positions, pairs, approved_rows(edit tx, without_change))
+  loaded = design_of(parts, positions, pairs, approved_rows(edit tx, leaving_out: ready_for))
   Catalog { parts: Map.of(parts, part => (part.code.value, part)), design: loaded }
 }
 
 // Reads the approved changes back, since no proof sees what a statement does. A panic here undoes
 // the decision.
 pub fn confirm_saved(edit tx: Tx, checked: Design) {
-  if revised_by(approved_rows(edit tx, none)).revisions != checked.revisions {
+  if revised_by(approved_rows(edit tx)).revisions != checked.revisions {
     panic("a decision saves the design that it checked")
   }
 }
 
-fn approved_rows(edit tx: Tx, without_change: Int?) -> List<ApprovedRow> {
+fn approved_rows(edit tx: Tx, leaving_out: Int? = none) -> List<ApprovedRow> {
   tx.all<ApprovedRow>("""
     select starts_on, position_id, change_id, action, part, quantity
     from {access.changes()} join {access.substitutions()} on change_id = change.id
-    where status = 'approved' and change_id is distinct from {without_change}
+    where status = 'approved' and change_id is distinct from {leaving_out}
     """)
 }
 

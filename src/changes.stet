@@ -221,7 +221,7 @@ fn approve(lead: Lead, edit tx: Tx, id: Int) -> Summary {
   summary = find(edit tx, id)
   summary.check_status(:proposed)
   change = summary.load(edit tx)
-  known = catalog.load(edit tx, without_change: summary.id.value)
+  known = catalog.load(edit tx, ready_for: summary.id.value)
   checked = checks.with_change(known.design, change, calendar.today(edit tx))
   save_checked(lead, turn, edit tx, summary, :approved, checked)
 }

@@ -124,7 +124,7 @@ fn load(edit tx: Tx, id: Int, today: Date) -> Subject {
   Subject {
     change: summary.load(edit tx),
     is_proposed: summary.status is :proposed,
-    before: catalog.load(edit tx, without_change: id).design,
+    before: catalog.load(edit tx, ready_for: id).design,
     planned: batches.planned_from(edit tx, summary.starts_on, today),
   }
 }

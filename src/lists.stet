@@ -170,8 +170,8 @@ fn show_list(_: SignedIn<Text>, request: http.Request, code: Str, wanted: Wanted
   }
 
   claim if succeeds {
-    any catalog.load(_, without) returned known {
-      without is none and result.has_exact_parts(known.design)
+    any catalog.load(_, ready_for) returned known {
+      ready_for is none and result.has_exact_parts(known.design)
     }
   }
 

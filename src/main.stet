@@ -48,7 +48,8 @@ claim before access.batches_for(_) inside db.change {
 }
 
 // A change is approved only once its own substitutions have passed their check, against the whole
-// design as that transaction loaded it. That has to name the change, to get the positions it adds.
+// design as that transaction loaded it. It has to be ready for the change, to have the positions
+// that it adds.
 claim before changes.set_status(_, _, _, summary, status) inside db.change {
   if status is :approved {
     summary.status is :proposed and any checks.with_change(design, change, _) returned _ {
@@ -100,8 +101,8 @@ claim before catalog.confirm_saved(_, expected) inside db.change {
 }
 
 spec fn were_loaded(summary: Summary, design: Design, change: Change, named: Int?) -> Bool {
-  (any catalog.load(_, without) returned known {
-    without == named and identical(known.design, design)
+  (any catalog.load(_, ready_for) returned known {
+    ready_for == named and identical(known.design, design)
   })
     and any changes.Summary.load(of, _) returned loaded {
       of == summary and identical(loaded, change)
