@@ -223,7 +223,7 @@ fn approve(lead: Lead, edit tx: Tx, id: Int) -> Summary {
   change = summary.load(edit tx)
   known = catalog.load(edit tx, ready_for: summary.id.value)
   checked = checks.with_change(known.design, change, calendar.today(edit tx))
-  save_checked(lead, turn, edit tx, summary, :approved, checked)
+  save_checked(lead, turn, edit tx, summary, :approve, checked)
 }
 
 fn cancel(lead: Lead, edit tx: Tx, id: Int) -> Summary {
@@ -232,7 +232,7 @@ fn cancel(lead: Lead, edit tx: Tx, id: Int) -> Summary {
   summary.check_status(:approved)
   change = summary.load(edit tx)
   checked = checks.without_change(catalog.load(edit tx).design, change, calendar.today(edit tx))
-  save_checked(lead, turn, edit tx, summary, :canceled, checked)
+  save_checked(lead, turn, edit tx, summary, :cancel, checked)
 }
 
 fn reject(lead: Lead, edit tx: Tx, id: Int) -> Summary {
@@ -248,10 +248,6 @@ data Move is Json { starts_on: Date }
 
 // Moving an approved change alters the design, so that's checked as any other decision is.
 fn move(lead: Lead, edit tx: Tx, id: Int, wanted: Move) -> Summary {
-  claim after set_date(_, _, _, found, _) returned _ {
-    found.status is :proposed or catalog.confirm_saved called
-  }
-
   to = wanted.starts_on
   turn = access.take_turn(edit tx)
   summary = find(edit tx, id)
@@ -259,31 +255,47 @@ fn move(lead: Lead, edit tx: Tx, id: Int, wanted: Move) -> Summary {
   today = calendar.today(edit tx)
   checks.refuse_begun(to.day_number(), today)
   if to == summary.starts_on { return summary }
-  if summary.status is :proposed { return set_date(lead, turn, edit tx, summary, to) }
+  if summary.status is :proposed { return move_proposal(lead, turn, edit tx, summary, to) }
 
   change = summary.load(edit tx)
   checked = checks.with_move(catalog.load(edit tx).design, change, to.day_number(), today)
-
-  // Either of the two days may have begun during the check.
-  checks.refuse_begun(min(change.starts, to.day_number()), midnight.held_today(lead, edit tx))
-  saved = set_date(lead, turn, edit tx, summary, to)
-  catalog.confirm_saved(edit tx, checked)
-  saved
+  save_checked(lead, turn, edit tx, summary, :move(to), checked)
 }
 
+// A proposal isn't in the design, so there's nothing to check or to read back.
+fn move_proposal(lead: Lead, turn: Turn, edit tx: Tx, summary: Summary, to: Date) -> Summary {
+  proved require summary.status is :proposed
+  claim before set_date(_, _, _, moved, _) { moved.status is :proposed }
+
+  set_date(lead, turn, edit tx, summary, to)
+}
+
+// What a lead has decided to do with a change.
+type Verdict = approve | cancel | move(Date)
+
+// Every decision is saved here. `checked` is the design that passed its check.
 fn save_checked(
   lead: Lead,
   turn: Turn,
   edit tx: Tx,
   summary: Summary,
-  status: Status,
+  verdict: Verdict,
   checked: Design,
 ) -> Summary {
   claim after set_status(_, _, _, _, _) returned _ { catalog.confirm_saved called }
+  claim after set_date(_, _, _, _, _) returned _ { catalog.confirm_saved called }
 
-  // A check may take many seconds, and the change's first day may have begun meanwhile.
-  checks.refuse_begun(summary.starts_on.day_number(), midnight.held_today(lead, edit tx))
-  saved = set_status(lead, turn, edit tx, summary, status)
+  // A check may take many seconds, and the first day that it would alter may have begun meanwhile.
+  starts = summary.starts_on.day_number()
+  first_altered = if verdict is :move(to) { min(starts, to.day_number()) } else { starts }
+  checks.refuse_begun(first_altered, midnight.held_today(lead, edit tx))
+
+  saved = match verdict {
+    :approve => set_status(lead, turn, edit tx, summary, :approved)
+    :cancel => set_status(lead, turn, edit tx, summary, :canceled)
+    :move(to) => set_date(lead, turn, edit tx, summary, to)
+  }
+
   catalog.confirm_saved(edit tx, checked)
   saved
 }

@@ -92,7 +92,7 @@ claim before changes.set_date(_, _, _, summary, to) inside db.change {
 // Each decision is then read back, and compared with a design that passed. Otherwise a route could
 // save two changes that had each been checked without the other.
 claim never uses changes.set_status except [changes.save_checked, changes.reject]
-claim never uses changes.set_date except [changes.move]
+claim never uses changes.set_date except [changes.save_checked, changes.move_proposal]
 
 claim before catalog.confirm_saved(_, expected) inside db.change {
   (any checks.with_change(_, _, _) returned passed { identical(passed, expected) })
