@@ -24,7 +24,8 @@ import ./midnight
 import ./outlook
 import ./parts
 import ./refusals
-import ./watchdog { longest_check, longest_request }
+import ./request_limits { largest_body, longest_check, longest_request }
+import ./watchdog
 
 // These rules cover every route, including any that's added later.
 claim never uses access.changes_to_decide except [changes.set_status, changes.set_date]
@@ -134,7 +135,7 @@ fn main() {
   }
 
   http_config = http.Config {
-    max_body: 1 << 20,
+    max_body: largest_body,
     cpu: longest_check,
     time_limit: longest_request,
     staff_role: Int(Role.admin),

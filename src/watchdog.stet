@@ -6,12 +6,7 @@ import server/db
 import ./access
 import ./database
 import ./midnight
-
-// A check expands every toy for each date on which it changes, inside a transaction. In a large
-// studio, that takes longer than the library's usual limits on CPU time and on an idle transaction.
-pub const longest_check = 20s
-
-pub const longest_request = 30s
+import ./request_limits { longest_check, longest_request }
 
 pub fn run() {
   // This has a connection to itself, since requests that wait for the locks may hold all the
