@@ -6,11 +6,11 @@ import json { Json }
 import keys
 import sql { Row }
 import server/auth
-import server/db { Tx }
 import server/http { SignedIn, Staff }
 import server/row_ids
 import server/tables
 import server/verbs
+import ./locks { Turn }
 
 // ## Callers
 
@@ -82,27 +82,6 @@ pub Lead is verbs.Caller<Text> {
 
     Lead { account: account_in_role(by, :lead) }
   }
-}
-
-// ## Turns
-
-// Transactions that write the design take turns, across all copies of the server. So what one has
-// read in its turn is still true when it commits.
-pub check Turn {}
-
-pub const turn_lock: Sql = "hashtext(current_schema() || ' turn')"
-
-type TurnCount {}
-TurnCount is tables.Shared { name = "turn_count" }
-
-// The turn lasts until the commit. Take it before you read anything.
-pub fn take_turn(edit tx: Tx) -> Turn {
-  // Unlike a row's lock, this one is granted in the order that it was asked for.
-  tx.execute("select pg_advisory_xact_lock({turn_lock})")
-
-  // An older build that's still serving takes its turn by this row alone.
-  tx.must_change("update {TurnCount.rows()} set turns = turns + 1")
-  Turn {}
 }
 
 // ## Tables
@@ -189,6 +168,12 @@ pub fn changes_to_propose(_: Designer, _: Turn) -> sql.Writable<Changes, sql.Eve
 }
 
 pub fn changes_to_decide(_: Lead, _: Turn) -> sql.Writable<Changes, sql.Everyone> { Changes.rows() }
+
+// Only src/locks.stet writes these two, for the sake of older builds.
+pub type TurnCount {}
+TurnCount is tables.Shared { name = "turn_count" }
+
+pub fn turn_count() -> sql.Writable<TurnCount, sql.Everyone> { TurnCount.rows() }
 
 pub type DecisionCount {}
 DecisionCount is tables.Shared { name = "decision_count" }

@@ -15,7 +15,7 @@ import ./calendar { Date }
 import ./catalog { Code }
 import ./design { Quantity }
 import ./lists { PartsList }
-import ./midnight
+import ./locks
 import ./query
 import ./refusals
 
@@ -59,7 +59,8 @@ pub fn Batch.view(self, today: Date) -> BatchView {
 data NewBatch is Json { toy: Code, units: Quantity, planned_for: Date }
 
 fn plan(lead: Lead, edit tx: Tx, new: NewBatch) -> Created<BatchView> {
-  today = midnight.settled_today_in(edit tx)
+  locks.hold_off_decisions(edit tx)
+  today = calendar.today(edit tx)
   known = catalog.load(edit tx)
   error.check(
     known.named(new.toy).kind is :toy,
@@ -114,11 +115,6 @@ fn find_planned(edit tx: Tx, id: Int) -> Batch {
   batch
 }
 
-// Keeps anyone else from finishing or canceling the batch until the commit.
-fn lock(lead: Lead, edit tx: Tx, id: Int) {
-  _ = error.found(tx.find_for_update<Batch>(access.batches_for(lead), id))
-}
-
 fn show(_: SignedIn<Text>, edit tx: Tx, request: http.Request, id: Int) -> BatchView {
   query.allow_only(request, [])
   find(edit tx, id).view(calendar.today(edit tx))
@@ -133,7 +129,7 @@ fn show_list(_: SignedIn<Text>, request: http.Request, id: Int) -> PartsList {
   }
 
   query.allow_only(request, [])
-  today = midnight.settled_today()
+  today = locks.settled_today()
   db.snapshot(tx => list_of(edit tx, id, today))
 }
 
@@ -141,7 +137,7 @@ fn show_list(_: SignedIn<Text>, request: http.Request, id: Int) -> PartsList {
 spec fn is_list_to_build(shown: PartsList, batch: Batch) -> Bool {
   shown.assembly == batch.toy
     and shown.units == batch.units
-    and (any midnight.settled_today() returned today {
+    and (any locks.settled_today() returned today {
       shown.on.day_number() == max(batch.planned_for.day_number(), today.day_number())
     })
     and any catalog.load(_, ready_for) returned known {
@@ -169,10 +165,11 @@ data Built is Json { built_on: Date }
 fn finish(lead: Lead, edit tx: Tx, id: Int, built: Built) -> BatchView {
   // What's stored is the exact list for the batch's toy and units, on a day that has begun.
   claim if succeeds { store_list called }
+  claim before calendar.today(_) { locks.hold_off_decisions returned _ }
   claim before store_list(_, _, batch_id, stored) {
     batch_id == id
       and stored.on == built.built_on
-      and (any midnight.settled_today_in(_) returned settled { stored.on <= settled })
+      and (any calendar.today(_) returned date { stored.on <= date })
       and any find_planned(_, found_id) returned found {
         found_id == batch_id and stored.assembly == found.toy and stored.units == found.units
       }
@@ -185,8 +182,9 @@ fn finish(lead: Lead, edit tx: Tx, id: Int, built: Built) -> BatchView {
   }
 
   built_on = built.built_on
-  today = midnight.settled_today_in(edit tx)
-  lock(lead, edit tx, id)
+  locks.hold_off_decisions(edit tx)
+  today = calendar.today(edit tx)
+  locks.take_batch(lead, edit tx, id)
   batch = find_planned(edit tx, id)
   if not (batch.entered_on <= built_on <= today) {
     fail error.conflict(
@@ -212,7 +210,7 @@ fn store_list(lead: Lead, edit tx: Tx, id: Int, used: PartsList) {
 }
 
 fn cancel(lead: Lead, edit tx: Tx, id: Int) -> BatchView {
-  lock(lead, edit tx, id)
+  locks.take_batch(lead, edit tx, id)
   _ = find_planned(edit tx, id)
   canceled = row.required(
     tx.execute_one<Batch>(

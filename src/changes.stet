@@ -10,12 +10,12 @@ import server/owned
 import server/row
 import server/row_ids { Id }
 import server/verbs { Verbs }
-import ./access { Changes, Designer, Lead, Turn }
+import ./access { Changes, Designer, Lead }
 import ./calendar { Date }
 import ./catalog { Catalog, Code, Name, PositionName, RevisionRow }
 import ./checks
 import ./design { Action, Change, Design, Quantity }
-import ./midnight
+import ./locks { Turn }
 import ./query
 import ./refusals
 
@@ -86,7 +86,7 @@ fn propose(designer: Designer, edit tx: Tx, new: Proposal) -> Created<Summary> {
   }
 
   error.check(not new.substitutions.is_empty(), "a change needs a substitution", code: "bad_change")
-  turn = access.take_turn(edit tx)
+  turn = locks.take_turn(edit tx)
   checks.refuse_begun(new.starts_on.day_number(), calendar.today(edit tx))
   known = catalog.load(edit tx)
 
@@ -217,7 +217,7 @@ pub fn Summary.load(self, edit tx: Tx) -> Change {
 
 // Approvals take turns, so of two at once, the second is checked with the first.
 fn approve(lead: Lead, edit tx: Tx, id: Int) -> Summary {
-  turn = access.take_turn(edit tx)
+  turn = locks.take_turn(edit tx)
   summary = find(edit tx, id)
   summary.check_status(:proposed)
   change = summary.load(edit tx)
@@ -227,7 +227,7 @@ fn approve(lead: Lead, edit tx: Tx, id: Int) -> Summary {
 }
 
 fn cancel(lead: Lead, edit tx: Tx, id: Int) -> Summary {
-  turn = access.take_turn(edit tx)
+  turn = locks.take_turn(edit tx)
   summary = find(edit tx, id)
   summary.check_status(:approved)
   change = summary.load(edit tx)
@@ -238,7 +238,7 @@ fn cancel(lead: Lead, edit tx: Tx, id: Int) -> Summary {
 fn reject(lead: Lead, edit tx: Tx, id: Int) -> Summary {
   claim before set_status(_, _, _, _, status) { status is :rejected }
 
-  turn = access.take_turn(edit tx)
+  turn = locks.take_turn(edit tx)
   summary = find(edit tx, id)
   summary.check_status(:proposed)
   set_status(lead, turn, edit tx, summary, :rejected)
@@ -249,7 +249,7 @@ data Move is Json { starts_on: Date }
 // Moving an approved change alters the design, so that's checked as any other decision is.
 fn move(lead: Lead, edit tx: Tx, id: Int, wanted: Move) -> Summary {
   to = wanted.starts_on
-  turn = access.take_turn(edit tx)
+  turn = locks.take_turn(edit tx)
   summary = find(edit tx, id)
   summary.check_open()
   today = calendar.today(edit tx)
@@ -288,7 +288,7 @@ fn save_checked(
   // A check may take many seconds, and the first day that it would alter may have begun meanwhile.
   starts = summary.starts_on.day_number()
   first_altered = if verdict is :move(to) { min(starts, to.day_number()) } else { starts }
-  checks.refuse_begun(first_altered, midnight.held_today(lead, edit tx))
+  checks.refuse_begun(first_altered, locks.held_today(lead, edit tx))
 
   saved = match verdict {
     :approve => set_status(lead, turn, edit tx, summary, :approved)

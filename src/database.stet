@@ -4,7 +4,7 @@ import server/db_rules
 import server/idempotency_sql
 import ./access
 
-// Writes wait for locks, as src/main.stet claims. At a stricter level, one that had waited would be
+// Writes wait for the locks in src/locks.stet. At a stricter level, one that had waited would be
 // run again, and could go on losing to others until it failed.
 pub fn open() -> db.Database {
   db.open_from_settings(db.all_read_committed(), plain: db.plain_of<Migrations>)
@@ -87,8 +87,10 @@ pub Migrations is db.Schema {
         """,
     ),
 
-    // What a lead approves is what was proposed, whole, and it stays that way.
+    // This is dropped below, since a change can be moved. See move_alters_only_the_date.
     db_rules.on_update("change_keeps_its_date", "change", "new.starts_on = old.starts_on"),
+
+    // The substitutions that a lead approves are those that were proposed, and they stay that way.
     db_rules.on_insert(
       "substitution_is_proposed",
       "substitution",
@@ -137,8 +139,9 @@ pub Migrations is db.Schema {
     db_rules.on_update("built_list_is_fixed", "built_list", "false"),
     db_rules.on_delete("built_list_is_kept", "built_list", "false"),
 
-    // A change is decided once, and only an approval can be taken back.
     db_rules.on_insert("change_begins_proposed", "change", "new.status = 'proposed'"),
+
+    // This is dropped below, where change_is_decided_or_moved takes its place.
     db_rules.on_update(
       "change_moves_forward",
       "change",
@@ -170,6 +173,8 @@ pub Migrations is db.Schema {
     // the transaction that wrote it.
     db_rules.on_update("part_is_fixed", "part", "false"),
     db_rules.on_delete("part_is_kept", "part", "false"),
+
+    // This is dropped below, where original_is_entered_with_its_assembly takes its place.
     db_rules.on_insert(
       "position_is_entered_with_its_assembly",
       "recipe_position",
@@ -193,8 +198,7 @@ pub Migrations is db.Schema {
         """,
     ),
 
-    // This goes by when the transaction began. src/midnight.stet covers one that runs past
-    // midnight.
+    // This goes by when the transaction began. src/locks.stet covers one that runs past midnight.
     db_rules.on_update(
       "begun_change_is_final",
       "change",
@@ -205,7 +209,8 @@ pub Migrations is db.Schema {
       message: "that change's first day has already begun",
     ),
 
-    // src/midnight.stet uses this table's one row as a lock.
+    // Older builds used the one row in each of these two tables as a lock. src/locks.stet still
+    // updates them, but only so that such a build waits for this one.
     db.step(
       "create_decision_count",
       """
@@ -213,8 +218,6 @@ pub Migrations is db.Schema {
         insert into decision_count values (1, 0)
         """,
     ),
-
-    // So does access.take_turn with this one's.
     db.step(
       "create_turn_count",
       """
@@ -297,7 +300,8 @@ pub Migrations is db.Schema {
     ),
     db_rules.drop("position_is_entered_with_its_assembly"),
 
-    // An update of a change either decides it or moves it, and never does both.
+    // A change is decided once, and only an approval can be taken back. An update either decides
+    // it or moves it, and never does both.
     db.step("add_moved_by", "alter table change add column moved_by bigint references account"),
     db_rules.on_update(
       "change_is_decided_or_moved",

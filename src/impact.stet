@@ -13,7 +13,7 @@ import ./checks
 import ./design { Change, Day, Design, Quantity, end_of_time }
 import ./expansion { held, is_listable, max_lines }
 import ./lists
-import ./midnight
+import ./locks
 import ./outlook { Outlook, outlook_of }
 import ./presence
 import ./query
@@ -132,7 +132,7 @@ fn load(edit tx: Tx, id: Int, today: Date) -> Subject {
 // In a large studio this takes seconds, so it's computed beside the other requests.
 fn show(_: SignedIn<Text>, request: http.Request, id: Int) -> Impact {
   query.allow_only(request, [])
-  today = midnight.settled_today()
+  today = locks.settled_today()
   subject = db.snapshot(tx => load(edit tx, id, today))
   request.compute(() => impact_of(subject, today))
 }

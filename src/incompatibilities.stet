@@ -11,6 +11,7 @@ import server/verbs { Verbs }
 import ./access { Designer, Incompatibilities }
 import ./calendar
 import ./catalog { Code, Remark }
+import ./locks
 import ./query
 
 pub fn add_routes(edit router: http.Router<Text>) {
@@ -36,7 +37,7 @@ Incompatibility is Json { writes_null = true }
 // This is a finding and not a choice, so it's recorded even if it makes a toy unbuildable.
 fn record(designer: Designer, edit tx: Tx, new: NewIncompatibility) -> Created<Incompatibility> {
   error.check(new.first != new.second, "name two different parts", code: "same_part")
-  turn = access.take_turn(edit tx)
+  turn = locks.take_turn(edit tx)
   known = catalog.load(edit tx)
   known.check_component(new.first)
   known.check_component(new.second)
@@ -76,7 +77,7 @@ fn list(
 }
 
 fn retract(designer: Designer, edit tx: Tx, id: Int) {
-  turn = access.take_turn(edit tx)
+  turn = locks.take_turn(edit tx)
   today = calendar.today(edit tx)
   tx.must_change("""
     update {access.incompatibilities_for(designer, turn)}

@@ -10,7 +10,7 @@ import ./costs { UnitCost }
 import ./design { Day, Design, Pair, Quantity, end_of_time }
 import ./expansion { Unlistable, held, is_listable, max_lines }
 import ./faults { has_clash }
-import ./midnight
+import ./locks
 import ./query
 import ./refusals
 
@@ -176,7 +176,7 @@ fn show_list(_: SignedIn<Text>, request: http.Request, code: Str, wanted: Wanted
   }
 
   query.allow_only(request, ["on", "units"])
-  today = midnight.settled_today()
+  today = locks.settled_today()
   db.snapshot(tx => {
     known = catalog.load(edit tx)
     if known.design.recipe(code).is_empty() {

@@ -20,7 +20,7 @@ import ./checks
 import ./design { Change, Design }
 import ./incompatibilities
 import ./lists
-import ./midnight
+import ./locks
 import ./outlook
 import ./parts
 import ./refusals
@@ -29,23 +29,27 @@ import ./watchdog
 
 // These rules cover every route, including any that's added later.
 claim never uses access.changes_to_decide except [changes.set_status, changes.set_date]
+claim never uses access.turn_count except [locks.take_turn]
 
-// A write locks what it goes by before it reads it, so that it's still true at the commit. These
-// speak of its first lock, since it's run again after a deadlock.
-claim before access.take_turn(_) inside db.change {
-  access.take_turn returned _ or (catalog.load never called and changes.find never called)
+// A write takes each lock before it reads what that lock protects (src/locks.stet). If Postgres
+// finds a deadlock, `db.change` undoes the write and runs it again, but a claim still sees the
+// reads of the try that was undone. So these three only apply the first time that their lock is
+// taken.
+claim before locks.take_turn(_) inside db.change {
+  locks.take_turn returned _ or (catalog.load never called and changes.find never called)
 }
 
-claim before midnight.settled_today_in(_) inside db.change {
-  midnight.settled_today_in called or catalog.load never called
+claim before locks.hold_off_decisions(_) inside db.change {
+  locks.hold_off_decisions called or catalog.load never called
 }
 
-claim before batches.lock(_, _, _) inside db.change {
-  batches.lock returned _ or batches.find never called
+claim before locks.take_batch(_, _, _) inside db.change {
+  locks.take_batch returned _ or batches.find never called
 }
 
+// A write that loads the design only touches a batch while it holds off decisions.
 claim before access.batches_for(_) inside db.change {
-  catalog.load never called or midnight.settled_today_in returned _
+  catalog.load never called or locks.hold_off_decisions returned _
 }
 
 // A change is approved only once its own substitutions have passed their check, against the whole
@@ -70,7 +74,7 @@ claim before changes.set_status(_, _, _, summary, status) inside db.change {
 
 // Neither is saved unless the change's first day is still to come, by the date under the lock.
 claim before changes.set_status(_, _, _, summary, status) inside db.change {
-  status is :rejected or any midnight.held_today(_, _) returned today {
+  status is :rejected or any locks.held_today(_, _) returned today {
     today.day_number() < summary.starts_on.day_number()
   }
 }
@@ -85,7 +89,7 @@ claim before changes.set_date(_, _, _, summary, to) inside db.change {
 
 // Both its old day and its new one have to be still to come, by the date under the lock.
 claim before changes.set_date(_, _, _, summary, to) inside db.change {
-  summary.status is :proposed or any midnight.held_today(_, _) returned today {
+  summary.status is :proposed or any locks.held_today(_, _) returned today {
     today.day_number() < summary.starts_on.day_number() and today.day_number() < to.day_number()
   }
 }

@@ -11,7 +11,7 @@ import ./calendar { Date }
 import ./catalog { Code, Kind, Name, Part, PositionName }
 import ./checks
 import ./design { Quantity }
-import ./midnight
+import ./locks
 import ./query
 
 pub fn add_routes(edit router: http.Router<Text>) {
@@ -40,7 +40,7 @@ fn add_part(designer: Designer, edit tx: Tx, new: NewPart) -> Created<Part> {
     code: "bad_recipe",
   )
 
-  turn = access.take_turn(edit tx)
+  turn = locks.take_turn(edit tx)
   known = catalog.load(edit tx)
   for line in new.recipe { known.check_component(line.part) }
 
@@ -94,7 +94,7 @@ data PartOnDay is Json { code: Text, name: Text, kind: Kind, on: Date, recipe: L
 
 fn show_part(_: SignedIn<Text>, request: http.Request, code: Str, wanted: OnDay) -> PartOnDay {
   query.allow_only(request, ["on"])
-  today = midnight.settled_today()
+  today = locks.settled_today()
   known = db.snapshot(tx => catalog.load(edit tx))
   part = known.parts.get(code) else fail error.not_found()
   on = wanted.on else today

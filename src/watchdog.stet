@@ -5,7 +5,7 @@ import tasks
 import server/db
 import ./access
 import ./database
-import ./midnight
+import ./locks
 import ./request_limits { longest_check, longest_request }
 
 pub fn run() {
@@ -36,7 +36,7 @@ fn end_stalled() {
         or own.query_start - holder.xact_start > {longest_request})
       and holder.pid in (
         select pid from pg_locks where locktype = 'advisory'
-          and objid in ({access.turn_lock}::oid, {midnight.lock}::oid))
+          and objid in ({locks.advisory_keys}))
     """)
 
   if ended.has(true) {
