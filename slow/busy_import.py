@@ -7,7 +7,7 @@ import collections, itertools, pathlib, sys, time
 from concurrent.futures import ThreadPoolExecutor
 
 sys.path.append(str(pathlib.Path(__file__).resolve().parent.parent / "test"))
-from studio import add_motor, add_toys, call, day, designer, lead, ok, open_studio, propose
+from studio import add, add_motor, add_toys, call, day, lead, ok, open_studio, propose
 
 numbers = itertools.count()
 
@@ -24,7 +24,7 @@ def import_until(is_done, copy):
     statuses = {}
     while not is_done():
         code = f"NEW-{next(numbers)}"
-        statuses[code] = call(designer, "POST", "/parts", {"code": code, "name": code, "kind": "bought"}, copy)[0]
+        statuses[code] = add("bought", code, copy=copy)[0]
     return statuses
 
 

@@ -7,24 +7,23 @@ import contextlib, itertools, pathlib, signal, sys, time
 from concurrent.futures import ThreadPoolExecutor
 
 sys.path.append(str(pathlib.Path(__file__).resolve().parent.parent / "test"))
-from studio import add_motor, call, day, designer, lead, must_add, ok, open_studio, propose
+from studio import add, add_motor, call, day, lead, must_add, ok, open_studio, propose
 
 numbers = itertools.count(200)
 
 
 def add_part(copy):
-    code = f"NEW-{next(numbers)}"
-    return call(designer, "POST", "/parts", {"code": code, "name": code, "kind": "bought"}, copy)[0]
+    return add("bought", f"NEW-{next(numbers)}", copy=copy)[0]
 
 
 def add_crabs():
     """Their positions are more than a socket's buffers hold, so Postgres has to wait to send them."""
-    recipe = [{"position": "motor", "part": "MOTOR", "quantity": 1}]
+    lines = {"motor": ("MOTOR", 1)}
     for at in range(1, 100):
         must_add("bought", f"SHELL-SCREW-{at:04}")
-        recipe.append({"position": f"shell screw {at}", "part": f"SHELL-SCREW-{at:04}", "quantity": 1})
+        lines[f"shell screw {at}"] = f"SHELL-SCREW-{at:04}", 1
     for at in range(1, 1_001):
-        ok(designer, "POST", "/parts", {"code": f"WALKING-CRAB-{at:04}", "name": "Crab", "kind": "toy", "recipe": recipe})
+        must_add("toy", f"WALKING-CRAB-{at:04}", lines, name="Crab")
 
 
 @contextlib.contextmanager

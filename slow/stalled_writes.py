@@ -7,17 +7,17 @@ The gate doesn't run this.
 import pathlib, sys
 
 sys.path.append(str(pathlib.Path(__file__).resolve().parent.parent / "test"))
-from relay import Relay
-from studio import add_motor, day, designer, expect_brief_hold_up, lead, ok, open_studio, propose
+from relay import Relay, expect_brief_hold_up
+from studio import add_motor, day, lead, must_add, ok, open_studio, propose
 
 POSITION = "螺" * 36
 
 
 def add_giants():
     """Their positions are more than a socket's buffers hold, so Postgres has to wait to send them."""
-    recipe = [{"position": f"{POSITION}{at}", "part": "B0", "quantity": 1} for at in range(999)]
+    lines = {f"{POSITION}{at}": ("B0", 1) for at in range(999)}
     for at in range(150):
-        ok(designer, "POST", "/parts", {"code": f"GIANT-{at}", "name": "Giant", "kind": "toy", "recipe": recipe}, 1)
+        must_add("toy", f"GIANT-{at}", lines, name="Giant", copy=1)
 
 
 relay = Relay()

@@ -1,5 +1,9 @@
 """Stands between one server and the database, and makes that server look frozen from an exact byte."""
-import contextlib, os, socket, threading, urllib.parse
+import contextlib, itertools, os, socket, threading, time, urllib.parse
+from concurrent.futures import ThreadPoolExecutor
+from studio import buyer, call, day, lead, propose
+
+spare_days = itertools.count(1_000)
 
 
 def spawn(work, *args):
@@ -52,3 +56,18 @@ class Relay:
         finally:
             self.stalled.clear()
             self.resumed.set()
+
+
+def expect_brief_hold_up(relay, direction, mark, request, readers=0):
+    """Stalls a request on the first copy, and has the second approve a change, which needs both locks."""
+    change = propose(day(next(spare_days)), [("MOTOR", "p1", "B1", 1)], copy=1)
+    with ThreadPoolExecutor(1 + readers) as pool, relay.stalling(direction, mark):
+        pool.submit(call, *request)
+        assert relay.stalled.wait(20)
+        for _ in range(readers):
+            pool.submit(call, buyer, "GET", "/parts/MOTOR/list", None, 1)
+        began = time.monotonic()
+        status = call(lead, "POST", f"/changes/{change}/approve", None, 1)[0]
+        took = time.monotonic() - began
+    print(f"{took:6.3f} s  {status}, behind {request[2]}, which was {direction}", flush=True)
+    assert status == 200 and 15 < took < 25

@@ -1,7 +1,7 @@
 #!/usr/bin/env python3
 """Stalls one server partway through sending a write, and expects the other's to go on after 20 s."""
-from relay import Relay
-from studio import add_motor, day, designer, expect_brief_hold_up, lead, ok, open_studio, propose
+from relay import Relay, expect_brief_hold_up
+from studio import add_motor, day, designer, lead, ok, open_studio, propose
 
 relay = Relay()
 with open_studio(first_database=relay.url):

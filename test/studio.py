@@ -1,5 +1,5 @@
 """Helpers for the scripts, which run two copies of the built server on one database."""
-import contextlib, datetime, itertools, json, os, subprocess, time, urllib.error, urllib.request
+import contextlib, datetime, json, os, subprocess, time, urllib.error, urllib.request
 from concurrent.futures import ThreadPoolExecutor
 
 ADMIN = "a token that is only for this script"
@@ -8,7 +8,6 @@ FIRST_DAY = datetime.date.today() + datetime.timedelta(days=10)
 
 admin, designer, buyer, lead = "admin", "designer", "buyer", "lead"
 tokens = {admin: ADMIN}
-spare_days = itertools.count(1_000)
 
 
 def day(number):
@@ -56,13 +55,15 @@ def hire(role):
     tokens[role] = ok(admin, "POST", f"/accounts/{account['id']}/token")["token"]
 
 
-def add(kind, code, lines=()):
-    recipe = [{"position": f"p{at}", "part": part, "quantity": n} for at, (part, n) in enumerate(lines)]
-    return call(designer, "POST", "/parts", {"code": code, "name": code, "kind": kind, "recipe": recipe})
+def add(kind, code, lines=(), name=None, copy=0):
+    """Each line is a part and a quantity. A dict names their positions, and a list's are p0, p1 and so on."""
+    named = lines if isinstance(lines, dict) else {f"p{at}": line for at, line in enumerate(lines)}
+    recipe = [{"position": position, "part": part, "quantity": n} for position, (part, n) in named.items()]
+    return call(designer, "POST", "/parts", {"code": code, "name": name or code, "kind": kind, "recipe": recipe}, copy)
 
 
-def must_add(*part):
-    status, body = add(*part)
+def must_add(*part, **options):
+    status, body = add(*part, **options)
     assert status == 201, (part[:2], status, body)
 
 
@@ -97,21 +98,6 @@ def add_toys(count):
     """Each has the motor and 38 bought parts, which makes 100 lines."""
     for toy in range(count):
         must_add("toy", f"TOY-{toy}", [("MOTOR", 2)] + [(f"B{60 + (toy + at) % 900}", 1) for at in range(38)])
-
-
-def expect_brief_hold_up(relay, direction, mark, request, readers=0):
-    """Stalls a request on the first copy, and has the second approve a change, which needs both locks."""
-    change = propose(day(next(spare_days)), [("MOTOR", "p1", "B1", 1)], copy=1)
-    with ThreadPoolExecutor(1 + readers) as pool, relay.stalling(direction, mark):
-        pool.submit(call, *request)
-        assert relay.stalled.wait(20)
-        for _ in range(readers):
-            pool.submit(call, buyer, "GET", "/parts/MOTOR/list", None, 1)
-        began = time.monotonic()
-        status = call(lead, "POST", f"/changes/{change}/approve", None, 1)[0]
-        took = time.monotonic() - began
-    print(f"{took:6.3f} s  {status}, behind {request[2]}, which was {direction}", flush=True)
-    assert status == 200 and 15 < took < 25
 
 
 @contextlib.contextmanager
