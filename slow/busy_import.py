@@ -7,7 +7,7 @@ import collections, itertools, pathlib, sys, time
 from concurrent.futures import ThreadPoolExecutor
 
 sys.path.append(str(pathlib.Path(__file__).resolve().parent.parent / "test"))
-from studio import add, add_motor, add_toys, call, day, lead, ok, open_studio, propose
+from studio import add, add_motor, add_toys, approval, call, day, lead, ok, open_studio, propose
 
 numbers = itertools.count()
 
@@ -16,7 +16,7 @@ def approve_each(changes):
     statuses = []
     for change in changes:
         time.sleep(0.5)
-        statuses.append(call(lead, "POST", f"/changes/{change}/approve")[0])
+        statuses.append(call(*approval(change))[0])
     return statuses
 
 

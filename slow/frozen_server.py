@@ -7,7 +7,7 @@ import contextlib, itertools, pathlib, signal, sys, time
 from concurrent.futures import ThreadPoolExecutor
 
 sys.path.append(str(pathlib.Path(__file__).resolve().parent.parent / "test"))
-from studio import add, add_motor, call, day, lead, must_add, ok, open_studio, propose
+from studio import add, add_motor, approval, call, day, lead, must_add, ok, open_studio, propose
 
 numbers = itertools.count(200)
 
@@ -39,7 +39,7 @@ def freeze_an_approval(server, after, waiting, limit):
     on = next(numbers)
     change = propose(day(on), [("MOTOR", "p1", "B1", on), ("MOTOR", "p2", "B2", on)])
     with ThreadPoolExecutor(1 + waiting) as pool:
-        approval = pool.submit(call, lead, "POST", f"/changes/{change}/approve")
+        reply = pool.submit(call, *approval(change))
         for _ in range(waiting):
             time.sleep(0.005)
             pool.submit(add_part, 0)
@@ -55,7 +55,7 @@ def freeze_an_approval(server, after, waiting, limit):
     status = ok(lead, "GET", f"/changes/{change}")["status"]
     started = [line["quantity"] == on for line in ok(lead, "GET", f"/parts/MOTOR?on={day(on)}")["recipe"][1:3]]
     assert (status, started) in [("approved", [True, True]), ("proposed", [False, False])]
-    assert status == "approved" or approval.result()[0] != 200
+    assert status == "approved" or reply.result()[0] != 200
 
 
 with open_studio() as servers:

@@ -7,7 +7,7 @@ more than Postgres will hash for a subquery. It needs psql, and the gate doesn't
 import os, pathlib, subprocess, sys
 
 sys.path.append(str(pathlib.Path(__file__).resolve().parent.parent / "test"))
-from studio import day, lead, must_add, open_studio, propose, timed
+from studio import approval, day, lead, must_add, open_studio, propose, timed
 
 HISTORY = [
     f"insert into change (title, starts_on, proposed_by) select 'Old', date '{day(0)}' + n, 2 from generate_series(1, 300) n",
@@ -23,5 +23,5 @@ with open_studio():
 
     must_add("assembly", "MOTOR", [("B0", 1)])
     propose(day(0), adds=[("MOTOR", f"q{at}", "B1", 1) for at in range(11_500)])
-    timed(lead, "POST", f"/changes/{propose(day(0), adds=[('MOTOR', 'key', 'B1', 1)])}/approve")
+    timed(*approval(propose(day(0), adds=[("MOTOR", "key", "B1", 1)])))
     assert len(timed(lead, "GET", f"/parts/MOTOR/list?on={day(0)}")["parts"]) == 2

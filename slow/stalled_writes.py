@@ -8,7 +8,7 @@ import pathlib, sys
 
 sys.path.append(str(pathlib.Path(__file__).resolve().parent.parent / "test"))
 from relay import Relay, expect_brief_hold_up
-from studio import add_motor, day, lead, must_add, ok, open_studio, propose
+from studio import add_motor, approval, day, lead, must_add, ok, open_studio, propose
 
 POSITION = "螺" * 36
 
@@ -25,14 +25,14 @@ with open_studio(first_database=relay.url):
     add_motor(0)
     add_giants()
     plan = lead, "POST", "/batches", {"toy": "GIANT-0", "units": 1, "planned_for": day(0)}
-    approval = lead, "POST", f"/changes/{propose(day(0), [('MOTOR', 'p2', 'B2', 1)])}/approve"
+    change = propose(day(0), [("MOTOR", "p2", "B2", 1)])
 
     def finish():
         batch = ok(*plan, 1)
         return lead, "POST", f"/batches/{batch['id']}/finish", {"built_on": batch["entered_on"]}
 
     for stall in [
-        ("reading", POSITION, approval),
+        ("reading", POSITION, approval(change)),
         ("reading", POSITION, plan),
         ("reading", POSITION, finish()),
         ("reading", "Giant", finish()),  # These rows do fit, so the transaction is left idle.

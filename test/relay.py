@@ -1,7 +1,7 @@
 """Stands between one server and the database, and makes that server look frozen from an exact byte."""
 import contextlib, itertools, os, socket, threading, time, urllib.parse
 from concurrent.futures import ThreadPoolExecutor
-from studio import buyer, call, day, lead, propose
+from studio import approval, buyer, call, day, propose
 
 spare_days = itertools.count(1_000)
 
@@ -67,7 +67,7 @@ def expect_brief_hold_up(relay, direction, mark, request, readers=0):
         for _ in range(readers):
             pool.submit(call, buyer, "GET", "/parts/MOTOR/list", None, 1)
         began = time.monotonic()
-        status = call(lead, "POST", f"/changes/{change}/approve", None, 1)[0]
+        status = call(*approval(change), copy=1)[0]
         took = time.monotonic() - began
     print(f"{took:6.3f} s  {status}, behind {request[2]}, which was {direction}", flush=True)
     assert status == 200 and 15 < took < 25

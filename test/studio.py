@@ -1,6 +1,5 @@
 """Helpers for the scripts, which run two copies of the built server on one database."""
 import contextlib, datetime, json, os, subprocess, time, urllib.error, urllib.request
-from concurrent.futures import ThreadPoolExecutor
 
 ADMIN = "a token that is only for this script"
 PORTS = [int(os.environ["PORT"]), int(os.environ["PORT"]) + 1]
@@ -79,19 +78,24 @@ def propose(starts_on, swaps=(), adds=(), removes=(), copy=0):
     return ok(designer, "POST", "/changes", body, copy)["id"]
 
 
-def approve_at_once(ids):
-    def approve(at):
-        return call(lead, "POST", f"/changes/{ids[at]}/approve", None, at % 2)[0]
+def approval(change):
+    """This and `move` return a request, for `call`, `ok` or `timed`."""
+    return lead, "POST", f"/changes/{change}/approve", None
 
-    with ThreadPoolExecutor(len(ids)) as pool:
-        return sorted(pool.map(approve, range(len(ids))))
+
+def move(change, to):
+    return lead, "POST", f"/changes/{change}/move", {"starts_on": day(to)}
+
+
+def approved(change, copy=0):
+    return ok(*approval(change), copy)["id"]
 
 
 def add_motor(dates):
     """It has 60 parts, and changes on each of that many dates."""
     must_add("assembly", "MOTOR", [(f"B{at}", 2) for at in range(60)])
     for number in range(dates):
-        ok(lead, "POST", f"/changes/{propose(day(number + 1), [('MOTOR', 'p0', 'B0', number + 3)])}/approve")
+        approved(propose(day(number + 1), [("MOTOR", "p0", "B0", number + 3)]))
 
 
 def add_toys(count):
