@@ -1,30 +1,19 @@
 # Windup toy design changes
 
-An HTTP service, on Postgres, that keeps a toy studio's parts lists and the dated changes to them. It gives any toy's parts and costs for any day, refuses a change that would put incompatible parts in one toy on any date, and shows which planned batches a change touches.
+This is an HTTP service for a toy studio whose windup toys share motors. It keeps the toys' parts lists, and the dated changes to them, in Postgres. Designers propose changes and record which parts can't work together, buyers enter costs, and a production lead approves changes and plans batches.
 
-A toy or an assembly has a *recipe* of named *positions*, each holding so many of one part. A *substitution* has an `action`: `replace`, the default, puts another part or quantity in a position, `add` puts in a new position, and `remove` takes one out. A *change* is a set of linked substitutions with one start date. NOTES.md has the finer rules.
+The service gives any toy's parts and costs for any day. It refuses a change that would put incompatible parts in one toy on any date, and it shows which planned batches a change touches.
 
-A substitution *fits* if, on the day before it starts, its position is absent for an `add`, and present for a `replace` or a `remove`. An approval, a move or a cancellation is refused if it would leave any approved substitution that doesn't fit (`position_exists` or `position_absent`), or a recipe with no position (`empty_recipe`). So **a later change may have to be canceled first.** If a gear is to be replaced in April, it can't be removed in March until that change is canceled. A misfit's `details` name its `change`.
+## Trying it
+You need Stet, Postgres 14 or later, and curl 7.82 or later. In this folder, these commands start the service at http://127.0.0.1:8080, with a development database of its own:
 
-A lead can *move* a proposed or an approved change to any day after today. It keeps its number and its status, and `moved_by` shows who last moved it, or null. Moving an approved change is checked, with the same codes as an approval, and is `too_late` once its first day has begun. So **a change that relies on it may have to be moved first.** Nor can it go past another approved change that names one of its positions, in either direction. That's `out_of_order`, whose `details` give the other `change`, its day as `on`, and a shared `assembly` and `position`.
-
-A link binds only its own change. If a spring and a gear are linked for April, another change can still bring in that spring alone in March. **To keep two parts apart in every change, record them as incompatible.**
-
-A batch is *overdue* while it's still planned and its `planned_for` is before today. It then counts as planned for today, in its list and in impacts, though `planned_for` stays as it was entered. Every batch is shown with `overdue`, true or false. Finishing a batch stores the list for its `built_on`. We can't know which printout was used, so **read the list on the day of the build.**
-
-A recorded incompatibility is a *finding*. Any designer may retract any finding, and it then counts for nothing. It stays on record with `retracted_by` and `retracted_on`, which are null while it stands, and its pair can be recorded again as a new finding.
-
-## Running it
-Postgres 14 or later has to be installed. This serves a development database at http://127.0.0.1:8080:
-
-    export ADMIN_TOKEN=$(openssl rand -hex 16)
+    export ADMIN_TOKEN=a-token-only-for-trying-it
     stet run
 
-`stet release` builds it into out/. That needs `ADMIN_TOKEN` and `DATABASE_URL`, and also reads `HOST`, `PORT` and `HOSTS`. Several copies can share a database. Have them sign in to it as the same user, so that one can free another's locks. Stop any build from before substitutions had actions before you upgrade, since it would take an `add` for a `replace`, or fail. One from before retractions were kept would also take a retracted finding for a standing one. Neither will start on an upgraded database.
-
-In another shell with the same `ADMIN_TOKEN`, try a spring that's too strong for the old gear:
+Once it's listening, run the commands below in another shell. They expect the database to be empty, as it is the first time. They enter a crab with two motors, and then try a new spring that's too strong for the old gear.
 
 ```sh
+ADMIN_TOKEN=a-token-only-for-trying-it
 api() { token=$1 path=$2; shift 2; curl -s "127.0.0.1:8080$path" -H "Authorization: Bearer $token" "$@"; echo; }
 hire() {
   id=$(api $ADMIN_TOKEN /accounts --json "{\"name\":\"$1\",\"role\":\"$2\"}" | tr -dc 0-9)
@@ -53,7 +42,7 @@ api $lead /changes/2/approve -X POST   # approved
 api $lead /batches/1/list              # 3000 of GEAR-2 and 1000 of SPRING-2, for 140 yuan
 ```
 
-Then have the motor lose its gears and gain a washer:
+A change can also add and remove positions. Here the motor loses its gears and gains a washer:
 
 ```sh
 api $designer /parts --json '{"code":"WASHER","name":"Washer","kind":"bought"}'
@@ -74,6 +63,20 @@ api $lead /changes/2/move --json '{"starts_on":"2040-05-08"}'   # still change 2
 api $lead /changes/2/move --json '{"starts_on":"2040-05-22"}'   # refused: the gear is gone by then
 ```
 
+## How it works
+A toy or an assembly has a *recipe* of named *positions*, and each position holds so many of one part. A *substitution* alters one position, as its `action` says. A `replace`, which is the default, puts in another part or quantity, an `add` makes a new position, and a `remove` takes one out. A *change* is a set of linked substitutions with one start date.
+
+A *finding* records that two parts are incompatible, and it *stands* until it's retracted. A toy that holds both parts has a *clash*, and can't be built. The *design* is all the recipes, standing findings and approved substitutions.
+
+A *decision* is an approval, a cancellation, or a *move* of an approved change to another day. Each one is checked against every day from today on. It's refused if it would cause a clash, an empty recipe or a *misfit*, which is an `add` of a position that's already there, or a `replace` or a `remove` of one that isn't.
+
+A *batch* is so many units of one toy, planned for one day. Its list follows the design until the batch is finished, and is then stored.
+
+NOTES.md has the finer rules, but these three are worth knowing from the start:
+- **To keep two parts apart in every change, record them as incompatible.** A link binds only its own change. If a spring and a gear are linked for April, another change can still bring in that spring alone in March.
+- **A later change may have to be canceled or moved first.** If a gear is to be replaced in April, it can't be removed in March until that change is canceled.
+- **Read a batch's list on the day of the build.** Finishing a batch stores the list for its `built_on`, since the service can't know which printout was used.
+
 ## Routes
 Every route but `/healthz` needs a bearer token. Anyone who has one may read everything.
 
@@ -92,7 +95,7 @@ Every route but `/healthz` needs a bearer token. Anyone who has one may read eve
 | lead | `POST /batches/:id/finish` | `built_on` |
 | lead | `POST /batches/:id/cancel` | |
 
-| Read | Shows |
+| Read | What it shows |
 |-|-|
 | `GET /parts/:code/list?on=&units=` | All of a toy's or an assembly's parts, with counts, costs and clashes. The default is one unit, today |
 | `GET /parts/:code?on=` | A part, and its own recipe on that day |
@@ -107,7 +110,7 @@ A read gets 400 for a query parameter that it doesn't take, which `error` names,
 An error is JSON with an `error` in words. A refusal has a `code` too, and `details` if it names parts or dates. A write that's repeated within a day, with the same `Idempotency-Key` header, is done once.
 
 ## What's proved
-The *design* is all the recipes, standing findings and approved substitutions. A *clash* is two incompatible parts in one toy. A *decision* is an approval, a cancellation or a move of an approved change.
+`stet prove` shows that these hold for every input.
 - **The design.** It has exactly what's in the rows that it's built from. On any day, a position holds its latest substitution that has started, or else its original. It's absent, and counts for nothing, if that's a `remove` or there's neither.
 - **Lists.** A list has each part that its toy or assembly holds that day, once, and no others. The count is the quantities multiplied down through the subassemblies and added up, times the number of units. The clashes that are found for it are exactly the toy's on that day.
 - **Checks.** A decision passes its check only if the change's first day hasn't begun (for a move, neither day has), and from today on:
@@ -144,18 +147,33 @@ The database refuses any write that would break one of these:
 Each approval, cancellation and move of an approved change also reads the approved substitutions back before it commits, and is undone unless they're the ones that it checked.
 
 ## What's only tested
-- That the statements load and save the right rows, which leaves retracted findings out of every check, and gives it every position that its change or an approved one adds; that an outlook and an impact are made from the right design and date; that the right batches are compared; the order of a recipe; and the reason and the details that a refusal gives. Random runs of the server are compared with a plain model for these. They have three levels of subassemblies, loops, added and removed positions, moved changes, passing days, costs, retracted incompatibilities, and overdue and finished batches. Each ends by finishing every batch that's due or overdue, which has to keep the list that it showed.
-- That a decision which is under way at midnight never alters a list or an impact that has been read, or a batch that has been finished, for the new day. Midnight is tried at each round trip of an approval, a cancellation, and a move in each direction. Every server takes the date from the database's clock.
-- Which proposals and moves get 400, that a move to the same day alters nothing, and that a database from before there were actions or moves reads as it did.
-- That approvals at the same moment can't clash, misfit or empty a recipe, even on two servers, or with a cancellation; that moves which race each other or an approval can't clash or empty one; and that a crash or a retry never leaves half a change or half a finished batch.
-- That every read refuses a query parameter that it doesn't take.
-- That writes get their turns in order, and none fails because of others while it still has time.
-- That a frozen server's locks are freed. The gate tries a stall in mid-statement, and slow/frozen_server.py and slow/stalled_writes.py try the other moments.
-- That slow decisions get through among other writes, and that slow reads don't hold up parts lists. That's slow/busy_studio.py and slow/busy_import.py, which the gate doesn't run. Nor does it run slow/long_history.py, which has a large proposal meet 300,000 approved substitutions.
-- Costs, a batch's `overdue`, signing in, which role each route asks for, and the hour of Shenzhen's midnight.
+`stet test --scripts` runs the tests, most of which call the real server beside a real Postgres.
 
-## Size
-A check expands every toy for each future date on which it changes. With 1,000 toys of 100 lines, all sharing a motor that changes on 250 future dates, an approval took 1.5 s, an impact 3 s and a parts list 20 ms. Moving an approved change takes a little longer than approving it, and both take twice as long if every toy already has a clash. With 106 clashes in every toy, an outlook took 6 s and an impact 8 s. A decision whose check needs over 20 s fails, and saves nothing. A proposal of 11,500 adds, which nearly fills a request, took 2 s to save.
+Random runs of the server are compared with a plain model. They have three levels of subassemblies, loops, added and removed positions, moved changes, passing days, costs, retracted findings, and overdue and finished batches. They test these things:
+- The statements load and save the right rows. So every check leaves out retracted findings, and has every position that its change or an approved one adds.
+- An outlook and an impact are made from the right design and date, and an impact compares the right batches.
+- A recipe is shown in the right order, and a refusal gives the right reason and details.
+- A batch that's due or overdue, and is finished today, keeps the list that it showed.
+
+Other tests cover these:
+- A decision that's under way at midnight never alters a list or an impact that has been read, or a batch that has been finished, for the new day. Midnight is tried at each round trip of an approval, a cancellation, and a move in each direction. Every server takes the date from the database's clock, and the day turns at midnight in Shenzhen.
+- Approvals at the same moment can't clash, misfit or empty a recipe, even on two servers, or with a cancellation. Moves that race each other or an approval can't clash or empty one, and two moves can't swap their changes' order.
+- A crash or a retry never leaves half a change or half a finished batch, and a plan that's sent several times at once under one key makes one batch.
+- Writes get their turns in order, and none fails because of others while it still has time.
+- A malformed proposal or move gets 400, and so does a text that's too long or a query parameter that a read doesn't take. A move to the same day alters nothing.
+- Costs and a batch's `overdue` are right, and each route asks for a token and for the right role.
+- A database that an older build wrote reads as it did.
+- A frozen server's locks are freed after a stall in mid-statement.
+
+The scripts in slow/ are run by hand, as each one's first lines show. They test that a frozen server's locks are freed at other moments too, that slow decisions get through among other writes, that slow reads don't hold up parts lists, and that a large proposal doesn't stall a studio with 300,000 approved substitutions.
+
+## Deploying it
+`stet release` builds the service into out/. It needs `DATABASE_URL`, and a secret `ADMIN_TOKEN` of at least 16 bytes, such as `openssl rand -hex 16` prints. It also reads `HOST`, `PORT` and `HOSTS`. Several copies can share a database. Have them sign in to it as the same user, so that one can free another's locks.
+
+A new build upgrades the database as it starts. **Stop any older build before an upgrade,** since it doesn't keep the newer rules.
+
+## Size and waits
+A check expands every toy for each future date on which it changes. With 1,000 toys of 100 lines, all sharing a motor that changes on 250 future dates, an approval took 1.5 s, an impact 3 s and a parts list 20 ms. Moving an approved change takes a little longer than approving it, and both take twice as long if every toy already has a clash. With 106 clashes in every toy, an outlook took 6 s and an impact 8 s. Many impacts at once in a studio of that size may time out. A decision whose check needs over 20 s fails, and saves nothing. A proposal of 11,500 adds, which nearly fills a request, took 2 s to save.
 
 Writes to parts, findings and changes take turns, and one fails with 503 if it isn't done within 30 s. A decision's check holds one of its server's cores, so requests on that core wait, and `/healthz` answers 503 once that has lasted a second. Give a monitor 30 s before it acts on that. Each write that's waiting for its turn holds one of its server's 16 database connections, so a burst of them can hold up reads too.
 
