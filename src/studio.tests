@@ -32,8 +32,7 @@ pub fn hire_team() -> Studio {
 pub fn open() -> Studio {
   studio = hire_team()
   for code in [
-    "SPRING-1", "SPRING-2", "GEAR-1", "GEAR-2", "SHELL-1", "SHELL-2", "SCREW", "WASHER",
-    "CLIP",
+    "SPRING-1", "SPRING-2", "GEAR-1", "GEAR-2", "SHELL-1", "SHELL-2", "SCREW", "WASHER", "CLIP",
   ] {
     expect studio.add("bought", code).status() == 201
   }

@@ -1,8 +1,7 @@
 // When a day begins, whose clock says so, and decisions that are under way then.
 import sql
 import tasks
-import server/db { Schema }
-import server/db { Db }
+import server/db { Db, Schema }
 import server/scenarios { day, move_clock, set_peer, wait }
 import server/test_db
 import /src/database

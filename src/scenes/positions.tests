@@ -7,7 +7,7 @@ import /src/replies {
 }
 import /src/studio {
   Studio, added_body, added_washer, adding, march, new_gear, new_shell, new_spring, removing,
-  replacing,
+  replacing, washers_for_screws,
 }
 
 with studio
@@ -26,7 +26,7 @@ test "a change adds and removes positions, from its first day and once it's appr
   with_server(() => {
     team = studio.open()
     for on in [9, 10] { expect team.plan("CRAB", 100, march(on)).status() == 201 }
-    expect team.propose(march(10), studio.washers_for_screws).status() == 201
+    expect team.propose(march(10), washers_for_screws).status() == 201
     expect team.positions("MOTOR", march(10)) == entered_motor
     impact = team.lead.get("/changes/1/impact")
     expect touched_batches(impact) == [2]
@@ -58,7 +58,7 @@ test "added positions are in byte order, and each belongs to its own assembly" {
 test "a day that has begun neither gains nor loses a position" {
   with_server(() => {
     team = studio.open()
-    expect team.enact(march(2), studio.washers_for_screws).status() == 200
+    expect team.enact(march(2), washers_for_screws).status() == 200
     expect team.enact(march(3), [added_body]).status() == 200
     for item in [
       removing("MOTOR", "gear"),

@@ -2,7 +2,9 @@
 import tasks
 import /src/main { with_server }
 import /src/replies { counts, outcome, rows }
-import /src/studio { added_washer, adding, march, new_gear, new_spring, removing, replacing }
+import /src/studio {
+  added_washer, adding, march, new_gear, new_spring, removing, replacing, washers_for_screws,
+}
 
 with studio
 
@@ -99,7 +101,7 @@ test "a proposal is refused whole if a substitution doesn't suit its action or n
 test "a change shows each action, in a form that can be proposed again" {
   with_server(() => {
     team = studio.open()
-    _ = team.propose(march(10), studio.washers_for_screws + [new_gear])
+    _ = team.propose(march(10), washers_for_screws + [new_gear])
     first = team.lead.get("/changes/1")
     expect rows(first, "substitutions", ["action", "position", "part", "quantity"]) == [
       "replace gear GEAR-2 4",
